@@ -1,0 +1,3 @@
+# Word Problem Variants
+
+A full-screen editor for word problems whose numbers vary from student to student.
