@@ -1,4 +1,4 @@
-// variants
+// variants FILE
 //
 // An editor for word problems whose numbers vary from student to student.
 import cli
@@ -7,19 +7,22 @@ import screen_io { ScreenIo }
 import terminal
 import extra/term_ui as ui
 import ./app { App }
+import ./storage
 import ./view
 
-// Edits a word problem.
-data Options is cli.Cli {}
+// Edits the word problem in FILE, which is saved as you type.
+data Options { file: cli.File }
+
+Options is cli.Cli { file as "FILE" }
 
 // How long the program has to finish after a signal such as SIGTERM.
 const time_to_stop = 5s
 
 // Takes over the terminal, runs the view until it ends, and then puts the terminal back.
-fn run_on_screen(edit app: App) -> ui.Ending {
+fn run_on_screen(edit app: App, file: Path) -> ui.Ending {
   (ending, received) = terminal.full_screen(time_to_stop, screen => with ScreenIo = screen.io() {
     ui.run(edit app, (edit draft, edit provider) => with ui.View = edit provider {
-      view.show(edit draft)
+      view.show(edit draft, file)
     })
   })
 
@@ -29,15 +32,25 @@ fn run_on_screen(edit app: App) -> ui.Ending {
 }
 
 fn main() -> u8 {
-  _ = cli.read<Options>("variants") catch e { return cli.report(e) }
-  var app = App.new("")
-  ending = run_on_screen(edit app) catch e {
-    return io.report(1, "variants: can't use the terminal: {e}")
+  options = cli.read<Options>("variants") catch e { return cli.report(e) }
+  file = options.file.path()
+  text = storage.load(file) catch e { return io.report(1, "variants: {e}") }
+
+  var app = App.new(text)
+  exit_code: u8 = {
+    match run_on_screen(edit app, file) {
+      :quit => 0
+      :interrupted => 130  // as a shell reports Ctrl-C
+    }
+  } catch e {
+    io.report(1, "variants: can't use the terminal: {e}")
   }
 
-  // Save the user's work however it ended, but act on what they chose only after a quit.
-  match ending {
-    :quit => 0
-    :interrupted => 130  // as a shell reports Ctrl-C
+  app.autosave(file)
+  if app.save_problem is some(problem) {
+    Console.print(app.area.text())
+    return io.report(1, "variants: the exercise is printed above, as it wasn't saved: {problem}")
   }
+
+  exit_code
 }

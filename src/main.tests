@@ -1,38 +1,103 @@
-// These tests run the real main on a fake terminal. Time is simulated, so waiting takes no time.
-import sockets { FakeSignals }
-import system { FakeEnv, FakeLog, FakeStdin, FakeStdout }
-import unix { FakeTerminal }
-
-with Env = FakeEnv.new(),
-  Log = FakeLog.new(),
-  Signals = FakeSignals.new(),
-  Stdin = FakeStdin { input: [], stays_open: true },
-  Stdout, Console = FakeStdout.new(),
-  Terminal = FakeTerminal.new()
-
-test "Ctrl-Q quits, and the terminal is put back" {
-  // If the key were lost, the program would rightly keep running.
-  run_as_written()
-  Stdin.after(1s, "Wall")
-  Stdin.after(2s, "\x11")
-  expect main() == 0 and Terminal.mode is :normal
-  expect Stdout.out.contains("Wall")
+// These tests run the real main on a simulated machine, and type into its terminal.
+import extra/tui
+import server/scenarios {
+  HostProcess, becomes_true, main_host, read_file, start_command, write_file,
 }
 
-test "Ctrl-C isn't a success" {
-  run_as_written()
-  Stdin.after(1s, "\x03")
-  expect main() == 130
+const ctrl_q = "\x11"
+const ctrl_s = "\x13"
+
+fn screen(editor: HostProcess) -> Text {
+  var pane = tui.Pane.new(80, 24, 0)
+  _ = pane.push(editor.terminal_output().bytes)
+  pane.frame(0).text()
 }
 
-test "the terminal is put back after SIGTERM" {
-  run_as_written()  // If the signal were lost, the program would rightly keep running.
-  Signals.after(1s, :term)
-  _ = main()
-  expect Terminal.mode is :normal and Signals.exit_signal == :term
+// Types the keys, and waits for the screen to show the text.
+fn press(editor: HostProcess, keys: Str, expected: Str) {
+  editor.type_text(keys)
+  expect becomes_true(3s, () => screen(editor).contains(expected))
 }
 
-test "it says so if there's no terminal" {
-  Terminal.attached = false
-  expect main() == 1 and Log.lines.any(line => line.contains("can't use the terminal"))
+fn open(arguments: Str = "wall.txt") -> HostProcess {
+  editor = start_command(arguments, has_terminal: true)
+  press(editor, "", "quit")
+  editor
+}
+
+test "what's typed is saved within a moment, and is there the next time" with scenarios {
+  scenarios.run(main, autostart: false, () => {
+    editor = open()
+    editor.type_text("A wall")
+    expect becomes_true(2s, () => read_file("wall.txt") == "A wall")
+    editor.signal(:kill)
+    expect screen(open()).contains("A wall")
+  })
+}
+
+test "the last keys are saved however the editor is ended" with scenarios {
+  scenarios.run(main, autostart: false, () => {
+    editor = open()
+    press(editor, "A wall", "A wall")
+    match each("quit", "Ctrl-C", "hang up") {
+      "quit" => {
+        editor.type_text(ctrl_q)
+        expect editor.wait_for_exit(500ms) == 0
+      }
+      "Ctrl-C" => {
+        editor.type_text("\x03")
+        expect editor.wait_for_exit(500ms) == 130
+      }
+      else => {
+        editor.signal(:hup)
+        _ = editor.wait_for_exit(500ms)
+      }
+    }
+
+    expect read_file("wall.txt") == "A wall"
+  })
+}
+
+test "two editors on one file don't overwrite each other until Ctrl-S" with scenarios {
+  scenarios.run(main, autostart: false, () => {
+    write_file("wall.txt", "wall")
+    (first, second) = (open(), open())
+    first.type_text("brick ")
+    expect becomes_true(2s, () => read_file("wall.txt") == "brick wall")
+
+    press(second, "stone ", "another program changed the file")
+    expect read_file("wall.txt") == "brick wall"
+    second.type_text(ctrl_s)
+    expect becomes_true(1s, () => read_file("wall.txt") == "stone wall")
+  })
+}
+
+test "text that can't be saved is printed at the end" with scenarios {
+  scenarios.run(main, autostart: false, () => {
+    editor = open()
+    main_host().edit_disk(disk => disk.free_bytes = 0)
+    press(editor, "A wall", "Not saved")
+    editor.type_text(ctrl_q)
+    expect editor.wait_for_exit(1s) == 1
+    expect screen(editor).contains("A wall") and screen(editor).contains("wasn't saved")
+  })
+}
+
+test "a file that's only looked at is left as it was" with scenarios {
+  scenarios.run(main, autostart: false, () => {
+    write_file("wall.txt", "\u{feff}A\r\nwall")
+    editor = open()
+    editor.type_text(ctrl_q)
+    expect editor.wait_for_exit(1s) == 0 and read_file("wall.txt") == "\u{feff}A\r\nwall"
+  })
+}
+
+test "it refuses a file that isn't text, and says so if there's no terminal" with scenarios {
+  scenarios.run(main, autostart: false, () => {
+    write_file("photo.jpg", [u8(0xff), 0xd8])
+    expect scenarios.run_command("photo.jpg").stderr.contains("UTF-8")
+
+    outcome = scenarios.run_command("wall.txt")
+    expect outcome.exit_code == 1 and outcome.stderr.contains("can't use the terminal")
+  })
 }

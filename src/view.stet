@@ -1,12 +1,22 @@
 // What the screen shows, and what each key does.
 import extra/term_ui as ui
+import extra/tui { Style }
 import ./app { App }
 import ./text_area
 
+const save_interval = 1s
+const alarm = Style { color: :red, bold: true }
+
 // This runs again after every key or timer, so change the state only inside a handler, such as
 // `if ui.is_pressed(…)` or `if ui.every(…)`.
-pub fn show(edit app: App) {
-  ui.panel("Exercise", height: :fill, () => text_area.show("source", edit app.area, []))
+pub fn show(edit app: App, file: Path) {
+  title = "{file.display()}{if app.is_saved() { "" } else { " *" }}"
+  ui.panel(title, height: :fill, () => text_area.show("source", edit app.area, []))
+  if app.save_problem is some(problem) { ui.text("Not saved: {problem}", style: alarm) }
+
+  needs_save = not app.is_saved() or app.save_problem is not none
+  if needs_save and ui.every("save", save_interval) { app.autosave(file) }
+  if ui.is_pressed(:char('s'), mods: :ctrl) { app.overwrite(file) }
   if ui.is_pressed(:char('q'), mods: :ctrl, help: "quit") { ui.quit() }
   ui.key_help()
 }
