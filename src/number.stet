@@ -1,0 +1,178 @@
+// The numbers that formulas work with.
+//
+// They're exact fractions wherever they can be, so that 0.1 + 0.2 isn't above a limit of 0.3, and
+// 2.675 rounds as it does on paper. A root, a logarithm or the like makes a number approximate.
+import big { Integer }
+
+pub type Number = exact(Fraction) | approximate(F64)
+
+// The denominator is positive. The fraction needn't be in its lowest terms.
+pub type Fraction { pub readonly numerator: Integer, pub readonly denominator: Integer }
+
+// Why a calculation has no result. A message follows the formula's name.
+pub table Fault    | message: Str {
+  division_by_zero | "divides by zero"
+  not_real         | "has no real value"
+  too_large        | "is too large to calculate"
+}
+
+// As on a calculator, the digits of an approximate number after these are taken to be noise.
+pub const trusted_figures = 12
+const noise = 1e-12
+
+// A longer fraction becomes approximate, so that repeated squaring can't stall the editor.
+const max_exact_bits = 2048
+
+// No larger power of ten fits in a float.
+const max_exponent = 308
+
+pub fn Number.whole(value: Int) -> Number {
+  :exact(Fraction { numerator: Integer.from_int(value), denominator: Integer.from_int(1) })
+}
+
+pub fn Number.from_float(value: F64) -> Number {
+  if value.is_nan() { fail Fault.not_real }
+  if not value.is_finite() { fail Fault.too_large }
+  :approximate(value)
+}
+
+fn Number.from_ratio(take numerator: Integer, take denominator: Integer) -> Number {
+  if denominator.is_zero() { fail Fault.division_by_zero }
+  fraction = if denominator.negative {
+    Fraction { numerator: numerator.neg(), denominator: denominator.neg() }
+  } else {
+    Fraction { numerator, denominator }
+  }
+
+  // Nearly every fraction is far too short to be out of a float's range.
+  if fraction.bits() < 1000 { return :exact(fraction) }
+  nearest = fraction.to_float() else fail Fault.too_large
+  reduced = fraction.in_lowest_terms()
+  if reduced.bits() <= max_exact_bits { :exact(reduced) } else { :approximate(nearest) }
+}
+
+// Returns digits × 10^exponent.
+pub fn Fraction.from_decimal(take digits: Integer, exponent: Int) -> Fraction {
+  scale = Integer.from_int(10).pow(exponent.abs())
+  if exponent < 0 { return Fraction { numerator: digits, denominator: scale } }
+  Fraction { numerator: digits.mul(scale), denominator: Integer.from_int(1) }
+}
+
+// Reads a number such as -12, 0.50 or 5.67e-8.
+pub fn Number.parse(text: Str) -> Number? {
+  lowered = text.lower_ascii()
+  (mantissa, exponent_text) = lowered.cut('e')
+  exponent = try (exponent_text else "0").to_int()
+  if not (-max_exponent <= exponent <= max_exponent) { return none }
+
+  (whole, after_point) = mantissa.cut('.')
+  decimals = after_point else ""
+  if not decimals.bytes.all(byte => byte.is_digit()) { return none }
+
+  digits = try Integer.parse_decimal("{whole}{decimals}")
+  Fraction { numerator, denominator } = take Fraction.from_decimal(digits, exponent - decimals.size)
+  Number.from_ratio(numerator, denominator) catch _ { return none }
+}
+
+fn Fraction.bits(self) -> Int {
+  max(@numerator.magnitude.bit_length(), @denominator.magnitude.bit_length())
+}
+
+fn Fraction.to_float(self) -> F64? { @numerator.divide_to_float(@denominator) }
+
+fn Fraction.in_lowest_terms(self) -> Fraction {
+  common = @numerator.magnitude.gcd(@denominator.magnitude).to_integer()
+  Fraction {
+    numerator: @numerator.div_rounded(common, :down) else panic("a denominator isn't 0"),
+    denominator: @denominator.div_rounded(common, :down) else panic("a denominator isn't 0"),
+  }
+}
+
+pub fn Number.to_float(self) -> F64 {
+  match self {
+    :exact(fraction) => fraction.to_float() else panic("every number is in a float's range")
+    :approximate(value) => value
+  }
+}
+
+// Returns -1, 0 or 1.
+pub fn Number.sign(self) -> Int {
+  match self {
+    :exact(fraction) => fraction.numerator.sign()
+    :approximate(value) => if value < 0.0 { -1 } else if value > 0.0 { 1 } else { 0 }
+  }
+}
+
+pub fn Number.negated(self) -> Number {
+  match self {
+    :exact(fraction) => :exact(Fraction { ..fraction, numerator: fraction.numerator.neg() })
+    :approximate(value) => :approximate(-value)
+  }
+}
+
+pub fn Number.abs(self) -> Number {
+  if @sign() < 0 { @negated() } else { self }
+}
+
+// Whether `value` is only the rounding error from a calculation on numbers of this size.
+pub fn is_noise(value: F64, size: F64) -> Bool { value.abs() <= size.abs() * noise }
+
+// Returns a negative number if this is less than `other`, 0 if they're equal, and else a positive.
+pub fn Number.compare(self, other: Number) -> Int {
+  if self is :exact(a) and other is :exact(b) {
+    return a.numerator.mul(b.denominator).compare(b.numerator.mul(a.denominator))
+  }
+
+  (x, y) = (@to_float(), other.to_float())
+  if is_noise(x - y, max(x.abs(), y.abs())) { 0 } else if x < y { -1 } else { 1 }
+}
+
+pub fn Number.plus(self, other: Number) -> Number {
+  if self is :exact(a) and other is :exact(b) {
+    numerator = a.numerator.mul(b.denominator).add(b.numerator.mul(a.denominator))
+    return Number.from_ratio(numerator, a.denominator.mul(b.denominator))
+  }
+
+  // Terms that cancel leave 0, since their noise could pass for an answer.
+  if @compare(other.negated()) == 0 { return Number.whole(0) }
+  Number.from_float(@to_float() + other.to_float())
+}
+
+pub fn Number.minus(self, other: Number) -> Number { @plus(other.negated()) }
+
+pub fn Number.times(self, other: Number) -> Number {
+  if self is :exact(a) and other is :exact(b) {
+    return Number.from_ratio(a.numerator.mul(b.numerator), a.denominator.mul(b.denominator))
+  }
+
+  Number.from_float(@to_float() * other.to_float())
+}
+
+pub fn Number.divided_by(self, other: Number) -> Number {
+  if other.sign() == 0 { fail Fault.division_by_zero }
+  if self is :exact(a) and other is :exact(b) {
+    return Number.from_ratio(a.numerator.mul(b.denominator), a.denominator.mul(b.numerator))
+  }
+
+  Number.from_float(@to_float() / other.to_float())
+}
+
+pub fn Number.to_power(self, exponent: Number) -> Number {
+  if @sign() == 0 and exponent.sign() < 0 { fail Fault.division_by_zero }
+  if self is :exact(base)
+      and exponent.to_int() is some(count)
+      and -max_exact_bits <= count <= max_exact_bits
+      and count.abs() <= max_exact_bits / base.bits() {
+    (top, bottom) = (base.numerator.pow(count.abs()), base.denominator.pow(count.abs()))
+    return if count < 0 { Number.from_ratio(bottom, top) } else { Number.from_ratio(top, bottom) }
+  }
+
+  Number.from_float(@to_float().pow(exponent.to_float()))
+}
+
+// Returns none unless this is exactly a whole number.
+fn Number.to_int(self) -> Int? {
+  :exact(fraction) = self else return none
+  division = try fraction.numerator.div_rem_truncated(fraction.denominator)
+  if division.remainder.is_zero() { division.quotient.to_int() } else { none }
+}
