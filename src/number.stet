@@ -38,12 +38,14 @@ pub fn Number.from_float(value: F64) -> Number {
 
 fn Number.from_ratio(take numerator: Integer, take denominator: Integer) -> Number {
   if denominator.is_zero() { fail Fault.division_by_zero }
-  fraction = if denominator.negative {
-    Fraction { numerator: numerator.neg(), denominator: denominator.neg() }
-  } else {
-    Fraction { numerator, denominator }
+  if not denominator.negative {
+    return Number.from_fraction(Fraction { numerator, denominator })
   }
 
+  Number.from_fraction(Fraction { numerator: numerator.neg(), denominator: denominator.neg() })
+}
+
+pub fn Number.from_fraction(take fraction: Fraction) -> Number {
   // Nearly every fraction is far too short to be out of a float's range.
   if fraction.bits() < 1000 { return :exact(fraction) }
   nearest = fraction.to_float() else fail Fault.too_large
@@ -70,8 +72,8 @@ pub fn Number.parse(text: Str) -> Number? {
   if not decimals.bytes.all(byte => byte.is_digit()) { return none }
 
   digits = try Integer.parse_decimal("{whole}{decimals}")
-  Fraction { numerator, denominator } = take Fraction.from_decimal(digits, exponent - decimals.size)
-  Number.from_ratio(numerator, denominator) catch _ { return none }
+  fraction = Fraction.from_decimal(digits, exponent - decimals.size)
+  Number.from_fraction(fraction) catch _ { return none }
 }
 
 fn Fraction.bits(self) -> Int {
