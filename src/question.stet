@@ -1,0 +1,148 @@
+// The text that students read, with a range such as {L = 0.10 to 0.40 step 0.05} for each number
+// that varies.
+import big { Integer }
+import scan { Scanner }
+import unicode
+import ./formula
+import ./rounding
+
+// A decimal number with its point left out, so 0.25 is 25 units at 2 places.
+pub type Units = Int where -1_000_000_000_000_000_000 < it < 1_000_000_000_000_000_000
+pub data Decimal { units: Units, places: Size }
+
+// Every value of a range is printed with the same number of places, so two differ just when their
+// texts do.
+pub data Range { name: Text, low: Units, high: Units, step: Units, places: Size }
+  where low <= high, step > 0
+
+// A value is the position of its range.
+type Piece = words(Text) | value(Size)
+
+pub type Question { pieces: List<Piece>, pub readonly ranges: List<Range> }
+
+const decimal_bytes = ascii_set("0123456789.")
+const letters = ascii_set_where(byte => byte.is_letter())
+const braces = ascii_set(`{}`)
+
+// Reads a number such as -12 or 0.50. Returns none if it has too many digits for Units.
+pub fn Decimal.parse(text: Str) -> Decimal? {
+  (whole, after_point) = text.cut('.')
+  decimals = after_point else ""
+  if not decimals.bytes.all(byte => byte.is_digit()) { return none }
+  Decimal { units: try Units.of(try "{whole}{decimals}".to_int()), places: decimals.size }
+}
+
+fn Decimal.units_at(self, places: Size) -> Units? {
+  Units.of(try @units.checked_mul(try 10.checked_pow(places - @places)))
+}
+
+pub fn decimal_text(units: Int, places: Size) -> Text {
+  rounding.with_point(Integer.from_int(units), places)
+}
+
+pub fn Range.size(self) -> Int { (@high - @low) / @step + 1 }
+
+// Returns one of the range's values, as students see it.
+pub fn Range.printed(self, index: Int) -> Text {
+  require 0 <= index < @size()
+
+  decimal_text(@low + index * @step, @places)
+}
+
+pub fn Question.names(self) -> List<Text> { @ranges.map(range => range.name) }
+
+// Returns the question with a value in place of each range.
+pub fn Question.printed(self, values: [Text]) -> Text {
+  require values.size == @ranges.size
+
+  var text = ""
+  for piece in @pieces {
+    match piece {
+      :words(words) => text.add(words)
+      :value(position) => text.add(values[position])
+    }
+  }
+
+  unicode.trim(text)
+}
+
+pub fn Question.parse(text: Str) -> Question {
+  var input = scan.new(text), question = Question { pieces: [], ranges: [] }
+  loop {
+    question.pieces.push(:words(input.eat_until_one_of(braces)))
+    start = input.offset()
+    if input.is_at_end() {
+      return question
+    } else if input.eat(`{{`) {
+      question.pieces.push(:words(`{`))
+    } else if input.eat(`}}`) {
+      question.pieces.push(:words(`}`))
+    } else if input.eat(`{`) {
+      position = question.read_value(edit input)
+      if touches_a_number(text[..start], text[input.offset()..]) {
+        fail input.error_at(start, "students would read this as part of the number beside it")
+      }
+
+      question.pieces.push(:value(position))
+    } else {
+      fail input.error(`this } closes nothing (write }} to print one)`)
+    }
+  }
+}
+
+// Students would see 2{a} or {a}.5 as a different number from the one that the formulas are given.
+fn touches_a_number(before: Str, after: Str) -> Bool {
+  before.bytes.last() is some('0'..='9' | '.')
+    or after.trim_prefix(".").bytes.first() is some('0'..='9')
+    or after.starts_with(`{`) and not after.starts_with(`{{`)
+}
+
+// Reads what follows an opening brace, and returns the position of the range that it defines or
+// repeats.
+fn Question.read_value(edit self, edit input: Scanner) -> Size {
+  start = input.offset()
+  name = formula.read_name(edit input)
+  if not name.is_empty() and input.eat_token(`}`) {
+    return @ranges.find_where(range => range.name == name)
+      else fail input.error_at(start, "give {name} a range, as in \{{name} = 10 to 20}")
+  }
+
+  if formula.name_problem(name, @names()) is some(problem) { fail input.error_at(start, problem) }
+  input.expect_token("=")
+  @ranges.push(read_range(edit input, name))
+  if not input.eat_token(`}`) { fail input.error(`expected }, as in {L = 10 to 40 step 5}`) }
+  @ranges.size - 1
+}
+
+fn read_range(edit input: Scanner, name: Str) -> Range {
+  start = input.offset()
+  from = read_decimal(edit input)
+  to = if input.eat_keyword("to", letters) { read_decimal(edit input) } else { from }
+  by = if input.eat_keyword("step", letters) {
+    read_decimal(edit input)
+  } else {
+    Decimal { units: 1, places: max(from.places, to.places) }
+  }
+
+  places = max(max(from.places, to.places), by.places)
+  (some(low), some(high), some(step)) = (
+    from.units_at(places),
+    to.units_at(places),
+    by.units_at(places),
+  ) else fail input.error_at(start, "this range's values would have more than 18 digits")
+  if low > high {
+    fail input.error_at(start, "a range starts with its lowest value")
+  }
+
+  if step <= 0 { fail input.error_at(start, "a step has to be above 0") }
+  Range { name, low, high, step, places }
+}
+
+fn read_decimal(edit input: Scanner) -> Decimal {
+  _ = input.skip_to_token()
+  start = input.offset()
+  _ = input.eat("-")
+  input.skip_while(decimal_bytes)
+  Decimal.parse(input.text_since(start))
+    else fail input.error_at(start, "expected a number such as -12 or 0.50, of up to 18 digits")
+}
