@@ -1,0 +1,224 @@
+// Reads a whole exercise: the question, a line of dashes, and then one statement on each line.
+import scan { Scanner }
+import ./formula { Formula }
+import ./number { Number, trusted_figures }
+import ./question { Question }
+import ./rounding { Figures, Places, Precision }
+
+// A formula's variables are the question's values, followed by the quantities above it.
+pub type Exercise {
+  pub readonly question: Question,
+  pub readonly quantities: List<Quantity>,
+  pub readonly answer: Answer,
+  pub readonly limits: List<Limit>,
+  pub readonly mistakes: List<Mistake>,
+  pub readonly settings: Settings,
+}
+
+// A step on the way to the answer, or the answer itself.
+pub data Quantity { name: Text, formula: Formula }
+
+// `position` is the answer's place among the variables.
+pub data Answer { name: Text, unit: Text, position: Size }
+
+// A chain of comparisons such as 0 < Q <= 5000, with a relation between each two terms.
+pub data Limit { text: Text, terms: List<Formula>, relations: List<Relation> }
+  where terms.size == relations.size + 1
+
+// Longer symbols come first, so that <= isn't read as <.
+pub table Relation | symbol: Str {
+  at_most          | "<="
+  at_least         | ">="
+  unequal          | "!="
+  below            | "<"
+  above            | ">"
+  equal            | "="
+}
+
+pub data Mistake { name: Text, formula: Formula }
+
+// How far a mistake's result has to be from the answer: a share of it, or an amount in its unit.
+pub data Gap { text: Text, size: Number, is_percent: Bool }
+
+pub type VersionCount = Int where it >= 1
+
+pub data Settings {
+  versions: VersionCount = 20,
+  precision: Precision = :figures(3),
+  gap: Gap = Gap { text: "5%", size: Number.whole(5), is_percent: true },
+  seed: Int = 1,
+}
+
+// What's wrong with the text, and at which byte of it.
+pub data Problem { offset: Size, message: Text }
+
+// The statements that have been read so far.
+type Draft {
+  names: List<Text>,
+  quantities: List<Quantity> = [],
+  answer: Answer? = none,
+  limits: List<Limit> = [],
+  mistakes: List<Mistake> = [],
+  settings: Settings = Settings {},
+  seen: List<Keyword> = [],
+}
+
+pub table Keyword | can_repeat: Bool {
+  let             | true
+  answer          | false
+  limit           | true
+  mistake         | true
+  versions        | false
+  round           | false
+  gap             | false
+  seed            | false
+}
+
+const digits = ascii_set("0123456789")
+
+// Returns the offset of the line of dashes that ends the question.
+pub fn find_divider(text: Str) -> Size? {
+  var start: Size = 0
+  for line in text.split('\n') {
+    if line.trim().size >= 3 and line.trim().bytes.all(byte => byte == '-') { return start }
+    start += line.size + 1
+  }
+
+  none
+}
+
+pub fn Exercise.parse(text: Str) -> Exercise {
+  divider = find_divider(text)
+  question = Question.parse(text[..divider else text.size]) catch e {
+    fail Problem { offset: e.offset, message: e.message }
+  }
+
+  var start = divider
+    else fail Problem { offset: text.size, message: "end the question with a line of ---" }
+  var draft = Draft { names: question.names() }
+  for index, line in text[start..].split('\n').list() {
+    if index > 0 and not line.is_blank() and not line.trim().starts_with("#") {
+      draft.read_statement(line) catch e {
+        fail Problem { offset: start + e.offset, message: e.message }
+      }
+    }
+
+    start += line.size + 1
+  }
+
+  Draft { quantities, answer: found, limits, mistakes, settings, .. } = take draft
+  answer = found
+    else fail Problem { offset: text.size, message: "add the solution, as in answer Q = 2 * L [W]" }
+  Exercise { question, quantities, answer, limits, mistakes, settings }
+}
+
+fn Draft.read_statement(edit self, line: Str) {
+  var input = scan.new(line)
+  keyword = Keyword.from_name(formula.read_name(edit input))
+    else fail input.error_at(0, "start with one of {Keyword.all.map(word => word.name).join(", ")}")
+  if not keyword.can_repeat and @seen.has(keyword) {
+    fail input.error_at(0, "only one line can start with {keyword.name}")
+  }
+
+  @seen.push_unique(keyword)
+  match keyword {
+    :let => _ = @read_quantity(edit input)
+    :answer => @read_answer(edit input)
+    :limit => @limits.push(read_limit(edit input, @names))
+    :mistake => @read_mistake(edit input)
+    :versions => {
+      @settings.versions = VersionCount.of(read_count(edit input))
+        else fail input.error("ask for at least one version")
+    }
+    :round => @settings.precision = read_precision(edit input)
+    :gap => @settings.gap = read_gap(edit input)
+    :seed => @settings.seed = read_count(edit input)
+  }
+
+  if input.skip_to_token() is not none { fail input.error("expected the end of the line") }
+}
+
+// Returns the quantity's name.
+fn Draft.read_quantity(edit self, edit input: Scanner) -> Text {
+  _ = input.skip_to_token()
+  start = input.offset()
+  name: Text = formula.read_name(edit input)
+  if not input.eat_token("=") {
+    fail input.error_at(start, "expected a name, = and a formula")
+  }
+
+  if formula.name_problem(name, @names) is some(problem) { fail input.error_at(start, problem) }
+
+  @quantities.push(Quantity { name, formula: formula.read(edit input, @names) })
+  @names.push(name)
+  name
+}
+
+fn Draft.read_answer(edit self, edit input: Scanner) {
+  name = @read_quantity(edit input)
+  var unit = ""
+  if input.eat_token("[") {
+    unit = input.eat_until(']').trim()
+    input.expect_token("]")
+  }
+
+  @answer = Answer { name, unit, position: @names.size - 1 }
+}
+
+fn read_limit(edit input: Scanner, names: [Text]) -> Limit {
+  start = input.offset()
+  var terms: List<Formula> = [formula.read(edit input, names)], relations = List<Relation>()
+  while read_relation(edit input) is some(relation) {
+    relations.push(relation)
+    terms.push(formula.read(edit input, names))
+  }
+
+  if relations.is_empty() { fail input.error("expected one of < <= > >= = !=") }
+  Limit { text: input.text_since(start).trim(), terms, relations }
+}
+
+fn read_relation(edit input: Scanner) -> Relation? {
+  for relation in Relation.all {
+    if input.eat_token(relation.symbol) { return relation }
+  }
+
+  none
+}
+
+fn Draft.read_mistake(edit self, edit input: Scanner) {
+  _ = input.skip_to_token()
+  start = input.offset()
+  name: Text = input.eat_until(':').trim()
+  if name.is_empty() or not input.eat(":") {
+    fail input.error_at(start, "expected what the student did, a colon and a formula")
+  }
+
+  if @mistakes.any(mistake => mistake.name == name) {
+    fail input.error_at(start, "another mistake has this name, so the key couldn't tell them apart")
+  }
+
+  @mistakes.push(Mistake { name, formula: formula.read(edit input, @names) })
+}
+
+fn read_count(edit input: Scanner) -> Int {
+  input.eat_word(digits).to_int() else fail input.error("expected a whole number")
+}
+
+fn read_precision(edit input: Scanner) -> Precision {
+  count = read_count(edit input)
+  match formula.read_name(edit input) {
+    "figures" | "figure" => :figures(
+      Figures.of(count) else fail input.error("round to between 1 and {trusted_figures} figures")
+    )
+    "places" | "place" =>
+      :places(Places.of(count) else fail input.error("round to at most {trusted_figures} places"))
+    else => fail input.error("expected figures or places")
+  }
+}
+
+fn read_gap(edit input: Scanner) -> Gap {
+  start = input.offset()
+  size = formula.read_number(edit input)
+  is_percent = input.eat_token("%")
+  Gap { text: input.text_since(start).trim(), size, is_percent }
+}

@@ -1,0 +1,56 @@
+const wall: Str = embed "../examples/wall.txt"
+
+// Returns the problem with these statements, and the text from where it is.
+fn problem_in(statements: Str) -> Text {
+  text = "\{x = 1 to 9}\n---\n{statements}"
+  _ = Exercise.parse(text) catch e { return "{e.message} @{text[e.offset..]}" }
+  "none"
+}
+
+test "the example is read in full" {
+  exercise = Exercise.parse(wall)
+  expect exercise.question.names() == ["L", "A", "k", "Ti", "To"]
+  expect exercise.answer == Answer { name: "Q", unit: "W", position: 6 }
+  expect exercise.limits.map(limit => limit.text) == ["ΔT >= 40", "300 <= Q <= 3000"]
+  expect exercise.limits[1].relations == [:at_most, :at_most]
+  expect exercise.mistakes.size == 4 and exercise.mistakes[3].name == "Gave the flux"
+  expect exercise.settings.versions == 30
+}
+
+test "settings can be left out, or come in any order" {
+  expect Exercise.parse("?\n---\nanswer y = 1").settings == Settings {}
+
+  text = "?\n-----\nseed 7\n# a note\n  gap 0.5\nround 2 places\nanswer y = 1\nversions 4\n"
+  settings = Exercise.parse(text).settings
+  expect settings.seed == 7 and settings.precision == :places(2) and settings.versions == 4
+  expect settings.gap.text == "0.5" and not settings.gap.is_percent
+}
+
+test "a slip is explained where it is" {
+  expect problem_in("answer y = x * z [m]") == "z isn't defined above @z [m]"
+  expect problem_in("limit y > 0\nanswer y = x").starts_with("y isn't defined above @y > 0")
+  expect problem_in("answer y = x\nanswer z = x").starts_with("only one line can start with answer")
+  expect problem_in("answer x = 2") == "x is already defined @x = 2"
+  expect problem_in("answer x * 2") == "expected a name, = and a formula @x * 2"
+  expect problem_in("answer y = x 2") == "expected the end of the line @2"
+  expect problem_in("limit x") == "expected one of < <= > >= = != @"
+  expect problem_in("mistake x * 2").starts_with("expected what the student did")
+  expect problem_in("mistake a: x\nmistake a: 2").starts_with("another mistake has this name")
+  expect problem_in("versions 0").starts_with("ask for at least one")
+  expect problem_in("round 13 figures").starts_with("round to between 1 and 12")
+  expect problem_in("gap -5%").starts_with("expected a number")
+}
+
+test "a misspelled limit isn't skipped" {
+  expect problem_in("answer y = x\nlimt x > 3").starts_with("start with one of let, answer, limit")
+}
+
+test "an unfinished exercise says what comes next" {
+  expect Exercise.parse("A wall") fails Problem { offset: 6, .. }
+  expect problem_in("").starts_with("add the solution")
+}
+
+test "the example can be cut and spliced anywhere without a panic" (from: u16, to: u16, new: Text) {
+  text = wall.first_bytes(from % wall.size) + new + wall.last_bytes(to % wall.size)
+  _ = Exercise.parse(text) catch e { expect e.offset <= text.size }
+}
