@@ -1,0 +1,122 @@
+// Works out one version of an exercise, and decides whether it's fit to hand out.
+import ./exercise { Exercise, Gap, Limit, Mistake, Relation }
+import ./number { Fault, Number }
+import ./rounding { Rounded }
+
+// What a formula gives, before and after it's rounded for the key.
+pub data Outcome { unrounded: Number, rounded: Rounded }
+
+// `values` are as the question prints them. `wrong_results` has one outcome for each mistake.
+pub type Version {
+  pub readonly values: List<Text>,
+  pub readonly answer: Outcome,
+  pub readonly wrong_results: List<Outcome>,
+}
+
+pub type Rejection =
+  | no_result(subject: Text, fault: Fault)
+  | breaks_limit(limit: Text, terms: List<Number>, relations: List<Relation>)
+  | too_close(mistake: Text, wrong: Outcome, right: Outcome)
+
+// This is the only way to make a Version. It's given the values as text, and nothing else about how
+// they were chosen, so the answer can only come from what students see.
+pub fn Version.work_out(exercise: Exercise, values: [Text]) -> Version {
+  require values.size == exercise.question.ranges.size
+
+  variables = solve(exercise, values)
+  answer = outcome(exercise, variables[exercise.answer.position]) catch fault {
+    fail Rejection.no_result(exercise.answer.name, fault)
+  }
+
+  // An answer of 4999.7 is below 5000, but the 5000 in the key wouldn't be.
+  var as_in_key = copy variables
+  as_in_key[exercise.answer.position] = answer.rounded.value
+  for limit in exercise.limits {
+    check_limit(limit, variables)
+    check_limit(limit, as_in_key)
+  }
+
+  var wrong_results = List<Outcome>()
+  for mistake in exercise.mistakes {
+    wrong_results.push(wrong_result(exercise, mistake, variables, answer))
+  }
+
+  Version { values, answer, wrong_results }
+}
+
+// Returns the question's values as numbers, followed by each quantity.
+fn solve(exercise: Exercise, values: [Text]) -> List<Number> {
+  var variables = values.map(text => Number.parse(text) else panic("a range prints numbers"))
+  for quantity in exercise.quantities {
+    variables.push(quantity.formula.evaluate(variables) catch fault {
+      fail Rejection.no_result(quantity.name, fault)
+    })
+  }
+
+  variables
+}
+
+fn outcome(exercise: Exercise, take unrounded: Number) -> Outcome {
+  Outcome { rounded: rounding.round(unrounded, exercise.settings.precision), unrounded }
+}
+
+fn check_limit(limit: Limit, variables: [Number]) {
+  var terms = List<Number>()
+  for term in limit.terms {
+    terms.push(term.evaluate(variables) catch fault {
+      fail Rejection.no_result("The limit {limit.text}", fault)
+    })
+  }
+
+  for index, relation in limit.relations {
+    if not allows(relation, terms[index].compare(terms[index + 1])) {
+      fail Rejection.breaks_limit(limit.text, terms, limit.relations)
+    }
+  }
+}
+
+fn allows(relation: Relation, order: Int) -> Bool {
+  match relation {
+    :below => order < 0
+    :at_most => order <= 0
+    :equal => order == 0
+    :unequal => order != 0
+    :at_least => order >= 0
+    :above => order > 0
+  }
+}
+
+fn wrong_result(
+  exercise: Exercise,
+  mistake: Mistake,
+  variables: [Number],
+  right: Outcome,
+) -> Outcome {
+  {
+    wrong = outcome(exercise, mistake.formula.evaluate(variables))
+    if not are_apart(exercise.settings.gap, right, wrong) {
+      fail Rejection.too_close(mistake.name, wrong, right)
+    }
+
+    wrong
+  } catch Fault(fault) {
+    fail Rejection.no_result("\"{mistake.name}\"", fault)
+  }
+}
+
+// Students may round their results or not, so the gap has to be there both ways.
+pub fn are_apart(gap: Gap, right: Outcome, wrong: Outcome) -> Bool {
+  wrong.rounded.text != right.rounded.text
+    and is_beyond(gap, right.unrounded, wrong.unrounded)
+    and is_beyond(gap, right.rounded.value, wrong.rounded.value)
+}
+
+fn is_beyond(gap: Gap, right: Number, wrong: Number) -> Bool {
+  margin = if gap.is_percent {
+    right.abs().divided_by(Number.whole(100)).times(gap.size)
+  } else {
+    gap.size
+  }
+
+  wrong.minus(right).abs().compare(margin) > 0
+}

@@ -1,0 +1,84 @@
+const wall: Str = embed "../examples/wall.txt"
+
+// Works out the version of these statements in which a and b have these values.
+fn work_out(statements: Str, a: Str, b: Str = "0") -> Version {
+  Version.work_out(Exercise.parse(`{a = 0} {b = 0}` + "\n---\n{statements}"), [a, b])
+}
+
+fn is_kept(statements: Str, a: Str, b: Str = "0") -> Bool {
+  _ = work_out(statements, a, b) catch _ { return false }
+  true
+}
+
+test "a wall's answer and wrong results match those worked out by hand" {
+  version = Version.work_out(Exercise.parse(wall), ["20", "4.5", "0.72", "120", "25"])
+  expect version.answer.rounded.text == "1540"
+  expect version.wrong_results.map(wrong => wrong.rounded.text) == ["15.4", "2350", "5960", "342"]
+}
+
+test "a wall at 0 °C is rejected, since adding the temperatures gives the right answer" {
+  values: List<Text> = ["20", "4.5", "0.72", "120", "0"]
+  expect Version.work_out(Exercise.parse(wall), values) fails :too_close(
+    "Added the temperatures",
+    _,
+    _,
+  )
+}
+
+test "each relation is exact at its boundary" {
+  (symbol, below, at, above) = each(
+    ("<", true, false, false),
+    ("<=", true, true, false),
+    ("=", false, true, false),
+    ("!=", true, false, true),
+    (">=", false, true, true),
+    (">", false, false, true),
+  )
+  statements = "answer y = 1\nlimit a + b {symbol} 0.3"
+  expect is_kept(statements, "0.1", "0.19") == below
+  expect is_kept(statements, "0.1", "0.2") == at
+  expect is_kept(statements, "0.1", "0.21") == above
+}
+
+test "every link of every limit counts" {
+  statements = "answer y = a\nlimit b = 0\nlimit 1 < a < 5"
+  expect is_kept(statements, "3")
+  expect not is_kept(statements, each("1", "5")) and not is_kept(statements, "3", "1")
+}
+
+test "a limit on the answer holds before and after it's rounded" {
+  expect work_out("answer y = a\nlimit y < 5000", "4999.7") fails :breaks_limit(..)
+  expect work_out("answer y = a\nlimit y <= 5000", "5000.3") fails :breaks_limit(..)
+  expect is_kept("answer y = a\nlimit y <= 5000", "4999.7")
+}
+
+test "a mistake has to be beyond the gap, on either side of the answer" {
+  statements = "answer y = a\nmistake m: b"
+  expect not is_kept(statements, "100", each("95", "100", "105"))
+  expect is_kept(statements, "100", each("94", "106", "-100"))
+  expect not is_kept(statements, "-100", "-104") and is_kept(statements, "-100", "-106")
+  expect not is_kept(statements, "0", "0") and is_kept(statements, "0", "0.001")
+}
+
+test "a gap can be an amount" {
+  statements = "answer y = a\nmistake m: b\ngap 2"
+  expect not is_kept(statements, "1", "3") and is_kept(statements, "500", "503")
+}
+
+test "rounding can neither close a gap nor make one" {
+  statements = "answer y = a\nmistake m: b\nround 1 figure"
+  expect not is_kept(statements, "100", "140") and not is_kept(statements, "149", "151")
+  expect not is_kept("answer y = a\nmistake m: b", "100", "105.4")
+}
+
+test "a mistake that's the solution in disguise is never kept" (a: u16, b: u16) {
+  disguise = each("(a - b) * (a + b)", "sqrt(a)^4 - sqrt(b)^4", "y * (sin(a)^2 + cos(a)^2)")
+  statements = "answer y = a^2 - b^2\nmistake m: {disguise}\ngap 0%"
+  expect work_out(statements, "{a}", "{b}") fails :too_close(..)
+}
+
+test "a formula with no result is named" {
+  expect work_out("let r = a / b\nanswer y = r", "1") fails :no_result("r", :division_by_zero)
+  expect work_out("answer y = a\nlimit ln(b) < 1", "1") fails :no_result("The limit ln(b) < 1", _)
+  expect work_out("answer y = a\nmistake m: sqrt(-a)", "1") fails :no_result(`"m"`, :not_real)
+}
