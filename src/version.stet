@@ -17,6 +17,17 @@ pub type Rejection =
   | no_result(subject: Text, fault: Fault)
   | breaks_limit(limit: Text, terms: List<Number>, relations: List<Relation>)
   | too_close(mistake: Text, wrong: Outcome, right: Outcome)
+  | repeated
+
+// The same for every version that's rejected for this reason.
+pub fn Rejection.title(self) -> Text {
+  match self {
+    :no_result(subject, fault) => "{subject} {fault.message}"
+    :breaks_limit(limit, _, _) => "Breaks {limit}"
+    :too_close(mistake, _, _) => "Too close to \"{mistake}\""
+    :repeated => "Same values as another version"
+  }
+}
 
 // This is the only way to make a Version. It's given the values as text, and nothing else about how
 // they were chosen, so the answer can only come from what students see.

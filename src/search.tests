@@ -1,0 +1,81 @@
+const wall: Str = embed "../examples/wall.txt"
+
+fn finished(text: Str) -> Search {
+  var search = Search.new(Exercise.parse(text))
+  search.advance(max_tries)
+  search
+}
+
+fn values_in(search: Search) -> List<List<Text>> { search.batch.versions.map(kept => kept.values) }
+
+test "the example gives all its versions, and accounts for every sample" {
+  search = finished(wall)
+  expect search.status() == :complete and Set.of(values_in(search)).size == 30
+  expect search.tried == 30 + search.reasons.sum(reason => reason.count)
+  expect search.summary() == "30 of 30 versions found, in {search.tried} tries."
+}
+
+test "the versions depend on the seed, and not on how the work is sliced" {
+  var sliced = Search.new(Exercise.parse(wall))
+  while sliced.status() is :running { sliced.advance(7) }
+  expect values_in(sliced) == values_in(finished(wall))
+  expect values_in(sliced) != values_in(finished("{wall}seed 2"))
+}
+
+test "a shortage is exact when every combination can be tried" {
+  search = finished(`{a = 1 to 3} {b = 1 to 3}` + "\n---\nanswer y = a * b\nmistake Added: a + b")
+  expect search.summary()
+    == "12 short: only 8 of 20 versions can be made. Every combination of values was tried."
+  [reason] = search.reasons else panic("there should be one reason")
+  expect reason.title == `Too close to "Added"` and reason.examples[0].values == ["2", "2"]
+}
+
+test "a question with no ranges has one version" {
+  expect finished("2 and 2?\n---\nanswer y = 4").summary().starts_with("19 short: only 1 of 20")
+}
+
+test "a search of too many combinations gives up, and keeps no version twice" {
+  set_time_limit(120s)
+  search = finished(`{a = 1 to 100001}` + "\n---\nanswer y = a\nlimit a <= 100\nversions 200")
+  expect search.status() == :gave_up
+    and search.summary().ends_with("100,000 tries. More may exist.")
+  expect Set.of(values_in(search)).size == search.batch.versions.size
+  expect search.reasons.any(reason => reason.title == Rejection.repeated.title())
+}
+
+test "more combinations than fit in an Int can be sampled" {
+  ranges = ["a", "b", "c"].map(name => "\{{name} = 1 to 999999999999}").join(" ")
+  expect finished("{ranges}\n---\nanswer y = a + b + c").status() == :complete
+}
+
+type Small = Int where -6 <= it <= 6
+
+test "the versions are just those that a plain count finds" (
+  low: Small,
+  floor: Small,
+  wanted: u8,
+  seed: u8,
+) {
+  search = finished("""
+    \{a = {low} to 6} \{b = -3 to 4 step 2}
+    ---
+    answer y = a * b
+    limit y > {floor}
+    mistake Added: a + b
+    gap 25%
+    versions {Int(wanted) + 1}
+    seed {seed}
+    """)
+
+  var fit = Set<List<Text>>()
+  for a in low..=6 {
+    for b in [-3, -1, 1, 3] {
+      if a * b > floor and 4 * (a + b - a * b).abs() > (a * b).abs() { fit.add(["{a}", "{b}"]) }
+    }
+  }
+
+  found = Set.of(values_in(search))
+  expect fit.has_all(found) and found.size == search.batch.versions.size
+  expect found.size == min(fit.size, Int(wanted) + 1)
+  expect search.summary().contains("short") == (fit.size <= wanted)
+}
