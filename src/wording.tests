@@ -1,0 +1,34 @@
+fn exercise_with(statements: Str) -> Exercise {
+  Exercise.parse(`{a = 0} {b = 0}` + "\n---\n{statements}")
+}
+
+fn explanation(statements: Str, a: Str, b: Str) -> Text {
+  exercise = exercise_with(statements)
+  _ = Version.work_out(exercise, [a, b]) catch rejection { return explain(exercise, rejection) }
+  "kept"
+}
+
+test "the key sets each result beside its cause" {
+  exercise = exercise_with("answer y = a * b [m²]\nmistake Added: a + b\nmistake Divided: a / b")
+  version = Version.work_out(exercise, ["30", "4.0"])
+  expect named_values(exercise, version.values) == "a = 30, b = 4.0"
+  expect key_lines(exercise, version)
+    == [" 120 m²  Right answer", "34.0 m²  Wrong: Added", "7.50 m²  Wrong: Divided"]
+}
+
+test "the key says when two mistakes can't be told apart" {
+  exercise = exercise_with("answer y = a\nmistake Added: a + b\nmistake Multiplied: a * b")
+  expect key_lines(exercise, Version.work_out(exercise, ["2", "2"]))[1..] == [
+    `4.00  Wrong: Added (or "Multiplied", too close to tell)`,
+    `4.00  Wrong: Multiplied (or "Added", too close to tell)`,
+  ]
+}
+
+test "a rejection is explained with its numbers" {
+  expect explanation("answer y = a / b\nlimit 1 <= y < 200", "2", "3")
+    == "1 <= 0.66666667 < 200 is false."
+  expect explanation("answer y = a\nlimit y > 2e10", "1", "0") == "1 > 2e10 is false."
+  expect explanation("answer y = a [W]\nmistake m: b", "100", "102.5")
+    == "The mistake gives 103 W (102.5) and the answer is 100 W, within the gap of 5%."
+  expect explanation("answer y = a / b", "1", "0") == "y divides by zero."
+}
