@@ -1,17 +1,51 @@
 // The state of the editor, and what the user can do to it.
 import io
+import ./exercise { Exercise, Problem }
+import ./search { Search }
 import ./storage { ChangedElsewhere }
 import ./text_area { TextArea }
 
+// How many samples are tried between one look at the keyboard and the next.
+const tries_per_slice = 250
+
+pub type Samples = search(Search) | problem(Problem)
+
 pub data App {
   area: TextArea,
+  samples: Samples,
+  // The text that `samples` came from.
+  sampled: Text,
+  selected_sample: Size = 0,
   // The text as it was last read or saved.
   saved: Text,
   // Why the last save failed, if it did.
   save_problem: Text? = none,
 }
 
-pub fn App.new(text: Str) -> App { App { area: TextArea.new(text), saved: text } }
+pub fn App.new(text: Str) -> App {
+  App { area: TextArea.new(text), samples: start_sampling(text), sampled: text, saved: text }
+}
+
+fn start_sampling(text: Str) -> Samples {
+  var search = Search.new(Exercise.parse(text) catch problem { return :problem(problem) })
+  search.advance(tries_per_slice)
+  :search(search)
+}
+
+// Starts the sampling again if the text has changed.
+pub fn App.follow_text(edit self) {
+  text = @area.text()
+  if text == @sampled { return }
+
+  @samples = start_sampling(text)
+  @sampled = text
+}
+
+pub fn App.is_sampling(self) -> Bool { @samples is :search(search) and search.status() is :running }
+
+pub fn App.sample_more(edit self) {
+  if edit @samples is :search(search) { search.advance(tries_per_slice) }
+}
 
 pub fn App.is_saved(self) -> Bool { @area.text() == @saved }
 

@@ -1,7 +1,9 @@
 // What the screen shows, and what each key does.
+import scan
 import extra/term_ui as ui
 import extra/tui { Style }
 import ./app { App }
+import ./samples_view
 import ./text_area
 
 const save_interval = 1s
@@ -12,6 +14,17 @@ const alarm = Style { color: :red, bold: true }
 pub fn show(edit app: App, file: Path) {
   title = "{file.display()}{if app.is_saved() { "" } else { " *" }}"
   ui.panel(title, height: :fill, () => text_area.show("source", edit app.area, []))
+  app.follow_text()
+  if app.is_sampling() and ui.every("sample", 1ms) { app.sample_more() }
+
+  ui.panel("Samples", height: :percent(45), () => match app.samples {
+    :search(search) => samples_view.show(search, edit app.selected_sample)
+    :problem(problem) => {
+      line = scan.position(app.sampled, problem.offset).line
+      ui.text("Line {line}: {problem.message}", style: alarm)
+    }
+  })
+
   if app.save_problem is some(problem) { ui.text("Not saved: {problem}", style: alarm) }
 
   needs_save = not app.is_saved() or app.save_problem is not none

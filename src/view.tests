@@ -1,19 +1,59 @@
 // A Session runs the view with no terminal.
-
 import system { FakeDisk }
 
 with Fs, Disk, FileInfo, FileControl = FakeDisk.new()
 
+const wall: Str = embed "../examples/wall.txt"
+const down = "\x1b[B"
+const end = "\x1b[F"
+const page_down = "\x1b[6~"
+
+type Editor { app: App, session: ui.Session }
+
+fn open(text: Str, size: (Int, Int) = (100, 36)) -> Editor {
+  Editor { app: App.new(text), session: ui.Session.new(size) }
+}
+
 // Returns the text on the screen after these keys are typed.
-fn screen_after(keys: Str) -> Text {
-  var app = App.new(""), session = ui.Session.new((80, 24))
-  session.send_keys(keys)
+fn Editor.press(edit self, keys: Str) -> Text {
+  @session.send_keys(keys)
   frame =
-    session.render((edit provider) => with ui.View = edit provider { show(edit app, "wall.txt") })
+    @session.render((edit provider) => with ui.View = edit provider { show(edit @app, "wall.txt") })
+
   frame.text()
 }
 
-test "the screen shows what's typed, and the keys" {
-  screen = screen_after("A quiet wall")
-  expect screen.contains("A quiet wall") and screen.contains("quit")
+test "the samples follow each key" {
+  var editor = open("")
+  expect editor.press(`Square {x = 1 to 4}.`).contains("Line 1: end the question with")
+  expect editor.press("\r---\ranswer y = x^").contains("Line 3: expected a number")
+  expect editor.press("2").contains("16 short: only 4 of 20 versions")
+
+  screen = editor.press("\rmistake Doubled: 2 * x")
+  expect screen.contains("only 3 of 20") and screen.contains(`1× Too close to "Doubled"`)
+  expect screen.contains("x=2") and screen.contains("gives 4.00 and the answer is 4.00")
+}
+
+test "Tab goes to the samples, where a version is shown with its key" {
+  var editor = open(`Square {x = 3}.` + "\n---\nanswer y = x^2\nmistake Doubled: 2 * x")
+  screen = editor.press("\t{end}")
+  expect screen.contains("Square 3.") and screen.contains("9.00  Right answer")
+  expect screen.contains("6.00  Wrong: Doubled")
+}
+
+test "a long search goes on between keys" {
+  var editor = open(`{x = 1 to 2000}` + "\n---\nanswer y = x\nlimit x > 1995")
+  expect editor.press("").contains("Sampling:")
+  for _ in 0..8 {
+    editor.session.advance(1ms)
+    _ = editor.press("")
+  }
+
+  expect editor.press("").contains("15 short: only 5 of 20")
+}
+
+test "a screen of any size can be drawn and used" (columns: u8, rows: u8) {
+  var editor = open(wall, (Int(columns), Int(rows)))
+  _ = editor.press("{page_down}{down}\t{end}\t{down}")
+  expect editor.app.area.text() == wall
 }

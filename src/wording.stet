@@ -9,7 +9,7 @@ const detail_figures = 8
 
 pub fn named_values(exercise: Exercise, values: [Text]) -> Text {
   var pairs = List<Text>()
-  for index, range in exercise.question.ranges { pairs.push("{range.name} = {values[index]}") }
+  for index, range in exercise.question.ranges { pairs.push("{range.name}={values[index]}") }
   pairs.join(", ")
 }
 

@@ -1,0 +1,65 @@
+// The lower half of the screen: why samples were rejected, and the versions that were kept.
+import extra/term_ui as ui
+import extra/tui { Style }
+import ./exercise { Exercise }
+import ./search { Reason, Search }
+import ./version { Version }
+import ./wording
+
+const rejected = Style { color: :yellow }
+const right = Style { color: :green }
+const muted = Style { dim: true }
+
+// `selected` is a row of the list, which has the commonest reasons first and then the versions.
+pub fn show(search: Search, edit selected: Size) {
+  (exercise, versions) = (search.batch.exercise, search.batch.versions)
+  reasons = search.reasons.sorted_by(reason => -reason.count)
+  ui.text(search.summary(), style: summary_style(search))
+  ui.row(gap: 2, () => {
+    count = reasons.size + versions.size
+    selected = ui.list("samples", count, selected, width: :percent(45), row => {
+      if reasons.get(row) is some(reason) {
+        ui.label("✗ {reason.count.with_commas().pad_start(3)}× {reason.title}", style: rejected)
+      } else {
+        index = row - reasons.size
+        ui.label(version_row(exercise, versions[index], index + 1))
+      }
+    })
+
+    ui.scroll("details {selected}", () => {
+      if reasons.get(selected) is some(reason) {
+        show_reason(exercise, reason)
+      } else if versions.get(selected - reasons.size) is some(version) {
+        show_version(exercise, version)
+      }
+    })
+  })
+}
+
+fn summary_style(search: Search) -> Style {
+  match search.status() {
+    :running => muted
+    :complete => Style { color: :green, bold: true }
+    :exhausted | :gave_up => Style { color: :red, bold: true }
+  }
+}
+
+fn version_row(exercise: Exercise, version: Version, number: Size) -> Text {
+  answer = wording.with_unit(exercise, version.answer)
+  "✓ {"{number}".pad_start(3)}. {answer.pad_end(7)}  {wording.named_values(exercise, version.values)}"
+}
+
+fn show_reason(exercise: Exercise, reason: Reason) {
+  ui.text("{reason.title}, as in:", style: rejected)
+  for example in reason.examples {
+    ui.text(wording.named_values(exercise, example.values), style: muted)
+    ui.text(wording.explain(exercise, example.rejection))
+  }
+}
+
+fn show_version(exercise: Exercise, version: Version) {
+  ui.text(exercise.question.printed(version.values))
+  for index, line in wording.key_lines(exercise, version) {
+    ui.text(line, style: if index == 0 { right } else { muted })
+  }
+}
