@@ -1,6 +1,7 @@
 // The state of the editor, and what the user can do to it.
 import io
 import ./exercise { Exercise, Problem }
+import ./ranging
 import ./search { Search }
 import ./storage { ChangedElsewhere }
 import ./text_area { TextArea }
@@ -20,7 +21,11 @@ pub data App {
   saved: Text,
   // Why the last save failed, if it did.
   save_problem: Text? = none,
+  // What came of the last command. It's shown until the next key.
+  notice: Notice? = none,
 }
+
+pub data Notice { text: Text, is_warning: Bool }
 
 pub fn App.new(text: Str) -> App {
   App { area: TextArea.new(text), samples: start_sampling(text), sampled: text, saved: text }
@@ -45,6 +50,16 @@ pub fn App.is_sampling(self) -> Bool { @samples is :search(search) and search.st
 
 pub fn App.sample_more(edit self) {
   if edit @samples is :search(search) { search.advance(tries_per_slice) }
+}
+
+// The cursor is left after the new range's name, since she'll usually want a better one.
+pub fn App.make_range(edit self) {
+  change = ranging.propose(@area.text(), @area.cursor()) catch refusal {
+    @notice = Notice { text: refusal.message, is_warning: true }
+    return
+  }
+
+  @area.replace(change.span.start, change.span.end, change.replacement, change.name_end)
 }
 
 pub fn App.is_saved(self) -> Bool { @area.text() == @saved }

@@ -20,11 +20,11 @@ pub fn TextArea.text(self) -> Text { @editor.text() }
 
 pub fn TextArea.cursor(self) -> Size { @editor.before_cursor.size }
 
-// Replaces part of the text, as one step for undo.
-pub fn TextArea.replace(edit self, start: Size, end: Size, replacement: Str) {
+// Replaces part of the text, as one step for undo, and then moves the cursor.
+pub fn TextArea.replace(edit self, start: Size, end: Size, replacement: Str, cursor: Size) {
   @editor.end_undo_step()
   _ = @editor.replace(start, end, replacement)
-  @editor.end_undo_step()
+  @editor.set_cursor(cursor)
 }
 
 pub fn show(name: Str, edit area: TextArea, styles: [StyledRange]) {

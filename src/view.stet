@@ -8,28 +8,57 @@ import ./text_area
 
 const save_interval = 1s
 const alarm = Style { color: :red, bold: true }
+const success = Style { color: :green }
 
 // This runs again after every key or timer, so change the state only inside a handler, such as
 // `if ui.is_pressed(…)` or `if ui.every(…)`.
 pub fn show(edit app: App, file: Path) {
+  ui.intercept_keys(_ => {
+    app.notice = none
+    false
+  })
+
+  source_panel(edit app, file)
+  shortcuts(edit app, file)
+  app.follow_text()
+  samples_panel(edit app)
+  status_lines(app)
+
+  needs_save = not app.is_saved() or app.save_problem is not none
+  if needs_save and ui.every("save", save_interval) { app.autosave(file) }
+  if app.is_sampling() and ui.every("sample", 1ms) { app.sample_more() }
+}
+
+fn source_panel(edit app: App, file: Path) {
   title = "{file.display()}{if app.is_saved() { "" } else { " *" }}"
   ui.panel(title, height: :fill, () => text_area.show("source", edit app.area, []))
-  app.follow_text()
-  if app.is_sampling() and ui.every("sample", 1ms) { app.sample_more() }
+}
 
-  ui.panel("Samples", height: :percent(45), () => match app.samples {
+fn shortcuts(edit app: App, file: Path) {
+  if ui.is_pressed(:char('r'), mods: :ctrl, help: "number to range") {
+    app.make_range()
+    ui.focus("source")
+  }
+
+  if ui.is_pressed(:char('s'), mods: :ctrl) { app.overwrite(file) }
+  if ui.is_pressed(:char('q'), mods: :ctrl, help: "quit") { ui.quit() }
+}
+
+fn samples_panel(edit app: App) {
+  ui.panel("Samples (Tab)", height: :percent(45), () => match app.samples {
     :search(search) => samples_view.show(search, edit app.selected_sample)
     :problem(problem) => {
       line = scan.position(app.sampled, problem.offset).line
       ui.text("Line {line}: {problem.message}", style: alarm)
     }
   })
+}
 
+fn status_lines(app: App) {
   if app.save_problem is some(problem) { ui.text("Not saved: {problem}", style: alarm) }
+  if app.notice is some(notice) {
+    ui.text(notice.text, style: if notice.is_warning { alarm } else { success })
+  }
 
-  needs_save = not app.is_saved() or app.save_problem is not none
-  if needs_save and ui.every("save", save_interval) { app.autosave(file) }
-  if ui.is_pressed(:char('s'), mods: :ctrl) { app.overwrite(file) }
-  if ui.is_pressed(:char('q'), mods: :ctrl, help: "quit") { ui.quit() }
   ui.key_help()
 }

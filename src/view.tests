@@ -57,3 +57,13 @@ test "a screen of any size can be drawn and used" (columns: u8, rows: u8) {
   _ = editor.press("{page_down}{down}\t{end}\t{down}")
   expect editor.app.area.text() == wall
 }
+
+test "Ctrl-R makes a range that's ready to be named, and Ctrl-Z takes it back" {
+  var editor = open("A 20 cm wall at 80 °C")
+  expect editor.press("\x12\x7f\x7fL").contains(`A {L = 15 to 25 step 1} cm wall at 80 °C`)
+  expect editor.press("\x12").contains(`wall at {x1 = 60 to 100 step 1} °C`)
+  expect editor.press("\x12").contains("There's no plain number")
+
+  screen = editor.press("\x1a")
+  expect screen.contains(`step 1} cm wall at 80 °C`) and not screen.contains("no plain number")
+}

@@ -1,0 +1,44 @@
+import ./question { Question }
+
+// In both texts, | marks the cursor.
+fn ranged(marked: Str) -> Text {
+  var text = marked.replace("|", "")
+  change = propose(text, marked.find_or_end('|'))
+  text = text[..change.span.start] + change.replacement + text[change.span.end..]
+  text.insert(change.name_end, "|")
+  text
+}
+
+test "a number becomes a range around itself, as round as it was" {
+  expect ranged("0.2|0 m") == `{x1| = 0.15 to 0.25 step 0.01} m`
+  expect ranged("1200| W") == `{x1| = 900 to 1500 step 100} W`
+  expect ranged("|20.") == `{x1| = 15 to 25 step 1}.`
+  expect ranged("|1, so") == `{x1| = 1 to 2 step 1}, so`
+}
+
+test "a minus sign goes into the range, and a dash doesn't" {
+  expect ranged(each("at -8| °C", "at −8| °C")) == `at {x1| = -10 to -6 step 1} °C`
+  expect ranged("5-8|") == `5-{x1| = 6 to 10 step 1}`
+}
+
+test "it takes the next number, or else the last" {
+  expect ranged("4 a|nd 8") == `4 and {x1| = 6 to 10 step 1}`
+  expect ranged("4 and 8\n---\nlimit x1 < 5|")
+    == `4 and {x2| = 6 to 10 step 1}` + "\n---\nlimit x1 < 5"
+}
+
+test "numbers in ranges and words are left alone" {
+  expect ranged(`|CO2 in m^2, {x1 = 1 to 4}.`) fails :no_number
+  expect ranged("1,2|00 W") fails :unreadable
+}
+
+test "the range can be read, and has the number that it came from" (units: i16, places: u8) {
+  number = decimal_text(units, places % 4)
+  range = Question.parse(ranged("at {number}|.").replace("|", "")).ranges[0]
+  expect range.printed((units - range.low) / range.step) == number
+}
+
+test "any text can be searched for a number" (text: Text, cursor: u8) {
+  change = propose(text, text.first_bytes(cursor).size) catch _ { return }
+  expect text[change.span.start..change.span.end].bytes.any(byte => byte.is_digit())
+}
