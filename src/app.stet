@@ -1,9 +1,10 @@
 // The state of the editor, and what the user can do to it.
 import io
 import ./exercise { Exercise, Problem }
+import ./handout
 import ./ranging
-import ./search { Search }
-import ./storage { ChangedElsewhere }
+import ./search { Search, max_tries }
+import ./storage { ChangedElsewhere, Places }
 import ./text_area { TextArea }
 
 // How many samples are tried between one look at the keyboard and the next.
@@ -55,12 +56,34 @@ pub fn App.sample_more(edit self) {
 // The cursor is left after the new range's name, since she'll usually want a better one.
 pub fn App.make_range(edit self) {
   change = ranging.propose(@area.text(), @area.cursor()) catch refusal {
-    @notice = Notice { text: refusal.message, is_warning: true }
-    return
+    return @warn(refusal.message)
   }
 
   @area.replace(change.span.start, change.span.end, change.replacement, change.name_end)
 }
+
+// Exports the text as it is now, after any sampling that's still to be done.
+pub fn App.export(edit self, places: Places) {
+  @follow_text()
+  if edit @samples is :search(unfinished) { unfinished.advance(max_tries) }
+  :search(search) = @samples else return @warn("Not exported: finish the exercise first.")
+  if search.batch.versions.is_empty() { return @warn("Not exported: every sample was rejected.") }
+
+  name = write_export(places, search, @sampled) catch e { return @warn("Not exported: {e}") }
+  @notice = Notice {
+    text: "Exported to {places.exports.display()}/{name}. {search.summary()}",
+    is_warning: search.batch.missing() > 0,
+  }
+}
+
+// Returns the name of the new folder.
+fn write_export(places: Places, search: Search, source: Str) -> Text {
+  name = storage.next_export_name(places)
+  storage.export(places, name, handout.files(name, search, source))
+  name
+}
+
+fn App.warn(edit self, text: Str) { @notice = Notice { text, is_warning: true } }
 
 pub fn App.is_saved(self) -> Bool { @area.text() == @saved }
 

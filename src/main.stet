@@ -1,4 +1,4 @@
-// variants FILE
+// variants FILE [--out FOLDER]
 //
 // An editor for word problems whose numbers vary from student to student.
 import cli
@@ -7,22 +7,25 @@ import screen_io { ScreenIo }
 import terminal
 import extra/term_ui as ui
 import ./app { App }
-import ./storage
+import ./storage { Places }
 import ./view
 
 // Edits the word problem in FILE, which is saved as you type.
-data Options { file: cli.File }
+data Options {
+  file: cli.File,
+  out: cli.File?,  // put exports in this folder, in place of ./exports
+}
 
-Options is cli.Cli { file as "FILE" }
+Options is cli.Cli { file as "FILE", out as "--out FOLDER" }
 
 // How long the program has to finish after a signal such as SIGTERM.
 const time_to_stop = 5s
 
 // Takes over the terminal, runs the view until it ends, and then puts the terminal back.
-fn run_on_screen(edit app: App, file: Path) -> ui.Ending {
+fn run_on_screen(edit app: App, places: Places) -> ui.Ending {
   (ending, received) = terminal.full_screen(time_to_stop, screen => with ScreenIo = screen.io() {
     ui.run(edit app, (edit draft, edit provider) => with ui.View = edit provider {
-      view.show(edit draft, file)
+      view.show(edit draft, places)
     })
   })
 
@@ -33,12 +36,16 @@ fn run_on_screen(edit app: App, file: Path) -> ui.Ending {
 
 fn main() -> u8 {
   options = cli.read<Options>("variants") catch e { return cli.report(e) }
-  file = options.file.path()
-  text = storage.load(file) catch e { return io.report(1, "variants: {e}") }
+  places = Places {
+    file: options.file.path(),
+    exports: if options.out is some(folder) { folder.path() } else { "exports" },
+  }
+
+  text = storage.load(places.file) catch e { return io.report(1, "variants: {e}") }
 
   var app = App.new(text)
   exit_code: u8 = {
-    match run_on_screen(edit app, file) {
+    match run_on_screen(edit app, places) {
       :quit => 0
       :interrupted => 130  // as a shell reports Ctrl-C
     }
@@ -46,7 +53,7 @@ fn main() -> u8 {
     io.report(1, "variants: can't use the terminal: {e}")
   }
 
-  app.autosave(file)
+  app.autosave(places.file)
   if app.save_problem is some(problem) {
     Console.print(app.area.text())
     return io.report(1, "variants: the exercise is printed above, as it wasn't saved: {problem}")

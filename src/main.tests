@@ -6,6 +6,8 @@ import server/scenarios {
 
 const ctrl_q = "\x11"
 const ctrl_s = "\x13"
+const ctrl_x = "\x18"
+const squares = `Square {x = 2 to 3}.` + "\n---\nanswer y = x^2\nmistake Doubled: 2 * x"
 
 fn screen(editor: HostProcess) -> Text {
   var pane = tui.Pane.new(80, 24, 0)
@@ -99,5 +101,32 @@ test "it refuses a file that isn't text, and says so if there's no terminal" wit
 
     outcome = scenarios.run_command("wall.txt")
     expect outcome.exit_code == 1 and outcome.stderr.contains("can't use the terminal")
+  })
+}
+
+test "each export gets a new folder, and earlier ones are left alone" with scenarios {
+  scenarios.run(main, autostart: false, () => {
+    write_file("wall.txt", squares)
+    (arguments, folder) = each(("wall.txt", "exports"), ("wall.txt --out week/3", "week/3"))
+    editor = open(arguments)
+    press(editor, ctrl_x, "Exported to {folder}/wall-1. 19 short")
+    press(editor, "Now: {ctrl_x}", "Exported to {folder}/wall-2.")
+
+    expect read_file("{folder}/wall-1/questions/1.txt") == "wall-1, version 1\n\nSquare 3.\n"
+    expect read_file("{folder}/wall-2/questions/1.txt") == "wall-2, version 1\n\nNow: Square 3.\n"
+    expect (read_file("{folder}/wall-1/key.txt") else "").contains("6.00  Wrong: Doubled")
+  })
+}
+
+test "an export that fails says so, and leaves no folder" with scenarios {
+  scenarios.run(main, autostart: false, () => {
+    write_file("wall.txt", squares)
+    editor = open()
+    main_host().edit_disk(disk => disk.free_bytes = 40)
+    press(editor, ctrl_x, "Not exported")
+    expect read_file("exports/wall-1/questions/1.txt") is none
+
+    main_host().edit_disk(disk => disk.free_bytes = 1_000_000)
+    press(editor, ctrl_x, "Exported to exports/wall-1.")
   })
 }

@@ -1,5 +1,11 @@
 // Reads and writes files.
+import file_trees
 import io
+import system
+import ./handout
+
+// The exercise's file, and the folder that holds its exports.
+pub data Places { file: Path, exports: Path }
 
 // Another program has changed the exercise's file since this one read or saved it.
 pub data ChangedElsewhere {}
@@ -26,3 +32,31 @@ pub fn save(file: Path, text: Str, last_saved: Str) {
 }
 
 pub fn overwrite(file: Path, text: Str) { io.update(file, _ => copy text.bytes) }
+
+// Returns a name such as wall-3, whose number is above those of the earlier exports of wall.txt.
+pub fn next_export_name(places: Places) -> Text {
+  io.make_folders(places.exports)
+  prefix = "{stem(places.file.display())}-"
+  numbers = io.list_names(places.exports)
+    .filter_map(name => { u32.of(try (try name.strip_prefix(prefix)).to_int()) })
+
+  "{prefix}{Int(numbers.max() else 0) + 1}"
+}
+
+// A file's name, without its folder or its extension.
+fn stem(path: Str) -> Str {
+  name = path.cut_last('/').1 else path
+  before_dot = name.cut_last('.').0
+  if before_dot.is_empty() { name } else { before_dot }
+}
+
+expect stem("../week.3/wall.v2.txt") == "wall.v2" and stem("wall") == "wall"
+
+// The folder appears whole or not at all, and never replaces one that's there.
+pub fn export(places: Places, name: Str, files: [handout.File]) {
+  options = system.TreeOptions { max_total_bytes: Size.largest(), mode: 0o666 }
+  file_trees.save_tree_with("{places.exports}/{name}", options, (edit tree) => {
+    tree.add_folder(handout.questions_folder)
+    for file in files { tree.add_file(file.name, fill: add => add(file.text)) }
+  })
+}

@@ -4,6 +4,7 @@ import extra/term_ui as ui
 import extra/tui { Style }
 import ./app { App }
 import ./samples_view
+import ./storage { Places }
 import ./text_area
 
 const save_interval = 1s
@@ -12,20 +13,20 @@ const success = Style { color: :green }
 
 // This runs again after every key or timer, so change the state only inside a handler, such as
 // `if ui.is_pressed(…)` or `if ui.every(…)`.
-pub fn show(edit app: App, file: Path) {
+pub fn show(edit app: App, places: Places) {
   ui.intercept_keys(_ => {
     app.notice = none
     false
   })
 
-  source_panel(edit app, file)
-  shortcuts(edit app, file)
+  source_panel(edit app, places.file)
+  shortcuts(edit app, places)
   app.follow_text()
   samples_panel(edit app)
   status_lines(app)
 
   needs_save = not app.is_saved() or app.save_problem is not none
-  if needs_save and ui.every("save", save_interval) { app.autosave(file) }
+  if needs_save and ui.every("save", save_interval) { app.autosave(places.file) }
   if app.is_sampling() and ui.every("sample", 1ms) { app.sample_more() }
 }
 
@@ -34,13 +35,14 @@ fn source_panel(edit app: App, file: Path) {
   ui.panel(title, height: :fill, () => text_area.show("source", edit app.area, []))
 }
 
-fn shortcuts(edit app: App, file: Path) {
+fn shortcuts(edit app: App, places: Places) {
   if ui.is_pressed(:char('r'), mods: :ctrl, help: "number to range") {
     app.make_range()
     ui.focus("source")
   }
 
-  if ui.is_pressed(:char('s'), mods: :ctrl) { app.overwrite(file) }
+  if ui.is_pressed(:char('x'), mods: :ctrl, help: "export") { app.export(places) }
+  if ui.is_pressed(:char('s'), mods: :ctrl) { app.overwrite(places.file) }
   if ui.is_pressed(:char('q'), mods: :ctrl, help: "quit") { ui.quit() }
 }
 

@@ -1,7 +1,8 @@
 // A Session runs the view with no terminal.
 import system { FakeDisk }
+import unix { FakeProcess }
 
-with Fs, Disk, FileInfo, FileControl = FakeDisk.new()
+with Fs, Disk, FileInfo, FileControl = FakeDisk.new(), Process = FakeProcess.new()
 
 const wall: Str = embed "../examples/wall.txt"
 const down = "\x1b[B"
@@ -17,8 +18,9 @@ fn open(text: Str, size: (Int, Int) = (100, 36)) -> Editor {
 // Returns the text on the screen after these keys are typed.
 fn Editor.press(edit self, keys: Str) -> Text {
   @session.send_keys(keys)
-  frame =
-    @session.render((edit provider) => with ui.View = edit provider { show(edit @app, "wall.txt") })
+  frame = @session.render((edit provider) => with ui.View = edit provider {
+    show(edit @app, Places { file: "wall.txt", exports: "exports" })
+  })
 
   frame.text()
 }
@@ -66,4 +68,17 @@ test "Ctrl-R makes a range that's ready to be named, and Ctrl-Z takes it back" {
 
   screen = editor.press("\x1a")
   expect screen.contains(`step 1} cm wall at 80 °C`) and not screen.contains("no plain number")
+}
+
+test "nothing is exported from an unfinished exercise, or one with no versions" {
+  expect open(wall).press("\{\x18").contains("Not exported: finish the exercise")
+  expect open("?\n---\nanswer y = 1\nlimit y > 1")
+    .press("\x18")
+    .contains("every sample was rejected")
+  expect Fs.files.is_empty()
+}
+
+test "an export waits for the end of the search" {
+  var editor = open(`{x = 1 to 2000}` + "\n---\nanswer y = x\nlimit x > 1995")
+  expect editor.press("\x18").contains("Exported to exports/wall-1. 15 short: only 5 of 20")
 }
