@@ -47,6 +47,10 @@ pub fn App.follow_text(edit self) {
   @sampled = text
 }
 
+pub fn App.problem(self) -> Problem? {
+  if @samples is :problem(problem) { problem } else { none }
+}
+
 pub fn App.is_sampling(self) -> Bool { @samples is :search(search) and search.status() is :running }
 
 pub fn App.sample_more(edit self) {

@@ -3,6 +3,7 @@ import scan
 import extra/term_ui as ui
 import extra/tui { Style }
 import ./app { App }
+import ./highlight
 import ./samples_view
 import ./storage { Places }
 import ./text_area
@@ -32,7 +33,8 @@ pub fn show(edit app: App, places: Places) {
 
 fn source_panel(edit app: App, file: Path) {
   title = "{file.display()}{if app.is_saved() { "" } else { " *" }}"
-  ui.panel(title, height: :fill, () => text_area.show("source", edit app.area, []))
+  styles = highlight.styles(app.sampled, app.problem())
+  ui.panel(title, height: :fill, () => text_area.show("source", edit app.area, styles))
 }
 
 fn shortcuts(edit app: App, places: Places) {
