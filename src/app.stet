@@ -18,6 +18,7 @@ pub data App {
   // The text that `samples` came from.
   sampled: Text,
   selected_sample: Size = 0,
+  shows_help: Bool = false,
   // The text as it was last read or saved.
   saved: Text,
   // Why the last save failed, if it did.

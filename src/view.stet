@@ -3,12 +3,14 @@ import scan
 import extra/term_ui as ui
 import extra/tui { Style }
 import ./app { App }
+import ./help
 import ./highlight
 import ./samples_view
 import ./storage { Places }
 import ./text_area
 
 const save_interval = 1s
+const welcome = "Type a question, and press Ctrl-R to turn each of its numbers into a range. F1 shows what goes below it."
 const alarm = Style { color: :red, bold: true }
 const success = Style { color: :green }
 
@@ -25,6 +27,7 @@ pub fn show(edit app: App, places: Places) {
   app.follow_text()
   samples_panel(edit app)
   status_lines(app)
+  if app.shows_help and help.show() { app.shows_help = false }
 
   needs_save = not app.is_saved() or app.save_problem is not none
   if needs_save and ui.every("save", save_interval) { app.autosave(places.file) }
@@ -38,6 +41,7 @@ fn source_panel(edit app: App, file: Path) {
 }
 
 fn shortcuts(edit app: App, places: Places) {
+  if ui.is_pressed(:function(1), help: "help") { app.shows_help = true }
   if ui.is_pressed(:char('r'), mods: :ctrl, help: "number to range") {
     app.make_range()
     ui.focus("source")
@@ -51,6 +55,7 @@ fn shortcuts(edit app: App, places: Places) {
 fn samples_panel(edit app: App) {
   ui.panel("Samples (Tab)", height: :percent(45), () => match app.samples {
     :search(search) => samples_view.show(search, edit app.selected_sample)
+    :problem(_) if app.sampled.is_blank() => ui.text(welcome)
     :problem(problem) => {
       line = scan.position(app.sampled, problem.offset).line
       ui.text("Line {line}: {problem.message}", style: alarm)

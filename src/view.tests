@@ -82,3 +82,12 @@ test "an export waits for the end of the search" {
   var editor = open(`{x = 1 to 2000}` + "\n---\nanswer y = x\nlimit x > 1995")
   expect editor.press("\x18").contains("Exported to exports/wall-1. 15 short: only 5 of 20")
 }
+
+test "an empty exercise points to the help, which fits a small screen and takes no typing" {
+  var editor = open("", (80, 24))
+  expect editor.press("").contains("Type a question")
+
+  screen = editor.press("\x1bOPabc")
+  expect screen.contains("In the question") and screen.contains("saved as you type")
+  expect not editor.press("\x1b").contains("In the question") and editor.app.area.text() == ""
+}

@@ -1,0 +1,51 @@
+// The page that F1 shows.
+import extra/term_ui as ui
+import extra/tui { Style }
+import ./functions { Function }
+
+type Entry { sample: Str, meaning: Str }
+
+const question_entries = [
+  Entry { sample: `{L = 10 to 40 step 5}`, meaning: "a range" },
+  Entry { sample: `{k = 0.50 to 0.90}`, meaning: "steps by its last decimal place" },
+  Entry { sample: `{g = 9.81}  {L}  {{`, meaning: "a fixed value, L again, a brace" },
+]
+
+const statement_entries = [
+  Entry { sample: "let d = L / 100", meaning: "a step for the lines below" },
+  Entry { sample: "answer q = k * 50 / d [W/m²]", meaning: "the solution and its unit" },
+  Entry { sample: "limit 100 <= q < 400", meaning: "with < <= > >= = or !=" },
+  Entry { sample: "mistake Kept cm: k * 50 / L", meaning: "what a student did, and got" },
+  Entry { sample: "versions 20", meaning: "how many to make" },
+  Entry { sample: "round 3 figures", meaning: "or round 2 places" },
+  Entry { sample: "gap 5%", meaning: "or gap 0.5: a mistake's least distance" },
+  Entry { sample: "seed 1", meaning: "another seed gives other versions" },
+  Entry { sample: "# a note", meaning: "isn't read" },
+]
+
+// Returns true when the user closes it.
+pub fn show() -> Bool {
+  var is_closed = false
+  ui.dialog("help", "Help (Esc closes)", width: :fixed(76), () => {
+    section("In the question", question_entries)
+    section("Below a line of ---", statement_entries)
+    functions = Function.all.map(function => function.name).join(" ")
+    ui.text("Formulas have + - * / ^, pi and {functions}. Angles are in radians.")
+    ui.text("Ctrl-R turns the next number into a range, and Ctrl-X exports.")
+    ui.text("Tab moves between the text, the samples and their details.")
+    ui.text("Ctrl-Z undoes, and Alt-Z redoes. The text is saved as you type.")
+    if ui.is_pressed(:escape) or ui.is_pressed(:function(1)) { is_closed = true }
+  })
+
+  is_closed
+}
+
+fn section(title: Str, entries: [Entry]) {
+  ui.label(title, style: Style { bold: true })
+  for entry in entries {
+    ui.row(padding: (1, 0), () => {
+      ui.label(entry.sample, style: Style { color: :cyan }, width: :fixed(31))
+      ui.label(entry.meaning)
+    })
+  }
+}
