@@ -42,12 +42,17 @@ pub fn decimal_text(units: Int, places: Size) -> Text {
 
 pub fn Range.size(self) -> Int { (@high - @low) / @step + 1 }
 
-// Returns one of the range's values, as students see it.
-pub fn Range.printed(self, index: Int) -> Text {
+fn Range.units(self, index: Int) -> Int {
   require 0 <= index < @size()
 
-  decimal_text(@low + index * @step, @places)
+  claim @low <= result <= @high
+  claim (result - @low) % @step == 0
+
+  @low + index * @step
 }
+
+// Returns one of the range's values, as students see it.
+pub fn Range.printed(self, index: Int) -> Text { decimal_text(@units(index), @places) }
 
 pub fn Question.names(self) -> List<Text> { @ranges.map(range => range.name) }
 

@@ -19,6 +19,8 @@ pub type Search {
   pub readonly reasons: List<Reason> = [],
   order: Order,
 }
+  // Every sample is either kept or counted under a reason.
+  claim @tried == @batch.versions.size + @reasons.sum(reason => reason.count)
 
 // The combinations' numbers in the order that they're tried, unless there are too many to list.
 type Order = shuffled(Frozen<List<Size>>) | random(Rng)
@@ -52,6 +54,9 @@ fn count_combinations(ranges: [Range]) -> Int? {
 }
 
 pub fn Search.status(self) -> Status {
+  // A search never ends short without a status that says so.
+  claim (result is :complete) == (@batch.versions.size == @batch.exercise.settings.versions)
+
   if @batch.missing() == 0 { return :complete }
   match @order {
     :shuffled(numbers) => if @tried < numbers.size { :running } else { :exhausted }
@@ -65,8 +70,8 @@ pub fn Search.advance(edit self, tries: Size) {
     if @status() is not :running { return }
 
     values = @next_values()
+    @batch.offer(values) catch rejection { record(edit @reasons, Example { values, rejection }) }
     @tried += 1
-    @batch.offer(values) catch rejection { @record(Example { values, rejection }) }
   }
 }
 
@@ -89,12 +94,12 @@ fn combination(ranges: [Range], number: Size) -> List<Text> {
   values
 }
 
-fn Search.record(edit self, take example: Example) {
+fn record(edit reasons: List<Reason>, take example: Example) {
   title = example.rejection.title()
-  position = @reasons.find_where(known => known.title == title) else @reasons.size
-  if position == @reasons.size { @reasons.push(Reason { title }) }
+  position = reasons.find_where(known => known.title == title) else reasons.size
+  if position == reasons.size { reasons.push(Reason { title }) }
 
-  edit reason = @reasons[position]
+  edit reason = reasons[position]
   reason.count += 1
   if reason.examples.size < examples_per_reason { reason.examples.push(Frozen.of(example)) }
 }

@@ -12,6 +12,8 @@ pub type Version {
   pub readonly answer: Outcome,
   pub readonly wrong_results: List<Outcome>,
 }
+  // The key never prints the right answer as a wrong result.
+  claim every wrong in @wrong_results { wrong.rounded.text != @answer.rounded.text }
 
 pub type Rejection =
   | no_result(subject: Text, fault: Fault)
@@ -34,6 +36,23 @@ pub fn Rejection.title(self) -> Text {
 pub fn Version.work_out(exercise: Exercise, values: [Text]) -> Version {
   require values.size == exercise.question.ranges.size
 
+  spec solved = solve(exercise, values)
+  claim if succeeds {
+    result.values == values
+      and is_outcome_of(exercise, result.answer, solved[exercise.answer.position])
+  }
+
+  claim if succeeds {
+    every limit in exercise.limits { is_met(limit, solved) }
+  }
+
+  claim if succeeds {
+    result.wrong_results.size == exercise.mistakes.size
+      and every index, wrong in result.wrong_results {
+        is_told_apart(exercise, exercise.mistakes[index], solved, result.answer, wrong)
+      }
+  }
+
   variables = solve(exercise, values)
   answer = outcome(exercise, variables[exercise.answer.position]) catch fault {
     fail Rejection.no_result(exercise.answer.name, fault)
@@ -42,17 +61,53 @@ pub fn Version.work_out(exercise: Exercise, values: [Text]) -> Version {
   // An answer of 4999.7 is below 5000, but the 5000 in the key wouldn't be.
   var as_in_key = copy variables
   as_in_key[exercise.answer.position] = answer.rounded.value
-  for limit in exercise.limits {
+  for at, limit in exercise.limits {
+    invariant every earlier in exercise.limits[..at] { is_met(earlier, variables) }
+
     check_limit(limit, variables)
     check_limit(limit, as_in_key)
   }
 
   var wrong_results = List<Outcome>()
-  for mistake in exercise.mistakes {
+  for at, mistake in exercise.mistakes {
+    invariant wrong_results.size == at
+    invariant every index, wrong in wrong_results {
+      is_told_apart(exercise, exercise.mistakes[index], variables, answer, wrong)
+    }
+
     wrong_results.push(wrong_result(exercise, mistake, variables, answer))
   }
 
   Version { values, answer, wrong_results }
+}
+
+spec fn is_outcome_of(exercise: Exercise, found: Outcome, value: Number) -> Bool {
+  identical(found.unrounded, value)
+    and identical(found.rounded, rounding.round(value, exercise.settings.precision) catch _ {
+      return false
+    })
+}
+
+spec fn is_met(limit: Limit, variables: [Number]) -> Bool {
+  every index in 0..limit.relations.size { is_link_met(limit, index, variables) }
+}
+
+spec fn is_link_met(limit: Limit, index: Int, variables: [Number]) -> Bool {
+  left = limit.terms[index].evaluate(variables) catch _ { return false }
+  right = limit.terms[index + 1].evaluate(variables) catch _ { return false }
+  holds(limit.relations[index], left.compare(right))
+}
+
+spec fn is_told_apart(
+  exercise: Exercise,
+  mistake: Mistake,
+  variables: [Number],
+  right: Outcome,
+  wrong: Outcome,
+) -> Bool {
+  value = mistake.formula.evaluate(variables) catch _ { return false }
+  is_outcome_of(exercise, wrong, value)
+    and (are_apart(exercise.settings.gap, right, wrong) catch _ { false })
 }
 
 // Returns the question's values as numbers, followed by each quantity.
@@ -72,6 +127,8 @@ fn outcome(exercise: Exercise, take unrounded: Number) -> Outcome {
 }
 
 fn check_limit(limit: Limit, variables: [Number]) {
+  claim if succeeds { is_met(limit, variables) }
+
   var terms = List<Number>()
   for term in limit.terms {
     terms.push(term.evaluate(variables) catch fault {
@@ -83,6 +140,16 @@ fn check_limit(limit: Limit, variables: [Number]) {
     if not allows(relation, terms[index].compare(terms[index + 1])) {
       fail Rejection.breaks_limit(limit.text, terms, limit.relations)
     }
+  }
+}
+
+spec fn holds(relation: Relation, order: Int) -> Bool {
+  if order < 0 {
+    relation is :below | :at_most | :unequal
+  } else if order == 0 {
+    relation is :at_most | :equal | :at_least
+  } else {
+    relation is :above | :at_least | :unequal
   }
 }
 
@@ -103,6 +170,8 @@ fn wrong_result(
   variables: [Number],
   right: Outcome,
 ) -> Outcome {
+  claim if succeeds { is_told_apart(exercise, mistake, variables, right, result) }
+
   {
     wrong = outcome(exercise, mistake.formula.evaluate(variables))
     if not are_apart(exercise.settings.gap, right, wrong) {
