@@ -42,7 +42,7 @@ test "what's zero on paper is zero here" {
 test "a function outside its domain has no result" {
   expect value_of(each("sqrt(ΔT)", "ln(0)", "log10(ΔT)", "asin(x)")) fails Fault.not_real
   expect value_of("tan(pi / 2)") fails Fault.division_by_zero
-  expect value_of("exp(1000)") fails Fault.too_large
+  expect value_of(each("exp(1000)", "sin(1e13)")) fails Fault.too_large
 }
 
 test "a slip is explained where it is" {

@@ -23,6 +23,9 @@ pub table Function | argument_count: Int {
   max              | 2
 }
 
+// Beyond this many radians, a real value of a sine could be mistaken for noise.
+const max_angle = 1e6
+
 pub fn Function.apply(self, arguments: [Number]) -> Number {
   require arguments.size == @argument_count
 
@@ -58,5 +61,6 @@ fn float_argument(value: Number) -> F64 {
 
 // No float is exactly pi, so the zeros of a sine or a cosine come out as noise.
 fn wave(value: F64, angle: F64) -> Number {
+  if angle.abs() > max_angle { fail Fault.too_large }
   if is_noise(value, angle) { Number.whole(0) } else { Number.from_float(value) }
 }

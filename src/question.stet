@@ -20,15 +20,16 @@ type Piece = words(Text) | value(Size)
 
 pub type Question { pieces: List<Piece>, pub readonly ranges: List<Range> }
 
+const max_places = 18
 const decimal_bytes = ascii_set("0123456789.")
 const letters = ascii_set_where(byte => byte.is_letter())
 const braces = ascii_set(`{}`)
 
-// Reads a number such as -12 or 0.50. Returns none if it has too many digits for Units.
+// Reads a number such as -12 or 0.50. Returns none if it has more than 18 digits.
 pub fn Decimal.parse(text: Str) -> Decimal? {
   (whole, after_point) = text.cut('.')
   decimals = after_point else ""
-  if not decimals.bytes.all(byte => byte.is_digit()) { return none }
+  if not decimals.bytes.all(byte => byte.is_digit()) or decimals.size > max_places { return none }
   Decimal { units: try Units.of(try "{whole}{decimals}".to_int()), places: decimals.size }
 }
 

@@ -37,6 +37,7 @@ test "a slip is explained where it is" {
   expect problem_in(`{L = 1 to 2 step 0}`) == "4: a step has to be above 0"
   expect problem_in(`{L = 1 to 2 cm}`).starts_with("12: expected }")
   expect problem_in(`{L = 0.000000001 to 1000000000}`).contains("more than 18 digits")
+  expect problem_in("\{L = 0.{"0".repeat(6000)}1}").contains("up to 18 digits")
   expect problem_in(`a } b`).starts_with("2: this } closes nothing")
 }
 
