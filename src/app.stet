@@ -21,10 +21,18 @@ pub data App {
   shows_help: Bool = false,
   // The text as it was last read or saved.
   saved: Text,
-  // Why the last save failed, if it did.
-  save_problem: Text? = none,
+  save_problem: SaveProblem? = none,
   // What came of the last command. It's shown until the next key.
   notice: Notice? = none,
+}
+
+pub type SaveProblem = changed_elsewhere | failed(Text)
+
+pub fn SaveProblem.message(self) -> Text {
+  match self {
+    :changed_elsewhere => "another program changed the file"
+    :failed(reason) => reason
+  }
 }
 
 pub data Notice { text: Text, is_warning: Bool }
@@ -99,8 +107,8 @@ pub fn App.autosave(edit self, file: Path) {
 
   storage.save(file, @area.text(), @saved) catch e {
     @save_problem = match e {
-      ChangedElsewhere(_) => "another program changed the file (Ctrl-S overwrites it)"
-      io.Error(reason) => "{reason}"
+      ChangedElsewhere(_) => :changed_elsewhere
+      io.Error(reason) => :failed("{reason}")
     }
 
     return
@@ -109,12 +117,11 @@ pub fn App.autosave(edit self, file: Path) {
   @saved = @area.text()
 }
 
-pub fn App.overwrite(edit self, file: Path) {
-  storage.overwrite(file, @area.text()) catch e {
-    @save_problem = "{e}"
-    return
-  }
+// Saves now. This overwrites another program's change, but only once she's been told of it.
+pub fn App.save(edit self, file: Path) {
+  if @save_problem is not some(:changed_elsewhere) { return @autosave(file) }
 
+  storage.overwrite(file, @area.text()) catch e { return @warn("Not saved: {e}") }
   @saved = @area.text()
   @save_problem = none
 }

@@ -4,6 +4,7 @@
 import cli
 import io
 import screen_io { ScreenIo }
+import system
 import terminal
 import extra/term_ui as ui
 import ./app { App }
@@ -56,7 +57,8 @@ fn main() -> u8 {
   app.autosave(places.file)
   if app.save_problem is some(problem) {
     Console.print(app.area.text())
-    return io.report(1, "variants: the exercise is printed above, as it wasn't saved: {problem}")
+    reason = system.unquoted_line(problem.message())
+    return io.report(1, "variants: the exercise is printed above, as it wasn't saved: {reason}")
   }
 
   exit_code

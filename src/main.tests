@@ -60,14 +60,14 @@ test "the last keys are saved however the editor is ended" with scenarios {
   })
 }
 
-test "two editors on one file don't overwrite each other until Ctrl-S" with scenarios {
+test "two editors on one file don't overwrite each other without a warning" with scenarios {
   scenarios.run(main, autostart: false, () => {
     write_file("wall.txt", "wall")
     (first, second) = (open(), open())
     first.type_text("brick ")
     expect becomes_true(2s, () => read_file("wall.txt") == "brick wall")
 
-    press(second, "stone ", "another program changed the file")
+    press(second, "stone {ctrl_s}", "another program changed the file")
     expect read_file("wall.txt") == "brick wall"
     second.type_text(ctrl_s)
     expect becomes_true(1s, () => read_file("wall.txt") == "stone wall")
@@ -128,5 +128,24 @@ test "an export that fails says so, and leaves no folder" with scenarios {
 
     main_host().edit_disk(disk => disk.free_bytes = 1_000_000)
     press(editor, ctrl_x, "Exported to exports/wall-1.")
+  })
+}
+
+test "two editors that export at once never mix their files" with scenarios {
+  scenarios.run(main, autostart: false, () => {
+    write_file("wall.txt", squares)
+    editors = [open(), open()]
+    for index, editor in editors { editor.type_text("Editor {index}. {ctrl_x}") }
+    for editor in editors { press(editor, "", "xported") }
+
+    expect read_file("exports/wall-1/key.txt") is not none
+    for index, editor in editors {
+      for name in ["wall-1", "wall-2"] {
+        for file in ["questions/1.txt", "exercise.txt"] {
+          is_theirs = (read_file("exports/{name}/{file}") else "").contains("Editor {index}.")
+          expect is_theirs == screen(editor).contains("Exported to exports/{name}.")
+        }
+      }
+    }
   })
 }

@@ -10,8 +10,10 @@ pub data Places { file: Path, exports: Path }
 // Another program has changed the exercise's file since this one read or saved it.
 pub data ChangedElsewhere {}
 
-// Drops what editors on Windows add.
-fn normalized(text: Str) -> Text { text.trim_prefix("\u{feff}").replace("\r\n", "\n") }
+// Drops a byte-order mark, and ends every line in LF.
+fn normalized(text: Str) -> Text {
+  text.trim_prefix("\u{feff}").replace("\r\n", "\n").replace("\r", "\n")
+}
 
 // A file that doesn't exist yet is an empty exercise.
 pub fn load(file: Path) -> Text {

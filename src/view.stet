@@ -48,7 +48,7 @@ fn shortcuts(edit app: App, places: Places) {
   }
 
   if ui.is_pressed(:char('x'), mods: :ctrl, help: "export") { app.export(places) }
-  if ui.is_pressed(:char('s'), mods: :ctrl) { app.overwrite(places.file) }
+  if ui.is_pressed(:char('s'), mods: :ctrl) { app.save(places.file) }
   if ui.is_pressed(:char('q'), mods: :ctrl, help: "quit") { ui.quit() }
 }
 
@@ -64,7 +64,11 @@ fn samples_panel(edit app: App) {
 }
 
 fn status_lines(app: App) {
-  if app.save_problem is some(problem) { ui.text("Not saved: {problem}", style: alarm) }
+  if app.save_problem is some(problem) {
+    advice = if problem is :changed_elsewhere { " (Ctrl-S overwrites it)" } else { "" }
+    ui.text("Not saved: {problem.message()}{advice}", style: alarm)
+  }
+
   if app.notice is some(notice) {
     ui.text(notice.text, style: if notice.is_warning { alarm } else { success })
   }
