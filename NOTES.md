@@ -14,3 +14,18 @@
 5. If I get fewer versions than I asked for, I'm told.
 6. The key always matches the questions beside it, and names the mistake behind each wrong result.
 7. I never lose what I typed, or the key to questions that I've already handed out.
+
+## Other rules
+- Arithmetic is exact, so 0.1 + 0.2 equals 0.3. Roots, logarithms, pi and the like are trusted to 12 figures: such values that agree that far are equal, and their difference is 0.
+- A tie rounds away from zero. A result rounded to figures gets an exponent below 0.0001 and from a billion up.
+- A limit that names the answer has to hold both before and after the answer is rounded. Steps and mistakes that use the answer get it unrounded.
+- The gap has to be there both before and after rounding, and a result that's exactly on it is too close.
+- A version is rejected if any formula divides by zero, has no real value, passes about 1e308, or takes the sine, cosine or tangent of more than a million radians. A result that's too small for a float may become 0.
+- A rejected sample is counted once, under the first reason: a repeat, then the steps and the answer, the limits, and the mistakes, each in the order written. Five examples are kept for each reason.
+- A range's values have up to 18 digits, and are all printed with as many decimal places as the most precise of its ends and step.
+- A range can't touch a digit, a decimal point or another range, since students would read a different number.
+- Multiplication has to be written with `*`, and `log` is refused in favor of `ln` or `log10`.
+- Only the first problem in the text is shown, and nothing is sampled or exported until it's mended. Two mistakes can't have one name.
+- Ctrl-R proposes about a quarter either way, and keeps the number's sign. It skips numbers in words, such as CO2, and refuses one with commas.
+- If another program changes the file, it isn't overwritten until Ctrl-S is pressed after the warning. Text that can't be saved at the end is printed, and the exit code is 1.
+- An edited file is saved with LF line endings and no byte-order mark.
