@@ -57,4 +57,4 @@ If there are too few good versions, the screen and the top of the key say how ma
 
 **Also proved:** a range's values lie between its ends and on its steps, every sample is either kept or counted as rejected, and a search is called complete just when it has as many versions as you asked for.
 
-**Only tested:** reading the exercise, the arithmetic and rounding, the test of the gap itself, limits on the rounded answer, that no good version is overlooked, the wording of a shortage, the exported files, saving and the screen. One test exports every good version of a wall with 96,075 combinations, and marks each printed question against the key with independent arithmetic.
+**Only tested:** reading the exercise, evaluating formulas, comparing, rounding and printing numbers, the test of the gap itself, limits on the rounded answer, that no good version is overlooked, the wording of a shortage, the exported files, saving and the screen. One test exports every good version of a wall with 96,075 combinations, and marks each printed question against the key with independent arithmetic.
