@@ -5,6 +5,7 @@
 - **May two mistakes give the same wrong result?** The spec only separates the right answer from each mistake, so such a version is kept, and the key says which results can't be told apart.
 - **What if a mistake has no result,** as when it divides by zero? The key would have nothing to identify, so the version is rejected.
 - **Is a short set exported?** Yes, with the shortage stated on the screen and at the top of the key. An empty set isn't.
+- **Is `{c} × 10^-8`, `{n} million` or `{p}%` one number?** It's taken as a number and its unit, so it's allowed, the formulas get just `c`, `n` or `p`, and she has to scale it there.
 
 ## Rules that must always hold
 1. A student who works from the numbers printed in the question gets the answer in the key.
@@ -23,7 +24,7 @@
 - A version is rejected if any formula divides by zero, has no real value, passes about 1e308, or takes the sine, cosine or tangent of more than a million radians. A result that's too small for a float may become 0.
 - A rejected sample is counted once, under the first reason: a repeat, then the steps and the answer, the limits, and the mistakes, each in the order written. Five examples are kept for each reason.
 - A range's values have up to 18 digits, and are all printed with as many decimal places as the most precise of its ends and step.
-- A range can't touch a digit, a decimal point or another range, since students would read a different number.
+- A range is refused where students could read a different number: beside a digit, a decimal point or another range, after a minus sign (`-{T}`), or as part of a grouped number (`1,{P}`, `{P} 000`), an exponent (`{c}e-8`, `5e{n}`) or a mixed number (`{d} 1/2`). A dash straight after a word, a number or a closing bracket isn't a minus sign, so `5-{n}` is allowed, and a range with negative values can't stand there without a space.
 - Multiplication has to be written with `*`, and `log` is refused in favor of `ln` or `log10`.
 - Only the first problem in the text is shown, and nothing is sampled or exported until it's mended. Two mistakes can't have one name.
 - Ctrl-R proposes about a quarter either way, and keeps the number's sign. It skips numbers in words, such as CO2, and refuses one with commas.

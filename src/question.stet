@@ -4,6 +4,7 @@ import big { Integer }
 import scan { Scanner }
 import unicode
 import ./formula
+import ./reading
 import ./rounding
 
 // A decimal number with its point left out, so 0.25 is 25 units at 2 places.
@@ -24,6 +25,9 @@ const max_places = 18
 const decimal_bytes = ascii_set("0123456789.")
 const letters = ascii_set_where(byte => byte.is_letter())
 const braces = ascii_set(`{}`)
+
+const misread_message =
+  "students would read this as part of the number beside it, or with its sign changed"
 
 // Reads a number such as -12 or 0.50. Returns none if it has more than 18 digits.
 pub fn Decimal.parse(text: Str) -> Decimal? {
@@ -85,8 +89,8 @@ pub fn Question.parse(text: Str) -> Question {
       question.pieces.push(:words(`}`))
     } else if input.eat(`{`) {
       position = question.read_value(edit input)
-      if touches_a_number(text[..start], text[input.offset()..]) {
-        fail input.error_at(start, "students would read this as part of the number beside it")
+      if question.ranges[position].can_be_misread(text[..start], text[input.offset()..]) {
+        fail input.error_at(start, misread_message)
       }
 
       question.pieces.push(:value(position))
@@ -96,11 +100,13 @@ pub fn Question.parse(text: Str) -> Question {
   }
 }
 
-// Students would see 2{a} or {a}.5 as a different number from the one that the formulas are given.
-fn touches_a_number(before: Str, after: Str) -> Bool {
-  before.bytes.last() is some('0'..='9' | '.')
-    or after.trim_prefix(".").bytes.first() is some('0'..='9')
-    or after.starts_with(`{`) and not after.starts_with(`{{`)
+// Whether students could read a different number from the one that the formulas are given, as in
+// 1,{a} or -{a}. All that matters of a value is its sign, and whether it has three whole digits.
+fn Range.can_be_misread(self, before: Str, after: Str) -> Bool {
+  one = 10.pow(@places)
+  reading.is_misread(before, "1", after)
+    or @low < 0 and reading.is_misread(before, "-1", after)
+    or @low / one < 1000 and @high / one >= 100 and reading.is_misread(before, "100", after)
 }
 
 // Reads what follows an opening brace, and returns the position of the range that it defines or

@@ -46,3 +46,65 @@ test "a range can't run into a neighboring number" {
   expect problem_in(text).contains("part of the number beside it")
   expect problem_in(`It's {a = 1}. Or {a}.`) == "none"
 }
+
+test "a range can't follow a thousands comma or a minus sign, or be part of an exponent" {
+  expect problem_in(`1,{P = 200 to 900}`).starts_with("2: students would read")
+  expect problem_in(`at -{T = 5 to 9}`).starts_with("4: students would read")
+  expect problem_in(`{x1 = 4.26 to 7.08 step 0.01}e-{x2 = 6 to 10 step 1}`)
+    .starts_with("0: students")
+  expect problem_in(`{T = 5 to 9}, not -{T}`).starts_with("19: students would read")
+}
+
+test "a range is refused if any of its values would be misread" {
+  expect problem_in(each(`1 {a = 1 to 100}`, `1 {a = 999.5 to 2000}`, `T{a = -1 to 9}`)) != "none"
+  expect problem_in(each(`1 {a = 1 to 99.9}`, `1 {a = 1000 to 2000}`, `T{a = 0 to 9}`)) == "none"
+}
+
+// The whole of the number that starts here, read as widely as a student might.
+fn number_from(text: Str, start: Size) -> Str {
+  var input = scan.new(text[start..])
+  follows_term = text[..start].bytes.last() is some(last) and (last.is_digit() or last.is_letter())
+  if not follows_term { _ = input.eat("-") }
+  digits = ascii_set("0123456789")
+  _ = input.eat(".")
+  if input.eat_while(digits).is_empty() { return "" }
+
+  loop {
+    joint = ["e-", "e+", "e", ".e-", ".e+", ".e", ".", ",", " "].first_where(joint => {
+      input.rest.strip_prefix(joint) is some(rest)
+        and (if joint == " " { rest.skip(0, digits) == 3 } else { rest.skip(0, digits) > 0 })
+    }) else return text[start..][..input.offset()]
+
+    _ = input.eat(joint)
+    input.skip_while(digits)
+  }
+}
+
+// Where each number starts, and its text.
+fn numbers_in(text: Str) -> List<(Size, Text)> {
+  var numbers = List<(Size, Text)>(), at: Size = 0
+  while at < text.size {
+    number = number_from(text, at)
+    if not number.is_empty() { numbers.push((at, number)) }
+    at += max(number.size, 1)
+  }
+
+  numbers
+}
+
+test "whatever stands beside a range that's accepted, a student reads just its value" {
+  bits = ["", "1", "500", ".", ",", " ", "-", "+", "e", "x"]
+  sides = bits.flat_map(a => bits.flat_map(b => bits.map(c => "{a}{b}{c}")))
+  var accepted = 0
+  for side in sides {
+    for (before, after) in [(side[..], ""), ("", side[..]), (side[..], " m"), ("at ", side[..])] {
+      for value in ["7", "-7", "277", "2.5"] {
+        question = Question.parse("({before}\{a = {value}}{after})") catch _ { continue }
+        expect numbers_in(question.printed([value])).has((before.size + 1, value))
+        accepted += 1
+      }
+    }
+  }
+
+  expect accepted > 8000
+}

@@ -44,7 +44,7 @@ test "a search of too many combinations gives up, and keeps no version twice" {
 }
 
 test "more combinations than fit in an Int can be sampled" {
-  ranges = ["a", "b", "c"].map(name => "\{{name} = 1 to 999999999999}").join(" ")
+  ranges = ["a", "b", "c"].map(name => "\{{name} = 1 to 999999999999}").join(", ")
   expect finished("{ranges}\n---\nanswer y = a + b + c").status() == :complete
 }
 

@@ -1,0 +1,74 @@
+// How a student reads a number that has other text beside it.
+import unicode
+
+const digits = ascii_set("0")
+
+// Whether `value`, printed between these two parts of a question, would be read as some other
+// number. The parts are as she typed them, and may have ranges of their own.
+pub fn is_misread(before: Str, value: Str, after: Str) -> Bool {
+  is_changed_by(outline(before), outline(value)) or continues_a_number(outline(after))
+}
+
+fn is_changed_by(before: Str, value: Str) -> Bool {
+  ["0", ".", "0,"].any(ending => before.ends_with(ending))
+    or ["0e", "0e-", "0e+", "0.e", "0.e-", "0.e+"].any(ending => before.ends_with(ending))
+    or before.ends_with("0 ") and starts_with_group(value)
+    or before.strip_suffix("-") is some(rest) and not ends_in_term(rest)
+    or value.starts_with("-") and ends_in_term(before)
+}
+
+fn continues_a_number(after: Str) -> Bool {
+  ["0", ".0", ",0", "½", " ½"].any(start => after.starts_with(start))
+    or ["e0", "e-0", "e+0"].any(start => after.trim_prefix(".").starts_with(start))
+    or after.strip_prefix(" ") is some(rest)
+      and (starts_with_group(rest) or starts_with_fraction(rest))
+}
+
+// A dash that follows a term is a hyphen or a subtraction, as in 5-8. Any other is a minus sign.
+fn ends_in_term(text: Str) -> Bool { text.bytes.last() is some('0' | 'a' | 'e') }
+
+// As after the space in 12 500.
+fn starts_with_group(text: Str) -> Bool { text.skip(0, digits) == 3 }
+
+// As after the space in 2 3/4.
+fn starts_with_fraction(text: Str) -> Bool {
+  text.starts_with("0") and text.trim_start_chars(digits).starts_with("/0")
+}
+
+// Keeps just the kind of each character that students can see. A range counts as one digit.
+fn outline(text: Str) -> Text {
+  var kinds = "", rest = text
+  while rest.next_char() is some(char) {
+    if char == '{' and not rest.starts_with(`{`) {
+      kinds.add("0")
+      rest = rest.cut('}').1 else ""
+    } else if not unicode.is_default_ignorable(char) {
+      kinds.add(kind_of(char))
+      if char == '{' { rest = rest[1..] }
+    }
+  }
+
+  kinds
+}
+
+// Characters of one kind have the same effect on a number that's beside them.
+fn kind_of(char: Char) -> Str {
+  match char {
+    ' ' => " "
+    '.' => "."
+    '+' => "+"
+    '−' => "-"
+    '/' | '\u{2044}' => "/"
+    'e' | 'E' => "e"
+    '°' | '%' => "a"
+    ',' | '\'' | '’' | '\u{a0}' | '\u{2009}' | '\u{202f}' => ","  // These group digits.
+    '¼'..='¾' | '⅐'..='⅞' => "½"
+    else => match unicode.category(char) {
+      :decimal_number => "0"
+      :dash_punctuation => "-"
+      // A script with no capitals may have no spaces either, so a dash after it can be a sign.
+      :uppercase_letter | :lowercase_letter | :close_punctuation => "a"
+      else => "?"
+    }
+  }
+}

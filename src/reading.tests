@@ -1,0 +1,40 @@
+// In each text, # marks the value.
+fn misreads(text: Str, value: Str) -> Bool {
+  (before, some(after)) = text.cut('#') else panic("the text has no #")
+  is_misread(before, value, after)
+}
+
+test "digits, points and separators run into a value" {
+  expect misreads(each("2#", "#0", "0.#", "#.5", "1,#", "#,000", "1'#", "1\u{202f}#", "２#"), "7")
+  expect not misreads(each("#", "It's #.", "1, #, 2", "a,#,b", "(#)", "# cm", "CO#", "$#"), "7")
+}
+
+test "a space joins only a group of three digits, or a fraction" {
+  expect misreads("1 #", each("277", "277.5"))
+    and misreads(each("# 000", "# 1/2", "# ½", "#¾"), "7")
+  expect not misreads("1 #", each("27", "2770", "-277")) and not misreads("# 20 cm bars", "7")
+  expect not misreads(each("# 1/s", "#/2", "1/#"), "7")
+}
+
+test "a minus sign changes a value, and a hyphen or a subtraction doesn't" {
+  expect misreads(each("-#", "at -#", "at −#", "at –#", "(-#)", "T=-#", "10^-#", "为-#"), "7")
+  expect not misreads(each("5-#", "x−#", "(x)-#", "5°-#°", "5 - #", "#-5", "a wall—#", "+#"), "7")
+}
+
+test "a value's own minus sign mustn't pass for a hyphen" {
+  expect misreads(each("T#", "(x)#"), "-7") and not misreads(each("at #", "T=#", "10^#"), "-7")
+}
+
+test "an exponent changes a value, on either side of the e" {
+  expect misreads(each("#e8", "#e-8", "#E+8", "#.e−8", "5.67e#", "5.67e-#", "5E+#", "5.e#"), "7")
+  expect not misreads(each("#eV", "#e-", "Re#", "type-#", "# × 10^-8", "10^#"), "7")
+}
+
+test "a neighboring range counts as a number, and a printed brace doesn't" {
+  expect misreads(each(`{a}#`, `{a = 1},#`, `{a}e-#`, `#{a}`, `#.{a}`, `# {a}/{b}`), "7")
+  expect not misreads(each(`{{#}}`, `{{a}}#`, `#{{a}}`, `{a}-#`, `{{{a}}}#`), "7")
+}
+
+test "an invisible character separates nothing" {
+  expect misreads(each("1\u{200b}#", "#\u{2060}0", "at -\u{2060}#"), "7")
+}
