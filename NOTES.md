@@ -27,6 +27,6 @@
 - A range is refused where students could read a different number: beside a digit, a decimal point or another range, after a minus sign (`-{T}`), or as part of a grouped number (`1,{P}`, `{P} 000`), an exponent (`{c}e-8`, `5e{n}`) or a mixed number (`{d} 1/2`). A dash straight after a word, a number or a closing bracket isn't a minus sign, so `5-{n}` is allowed, and a range with negative values can't stand there without a space.
 - Multiplication has to be written with `*`, and `log` is refused in favor of `ln` or `log10`.
 - Only the first problem in the text is shown, and nothing is sampled or exported until it's mended. Two mistakes can't have one name.
-- Ctrl-R proposes about a quarter either way, and keeps the number's sign. It skips numbers in words, such as CO2, and refuses one with commas.
+- Ctrl-R proposes about a quarter either way, and keeps the number's sign. It skips numbers in words, such as CO2 and s^-1. It refuses one with commas, and one whose range would be refused, such as either part of 5.67e-8.
 - If another program changes the file, it isn't overwritten until Ctrl-S is pressed after the warning. Text that can't be saved at the end is printed, and the exit code is 1.
 - An edited file is saved with LF line endings and no byte-order mark.

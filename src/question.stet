@@ -102,7 +102,7 @@ pub fn Question.parse(text: Str) -> Question {
 
 // Whether students could read a different number from the one that the formulas are given, as in
 // 1,{a} or -{a}. All that matters of a value is its sign, and whether it has three whole digits.
-fn Range.can_be_misread(self, before: Str, after: Str) -> Bool {
+pub fn Range.can_be_misread(self, before: Str, after: Str) -> Bool {
   one = 10.pow(@places)
   reading.is_misread(before, "1", after)
     or @low < 0 and reading.is_misread(before, "-1", after)

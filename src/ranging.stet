@@ -2,7 +2,8 @@
 // relies on parsing it.
 import unicode
 import ./exercise { find_divider }
-import ./question { Decimal, decimal_text }
+import ./question { Decimal, Range, Units, decimal_text }
+import ./reading
 
 pub data Span { start: Size, end: Size }
 
@@ -12,22 +13,29 @@ pub data Change { span: Span, replacement: Text, name_end: Size }
 pub table Refusal | message: Str {
   no_number       | "There's no plain number in the question to turn into a range."
   unreadable      | "Write that number with up to 18 digits and no commas first."
+  part_of_number  | "A range there would be read as part of a longer number. Write 5e-8 as 5 × 10^-8."
 }
 
 const number_bytes = ascii_set("0123456789.,")
 
 // Changes the number at the cursor, or else the next one, or else the last.
 pub fn propose(text: Str, cursor: Size) -> Change {
-  numbers = plain_numbers(text[..find_divider(text) else text.size])
+  question = text[..find_divider(text) else text.size]
+  numbers = plain_numbers(question)
   span = numbers.first_where(number => number.end >= cursor)
     else numbers.last()
     else fail Refusal.no_number
-  value = Decimal.parse(text[span.start..span.end].replace("−", "-")) else fail Refusal.unreadable
+  written = text[span.start..span.end].replace("−", "-").replace("–", "-")
+  value = Decimal.parse(written) else fail Refusal.unreadable
+  range = range_around(value, unused_name(text)) else fail Refusal.unreadable
+  if range.can_be_misread(question[..span.start], question[span.end..]) {
+    fail Refusal.part_of_number
+  }
 
-  opening = "\{{unused_name(text)}"
+  opening = "\{{range.name}"
   Change {
     span,
-    replacement: "{opening} = {range_around(value)}}",
+    replacement: "{opening} = {definition(range)}}",
     name_end: span.start + opening.size,
   }
 }
@@ -48,7 +56,7 @@ pub fn range_spans(question: Str) -> List<Span> {
   spans
 }
 
-// Leaves out the numbers inside ranges, and those in words such as CO2 and m^2.
+// Leaves out the numbers inside ranges, and those in words such as CO2, m^2 and s^-1.
 fn plain_numbers(question: Str) -> List<Span> {
   ranges = range_spans(question)
   var numbers = List<Span>(), at: Size = 0
@@ -59,9 +67,10 @@ fn plain_numbers(question: Str) -> List<Span> {
     // A full stop or a comma at the end is punctuation.
     digits = unicode.split_suffix_where(question[start..at], char => char is '.' | ',').0
     is_in_range = ranges.any(range => range.start <= start < range.end)
-    if not digits.is_empty() and not is_in_range and not ends_in_word(question[..start]) {
-      numbers.push(Span { start: start - sign_size(question[..start]), end: start + digits.size })
-    }
+    if digits.is_empty() or is_in_range { continue }
+
+    span = Span { start: start - sign_size(question[..start]), end: start + digits.size }
+    if not ends_in_word(question[..span.start]) { numbers.push(span) }
   }
 
   numbers
@@ -77,8 +86,11 @@ fn ends_in_word(text: Str) -> Bool {
 
 // The size of the minus sign at the end of `before`, or 0. In 5-10 the dash isn't a sign.
 fn sign_size(before: Str) -> Size {
-  rest = before.strip_suffix("-") else before.strip_suffix("−") else return 0
-  if ends_in_word(rest) { 0 } else { before.size - rest.size }
+  rest = before.strip_suffix("-")
+    else before.strip_suffix("−")
+    else before.strip_suffix("–")
+    else return 0
+  if reading.can_precede_sign(rest) { before.size - rest.size } else { 0 }
 }
 
 fn unused_name(text: Str) -> Text {
@@ -87,8 +99,9 @@ fn unused_name(text: Str) -> Text {
   "x{number}"
 }
 
-// About a quarter either way, keeping the number's sign and how round it is.
-fn range_around(value: Decimal) -> Text {
+// About a quarter either way, keeping the number's sign and how round it is. Returns none if
+// an end would have too many digits.
+fn range_around(value: Decimal, name: Str) -> Range? {
   var step = 1
   while value.places == 0 and value.units.abs() / step >= 100 and value.units / step % 10 == 0 {
     step *= 10
@@ -97,6 +110,10 @@ fn range_around(value: Decimal) -> Text {
   spread = max(value.units.abs() / step / 4, 1) * step
   low = if value.units > 0 { max(value.units - spread, step) } else { value.units - spread }
   high = if value.units < 0 { min(value.units + spread, -step) } else { value.units + spread }
-  places = value.places
-  "{decimal_text(low, places)} to {decimal_text(high, places)} step {decimal_text(step, places)}"
+  Range { name, low: try Units.of(low), high: try Units.of(high), step, places: value.places }
+}
+
+fn definition(range: Range) -> Text {
+  places = range.places
+  "{decimal_text(range.low, places)} to {decimal_text(range.high, places)} step {decimal_text(range.step, places)}"
 }

@@ -17,8 +17,9 @@ test "a number becomes a range around itself, as round as it was" {
 }
 
 test "a minus sign goes into the range, and a dash doesn't" {
-  expect ranged(each("at -8| °C", "at −8| °C")) == `at {x1| = -10 to -6 step 1} °C`
+  expect ranged(each("at -8| °C", "at −8| °C", "at –8| °C")) == `at {x1| = -10 to -6 step 1} °C`
   expect ranged("5-8|") == `5-{x1| = 6 to 10 step 1}`
+  expect ranged("(x)-8|") == `(x)-{x1| = 6 to 10 step 1}`
 }
 
 test "it takes the next number, or else the last" {
@@ -30,6 +31,34 @@ test "it takes the next number, or else the last" {
 test "numbers in ranges and words are left alone" {
   expect ranged(`|CO2 in m^2, {x1 = 1 to 4}.`) fails :no_number
   expect ranged("1,2|00 W") fails :unreadable
+}
+
+test "no part of a number with an exponent or a group of digits becomes a range" {
+  expect ranged(
+    each("|5.67e-8", "5.67e-|8", "5.67E+|8", "|5e8", "|12 500", "12 |500", "|2 1/2")
+  ) fails :part_of_number
+  expect ranged("|5.67 × 10^-8") == `{x1| = 4.26 to 7.08 step 0.01} × 10^-8`
+  expect ranged("|in s^-1") fails :no_number
+}
+
+test "a number is refused if its range would pass 18 digits" {
+  expect ranged("|900000000000000000") fails :unreadable
+}
+
+test "pressing it again and again never spoils a question" {
+  bits = ["", "5", "90", "500", ".", ",", " ", "-", "e", "^", `{{`, `}}`]
+  var changes = 0
+  for start in bits.flat_map(a => bits.flat_map(b => bits.map(c => "{a}{b}{c}"))) {
+    var text = "{start}8{start}"
+    for cursor in [text.size, 0, 0] {
+      change = propose(text, cursor) catch _ { continue }
+      text = text[..change.span.start] + change.replacement + text[change.span.end..]
+      expect Question.parse(text) succeeds
+      changes += 1
+    }
+  }
+
+  expect changes > 1000
 }
 
 test "the range can be read, and has the number that it came from" (units: i16, places: u8) {

@@ -9,6 +9,9 @@ pub fn is_misread(before: Str, value: Str, after: Str) -> Bool {
   is_changed_by(outline(before), outline(value)) or continues_a_number(outline(after))
 }
 
+// Whether a dash that follows this part of a question would be a minus sign.
+pub fn can_precede_sign(before: Str) -> Bool { not ends_in_term(outline(before)) }
+
 fn is_changed_by(before: Str, value: Str) -> Bool {
   ["0", ".", "0,"].any(ending => before.ends_with(ending))
     or ["0e", "0e-", "0e+", "0.e", "0.e-", "0.e+"].any(ending => before.ends_with(ending))
