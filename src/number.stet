@@ -6,8 +6,26 @@ import big { Integer }
 
 pub type Number = exact(Fraction) | approximate(F64)
 
-// The denominator is positive. The fraction needn't be in its lowest terms.
+// A fraction needn't be in its lowest terms.
 pub type Fraction { pub readonly numerator: Integer, pub readonly denominator: Integer }
+  claim @denominator.value() > 0
+
+// The claims about numbers use only these whole numbers, and none of this module's arithmetic.
+pub spec fn Fraction.top(self) -> Int { @numerator.value() }
+pub spec fn Fraction.bottom(self) -> Int { @denominator.value() }
+
+// Whether this is top ÷ bottom.
+pub spec fn Fraction.is_ratio(self, top: Int, bottom: Int) -> Bool {
+  @top() * bottom == top * @bottom()
+}
+
+// Whether this is exactly top ÷ bottom. It may be approximate only if one of them is very long.
+pub spec fn Number.is_ratio(self, top: Int, bottom: Int) -> Bool {
+  match self {
+    :exact(fraction) => fraction.is_ratio(top, bottom)
+    :approximate(_) => big.bit_size(top.abs()) >= 1000 or big.bit_size(bottom.abs()) >= 1000
+  }
+}
 
 // Why a calculation has no result. A message follows the formula's name.
 pub table Fault    | message: Str {
@@ -37,6 +55,8 @@ pub fn Number.from_float(value: F64) -> Number {
 }
 
 fn Number.from_ratio(take numerator: Integer, take denominator: Integer) -> Number {
+  claim if succeeds { result.is_ratio(numerator.value(), denominator.value()) }
+
   if denominator.is_zero() { fail Fault.division_by_zero }
   if not denominator.negative {
     return Number.from_fraction(Fraction { numerator, denominator })
@@ -46,6 +66,8 @@ fn Number.from_ratio(take numerator: Integer, take denominator: Integer) -> Numb
 }
 
 pub fn Number.from_fraction(take fraction: Fraction) -> Number {
+  claim if succeeds { result.is_ratio(fraction.top(), fraction.bottom()) }
+
   // Nearly every fraction is far too short to be out of a float's range.
   if fraction.bits() < 1000 { return :exact(fraction) }
   nearest = fraction.to_float() else fail Fault.too_large
@@ -55,6 +77,9 @@ pub fn Number.from_fraction(take fraction: Fraction) -> Number {
 
 // Returns digits × 10^exponent.
 pub fn Fraction.from_decimal(take digits: Integer, exponent: Int) -> Fraction {
+  claim result.top() == digits.value() * big.power(10, exponent)
+  claim result.bottom() == big.power(10, -exponent)
+
   scale = Integer.from_int(10).pow(exponent.abs())
   if exponent < 0 { return Fraction { numerator: digits, denominator: scale } }
   Fraction { numerator: digits.mul(scale), denominator: Integer.from_int(1) }
@@ -83,11 +108,15 @@ fn Fraction.bits(self) -> Int {
 fn Fraction.to_float(self) -> F64? { @numerator.divide_to_float(@denominator) }
 
 fn Fraction.in_lowest_terms(self) -> Fraction {
+  claim result.is_ratio(@top(), @bottom())
+
   common = @numerator.magnitude.gcd(@denominator.magnitude).to_integer()
-  Fraction {
-    numerator: @numerator.div_rounded(common, :down) else panic("a denominator isn't 0"),
-    denominator: @denominator.div_rounded(common, :down) else panic("a denominator isn't 0"),
-  }
+  top = @numerator.div_rem_truncated(common) else panic("a denominator isn't 0")
+  bottom = @denominator.div_rem_truncated(common) else panic("a denominator isn't 0")
+
+  // The library's gcd isn't proved, so the value mustn't depend on it.
+  if not top.remainder.is_zero() or not bottom.remainder.is_zero() { return self }
+  Fraction { numerator: top.quotient, denominator: bottom.quotient }
 }
 
 pub fn Number.to_float(self) -> F64 {
@@ -106,6 +135,10 @@ pub fn Number.sign(self) -> Int {
 }
 
 pub fn Number.negated(self) -> Number {
+  claim if self is :exact(a) {
+    result is :exact(b) and b.top() == -a.top() and b.bottom() == a.bottom()
+  }
+
   match self {
     :exact(fraction) => :exact(Fraction { ..fraction, numerator: fraction.numerator.neg() })
     :approximate(value) => :approximate(-value)
@@ -121,6 +154,10 @@ pub fn is_noise(value: F64, size: F64) -> Bool { value.abs() <= size.abs() * noi
 
 // Returns a negative number if this is less than `other`, 0 if they're equal, and else a positive.
 pub fn Number.compare(self, other: Number) -> Int {
+  claim if self is :exact(a) and other is :exact(b) {
+    result == (a.top() * b.bottom() - b.top() * a.bottom()).sign()
+  }
+
   if self is :exact(a) and other is :exact(b) {
     return a.numerator.mul(b.denominator).compare(b.numerator.mul(a.denominator))
   }
@@ -130,6 +167,10 @@ pub fn Number.compare(self, other: Number) -> Int {
 }
 
 pub fn Number.plus(self, other: Number) -> Number {
+  claim if succeeds and self is :exact(a) and other is :exact(b) {
+    result.is_ratio(a.top() * b.bottom() + b.top() * a.bottom(), a.bottom() * b.bottom())
+  }
+
   if self is :exact(a) and other is :exact(b) {
     numerator = a.numerator.mul(b.denominator).add(b.numerator.mul(a.denominator))
     return Number.from_ratio(numerator, a.denominator.mul(b.denominator))
@@ -140,9 +181,19 @@ pub fn Number.plus(self, other: Number) -> Number {
   Number.from_float(@to_float() + other.to_float())
 }
 
-pub fn Number.minus(self, other: Number) -> Number { @plus(other.negated()) }
+pub fn Number.minus(self, other: Number) -> Number {
+  claim if succeeds and self is :exact(a) and other is :exact(b) {
+    result.is_ratio(a.top() * b.bottom() - b.top() * a.bottom(), a.bottom() * b.bottom())
+  }
+
+  @plus(other.negated())
+}
 
 pub fn Number.times(self, other: Number) -> Number {
+  claim if succeeds and self is :exact(a) and other is :exact(b) {
+    result.is_ratio(a.top() * b.top(), a.bottom() * b.bottom())
+  }
+
   if self is :exact(a) and other is :exact(b) {
     return Number.from_ratio(a.numerator.mul(b.numerator), a.denominator.mul(b.denominator))
   }
@@ -151,6 +202,10 @@ pub fn Number.times(self, other: Number) -> Number {
 }
 
 pub fn Number.divided_by(self, other: Number) -> Number {
+  claim if succeeds and self is :exact(a) and other is :exact(b) {
+    b.top() != 0 and result.is_ratio(a.top() * b.bottom(), a.bottom() * b.top())
+  }
+
   if other.sign() == 0 { fail Fault.division_by_zero }
   if self is :exact(a) and other is :exact(b) {
     return Number.from_ratio(a.numerator.mul(b.denominator), a.denominator.mul(b.numerator))
@@ -160,6 +215,13 @@ pub fn Number.divided_by(self, other: Number) -> Number {
 }
 
 pub fn Number.to_power(self, exponent: Number) -> Number {
+  claim if succeeds and self is :exact(base) and exponent is :exact(power) and result is :exact(_) {
+    count = power.top() / power.bottom()
+    (top, bottom) = (big.power(base.top(), count.abs()), big.power(base.bottom(), count.abs()))
+    power.is_ratio(count, 1)
+      and if count < 0 { result.is_ratio(bottom, top) } else { result.is_ratio(top, bottom) }
+  }
+
   if @sign() == 0 and exponent.sign() < 0 { fail Fault.division_by_zero }
   if self is :exact(base)
       and exponent.to_int() is some(count)
@@ -174,6 +236,10 @@ pub fn Number.to_power(self, exponent: Number) -> Number {
 
 // Returns none unless this is exactly a whole number.
 fn Number.to_int(self) -> Int? {
+  claim if result is some(whole) {
+    self is :exact(value) and value.top() / value.bottom() == whole and value.is_ratio(whole, 1)
+  }
+
   :exact(fraction) = self else return none
   division = try fraction.numerator.div_rem_truncated(fraction.denominator)
   if division.remainder.is_zero() { division.quotient.to_int() } else { none }
