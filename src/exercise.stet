@@ -1,7 +1,8 @@
 // Reads a whole exercise: the question, a line of dashes, and then one statement on each line.
 import scan { Scanner }
 import ./formula { Formula }
-import ./number { Number, trusted_figures }
+import ./gap { Gap }
+import ./number { Fraction, trusted_figures }
 import ./question { Question }
 import ./rounding { Figures, Places, Precision }
 
@@ -37,15 +38,12 @@ pub table Relation | symbol: Str {
 
 pub data Mistake { name: Text, formula: Formula }
 
-// How far a mistake's result has to be from the answer: a share of it, or an amount in its unit.
-pub data Gap { text: Text, size: Number, is_percent: Bool }
-
 pub type VersionCount = Int where it >= 1
 
 pub data Settings {
   versions: VersionCount = 20,
   precision: Precision = :figures(3),
-  gap: Gap = Gap { text: "5%", size: Number.whole(5), is_percent: true },
+  gap: Gap = Gap { text: "5%", size: Fraction.whole(5), is_percent: true },
   seed: Int = 1,
 }
 
@@ -218,7 +216,7 @@ fn read_precision(edit input: Scanner) -> Precision {
 
 fn read_gap(edit input: Scanner) -> Gap {
   start = input.offset()
-  size = formula.read_number(edit input)
+  :exact(size) = formula.read_number(edit input) else fail input.error("this has too many digits")
   is_percent = input.eat_token("%")
   Gap { text: input.text_since(start).trim(), size, is_percent }
 }

@@ -38,6 +38,7 @@ test "a slip is explained where it is" {
   expect problem_in("mistake a: x\nmistake a: 2").starts_with("another mistake has this name")
   expect problem_in("versions 0").starts_with("ask for at least one")
   expect problem_in("round 13 figures").starts_with("round to between 1 and 12")
+  expect problem_in("gap 0.{"3".repeat(700)}").starts_with("this has too many digits")
   expect problem_in("gap -5%").starts_with("expected a number")
 }
 

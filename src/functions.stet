@@ -48,7 +48,7 @@ pub fn Function.apply(self, arguments: [Number]) -> Number {
     :tanh => Number.from_float(x.tanh())
     :erf => Number.from_float(x.erf())
     :abs => first.abs()
-    :round => rounding.round(first, :places(0)).value
+    :round => rounding.round(first, :places(0)).number()
     :min => if first.compare(arguments[1]) <= 0 { first } else { arguments[1] }
     :max => if first.compare(arguments[1]) >= 0 { first } else { arguments[1] }
   }

@@ -44,8 +44,16 @@ const max_exact_bits = 2048
 // No larger power of ten fits in a float.
 const max_exponent = 308
 
-pub fn Number.whole(value: Int) -> Number {
-  :exact(Fraction { numerator: Integer.from_int(value), denominator: Integer.from_int(1) })
+pub fn Number.whole(value: Int) -> Number { :exact(Fraction.whole(value)) }
+
+pub fn Fraction.whole(value: Int) -> Fraction {
+  Fraction { numerator: Integer.from_int(value), denominator: Integer.from_int(1) }
+}
+
+pub fn Fraction.percent() -> Fraction {
+  claim result.top() == 1 and result.bottom() == 100
+
+  Fraction { numerator: Integer.from_int(1), denominator: Integer.from_int(100) }
 }
 
 pub fn Number.from_float(value: F64) -> Number {
@@ -101,6 +109,46 @@ pub fn Number.parse(text: Str) -> Number? {
   Number.from_fraction(fraction) catch _ { return none }
 }
 
+// A Fraction's own arithmetic is exact however long its results get.
+fn Fraction.negated(self) -> Fraction { Fraction { ..self, numerator: @numerator.neg() } }
+
+pub fn Fraction.abs(self) -> Fraction {
+  claim result.top() == @top().abs() and result.bottom() == @bottom()
+
+  Fraction { ..self, numerator: @numerator.abs() }
+}
+
+fn Fraction.plus(self, other: Fraction) -> Fraction {
+  Fraction {
+    numerator: @numerator.mul(other.denominator).add(other.numerator.mul(@denominator)),
+    denominator: @denominator.mul(other.denominator),
+  }
+}
+
+pub fn Fraction.minus(self, other: Fraction) -> Fraction {
+  claim result.top() == @top() * other.bottom() - other.top() * @bottom()
+  claim result.bottom() == @bottom() * other.bottom()
+
+  @plus(other.negated())
+}
+
+pub fn Fraction.times(self, other: Fraction) -> Fraction {
+  claim result.top() == @top() * other.top() and result.bottom() == @bottom() * other.bottom()
+
+  Fraction {
+    numerator: @numerator.mul(other.numerator),
+    denominator: @denominator.mul(other.denominator),
+  }
+}
+
+pub fn Fraction.compare(self, other: Fraction) -> Int {
+  claim result == (@top() * other.bottom() - other.top() * @bottom()).sign()
+
+  @numerator.mul(other.denominator).compare(other.numerator.mul(@denominator))
+}
+
+pub fn Fraction.fits_in_float(self) -> Bool { @bits() < 1000 or @to_float() is not none }
+
 fn Fraction.bits(self) -> Int {
   max(@numerator.magnitude.bit_length(), @denominator.magnitude.bit_length())
 }
@@ -140,7 +188,7 @@ pub fn Number.negated(self) -> Number {
   }
 
   match self {
-    :exact(fraction) => :exact(Fraction { ..fraction, numerator: fraction.numerator.neg() })
+    :exact(fraction) => :exact(fraction.negated())
     :approximate(value) => :approximate(-value)
   }
 }
@@ -158,9 +206,7 @@ pub fn Number.compare(self, other: Number) -> Int {
     result == (a.top() * b.bottom() - b.top() * a.bottom()).sign()
   }
 
-  if self is :exact(a) and other is :exact(b) {
-    return a.numerator.mul(b.denominator).compare(b.numerator.mul(a.denominator))
-  }
+  if self is :exact(a) and other is :exact(b) { return a.compare(b) }
 
   (x, y) = (@to_float(), other.to_float())
   if is_noise(x - y, max(x.abs(), y.abs())) { 0 } else if x < y { -1 } else { 1 }
@@ -171,10 +217,7 @@ pub fn Number.plus(self, other: Number) -> Number {
     result.is_ratio(a.top() * b.bottom() + b.top() * a.bottom(), a.bottom() * b.bottom())
   }
 
-  if self is :exact(a) and other is :exact(b) {
-    numerator = a.numerator.mul(b.denominator).add(b.numerator.mul(a.denominator))
-    return Number.from_ratio(numerator, a.denominator.mul(b.denominator))
-  }
+  if self is :exact(a) and other is :exact(b) { return Number.from_fraction(a.plus(b)) }
 
   // Terms that cancel leave 0, since their noise could pass for an answer.
   if @compare(other.negated()) == 0 { return Number.whole(0) }
@@ -194,9 +237,7 @@ pub fn Number.times(self, other: Number) -> Number {
     result.is_ratio(a.top() * b.top(), a.bottom() * b.bottom())
   }
 
-  if self is :exact(a) and other is :exact(b) {
-    return Number.from_ratio(a.numerator.mul(b.numerator), a.denominator.mul(b.denominator))
-  }
+  if self is :exact(a) and other is :exact(b) { return Number.from_fraction(a.times(b)) }
 
   Number.from_float(@to_float() * other.to_float())
 }

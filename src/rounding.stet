@@ -1,13 +1,15 @@
 // Rounds results as the key prints them. A tie goes away from zero, as students are taught.
 import big { Integer }
-import ./number { Fraction, Number, trusted_figures }
+import ./number { Fault, Fraction, Number, trusted_figures }
 
 pub type Figures = Int where 1 <= it <= trusted_figures
 pub type Places = Int where 0 <= it <= trusted_figures
 pub type Precision = figures(Figures) | places(Places)
 
 // `value` is exactly the number that `text` spells.
-pub type Rounded { pub readonly text: Text, pub readonly value: Number }
+pub type Rounded { pub readonly text: Text, pub readonly value: Fraction }
+
+pub fn Rounded.number(self) -> Number { :exact(@value) }
 
 // The number digits × 10^exponent.
 type Digits { digits: Integer, exponent: Int }
@@ -23,11 +25,14 @@ pub fn round(value: Number, precision: Precision) -> Rounded {
     :places(places) => to_multiple(fraction, -places)
   }
 
+  printed = rounded.fraction()
+  if not printed.fits_in_float() { fail Fault.too_large }
+
   is_plain = precision is :places(_)
     or least_plain_magnitude <= rounded.magnitude() <= greatest_plain_magnitude
   Rounded {
     text: if is_plain { rounded.plain_text() } else { rounded.scientific_text() },
-    value: Number.from_fraction(rounded.fraction()),
+    value: printed,
   }
 }
 

@@ -31,8 +31,9 @@ test "a rounded number is what its text spells, and is within half a unit" (
   exact = Number.whole(top).divided_by(Number.whole(Int(bottom) + 1))
   by_figures = round(exact, :figures(count))
   by_places = round(exact, :places(count))
-  expect number(by_figures.text).compare(by_figures.value) == 0
-  expect number(by_places.text).compare(by_places.value) == 0
-  expect by_figures.value.minus(exact).abs().compare(exact.abs().times(number("5e-{count}"))) <= 0
-  expect by_places.value.minus(exact).abs().compare(number("0.5e-{count}")) <= 0
+  expect number(by_figures.text).compare(by_figures.number()) == 0
+  expect number(by_places.text).compare(by_places.number()) == 0
+  expect by_figures.number().minus(exact).abs().compare(exact.abs().times(number("5e-{count}")))
+    <= 0
+  expect by_places.number().minus(exact).abs().compare(number("0.5e-{count}")) <= 0
 }

@@ -1,5 +1,6 @@
 // Works out one version of an exercise, and decides whether it's fit to hand out.
-import ./exercise { Exercise, Gap, Limit, Mistake, Relation }
+import ./exercise { Exercise, Limit, Mistake, Relation }
+import ./gap { Gap }
 import ./number { Fault, Number }
 import ./rounding { Rounded }
 
@@ -60,7 +61,7 @@ pub fn Version.work_out(exercise: Exercise, values: [Text]) -> Version {
 
   // An answer of 4999.7 is below 5000, but the 5000 in the key wouldn't be.
   var as_in_key = copy variables
-  as_in_key[exercise.answer.position] = answer.rounded.value
+  as_in_key[exercise.answer.position] = answer.rounded.number()
   for at, limit in exercise.limits {
     invariant every earlier in exercise.limits[..at] { is_met(earlier, variables) }
 
@@ -107,7 +108,9 @@ spec fn is_told_apart(
 ) -> Bool {
   value = mistake.formula.evaluate(variables) catch _ { return false }
   is_outcome_of(exercise, wrong, value)
-    and (are_apart(exercise.settings.gap, right, wrong) catch _ { false })
+    and wrong.rounded.text != right.rounded.text
+    and exercise.settings.gap.separates(right.unrounded, wrong.unrounded)
+    and exercise.settings.gap.separates_exactly(right.rounded.value, wrong.rounded.value)
 }
 
 // Returns the question's values as numbers, followed by each quantity.
@@ -187,16 +190,6 @@ fn wrong_result(
 // Students may round their results or not, so the gap has to be there both ways.
 pub fn are_apart(gap: Gap, right: Outcome, wrong: Outcome) -> Bool {
   wrong.rounded.text != right.rounded.text
-    and is_beyond(gap, right.unrounded, wrong.unrounded)
-    and is_beyond(gap, right.rounded.value, wrong.rounded.value)
-}
-
-fn is_beyond(gap: Gap, right: Number, wrong: Number) -> Bool {
-  margin = if gap.is_percent {
-    right.abs().divided_by(Number.whole(100)).times(gap.size)
-  } else {
-    gap.size
-  }
-
-  wrong.minus(right).abs().compare(margin) > 0
+    and gap.is_exceeded(right.unrounded, wrong.unrounded)
+    and gap.is_exceeded(right.rounded.number(), wrong.rounded.number())
 }

@@ -82,3 +82,8 @@ test "a formula with no result is named" {
   expect work_out("answer y = a\nlimit ln(b) < 1", "1") fails :no_result("The limit ln(b) < 1", _)
   expect work_out("answer y = a\nmistake m: sqrt(-a)", "1") fails :no_result(`"m"`, :not_real)
 }
+
+test "a root that's exactly on a small gap is too close, whatever its noise" {
+  statements = "answer y = sqrt(a)\nmistake m: y + 0.00005\ngap 0.00005\nround 4 places"
+  expect not is_kept(statements, "{each(1000..1040)}")
+}

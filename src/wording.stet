@@ -44,9 +44,7 @@ fn lookalike_note(exercise: Exercise, version: Version, index: Size) -> Text {
 
 fn are_alike(exercise: Exercise, a: Outcome, b: Outcome) -> Bool {
   gap = exercise.settings.gap
-
-  // This only fails if the two are so far apart that their difference is too large.
-  (not are_apart(gap, a, b) or not are_apart(gap, b, a)) catch _ { false }
+  not are_apart(gap, a, b) or not are_apart(gap, b, a)
 }
 
 // Gives the numbers behind a rejection.
@@ -69,7 +67,10 @@ pub fn explain(exercise: Exercise, rejection: Rejection) -> Text {
 }
 
 fn both_ways(exercise: Exercise, outcome: Outcome) -> Text {
-  if outcome.unrounded.compare(outcome.rounded.value) == 0 { return with_unit(exercise, outcome) }
+  if outcome.unrounded.compare(outcome.rounded.number()) == 0 {
+    return with_unit(exercise, outcome)
+  }
+
   "{with_unit(exercise, outcome)} ({in_detail(outcome.unrounded)})"
 }
 
