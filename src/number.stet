@@ -3,6 +3,7 @@
 // They're exact fractions wherever they can be, so that 0.1 + 0.2 isn't above a limit of 0.3, and
 // 2.675 rounds as it does on paper. A root, a logarithm or the like makes a number approximate.
 import big { Integer }
+import ./spelling
 
 pub type Number = exact(Fraction) | approximate(F64)
 
@@ -95,7 +96,16 @@ pub fn Fraction.from_decimal(take digits: Integer, exponent: Int) -> Fraction {
 
 // Reads a number such as -12, 0.50 or 5.67e-8.
 pub fn Number.parse(text: Str) -> Number? {
+  claim if spelling.read_plain(text) is some(written) and result is some(number) {
+    number.is_ratio(written.top(), written.bottom())
+  }
+
   lowered = text.lower_ascii()
+  spec is_plain = spelling.read_plain(text) is not none
+  prove if is_plain { lowered == text and not text.bytes.has('e') } by {
+    spelling.plain_has_no_letters(text)
+  }
+
   (mantissa, exponent_text) = lowered.cut('e')
   exponent = try (exponent_text else "0").to_int()
   if not (-max_exponent <= exponent <= max_exponent) { return none }
@@ -105,6 +115,11 @@ pub fn Number.parse(text: Str) -> Number? {
   if not decimals.bytes.all(byte => byte.is_digit()) { return none }
 
   digits = try Integer.parse_decimal("{whole}{decimals}")
+  prove if is_plain { mantissa == text and exponent == 0 }
+  prove if spelling.read_plain(text) is some(written) {
+    written.digits == digits.value() and written.exponent == -decimals.size
+  }
+
   fraction = Fraction.from_decimal(digits, exponent - decimals.size)
   Number.from_fraction(fraction) catch _ { return none }
 }

@@ -6,6 +6,7 @@ import unicode
 import ./formula
 import ./reading
 import ./rounding
+import ./spelling
 
 // A decimal number with its point left out, so 0.25 is 25 units at 2 places.
 pub type Units = Int where -1_000_000_000_000_000_000 < it < 1_000_000_000_000_000_000
@@ -45,7 +46,20 @@ pub fn decimal_text(units: Int, places: Size) -> Text {
   rounding.with_point(Integer.from_int(units), places)
 }
 
-pub fn Range.size(self) -> Int { (@high - @low) / @step + 1 }
+// Whether this text spells one of the range's values, with the range's decimal places.
+pub spec fn Range.offers(self, text: [u8]) -> Bool {
+  spelling.read_plain(text) is some(written)
+    and written.exponent == -@places
+    and @low <= written.digits <= @high
+    and (written.digits - @low) % @step == 0
+}
+
+pub fn Range.size(self) -> Int {
+  // The last value is within the range, and one more step would leave it.
+  claim result >= 1 and @low + (result - 1) * @step <= @high < @low + result * @step
+
+  (@high - @low) / @step + 1
+}
 
 fn Range.units(self, index: Int) -> Int {
   require 0 <= index < @size()
@@ -57,7 +71,12 @@ fn Range.units(self, index: Int) -> Int {
 }
 
 // Returns one of the range's values, as students see it.
-pub fn Range.printed(self, index: Int) -> Text { decimal_text(@units(index), @places) }
+pub fn Range.printed(self, index: Int) -> Text {
+  claim spelling.is_decimal(result, @low + index * @step, @places)
+  claim @offers(result)
+
+  decimal_text(@units(index), @places)
+}
 
 pub fn Question.names(self) -> List<Text> { @ranges.map(range => range.name) }
 

@@ -1,6 +1,7 @@
 // Rounds results as the key prints them. A tie goes away from zero, as students are taught.
 import big { Integer }
 import ./number { Fault, Fraction, Number, trusted_figures }
+import ./spelling
 
 pub type Figures = Int where 1 <= it <= trusted_figures
 pub type Places = Int where 0 <= it <= trusted_figures
@@ -85,7 +86,18 @@ fn Digits.scientific_text(self) -> Text {
 
 // Prints units ÷ 10^places, with exactly that many decimal places.
 pub fn with_point(units: Integer, places: Size) -> Text {
+  claim spelling.is_decimal(result, units.value(), places)
+
   var text = units.magnitude.decimal().pad_start(places + 1, '0')
+  spec digits = decimal(units.magnitude.value())
+  spec padded = text.bytes
+  spec point = padded.size - places
+  proof spelling.leading_zeros_are_ignored(places + 1 - digits.char_count(), digits)
+  proof decimal_back(units.magnitude.value())
+  prove value_of_digits(padded, 10) == units.magnitude.value()
+  prove spelling.are_digits(padded)
+  prove padded[..point] + padded[point..] == padded
+  proof spelling.plain_reads_back(units.negative, padded[..point], padded[point..])
   if places > 0 { text.insert(text.size - places, ".") }
   if units.negative { "-{text}" } else { text }
 }
