@@ -9,6 +9,7 @@ pub type Precision = figures(Figures) | places(Places)
 
 // `value` is exactly the number that `text` spells.
 pub type Rounded { pub readonly text: Text, pub readonly value: Fraction }
+  claim spelling.spells(@text, @value.top(), @value.bottom())
 
 pub fn Rounded.number(self) -> Number { :exact(@value) }
 
@@ -19,7 +20,38 @@ type Digits { digits: Integer, exponent: Int }
 const least_plain_magnitude = -4
 const greatest_plain_magnitude = 8
 
+// Whether digits × 10^exponent is the multiple of 10^exponent that's nearest to `value`.
+spec fn is_nearest(digits: Int, exponent: Int, value: Fraction) -> Bool {
+  big.is_rounded_quotient(
+    digits,
+    value.top() * big.power(10, -exponent),
+    value.bottom() * big.power(10, exponent),
+    :half_up,
+  )
+}
+
+// Whether rounding at this place would leave more than so many figures.
+spec fn is_too_fine(exponent: Int, value: Fraction, figures: Int) -> Bool {
+  2 * value.top().abs() * big.power(10, -exponent)
+    >= (2 * big.power(10, figures) - 1) * value.bottom() * big.power(10, exponent)
+}
+
+spec fn is_rounding(digits: Int, exponent: Int, value: Fraction, precision: Precision) -> Bool {
+  is_nearest(digits, exponent, value) and match precision {
+    :places(places) => exponent == -places
+    :figures(figures) => value.top() == 0
+      or digits.abs() < big.power(10, figures) and is_too_fine(exponent - 1, value, figures)
+  }
+}
+
 pub fn round(value: Number, precision: Precision) -> Rounded {
+  claim if succeeds and value is :exact(exact) {
+    any exponent: Int, digits: Integer {
+      result.value.is_ratio(digits.value() * big.power(10, exponent), big.power(10, -exponent))
+        and is_rounding(digits.value(), exponent, exact, precision)
+    }
+  }
+
   fraction = without_noise(value)
   rounded = match precision {
     :figures(figures) => to_figures(fraction, figures)
@@ -51,37 +83,116 @@ fn without_noise(value: Number) -> Fraction {
 
 // Rounds to the nearest multiple of 10^exponent.
 fn to_multiple(value: Fraction, exponent: Int) -> Digits {
+  claim result.exponent == exponent and is_nearest(result.digits.value(), exponent, value)
+
   unit = Fraction.from_decimal(Integer.from_int(1), exponent)
   (top, bottom) = (value.numerator.mul(unit.denominator), value.denominator.mul(unit.numerator))
   Digits { digits: top.div_rounded(bottom, :half_up) else panic("a unit isn't 0"), exponent }
 }
 
 fn to_figures(value: Fraction, figures: Figures) -> Digits {
+  claim is_rounding(result.digits.value(), result.exponent, value, :figures(figures))
+
   if value.numerator.is_zero() { return Digits { digits: value.numerator, exponent: 0 } }
 
   // The first guess keeps enough digits, or one too many. Rounding 9.99 up can add another.
   var exponent = digit_count(value.numerator) - digit_count(value.denominator) - figures
+  proof first_guess(
+    value.top().abs(),
+    value.bottom(),
+    digit_count(value.numerator),
+    digit_count(value.denominator),
+    figures,
+  )
   loop {
+    invariant is_too_fine(exponent - 1, value, figures)
+
     rounded = to_multiple(value, exponent)
+    proof powers_grow(digit_count(rounded.digits), figures)
+    proof powers_grow(figures, digit_count(rounded.digits) - 1)
     if digit_count(rounded.digits) <= figures { return rounded }
+    proof too_many_digits(
+      rounded.digits.value(),
+      value.top() * big.power(10, -exponent),
+      value.bottom() * big.power(10, exponent),
+      big.power(10, figures),
+    )
     exponent += 1
   }
 }
 
-fn digit_count(whole: Integer) -> Int { whole.magnitude.decimal().size }
+fn digit_count(whole: Integer) -> Int {
+  claim result >= 1 and whole.value().abs() < big.power(10, result)
+  claim result == 1 and whole.value() == 0 or big.power(10, result - 1) <= whole.value().abs()
+
+  proof decimal_size(whole.magnitude.value())
+  whole.magnitude.decimal().size
+}
+
+proof fn decimal_size(whole: Int) {
+  require whole >= 0
+
+  claim whole < big.power(10, decimal(whole).size)
+  claim whole == 0 or big.power(10, decimal(whole).size - 1) <= whole
+
+  if whole >= 10 { decimal_size(whole / 10) }
+}
+
+proof fn powers_grow(low: Int, high: Int) {
+  claim if low <= high { big.power(10, low) <= big.power(10, high) }
+}
+
+proof fn too_many_digits(digits: Int, top: Int, bottom: Int, limit: Int) {
+  require bottom > 0, big.is_rounded_quotient(digits, top, bottom, :half_up), digits.abs() >= limit
+
+  claim 2 * top.abs() >= (2 * limit - 1) * bottom
+}
+
+proof fn first_guess(top: Int, bottom: Int, top_digits: Int, bottom_digits: Int, figures: Int) {
+  require top_digits >= 1, bottom_digits >= 1, figures >= 1
+  require big.power(10, top_digits - 1) <= top, 0 < bottom < big.power(10, bottom_digits)
+
+  spec exponent = top_digits - bottom_digits - figures - 1
+  claim 2 * top * big.power(10, -exponent)
+    >= (2 * big.power(10, figures) - 1) * bottom * big.power(10, exponent)
+
+  (up, down) = (big.power(10, -exponent), big.power(10, exponent))
+  big.exponents_add(10, top_digits - 1, max(-exponent, 0))
+  big.exponents_add(10, bottom_digits, figures)
+  big.exponents_add(10, bottom_digits + figures, max(exponent, 0))
+  prove big.power(10, top_digits - 1) * up
+    == big.power(10, bottom_digits) * big.power(10, figures) * down
+  prove top * up >= big.power(10, top_digits - 1) * up
+  prove big.power(10, bottom_digits) * (big.power(10, figures) * down)
+    >= bottom * (big.power(10, figures) * down)
+}
 
 fn Digits.fraction(self) -> Fraction { Fraction.from_decimal(@digits, @exponent) }
 
 // The power of ten of the first digit.
 fn Digits.magnitude(self) -> Int { digit_count(@digits) - 1 + @exponent }
 
+spec fn Digits.is_spelled_by(self, text: [u8]) -> Bool {
+  spelling.spells(text, @digits.value() * big.power(10, @exponent), big.power(10, -@exponent))
+}
+
 fn Digits.plain_text(self) -> Text {
-  if @exponent < 0 { return with_point(@digits, -@exponent) }
-  "{@digits.decimal()}{"0".repeat(@exponent)}"
+  claim @is_spelled_by(result)
+
+  value = @fraction()
+  places = max(-@exponent, 0)
+  text = with_point(value.numerator, places)
+  proof spelling.plain_is_read(text, value.top(), places)
+  text
 }
 
 fn Digits.scientific_text(self) -> Text {
-  "{with_point(@digits, digit_count(@digits) - 1)}e{@magnitude()}"
+  claim @is_spelled_by(result)
+
+  places = digit_count(@digits) - 1
+  mantissa = with_point(@digits, places)
+  proof spelling.scientific_is_read(mantissa, @digits.value(), places, places + @exponent)
+  "{mantissa}e{@magnitude()}"
 }
 
 // Prints units ÷ 10^places, with exactly that many decimal places.

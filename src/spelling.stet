@@ -7,6 +7,11 @@ pub spec data Written { digits: Int, exponent: Int }
 pub spec fn Written.top(self) -> Int { @digits * big.power(10, @exponent) }
 pub spec fn Written.bottom(self) -> Int { big.power(10, -@exponent) }
 
+// Whether `text` is top ÷ bottom.
+pub spec fn spells(text: [u8], top: Int, bottom: Int) -> Bool {
+  read(text) is some(written) and top * written.bottom() == written.top() * bottom
+}
+
 // Whether `text` is this number, written with just so many decimal places.
 pub spec fn is_decimal(text: [u8], units: Int, places: Int) -> Bool {
   read_plain(text) is some(written) and written.digits == units and written.exponent == -places
@@ -80,4 +85,26 @@ pub proof fn plain_has_no_letters(text: [u8]) {
   prove are_digits(unsigned)
   prove are_digits(decimals)
   prove every byte in whole { '0' <= byte <= '9' or byte == '-' }
+}
+
+pub proof fn plain_is_read(text: [u8], units: Int, places: Int) {
+  require is_decimal(text, units, places)
+
+  claim read(text) is some(written) and written.digits == units and written.exponent == -places
+  claim not text.has('e')
+
+  plain_has_no_letters(text)
+  cut_join(text, 'e', [])
+}
+
+pub proof fn scientific_is_read(mantissa: [u8], units: Int, places: Int, power: Int) {
+  require is_decimal(mantissa, units, places)
+
+  claim read(mantissa + "e" + signed_decimal(power)) is some(written)
+    and written.digits == units
+    and written.exponent == power - places
+
+  plain_is_read(mantissa, units, places)
+  cut_join(mantissa, 'e', signed_decimal(power))
+  int_reads_back(power, 0)
 }
