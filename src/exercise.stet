@@ -24,7 +24,7 @@ pub data Answer { name: Text, unit: Text, position: Size }
 
 // A chain of comparisons such as 0 < Q <= 5000, with a relation between each two terms.
 pub data Limit { text: Text, terms: List<Formula>, relations: List<Relation> }
-  where terms.size == relations.size + 1
+  where relations.size >= 1, terms.size == relations.size + 1
 
 // Longer symbols come first, so that <= isn't read as <.
 pub table Relation | symbol: Str {

@@ -221,6 +221,12 @@ pub fn Number.compare(self, other: Number) -> Int {
     result == (a.top() * b.bottom() - b.top() * a.bottom()).sign()
   }
 
+  claim if self is :approximate(_) or other is :approximate(_) {
+    (x, y) = (@to_float(), other.to_float())
+    (result == 0) == ((x - y).abs() <= max(x.abs(), y.abs()).abs() * 1e-12)
+      and (result == 0 or (result < 0) == (x < y))
+  }
+
   if self is :exact(a) and other is :exact(b) { return a.compare(b) }
 
   (x, y) = (@to_float(), other.to_float())

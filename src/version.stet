@@ -1,8 +1,10 @@
 // Works out one version of an exercise, and decides whether it's fit to hand out.
 import ./exercise { Exercise, Limit, Mistake, Relation }
+import ./formula { Formula }
 import ./gap { Gap }
 import ./number { Fault, Number }
 import ./rounding { Rounded }
+import ./spelling
 
 // What a formula gives, before and after it's rounded for the key.
 pub data Outcome { unrounded: Number, rounded: Rounded }
@@ -37,22 +39,10 @@ pub fn Rejection.title(self) -> Text {
 pub fn Version.work_out(exercise: Exercise, values: [Text]) -> Version {
   require values.size == exercise.question.ranges.size
 
-  spec solved = solve(exercise, values)
-  claim if succeeds {
-    result.values == values
-      and is_outcome_of(exercise, result.answer, solved[exercise.answer.position])
-  }
+  claim if succeeds { result.values == values and result.is_right_for(exercise) }
 
-  claim if succeeds {
-    every limit in exercise.limits { is_met(limit, solved) }
-  }
-
-  claim if succeeds {
-    result.wrong_results.size == exercise.mistakes.size
-      and every index, wrong in result.wrong_results {
-        is_told_apart(exercise, exercise.mistakes[index], solved, result.answer, wrong)
-      }
-  }
+  // A version is never rejected without a cause.
+  claim succeeds == is_good(exercise, values)
 
   variables = solve(exercise, values)
   answer = outcome(exercise, variables[exercise.answer.position]) catch fault {
@@ -63,7 +53,9 @@ pub fn Version.work_out(exercise: Exercise, values: [Text]) -> Version {
   var as_in_key = copy variables
   as_in_key[exercise.answer.position] = answer.rounded.number()
   for at, limit in exercise.limits {
-    invariant every earlier in exercise.limits[..at] { is_met(earlier, variables) }
+    invariant every earlier in exercise.limits[..at] {
+      is_met(earlier, variables) and is_met(earlier, as_in_key)
+    }
 
     check_limit(limit, variables)
     check_limit(limit, as_in_key)
@@ -72,6 +64,10 @@ pub fn Version.work_out(exercise: Exercise, values: [Text]) -> Version {
   var wrong_results = List<Outcome>()
   for at, mistake in exercise.mistakes {
     invariant wrong_results.size == at
+    invariant every earlier in exercise.mistakes[..at] {
+      is_distinct(exercise, earlier, variables, answer.unrounded, answer.rounded)
+    }
+
     invariant every index, wrong in wrong_results {
       is_told_apart(exercise, exercise.mistakes[index], variables, answer, wrong)
     }
@@ -80,6 +76,69 @@ pub fn Version.work_out(exercise: Exercise, values: [Text]) -> Version {
   }
 
   Version { values, answer, wrong_results }
+}
+
+// Whether the rules allow a version with these values.
+pub spec fn is_good(exercise: Exercise, values: [Text]) -> Bool {
+  variables = solve(exercise, values) catch _ { return false }
+  answer = variables.get(exercise.answer.position) else return false
+  rounded = rounding.round(answer, exercise.settings.precision) catch _ { return false }
+  meets_limits(exercise, variables, rounded) and every mistake in exercise.mistakes {
+    is_distinct(exercise, mistake, variables, answer, rounded)
+  }
+}
+
+// Whether this version's results follow from its values, and keep all the rules.
+pub spec fn Version.is_right_for(self, exercise: Exercise) -> Bool {
+  variables = solve(exercise, @values) catch _ { return false }
+  answer = variables.get(exercise.answer.position) else return false
+  is_solution(exercise, @values, variables)
+    and is_outcome_of(exercise, @answer, answer)
+    and meets_limits(exercise, variables, @answer.rounded)
+    and @wrong_results.size == exercise.mistakes.size
+    and every index, wrong in @wrong_results {
+      is_told_apart(exercise, exercise.mistakes[index], variables, @answer, wrong)
+    }
+}
+
+// Whether `variables` has the number that each value spells, and then what each formula gives for
+// the variables before it.
+spec fn is_solution(exercise: Exercise, values: [Text], variables: [Number]) -> Bool {
+  variables.size == values.size + exercise.quantities.size
+    and (every index, text in values { is_spelled(text, variables[index]) })
+    and every index, quantity in exercise.quantities {
+      gives(quantity.formula, variables[..values.size + index], variables[values.size + index])
+    }
+}
+
+spec fn is_spelled(text: [u8], number: Number) -> Bool {
+  if spelling.read_plain(text) is some(written) { number.is_ratio(written.top(), written.bottom()) }
+}
+
+spec fn gives(formula: Formula, variables: [Number], value: Number) -> Bool {
+  identical(value, formula.evaluate(variables) catch _ { return false })
+}
+
+// Every limit holds, both for the answer as it's worked out and as the key prints it.
+spec fn meets_limits(exercise: Exercise, variables: [Number], answer: Rounded) -> Bool {
+  require exercise.answer.position < variables.size
+
+  as_in_key = variables.with_item_at(exercise.answer.position, :exact(answer.value))
+  every limit in exercise.limits { is_met(limit, variables) and is_met(limit, as_in_key) }
+}
+
+spec fn is_distinct(
+  exercise: Exercise,
+  mistake: Mistake,
+  variables: [Number],
+  right: Number,
+  right_rounded: Rounded,
+) -> Bool {
+  wrong = mistake.formula.evaluate(variables) catch _ { return false }
+  rounded = rounding.round(wrong, exercise.settings.precision) catch _ { return false }
+  rounded.text != right_rounded.text
+    and exercise.settings.gap.separates(right, wrong)
+    and exercise.settings.gap.separates_exactly(right_rounded.value, rounded.value)
 }
 
 spec fn is_outcome_of(exercise: Exercise, found: Outcome, value: Number) -> Bool {
@@ -115,8 +174,27 @@ spec fn is_told_apart(
 
 // Returns the question's values as numbers, followed by each quantity.
 fn solve(exercise: Exercise, values: [Text]) -> List<Number> {
-  var variables = values.map(text => Number.parse(text) else panic("a range prints numbers"))
-  for quantity in exercise.quantities {
+  claim if succeeds { is_solution(exercise, values, result) }
+
+  var variables = List<Number>()
+  for at, text in values {
+    invariant variables.size == at
+      and every index in 0..at { is_spelled(values[index], variables[index]) }
+
+    variables.push(Number.parse(text) else panic("a range prints numbers"))
+  }
+
+  for at, quantity in exercise.quantities {
+    invariant variables.size == values.size + at
+    invariant every index, text in values { is_spelled(text, variables[index]) }
+    invariant every index in 0..at {
+      gives(
+        exercise.quantities[index].formula,
+        variables[..values.size + index],
+        variables[values.size + index],
+      )
+    }
+
     variables.push(quantity.formula.evaluate(variables) catch fault {
       fail Rejection.no_result(quantity.name, fault)
     })
@@ -130,7 +208,7 @@ fn outcome(exercise: Exercise, take unrounded: Number) -> Outcome {
 }
 
 fn check_limit(limit: Limit, variables: [Number]) {
-  claim if succeeds { is_met(limit, variables) }
+  claim succeeds == is_met(limit, variables)
 
   var terms = List<Number>()
   for term in limit.terms {
@@ -174,6 +252,7 @@ fn wrong_result(
   right: Outcome,
 ) -> Outcome {
   claim if succeeds { is_told_apart(exercise, mistake, variables, right, result) }
+  claim succeeds == is_distinct(exercise, mistake, variables, right.unrounded, right.rounded)
 
   {
     wrong = outcome(exercise, mistake.formula.evaluate(variables))
