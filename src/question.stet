@@ -46,15 +46,29 @@ pub fn decimal_text(units: Int, places: Size) -> Text {
   rounding.with_point(Integer.from_int(units), places)
 }
 
-// Whether this text spells one of the range's values, with the range's decimal places.
+// Whether this text is one of the range's values, written with the range's decimal places.
 pub spec fn Range.offers(self, text: [u8]) -> Bool {
   spelling.read_plain(text) is some(written)
     and written.exponent == -@places
     and @low <= written.digits <= @high
     and (written.digits - @low) % @step == 0
+    and text == spelling.shortest_decimal(written.digits, @places)
+}
+
+// How many steps above the lowest value this text is.
+pub spec fn Range.index_of(self, text: [u8]) -> Int {
+  if spelling.read_plain(text) is some(written) { (written.digits - @low) / @step } else { 0 }
+}
+
+pub spec fn Range.value_count(self) -> Int {
+  claim result >= 1
+
+  (@high - @low) / @step + 1
 }
 
 pub fn Range.size(self) -> Int {
+  claim result == @value_count()
+
   // The last value is within the range, and one more step would leave it.
   claim result >= 1 and @low + (result - 1) * @step <= @high < @low + result * @step
 
@@ -73,7 +87,7 @@ fn Range.units(self, index: Int) -> Int {
 // Returns one of the range's values, as students see it.
 pub fn Range.printed(self, index: Int) -> Text {
   claim spelling.is_decimal(result, @low + index * @step, @places)
-  claim @offers(result)
+  claim @offers(result) and @index_of(result) == index
 
   decimal_text(@units(index), @places)
 }

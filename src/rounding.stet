@@ -198,17 +198,21 @@ fn Digits.scientific_text(self) -> Text {
 // Prints units ÷ 10^places, with exactly that many decimal places.
 pub fn with_point(units: Integer, places: Size) -> Text {
   claim spelling.is_decimal(result, units.value(), places)
+  claim result == spelling.shortest_decimal(units.value(), places)
 
   var text = units.magnitude.decimal().pad_start(places + 1, '0')
   spec digits = decimal(units.magnitude.value())
   spec padded = text.bytes
   spec point = padded.size - places
   proof spelling.leading_zeros_are_ignored(places + 1 - digits.char_count(), digits)
+  proof spelling.digits_are_one_byte(digits)
+  prove padded == repeated_byte('0', places + 1 - digits.size) + digits
   proof decimal_back(units.magnitude.value())
   prove value_of_digits(padded, 10) == units.magnitude.value()
   prove spelling.are_digits(padded)
   prove padded[..point] + padded[point..] == padded
   proof spelling.plain_reads_back(units.negative, padded[..point], padded[point..])
   if places > 0 { text.insert(text.size - places, ".") }
+  prove text == if places > 0 { padded[..point] + "." + padded[point..] } else { padded }
   if units.negative { "-{text}" } else { text }
 }

@@ -79,3 +79,9 @@ test "the versions are just those that a plain count finds" (
   expect found.size == min(fit.size, Int(wanted) + 1)
   expect search.summary().contains("short") == (fit.size <= wanted)
 }
+
+test "100,000 combinations are all tried, and only the last of them need be good" {
+  set_time_limit(120s)
+  search = finished(`{a = 1 to 1000}, {b = 1 to 100}` + "\n---\nanswer y = 1\nlimit a * b = 100000")
+  expect search.status() == :exhausted and values_in(search) == [["1000", "100"]]
+}

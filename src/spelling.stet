@@ -17,6 +17,15 @@ pub spec fn is_decimal(text: [u8], units: Int, places: Int) -> Bool {
   read_plain(text) is some(written) and written.digits == units and written.exponent == -places
 }
 
+// Of the texts that are this number, the one with no zeros to spare at its start.
+pub spec fn shortest_decimal(units: Int, places: Size) -> [u8] {
+  digits = decimal(units.abs())
+  padded = repeated_byte('0', places + 1 - digits.size) + digits
+  point = padded.size - places
+  unsigned = if places > 0 { padded[..point] + "." + padded[point..] } else { padded }
+  if units < 0 { "-" + unsigned } else { unsigned }
+}
+
 pub spec fn are_digits(text: [u8]) -> Bool {
   every byte in text { '0' <= byte <= '9' }
 }
@@ -107,4 +116,12 @@ pub proof fn scientific_is_read(mantissa: [u8], units: Int, places: Int, power: 
   plain_is_read(mantissa, units, places)
   cut_join(mantissa, 'e', signed_decimal(power))
   int_reads_back(power, 0)
+}
+
+pub proof fn digits_are_one_byte(digits: [u8]) {
+  require are_digits(digits)
+
+  claim digits.char_count() == digits.size
+
+  if digits.size > 0 { digits_are_one_byte(digits[..digits.size - 1]) }
 }
