@@ -17,10 +17,41 @@ pub data Decimal { units: Units, places: Size }
 pub data Range { name: Text, low: Units, high: Units, step: Units, places: Size }
   where low <= high, step > 0
 
-// A value is the position of its range.
-type Piece = words(Text) | value(Size)
+// A value has the position of its range, and what she typed between its braces.
+type Piece = words(Text) | brace(Text) | value(position: Size, inside: Text)
 
 pub type Question { pieces: List<Piece>, pub readonly ranges: List<Range> }
+  claim every piece in @pieces { piece.fits(@ranges) }
+
+// The question as she typed it.
+pub spec fn Question.typed(self) -> [u8] { as_typed(@pieces) }
+
+spec fn as_typed(pieces: [Piece]) -> [u8] {
+  pieces.flat_map(piece => match piece {
+    :words(words) => words.bytes
+    :brace(brace) => brace.bytes + brace.bytes
+    :value(_, inside) => `{` + inside.bytes + `}`
+  })
+}
+
+// The same, with a value where each range stood and one brace for each pair.
+pub spec fn Question.filled(self, values: [Text]) -> [u8] { as_filled(@pieces, values) }
+
+spec fn as_filled(pieces: [Piece], values: [Text]) -> [u8] {
+  pieces.flat_map(piece => match piece {
+    :words(words) | :brace(words) => words.bytes
+    :value(position, _) => if position < values.size { values[position].bytes } else { [] }
+  })
+}
+
+// No range is left among the words, and each value stands for just one pair of braces.
+spec fn Piece.fits(self, ranges: [Range]) -> Bool {
+  match self {
+    :words(words) => not words.bytes.has('{') and not words.bytes.has('}')
+    :brace(brace) => brace == `{` or brace == `}`
+    :value(position, inside) => position < ranges.size and not inside.bytes.has('}')
+  }
+}
 
 const max_places = 18
 const decimal_bytes = ascii_set("0123456789.")
@@ -98,11 +129,15 @@ pub fn Question.names(self) -> List<Text> { @ranges.map(range => range.name) }
 pub fn Question.printed(self, values: [Text]) -> Text {
   require values.size == @ranges.size
 
+  claim any whole: Text { whole == @filled(values) and result == unicode.trim(whole) }
+
   var text = ""
-  for piece in @pieces {
+  for at, piece in @pieces {
+    invariant text == as_filled(@pieces[..at], values)
+
     match piece {
-      :words(words) => text.add(words)
-      :value(position) => text.add(values[position])
+      :words(words) | :brace(words) => text.add(words)
+      :value(position, _) => text.add(values[position])
     }
   }
 
@@ -110,23 +145,29 @@ pub fn Question.printed(self, values: [Text]) -> Text {
 }
 
 pub fn Question.parse(text: Str) -> Question {
+  claim if succeeds { result.typed() == text }
+
   var input = scan.new(text), question = Question { pieces: [], ranges: [] }
   loop {
+    invariant as_typed(question.pieces) + input.rest == text
+
     question.pieces.push(:words(input.eat_until_one_of(braces)))
     start = input.offset()
     if input.is_at_end() {
       return question
     } else if input.eat(`{{`) {
-      question.pieces.push(:words(`{`))
+      question.pieces.push(:brace(`{`))
     } else if input.eat(`}}`) {
-      question.pieces.push(:words(`}`))
+      question.pieces.push(:brace(`}`))
     } else if input.eat(`{`) {
-      position = question.read_value(edit input)
+      position = question.read_value(input)
+      inside = input.eat_until('}')
+      if not input.eat(`}`) { panic("a value that was read has its closing brace") }
       if question.ranges[position].can_be_misread(text[..start], text[input.offset()..]) {
         fail input.error_at(start, misread_message)
       }
 
-      question.pieces.push(:value(position))
+      question.pieces.push(:value(position, inside))
     } else {
       fail input.error(`this } closes nothing (write }} to print one)`)
     }
@@ -144,7 +185,10 @@ pub fn Range.can_be_misread(self, before: Str, after: Str) -> Bool {
 
 // Reads what follows an opening brace, and returns the position of the range that it defines or
 // repeats.
-fn Question.read_value(edit self, edit input: Scanner) -> Size {
+fn Question.read_value(edit self, take input: Scanner) -> Size {
+  claim @pieces == old @pieces
+  claim if succeeds { result < @ranges.size }
+
   start = input.offset()
   name = formula.read_name(edit input)
   if not name.is_empty() and input.eat_token(`}`) {

@@ -108,3 +108,28 @@ test "whatever stands beside a range that's accepted, a student reads just its v
 
   expect accepted > 8000
 }
+
+type Variable = t | ti | t2 | t_2
+type Part = words(Text) | range(Variable)
+
+test "each name's value is printed wherever she named it" (parts: List<Part>) {
+  var typed = "[", expected = "[", defined = List<Variable>()
+  for part in parts {
+    match part {
+      :words(words) => {
+        typed.add(words.replace(`{`, `{{`).replace(`}`, `}}`))
+        expected.add(words)
+      }
+      :range(variable) => {
+        definition = if defined.has(variable) { "" } else { " = {Int(variable)}" }
+        typed.add("<\{ {variable.name}{definition} }>")
+        expected.add("<{Int(variable)}>")
+        defined.push_unique(variable)
+      }
+    }
+  }
+
+  question = Question.parse("{typed}]")
+  expect question.names() == defined.map(variable => "{variable.name}")
+  expect question.printed(question.ranges.map(range => range.printed(0))) == "{expected}]"
+}
