@@ -1,5 +1,7 @@
 // The files of an export: a question for each student, their key, and the exercise they came from.
+import ./exercise { Exercise }
 import ./search { Search }
+import ./version { Version }
 import ./wording
 
 pub data File { name: Text, text: Text }
@@ -7,27 +9,101 @@ pub data File { name: Text, text: Text }
 // Questions have a folder of their own, so that it can be shared without the answers.
 pub const questions_folder = "questions"
 
+// Whether this file has the question with this version's values, under this number.
+spec fn is_page(
+  page: File,
+  title: [u8],
+  number: [u8],
+  exercise: Exercise,
+  version: Version,
+) -> Bool {
+  page.name == "questions/" + number + ".txt"
+    and page.text
+      == title
+        + ", version "
+        + number
+        + "\n\n"
+        + exercise.question.printed(version.values).bytes
+        + "\n"
+}
+
+// Whether this part of the key has this version's values and results, under this number.
+spec fn is_entry(entry: [u8], number: [u8], exercise: Exercise, version: Version) -> Bool {
+  any values: Text, lines: List<Text> {
+    entry == "\nVersion " + number + ": " + values.bytes + "\n  " + lines.join("\n  ").bytes + "\n"
+      and wording.names_values(values, exercise, version.values)
+      and wording.lists_results(lines, exercise, version)
+  }
+}
+
+// The numbers start at 1, and are all as wide as the last.
+spec fn number_at(index: Int, count: Int) -> [u8] {
+  zero_padded(index + 1, signed_decimal(count).size)
+}
+
 // `title` is on every page, so that a question is never marked with another export's key.
 pub fn files(title: Str, search: Search, source: Str) -> List<File> {
   require search.status() is not :running
 
-  (exercise, versions) = (search.batch.exercise, search.batch.versions)
-  var pages = List<File>(), key = key_heading(title, search)
-  for index, version in versions {
-    number = (index + 1).zero_pad("{versions.size}".size)
-    pages.push(File {
-      name: "{questions_folder}/{number}.txt",
-      text: "{title}, version {number}\n\n{exercise.question.printed(version.values)}\n",
-    })
+  spec batch = search.batch
+  spec count = batch.versions.size
+  claim result.size == count + 2 and result[count].name == "key.txt"
+  claim result[count + 1].name == "exercise.txt" and result[count + 1].text == source
 
-    key.add("\nVersion {number}: {wording.named_values(exercise, version.values)}\n")
-    for line in wording.key_lines(exercise, version) { key.add("  {line}\n") }
+  // Each version has one page and one entry, under one number, and the key has no other entries.
+  claim every index, version in batch.versions {
+    is_page(result[index], title, number_at(index, count), batch.exercise, version)
   }
 
+  claim any entries: List<Text> {
+    result[count].text == key_heading(title, search).bytes + entries.join("").bytes
+      and entries.size == count
+      and every index, version in batch.versions {
+        is_entry(entries[index], number_at(index, count), batch.exercise, version)
+      }
+  }
+
+  (exercise, versions) = (search.batch.exercise, search.batch.versions)
+  var pages = List<File>(), entries = List<Text>()
+  for index, version in versions {
+    invariant pages.size == index and entries.size == index
+    invariant every at in 0..index {
+      is_page(pages[at], title, number_at(at, count), exercise, versions[at])
+    }
+
+    invariant every at in 0..index {
+      is_entry(entries[at], number_at(at, count), exercise, versions[at])
+    }
+
+    number = (index + 1).zero_pad("{versions.size}".size)
+    pages.push(page(title, number, exercise, version))
+    entries.push(key_entry(number, exercise, version))
+  }
+
+  key = key_heading(title, search) + entries.join("")
   pages + [File { name: "key.txt", text: key }, File { name: "exercise.txt", text: source }]
 }
 
+fn page(title: Str, number: Str, exercise: Exercise, version: Version) -> File {
+  claim is_page(result, title, number, exercise, version)
+
+  File {
+    name: "{questions_folder}/{number}.txt",
+    text: "{title}, version {number}\n\n{exercise.question.printed(version.values)}\n",
+  }
+}
+
+fn key_entry(number: Str, exercise: Exercise, version: Version) -> Text {
+  claim is_entry(result, number, exercise, version)
+
+  values = wording.named_values(exercise, version.values)
+  "\nVersion {number}: {values}\n  {wording.key_lines(exercise, version).join("\n  ")}\n"
+}
+
 fn key_heading(title: Str, search: Search) -> Text {
+  // A shortage is stated at the top.
+  claim result.starts_with("Key to " + title.bytes + "\n" + search.summary().bytes + "\n")
+
   settings = search.batch.exercise.settings
   precision = match settings.precision {
     :figures(count) => count.with_noun("significant figure", "significant figures")

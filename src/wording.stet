@@ -7,27 +7,89 @@ import ./version { Outcome, Rejection, Version, are_apart }
 // Enough to show why a value that's near a limit is on the wrong side of it.
 const detail_figures = 8
 
+// Whether `text` gives each range's name with its value, as in L=35, k=0.72.
+pub spec fn names_values(text: [u8], exercise: Exercise, values: [Text]) -> Bool {
+  ranges = exercise.question.ranges
+  any pairs: List<Text> {
+    text == pairs.join(", ")
+      and pairs.size == ranges.size <= values.size
+      and every index, pair in pairs {
+        pair == ranges[index].name.bytes + "=" + values[index].bytes
+      }
+  }
+}
+
+// Whether `lines` has the right answer, and then each wrong result beside the mistake that gives
+// it.
+pub spec fn lists_results(lines: [Text], exercise: Exercise, version: Version) -> Bool {
+  lines.size == 1 + version.wrong_results.size
+    and version.wrong_results.size <= exercise.mistakes.size
+    and any width: Int {
+      lines[0] == amount_text(exercise, version.answer).pad_start(width, ' ') + "  Right answer"
+        and every index, wrong in version.wrong_results {
+          lines[index + 1].starts_with(
+            amount_text(exercise, wrong).pad_start(width, ' ')
+              + "  Wrong: "
+              + exercise.mistakes[index].name.bytes
+          )
+        }
+    }
+}
+
+spec fn amount_text(exercise: Exercise, outcome: Outcome) -> [u8] {
+  unit = exercise.answer.unit.bytes
+  if unit.size == 0 { outcome.rounded.text.bytes } else { outcome.rounded.text.bytes + " " + unit }
+}
+
 pub fn named_values(exercise: Exercise, values: [Text]) -> Text {
+  claim names_values(result, exercise, values)
+
   var pairs = List<Text>()
-  for index, range in exercise.question.ranges { pairs.push("{range.name}={values[index]}") }
+  for index, range in exercise.question.ranges {
+    invariant pairs.size == index <= values.size
+    invariant every at, pair in pairs {
+      pair == exercise.question.ranges[at].name.bytes + "=" + values[at].bytes
+    }
+
+    pairs.push("{range.name}={values[index]}")
+  }
+
   pairs.join(", ")
 }
 
 pub fn with_unit(exercise: Exercise, outcome: Outcome) -> Text {
+  claim result == amount_text(exercise, outcome)
+
   if exercise.answer.unit.is_empty() { return outcome.rounded.text }
   "{outcome.rounded.text} {exercise.answer.unit}"
 }
 
 // Returns a line for the right answer, and then one for each mistake.
 pub fn key_lines(exercise: Exercise, version: Version) -> List<Text> {
-  var rows: List<(Text, Text)> = [(with_unit(exercise, version.answer), "Right answer")]
-  for index, wrong in version.wrong_results {
-    label = "Wrong: {exercise.mistakes[index].name}{lookalike_note(exercise, version, index)}"
-    rows.push((with_unit(exercise, wrong), label))
+  claim lists_results(result, exercise, version)
+
+  right = with_unit(exercise, version.answer)
+  amounts = version.wrong_results.map(wrong => with_unit(exercise, wrong))
+  width = max(right.char_count(), amounts.map(amount => amount.char_count()).max() else 0)
+
+  var lines: List<Text> = ["{right.pad_start(width)}  Right answer"]
+  for index, amount in amounts {
+    invariant lines.size == index + 1 and index <= exercise.mistakes.size
+    invariant lines[0]
+      == amount_text(exercise, version.answer).pad_start(width, ' ') + "  Right answer"
+    invariant every at in 0..index {
+      lines[at + 1].starts_with(
+        amount_text(exercise, version.wrong_results[at]).pad_start(width, ' ')
+          + "  Wrong: "
+          + exercise.mistakes[at].name.bytes
+      )
+    }
+
+    line = "{amount.pad_start(width)}  Wrong: {exercise.mistakes[index].name}"
+    lines.push(line + lookalike_note(exercise, version, index))
   }
 
-  width = rows.map(row => row.0.char_count()).max() else panic("there's always an answer")
-  rows.map(((amount, label)) => "{amount.pad_start(width)}  {label}")
+  lines
 }
 
 // Names the other mistakes that a marker could confuse with this one.
