@@ -98,11 +98,11 @@ fn write_export(places: Places, search: Search, source: Str) -> Text {
 
 fn App.warn(edit self, text: Str) { @notice = Notice { text, is_warning: true } }
 
-pub fn App.is_saved(self) -> Bool { @area.text() == @saved }
+// A save that failed may have been written all the same, so then `saved` may not be in the file.
+pub fn App.is_saved(self) -> Bool { @save_problem is none and @area.text() == @saved }
 
 // Saves any changes, unless another program has changed the file.
 pub fn App.autosave(edit self, file: Path) {
-  @save_problem = none
   if @is_saved() { return }
 
   storage.save(file, @area.text(), @saved) catch e {
@@ -115,6 +115,7 @@ pub fn App.autosave(edit self, file: Path) {
   }
 
   @saved = @area.text()
+  @save_problem = none
 }
 
 // Saves now. This overwrites another program's change, but only once she's been told of it.

@@ -29,8 +29,7 @@ pub fn show(edit app: App, places: Places) {
   status_lines(app)
   if app.shows_help and help.show() { app.shows_help = false }
 
-  needs_save = not app.is_saved() or app.save_problem is not none
-  if needs_save and ui.every("save", save_interval) { app.autosave(places.file) }
+  if not app.is_saved() and ui.every("save", save_interval) { app.autosave(places.file) }
   if app.is_sampling() and ui.every("sample", 1ms) { app.sample_more() }
 }
 
