@@ -91,6 +91,8 @@ pub fn App.export(edit self, places: Places) {
 
 // Returns the name of the new folder.
 fn write_export(places: Places, search: Search, source: Str) -> Text {
+  claim before storage.export(_, folder, files) { files == handout.files(folder, search, source) }
+
   name = storage.next_export_name(places)
   storage.export(places, name, handout.files(name, search, source))
   name
@@ -103,6 +105,18 @@ pub fn App.is_saved(self) -> Bool { @save_problem is none and @area.text() == @s
 
 // Saves any changes, unless another program has changed the file.
 pub fn App.autosave(edit self, file: Path) {
+  // The text is either saved or known not to be, and only a save that succeeded counts.
+  claim @save_problem is not none or @saved == @area.text()
+  claim if @save_problem is none and not (old self).is_saved() {
+    storage.save(file, _, _) returned _
+  }
+
+  claim before storage.save(_, text, last_saved) {
+    text == (old self).area.text() and last_saved == old @saved
+  }
+
+  claim storage.overwrite never called
+
   if @is_saved() { return }
 
   storage.save(file, @area.text(), @saved) catch e {
@@ -120,6 +134,8 @@ pub fn App.autosave(edit self, file: Path) {
 
 // Saves now. This overwrites another program's change, but only once she's been told of it.
 pub fn App.save(edit self, file: Path) {
+  claim before storage.overwrite(_, _) { old @save_problem is some(:changed_elsewhere) }
+
   if @save_problem is not some(:changed_elsewhere) { return @autosave(file) }
 
   storage.overwrite(file, @area.text()) catch e { return @warn("Not saved: {e}") }

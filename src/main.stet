@@ -2,6 +2,7 @@
 //
 // An editor for word problems whose numbers vary from student to student.
 import cli
+import file_trees
 import io
 import screen_io { ScreenIo }
 import system
@@ -10,6 +11,21 @@ import extra/term_ui as ui
 import ./app { App }
 import ./storage { Places }
 import ./view
+
+// Files are only changed by the functions whose claims say when they may be.
+claim never uses files except [
+  io.read_text,
+  io.update,
+  io.make_folders,
+  io.list_names,
+  file_trees.save_tree_with,
+  file_trees.TreeWriter.add_folder,
+  file_trees.TreeWriter.add_file,
+]
+
+claim never uses io.update except [storage.save, storage.overwrite]
+claim never uses storage.overwrite except [App.save]
+claim never uses file_trees.save_tree_with except [storage.export]
 
 // Edits the word problem in FILE, which is saved as you type.
 data Options {

@@ -56,6 +56,8 @@ expect stem("../week.3/wall.v2.txt") == "wall.v2" and stem("wall") == "wall"
 
 // The folder appears whole or not at all, and never replaces one that's there.
 pub fn export(places: Places, name: Str, files: [handout.File]) {
+  claim before file_trees.save_tree_with(_, chosen, _) { not chosen.replace_target }
+
   options = system.TreeOptions { max_total_bytes: Size.largest(), mode: 0o666 }
   file_trees.save_tree_with("{places.exports}/{name}", options, (edit tree) => {
     tree.add_folder(handout.questions_folder)
