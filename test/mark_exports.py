@@ -1,18 +1,12 @@
 #!/usr/bin/env python3
 """Exports from the built program, $PROGRAM, and marks its key as a careful student would: from the
 numbers in each printed question, with Python's own arithmetic."""
-import fcntl
 import itertools
-import os
-import pathlib
-import pty
 import re
-import struct
-import subprocess
-import termios
-import time
 from decimal import ROUND_HALF_UP, Context, Decimal
 from fractions import Fraction
+
+from editor import export
 
 EXERCISE = """\
 A wall is {L = 10 to 40 step 5} cm thick, with an area of {A = 2.0 to 6.0 step 0.5} square meters.
@@ -25,30 +19,6 @@ mistake Added: k * A * (Ti + To) / (L / 100)
 mistake Kelvin: k * A * (Ti - To + 273) / (L / 100)
 mistake Flux: Q / A
 """
-
-
-def export(name, text):
-    """Opens the text, presses Ctrl-X and Ctrl-Q, and returns the export's folder."""
-    pathlib.Path(f"{name}.txt").write_text(text)
-    keyboard, terminal = pty.openpty()
-    fcntl.ioctl(terminal, termios.TIOCSWINSZ, struct.pack("4H", 24, 80, 0, 0))
-    started = time.monotonic()
-    program = subprocess.Popen([os.environ["PROGRAM"], f"{name}.txt"], stdin=terminal, stdout=terminal)
-    os.close(terminal)
-
-    screen = b""
-    while b"quit" not in screen:
-        screen += os.read(keyboard, 4096)
-    os.write(keyboard, b"\x18\x11")
-    try:
-        while os.read(keyboard, 4096):
-            pass
-    except OSError:
-        pass  # On Linux, this is how a read says that the program has closed the terminal.
-
-    assert program.wait() == 0
-    print(f"{name}: {time.monotonic() - started:.1f} s")
-    return pathlib.Path(f"exports/{name}-1")
 
 
 def three_figures(value):

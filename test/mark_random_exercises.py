@@ -1,0 +1,152 @@
+#!/usr/bin/env python3
+"""Writes random exercises, exports every version of each from the built program, and compares them
+with what Python's fractions give for the numbers in the printed questions. This covers what the
+proofs take as given: reading an exercise, and evaluating its formulas."""
+import itertools
+import math
+import operator
+import random
+import re
+from collections import namedtuple
+from decimal import ROUND_HALF_UP, Context, Decimal
+from fractions import Fraction
+
+from editor import export
+
+RELATIONS = {
+    "<": operator.lt, "<=": operator.le, "=": operator.eq,
+    "!=": operator.ne, ">=": operator.ge, ">": operator.gt,
+}
+OPERATORS = {"+": operator.add, "-": operator.sub, "*": operator.mul, "/": operator.truediv}
+
+# `binding` says how tightly the text holds together, and `value` takes a dict of variables.
+Formula = namedtuple("Formula", "text binding value")
+SUM, PRODUCT, SIGN, POWER, ATOM = range(5)
+
+rng = random.Random(1)
+
+
+def within(formula, binding):
+    return formula.text if formula.binding >= binding else f"({formula.text})"
+
+
+def variable(name):
+    return Formula(name, ATOM, lambda known: known[name])
+
+
+def formula(names, depth):
+    """Returns a random formula, with no more parentheses than it needs."""
+    if depth == 0:
+        if rng.random() < 0.75:
+            return variable(rng.choice(names))
+        text = rng.choice(["0", "2", "0.5", "1.25", "100", "3e-4", "4E+6"])
+        return Formula(text, ATOM, lambda _: Fraction(text))
+
+    a, b = formula(names, depth - 1), formula(names, rng.randrange(depth))
+    kind = rng.choice([*OPERATORS, *OPERATORS, "negative", "^", "abs", "min", "max"])
+    if kind in OPERATORS:
+        binding = SUM if kind in "+-" else PRODUCT
+        text = f"{within(a, binding)} {kind} {within(b, binding + 1)}"
+        return Formula(text, binding, lambda known: OPERATORS[kind](a.value(known), b.value(known)))
+    if kind == "negative":
+        return Formula(f"-{within(a, SIGN)}", SIGN, lambda known: -a.value(known))
+    if kind == "^":
+        power = rng.choice([-1, 2, 3])
+        return Formula(f"{within(a, ATOM)}^{power}", POWER, lambda known: a.value(known) ** power)
+    if kind == "abs":
+        return Formula(f"abs({a.text})", ATOM, lambda known: abs(a.value(known)))
+    pick = min if kind == "min" else max
+    return Formula(f"{kind}({a.text}, {b.text})", ATOM, lambda known: pick(a.value(known), b.value(known)))
+
+
+class Exercise:
+    def __init__(self):
+        # Each is a lowest value, a highest and a step.
+        self.ranges = {}
+        for name in ["a", "b"]:
+            low, step = Decimal(rng.randint(-8, 30)) / 2, Decimal(rng.choice(["1", "0.5", "0.25", "15"]))
+            self.ranges[name] = (low, low + step * rng.randint(3, 12) / 2, step)
+
+        self.steps = {"s": formula(["a", "b"], 2), "y": formula(["a", "b", "s"], 3)}
+        self.steps["t"] = formula(["a", "y"], 1)
+        names = ["a", "b", "s", "y", "t"]
+        self.limits = [
+            ([formula(names, rng.randrange(2)) for _ in range(links + 1)], rng.choices(list(RELATIONS), k=links))
+            for links in rng.choice([[], [1], [1], [2], [1, 1]])
+        ]
+        self.mistakes = {f"Slip {number}": formula(names, 2) for number in range(rng.randint(1, 3))}
+        self.gap = rng.choice(["0%", "5%", "25%", "100%", "0", "0.5", "10"])
+        self.precision = rng.choice([(1, "figure"), (3, "figures"), (12, "figures"), (0, "places"), (2, "places")])
+
+    def text(self):
+        a, b = (f"{{{name} = {low} to {high} step {step}}}" for name, (low, high, step) in self.ranges.items())
+        lines = [f"Take {a}, then {b}, then {{a}} again.", "---"]
+        lines += [f"{'answer' if name == 'y' else 'let'} {name} = {step.text}" for name, step in self.steps.items()]
+        for terms, relations in self.limits:
+            links = "".join(f" {relation} {term.text}" for relation, term in zip(relations, terms[1:]))
+            lines.append(f"limit {terms[0].text}{links}")
+        lines += [f"mistake {name}: {mistake.text}" for name, mistake in self.mistakes.items()]
+        return "\n".join(lines + [f"gap {self.gap}", "round %d %s" % self.precision, "versions 50"])
+
+    def combinations(self):
+        return itertools.product(*(
+            [Fraction(low + index * step) for index in range(int((high - low) / step) + 1)]
+            for low, high, step in self.ranges.values()
+        ))
+
+    def rounded(self, value):
+        count, unit = self.precision
+        if unit == "places":
+            size = Fraction(math.floor(abs(value) * 10**count + Fraction(1, 2)), 10**count)
+            return -size if value < 0 else size
+        return Fraction(Context(count, ROUND_HALF_UP).divide(value.numerator, value.denominator))
+
+    def key(self, a, b):
+        """Returns the right answer and the wrong results, or None if this version must be rejected."""
+        known = {"a": a, "b": b}
+        try:
+            for name, step in self.steps.items():
+                known[name] = step.value(known)
+            for seen in (known, {**known, "y": self.rounded(known["y"])}):
+                for terms, relations in self.limits:
+                    values = [term.value(seen) for term in terms]
+                    if not all(RELATIONS[symbol](*pair) for symbol, *pair in zip(relations, values, values[1:])):
+                        return None
+            exact = [known["y"]] + [mistake.value(known) for mistake in self.mistakes.values()]
+        except ZeroDivisionError:
+            return None
+
+        rounded = [self.rounded(value) for value in exact]
+        for right, *wrong in (exact, rounded):
+            margin = Fraction(self.gap.rstrip("%")) * (abs(right) / 100 if "%" in self.gap else 1)
+            if any(abs(result - right) <= margin for result in wrong):
+                return None
+        return rounded
+
+
+def mark(name, exercise):
+    """Returns how many versions there were."""
+    good = {values: key for values in exercise.combinations() if (key := exercise.key(*values))}
+    folder = export(name, exercise.text())
+    if not good:
+        assert not folder.exists(), exercise.text()
+        return 0
+
+    heading, *entries = (folder / "key.txt").read_text().split("\n\n")
+    questions = sorted((folder / "questions").iterdir())
+    assert len(questions) == len(entries) == len(good), exercise.text()
+    assert f"\n{50 - len(good)} short: only {len(good)} of 50 " in heading, exercise.text()
+    for question, entry in zip(questions, entries):
+        a, b, again = re.search(r"Take (\S+), then (\S+), then (\S+) again", question.read_text()).groups()
+        first, *lines = entry.splitlines()
+        assert again == a and first == f"Version {question.stem}: a={a}, b={b}", entry
+
+        results, labels = zip(*(line.strip().split(" (or")[0].split("  ") for line in lines))
+        assert list(map(Fraction, results)) == good.pop((Fraction(a), Fraction(b)), None), (exercise.text(), entry)
+        assert list(labels) == ["Right answer"] + [f"Wrong: {mistake}" for mistake in exercise.mistakes]
+    return len(entries)
+
+
+counts = [mark(f"exercise{number}", Exercise()) for number in range(200)]
+print(f"{sum(counts)} versions, and {counts.count(0)} exercises with none")
+assert sum(counts) > 1000
