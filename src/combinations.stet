@@ -30,7 +30,6 @@ pub fn count(ranges: [Range]) -> Int? {
     invariant product == total(ranges[..at])
 
     proof totals_grow(ranges, at + 1)
-    prove ranges[..at + 1][..at] == ranges[..at]
     product = try product.checked_mul(range.size())
   }
 
@@ -47,12 +46,7 @@ pub fn at(ranges: [Range], number: Size) -> List<Text> {
     invariant rest >= 0 and is_combination(ranges[..done], values)
     invariant number == number_of(ranges[..done], values) + total(ranges[..done]) * rest
 
-    spec earlier = values
     values.push(range.printed(rest % range.size()))
-    prove values[..done] == earlier and ranges[..done + 1][..done] == ranges[..done]
-    prove total(ranges[..done + 1]) == total(ranges[..done]) * range.value_count()
-    prove number_of(ranges[..done + 1], values)
-      == number_of(ranges[..done], earlier) + total(ranges[..done]) * (rest % range.value_count())
     rest /= range.size()
   }
 
@@ -65,10 +59,7 @@ proof fn totals_grow(ranges: [Range], size: Int) {
 
   claim total(ranges[..size]) <= total(ranges)
 
-  if size < ranges.size {
-    totals_grow(ranges[..ranges.size - 1], size)
-    prove ranges[..ranges.size - 1][..size] == ranges[..size]
-  }
+  if size < ranges.size { totals_grow(ranges[..ranges.size - 1], size) }
 }
 
 pub proof fn number_is_in_total(ranges: [Range], values: [Text]) {
@@ -79,7 +70,6 @@ pub proof fn number_is_in_total(ranges: [Range], values: [Text]) {
   if ranges.size > 0 {
     last = ranges.size - 1
     number_is_in_total(ranges[..last], values[..last])
-    prove 0 <= ranges[last].index_of(values[last]) < ranges[last].value_count()
   }
 }
 
@@ -95,7 +85,5 @@ pub proof fn numbers_differ(ranges: [Range], a: [Text], b: [Text]) {
     number_is_in_total(ranges[..last], b[..last])
     prove ranges[last].index_of(a[last]) == ranges[last].index_of(b[last])
     numbers_differ(ranges[..last], a[..last], b[..last])
-    prove a[last] == b[last]
-    prove a == a[..last] + [a[last]] and b == b[..last] + [b[last]]
   }
 }

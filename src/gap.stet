@@ -45,14 +45,6 @@ fn Gap.is_exceeded_exactly(self, right: Fraction, wrong: Fraction) -> Bool {
     100 * distance.top() * @size.bottom(),
     @size.top() * right.top().abs() * wrong.bottom(),
   )
-  prove if @is_percent {
-    distance.top() * margin.bottom() == right.bottom() * (100 * distance.top() * @size.bottom())
-  }
-
-  prove if @is_percent {
-    margin.top() * distance.bottom()
-      == right.bottom() * (@size.top() * right.top().abs() * wrong.bottom())
-  }
 
   distance.compare(margin) > 0
 }

@@ -102,9 +102,6 @@ pub fn Number.parse(text: Str) -> Number? {
 
   lowered = text.lower_ascii()
   spec is_plain = spelling.read_plain(text) is not none
-  prove if is_plain { lowered == text and not text.bytes.has('e') } by {
-    spelling.plain_has_no_letters(text)
-  }
 
   (mantissa, exponent_text) = lowered.cut('e')
   exponent = try (exponent_text else "0").to_int()

@@ -1,4 +1,6 @@
 // Rounds results as the key prints them. A tie goes away from zero, as students are taught.
+part proofs/rounding
+
 import big { Integer }
 import ./number { Fault, Fraction, Number, trusted_figures }
 import ./spelling
@@ -105,6 +107,7 @@ fn to_figures(value: Fraction, figures: Figures) -> Digits {
     figures,
   )
   loop {
+    // No figure has been dropped that could have been kept.
     invariant is_too_fine(exponent - 1, value, figures)
 
     rounded = to_multiple(value, exponent)
@@ -127,44 +130,6 @@ fn digit_count(whole: Integer) -> Int {
 
   proof decimal_size(whole.magnitude.value())
   whole.magnitude.decimal().size
-}
-
-proof fn decimal_size(whole: Int) {
-  require whole >= 0
-
-  claim whole < big.power(10, decimal(whole).size)
-  claim whole == 0 or big.power(10, decimal(whole).size - 1) <= whole
-
-  if whole >= 10 { decimal_size(whole / 10) }
-}
-
-proof fn powers_grow(low: Int, high: Int) {
-  claim if low <= high { big.power(10, low) <= big.power(10, high) }
-}
-
-proof fn too_many_digits(digits: Int, top: Int, bottom: Int, limit: Int) {
-  require bottom > 0, big.is_rounded_quotient(digits, top, bottom, :half_up), digits.abs() >= limit
-
-  claim 2 * top.abs() >= (2 * limit - 1) * bottom
-}
-
-proof fn first_guess(top: Int, bottom: Int, top_digits: Int, bottom_digits: Int, figures: Int) {
-  require top_digits >= 1, bottom_digits >= 1, figures >= 1
-  require big.power(10, top_digits - 1) <= top, 0 < bottom < big.power(10, bottom_digits)
-
-  spec exponent = top_digits - bottom_digits - figures - 1
-  claim 2 * top * big.power(10, -exponent)
-    >= (2 * big.power(10, figures) - 1) * bottom * big.power(10, exponent)
-
-  (up, down) = (big.power(10, -exponent), big.power(10, exponent))
-  big.exponents_add(10, top_digits - 1, max(-exponent, 0))
-  big.exponents_add(10, bottom_digits, figures)
-  big.exponents_add(10, bottom_digits + figures, max(exponent, 0))
-  prove big.power(10, top_digits - 1) * up
-    == big.power(10, bottom_digits) * big.power(10, figures) * down
-  prove top * up >= big.power(10, top_digits - 1) * up
-  prove big.power(10, bottom_digits) * (big.power(10, figures) * down)
-    >= bottom * (big.power(10, figures) * down)
 }
 
 fn Digits.fraction(self) -> Fraction { Fraction.from_decimal(@digits, @exponent) }

@@ -26,6 +26,7 @@ pub type Search {
   claim every version in @batch.versions {
     is_combination(@batch.exercise.question.ranges, version.values)
   }
+  // If there are few enough combinations, all are listed, and each good one so far was kept.
   claim (@order is :shuffled(_))
     == (combinations.total(@batch.exercise.question.ranges) <= max_tries)
   claim if @order is :shuffled(numbers) {

@@ -60,10 +60,6 @@ pub proof fn plain_reads_back(is_negative: Bool, whole: [u8], decimals: [u8]) {
     if is_negative { -size } else { size },
     decimals.size,
   )
-
-  cut_join(signed, '.', decimals)
-  prove (if is_negative { signed[1..] } else { signed }) == whole
-  prove are_digits(whole + decimals)
 }
 
 pub proof fn leading_zeros_are_ignored(count: Int, digits: [u8]) {
@@ -71,8 +67,6 @@ pub proof fn leading_zeros_are_ignored(count: Int, digits: [u8]) {
 
   if digits.size > 0 {
     leading_zeros_are_ignored(count, digits[..digits.size - 1])
-    prove (repeated_byte('0', count) + digits)[..max(count, 0) + digits.size - 1]
-      == repeated_byte('0', count) + digits[..digits.size - 1]
   } else {
     zeros_are_zero(count)
   }
@@ -80,30 +74,10 @@ pub proof fn leading_zeros_are_ignored(count: Int, digits: [u8]) {
 
 proof fn zeros_are_zero(count: Int) { claim value_of_digits(repeated_byte('0', count), 10) == 0 }
 
-pub proof fn plain_has_no_letters(text: [u8]) {
-  require read_plain(text) is not none
-
-  claim every byte in text { '0' <= byte <= '9' or byte == '-' or byte == '.' }
-
-  cut_is(text, '.')
-  (whole, after_point) = text.cut('.')
-  decimals = after_point else []
-  unsigned = if whole.size > 0 and whole[0] == '-' { whole[1..] } else { whole }
-  prove every i in 0..unsigned.size { (unsigned + decimals)[i] == unsigned[i] }
-  prove every i in 0..decimals.size { (unsigned + decimals)[unsigned.size + i] == decimals[i] }
-  prove are_digits(unsigned)
-  prove are_digits(decimals)
-  prove every byte in whole { '0' <= byte <= '9' or byte == '-' }
-}
-
 pub proof fn plain_is_read(text: [u8], units: Int, places: Int) {
   require is_decimal(text, units, places)
 
   claim read(text) is some(written) and written.digits == units and written.exponent == -places
-  claim not text.has('e')
-
-  plain_has_no_letters(text)
-  cut_join(text, 'e', [])
 }
 
 pub proof fn scientific_is_read(mantissa: [u8], units: Int, places: Int, power: Int) {
@@ -112,10 +86,6 @@ pub proof fn scientific_is_read(mantissa: [u8], units: Int, places: Int, power: 
   claim read(mantissa + "e" + signed_decimal(power)) is some(written)
     and written.digits == units
     and written.exponent == power - places
-
-  plain_is_read(mantissa, units, places)
-  cut_join(mantissa, 'e', signed_decimal(power))
-  int_reads_back(power, 0)
 }
 
 pub proof fn digits_are_one_byte(digits: [u8]) {

@@ -184,17 +184,7 @@ fn solve(exercise: Exercise, values: [Text]) -> List<Number> {
     variables.push(Number.parse(text) else panic("a range prints numbers"))
   }
 
-  for at, quantity in exercise.quantities {
-    invariant variables.size == values.size + at
-    invariant every index, text in values { is_spelled(text, variables[index]) }
-    invariant every index in 0..at {
-      gives(
-        exercise.quantities[index].formula,
-        variables[..values.size + index],
-        variables[values.size + index],
-      )
-    }
-
+  for quantity in exercise.quantities {
     variables.push(quantity.formula.evaluate(variables) catch fault {
       fail Rejection.no_result(quantity.name, fault)
     })

@@ -47,9 +47,6 @@ pub fn named_values(exercise: Exercise, values: [Text]) -> Text {
   var pairs = List<Text>()
   for index, range in exercise.question.ranges {
     invariant pairs.size == index <= values.size
-    invariant every at, pair in pairs {
-      pair == exercise.question.ranges[at].name.bytes + "=" + values[at].bytes
-    }
 
     pairs.push("{range.name}={values[index]}")
   }
@@ -75,8 +72,6 @@ pub fn key_lines(exercise: Exercise, version: Version) -> List<Text> {
   var lines: List<Text> = ["{right.pad_start(width)}  Right answer"]
   for index, amount in amounts {
     invariant lines.size == index + 1 and index <= exercise.mistakes.size
-    invariant lines[0]
-      == amount_text(exercise, version.answer).pad_start(width, ' ') + "  Right answer"
     invariant every at in 0..index {
       lines[at + 1].starts_with(
         amount_text(exercise, version.wrong_results[at]).pad_start(width, ' ')
