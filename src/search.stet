@@ -130,6 +130,8 @@ pub fn Search.advance(edit self, tries: Size) {
 fn Search.try_next(edit self) {
   require @status() is :running
 
+  // Only the batch rejects a sample, even one that's drawn at random.
+  claim Batch.offer called
   claim @tried == old @tried + 1 and identical(@batch.exercise, old @batch.exercise)
 
   values = next_values(edit @order, @batch.exercise.question.ranges, @tried)
