@@ -91,3 +91,10 @@ test "an empty exercise points to the help, which fits a small screen and takes 
   expect screen.contains("In the question") and screen.contains("saved as you type")
   expect not editor.press("\x1b").contains("In the question") and editor.app.area.text() == ""
 }
+
+fn pasted(text: Str) -> Text { "\x1b[200~{text}\x1b[201~" }
+
+test "a limit isn't lost after a note that ends in a word processor's line break" {
+  text = `{x = 1 to 9}` + "\n---\nanswer y = x\n# Keep it large\u{b}limit x > 7"
+  expect open("").press(pasted(text)).contains("only 2 of 20")
+}
