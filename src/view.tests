@@ -1,4 +1,5 @@
 // A Session runs the view with no terminal.
+import io
 import system { FakeDisk }
 import unix { FakeProcess }
 
@@ -97,4 +98,21 @@ fn pasted(text: Str) -> Text { "\x1b[200~{text}\x1b[201~" }
 test "a limit isn't lost after a note that ends in a word processor's line break" {
   text = `{x = 1 to 9}` + "\n---\nanswer y = x\n# Keep it large\u{b}limit x > 7"
   expect open("").press(pasted(text)).contains("only 2 of 20")
+}
+
+test "whatever starts a line on the screen starts one in the exercise, however it got there" {
+  breaks = List
+    .filled_by(0x10000, code => u32(code))
+    .filter_map(code => Char.of(code))
+    .filter(char => tui.wrap([tui.Run { text: "a{char}b" }], 80).size > 1)
+  expect breaks.has('\n')
+  for char in breaks {
+    text = [`{x = 1 to 9}`, "---", "answer y = x", "# A note", "limit x > 7"].join("{char}")
+    io.save("wall.txt", text)
+    expect open(storage.load("wall.txt")).press("").contains("only 2 of 20")
+    expect open("").press(pasted(text)).contains("only 2 of 20")
+
+    // A control character that's typed is a key, and not text.
+    if Int(char) >= 0xa0 { expect open("").press(text).contains("only 2 of 20") }
+  }
 }
