@@ -29,4 +29,4 @@
 - Only the first problem in the text is shown, and nothing is sampled or exported until it's mended. Two mistakes can't have one name.
 - Ctrl-R proposes about a quarter either way, and keeps the number's sign. It skips numbers in words, such as CO2 and s^-1. It refuses one with commas, and one whose range would be refused, such as either part of 5.67e-8.
 - If another program changes the file, it isn't overwritten until Ctrl-S is pressed after the warning. After a save fails, the text counts as unsaved until one succeeds, even if the edit is undone. Text that can't be saved at the end is printed, and the exit code is 1.
-- An edited file is saved with LF line endings and no byte-order mark.
+- Every kind of line break that's loaded or pasted, such as a word processor's soft one, becomes LF. An edited file is saved that way, with no byte-order mark.

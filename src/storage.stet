@@ -3,6 +3,7 @@ import file_trees
 import io
 import system
 import ./handout
+import ./line_breaks
 
 // The exercise's file, and the folder that holds its exports.
 pub data Places { file: Path, exports: Path }
@@ -11,9 +12,7 @@ pub data Places { file: Path, exports: Path }
 pub data ChangedElsewhere {}
 
 // Drops a byte-order mark, and ends every line in LF.
-fn normalized(text: Str) -> Text {
-  text.trim_prefix("\u{feff}").replace("\r\n", "\n").replace("\r", "\n")
-}
+fn normalized(text: Str) -> Text { line_breaks.to_lf(text.trim_prefix("\u{feff}")) }
 
 // A file that doesn't exist yet is an empty exercise.
 pub fn load(file: Path) -> Text {

@@ -3,6 +3,7 @@
 import unicode
 import extra/term_ui as ui
 import extra/tui { Editor, Event, Frame, Run, StyledRange }
+import ./line_breaks
 
 // `top` is the first row that's in view.
 pub data TextArea { editor: Editor, top: Size = 0 }
@@ -85,6 +86,9 @@ fn TextArea.handle(edit self, event: Event, rows: [Row], height: Size) -> Bool {
   @top = @top_showing(row, height)
   match event {
     :key(:enter, :plain) => return @editor.handle_event(:paste("\n"))
+    :key(:char(char), :plain) if line_breaks.to_lf("{char}") == "\n" =>
+      return @editor.handle_event(:paste("\n"))
+    :paste(text) => return @editor.handle_event(:paste(line_breaks.to_lf(text)))
     :key(:char('z'), :ctrl) => _ = @editor.undo()
     :key(:char('z'), :alt) => _ = @editor.redo()
     :key(:up, :plain) => @editor.set_cursor(offset_near(rows, column, row - 1))
