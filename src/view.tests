@@ -116,3 +116,9 @@ test "whatever starts a line on the screen starts one in the exercise, however i
     if Int(char) >= 0xa0 { expect open("").press(text).contains("only 2 of 20") }
   }
 }
+
+test "Ctrl-Z undoes while she's looking at the samples" {
+  var editor = open(wall)
+  _ = editor.press("a\t\x1a")
+  expect editor.app.area.text() == wall
+}
