@@ -7,6 +7,7 @@ import server/scenarios {
 const ctrl_q = "\x11"
 const ctrl_s = "\x13"
 const ctrl_x = "\x18"
+const leave_screen = "\x1b[?1049l"
 const squares = `Square {x = 2 to 3}.` + "\n---\nanswer y = x^2\nmistake Doubled: 2 * x"
 
 fn screen(editor: HostProcess) -> Text {
@@ -147,5 +148,15 @@ test "two editors that export at once never mix their files" with scenarios {
         }
       }
     }
+  })
+}
+
+test "Ctrl-Z never leaves her at the shell" with scenarios {
+  scenarios.run(main, autostart: false, () => {
+    write_file("wall.txt", squares)
+    editor = open()
+    editor.type_text(each("", "\t", "\t\t", "\x1bOP"))
+    editor.type_text("\x1a")
+    expect not becomes_true(1s, () => editor.terminal_output().contains(leave_screen))
   })
 }

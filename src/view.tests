@@ -122,3 +122,16 @@ test "Ctrl-Z undoes while she's looking at the samples" {
   _ = editor.press("a\t\x1a")
   expect editor.app.area.text() == wall
 }
+
+// After an edit and these keys: whether the help is shown, the text, and whether the editor quit.
+fn after_an_edit(keys: Str) -> (Bool, Text, Bool) {
+  var editor = open("8 cm. {wall}")
+  screen = editor.press("A {keys}")
+  (screen.contains("In the question"), editor.app.area.text(), editor.session.has_quit())
+}
+
+test "a command does the same wherever the focus is" {
+  keys = each("\x1a", "\x1a\x1bz", "\x12", "\x1bOP", "\x11")
+  tabs = "\t".repeat(each(1..=3))
+  expect after_an_edit("{tabs}{keys}") == after_an_edit(keys)
+}
