@@ -35,6 +35,9 @@ pub fn show() -> Bool {
     ui.text("Tab moves between the text, the samples and their details.")
     ui.text("Ctrl-Z undoes, and Alt-Z redoes. The text is saved as you type.")
     if ui.is_pressed(:escape) or ui.is_pressed(:function(1)) { is_closed = true }
+
+    // If nothing took this key, it would suspend the program.
+    _ = ui.is_pressed(:char('z'), mods: :ctrl)
   })
 
   is_closed

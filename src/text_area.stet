@@ -28,6 +28,10 @@ pub fn TextArea.replace(edit self, start: Size, end: Size, replacement: Str, cur
   @editor.set_cursor(cursor)
 }
 
+pub fn TextArea.undo(edit self) { _ = @editor.undo() }
+
+pub fn TextArea.redo(edit self) { _ = @editor.redo() }
+
 pub fn show(name: Str, edit area: TextArea, styles: [StyledRange]) {
   ui.control(name, height: :fill, has_focus => ui.with_size((columns, height) => {
     // The last column is kept for the cursor.
@@ -89,8 +93,8 @@ fn TextArea.handle(edit self, event: Event, rows: [Row], height: Size) -> Bool {
     :key(:char(char), :plain) if line_breaks.to_lf("{char}") == "\n" =>
       return @editor.handle_event(:paste("\n"))
     :paste(text) => return @editor.handle_event(:paste(line_breaks.to_lf(text)))
-    :key(:char('z'), :ctrl) => _ = @editor.undo()
-    :key(:char('z'), :alt) => _ = @editor.redo()
+    :key(:char('z'), :ctrl) => @undo()
+    :key(:char('z'), :alt) => @redo()
     :key(:up, :plain) => @editor.set_cursor(offset_near(rows, column, row - 1))
     :key(:down, :plain) => @editor.set_cursor(offset_near(rows, column, row + 1))
     :key(:page_up, :plain) => @editor.set_cursor(offset_near(rows, column, row - height))

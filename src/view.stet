@@ -46,6 +46,10 @@ fn shortcuts(edit app: App, places: Places) {
     ui.focus("source")
   }
 
+  // The text takes these two itself while it has the focus.
+  if ui.is_pressed(:char('z'), mods: :ctrl) { app.area.undo() }
+  if ui.is_pressed(:char('z'), mods: :alt) { app.area.redo() }
+
   if ui.is_pressed(:char('x'), mods: :ctrl, help: "export") { app.export(places) }
   if ui.is_pressed(:char('s'), mods: :ctrl) { app.save(places.file) }
   if ui.is_pressed(:char('q'), mods: :ctrl, help: "quit") { ui.quit() }
