@@ -133,3 +133,8 @@ test "each name's value is printed wherever she named it" (parts: List<Part>) {
   expect question.names() == defined.map(variable => "{variable.name}")
   expect question.printed(question.ranges.map(range => range.printed(0))) == "{expected}]"
 }
+
+test "a range with negative values can't be raised to a power without brackets" {
+  expect problem_in(each(`{a = -3 to 3}²`, `{a = -3}^2`)).starts_with("0: students would read")
+  expect problem_in(each(`({a = -3 to 3})²`, `{a = 0 to 3}²`, `{a = -3} m²`)) == "none"
+}
