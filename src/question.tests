@@ -1,3 +1,5 @@
+import ./number { Number }
+
 fn values_of(range_text: Str) -> List<Text> {
   range = Question.parse("\{x = {range_text}}").ranges[0]
   List.filled_by(range.size(), index => range.printed(index))
@@ -137,4 +139,40 @@ test "each name's value is printed wherever she named it" (parts: List<Part>) {
 test "a range with negative values can't be raised to a power without brackets" {
   expect problem_in(each(`{a = -3 to 3}²`, `{a = -3}^2`)).starts_with("0: students would read")
   expect problem_in(each(`({a = -3 to 3})²`, `{a = 0 to 3}²`, `{a = -3} m²`)) == "none"
+}
+
+// What a student gets for a sum in which a is `value`, or none if it isn't a sum or has no result.
+fn worked_out(sum: Str, value: Str) -> Text? {
+  {
+    as_typed = sum.replace("²", "^2").replace("⁻¹", "^-1")
+    var input = scan.new(as_typed)
+    read = formula.read(edit input, ["a"])
+    input.expect_end()
+    rounding.round(read.evaluate([try Number.parse(value)]), :figures(6)).text
+  } catch _ {
+    return none
+  }
+}
+
+test "a sum in a question comes to the same with a value printed in it as with its name" {
+  bits = ["", "2", " ", "+", "-", "*", "/", "^", "²", "⁻¹"]
+  sides = bits.flat_map(a => bits.flat_map(b => bits.map(c => "{a}{b}{c}")))
+  var compared = 0
+  for side in sides {
+    for (before, after) in [
+      (side[..], ""),
+      ("", side[..]),
+      ("2^", side[..]),
+      ("(", "){side}"[..]),
+    ] {
+      for value in ["3", "-3"] {
+        meant = worked_out("{before}(a){after}", value) else continue
+        question = Question.parse("{before}\{a = {value}}{after}") catch _ { continue }
+        expect worked_out(question.printed([value]), value) == meant
+        compared += 1
+      }
+    }
+  }
+
+  expect compared > 500
 }
