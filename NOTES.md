@@ -24,7 +24,7 @@
 - A version is rejected if any formula divides by zero, has no real value, passes about 1e308, or takes the sine, cosine or tangent of more than a million radians. A result that's too small for a float may become 0.
 - A rejected sample is counted once, under the first reason: a repeat, then the steps and the answer, the limits, and the mistakes, each in the order written. Five examples are kept for each reason.
 - A range's values have up to 18 digits, and are all printed with as many decimal places as the most precise of its ends and step.
-- A range is refused where students could read a different number: beside a digit, a decimal point or another range, after a minus sign (`-{T}`), or as part of a grouped number (`1,{P}`, `{P} 000`), an exponent (`{c}e-8`, `5e{n}`) or a mixed number (`{d} 1/2`). A dash straight after a word, a number or a closing bracket isn't a minus sign, so `5-{n}` is allowed, and a range with negative values can't stand there without a space.
+- A range is refused where students could read a different number: beside a digit, a decimal point or another range, after a minus sign (`-{T}`), or as part of a grouped number (`1,{P}`, `{P} 000`), an exponent (`{c}e-8`, `5e{n}`) or the whole part of a mixed number (`{d} 1/2`). One with negative values needs brackets before a power, as in `({x})²`. A dash straight after a word, a number or a closing bracket isn't a minus sign, so `5-{n}` is allowed, and a range with negative values can't stand there without a space.
 - Multiplication has to be written with `*`, and `log` is refused in favor of `ln` or `log10`.
 - Only the first problem in the text is shown, and nothing is sampled or exported until it's mended. Two mistakes can't have one name.
 - Ctrl-R proposes about a quarter either way, and keeps the number's sign. It skips numbers in words, such as CO2 and s^-1. It refuses one with commas, and one whose range would be refused, such as either part of 5.67e-8.

@@ -6,7 +6,9 @@ const digits = ascii_set("0")
 // Whether `value`, printed between these two parts of a question, would be read as some other
 // number. The parts are as she typed them, and may have ranges of their own.
 pub fn is_misread(before: Str, value: Str, after: Str) -> Bool {
-  is_changed_by(outline(before), outline(value)) or continues_a_number(outline(after))
+  is_changed_by(outline(before), outline(value))
+    or continues_a_number(outline(after))
+    or loses_its_sign(outline(value), outline(after))
 }
 
 // Whether a dash that follows this part of a question would be a minus sign.
@@ -25,6 +27,11 @@ fn continues_a_number(after: Str) -> Bool {
     or ["e0", "e-0", "e+0"].any(start => after.trim_prefix(".").starts_with(start))
     or after.strip_prefix(" ") is some(rest)
       and (starts_with_group(rest) or starts_with_fraction(rest))
+}
+
+// A power binds more tightly than a minus sign, so -3² isn't the square of -3.
+fn loses_its_sign(value: Str, after: Str) -> Bool {
+  value.starts_with("-") and after.trim_start().starts_with("^")
 }
 
 // A dash that follows a term is a hyphen or a subtraction, as in 5-8. Any other is a minus sign.
@@ -62,6 +69,7 @@ fn kind_of(char: Char) -> Str {
     '+' => "+"
     '−' => "-"
     '/' | '\u{2044}' => "/"
+    '^' | '¹' | '²' | '³' | '⁰'..='ⁿ' => "^"
     'e' | 'E' => "e"
     '°' | '%' => "a"
     ',' | '\'' | '’' | '\u{a0}' | '\u{2009}' | '\u{202f}' => ","  // These group digits.
