@@ -71,6 +71,12 @@ test "rounding can neither close a gap nor make one" {
   expect not is_kept("answer y = a\nmistake m: b", "100", "105.4")
 }
 
+test "a wrong result that isn't rounded mustn't be close to the answer in the key" {
+  statements = "answer y = a\nmistake m: b"
+  expect not is_kept("{statements}\nround 0 places", "18.5", "19.5")  // The key would say 19.
+  expect not is_kept(statements, "110.5", "116.5")                    // It would say 111.
+}
+
 test "a mistake that's the solution in disguise is never kept" (a: u16, b: u16) {
   disguise = each("(a - b) * (a + b)", "sqrt(a)^4 - sqrt(b)^4", "y * (sin(a)^2 + cos(a)^2)")
   statements = "answer y = a^2 - b^2\nmistake m: {disguise}\ngap 0%"
