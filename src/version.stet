@@ -137,8 +137,21 @@ spec fn is_distinct(
   wrong = mistake.formula.evaluate(variables) catch _ { return false }
   rounded = rounding.round(wrong, exercise.settings.precision) catch _ { return false }
   rounded.text != right_rounded.text
-    and exercise.settings.gap.separates(right, wrong)
-    and exercise.settings.gap.separates_exactly(right_rounded.value, rounded.value)
+    and never_look_alike(exercise.settings.gap, right, right_rounded, wrong, rounded)
+}
+
+// Whether the wrong result is beyond the gap, whichever of the two is written down rounded.
+spec fn never_look_alike(
+  gap: Gap,
+  right: Number,
+  right_rounded: Rounded,
+  wrong: Number,
+  wrong_rounded: Rounded,
+) -> Bool {
+  gap.separates(right, wrong)
+    and gap.separates(:exact(right_rounded.value), wrong)
+    and gap.separates(right, :exact(wrong_rounded.value))
+    and gap.separates_exactly(right_rounded.value, wrong_rounded.value)
 }
 
 spec fn is_outcome_of(exercise: Exercise, found: Outcome, value: Number) -> Bool {
@@ -168,8 +181,9 @@ spec fn is_told_apart(
   value = mistake.formula.evaluate(variables) catch _ { return false }
   is_outcome_of(exercise, wrong, value)
     and wrong.rounded.text != right.rounded.text
-    and exercise.settings.gap.separates(right.unrounded, wrong.unrounded)
-    and exercise.settings.gap.separates_exactly(right.rounded.value, wrong.rounded.value)
+    and never_look_alike(
+      exercise.settings.gap, right.unrounded, right.rounded, wrong.unrounded, wrong.rounded,
+    )
 }
 
 // Returns the question's values as numbers, followed by each quantity.

@@ -31,10 +31,10 @@ def expected_key(L, A, k, Ti, To):
     right, added, kelvin = (k * A * drop * 100 / L for drop in (Ti - To, Ti + To, Ti - To + 273))
     exact = [right, added, kelvin, right / A]
     rounded = [three_figures(value) for value in exact]
-    for answer, *wrong in (exact, rounded):
+    for answer in (exact[0], rounded[0]):
         if Ti - To < 40 or not 300 < answer < 3000:
             return None
-        if any(abs(result - answer) <= answer / 20 for result in wrong):
+        if any(abs(result - answer) <= answer / 20 for result in exact[1:] + rounded[1:]):
             return None
     return rounded
 

@@ -117,9 +117,9 @@ class Exercise:
             return None
 
         rounded = [self.rounded(value) for value in exact]
-        for right, *wrong in (exact, rounded):
+        for right in (exact[0], rounded[0]):
             margin = Fraction(self.gap.rstrip("%")) * (abs(right) / 100 if "%" in self.gap else 1)
-            if any(abs(result - right) <= margin for result in wrong):
+            if any(abs(result - right) <= margin for result in exact[1:] + rounded[1:]):
                 return None
         return rounded
 
