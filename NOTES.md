@@ -20,7 +20,7 @@
 - Arithmetic is exact, so 0.1 + 0.2 equals 0.3. Roots, logarithms, pi and the like are trusted to 12 figures: such values that agree that far are equal, and their difference is 0.
 - A tie rounds away from zero. A result rounded to figures gets an exponent below 0.0001 and from a billion up.
 - A limit that names the answer has to hold both before and after the answer is rounded. Steps and mistakes that use the answer get it unrounded.
-- The gap has to be there both before and after rounding, and a result that's exactly on it is too close. A gap of more than about 600 digits is refused.
+- The gap has to be there whether the answer, the wrong result, both or neither are rounded, and a result that's exactly on it is too close. A gap of more than about 600 digits is refused.
 - A version is rejected if any formula divides by zero, has no real value, passes about 1e308, or takes the sine, cosine or tangent of more than a million radians. A result that's too small for a float may become 0.
 - A rejected sample is counted once, under the first reason: a repeat, then the steps and the answer, the limits, and the mistakes, each in the order written. Five examples are kept for each reason.
 - A range's values have up to 18 digits, and are all printed with as many decimal places as the most precise of its ends and step.

@@ -55,7 +55,7 @@ The proofs start from the exercise as the program read it, and end at the text o
 |-|-|-|
 | 1. The key follows from the printed numbers | Each value is one of its range's, and is printed where a range stood, with the words around it unchanged, but for doubled braces and space at the ends. The formulas are given the number that it spells. A fraction is rounded correctly, and the key's text spells the rounded number. | Which range a name in braces means, and whether the text beside it changes how it's read, are only tested. So is rounding a root or the like. |
 | 2. The limits hold | Each version is checked, and none is kept unless it meets every limit, with the answer both unrounded and as the key prints it. Fractions are compared exactly, and other numbers to 12 figures. | Reading the limits and evaluating their terms are only tested. |
-| 3. No mistake is close to the answer | Each version is checked, and none is kept unless every wrong result is beyond the gap, before and after rounding. That's stated apart from the code, as an inequality on whole numbers. | Before rounding, a root or the like is compared in floats, and their error isn't bounded. |
+| 3. No mistake is close to the answer | Each version is checked, and none is kept unless every wrong result is beyond the gap, with either, both or neither of it and the answer rounded. That's stated apart from the code, as an inequality on whole numbers. | Before rounding, a root or the like is compared in floats, and their error isn't bounded. |
 | 4. No two versions are the same | No two share all their values. | |
 | 5. A shortage is reported | A version is rejected only if it's a repeat, breaks one of the rules above, or has no result. "Every combination of values was tried" appears only if every good version was kept. A search gives up only after 100,000 tries, among more combinations than that. The summary of a short set starts with the right number missing, and is at the top of the key. Every sample is kept or counted as rejected. | Whether a formula has a result, and whether that's small enough to round, are only tested. So are the reason given for a rejection and the summary on the screen. |
 | 6. The key matches the questions | Each version has one page and one entry in the key, under the same number, and there are no others. The entry has that version's values, its answer, and each wrong result beside the mistake that gave it. | The note that two mistakes look alike, the rest of the key's heading, and writing the files are only tested. |

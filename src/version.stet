@@ -270,9 +270,11 @@ fn wrong_result(
   }
 }
 
-// Students may round their results or not, so the gap has to be there both ways.
+// A student may round a result or not, and so may whoever marks it.
 pub fn are_apart(gap: Gap, right: Outcome, wrong: Outcome) -> Bool {
   wrong.rounded.text != right.rounded.text
     and gap.is_exceeded(right.unrounded, wrong.unrounded)
+    and gap.is_exceeded(right.rounded.number(), wrong.unrounded)
+    and gap.is_exceeded(right.unrounded, wrong.rounded.number())
     and gap.is_exceeded(right.rounded.number(), wrong.rounded.number())
 }
