@@ -93,3 +93,26 @@ test "a root that's exactly on a small gap is too close, whatever its noise" {
   statements = "answer y = sqrt(a)\nmistake m: y + 0.00005\ngap 0.00005\nround 4 places"
   expect not is_kept(statements, "{each(1000..1040)}")
 }
+
+// The answer in the key, or none if the version is rejected.
+fn key_answer(statements: Str, a: Str) -> Text? {
+  (work_out(statements, a) catch _ { return none }).answer.rounded.text
+}
+
+test "the key never has figures that a float has lost" {
+  kinetic_energy = "answer y = 1000 * 9e16 * (1 / sqrt(1 - a^2 / 9e16) - 1)"
+  (statements, a, right) = each(
+    ("{kinetic_energy}\nround 2 figures", "250", "31000000"),
+    ("{kinetic_energy}\nround 6 figures", "450", "101250000"),
+    (kinetic_energy, "2", "2000"),
+    ("answer y = 1 - erf(a)", "5.1", "5.49e-13"),
+    ("answer y = exp(a)\nround 2 places", "30", "10686474581524.46"),
+    ("answer y = exp(-a)", "800", "3.67e-348"),
+  )
+  if key_answer(statements, a) is some(answer) { expect answer == right }
+}
+
+test "a limit isn't met by what's left when two roots cancel" {
+  expect not is_kept("answer y = a\nlimit a^0.5 - 1000 < 0.001", "1000002.000001")
+  expect not is_kept("answer y = a\nlimit 1e20 * (1 - erf(a)) <= 1", "6")
+}
