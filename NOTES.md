@@ -4,6 +4,7 @@
 - **How close is too close?** The spec doesn't say. A mistake's result has to be more than 5% of the right answer away from it, unless she sets another gap.
 - **May two mistakes give the same wrong result?** The spec only separates the right answer from each mistake, so such a version is kept, and the key says which results can't be told apart.
 - **What if a mistake has no result,** as when it divides by zero? The key would have nothing to identify, so the version is rejected.
+- **What if a float can't tell a result from 0?** `ln(2) + ln(3) - ln(6)` is 0 and `1 - erf(7)` isn't, but floats give the same for both. So with significant figures the version is rejected, and with decimal places it's kept. Printing 0 would keep the first, and make the key wrong for the second.
 - **Is a short set exported?** Yes, with the shortage stated on the screen and at the top of the key. An empty set isn't.
 - **Is `{c} × 10^-8`, `{n} million` or `{p}%` one number?** It's taken as a number and its unit, so it's allowed, the formulas get just `c`, `n` or `p`, and she has to scale it there.
 
@@ -17,11 +18,12 @@
 7. I never lose what I typed, or the key to questions that I've already handed out.
 
 ## Other rules
-- Arithmetic is exact, so 0.1 + 0.2 equals 0.3. Roots, logarithms, pi and the like are trusted to 12 figures: such values that agree that far are equal, and their difference is 0.
+- Arithmetic is exact, so 0.1 + 0.2 equals 0.3. Roots, logarithms, pi and the like are floats, each with a bound on its error. A version is rejected if that error could change a digit of a result or the outcome of a limit.
+- Three things are assumed of a float. Two that are known to 12 figures are equal if they agree within their errors. One that could be a tie is one, if its error is under a millionth of the last digit. An angle that a float can't tell from a multiple of 90° is that multiple, so `sin(pi + 1e-16)` is 0.
 - A tie rounds away from zero. A result rounded to figures gets an exponent below 0.0001 and from a billion up.
 - A limit that names the answer has to hold both before and after the answer is rounded. Steps and mistakes that use the answer get it unrounded.
 - The gap has to be there whether the answer, the wrong result, both or neither are rounded, and a result that's exactly on it is too close. A gap of more than about 600 digits is refused.
-- A version is rejected if any formula divides by zero, has no real value, passes about 1e308, or takes the sine, cosine or tangent of more than a million radians. A result that's too small for a float may become 0.
+- A version is rejected if any formula divides by zero, has no real value, passes about 1e308, or takes the sine, cosine or tangent of more than a million radians. A divisor that a float can't tell from 0 counts as 0, and a negative number has no fractional powers, not even `^(1/3)`.
 - A rejected sample is counted once, under the first reason: a repeat, then the steps and the answer, the limits, and the mistakes, each in the order written. Five examples are kept for each reason.
 - A range's values have up to 18 digits, and are all printed with as many decimal places as the most precise of its ends and step.
 - A range is refused where students could read a different number: beside a digit, a decimal point or another range, after a minus sign (`-{T}`), or as part of a grouped number (`1,{P}`, `{P} 000`), an exponent (`{c}e-8`, `5e{n}`) or the whole part of a mixed number (`{d} 1/2`). One with negative values needs brackets before a power, as in `({x})²`. A dash straight after a word, a number or a closing bracket isn't a minus sign, so `5-{n}` is allowed, and a range with negative values can't stand there without a space.

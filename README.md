@@ -27,7 +27,7 @@ Name a file that doesn't exist to start a new exercise. It's plain text, and is 
 
 A range with no `step` steps by its last decimal place. `{g = 9.81}` is a fixed value, `{L}` repeats one, and `{{` and `}}` print braces. A range is refused where students would read another number, as in `1,{P}`, `-{T}` or `{c}e-8`, so put the whole number, with its sign, in the range.
 
-Formulas have `+ - * / ^`, `pi`, and the functions that F1 lists. They can use any name from the lines above them. Limits compare with `< <= > >= = !=`. A line that starts with `#` is a note. These settings are optional:
+Formulas have `+ - * / ^`, `pi`, and the functions that F1 lists. They can use any name from the lines above them. Limits compare with `< <= > >= = !=`. A version is rejected if a root, a logarithm or the like can't be calculated to as many digits as the key prints. A line that starts with `#` is a note. These settings are optional:
 
 | Default | Meaning |
 |-|-|
@@ -54,13 +54,13 @@ The proofs start from the exercise as the program read it, and end at the text o
 | Rule | What's proved | Where the proof stops |
 |-|-|-|
 | 1. The key follows from the printed numbers | Each value is one of its range's, and is printed where a range stood, with the words around it unchanged, but for doubled braces and space at the ends. The formulas are given the number that it spells. A fraction is rounded correctly, and the key's text spells the rounded number. | Which range a name in braces means, and whether the text beside it changes how it's read, are only tested. So is rounding a root or the like. |
-| 2. The limits hold | Each version is checked, and none is kept unless it meets every limit, with the answer both unrounded and as the key prints it. Fractions are compared exactly, and other numbers to 12 figures. | Reading the limits and evaluating their terms are only tested. |
-| 3. No mistake is close to the answer | Each version is checked, and none is kept unless every wrong result is beyond the gap, with either, both or neither of it and the answer rounded. That's stated apart from the code, as an inequality on whole numbers. | Before rounding, a root or the like is compared in floats, and their error isn't bounded. |
+| 2. The limits hold | Each version is checked, and none is kept unless it meets every limit, with the answer both unrounded and as the key prints it. Fractions are compared exactly. Other numbers have to differ by more than their error bounds, or else be known to 12 figures, and then count as equal. | Reading the limits and evaluating their terms are only tested. |
+| 3. No mistake is close to the answer | Each version is checked, and none is kept unless every wrong result is beyond the gap, with either, both or neither of it and the answer rounded. That's stated apart from the code, as an inequality on whole numbers. | Before rounding, a root or the like is compared in floats, allowing for its error bound. That the bound is right is only tested. |
 | 4. No two versions are the same | No two share all their values. | |
 | 5. A shortage is reported | A version is rejected only if it's a repeat, breaks one of the rules above, or has no result. "Every combination of values was tried" appears only if every good version was kept. A search gives up only after 100,000 tries, among more combinations than that. The summary of a short set starts with the right number missing, and is at the top of the key. Every sample is kept or counted as rejected. | Whether a formula has a result, and whether that's small enough to round, are only tested. So are the reason given for a rejection and the summary on the screen. |
 | 6. The key matches the questions | Each version has one page and one entry in the key, under the same number, and there are no others. The entry has that version's values, its answer, and each wrong result beside the mistake that gave it. | The note that two mistakes look alike, the rest of the key's heading, and writing the files are only tested. |
 | 7. Nothing is lost | After an automatic save, either the text was saved or a problem is recorded. The check for another program's change is only skipped after one was found. An export never asks to replace a folder, and only saving and exporting write files. | That check itself, the warning, when saves happen, and what survives a crash, a power cut or a failing disk are only tested, on a simulated machine. |
 
-**Formulas.** Each of `+ - * /` on two fractions is proved to give the exact result, if it gives one and no number in it reaches 1,000 bits. So is `^`, whenever its result is kept as a fraction. Reading a formula, choosing and ordering those operations, the functions, and arithmetic on floats are only tested. The claims above use the program's own evaluation, so they would share a slip in it.
+**Formulas.** Each of `+ - * /` on two fractions is proved to give the exact result, if it gives one and no number in it reaches 1,000 bits. So is `^`, whenever its result is kept as a fraction. Reading a formula, choosing and ordering those operations, the functions, and arithmetic on floats, with its error bounds, are only tested. The claims above use the program's own evaluation, so they would share a slip in it.
 
-**Also only tested:** reading the settings, Ctrl-R, that an export uses the latest text, and the screen. Two scripts mark the built program's exports with Python's fractions, from the printed questions. One has every good version of a wall with 96,075 combinations, and the other has 200 random exercises.
+**Also only tested:** reading the settings, Ctrl-R, that an export uses the latest text, and the screen. Two scripts mark the built program's exports with Python's fractions, from the printed questions. One has every good version of a wall with 96,075 combinations, and the other has 200 random exercises. A third marks 200 that have roots, logarithms and the like, to 150 figures.

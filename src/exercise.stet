@@ -2,9 +2,9 @@
 import scan { Scanner }
 import ./formula { Formula }
 import ./gap { Gap }
-import ./number { Fraction, trusted_figures }
+import ./number { Fraction }
 import ./question { Question }
-import ./rounding { Figures, Places, Precision }
+import ./rounding { Figures, Places, Precision, max_figures }
 
 // A formula's variables are the question's values, followed by the quantities above it.
 pub type Exercise {
@@ -206,10 +206,10 @@ fn read_precision(edit input: Scanner) -> Precision {
   count = read_count(edit input)
   match formula.read_name(edit input) {
     "figures" | "figure" => :figures(
-      Figures.of(count) else fail input.error("round to between 1 and {trusted_figures} figures")
+      Figures.of(count) else fail input.error("round to between 1 and {max_figures} figures")
     )
     "places" | "place" =>
-      :places(Places.of(count) else fail input.error("round to at most {trusted_figures} places"))
+      :places(Places.of(count) else fail input.error("round to at most {max_figures} places"))
     else => fail input.error("expected figures or places")
   }
 }

@@ -2,6 +2,7 @@
 import math
 import scan { Scanner }
 import unicode
+import ./estimate { Estimate }
 import ./functions { Function }
 import ./number { Number }
 
@@ -134,7 +135,7 @@ fn read_atom(edit input: Scanner, names: [Text]) -> Formula {
   start = input.offset()
   name = read_name(edit input)
   if name.is_empty() { fail input.error("expected a number, a name or (") }
-  if name == "pi" { return :constant(:approximate(math.pi)) }
+  if name == "pi" { return :constant(:approximate(Estimate.nearest(math.pi))) }
   if names.find_where(known => known == name) is some(position) { return :variable(position) }
   if Function.from_name(name) is some(function) { return read_call(edit input, names, function) }
   if name == "log" {

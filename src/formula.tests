@@ -1,12 +1,12 @@
 import ./number { Fault }
 import ./rounding
 
-// Evaluates a formula in which x is 3 and ΔT is -20, to six figures.
-fn value_of(text: Str) -> Text {
+// Evaluates a formula in which x is 3 and ΔT is -20, to six figures unless it's told otherwise.
+fn value_of(text: Str, precision: rounding.Precision = :figures(6)) -> Text {
   var input = scan.new(text)
   formula = read(edit input, ["x", "ΔT"])
   input.expect_end()
-  rounding.round(formula.evaluate([Number.whole(3), Number.whole(-20)]), :figures(6)).text
+  rounding.round(formula.evaluate([Number.whole(3), Number.whole(-20)]), precision).text
 }
 
 fn problem_in(text: Str) -> Text {
@@ -35,8 +35,40 @@ test "each function gives the value in the tables" {
 }
 
 test "what's zero on paper is zero here" {
-  expect value_of(each("cos(90 * pi / 180)", "sin(x * pi)", "ln(2) + ln(x) - ln(6)")) == "0"
-  expect value_of("ln(sqrt(2)^2 / 2)") == "0" and value_of("acos(sqrt(2)^2 / 2)") == "0"
+  expect value_of(
+    each(
+      "cos(90 * pi / 180)",
+      "sin(x * pi)",
+      "sqrt(x^2 / 100) - 0.3",
+      "pi * ln(x / x)",
+      "1 - exp(0)",
+      "1 - cos(0 * pi / 180)",
+      "0^0.5 / pi",
+      "max(0, -pi)",
+      "min(pi, 0)",
+      "acos(1)",
+    )
+  ) == "0"
+}
+
+test "what floats can't tell from zero has decimal places, but no figures" {
+  text = each("ln(2) + ln(x) - ln(6)", "ln(sqrt(2)^2 / 2)", "acos(sqrt(2)^2 / 2)", "1 - erf(7)")
+  expect value_of(text, :places(6)) == "0.000000" and value_of("2 + {text}") == "2.00000"
+  expect value_of(each(text, "max(0, {text})", "sin({text})")) fails Fault.imprecise
+}
+
+test "a function has no result if its argument may well be outside its domain" {
+  expect value_of(
+    each("asin(1 + 1e13 * (erf(7) - 1) + 1e-3)", "1 + sqrt(erf(7) - 1)", "1 + (erf(7) - 1)^0.5"),
+    :places(0),
+  ) fails Fault.imprecise
+  expect value_of("asin(sin(pi / 2))") == "1.57080"
+}
+
+test "a tie is found through the noise, and what's only near one isn't taken for it" {
+  expect value_of("5.35 * sin(pi / 6)", :figures(3)) == "2.68"
+  expect value_of("-5.35 * cos(pi / x)", :places(2)) == "-2.68"
+  expect value_of("1.000000000047 * 4^0.5 / 2", :figures(11)) == "1.0000000000"
 }
 
 test "a function outside its domain has no result" {

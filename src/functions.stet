@@ -1,5 +1,6 @@
 // The functions that a formula can call.
-import ./number { Fault, Number, is_noise }
+import ./estimate { Estimate }
+import ./number { Fault, Number }
 import ./rounding
 
 pub table Function | argument_count: Int {
@@ -30,37 +31,47 @@ pub fn Function.apply(self, arguments: [Number]) -> Number {
   require arguments.size == @argument_count
 
   first = arguments[0]
-  x = float_argument(first)
   if self is :ln | :log10 and first.sign() <= 0 { fail Fault.not_real }
+  if @exact_value(first) is some(exact) { return exact }
+
+  x = first.to_estimate()
+  Number.from_estimate(match self {
+    :sqrt => x.through(at => at.sqrt(), least: 0.0)
+    :exp => x.through(at => at.exp())
+    :ln => x.through(at => at.ln(), least: 0.0)
+    :log10 => x.through(at => at.log10(), least: 0.0)
+    :asin => x.through(at => at.asin(), -1.0, 1.0)
+    :acos => x.through(at => at.acos(), -1.0, 1.0)
+    :atan => x.through(at => at.atan())
+    :sinh => x.through(at => at.sinh())
+    :cosh => x.through(at => at.cosh())
+    :tanh => x.through(at => at.tanh())
+    :erf => x.through(at => at.erf())
+    :sin => return wave(x.sin(), x)
+    :cos => return wave(x.cos(), x)
+    :tan => return wave(x.sin(), x).divided_by(wave(x.cos(), x))
+    :abs => return first.abs()
+    :round => return rounding.round(first, :places(0)).number()
+    :min => return first.lesser(arguments[1])
+    :max => return first.negated().lesser(arguments[1].negated()).negated()
+  })
+}
+
+// An estimate of 0 has no figures to round to, so these keep ln(1), 1 - exp(0) and sqrt(9) - 3
+// exact.
+fn Function.exact_value(self, argument: Number) -> Number? {
   match self {
-    :sqrt => Number.from_float(x.sqrt())
-    :exp => Number.from_float(x.exp())
-    :ln => Number.from_float(x.ln())
-    :log10 => Number.from_float(x.log10())
-    :sin => wave(x.sin(), x)
-    :cos => wave(x.cos(), x)
-    :tan => wave(x.sin(), x).divided_by(wave(x.cos(), x))
-    :asin => Number.from_float(x.asin())
-    :acos => Number.from_float(x.acos())
-    :atan => Number.from_float(x.atan())
-    :sinh => Number.from_float(x.sinh())
-    :cosh => Number.from_float(x.cosh())
-    :tanh => Number.from_float(x.tanh())
-    :erf => Number.from_float(x.erf())
-    :abs => first.abs()
-    :round => rounding.round(first, :places(0)).number()
-    :min => if first.compare(arguments[1]) <= 0 { first } else { arguments[1] }
-    :max => if first.compare(arguments[1]) >= 0 { first } else { arguments[1] }
+    :sqrt if argument is :exact(square) => :exact(try square.square_root())
+    :sin | :tan | :asin | :atan | :sinh | :tanh | :erf if argument.is_exactly(0) => Number.whole(0)
+    :exp | :cos | :cosh if argument.is_exactly(0) => Number.whole(1)
+    :ln | :log10 | :acos if argument.is_exactly(1) => Number.whole(0)
+    else => none
   }
 }
 
-// At 1 and -1, noise would be all that's left of a logarithm, or would put asin out of its domain.
-fn float_argument(value: Number) -> F64 {
-  if value.abs().compare(Number.whole(1)) == 0 { F64(value.sign()) } else { value.to_float() }
-}
-
 // No float is exactly pi, so the zeros of a sine or a cosine come out as noise.
-fn wave(value: F64, angle: F64) -> Number {
-  if angle.abs() > max_angle { fail Fault.too_large }
-  if is_noise(value, angle) { Number.whole(0) } else { Number.from_float(value) }
+fn wave(height: Estimate, angle: Estimate) -> Number {
+  if angle.value.abs() > max_angle { fail Fault.too_large }
+  if height.value == 0.0 and angle.is_precise() { return Number.whole(0) }
+  Number.from_estimate(height)
 }

@@ -1,5 +1,6 @@
 // Decides whether a wrong result is far enough from the right answer for a marker to tell.
-import ./number { Fraction, Number, is_noise }
+import ./estimate { Estimate, is_noise }
+import ./number { Fraction, Number }
 
 // How far a mistake's result has to be from the answer: a share of it, or an amount in its unit.
 pub data Gap { text: Text, size: Fraction, is_percent: Bool } where not size.numerator.negative
@@ -14,22 +15,28 @@ pub spec fn Gap.separates_exactly(self, right: Fraction, wrong: Fraction) -> Boo
   }
 }
 
-// The same in floats, where it has to be above the gap by more than the twelfth figure of either.
-pub spec fn Gap.separates_floats(self, right: F64, wrong: F64, size: F64) -> Bool {
-  excess = (wrong - right).abs() - if @is_percent { right.abs() / 100.0 * size } else { size }
-  excess > 0.0 and not (excess.abs() <= max(right.abs(), wrong.abs()).abs() * 1e-12)
+// The same in floats. With both errors against it, it has to be above the gap by more than the
+// twelfth figure of either.
+pub spec fn Gap.separates_floats(self, right: Estimate, wrong: Estimate, size: F64) -> Bool {
+  excess = (wrong.value - right.value).abs()
+    - wrong.error
+    - right.error
+    - if @is_percent { (right.value.abs() + right.error) / 100.0 * size } else { size }
+  excess > 0.0 and not (excess.abs() <= max(right.value.abs(), wrong.value.abs()).abs() * 1e-12)
 }
 
 pub spec fn Gap.separates(self, right: Number, wrong: Number) -> Bool {
   if right is :exact(a) and wrong is :exact(b) { return @separates_exactly(a, b) }
-  @separates_floats(right.to_float(), wrong.to_float(), Number.exact(@size).to_float())
+  size = Number.exact(@size).to_estimate().value
+  @separates_floats(right.to_estimate(), wrong.to_estimate(), size)
 }
 
 pub fn Gap.is_exceeded(self, right: Number, wrong: Number) -> Bool {
   claim result == @separates(right, wrong)
 
   if right is :exact(a) and wrong is :exact(b) { return @is_exceeded_exactly(a, b) }
-  @is_exceeded_in_floats(right.to_float(), wrong.to_float(), Number.exact(@size).to_float())
+  size = Number.exact(@size).to_estimate().value
+  @is_exceeded_in_floats(right.to_estimate(), wrong.to_estimate(), size)
 }
 
 fn Gap.is_exceeded_exactly(self, right: Fraction, wrong: Fraction) -> Bool {
@@ -56,10 +63,11 @@ proof fn cancel(factor: Int, a: Int, b: Int) {
 }
 
 // The noise in a difference is that of the two results, which may be far larger than it is.
-fn Gap.is_exceeded_in_floats(self, right: F64, wrong: F64, size: F64) -> Bool {
+fn Gap.is_exceeded_in_floats(self, right: Estimate, wrong: Estimate, size: F64) -> Bool {
   claim result == @separates_floats(right, wrong, size)
 
-  margin = if @is_percent { right.abs() / 100.0 * size } else { size }
-  excess = (wrong - right).abs() - margin
-  excess > 0.0 and not is_noise(excess, max(right.abs(), wrong.abs()))
+  margin = if @is_percent { (right.value.abs() + right.error) / 100.0 * size } else { size }
+  distance = (wrong.value - right.value).abs() - wrong.error - right.error
+  excess = distance - margin
+  excess > 0.0 and not is_noise(excess, max(right.value.abs(), wrong.value.abs()))
 }

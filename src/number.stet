@@ -3,9 +3,10 @@
 // They're exact fractions wherever they can be, so that 0.1 + 0.2 isn't above a limit of 0.3, and
 // 2.675 rounds as it does on paper. A root, a logarithm or the like makes a number approximate.
 import big { Integer }
+import ./estimate { Estimate }
 import ./spelling
 
-pub type Number = exact(Fraction) | approximate(F64)
+pub type Number = exact(Fraction) | approximate(Estimate)
 
 // A fraction needn't be in its lowest terms.
 pub type Fraction { pub readonly numerator: Integer, pub readonly denominator: Integer }
@@ -33,11 +34,8 @@ pub table Fault    | message: Str {
   division_by_zero | "divides by zero"
   not_real         | "has no real value"
   too_large        | "is too large to calculate"
+  imprecise        | "can't be calculated precisely enough"
 }
-
-// As on a calculator, the digits of an approximate number after these are taken to be noise.
-pub const trusted_figures = 12
-const noise = 1e-12
 
 // A longer fraction becomes approximate, so that repeated squaring can't stall the editor.
 const max_exact_bits = 2048
@@ -57,10 +55,11 @@ pub fn Fraction.percent() -> Fraction {
   Fraction { numerator: Integer.from_int(1), denominator: Integer.from_int(100) }
 }
 
-pub fn Number.from_float(value: F64) -> Number {
-  if value.is_nan() { fail Fault.not_real }
-  if not value.is_finite() { fail Fault.too_large }
-  :approximate(value)
+pub fn Number.from_estimate(estimate: Estimate) -> Number {
+  if estimate.value.is_nan() { fail Fault.not_real }
+  if not estimate.value.is_finite() { fail Fault.too_large }
+  if not estimate.low().is_finite() or not estimate.high().is_finite() { fail Fault.imprecise }
+  :approximate(estimate)
 }
 
 fn Number.from_ratio(take numerator: Integer, take denominator: Integer) -> Number {
@@ -81,7 +80,8 @@ pub fn Number.from_fraction(take fraction: Fraction) -> Number {
   if fraction.bits() < 1000 { return :exact(fraction) }
   nearest = fraction.to_float() else fail Fault.too_large
   reduced = fraction.in_lowest_terms()
-  if reduced.bits() <= max_exact_bits { :exact(reduced) } else { :approximate(nearest) }
+  if reduced.bits() <= max_exact_bits { return :exact(reduced) }
+  Number.from_estimate(Estimate.nearest(nearest))
 }
 
 // Returns digits × 10^exponent.
@@ -179,18 +179,41 @@ fn Fraction.in_lowest_terms(self) -> Fraction {
   Fraction { numerator: top.quotient, denominator: bottom.quotient }
 }
 
-pub fn Number.to_float(self) -> F64 {
+// Returns none unless the root is a fraction too.
+pub fn Fraction.square_root(self) -> Fraction? {
+  claim if result is some(root) {
+    root.top() >= 0 and @is_ratio(root.top() * root.top(), root.bottom() * root.bottom())
+  }
+
+  square = @numerator.mul(@denominator)
+  root = square.magnitude.sqrt().to_integer()
+  if root.mul(root) != square { return none }
+  Fraction { ..self, numerator: root }
+}
+
+pub fn Number.to_estimate(self) -> Estimate {
   match self {
-    :exact(fraction) => fraction.to_float() else panic("every number is in a float's range")
-    :approximate(value) => value
+    :exact(fraction) =>
+      Estimate.nearest(fraction.to_float() else panic("every number is in a float's range"))
+    :approximate(estimate) => estimate
   }
 }
 
-// Returns -1, 0 or 1.
+pub fn Number.is_exactly(self, whole: Int) -> Bool {
+  self is :exact(fraction) and fraction.compare(Fraction.whole(whole)) == 0
+}
+
+// Returns -1, 0 or 1. It's 0 for an approximate number that could be 0.
 pub fn Number.sign(self) -> Int {
   match self {
     :exact(fraction) => fraction.numerator.sign()
-    :approximate(value) => if value < 0.0 { -1 } else if value > 0.0 { 1 } else { 0 }
+    :approximate(Estimate { value, .. }) => if value < 0.0 {
+      -1
+    } else if value > 0.0 {
+      1
+    } else {
+      0
+    }
   }
 }
 
@@ -201,7 +224,7 @@ pub fn Number.negated(self) -> Number {
 
   match self {
     :exact(fraction) => :exact(fraction.negated())
-    :approximate(value) => :approximate(-value)
+    :approximate(estimate) => :approximate(estimate.negated())
   }
 }
 
@@ -209,25 +232,43 @@ pub fn Number.abs(self) -> Number {
   if @sign() < 0 { @negated() } else { self }
 }
 
-// Whether `value` is only the rounding error from a calculation on numbers of this size.
-pub fn is_noise(value: F64, size: F64) -> Bool { value.abs() <= size.abs() * noise }
-
 // Returns a negative number if this is less than `other`, 0 if they're equal, and else a positive.
 pub fn Number.compare(self, other: Number) -> Int {
   claim if self is :exact(a) and other is :exact(b) {
-    result == (a.top() * b.bottom() - b.top() * a.bottom()).sign()
+    succeeds and result == (a.top() * b.bottom() - b.top() * a.bottom()).sign()
   }
 
+  // Other numbers are in order only if they differ by more than their errors. They're equal only if
+  // they don't, and both are known to 12 figures.
   claim if self is :approximate(_) or other is :approximate(_) {
-    (x, y) = (@to_float(), other.to_float())
-    (result == 0) == ((x - y).abs() <= max(x.abs(), y.abs()).abs() * 1e-12)
-      and (result == 0 or (result < 0) == (x < y))
+    (x, y) = (@to_estimate(), other.to_estimate())
+    if not ((x.value - y.value).abs() <= x.error + y.error) {
+      succeeds and result != 0 and (result < 0) == (x.value < y.value)
+    } else if x.error.abs() <= x.value.abs() * 1e-12 and y.error.abs() <= y.value.abs() * 1e-12 {
+      succeeds and result == 0
+    } else {
+      fails
+    }
   }
 
   if self is :exact(a) and other is :exact(b) { return a.compare(b) }
 
-  (x, y) = (@to_float(), other.to_float())
-  if is_noise(x - y, max(x.abs(), y.abs())) { 0 } else if x < y { -1 } else { 1 }
+  (x, y) = (@to_estimate(), other.to_estimate())
+  if not x.overlaps(y) {
+    return if x.value < y.value { -1 } else { 1 }
+  }
+
+  if not x.is_precise() or not y.is_precise() { fail Fault.imprecise }
+  0
+}
+
+pub fn Number.lesser(self, other: Number) -> Number {
+  if self is :approximate(_) or other is :approximate(_) {
+    (x, y) = (@to_estimate(), other.to_estimate())
+    if x.overlaps(y) { return Number.from_estimate(x.or_else(y)) }
+  }
+
+  if @compare(other) <= 0 { self } else { other }
 }
 
 pub fn Number.plus(self, other: Number) -> Number {
@@ -237,9 +278,7 @@ pub fn Number.plus(self, other: Number) -> Number {
 
   if self is :exact(a) and other is :exact(b) { return Number.from_fraction(a.plus(b)) }
 
-  // Terms that cancel leave 0, since their noise could pass for an answer.
-  if @compare(other.negated()) == 0 { return Number.whole(0) }
-  Number.from_float(@to_float() + other.to_float())
+  Number.from_estimate(@to_estimate().plus(other.to_estimate()))
 }
 
 pub fn Number.minus(self, other: Number) -> Number {
@@ -257,7 +296,8 @@ pub fn Number.times(self, other: Number) -> Number {
 
   if self is :exact(a) and other is :exact(b) { return Number.from_fraction(a.times(b)) }
 
-  Number.from_float(@to_float() * other.to_float())
+  if @is_exactly(0) or other.is_exactly(0) { return Number.whole(0) }
+  Number.from_estimate(@to_estimate().times(other.to_estimate()))
 }
 
 pub fn Number.divided_by(self, other: Number) -> Number {
@@ -270,18 +310,24 @@ pub fn Number.divided_by(self, other: Number) -> Number {
     return Number.from_ratio(a.numerator.mul(b.denominator), a.denominator.mul(b.numerator))
   }
 
-  Number.from_float(@to_float() / other.to_float())
+  if @is_exactly(0) { return self }
+  Number.from_estimate(@to_estimate().divided_by(other.to_estimate()))
 }
 
 pub fn Number.to_power(self, exponent: Number) -> Number {
   claim if succeeds and self is :exact(base) and exponent is :exact(power) and result is :exact(_) {
     count = power.top() / power.bottom()
     (top, bottom) = (big.power(base.top(), count.abs()), big.power(base.bottom(), count.abs()))
-    power.is_ratio(count, 1)
-      and if count < 0 { result.is_ratio(bottom, top) } else { result.is_ratio(top, bottom) }
+    if base.top() == 0 and power.top() > 0 {
+      result.is_ratio(0, 1)
+    } else {
+      power.is_ratio(count, 1)
+        and if count < 0 { result.is_ratio(bottom, top) } else { result.is_ratio(top, bottom) }
+    }
   }
 
   if @sign() == 0 and exponent.sign() < 0 { fail Fault.division_by_zero }
+  if @is_exactly(0) and exponent.sign() > 0 { return self }
   if self is :exact(base)
       and exponent.to_int() is some(count)
       and -max_exact_bits <= count <= max_exact_bits
@@ -290,7 +336,7 @@ pub fn Number.to_power(self, exponent: Number) -> Number {
     return if count < 0 { Number.from_ratio(bottom, top) } else { Number.from_ratio(top, bottom) }
   }
 
-  Number.from_float(@to_float().pow(exponent.to_float()))
+  Number.from_estimate(@to_estimate().to_power(exponent.to_estimate()))
 }
 
 // Returns none unless this is exactly a whole number.

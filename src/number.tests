@@ -20,12 +20,12 @@ test "whole powers are exact, and others are approximate" {
   expect number("1.1").to_power(number("2.0")) is :exact(_)
   expect equals(number("-0.5").to_power(number("-3")), "-8")
   expect equals(number("0.09").to_power(number("0.5")), "0.3")
-  expect number("1.0001").to_power(number("10000")).to_float().is_near(2.718146, 1e-6)
+  expect number("1.0001").to_power(number("10000")).to_estimate().value.is_near(2.718146, 1e-6)
 }
 
 test "noise neither separates equal numbers nor survives a subtraction" {
   two = number("2").to_power(number("0.5")).to_power(number("2"))
-  expect two.to_float() != 2.0 and equals(two, "2") and two.minus(number("2")).sign() == 0
+  expect two.to_estimate().value != 2.0 and equals(two, "2") and two.minus(number("2")).sign() == 0
   expect two.compare(number("2.0000000001")) < 0
 }
 

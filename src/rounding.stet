@@ -2,11 +2,14 @@
 part proofs/rounding
 
 import big { Integer }
-import ./number { Fault, Fraction, Number, trusted_figures }
+import ./estimate { Estimate }
+import ./number { Fault, Fraction, Number }
 import ./spelling
 
-pub type Figures = Int where 1 <= it <= trusted_figures
-pub type Places = Int where 0 <= it <= trusted_figures
+pub const max_figures = 12
+
+pub type Figures = Int where 1 <= it <= max_figures
+pub type Places = Int where 0 <= it <= max_figures
 pub type Precision = figures(Figures) | places(Places)
 
 // `value` is exactly the number that `text` spells.
@@ -21,6 +24,9 @@ type Digits { digits: Integer, exponent: Int }
 // Significant figures are printed without an exponent from 0.0001 to just under a billion.
 const least_plain_magnitude = -4
 const greatest_plain_magnitude = 8
+
+// An estimate is taken for a tie only if its error is below this share of the last digit's unit.
+const tie_margin = 1e-6
 
 // Whether digits × 10^exponent is the multiple of 10^exponent that's nearest to `value`.
 spec fn is_nearest(digits: Int, exponent: Int, value: Fraction) -> Bool {
@@ -54,10 +60,9 @@ pub fn round(value: Number, precision: Precision) -> Rounded {
     }
   }
 
-  fraction = without_noise(value)
-  rounded = match precision {
-    :figures(figures) => to_figures(fraction, figures)
-    :places(places) => to_multiple(fraction, -places)
+  rounded = match value {
+    :exact(fraction) => to_digits(fraction, precision)
+    :approximate(estimate) => certain_digits(estimate, precision)
   }
 
   printed = rounded.fraction()
@@ -71,16 +76,28 @@ pub fn round(value: Number, precision: Precision) -> Rounded {
   }
 }
 
-// Without this, sqrt(7.155625) might round down from 2.67499….
-fn without_noise(value: Number) -> Fraction {
-  match value {
-    :exact(fraction) => fraction
-    :approximate(float) => {
-      (digits, exponent) = float.decimal_digits() else panic("a Number is finite")
-      written = Fraction.from_decimal(Integer.from_int(digits), exponent)
-      to_figures(written, trusted_figures).fraction()
-    }
+fn to_digits(value: Fraction, precision: Precision) -> Digits {
+  match precision {
+    :figures(figures) => to_figures(value, figures)
+    :places(places) => to_multiple(value, -places)
   }
+}
+
+// Fails if the estimate's error could change a digit.
+fn certain_digits(estimate: Estimate, precision: Precision) -> Digits {
+  low = to_digits(as_fraction(estimate.low()), precision)
+  high = to_digits(as_fraction(estimate.high()), precision)
+  if low == high { return low }
+
+  // A tie, such as 5.35 * sin(pi / 6), lies between two roundings however small its error is.
+  unit = 10.0.powi(min(low.exponent, high.exponent))
+  if estimate.error >= unit * tie_margin { fail Fault.imprecise }
+  if estimate.value < 0.0 { low } else { high }
+}
+
+fn as_fraction(float: F64) -> Fraction {
+  (digits, exponent) = float.decimal_digits() else panic("a Number is finite")
+  Fraction.from_decimal(Integer.from_int(digits), exponent)
 }
 
 // Rounds to the nearest multiple of 10^exponent.

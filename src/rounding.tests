@@ -13,7 +13,7 @@ test "significant figures keep their zeros" {
 test "a tie goes away from zero" {
   expect figures("2.675", 3) == "2.68" and figures("-2.665", 3) == "-2.67"
   expect places("1.005", 2) == "1.01" and places("-0.5", 0) == "-1"
-  expect round(:approximate(2.6749999999999994), :figures(3)).text == "2.68"
+  expect round(:approximate(Estimate.nearest(2.6749999999999994)), :figures(3)).text == "2.68"
 }
 
 test "very large and very small numbers get an exponent" {

@@ -168,7 +168,7 @@ spec fn is_met(limit: Limit, variables: [Number]) -> Bool {
 spec fn is_link_met(limit: Limit, index: Int, variables: [Number]) -> Bool {
   left = limit.terms[index].evaluate(variables) catch _ { return false }
   right = limit.terms[index + 1].evaluate(variables) catch _ { return false }
-  holds(limit.relations[index], left.compare(right))
+  holds(limit.relations[index], left.compare(right) catch _ { return false })
 }
 
 spec fn is_told_apart(
@@ -214,17 +214,17 @@ fn outcome(exercise: Exercise, take unrounded: Number) -> Outcome {
 fn check_limit(limit: Limit, variables: [Number]) {
   claim succeeds == is_met(limit, variables)
 
-  var terms = List<Number>()
-  for term in limit.terms {
-    terms.push(term.evaluate(variables) catch fault {
-      fail Rejection.no_result("The limit {limit.text}", fault)
-    })
-  }
+  {
+    var terms = List<Number>()
+    for term in limit.terms { terms.push(term.evaluate(variables)) }
 
-  for index, relation in limit.relations {
-    if not allows(relation, terms[index].compare(terms[index + 1])) {
-      fail Rejection.breaks_limit(limit.text, terms, limit.relations)
+    for index, relation in limit.relations {
+      if not allows(relation, terms[index].compare(terms[index + 1])) {
+        fail Rejection.breaks_limit(limit.text, terms, limit.relations)
+      }
     }
+  } catch Fault(fault) {
+    fail Rejection.no_result("The limit {limit.text}", fault)
   }
 }
 

@@ -80,7 +80,11 @@ test "a wrong result that isn't rounded mustn't be close to the answer in the ke
 test "a mistake that's the solution in disguise is never kept" (a: u16, b: u16) {
   disguise = each("(a - b) * (a + b)", "sqrt(a)^4 - sqrt(b)^4", "y * (sin(a)^2 + cos(a)^2)")
   statements = "answer y = a^2 - b^2\nmistake m: {disguise}\ngap 0%"
-  expect work_out(statements, "{a}", "{b}") fails :too_close(..)
+  if a == b and disguise.starts_with("sqrt") and Int(a).isqrt().pow(2) != a {
+    expect work_out(statements, "{a}", "{b}") fails :no_result(`"m"`, :imprecise)
+  } else {
+    expect work_out(statements, "{a}", "{b}") fails :too_close(..)
+  }
 }
 
 test "a formula with no result is named" {
@@ -110,6 +114,13 @@ test "the key never has figures that a float has lost" {
     ("answer y = exp(-a)", "800", "3.67e-348"),
   )
   if key_answer(statements, a) is some(answer) { expect answer == right }
+}
+
+test "a result is kept if enough of its figures are left" {
+  expect key_answer("answer y = 1000 * 9e16 * (1 / sqrt(1 - a^2 / 9e16) - 1)", "3000") == "4.50e9"
+  expect key_answer("answer y = 20 + 80 * (1 - erf(a)) + exp(-200 * a)", "7") == "20.0"
+  expect key_answer("answer y = sqrt(a)\nround 12 places", "2") == "1.414213562373"
+  expect is_kept("answer y = a\nlimit a * sin(pi / 6) = 2.5", "5")
 }
 
 test "a limit isn't met by what's left when two roots cancel" {

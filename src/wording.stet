@@ -124,15 +124,17 @@ pub fn explain(exercise: Exercise, rejection: Rejection) -> Text {
 }
 
 fn both_ways(exercise: Exercise, outcome: Outcome) -> Text {
-  if outcome.unrounded.compare(outcome.rounded.number()) == 0 {
-    return with_unit(exercise, outcome)
-  }
+  is_changed = (outcome.unrounded.compare(outcome.rounded.number()) != 0) catch _ { false }
+  if not is_changed { return with_unit(exercise, outcome) }
 
   "{with_unit(exercise, outcome)} ({in_detail(outcome.unrounded)})"
 }
 
 fn in_detail(value: Number) -> Text {
-  rounded = rounding.round(value, :figures(detail_figures)) catch _ { return "{value.to_float()}" }
+  rounded = rounding.round(value, :figures(detail_figures)) catch _ {
+    return "about {value.to_estimate().value}"
+  }
+
   (digits, exponent) = rounded.text.cut('e')
   suffix = if exponent is some(power) { "e{power}" } else { "" }
   "{digits.without_trailing_zeros()}{suffix}"

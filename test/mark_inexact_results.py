@@ -5,21 +5,30 @@ key has to be right, and a version may be missing only if floats would make it d
 import itertools
 import random
 import re
-from decimal import ROUND_HALF_UP, Context, Decimal, getcontext
+from decimal import ROUND_HALF_UP, Context, Decimal, Overflow, Underflow, getcontext
 
 from editor import export
 
 getcontext().prec = 150
+getcontext().traps[Underflow] = True
 rng = random.Random(1)
+
+# A version has to be exported if its key and its limit stand up to this much noise in every step.
+NOISE = Decimal("1e-13")
 
 
 def series(term, ratio):
     """Adds up terms, of which the nth is ratio(n) times the one before."""
-    total = 0
+    total = Decimal(0)
     for n in itertools.count(1):
         if total + term == total:
             return total
         total, term = total + term, term * ratio(n)
+
+
+def without_noise(number):
+    """These decimals aren't exact either, so a zero such as sin(PI) comes out as noise."""
+    return number if abs(number) > Decimal("1e-130") else Decimal(0)
 
 
 def atan(x):
@@ -29,15 +38,15 @@ def atan(x):
 
 
 def asin(x):
-    return 2 * atan(x / (1 + (1 - x * x).sqrt()))
+    return 2 * atan(x / (1 + without_noise(1 - x * x).sqrt()))
 
 
 def sin(x):
-    return series(x, lambda n: -x * x / (2 * n * (2 * n + 1)))
+    return without_noise(series(x, lambda n: -x * x / (2 * n * (2 * n + 1))))
 
 
 def cos(x):
-    return series(Decimal(1), lambda n: -x * x / (2 * n * (2 * n - 1)))
+    return without_noise(series(Decimal(1), lambda n: -x * x / (2 * n * (2 * n - 1))))
 
 
 def erf(x):
@@ -119,6 +128,12 @@ def mark(name):
         is_met = size <= Decimal("0.77") if relation == "<=" else size >= Decimal("0.77")
         return rounded(value(answer, a, noise), *precision) if is_met else None
 
+    def is_certain(a, right):
+        size = value(term, a, 0)
+        return all(
+            key(a, NOISE) == right and abs(value(term, a, NOISE) - size) <= abs(size) / 100 for _ in range(12)
+        )
+
     source = "\n".join([
         "{a = 0.13 to 5.9 step 0.37}", "---", f"answer y = {text(answer)}",
         f"limit {text(term)} {relation} 0.77", "round %d %s" % precision,
@@ -131,18 +146,18 @@ def mark(name):
         found = Decimal(exported[str(a)]) if str(a) in exported else None
         try:
             right = key(a, 0)
-        except OutOfBounds:
+        except (OutOfBounds, Overflow, Underflow):
             continue
         except ArithmeticError:
             right = None
         assert found in (None, right), (source, a, found, right)
 
         try:
-            is_certain = right is not None and all(key(a, Decimal("1e-13")) == right for _ in range(12))
+            is_needed = right is not None and is_certain(a, right)
         except ArithmeticError:
-            is_certain = False
-        assert found is not None or not is_certain, (source, a, "is missing", right)
-        needed += is_certain
+            is_needed = False
+        assert found is not None or not is_needed, (source, a, "is missing", right)
+        needed += is_needed
     return len(exported), needed
 
 
