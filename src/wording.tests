@@ -32,3 +32,8 @@ test "a rejection is explained with its numbers" {
     == "The mistake gives 103 W (102.5) and the answer is 100 W, within the gap of 5%."
   expect explanation("answer y = a / b", "1", "0") == "y divides by zero."
 }
+
+test "a limit that's broken in the tenth figure doesn't look as if it were met" {
+  expect explanation("answer y = a\nlimit y <= 1", "1.000000001", "0")
+    == "1 <= 1 is false. Two of these differ by 1e-9."
+}
