@@ -37,3 +37,12 @@ test "a limit that's broken in the tenth figure doesn't look as if it were met" 
   expect explanation("answer y = a\nlimit y <= 1", "1.000000001", "0")
     == "1 <= 1 is false. Two of these differ by 1e-9."
 }
+
+test "the explanation of a broken limit is false as it's printed, or says what it hides" {
+  nudge = "{each("+", "-")} 1e-{each(0..20)}"
+  (a, symbol) = (each("0", "0.75", "-40", "123456789012"), each("<", "<=", "=", ">=", ">"))
+  explained = explanation("answer y = 1\nlimit a {nudge} {symbol} a", a, "0")
+  (comparison, some(rest)) = explained.cut_text(" is false.") else return
+  is_true_as_printed = explanation("answer y = 1\nlimit {comparison}", a, "0") == "kept"
+  expect not is_true_as_printed or rest.contains("differ by")
+}
