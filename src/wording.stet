@@ -4,7 +4,7 @@ import ./number { Number }
 import ./rounding
 import ./version { Outcome, Rejection, Version, are_apart }
 
-// Enough to show why a value that's near a limit is on the wrong side of it.
+// Usually enough to show why a value that's near a limit is on the wrong side of it.
 const detail_figures = 8
 
 // Whether `text` gives each range's name with its value, as in L=35, k=0.72.
@@ -109,18 +109,28 @@ pub fn explain(exercise: Exercise, rejection: Rejection) -> Text {
   match rejection {
     :no_result(..) | :repeated => "{rejection.title()}."
     :breaks_limit(_, terms, relations) => {
-      var comparison = in_detail(terms[0])
+      var comparison = in_detail(terms[0]), notes = ""
       for index, relation in relations {
         comparison.add(" {relation.symbol} {in_detail(terms[index + 1])}")
+        if hidden_difference(terms[index], terms[index + 1]) is some(difference) {
+          notes.add(" Two of these differ by {in_detail(difference)}.")
+        }
       }
 
-      "{comparison} is false."
+      "{comparison} is false.{notes}"
     }
     :too_close(_, wrong, right) => {
       gap = exercise.settings.gap.text
       "The mistake gives {both_ways(exercise, wrong)} and the answer is {both_ways(exercise, right)}, within the gap of {gap}."
     }
   }
+}
+
+// How far apart two numbers are, if they differ only in figures that aren't shown.
+fn hidden_difference(a: Number, b: Number) -> Number? {
+  if in_detail(a) != in_detail(b) { return none }
+  difference = a.minus(b) catch _ { return none }  // Their errors may be too large to add.
+  if difference.sign() == 0 { none } else { difference.abs() }
 }
 
 fn both_ways(exercise: Exercise, outcome: Outcome) -> Text {
