@@ -6,7 +6,10 @@
 - **What if a mistake has no result,** as when it divides by zero? The key would have nothing to identify, so the version is rejected.
 - **What if a float can't tell a result from 0?** `ln(2) + ln(3) - ln(6)` is 0 and `1 - erf(7)` isn't, but floats give the same for both. So with significant figures the version is rejected, and with decimal places it's kept. Printing 0 would keep the first, and make the key wrong for the second.
 - **Is a short set exported?** Yes, with the shortage stated on the screen and at the top of the key. An empty set isn't.
-- **Is `{c} × 10^-8`, `{n} million` or `{p}%` one number?** It's taken as a number and its unit, so it's allowed, the formulas get just `c`, `n` or `p`, and she has to scale it there.
+- **Is `{c} × 10^-8`, `{n} million`, `{p}%` or `2 {n}/8` one number?** It's allowed, the formulas get just `c`, `n` or `p`, and she has to do the rest there. Refusing these would leave no way to vary a number in scientific notation.
+- **Should text that can't be saved go to a second file?** It's only printed at the end, so it's lost if she closes the terminal while "Not saved" is shown.
+- **Should an export's name never come back?** Its number follows those in the exports folder. If she moves `wall-1` away, or uses another `--out`, the next is `wall-1` again, with the same titles on other questions.
+- **Should a read-only exercise be saved?** It's replaced like any other, and stays read-only.
 
 ## Rules that must always hold
 1. A student who works from the numbers printed in the question gets the answer in the key.

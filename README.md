@@ -49,7 +49,7 @@ Each export is a new folder, such as `exports/wall-1`, so an earlier key is neve
 If there are too few good versions, the screen and the top of the key say how many are missing. With up to 100,000 combinations of values, all are tried before that's reported. With more, 100,000 are drawn at random, and the report says that others may exist.
 
 ## What's proved, and what's tested
-The proofs start from the exercise as the program read it, and end at the text of the exported files. They cover the calls that finish, so they don't rule out a crash. The numbers here are those of the rules in NOTES.md.
+The proofs start from the exercise as the program read it, and end at the text that's handed over to be written. They cover the calls that finish, so they don't rule out a crash. The numbers here are those of the rules in NOTES.md.
 
 | Rule | What's proved | Where the proof stops |
 |-|-|-|
@@ -57,10 +57,10 @@ The proofs start from the exercise as the program read it, and end at the text o
 | 2. The limits hold | Each version is checked, and none is kept unless it meets every limit, with the answer both unrounded and as the key prints it. Fractions are compared exactly. Other numbers have to differ by more than their error bounds, or else be known to 12 figures, and then count as equal. | Reading the limits and evaluating their terms are only tested. |
 | 3. No mistake is close to the answer | Each version is checked, and none is kept unless every wrong result is beyond the gap, with either, both or neither of it and the answer rounded. That's stated apart from the code, as an inequality on whole numbers. | Before rounding, a root or the like is compared in floats, allowing for its error bound. That the bound is right is only tested. |
 | 4. No two versions are the same | No two share all their values. | |
-| 5. A shortage is reported | A version is rejected only if it's a repeat, breaks one of the rules above, or has no result. "Every combination of values was tried" appears only if every good version was kept. A search gives up only after 100,000 tries, among more combinations than that. The summary of a short set starts with the right number missing, and is at the top of the key. Every sample is kept or counted as rejected. | Whether a formula has a result, and whether that's small enough to round, are only tested. So are the reason given for a rejection and the summary on the screen. |
+| 5. A shortage is reported | A version is rejected only if it's a repeat, breaks one of the rules above, or has no result. The summary of a short set ends in "More may exist" unless every good version was kept, and ends in "Every combination of values was tried" only if they all were. A search gives up only after 100,000 tries, among more combinations than that. The summary of a short set starts with the right number missing, and is at the top of the key. Every sample is kept or counted as rejected. | Whether a formula has a result, and whether that's small enough to round, are only tested. So are the reason given for a rejection and the summary on the screen. |
 | 6. The key matches the questions | Each version has one page and one entry in the key, under the same number, and there are no others. The entry has that version's values, its answer, and each wrong result beside the mistake that gave it. | The note that two mistakes look alike, the rest of the key's heading, and writing the files are only tested. |
-| 7. Nothing is lost | After an automatic save, either the text was saved or a problem is recorded. The check for another program's change is only skipped after one was found. An export never asks to replace a folder, and only saving and exporting write files. | That check itself, the warning, when saves happen, and what survives a crash, a power cut or a failing disk are only tested, on a simulated machine. |
+| 7. Nothing is lost | After an automatic save, either a save of the current text succeeded or a problem is recorded. The check for another program's change is only skipped after one was found, and the warning then goes only if the current text was saved. An export never asks to replace a folder, and only saving and exporting write files. | That check itself, the bytes that a save writes, showing the warning, when saves happen, and what survives a crash, a power cut or a failing disk are only tested, on a simulated machine. |
 
 **Formulas.** Each of `+ - * /` on two fractions is proved to give the exact result, if it gives one and no number in it reaches 1,000 bits. So is `^`, whenever its result is kept as a fraction. Reading a formula, choosing and ordering those operations, the functions, and arithmetic on floats, with its error bounds, are only tested. The claims above use the program's own evaluation, so they would share a slip in it.
 
-**Also only tested:** reading the settings, Ctrl-R, that an export uses the latest text, and the screen. Two scripts mark the built program's exports with Python's fractions, from the printed questions. One has every good version of a wall with 96,075 combinations, and the other has 200 random exercises. A third marks 200 that have roots, logarithms and the like, to 150 figures.
+**Also only tested:** reading the settings, Ctrl-R, that an export's versions come from the latest text, and the screen. Two scripts mark the built program's exports with Python's fractions, from the printed questions. One has every good version of a wall with 96,075 combinations, and the other has 200 random exercises. A third marks 200 that have roots, logarithms and the like, to 150 figures.

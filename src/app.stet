@@ -49,6 +49,8 @@ fn start_sampling(text: Str) -> Samples {
 
 // Starts the sampling again if the text has changed.
 pub fn App.follow_text(edit self) {
+  claim @sampled == (old self).area.text()
+
   text = @area.text()
   if text == @sampled { return }
 
@@ -77,6 +79,9 @@ pub fn App.make_range(edit self) {
 
 // Exports the text as it is now, after any sampling that's still to be done.
 pub fn App.export(edit self, places: Places) {
+  claim never uses storage.export except [write_export]
+  claim before write_export(_, _, source) { source == (old self).area.text() }
+
   @follow_text()
   if edit @samples is :search(unfinished) { unfinished.advance(max_tries) }
   :search(search) = @samples else return @warn("Not exported: finish the exercise first.")
@@ -134,7 +139,14 @@ pub fn App.autosave(edit self, file: Path) {
 
 // Saves now. This overwrites another program's change, but only once she's been told of it.
 pub fn App.save(edit self, file: Path) {
-  claim before storage.overwrite(_, _) { old @save_problem is some(:changed_elsewhere) }
+  claim before storage.overwrite(_, text) {
+    old @save_problem is some(:changed_elsewhere) and text == (old self).area.text()
+  }
+
+  // The warning goes only if the save succeeded.
+  claim if old @save_problem is some(:changed_elsewhere) and @save_problem is none {
+    storage.overwrite(file, _) returned _
+  }
 
   if @save_problem is not some(:changed_elsewhere) { return @autosave(file) }
 

@@ -41,7 +41,7 @@ spec fn number_at(index: Int, count: Int) -> [u8] {
   zero_padded(index + 1, signed_decimal(count).size)
 }
 
-// `title` is on every page, so that a question is never marked with another export's key.
+// `title` is on every page, so that a marker can tell which export's key goes with it.
 pub fn files(title: Str, search: Search, source: Str) -> List<File> {
   require search.status() is not :running
 

@@ -24,8 +24,10 @@ claim never uses files except [
 ]
 
 claim never uses io.update except [storage.save, storage.overwrite]
+claim never uses storage.save except [App.autosave]
 claim never uses storage.overwrite except [App.save]
 claim never uses file_trees.save_tree_with except [storage.export]
+claim never uses storage.export except [App.export]
 
 // Edits the word problem in FILE, which is saved as you type.
 data Options {

@@ -184,6 +184,11 @@ pub fn Search.summary(self) -> Text {
 
   claim if result.ends_with("was tried.") { has_every_good_version(@batch) }
 
+  // Any other shortage isn't passed off as certain.
+  claim if kept < wanted and @status() is not :running and not has_every_good_version(@batch) {
+    result.ends_with("More may exist.")
+  }
+
   (found, missing) = (@batch.versions.size, @batch.missing())
   counts = "{found.with_commas()} of {(found + missing).with_noun("version", "versions")}"
   shortage = "{missing.with_commas()} short: only {counts}"

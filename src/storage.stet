@@ -21,6 +21,8 @@ pub fn load(file: Path) -> Text {
 
 // Saves `text` if the file still holds `last_saved`, or is missing.
 pub fn save(file: Path, text: Str, last_saved: Str) {
+  claim if succeeds { io.update(path: file) returned _ }
+
   io.update(file, contents => {
     if contents is some(bytes) {
       // A save that reported a failure may have been written all the same.
