@@ -1,8 +1,6 @@
 // Floats that know how far off they may be. A fixed number of trusted figures wouldn't do, since
 // subtracting two nearly equal numbers can leave none.
 
-import arrays
-
 // The number that this stands for is within `error` of `value`.
 pub type Estimate { pub readonly value: F64, pub readonly error: F64 }
 
@@ -92,7 +90,8 @@ pub fn Estimate.through(
   // Only noise is taken to be on the edge, as in asin(sin(pi / 2)).
   if (@low() < least or @high() > most) and not @is_precise() { return Estimate.unknown() }
 
-  [low, value, high] = arrays.map([@low(), @value, @high()], x => function(x.clamp(least, most)))
+  value = function(@value.clamp(least, most))
+  (low, high) = (function(max(@low(), least)), function(min(@high(), most)))
   Estimate.computed(value, max((low - value).abs(), (high - value).abs()))
 }
 
