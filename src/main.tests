@@ -7,6 +7,7 @@ import server/scenarios {
 const ctrl_q = "\x11"
 const ctrl_s = "\x13"
 const ctrl_x = "\x18"
+const wall: Str = embed "../examples/wall.txt"
 const leave_screen = "\x1b[?1049l"
 const squares = `Square {x = 2 to 3}.` + "\n---\nanswer y = x^2\nmistake Doubled: 2 * x"
 
@@ -116,6 +117,44 @@ test "each export gets a new folder, and earlier ones are left alone" with scena
     expect read_file("{folder}/wall-1/questions/1.txt") == "wall-1, version 1\n\nSquare 3.\n"
     expect read_file("{folder}/wall-2/questions/1.txt") == "wall-2, version 1\n\nNow: Square 3.\n"
     expect (read_file("{folder}/wall-1/key.txt") else "").contains("6.00  Wrong: Doubled")
+  })
+}
+
+fn exported(file: Str) -> Text { read_file("exports/{file}") else panic("it wasn't exported") }
+
+// Exports the text as wall.txt, and returns the code that's on the key and on all 30 pages.
+fn export_wall(text: Str, folder: Str) -> Text {
+  write_file("wall.txt", text)
+  press(open(), ctrl_x, "Exported to exports/{folder}.")
+  key = exported("{folder}/key.txt")
+  code = key.trim_prefix("Key to {folder} (set ").first_bytes(6)
+  expect key.starts_with("Key to {folder} (set {code})\n")
+  for index in 1..=30 {
+    number = index.zero_pad(2)
+    expect exported("{folder}/questions/{number}.txt")
+      .starts_with("{folder} (set {code}), version {number}\n")
+  }
+
+  code
+}
+
+test "a new set has a new code, even if its folder's name was used before" with scenarios {
+  scenarios.run(main, autostart: false, () => {
+    first = export_wall(wall, "wall-1")
+    expect exported("wall-1/key.txt").lines()[6].trim() == "477 W  Right answer"
+    main_host().run_function(() => io.rename("exports/wall-1", "course"))
+
+    expect export_wall("{wall}seed 2\n", "wall-1") != first
+    expect exported("wall-1/key.txt").lines()[6].trim() == "778 W  Right answer"
+  })
+}
+
+test "a note doesn't change the code, and other rounding does" with scenarios {
+  scenarios.run(main, autostart: false, () => {
+    first = export_wall(wall, "wall-1")
+    noted = "{wall}# a note\n"
+    expect export_wall(noted, "wall-2") == first
+    expect export_wall(noted.replace("round 3 figures", "round 4 figures"), "wall-3") != first
   })
 }
 
