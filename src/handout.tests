@@ -35,3 +35,47 @@ test "each question has its own entry in the key, and their names sort in order"
     expect pages[12].text.contains("Version {(index + 1).zero_pad(2)}: x={x}\n  {2 * x}  Right")
   }
 }
+
+// The title that the key and all of its pages share, and what's below the headings.
+fn title_and_contents(source: Str) -> (Text, List<Text>) {
+  all = files_for(source)
+  (pages, key) = (all[..all.size - 2], all[all.size - 2].text)
+  title = key.lines()[0].trim_prefix("Key to ")
+  for page in pages { expect page.text.starts_with("{title}, version ") }
+  (title, (pages + [all[pages.size]]).map(file => "{file.text.cut_text("\n\n").1 else ""}"))
+}
+
+test "two sets share a title just when their questions and their keys' entries are the same" {
+  source = `Square {x = 3 to 6} m.` + "\n---\nanswer y = x^2 [m²]\nmistake Doubled: 2 * x\n"
+  edits = [
+    // These change the questions, the entries, or their order.
+    ("Square", "Now square"),
+    ("3 to 6", "3 to 7"),
+    ("x", "z"),
+    ("^2", "^3"),
+    ("[m²]", "[cm²]"),
+    ("Doubled", "Added"),
+    ("2 * ", "1 + "),
+    ("---", "---\nround 1 places"),
+    ("---", "---\nseed 2"),
+
+    // These change at most the copy of the exercise and the key's heading.
+    ("answer y", "answer area"),
+    ("---", "---\n# A note"),
+    ("---", "---\ngap 1%"),
+    ("---", "---\nversions 9"),
+  ]
+
+  var sets: List<(Text, List<Text>)> = [title_and_contents(source)]
+  for index, first in edits {
+    edited = source.replace(first.0, first.1)
+    sets.push(title_and_contents(edited))
+    for second in edits[..index] {
+      sets.push(title_and_contents(edited.replace(second.0, second.1)))
+    }
+  }
+
+  for a in sets {
+    for b in sets { expect (a.0 == b.0) == (a.1 == b.1) }
+  }
+}
