@@ -8,7 +8,6 @@
 - **Is a short set exported?** Yes, with the shortage stated on the screen and at the top of the key. An empty set isn't.
 - **Is `{c} × 10^-8`, `{n} million`, `{p}%` or `2 {n}/8` one number?** It's allowed, the formulas get just `c`, `n` or `p`, and she has to do the rest there. Refusing these would leave no way to vary a number in scientific notation.
 - **Should text that can't be saved go to a second file?** It's only printed at the end, so it's lost if she closes the terminal while "Not saved" is shown.
-- **Should an export's name never come back?** Its number follows those in the exports folder. If she moves `wall-1` away, or uses another `--out`, the next is `wall-1` again, with the same titles on other questions.
 - **Should a read-only exercise be saved?** It's replaced like any other, and stays read-only.
 
 ## Rules that must always hold
@@ -19,6 +18,7 @@
 5. If I get fewer versions than I asked for, I'm told.
 6. The key always matches the questions beside it, and names the mistake behind each wrong result.
 7. I never lose what I typed, or the key to questions that I've already handed out.
+8. Every page carries the code of its own key.
 
 ## Other rules
 - Arithmetic is exact, so 0.1 + 0.2 equals 0.3. Roots, logarithms, pi and the like are floats, each with a bound on its error. A version is rejected if that error could change a digit of a result or the outcome of a limit.
@@ -33,5 +33,6 @@
 - Multiplication has to be written with `*`, and `log` is refused in favor of `ln` or `log10`.
 - Only the first problem in the text is shown, and nothing is sampled or exported until it's mended. Two mistakes can't have one name.
 - Ctrl-R proposes about a quarter either way, and keeps the number's sign. It skips numbers in words, such as CO2 and s^-1. It refuses one with commas, and one whose range would be refused, such as either part of 5.67e-8.
+- An export's number follows those in the exports folder, so `wall-1` comes back if it's moved away. Only the code tells the two sets apart.
 - If another program changes the file, it isn't overwritten until Ctrl-S is pressed after the warning. After a save fails, the text counts as unsaved until one succeeds, even if the edit is undone. Text that can't be saved at the end is printed, and the exit code is 1.
 - Every kind of line break that's loaded or pasted, such as a word processor's soft one, becomes LF. An edited file is saved that way, with no byte-order mark.

@@ -46,6 +46,8 @@ Each export is a new folder, such as `exports/wall-1`, so an earlier key is neve
       2720 W  Wrong: Added 273 to the difference
        119 W  Wrong: Gave the flux
 
+Each set has a code of six capitals or digits, without 0, O, 1 or I. A page begins like `wall-1 (set K7M2QX), version 01`, and its key like `Key to wall-1 (set K7M2QX)`, so compare the codes before you mark. The code depends only on the printed questions and the key's entries, in order, so the same set always gets the same one. Two different sets can share a code by chance, about once in a billion pairs.
+
 If there are too few good versions, the screen and the top of the key say how many are missing. With up to 100,000 combinations of values, all are tried before that's reported. With more, 100,000 are drawn at random, and the report says that others may exist.
 
 ## What's proved, and what's tested
@@ -60,6 +62,7 @@ The proofs start from the exercise as the program read it, and end at the text t
 | 5. A shortage is reported | A version is rejected only if it's a repeat, breaks one of the rules above, or has no result. The summary of a short set ends in "More may exist" unless every good version was kept, and ends in "Every combination of values was tried" only if they all were. A search gives up only after 100,000 tries, among more combinations than that. The summary of a short set starts with the right number missing, and is at the top of the key. Every sample is kept or counted as rejected. | Whether a formula has a result, and whether that's small enough to round, are only tested. So are the reason given for a rejection and the summary on the screen. |
 | 6. The key matches the questions | Each version has one page and one entry in the key, under the same number, and there are no others. The entry has that version's values, its answer, and each wrong result beside the mistake that gave it. | The note that two mistakes look alike, the rest of the key's heading, and writing the files are only tested. |
 | 7. Nothing is lost | After an automatic save, either a save of the current text succeeded or a problem is recorded. The check for another program's change is only skipped after one was found, and the warning then goes only if the current text was saved. An export never asks to replace a folder, and only saving and exporting write files. | That check itself, the bytes that a save writes, showing the warning, when saves happen, and what survives a crash, a power cut or a failing disk are only tested, on a simulated machine. |
+| 8. A page has its key's code | Every page and the key have one title. Its code is worked out from the questions on those pages and the entries in that key, and from nothing else. | The form of the title and the code, and that different sets get different codes, are only tested. |
 
 **Formulas.** Each of `+ - * /` on two fractions is proved to give the exact result, if it gives one and no number in it reaches 1,000 bits. So is `^`, whenever its result is kept as a fraction. Reading a formula, choosing and ordering those operations, the functions, and arithmetic on floats, with its error bounds, are only tested. The claims above use the program's own evaluation, so they would share a slip in it.
 

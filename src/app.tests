@@ -59,11 +59,18 @@ fn exported(name: Str) -> List<Text> {
   })
 }
 
+fn code_in(text: Str) -> Str { text.split_text("(set ").list()[1].first_bytes(6) }
+
 test "whatever fails, an earlier export is untouched, and a new one is whole or absent" {
   var first = App.new(squares)
   first.export(places())
   handed_out = exported("wall-1")
   expect not handed_out.has("missing")
+
+  // The code that the changed text gets when nothing fails.
+  var other = App.new("Now: {squares}")
+  other.export(Places { ..places(), exports: "other" })
+  new_code = code_in(io.read_text("other/wall-1/key.txt"))
 
   notice = simulate(() => sim.with_crashes(() => {
     var app = App.new(squares)
@@ -76,8 +83,11 @@ test "whatever fails, an earlier export is untouched, and a new one is whole or 
   expect exported("wall-1") == handed_out
   names = io.list_names("exports").filter(name => name.starts_with("wall-") and name != "wall-1")
   for name in names {
-    expect exported(name)
-      == handed_out.map(text => text.replace("wall-1", name).replace("Square", "Now: Square"))
+    expect exported(name) == handed_out.map(text => {
+      text
+        .replace("wall-1 (set {code_in(handed_out[0])})", "{name} (set {new_code})")
+        .replace("Square", "Now: Square")
+    })
   }
 
   if notice.starts_with("Exported") { expect names.any(name => notice.contains("/{name}.")) }

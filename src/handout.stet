@@ -1,6 +1,7 @@
 // The files of an export: a question for each student, their key, and the exercise they came from.
 import ./exercise { Exercise }
 import ./search { Search }
+import ./set_code
 import ./version { Version }
 import ./wording
 
@@ -9,22 +10,10 @@ pub data File { name: Text, text: Text }
 // Questions have a folder of their own, so that it can be shared without the answers.
 pub const questions_folder = "questions"
 
-// Whether this file has the question with this version's values, under this number.
-spec fn is_page(
-  page: File,
-  title: [u8],
-  number: [u8],
-  exercise: Exercise,
-  version: Version,
-) -> Bool {
+// Whether this file has this question, under this title and number.
+spec fn is_page(page: File, title: [u8], number: [u8], question: [u8]) -> Bool {
   page.name == "questions/" + number + ".txt"
-    and page.text
-      == title
-        + ", version "
-        + number
-        + "\n\n"
-        + exercise.question.printed(version.values).bytes
-        + "\n"
+    and page.text == title + ", version " + number + "\n\n" + question + "\n"
 }
 
 // Whether this part of the key has this version's values and results, under this number.
@@ -41,8 +30,8 @@ spec fn number_at(index: Int, count: Int) -> [u8] {
   zero_padded(index + 1, signed_decimal(count).size)
 }
 
-// `title` is on every page, so that a marker can tell which export's key goes with it.
-pub fn files(title: Str, search: Search, source: Str) -> List<File> {
+// `folder` is the name of the export's folder.
+pub fn files(folder: Str, search: Search, source: Str) -> List<File> {
   require search.status() is not :running
 
   spec batch = search.batch
@@ -51,45 +40,63 @@ pub fn files(title: Str, search: Search, source: Str) -> List<File> {
   claim result[count + 1].name == "exercise.txt" and result[count + 1].text == source
 
   // Each version has one page and one entry, under one number, and the key has no other entries.
-  claim every index, version in batch.versions {
-    is_page(result[index], title, number_at(index, count), batch.exercise, version)
-  }
-
-  claim any entries: List<Text> {
-    result[count].text == key_heading(title, search).bytes + entries.join("").bytes
+  // The pages and the key have one title, whose code comes from just these questions and entries.
+  claim any title: Text, questions: List<Text>, entries: List<Text> {
+    title == set_title(folder, questions, entries)
+      and result[count].text == key_heading(title, search).bytes + entries.join("").bytes
+      and questions.size == count
       and entries.size == count
       and every index, version in batch.versions {
-        is_entry(entries[index], number_at(index, count), batch.exercise, version)
+        questions[index] == batch.exercise.question.printed(version.values)
+          and is_page(result[index], title, number_at(index, count), questions[index])
+          and is_entry(entries[index], number_at(index, count), batch.exercise, version)
       }
   }
 
   (exercise, versions) = (search.batch.exercise, search.batch.versions)
-  var pages = List<File>(), entries = List<Text>()
+  var questions = List<Text>(), entries = List<Text>()
   for index, version in versions {
-    invariant pages.size == index and entries.size == index
+    invariant questions.size == index and entries.size == index
     invariant every at in 0..index {
-      is_page(pages[at], title, number_at(at, count), exercise, versions[at])
+      questions[at] == exercise.question.printed(versions[at].values)
     }
 
     invariant every at in 0..index {
       is_entry(entries[at], number_at(at, count), exercise, versions[at])
     }
 
-    number = (index + 1).zero_pad("{versions.size}".size)
-    pages.push(page(title, number, exercise, version))
-    entries.push(key_entry(number, exercise, version))
+    questions.push(exercise.question.printed(version.values))
+    entries.push(key_entry(version_number(index, versions.size), exercise, version))
+  }
+
+  title = set_title(folder, questions, entries)
+  var pages = List<File>()
+  for index, question in questions {
+    invariant pages.size == index
+    invariant every at in 0..index {
+      is_page(pages[at], title, number_at(at, count), questions[at])
+    }
+
+    pages.push(page(title, version_number(index, versions.size), question))
   }
 
   key = key_heading(title, search) + entries.join("")
   pages + [File { name: "key.txt", text: key }, File { name: "exercise.txt", text: source }]
 }
 
-fn page(title: Str, number: Str, exercise: Exercise, version: Version) -> File {
-  claim is_page(result, title, number, exercise, version)
+// This is on every page, so that a marker can tell which key goes with it.
+fn set_title(folder: Str, questions: [Text], entries: [Text]) -> Text {
+  "{folder} (set {set_code.of(questions, entries)})"
+}
+
+fn version_number(index: Size, count: Size) -> Text { (index + 1).zero_pad("{count}".size) }
+
+fn page(title: Str, number: Str, question: Str) -> File {
+  claim is_page(result, title, number, question)
 
   File {
     name: "{questions_folder}/{number}.txt",
-    text: "{title}, version {number}\n\n{exercise.question.printed(version.values)}\n",
+    text: "{title}, version {number}\n\n{question}\n",
   }
 }
 

@@ -10,7 +10,7 @@ fn files_for(source: Str) -> List<File> {
 test "an export has the question, a key that states the shortage, and the exercise" {
   source = `Square {x = 2 to 3} m.` + "\n---\nanswer y = x^2 [m²]\nmistake Doubled: 2*x\nversions 3"
   key = """
-    Key to squares-1
+    Key to squares-1 (set L4Q96K)
     2 short: only 1 of 3 versions can be made. Every combination of values was tried.
     Results are rounded to 3 significant figures.
     Each wrong result is more than 5% away from the right answer.
@@ -21,7 +21,7 @@ test "an export has the question, a key that states the shortage, and the exerci
 
     """
   expect files_for(source) == [
-    File { name: "questions/1.txt", text: "squares-1, version 1\n\nSquare 3 m.\n" },
+    File { name: "questions/1.txt", text: "squares-1 (set L4Q96K), version 1\n\nSquare 3 m.\n" },
     File { name: "key.txt", text: key },
     File { name: "exercise.txt", text: source },
   ]

@@ -114,8 +114,10 @@ test "each export gets a new folder, and earlier ones are left alone" with scena
     press(editor, ctrl_x, "Exported to {folder}/wall-1. 19 short")
     press(editor, "Now: {ctrl_x}", "Exported to {folder}/wall-2.")
 
-    expect read_file("{folder}/wall-1/questions/1.txt") == "wall-1, version 1\n\nSquare 3.\n"
-    expect read_file("{folder}/wall-2/questions/1.txt") == "wall-2, version 1\n\nNow: Square 3.\n"
+    expect read_file("{folder}/wall-1/questions/1.txt")
+      == "wall-1 (set MZD2DT), version 1\n\nSquare 3.\n"
+    expect read_file("{folder}/wall-2/questions/1.txt")
+      == "wall-2 (set NJF8EE), version 1\n\nNow: Square 3.\n"
     expect (read_file("{folder}/wall-1/key.txt") else "").contains("6.00  Wrong: Doubled")
   })
 }

@@ -45,6 +45,7 @@ def mark(folder):
     questions = sorted((folder / "questions").iterdir())
     assert len(questions) == len(entries)
 
+    set_title = re.match(rf"Key to ({folder.name} \(set [2-9A-HJ-NP-Z]{{6}}\))\n", heading)[1]
     seen = set()
     for question, entry in zip(questions, entries):
         title, text = question.read_text().split("\n\n")
@@ -53,7 +54,7 @@ def mark(folder):
         seen.add(values)
 
         first, *lines = entry.splitlines()
-        assert title.endswith(f"version {question.stem}") and first.startswith(f"Version {question.stem}:")
+        assert title == f"{set_title}, version {question.stem}" and first.startswith(f"Version {question.stem}:")
         results, labels = zip(*(line.split(" W  ") for line in lines))
         assert [Fraction(result) for result in results] == expected_key(*values), entry
         assert [label.split(" (or")[0] for label in labels] == [
