@@ -17,6 +17,11 @@ fn screen(editor: HostProcess) -> Text {
   pane.frame(0).text()
 }
 
+// What's shown once the editor has given the terminal back.
+fn printed(editor: HostProcess) -> Text {
+  editor.terminal_output().cut_text(leave_screen).1 else ""
+}
+
 // Types the keys, and waits for the screen to show the text.
 fn press(editor: HostProcess, keys: Str, expected: Str) {
   editor.type_text(keys)
@@ -84,6 +89,29 @@ test "text that can't be saved is printed at the end" with scenarios {
     editor.type_text(ctrl_q)
     expect editor.wait_for_exit(1s) == 1
     expect screen(editor).contains("A wall") and screen(editor).contains("wasn't saved")
+  })
+}
+
+test "text that can't be saved is put beside the exercise, and named next time" with scenarios {
+  scenarios.run(main, autostart: false, () => {
+    write_file("wall.txt", wall)
+    first = open()
+    write_file("wall.txt", "{wall}# theirs\n")
+    press(first, "Hello ", "Not saved")
+    first.signal(:hup)
+    expect first.wait_for_exit(1s) is not none
+    expect read_file("wall.txt") == "{wall}# theirs\n"
+    expect read_file("wall.unsaved-1.txt") == "Hello {wall}"
+
+    second = open()
+    expect screen(second).contains("wall.unsaved-1.txt")
+    write_file("wall.txt", "{wall}# theirs again\n")
+    second.type_text("Again {ctrl_q}")
+    expect second.wait_for_exit(1s) == 1
+    expect printed(second).contains("Again A kiln's")
+    expect printed(second).contains("wall.unsaved-2.txt")
+    expect read_file("wall.unsaved-2.txt") == "Again {wall}# theirs\n"
+    expect read_file("wall.unsaved-1.txt") == "Hello {wall}"
   })
 }
 
