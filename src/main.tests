@@ -1,7 +1,7 @@
 // These tests run the real main on a simulated machine, and type into its terminal.
 import extra/tui
 import server/scenarios {
-  HostProcess, becomes_true, main_host, read_file, start_command, write_file,
+  HostProcess, becomes_true, main_host, read_file, read_file_bytes, start_command, write_file,
 }
 
 const ctrl_q = "\x11"
@@ -112,6 +112,52 @@ test "text that can't be saved is put beside the exercise, and named next time" 
     expect printed(second).contains("wall.unsaved-2.txt")
     expect read_file("wall.unsaved-2.txt") == "Again {wall}# theirs\n"
     expect read_file("wall.unsaved-1.txt") == "Hello {wall}"
+  })
+}
+
+test "however it ends, and whatever stops the save, the text is kept in a new file" with scenarios {
+  scenarios.run(main, autostart: false, () => {
+    write_file("wall.txt", "wall")
+    write_file("wall.unsaved-7.txt", "earlier")
+    editor = open()
+    match each("changed", "not text", "denied") {
+      "changed" => write_file("wall.txt", "theirs")
+      "not text" => write_file("wall.txt", [u8(0xff)])
+      else => main_host().edit_disk(disk => disk.denied = ["wall.txt"])
+    }
+
+    before = read_file_bytes("wall.txt")
+    press(editor, "A ", each("A wall", "Not saved"))
+    match each("quit", "Ctrl-C", "no input", "hup", "term", "int") {
+      "quit" => editor.type_text(ctrl_q)
+      "Ctrl-C" => editor.type_text("\x03")
+      "no input" => editor.close_input()
+      "hup" => editor.signal(:hup)
+      "term" => editor.signal(:term)
+      else => editor.signal(:int)
+    }
+
+    expect editor.wait_for_exit(1s) is some(code) and code != 0
+    expect read_file("wall.unsaved-8.txt") == "A wall"
+    expect read_file("wall.unsaved-7.txt") == "earlier" and read_file_bytes("wall.txt") == before
+  })
+}
+
+test "editors that end at once each keep their own text" with scenarios {
+  scenarios.run(main, autostart: false, () => {
+    editors = [open(), open(), open()]
+    write_file("wall.txt", "theirs")
+    for index, editor in editors { press(editor, "Editor {index}", "Not saved") }
+    for editor in editors { editor.type_text(ctrl_q) }
+    for editor in editors { expect editor.wait_for_exit(3s) == 1 }
+
+    for index, editor in editors {
+      for number in 1..=3 {
+        name = "wall.unsaved-{number}.txt"
+        expect read_file(name) is not none
+        expect (read_file(name) == "Editor {index}") == printed(editor).contains(name)
+      }
+    }
   })
 }
 

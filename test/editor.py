@@ -3,32 +3,59 @@ import fcntl
 import os
 import pathlib
 import pty
+import select
 import struct
 import subprocess
 import termios
 import time
 
 
+class Editor:
+    """The program, on a terminal of its own."""
+
+    def __init__(self, file):
+        self.keyboard, terminal = pty.openpty()
+        fcntl.ioctl(terminal, termios.TIOCSWINSZ, struct.pack("4H", 24, 80, 0, 0))
+        self.program = subprocess.Popen(
+            [os.environ["PROGRAM"], file],
+            stdin=terminal,
+            stdout=terminal,
+            stderr=terminal,
+            start_new_session=True,
+            preexec_fn=lambda: fcntl.ioctl(0, termios.TIOCSCTTY, 0),
+        )
+        os.close(terminal)
+        self.output = b""
+        self.press("", "quit")
+
+    def press(self, keys, expected=""):
+        """Types the keys, and waits until the program has written the text."""
+        os.write(self.keyboard, keys.encode())
+        while expected.encode() not in self.output:
+            assert select.select([self.keyboard], [], [], 60)[0], (expected, self.output)
+            self.output += os.read(self.keyboard, 4096)
+
+    def wait(self):
+        """Reads the rest of the output, and returns the exit code."""
+        try:
+            while chunk := os.read(self.keyboard, 4096):
+                self.output += chunk
+        except OSError:
+            pass  # On Linux, this is how a read says that the program has closed the terminal.
+
+        return self.close_terminal()
+
+    def close_terminal(self):
+        os.close(self.keyboard)
+        return self.program.wait()
+
+
 def export(name, text):
     """Opens the text, presses Ctrl-X and Ctrl-Q, and returns the export's folder."""
     pathlib.Path(f"{name}.txt").write_text(text)
-    keyboard, terminal = pty.openpty()
-    fcntl.ioctl(terminal, termios.TIOCSWINSZ, struct.pack("4H", 24, 80, 0, 0))
     started = time.monotonic()
-    program = subprocess.Popen([os.environ["PROGRAM"], f"{name}.txt"], stdin=terminal, stdout=terminal)
-    os.close(terminal)
-
-    screen = b""
-    while b"quit" not in screen:
-        screen += os.read(keyboard, 4096)
-    os.write(keyboard, b"\x18\x11")
-    try:
-        while os.read(keyboard, 4096):
-            pass
-    except OSError:
-        pass  # On Linux, this is how a read says that the program has closed the terminal.
-
-    os.close(keyboard)
-    assert program.wait() == 0
+    editor = Editor(f"{name}.txt")
+    editor.press("\x18\x11")
+    assert editor.wait() == 0, editor.output
     print(f"{name}: {time.monotonic() - started:.1f} s")
     return pathlib.Path(f"exports/{name}-1")
