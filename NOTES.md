@@ -7,7 +7,7 @@
 - **What if a float can't tell a result from 0?** `ln(2) + ln(3) - ln(6)` is 0 and `1 - erf(7)` isn't, but floats give the same for both. So with significant figures the version is rejected, and with decimal places it's kept. Printing 0 would keep the first, and make the key wrong for the second.
 - **Is a short set exported?** Yes, with the shortage stated on the screen and at the top of the key. An empty set isn't.
 - **Is `{c} × 10^-8`, `{n} million`, `{p}%` or `2 {n}/8` one number?** It's allowed, the formulas get just `c`, `n` or `p`, and she has to do the rest there. Refusing these would leave no way to vary a number in scientific notation.
-- **Should text that can't be saved go to a second file?** It's only printed at the end, so it's lost if she closes the terminal while "Not saved" is shown.
+- **May the program's limits say `may edit anything`?** Text that can't be saved has to go beside the exercise, and package.stet can't name an argument's folder. Listing `.` would be narrower, but would lose the text of any exercise outside the working folder.
 - **Should a read-only exercise be saved?** It's replaced like any other, and stays read-only.
 
 ## Rules that must always hold
@@ -19,6 +19,7 @@
 6. The key always matches the questions beside it, and names the mistake behind each wrong result.
 7. I never lose what I typed, or the key to questions that I've already handed out.
 8. Every page carries the code of its own key.
+9. Text that's put aside never replaces a file.
 
 ## Other rules
 - Arithmetic is exact, so 0.1 + 0.2 equals 0.3. Roots, logarithms, pi and the like are floats, each with a bound on its error. A version is rejected if that error could change a digit of a result or the outcome of a limit.
@@ -34,5 +35,6 @@
 - Only the first problem in the text is shown, and nothing is sampled or exported until it's mended. Two mistakes can't have one name.
 - Ctrl-R proposes about a quarter either way, and keeps the number's sign. It skips numbers in words, such as CO2 and s^-1. It refuses one with commas, and one whose range would be refused, such as either part of 5.67e-8.
 - An export's number follows those in the exports folder, so `wall-1` comes back if it's moved away. Only the code tells the two sets apart.
-- If another program changes the file, it isn't overwritten until Ctrl-S is pressed after the warning. After a save fails, the text counts as unsaved until one succeeds, even if the edit is undone. Text that can't be saved at the end is printed, and the exit code is 1.
+- If another program changes the file, it isn't overwritten until Ctrl-S is pressed after the warning. After a save fails, the text counts as unsaved until one succeeds, even if the edit is undone. A save waits up to 2 s for another editor's.
+- Text that's put aside keeps the exercise's extension, if it has one. The program never removes such a file, so the highest is named at every start until she does. After a signal, the program ends by that signal and not with 1.
 - Every kind of line break that's loaded or pasted, such as a word processor's soft one, becomes LF. An edited file is saved that way, with no byte-order mark.

@@ -50,6 +50,14 @@ Each set has a code of six capitals or digits, without 0, O, 1 or I. A page begi
 
 If there are too few good versions, the screen and the top of the key say how many are missing. With up to 100,000 combinations of values, all are tried before that's reported. With more, 100,000 are drawn at random, and the report says that others may exist.
 
+## When the text can't be saved
+The screen says "Not saved", and why. If the program ends then, whether you quit, close the terminal or stop it by SIGTERM, it puts the text beside the exercise in a new file, such as `wall.unsaved-1.txt`. The number is above those of any that are there, and no file is replaced. Quitting also prints the text, names that file or says that it couldn't be written, and exits with 1. When you next open the exercise, the screen names the highest such file until your first key.
+
+Text that isn't saved can still be lost:
+- in a power cut, a crash or a `kill -9`
+- if you close the terminal when the new file can't be written either, as on a full disk or in a folder that you may not change
+- if the program is still busy 5 seconds after the terminal closes or SIGTERM arrives, as with a stalled disk, or Ctrl-X on very slow formulas
+
 ## What's proved, and what's tested
 The proofs start from the exercise as the program read it, and end at the text that's handed over to be written. They cover the calls that finish, so they don't rule out a crash. The numbers here are those of the rules in NOTES.md.
 
@@ -61,9 +69,10 @@ The proofs start from the exercise as the program read it, and end at the text t
 | 4. No two versions are the same | No two share all their values. | |
 | 5. A shortage is reported | A version is rejected only if it's a repeat, breaks one of the rules above, or has no result. The summary of a short set ends in "More may exist" unless every good version was kept, and ends in "Every combination of values was tried" only if they all were. A search gives up only after 100,000 tries, among more combinations than that. The summary of a short set starts with the right number missing, and is at the top of the key. Every sample is kept or counted as rejected. | Whether a formula has a result, and whether that's small enough to round, are only tested. So are the reason given for a rejection and the summary on the screen. |
 | 6. The key matches the questions | Each version has one page and one entry in the key, under the same number, and there are no others. The entry has that version's values, its answer, and each wrong result beside the mistake that gave it. | The note that two mistakes look alike, the rest of the key's heading, and writing the files are only tested. |
-| 7. Nothing is lost | After an automatic save, either a save of the current text succeeded or a problem is recorded. The check for another program's change is only skipped after one was found, and the warning then goes only if the current text was saved. An export never asks to replace a folder, and only saving and exporting write files. | That check itself, the bytes that a save writes, showing the warning, when saves happen, and what survives a crash, a power cut or a failing disk are only tested, on a simulated machine. |
+| 7. Nothing is lost | After an automatic save, either a save of the current text succeeded or a problem is recorded. The check for another program's change is only skipped after one was found, and the warning then goes only if the current text was saved. When the editor closes, the text is saved, or else all of it is handed over to be put aside. An export never asks to replace a folder, and only saving, putting aside and exporting write files. | That check itself, the bytes that a save writes, showing the warning, when saves happen, that every way of ending closes the editor, and what survives a crash, a power cut or a failing disk are only tested, on a simulated machine. |
 | 8. A page has its key's code | Every page and the key have one title. Its code is worked out from the questions on those pages and the entries in that key, and from nothing else. | The form of the title and the code, and that different sets get different codes, are only tested. |
+| 9. Putting text aside replaces nothing | It's only ever written by a call that refuses a name that's taken. | The file's name and number, and naming it on the screen, are only tested. On a disk with neither hard links nor a rename that refuses a taken name, a file made in the same instant could be replaced. |
 
 **Formulas.** Each of `+ - * /` on two fractions is proved to give the exact result, if it gives one and no number in it reaches 1,000 bits. So is `^`, whenever its result is kept as a fraction. Reading a formula, choosing and ordering those operations, the functions, and arithmetic on floats, with its error bounds, are only tested. The claims above use the program's own evaluation, so they would share a slip in it.
 
-**Also only tested:** reading the settings, Ctrl-R, that an export's versions come from the latest text, and the screen. Two scripts mark the built program's exports with Python's fractions, from the printed questions. One has every good version of a wall with 96,075 combinations, and the other has 200 random exercises. A third marks 200 that have roots, logarithms and the like, to 150 figures.
+**Also only tested:** reading the settings, Ctrl-R, that an export's versions come from the latest text, and the screen. Two scripts mark the built program's exports with Python's fractions, from the printed questions. One has every good version of a wall with 96,075 combinations, and the other has 200 random exercises. A third marks 200 that have roots, logarithms and the like, to 150 figures. A fourth ends the built program while it can't save, on a real terminal, and looks for the text.

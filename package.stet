@@ -2,5 +2,7 @@ stet 55 sha384:26ddffcae810c9e652173bd82c143449b901fbec22662ef3d37be99e9c436ea6b
 
 // All that this program may access. If its code needs more, stet check says what to add.
 limits src/main.stet
-  may edit $1, $--out, exports
+  // Text that can't be saved goes beside $1, and this line has no way to name the folder of $1. The
+  // claims in src/main.stet say which functions may write.
+  may edit anything
   only src/storage may use files

@@ -154,3 +154,35 @@ pub fn App.save(edit self, file: Path) {
   @saved = @area.text()
   @save_problem = none
 }
+
+// Tells her of any text that an earlier run couldn't save.
+pub fn App.look_for_unsaved_text(edit self, places: Places) {
+  found = storage.last_unsaved(places) catch e {
+    return @warn("Couldn't look for text that wasn't saved: {e}")
+  }
+
+  if found is some(last) {
+    @warn("See {last.name} for text that couldn't be saved earlier.")
+  }
+}
+
+// Saves for the last time. If that fails, the text is put aside, and the notice says how that went.
+pub fn App.close(edit self, places: Places) {
+  // The text is saved, or else all of it is handed over to be put aside.
+  claim if @save_problem is none {
+    @saved == (old self).area.text() and storage.put_aside never called
+  } else {
+    storage.put_aside called and @notice is not none
+  }
+
+  claim before storage.put_aside(_, text) { text == (old self).area.text() }
+
+  @autosave(places.file)
+  if @is_saved() { return }
+
+  path = storage.put_aside(places, @area.text()) catch e {
+    return @warn("a copy couldn't be written: {e}")
+  }
+
+  @warn("a copy is in {path.display()}")
+}

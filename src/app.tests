@@ -1,6 +1,7 @@
 // These tests run the editor's commands on a disk that fails, with crashes and power cuts.
 import sim
 import system { FakeDisk }
+import tasks
 import unix { FakeProcess }
 
 with Fs, Disk, FileInfo, FileControl = FakeDisk.new(), Process = FakeProcess.new()
@@ -9,7 +10,7 @@ const squares = `Square {x = 2 to 4}.` + "\n---\nanswer y = x^2\nmistake Doubled
 
 fn App.retype(edit self, text: Str) { @area.replace(0, @area.text().size, text, 0) }
 
-fn places() -> Places { Places { file: "wall.txt", exports: "exports" } }
+fn places() -> Places { Places { file: "wall.txt", folder: ".", exports: "exports" } }
 
 fn cut_the_power() { Disk.restart(Sim.below(9)) }
 
@@ -49,6 +50,59 @@ test "a crash during a save leaves the old text or the new" {
 
   cut_the_power()
   expect io.read_text("wall.txt") is "A wall" | "A brick wall"
+}
+
+test "whatever fails, text that's put aside is whole, and replaces no file" {
+  io.save("wall.txt", "theirs")
+  io.save("wall.unsaved-2.txt", "earlier")
+  notice = simulate(() => sim.with_crashes(() => {
+    var app = App.new("A wall")
+    app.retype("A brick wall")
+    app.close(places())
+    "{app.notice?.text else ""}"
+  }))
+
+  cut_the_power()
+  expect io.read_text("wall.txt") == "theirs" and io.read_text("wall.unsaved-2.txt") == "earlier"
+  names =
+    io.list_names(".").filter(name => name.starts_with("wall.un") and not name.contains("-2."))
+  for name in names { expect io.read_text("./{name}") == "A brick wall" }
+  expect notice.contains("couldn't be written") or names.any(name => notice.ends_with(name))
+}
+
+test "text is put aside in good time while another editor is stuck in the middle of a save" {
+  io.save("wall.txt", "A wall")
+  var app = App.new("A wall")
+  app.retype("A brick wall")
+  io.save_with("wall.txt", add => {
+    add("A stone wall")
+    tasks.limit_waits(4s, () => app.close(places()))
+  })
+
+  expect io.read_text("wall.unsaved-1.txt") == "A brick wall"
+}
+
+// Puts text aside for this exercise, in a folder that has these files, and returns its name.
+fn name_put_aside(file: Str, others: [Str]) -> Text {
+  for other in others { io.save("./{other}", "") }
+  storage.put_aside(Places { ..places(), file: "./{file}" }, "text").display().trim_prefix("./")
+}
+
+test "text is put aside under the exercise's own name, and above every number that's there" {
+  (file, others, expected) = each(
+    ("wall", "wall.unsaved-4.txt", "wall.unsaved-1"),
+    ("wall.v2.md", "wall.v2.unsaved-1.md wall.v2.unsaved-4.txt", "wall.v2.unsaved-2.md"),
+    ("w.txt", "w.unsaved-9.txt w.unsaved-010.txt w.unsaved-old.txt", "w.unsaved-11.txt"),
+    ("w.txt", "w.unsaved-99999999999999999999.txt", "w.unsaved-100000000000000000000.txt"),
+    ("w.unsaved-1.txt", "w.unsaved-1.txt", "w.unsaved-1.unsaved-1.txt"),
+  )
+
+  expect name_put_aside(file, others.words().list()) == expected
+}
+
+test "text that's put aside doesn't replace a file whose name differs only by case" {
+  Fs.ignores_case = true
+  expect name_put_aside("wall.txt", ["Wall.unsaved-1.txt"]) == "wall.unsaved-2.txt"
 }
 
 // The files of one export, in a fixed order.

@@ -16,6 +16,7 @@ import ./view
 claim never uses files except [
   io.read_text,
   io.update,
+  io.save_new,
   io.make_folders,
   io.list_names,
   file_trees.save_tree_with,
@@ -26,6 +27,8 @@ claim never uses files except [
 claim never uses io.update except [storage.save, storage.overwrite]
 claim never uses storage.save except [App.autosave]
 claim never uses storage.overwrite except [App.save]
+claim never uses io.save_new except [storage.put_aside]
+claim never uses storage.put_aside except [App.close]
 claim never uses file_trees.save_tree_with except [storage.export]
 claim never uses storage.export except [App.export]
 
@@ -40,12 +43,16 @@ Options is cli.Cli { file as "FILE", out as "--out FOLDER" }
 // How long the program has to finish after a signal such as SIGTERM.
 const time_to_stop = 5s
 
-// Takes over the terminal, runs the view until it ends, and then puts the terminal back.
+// Takes over the terminal, runs the view until it ends, saves, and then puts the terminal back.
 fn run_on_screen(edit app: App, places: Places) -> ui.Ending {
   (ending, received) = terminal.full_screen(time_to_stop, screen => with ScreenIo = screen.io() {
-    ui.run(edit app, (edit draft, edit provider) => with ui.View = edit provider {
+    view_ending = ui.run(edit app, (edit draft, edit provider) => with ui.View = edit provider {
       view.show(edit draft, places)
     })
+
+    // Signals are still caught here, so one can't end the program before the text is safe.
+    as_cleanup(() => app.close(places))
+    view_ending
   })
 
   // If a signal stopped the program, it exits by that signal once main has returned.
@@ -57,12 +64,14 @@ fn main() -> u8 {
   options = cli.read<Options>("variants") catch e { return cli.report(e) }
   places = Places {
     file: options.file.path(),
+    folder: "{options.file.setting().parent_folder()}",
     exports: if options.out is some(folder) { folder.path() } else { "exports" },
   }
 
   text = storage.load(places.file) catch e { return io.report(1, "variants: {e}") }
 
   var app = App.new(text)
+  app.look_for_unsaved_text(places)
   exit_code: u8 = {
     match run_on_screen(edit app, places) {
       :quit => 0
@@ -72,11 +81,12 @@ fn main() -> u8 {
     io.report(1, "variants: can't use the terminal: {e}")
   }
 
-  app.autosave(places.file)
   if app.save_problem is some(problem) {
     Console.print(app.area.text())
     reason = system.unquoted_line(problem.message())
-    return io.report(1, "variants: the exercise is printed above, as it wasn't saved: {reason}")
+    Log.line("variants: the exercise is printed above, as it wasn't saved: {reason}")
+    if app.notice is some(notice) { Log.line("variants: {system.unquoted_line(notice.text)}") }
+    return 1
   }
 
   exit_code

@@ -89,6 +89,8 @@ test "text that can't be saved is printed at the end" with scenarios {
     editor.type_text(ctrl_q)
     expect editor.wait_for_exit(1s) == 1
     expect screen(editor).contains("A wall") and screen(editor).contains("wasn't saved")
+    expect printed(editor).contains("a copy couldn't be written")
+    expect read_file("wall.unsaved-1.txt") is none
   })
 }
 
@@ -140,6 +142,21 @@ test "however it ends, and whatever stops the save, the text is kept in a new fi
     expect editor.wait_for_exit(1s) is some(code) and code != 0
     expect read_file("wall.unsaved-8.txt") == "A wall"
     expect read_file("wall.unsaved-7.txt") == "earlier" and read_file_bytes("wall.txt") == before
+  })
+}
+
+test "the highest file of unsaved text is named until the first key" with scenarios {
+  scenarios.run(main, autostart: false, () => {
+    for name in ["wall.unsaved-9.txt", "wall.unsaved-10.txt", "roof.unsaved-11.txt"] {
+      write_file("week/{name}", "earlier")
+    }
+
+    expect not screen(open()).contains("unsaved")
+    editor = open("week/wall.txt")
+    editor.resize(80, 23)
+    expect not becomes_true(5s, () => not screen(editor).contains("wall.unsaved-10.txt"))
+    press(editor, "A wall", "A wall")
+    expect not screen(editor).contains("unsaved")
   })
 }
 

@@ -20,7 +20,7 @@ fn open(text: Str, size: (Int, Int) = (100, 36)) -> Editor {
 fn Editor.press(edit self, keys: Str) -> Text {
   @session.send_keys(keys)
   frame = @session.render((edit provider) => with ui.View = edit provider {
-    show(edit @app, Places { file: "wall.txt", exports: "exports" })
+    show(edit @app, Places { file: "wall.txt", folder: ".", exports: "exports" })
   })
 
   frame.text()
