@@ -1,4 +1,5 @@
 // These tests run the real main on a simulated machine, and type into its terminal.
+import file_details
 import extra/tui
 import server/scenarios {
   HostProcess, becomes_true, main_host, read_file, read_file_bytes, start_command, write_file,
@@ -175,6 +176,36 @@ test "editors that end at once each keep their own text" with scenarios {
         expect (read_file(name) == "Editor {index}") == printed(editor).contains(name)
       }
     }
+  })
+}
+
+fn set_mode(mode: Int) {
+  main_host().run_function(() => file_details.chmod("wall.txt", mode))
+}
+
+test "a read-only exercise is edited and exported, and saved once it's writable" with scenarios {
+  scenarios.run(main, autostart: false, () => {
+    is_root = each(true, false)
+    main_host().edit_disk(disk => disk.ignores_modes = is_root)
+    write_file("wall.txt", wall)
+    set_mode(0o444)
+    viewer = open()
+    viewer.type_text(ctrl_q)
+    expect viewer.wait_for_exit(1s) == 0
+
+    editor = open()
+    press(editor, "x{ctrl_s}{ctrl_s}{ctrl_x}", "Exported to")
+    expect read_file("wall.txt") == wall
+    expect screen(editor).contains("Not saved: the file is read-only")
+    expect exported("wall-1/questions/01.txt").lines()[2].starts_with("xA kiln's")
+
+    set_mode(0o644)
+    editor.type_text(ctrl_s)
+    expect becomes_true(1s, () => not screen(editor).contains("Not saved"))
+    expect read_file("wall.txt") == "x{wall}"
+    editor.type_text(ctrl_q)
+    expect editor.wait_for_exit(1s) == 0
+    expect main_host().run_function(() => io.list_names(".")) == ["exports", "wall.txt"]
   })
 }
 
