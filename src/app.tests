@@ -1,4 +1,5 @@
 // These tests run the editor's commands on a disk that fails, with crashes and power cuts.
+import file_details
 import sim
 import system { FakeDisk }
 import tasks
@@ -103,6 +104,53 @@ test "text is put aside under the exercise's own name, and above every number th
 test "text that's put aside doesn't replace a file whose name differs only by case" {
   Fs.ignores_case = true
   expect name_put_aside("wall.txt", ["Wall.unsaved-1.txt"]) == "wall.unsaved-2.txt"
+}
+
+table Mode    | bits: Int | has_writer: Bool {
+  read_only   | 0o444     | false
+  private     | 0o400     | false
+  program     | 0o555     | false
+  usual       | 0o644     | true
+  group_only  | 0o464     | true
+  others_only | 0o446     | true
+}
+
+type Step = edit_text | autosave | ctrl_s | close | export | chmod(Mode) | change_elsewhere
+
+test "no command changes a file that nobody may write" (
+  steps: [Step],
+  is_root: Bool,
+  is_link: Bool,
+) {
+  Fs.ignores_modes = is_root
+  real: Path = if is_link { "real.txt" } else { "wall.txt" }
+  io.save(real, squares)
+  if is_link { file_details.make_symlink(real, "wall.txt") }
+
+  var app = App.new(squares), mode = Mode.usual
+  for step in steps {
+    (before, was_saved) = (io.read_text(real), app.is_saved())
+    match step {
+      :edit_text => app.retype("A {app.area.text()}")
+      :autosave => app.autosave("wall.txt")
+      :ctrl_s => app.save("wall.txt")
+      :close => app.close(places())
+      :export => app.export(places())
+      :chmod(chosen) => {
+        mode = chosen
+        file_details.chmod(real, mode.bits)
+      }
+      :change_elsewhere => {
+        Fs.files[real.display()] = concat([before, "\n# theirs"])
+        continue
+      }
+    }
+
+    if not mode.has_writer { expect io.read_text(real) == before }
+    if step is :autosave | :ctrl_s | :close and not was_saved {
+      expect (app.save_problem?.message() == "the file is read-only") == not mode.has_writer
+    }
+  }
 }
 
 // The files of one export, in a fixed order.
