@@ -8,7 +8,7 @@
 - **Is a short set exported?** Yes, with the shortage stated on the screen and at the top of the key. An empty set isn't.
 - **Is `{c} × 10^-8`, `{n} million`, `{p}%` or `2 {n}/8` one number?** It's allowed, the formulas get just `c`, `n` or `p`, and she has to do the rest there. Refusing these would leave no way to vary a number in scientific notation.
 - **May the program's limits say `may edit anything`?** Text that can't be saved has to go beside the exercise, and package.stet can't name an argument's folder. Listing `.` would be narrower, but would lose the text of any exercise outside the working folder.
-- **Should a read-only exercise be saved?** It's replaced like any other, and stays read-only.
+- **Should undoing a stray key in a read-only exercise clear the warning?** It doesn't, since text counts as unsaved until a save succeeds. So quitting then exits with 1, and puts aside a copy of the unchanged text.
 
 ## Rules that must always hold
 1. A student who works from the numbers printed in the question gets the answer in the key.
@@ -20,6 +20,7 @@
 7. I never lose what I typed, or the key to questions that I've already handed out.
 8. Every page carries the code of its own key.
 9. Text that's put aside never replaces a file.
+10. A read-only exercise is never changed.
 
 ## Other rules
 - Arithmetic is exact, so 0.1 + 0.2 equals 0.3. Roots, logarithms, pi and the like are floats, each with a bound on its error. A version is rejected if that error could change a digit of a result or the outcome of a limit.
@@ -36,5 +37,6 @@
 - Ctrl-R proposes about a quarter either way, and keeps the number's sign. It skips numbers in words, such as CO2 and s^-1. It refuses one with commas, and one whose range would be refused, such as either part of 5.67e-8.
 - An export's number follows those in the exports folder, so `wall-1` comes back if it's moved away. Only the code tells the two sets apart.
 - If another program changes the file, it isn't overwritten until Ctrl-S is pressed after the warning. After a save fails, the text counts as unsaved until one succeeds, even if the edit is undone. A save waits up to 2 s for another editor's.
+- A save that failed is tried again every second and at the end, so an edited exercise is saved soon after it's made writable, even with no key. A file that's both read-only and changed by another program is reported as read-only first.
 - Text that's put aside keeps the exercise's extension, if it has one. The program never removes such a file, so the highest is named at every start until she does. After a signal, the program ends by that signal and not with 1.
 - Every kind of line break that's loaded or pasted, such as a word processor's soft one, becomes LF. An edited file is saved that way, with no byte-order mark.

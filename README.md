@@ -51,7 +51,9 @@ Each set has a code of six capitals or digits, without 0, O, 1 or I. A page begi
 If there are too few good versions, the screen and the top of the key say how many are missing. With up to 100,000 combinations of values, all are tried before that's reported. With more, 100,000 are drawn at random, and the report says that others may exist.
 
 ## When the text can't be saved
-The screen says "Not saved", and why. If the program ends then, whether you quit, close the terminal or stop it by SIGTERM, it puts the text beside the exercise in a new file, such as `wall.unsaved-1.txt`. The number is above those of any that are there, and no file is replaced. Quitting also prints the text, names that file or says that it couldn't be written, and exits with 1. When you next open the exercise, the screen names the highest such file until your first key.
+The screen says "Not saved", and why. A file that nobody has permission to write is never changed, even by Ctrl-S or for root. You can still edit, sample and export, and the text is saved once you make the file writable.
+
+If the program ends with text that it can't save, whether you quit, close the terminal or stop it by SIGTERM, it puts the text beside the exercise in a new file, such as `wall.unsaved-1.txt`. The number is above those of any that are there, and no file is replaced. Quitting also prints the text, names that file or says that it couldn't be written, and exits with 1. When you next open the exercise, the screen names the highest such file until your first key.
 
 Text that isn't saved can still be lost:
 - in a power cut, a crash or a `kill -9`
@@ -72,6 +74,7 @@ The proofs start from the exercise as the program read it, and end at the text t
 | 7. Nothing is lost | After an automatic save, either a save of the current text succeeded or a problem is recorded. The check for another program's change is only skipped after one was found, and the warning then goes only if the current text was saved. When the editor closes, the text is saved, or else all of it is handed over to be put aside. An export never asks to replace a folder, and only saving, putting aside and exporting write files. | That check itself, the bytes that a save writes, showing the warning, when saves happen, that every way of ending closes the editor, and what survives a crash, a power cut or a failing disk are only tested, on a simulated machine. |
 | 8. A page has its key's code | Every page and the key have one title. Its code is worked out from the questions on those pages and the entries in that key, and from nothing else. | The form of the title and the code, and that different sets get different codes, are only tested. |
 | 9. Putting text aside replaces nothing | It's only ever written by a call that refuses a name that's taken. | The file's name and number, and naming it on the screen, are only tested. On a disk with neither hard links nor a rename that refuses a taken name, a file made in the same instant could be replaced. |
+| 10. A read-only exercise isn't changed | Every save, even by Ctrl-S, first looks at the file's permissions, and goes on only if someone may write it or it's missing. | The message on the screen is only tested. A file that's made read-only while a save is under way isn't noticed by that save. |
 
 **Formulas.** Each of `+ - * /` on two fractions is proved to give the exact result, if it gives one and no number in it reaches 1,000 bits. So is `^`, whenever its result is kept as a fraction. Reading a formula, choosing and ordering those operations, the functions, and arithmetic on floats, with its error bounds, are only tested. The claims above use the program's own evaluation, so they would share a slip in it.
 

@@ -4,7 +4,7 @@ import ./exercise { Exercise, Problem }
 import ./handout
 import ./ranging
 import ./search { Search, max_tries }
-import ./storage { ChangedElsewhere, Places }
+import ./storage { ChangedElsewhere, Places, ReadOnly }
 import ./text_area { TextArea }
 
 // How many samples are tried between one look at the keyboard and the next.
@@ -26,11 +26,12 @@ pub data App {
   notice: Notice? = none,
 }
 
-pub type SaveProblem = changed_elsewhere | failed(Text)
+pub type SaveProblem = changed_elsewhere | read_only | failed(Text)
 
 pub fn SaveProblem.message(self) -> Text {
   match self {
     :changed_elsewhere => "another program changed the file"
+    :read_only => "the file is read-only"
     :failed(reason) => reason
   }
 }
@@ -108,7 +109,7 @@ fn App.warn(edit self, text: Str) { @notice = Notice { text, is_warning: true } 
 // A save that failed may have been written all the same, so then `saved` may not be in the file.
 pub fn App.is_saved(self) -> Bool { @save_problem is none and @area.text() == @saved }
 
-// Saves any changes, unless another program has changed the file.
+// Saves any changes, unless the file is read-only or another program has changed it.
 pub fn App.autosave(edit self, file: Path) {
   // The text is either saved or known not to be, and only a save that succeeded counts.
   claim @save_problem is not none or @saved == @area.text()
@@ -127,6 +128,7 @@ pub fn App.autosave(edit self, file: Path) {
   storage.save(file, @area.text(), @saved) catch e {
     @save_problem = match e {
       ChangedElsewhere(_) => :changed_elsewhere
+      ReadOnly(_) => :read_only
       io.Error(reason) => :failed("{reason}")
     }
 
@@ -150,7 +152,15 @@ pub fn App.save(edit self, file: Path) {
 
   if @save_problem is not some(:changed_elsewhere) { return @autosave(file) }
 
-  storage.overwrite(file, @area.text()) catch e { return @warn("Not saved: {e}") }
+  storage.overwrite(file, @area.text()) catch e {
+    match e {
+      ReadOnly(_) => @save_problem = :read_only
+      io.Error(reason) => @warn("Not saved: {reason}")
+    }
+
+    return
+  }
+
   @saved = @area.text()
   @save_problem = none
 }

@@ -2,6 +2,7 @@
 //
 // An editor for word problems whose numbers vary from student to student.
 import cli
+import file_details
 import file_trees
 import io
 import screen_io { ScreenIo }
@@ -19,6 +20,7 @@ claim never uses files except [
   io.save_new,
   io.make_folders,
   io.list_names,
+  file_details.metadata,
   file_trees.save_tree_with,
   file_trees.TreeWriter.add_folder,
   file_trees.TreeWriter.add_file,

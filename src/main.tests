@@ -179,6 +179,8 @@ test "editors that end at once each keep their own text" with scenarios {
   })
 }
 
+fn list_names() -> List<Text> { main_host().run_function(() => io.list_names(".")) }
+
 fn set_mode(mode: Int) {
   main_host().run_function(() => file_details.chmod("wall.txt", mode))
 }
@@ -189,9 +191,10 @@ test "a read-only exercise is edited and exported, and saved once it's writable"
     main_host().edit_disk(disk => disk.ignores_modes = is_root)
     write_file("wall.txt", wall)
     set_mode(0o444)
+    names = list_names()
     viewer = open()
     viewer.type_text(ctrl_q)
-    expect viewer.wait_for_exit(1s) == 0
+    expect viewer.wait_for_exit(1s) == 0 and list_names() == names
 
     editor = open()
     press(editor, "x{ctrl_s}{ctrl_s}{ctrl_x}", "Exported to")
@@ -205,7 +208,7 @@ test "a read-only exercise is edited and exported, and saved once it's writable"
     expect read_file("wall.txt") == "x{wall}"
     editor.type_text(ctrl_q)
     expect editor.wait_for_exit(1s) == 0
-    expect main_host().run_function(() => io.list_names(".")) == ["exports", "wall.txt"]
+    expect list_names() == (names + ["exports"]).sorted()
   })
 }
 

@@ -1,5 +1,6 @@
 // Reads and writes files.
 import big { Integer }
+import file_details
 import file_trees
 import io
 import system
@@ -11,6 +12,9 @@ pub data Places { file: Path, folder: Path, exports: Path }
 
 // Another program has changed the exercise's file since this one read or saved it.
 pub data ChangedElsewhere {}
+
+// Nobody has permission to write the exercise's file.
+pub data ReadOnly {}
 
 // How long a save waits for another editor's. After a signal, this leaves time to put the text
 // aside.
@@ -24,10 +28,26 @@ pub fn load(file: Path) -> Text {
   normalized(io.read_text(file) catch io.Error { reason: :missing, .. } { "" })
 }
 
+const write_permissions = 0o222
+
+// The system would let root replace such a file.
+fn refuse_if_read_only(file: Path) {
+  claim if succeeds {
+    any file_details.metadata(path, follow) returned found {
+      path == file and follow and if found is some(details) { (details.mode & 0o222) != 0 }
+    }
+  }
+
+  details = file_details.metadata(file, follow: true) else return
+  if (details.mode & write_permissions) == 0 { fail ReadOnly {} }
+}
+
 // Saves `text` if the file still holds `last_saved`, or is missing.
 pub fn save(file: Path, text: Str, last_saved: Str) {
   claim if succeeds { io.update(path: file) returned _ }
+  claim before io.update(path, _, _, _) { refuse_if_read_only(path) returned _ }
 
+  refuse_if_read_only(file)
   io.update(file, wait: max_wait, contents => {
     if contents is some(bytes) {
       // A save that reported a failure may have been written all the same.
@@ -39,7 +59,12 @@ pub fn save(file: Path, text: Str, last_saved: Str) {
   })
 }
 
-pub fn overwrite(file: Path, text: Str) { io.update(file, wait: max_wait, _ => copy text.bytes) }
+pub fn overwrite(file: Path, text: Str) {
+  claim before io.update(path, _, _, _) { refuse_if_read_only(path) returned _ }
+
+  refuse_if_read_only(file)
+  io.update(file, wait: max_wait, _ => copy text.bytes)
+}
 
 // Saves the text beside the exercise, as a new file such as wall.unsaved-3.txt, and returns its
 // path.
