@@ -71,6 +71,29 @@ test "Ctrl-R makes a range that's ready to be named, and Ctrl-Z takes it back" {
   expect screen.contains(`step 1} cm wall at 80 °C`) and not screen.contains("no plain number")
 }
 
+// The text after Ctrl-R is pressed this many times, from the start.
+fn after_ctrl_r(text: Str, presses: Size) -> Text {
+  var editor = open(text)
+  _ = editor.press("\x12".repeat(presses))
+  editor.app.area.text()
+}
+
+test "Ctrl-R passes over a power of ten" {
+  power = each("10^-7", "10⁻⁷")
+  expect after_ctrl_r("nu is 7.5 × {power} m²/s and L is 20 cm", 2)
+    == `nu is {x1 = 5.7 to 9.3 step 0.1} × ` + power + ` m²/s and L is {x2 = 15 to 25 step 1} cm`
+  expect after_ctrl_r("L is 10 cm", 1) == `L is {x1 = 8 to 12 step 1} cm`
+}
+
+test "after a refusal, Ctrl-R goes on to the following number" {
+  (start, message) = each(("sigma is 5.67e-8", "longer number"), ("p is 1,200 Pa", "no commas"))
+  text = "{start} and L is 20 cm"
+  var editor = open(text)
+  expect editor.press("\x12").contains(message) and editor.app.area.text() == text
+  expect not editor.press("\x12").contains(message)
+  expect editor.app.area.text() == start + ` and L is {x1 = 15 to 25 step 1} cm`
+}
+
 test "nothing is exported from an unfinished exercise, or one with no versions" {
   expect open(wall).press("\{\x18").contains("Not exported: finish the exercise")
   expect open("?\n---\nanswer y = 1\nlimit y > 1")
