@@ -94,6 +94,64 @@ test "after a refusal, Ctrl-R goes on to the following number" {
   expect editor.app.area.text() == start + ` and L is {x1 = 15 to 25 step 1} cm`
 }
 
+// Ways to write a number, and what Ctrl-R makes of each, with ? for the range's name.
+const ranged: List<(Str, Str)> = [
+  ("10", `{? = 8 to 12 step 1}`),
+  ("-8", `{? = -10 to -6 step 1}`),
+  ("4^2", `{? = 3 to 5 step 1}^2`),
+  ("110²", `{? = 90 to 130 step 10}²`),
+  ("4 × 10^-7", `{? = 3 to 5 step 1} × 10^-7`),
+  ("4×10⁵", `{? = 3 to 5 step 1}×10⁵`),
+  ("4·10¹²", `{? = 3 to 5 step 1}·10¹²`),
+]
+
+const passed_over: List<Str> = ["10^3", "-10^3", "10³", "10⁻⁷", "10⁺⁴", "10ⁿ", "CO2"]
+
+const refused: List<Str> = [
+  "5e8",
+  "5.67e-8",
+  "-5.67E+8",
+  "5.e−8",
+  "1,200",
+  "1,200e-3",
+  "1’200",
+  "12 500",
+  "1 200 000.5",
+  "12\u{202f}500",
+  "2 1/2",
+  "900000000000000000",
+  "1,200\u{301}",
+]
+
+type Written = ranged(u8) | passed_over(u8) | refused(u8)
+
+test "each press of Ctrl-R deals with the next number, however they're written" (
+  numbers: [Written],
+) {
+  joiner = each(" and ", "; ", "\n")
+  var before = List<Text>(), after = List<Text>(), refusals = List<Bool>()
+  for number in numbers {
+    (text, changed) = match number {
+      :ranged(at) => ranged[Int(at) % ranged.size]
+      :passed_over(at) => (passed_over[Int(at) % passed_over.size], "")
+      :refused(at) => (refused[Int(at) % refused.size], "")
+    }
+
+    before.push(text)
+    if number is not :passed_over(_) { refusals.push(number is :refused(_)) }
+    name = "x{refusals.count(is_refused => not is_refused)}"
+    after.push(if number is :ranged(_) { changed.replace("?", name) } else { text })
+  }
+
+  var editor = open(before.join(joiner))
+  for is_refused in refusals {
+    _ = editor.press("\x12")
+    expect (editor.app.notice is not none) == is_refused
+  }
+
+  expect editor.app.area.text() == after.join(joiner)
+}
+
 test "nothing is exported from an unfinished exercise, or one with no versions" {
   expect open(wall).press("\{\x18").contains("Not exported: finish the exercise")
   expect open("?\n---\nanswer y = 1\nlimit y > 1")
