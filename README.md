@@ -8,7 +8,7 @@ Name a file that doesn't exist to start a new exercise. It's plain text, and is 
 
 | Key | What it does |
 |-|-|
-| Ctrl-R | Turns the number at the cursor, or the next one, into a range |
+| Ctrl-R | Turns the number at the cursor, or the next one, into a range. It passes over the 10 of `10^-7` or `10⁻⁷`, and after a refusal the next press goes on to the following number |
 | Tab | Moves between the text, the list of samples and their details |
 | Ctrl-X | Exports |
 | Ctrl-Z, Alt-Z | Undo and redo |

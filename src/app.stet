@@ -72,6 +72,7 @@ pub fn App.sample_more(edit self) {
 // The cursor is left after the new range's name, since she'll usually want a better one.
 pub fn App.make_range(edit self) {
   change = ranging.propose(@area.text(), @area.cursor()) catch refusal {
+    @area.set_cursor(ranging.cursor_after_refusal(@area.text(), @area.cursor()))
     return @warn(refusal.message)
   }
 

@@ -20,7 +20,7 @@ const number_bytes = ascii_set("0123456789.,")
 
 // Changes the number at the cursor, or else the next one, or else the last.
 pub fn propose(text: Str, cursor: Size) -> Change {
-  question = text[..find_divider(text) else text.size]
+  question = question_in(text)
   numbers = plain_numbers(question)
   span = numbers.first_where(number => number.end >= cursor)
     else numbers.last()
@@ -40,6 +40,25 @@ pub fn propose(text: Str, cursor: Size) -> Change {
   }
 }
 
+// Returns a cursor just past the number that was refused, with all of its parts, so that `propose`
+// takes the following one. If none follows, the cursor stays where it is.
+pub fn cursor_after_refusal(text: Str, cursor: Size) -> Size {
+  question = question_in(text)
+  numbers = plain_numbers(question).filter(number => number.end >= cursor)
+  for index in 1..numbers.size {
+    (end, next) = (numbers[index - 1].end, numbers[index].start)
+    if reading.joins_digits(question[end..next], question[next..]) { continue }
+
+    // A cursor at the very end of a number is still at that number.
+    following = unicode.graphemes(question[end..]).first() else panic("a number follows")
+    return end + following.size
+  }
+
+  cursor
+}
+
+fn question_in(text: Str) -> Str { text[..find_divider(text) else text.size] }
+
 // Returns where each range is, with its braces. One that isn't closed runs to the end.
 pub fn range_spans(question: Str) -> List<Span> {
   var spans = List<Span>(), at: Size = 0
@@ -56,7 +75,8 @@ pub fn range_spans(question: Str) -> List<Span> {
   spans
 }
 
-// Leaves out the numbers inside ranges, and those in words such as CO2, m^2 and s^-1.
+// Leaves out the numbers inside ranges, those in words such as CO2, m^2 and s^-1, and a 10 that has
+// a power.
 fn plain_numbers(question: Str) -> List<Span> {
   ranges = range_spans(question)
   var numbers = List<Span>(), at: Size = 0
@@ -67,7 +87,8 @@ fn plain_numbers(question: Str) -> List<Span> {
     // A full stop or a comma at the end is punctuation.
     digits = unicode.split_suffix_where(question[start..at], char => char is '.' | ',').0
     is_in_range = ranges.any(range => range.start <= start < range.end)
-    if digits.is_empty() or is_in_range { continue }
+    is_power_of_ten = question[start..at] == "10" and reading.starts_with_power(question[at..])
+    if digits.is_empty() or is_in_range or is_power_of_ten { continue }
 
     span = Span { start: start - sign_size(question[..start]), end: start + digits.size }
     if not ends_in_word(question[..span.start]) { numbers.push(span) }

@@ -41,6 +41,12 @@ test "no part of a number with an exponent or a group of digits becomes a range"
   expect ranged("|in s^-1") fails :no_number
 }
 
+test "a refusal leaves the cursor just past the number, or where it was if no other follows" {
+  expect cursor_after_refusal("p 1,200 Pa, 20 cm", 0) == "p 1,200 ".size
+  cursor = each(0, 9, 20)
+  expect cursor_after_refusal("s 5.67e-8\n---\nlet a = 2", cursor) == cursor
+}
+
 test "a number is refused if its range would pass 18 digits" {
   expect ranged("|900000000000000000") fails :unreadable
 }
@@ -68,6 +74,8 @@ test "the range can be read, and has the number that it came from" (units: i16, 
 }
 
 test "any text can be searched for a number" (text: Text, cursor: u8) {
-  change = propose(text, text.first_bytes(cursor).size) catch _ { return }
+  at = text.first_bytes(cursor).size
+  expect at <= cursor_after_refusal(text, at) <= text.size
+  change = propose(text, at) catch _ { return }
   expect text[change.span.start..change.span.end].bytes.any(byte => byte.is_digit())
 }

@@ -14,6 +14,20 @@ pub fn is_misread(before: Str, value: Str, after: Str) -> Bool {
 // Whether a dash that follows this part of a question would be a minus sign.
 pub fn can_precede_sign(before: Str) -> Bool { not ends_in_term(outline(before)) }
 
+// Whether this part of a question starts with ^ or a superscript.
+pub fn starts_with_power(text: Str) -> Bool {
+  text.chars.first() is some(char) and kind_of(char) == "^"
+}
+
+// Whether the digits on both sides of `between` belong to one number, as in 5e-8, 12 500 and 2 3/4.
+pub fn joins_digits(between: Str, after: Str) -> Bool {
+  match outline(between) {
+    "" | "," | "/" | "e-" | "e+" | ".e-" | ".e+" => true
+    " " => starts_with_group(outline(after)) or starts_with_fraction(outline(after))
+    else => false
+  }
+}
+
 fn is_changed_by(before: Str, value: Str) -> Bool {
   ["0", ".", "0,"].any(ending => before.ends_with(ending))
     or ["0e", "0e-", "0e+", "0.e", "0.e-", "0.e+"].any(ending => before.ends_with(ending))

@@ -21,6 +21,8 @@ pub fn TextArea.text(self) -> Text { @editor.text() }
 
 pub fn TextArea.cursor(self) -> Size { @editor.before_cursor.size }
 
+pub fn TextArea.set_cursor(edit self, cursor: Size) { @editor.set_cursor(cursor) }
+
 // Replaces part of the text, as one step for undo, and then moves the cursor.
 pub fn TextArea.replace(edit self, start: Size, end: Size, replacement: Str, cursor: Size) {
   @editor.end_undo_step()

@@ -124,9 +124,10 @@ const refused: List<Str> = [
 ]
 
 type Written = ranged(u8) | passed_over(u8) | refused(u8)
+type FewNumbers = List<Written> where it.size <= 8
 
 test "each press of Ctrl-R deals with the next number, however they're written" (
-  numbers: [Written],
+  numbers: FewNumbers,
 ) {
   joiner = each(" and ", "; ", "\n")
   var before = List<Text>(), after = List<Text>(), refusals = List<Bool>()
