@@ -25,7 +25,7 @@ Name a file that doesn't exist to start a new exercise. It's plain text, and is 
     mistake Added the temperatures: k * (Ti + To) / d
     versions 30
 
-A range with no `step` steps by its last decimal place. `{g = 9.81}` is a fixed value, `{L}` repeats one, and `{{` and `}}` print braces. A range is refused where students would read another number, as in `1,{P}`, `-{T}` or `{c}e-8`, so put the whole number, with its sign, in the range.
+A range with no `step` steps by its last decimal place. `{g = 9.81}` is a fixed value, `{L}` repeats one, and `{{` and `}}` print braces. A range is refused where students would read another number, as in `1,{P}`, `-{T}` or `{c}e-8`, so put the whole number, with its sign, in the range. `{c} × 10^-8`, `{n} million`, `{p}%` and `2 {n}/8` are allowed, but the formulas get just the range's value, so write the rest there, as in `c * 10^-8` or `p / 100`.
 
 Formulas have `+ - * / ^`, `pi`, and the functions that F1 lists. They can use any name from the lines above them. Limits compare with `< <= > >= = !=`. A version is rejected if a root, a logarithm or the like can't be calculated to as many digits as the key prints. A line that starts with `#` is a note. These settings are optional:
 
