@@ -186,6 +186,10 @@ pub fn App.close(edit self, places: Places) {
     storage.put_aside called and @notice is not none
   }
 
+  claim if @save_problem is none and not (old self).is_saved() {
+    storage.save(places.file, _, _) returned _
+  }
+
   claim before storage.put_aside(_, text) { text == (old self).area.text() }
 
   @autosave(places.file)

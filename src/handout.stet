@@ -86,6 +86,9 @@ pub fn files(folder: Str, search: Search, source: Str) -> List<File> {
 
 // This is on every page, so that a marker can tell which key goes with it.
 fn set_title(folder: Str, questions: [Text], entries: [Text]) -> Text {
+  // The folder's name has no part in the code.
+  claim result == folder.bytes + " (set " + set_code.of(questions, entries).bytes + ")"
+
   "{folder} (set {set_code.of(questions, entries)})"
 }
 
