@@ -51,7 +51,7 @@ Each set has a code of six capitals or digits, without 0, O, 1 or I. A page begi
 If there are too few good versions, the screen and the top of the key say how many are missing. With up to 100,000 combinations of values, all are tried before that's reported. With more, 100,000 are drawn at random, and the report says that others may exist.
 
 ## When the text can't be saved
-The screen says "Not saved", and why. A file that nobody has permission to write is never changed, even by Ctrl-S or for root. You can still edit, sample and export, and the text is saved once you make the file writable.
+The screen says "Not saved", and why. A file that nobody has permission to write is never changed, even by Ctrl-S or for root. You can still edit, sample and export, and the text is saved once you make the file writable. If you undo your edits, so that the text is what the file holds, the warning goes and there's nothing to save.
 
 If the program ends with text that it can't save, whether you quit, close the terminal or stop it by SIGTERM, it puts the text beside the exercise in a new file, such as `wall.unsaved-1.txt`. The number is above those of any that are there, and no file is replaced. Quitting also prints the text, names that file or says that it couldn't be written, and exits with 1. When you next open the exercise, the screen names the highest such file until your first key.
 
@@ -59,6 +59,8 @@ Text that isn't saved can still be lost:
 - in a power cut, a crash or a `kill -9`
 - if you close the terminal when the new file can't be written either, as on a full disk or in a folder that you may not change
 - if the program is still busy 5 seconds after the terminal closes or SIGTERM arrives, as with a stalled disk, or Ctrl-X on very slow formulas
+
+The program may change any file that you may, since package.stet says `may edit anything`. Text that can't be saved has to go beside the exercise, wherever that is, and package.stet has no way to name an argument's folder. Allowing only the working folder would lose the text of an exercise outside it. It's proved that only saving, putting text aside and exporting write files.
 
 ## What's proved, and what's tested
 The proofs start from the exercise as the program read it, and end at the text that's handed over to be written. They cover the calls that finish, so they don't rule out a crash. The numbers here are those of the rules in NOTES.md.
@@ -71,7 +73,7 @@ The proofs start from the exercise as the program read it, and end at the text t
 | 4. No two versions are the same | No two share all their values. | |
 | 5. A shortage is reported | A version is rejected only if it's a repeat, breaks one of the rules above, or has no result. The summary of a short set ends in "More may exist" unless every good version was kept, and ends in "Every combination of values was tried" only if they all were. A search gives up only after 100,000 tries, among more combinations than that. The summary of a short set starts with the right number missing, and is at the top of the key. Every sample is kept or counted as rejected. | Whether a formula has a result, and whether that's small enough to round, are only tested. So are the reason given for a rejection and the summary on the screen. |
 | 6. The key matches the questions | Each version has one page and one entry in the key, under the same number, and there are no others. The entry has that version's values, its answer, and each wrong result beside the mistake that gave it. | The note that two mistakes look alike, the rest of the key's heading, and writing the files are only tested. |
-| 7. Nothing is lost | After an automatic save, either a save of the current text succeeded or a problem is recorded. The check for another program's change is only skipped after one was found, and the warning then goes only if the current text was saved. When the editor closes, the text is saved, or else all of it is handed over to be put aside. An export never asks to replace a folder, and only saving, putting aside and exporting write files. | That check itself, the bytes that a save writes, showing the warning, when saves happen, that every way of ending closes the editor, and what survives a crash, a power cut or a failing disk are only tested, on a simulated machine. |
+| 7. Nothing is lost | After an automatic save, a save of the current text succeeded, or the file was found to hold it, or a problem is recorded. The check for another program's change is only skipped after one was found, and the warning then goes only if the current text was saved. When the editor closes, the text is saved, or else all of it is handed over to be put aside. An export never asks to replace a folder, and only saving, putting aside and exporting write files. | That check itself, the bytes that a save writes, showing the warning, when saves happen, that every way of ending closes the editor, and what survives a crash, a power cut or a failing disk are only tested, on a simulated machine. |
 | 8. A page has its key's code | Every page and the key have one title. Its code is worked out from the questions on those pages and the entries in that key, and from nothing else. | The form of the code, and that different sets get different codes, are only tested. |
 | 9. Putting text aside replaces nothing | It's only ever written by a call that refuses a name that's taken. | The file's name and number, and naming it on the screen, are only tested. On a disk with neither hard links nor a rename that refuses a taken name, a file made in the same instant could be replaced. |
 | 10. A read-only exercise isn't changed | Every save, even by Ctrl-S, first looks at the file's permissions, and goes on only if someone may write it or it's missing. | The message on the screen is only tested. A file that's made read-only while a save is under way isn't noticed by that save. |

@@ -112,11 +112,14 @@ pub fn App.is_saved(self) -> Bool { @save_problem is none and @area.text() == @s
 
 // Saves any changes, unless the file is read-only or another program has changed it.
 pub fn App.autosave(edit self, file: Path) {
-  // The text is either saved or known not to be, and only a save that succeeded counts.
+  // The text is either saved or known not to be. Only a save that succeeded counts, or finding that
+  // a read-only file has the text already.
   claim @save_problem is not none or @saved == @area.text()
   claim if @save_problem is none and not (old self).is_saved() {
-    storage.save(file, _, _) returned _
+    storage.save(file, _, _) returned _ or storage.holds(file, _) returned true
   }
+
+  claim before storage.holds(_, text) { text == (old self).area.text() }
 
   claim before storage.save(_, text, last_saved) {
     text == (old self).area.text() and last_saved == old @saved
@@ -133,7 +136,8 @@ pub fn App.autosave(edit self, file: Path) {
       io.Error(reason) => :failed("{reason}")
     }
 
-    return
+    // She may have undone her edits. Only the file can tell, as it may have changed since `saved`.
+    if @save_problem is not some(:read_only) or not storage.holds(file, @area.text()) { return }
   }
 
   @saved = @area.text()
@@ -187,7 +191,7 @@ pub fn App.close(edit self, places: Places) {
   }
 
   claim if @save_problem is none and not (old self).is_saved() {
-    storage.save(places.file, _, _) returned _
+    storage.save(places.file, _, _) returned _ or storage.holds(places.file, _) returned true
   }
 
   claim before storage.put_aside(_, text) { text == (old self).area.text() }

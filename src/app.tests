@@ -115,7 +115,7 @@ table Mode    | bits: Int | has_writer: Bool {
   others_only | 0o446     | true
 }
 
-type Step = edit_text | autosave | ctrl_s | close | export | chmod(Mode) | change_elsewhere
+type Step = edit_text | undo | autosave | ctrl_s | close | export | chmod(Mode) | change_elsewhere
 
 test "no command changes a file that nobody may write" (
   steps: [Step],
@@ -132,6 +132,7 @@ test "no command changes a file that nobody may write" (
     (before, was_saved) = (io.read_text(real), app.is_saved())
     match step {
       :edit_text => app.retype("A {app.area.text()}")
+      :undo => app.area.undo()
       :autosave => app.autosave("wall.txt")
       :ctrl_s => app.save("wall.txt")
       :close => app.close(places())
@@ -148,7 +149,9 @@ test "no command changes a file that nobody may write" (
 
     if not mode.has_writer { expect io.read_text(real) == before }
     if step is :autosave | :ctrl_s | :close and not was_saved {
-      expect (app.save_problem?.message() == "the file is read-only") == not mode.has_writer
+      expect (app.save_problem?.message() == "the file is read-only")
+        == (not mode.has_writer and app.area.text() != before)
+      if app.is_saved() { expect io.read_text(real) == app.area.text() }
     }
   }
 }

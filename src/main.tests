@@ -8,6 +8,7 @@ import server/scenarios {
 const ctrl_q = "\x11"
 const ctrl_s = "\x13"
 const ctrl_x = "\x18"
+const ctrl_z = "\x1a"
 const wall: Str = embed "../examples/wall.txt"
 const leave_screen = "\x1b[?1049l"
 const squares = `Square {x = 2 to 3}.` + "\n---\nanswer y = x^2\nmistake Doubled: 2 * x"
@@ -209,6 +210,40 @@ test "a read-only exercise is edited and exported, and saved once it's writable"
     editor.type_text(ctrl_q)
     expect editor.wait_for_exit(1s) == 0
     expect list_names() == (names + ["exports"]).sorted()
+  })
+}
+
+test "undoing every edit to a read-only exercise clears the warning" with scenarios {
+  scenarios.run(main, autostart: false, () => {
+    text = each(wall, "\u{feff}A\r\nwall")
+    write_file("wall.txt", text)
+    set_mode(0o444)
+    names = list_names()
+    editor = open()
+    press(editor, "x", "Not saved")
+    editor.type_text(ctrl_z)
+    if each(true, false) {
+      expect becomes_true(2s, () => not screen(editor).contains("Not saved"))
+    }
+
+    editor.type_text(ctrl_q)
+    expect editor.wait_for_exit(1s) == 0
+    expect list_names() == names and read_file("wall.txt") == text
+  })
+}
+
+test "undoing doesn't clear the warning if the read-only file has other text" with scenarios {
+  scenarios.run(main, autostart: false, () => {
+    write_file("wall.txt", wall)
+    editor = open()
+    write_file("wall.txt", each(copy "theirs".bytes, [0xff]))
+    set_mode(0o444)
+    press(editor, "x", "Not saved")
+    editor.type_text(ctrl_z)
+    expect not becomes_true(3s, () => not screen(editor).contains("Not saved"))
+
+    editor.type_text(ctrl_q)
+    expect editor.wait_for_exit(1s) == 1 and read_file("wall.unsaved-1.txt") == wall
   })
 }
 

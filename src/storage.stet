@@ -28,6 +28,11 @@ pub fn load(file: Path) -> Text {
   normalized(io.read_text(file) catch io.Error { reason: :missing, .. } { "" })
 }
 
+// Whether the file can be read, and has just this text.
+pub fn holds(file: Path, text: Str) -> Bool {
+  normalized(io.read_text(file) catch _ { return false }) == text
+}
+
 const write_permissions = 0o222
 
 // The system would let root replace such a file.
