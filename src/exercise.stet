@@ -19,8 +19,12 @@ pub type Exercise {
 // A step on the way to the answer, or the answer itself.
 pub data Quantity { name: Text, formula: Formula }
 
-// `position` is the answer's place among the variables.
-pub data Answer { name: Text, unit: Text, position: Size }
+// `position` is the answer's place among the variables. Its rounding and gap are its own, or else
+// the exercise's.
+pub data Answer { name: Text, unit: Text, position: Size, precision: Precision, gap: Gap }
+
+// The exercise's settings may come below an answer, so they're applied at the end.
+type AnswerLine { name: Text, unit: Text, position: Size, precision: Precision?, gap: Gap? }
 
 // A chain of comparisons such as 0 < Q <= 5000, with a relation between each two terms.
 pub data Limit { text: Text, terms: List<Formula>, relations: List<Relation> }
@@ -54,7 +58,7 @@ pub data Problem { offset: Size, message: Text }
 type Draft {
   names: List<Text>,
   quantities: List<Quantity> = [],
-  answer: Answer? = none,
+  answer: AnswerLine? = none,
   limits: List<Limit> = [],
   mistakes: List<Mistake> = [],
   settings: Settings = Settings {},
@@ -105,8 +109,16 @@ pub fn Exercise.parse(text: Str) -> Exercise {
   }
 
   Draft { quantities, answer: found, limits, mistakes, settings, .. } = take draft
-  answer = found
+  line = found
     else fail Problem { offset: text.size, message: "add the solution, as in answer Q = 2 * L [W]" }
+  answer = Answer {
+    name: line.name,
+    unit: line.unit,
+    position: line.position,
+    precision: line.precision else settings.precision,
+    gap: line.gap else settings.gap,
+  }
+
   Exercise { question, quantities, answer, limits, mistakes, settings }
 }
 
@@ -160,7 +172,18 @@ fn Draft.read_answer(edit self, edit input: Scanner) {
     input.expect_token("]")
   }
 
-  @answer = Answer { name, unit, position: @names.size - 1 }
+  var precision: Precision? = none, gap: Gap? = none
+  while input.eat_token(",") {
+    _ = input.skip_to_token()
+    start = input.offset()
+    match formula.read_name(edit input) {
+      "round" if precision is none => precision = read_precision(edit input)
+      "gap" if gap is none => gap = read_gap(edit input)
+      else => fail input.error_at(start, "an answer can end with one round and one gap")
+    }
+  }
+
+  @answer = AnswerLine { name, unit, position: @names.size - 1, precision, gap }
 }
 
 fn read_limit(edit input: Scanner, names: [Text]) -> Limit {

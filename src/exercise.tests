@@ -10,7 +10,7 @@ fn problem_in(statements: Str) -> Text {
 test "the example is read in full" {
   exercise = Exercise.parse(wall)
   expect exercise.question.names() == ["L", "A", "k", "Ti", "To"]
-  expect exercise.answer == Answer { name: "Q", unit: "W", position: 6 }
+  expect exercise.answer is Answer { name: "Q", unit: "W", position: 6, .. }
   expect exercise.limits.map(limit => limit.text) == ["ΔT >= 40", "300 <= Q <= 3000"]
   expect exercise.limits[1].relations == [:at_most, :at_most]
   expect exercise.mistakes.size == 4 and exercise.mistakes[3].name == "Gave the flux"
@@ -24,6 +24,32 @@ test "settings can be left out, or come in any order" {
   settings = Exercise.parse(text).settings
   expect settings.seed == 7 and settings.precision == :places(2) and settings.versions == 4
   expect settings.gap.text == "0.5" and not settings.gap.is_percent
+}
+
+test "an answer's own rounding and gap come before the exercise's, wherever those are" {
+  (ending, precision, gap) = each(
+    ("", Precision.figures(4), "2%"),
+    (" [W, or J/s]", :figures(4), "2%"),
+    (", round 1 place", :places(1), "2%"),
+    (" [W], gap 0.5", :figures(4), "0.5"),
+    (" [W], round 2 figures, gap 10%", :figures(2), "10%"),
+    (",gap 1 ,round 0 places ", :places(0), "1"),
+  )
+
+  (line, settings) = ("answer y = min(1, 2){ending}", "round 4 figures\ngap 2%")
+  answer = Exercise.parse(each("?\n---\n{line}\n{settings}", "?\n---\n{settings}\n{line}")).answer
+  expect answer.precision == precision and answer.gap.text == gap
+}
+
+test "an answer can end with nothing but one rounding and one gap" {
+  message = "an answer can end with one round and one gap"
+  expect problem_in("answer y = x, seed 2") == "{message} @seed 2"
+  expect problem_in("answer y = x, gap 1, gap 2") == "{message} @gap 2"
+  expect problem_in("answer y = x, round 1 place, gap 1, round 1 place")
+    == "{message} @round 1 place"
+  expect problem_in("answer y = x [m],") == "{message} @"
+  expect problem_in("answer y = x [m] gap 1") == "expected the end of the line @gap 1"
+  expect problem_in("let y = x, gap 1") == "expected the end of the line @, gap 1"
 }
 
 test "a slip is explained where it is" {

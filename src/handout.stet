@@ -114,8 +114,8 @@ fn key_heading(title: Str, search: Search) -> Text {
   // A shortage is stated at the top.
   claim result.starts_with("Key to " + title.bytes + "\n" + search.summary().bytes + "\n")
 
-  settings = search.batch.exercise.settings
-  precision = match settings.precision {
+  answer = search.batch.exercise.answer
+  precision = match answer.precision {
     :figures(count) => count.with_noun("significant figure", "significant figures")
     :places(count) => count.with_noun("decimal place", "decimal places")
   }
@@ -124,7 +124,7 @@ fn key_heading(title: Str, search: Search) -> Text {
     Key to {title}
     {search.summary()}
     Results are rounded to {precision}.
-    Each wrong result is more than {settings.gap.text} away from the right answer.
+    Each wrong result is more than {answer.gap.text} away from the right answer.
 
     """
 }

@@ -320,6 +320,15 @@ test "a note doesn't change the code, and other rounding does" with scenarios {
   })
 }
 
+test "an answer's own rounding gives the same set as the exercise's would" with scenarios {
+  scenarios.run(main, autostart: false, () => {
+    expect export_wall(wall, "wall-1") == "3KJY8P"
+    expect export_wall(wall.replace("[W]", "[W], round 4 figures"), "wall-2") == "RBFWTX"
+    expect export_wall(wall.replace("round 3", "round 4"), "wall-3") == "RBFWTX"
+    expect exported("wall-2/key.txt").replace("wall-2", "wall-3") == exported("wall-3/key.txt")
+  })
+}
+
 test "an export that fails says so, and leaves no folder" with scenarios {
   scenarios.run(main, autostart: false, () => {
     write_file("wall.txt", squares)

@@ -82,7 +82,7 @@ pub fn Version.work_out(exercise: Exercise, values: [Text]) -> Version {
 pub spec fn is_good(exercise: Exercise, values: [Text]) -> Bool {
   variables = solve(exercise, values) catch _ { return false }
   answer = variables.get(exercise.answer.position) else return false
-  rounded = rounding.round(answer, exercise.settings.precision) catch _ { return false }
+  rounded = rounding.round(answer, exercise.answer.precision) catch _ { return false }
   meets_limits(exercise, variables, rounded) and every mistake in exercise.mistakes {
     is_distinct(exercise, mistake, variables, answer, rounded)
   }
@@ -135,9 +135,9 @@ spec fn is_distinct(
   right_rounded: Rounded,
 ) -> Bool {
   wrong = mistake.formula.evaluate(variables) catch _ { return false }
-  rounded = rounding.round(wrong, exercise.settings.precision) catch _ { return false }
+  rounded = rounding.round(wrong, exercise.answer.precision) catch _ { return false }
   rounded.text != right_rounded.text
-    and never_look_alike(exercise.settings.gap, right, right_rounded, wrong, rounded)
+    and never_look_alike(exercise.answer.gap, right, right_rounded, wrong, rounded)
 }
 
 // Whether the wrong result is beyond the gap, whichever of the two is written down rounded.
@@ -156,7 +156,7 @@ spec fn never_look_alike(
 
 spec fn is_outcome_of(exercise: Exercise, found: Outcome, value: Number) -> Bool {
   identical(found.unrounded, value)
-    and identical(found.rounded, rounding.round(value, exercise.settings.precision) catch _ {
+    and identical(found.rounded, rounding.round(value, exercise.answer.precision) catch _ {
       return false
     })
 }
@@ -182,7 +182,7 @@ spec fn is_told_apart(
   is_outcome_of(exercise, wrong, value)
     and wrong.rounded.text != right.rounded.text
     and never_look_alike(
-      exercise.settings.gap, right.unrounded, right.rounded, wrong.unrounded, wrong.rounded,
+      exercise.answer.gap, right.unrounded, right.rounded, wrong.unrounded, wrong.rounded,
     )
 }
 
@@ -208,7 +208,7 @@ fn solve(exercise: Exercise, values: [Text]) -> List<Number> {
 }
 
 fn outcome(exercise: Exercise, take unrounded: Number) -> Outcome {
-  Outcome { rounded: rounding.round(unrounded, exercise.settings.precision), unrounded }
+  Outcome { rounded: rounding.round(unrounded, exercise.answer.precision), unrounded }
 }
 
 fn check_limit(limit: Limit, variables: [Number]) {
@@ -260,7 +260,7 @@ fn wrong_result(
 
   {
     wrong = outcome(exercise, mistake.formula.evaluate(variables))
-    if not are_apart(exercise.settings.gap, right, wrong) {
+    if not are_apart(exercise.answer.gap, right, wrong) {
       fail Rejection.too_close(mistake.name, wrong, right)
     }
 

@@ -61,7 +61,7 @@ test "a mistake has to be beyond the gap, on either side of the answer" {
 }
 
 test "a gap can be an amount" {
-  statements = "answer y = a\nmistake m: b\ngap 2"
+  statements = each("answer y = a\nmistake m: b\ngap 2", "answer y = a, gap 2\nmistake m: b")
   expect not is_kept(statements, "1", "3") and is_kept(statements, "500", "503")
 }
 

@@ -100,7 +100,7 @@ fn lookalike_note(exercise: Exercise, version: Version, index: Size) -> Text {
 }
 
 fn are_alike(exercise: Exercise, a: Outcome, b: Outcome) -> Bool {
-  gap = exercise.settings.gap
+  gap = exercise.answer.gap
   not are_apart(gap, a, b) or not are_apart(gap, b, a)
 }
 
@@ -120,7 +120,7 @@ pub fn explain(exercise: Exercise, rejection: Rejection) -> Text {
       "{comparison} is false.{notes}"
     }
     :too_close(_, wrong, right) => {
-      gap = exercise.settings.gap.text
+      gap = exercise.answer.gap.text
       "The mistake gives {both_ways(exercise, wrong)} and the answer is {both_ways(exercise, right)}, within the gap of {gap}."
     }
   }
