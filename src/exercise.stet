@@ -10,18 +10,26 @@ import ./rounding { Figures, Places, Precision, max_figures }
 pub type Exercise {
   pub readonly question: Question,
   pub readonly quantities: List<Quantity>,
-  pub readonly answer: Answer,
+  pub readonly parts: List<Part>,
   pub readonly limits: List<Limit>,
-  pub readonly mistakes: List<Mistake>,
   pub readonly settings: Settings,
 }
 
-// A step on the way to the answer, or the answer itself.
+// A step on the way to an answer, or an answer itself.
 pub data Quantity { name: Text, formula: Formula }
 
-// `position` is the answer's place among the variables. Its rounding and gap are its own, or else
-// the exercise's.
-pub data Answer { name: Text, unit: Text, position: Size, precision: Precision, gap: Gap }
+// One answer, with the mistakes that the key lists for it.
+pub data Part {
+  // This is 0 for (a).
+  index: Size,
+  name: Text,
+  unit: Text,
+  // The answer's place among the variables.
+  position: Size,
+  precision: Precision,
+  gap: Gap,
+  mistakes: List<Mistake>,
+}
 
 // The exercise's settings may come below an answer, so they're applied at the end.
 type AnswerLine { name: Text, unit: Text, position: Size, precision: Precision?, gap: Gap? }
@@ -40,7 +48,8 @@ pub table Relation | symbol: Str {
   equal            | "="
 }
 
-pub data Mistake { name: Text, formula: Formula }
+// `made_in` is the index of the part that it belongs to.
+pub data Mistake { name: Text, formula: Formula, made_in: Size }
 
 pub type VersionCount = Int where it >= 1
 
@@ -58,7 +67,7 @@ pub data Problem { offset: Size, message: Text }
 type Draft {
   names: List<Text>,
   quantities: List<Quantity> = [],
-  answer: AnswerLine? = none,
+  answers: List<AnswerLine> = [],
   limits: List<Limit> = [],
   mistakes: List<Mistake> = [],
   settings: Settings = Settings {},
@@ -67,7 +76,7 @@ type Draft {
 
 pub table Keyword | can_repeat: Bool {
   let             | true
-  answer          | false
+  answer          | true
   limit           | true
   mistake         | true
   versions        | false
@@ -77,6 +86,22 @@ pub table Keyword | can_repeat: Bool {
 }
 
 const digits = ascii_set("0123456789")
+const letters = "abcdefghijklmnopqrstuvwxyz"
+
+// Returns "(a)" for the first part, and so on.
+pub fn letter(index: Size) -> Text { "({letters[index..index + 1]})" }
+
+pub fn Exercise.has_letters(self) -> Bool { @parts.size > 1 }
+
+// Begins the text with this part's letter, unless it's the only part.
+pub fn Exercise.lettered(self, index: Size, text: Str) -> Text {
+  if @has_letters() { "{letter(index)} {text}" } else { text }
+}
+
+// Returns the index of the part whose answer is this variable.
+pub fn Exercise.part_at(self, position: Size) -> Size? {
+  @parts.find_where(part => part.position == position)
+}
 
 // Returns the offset of the line of dashes that ends the question.
 pub fn find_divider(text: Str) -> Size? {
@@ -108,18 +133,26 @@ pub fn Exercise.parse(text: Str) -> Exercise {
     start += line.size + 1
   }
 
-  Draft { quantities, answer: found, limits, mistakes, settings, .. } = take draft
-  line = found
-    else fail Problem { offset: text.size, message: "add the solution, as in answer Q = 2 * L [W]" }
-  answer = Answer {
+  if draft.answers.is_empty() {
+    fail Problem { offset: text.size, message: "add the solution, as in answer Q = 2 * L [W]" }
+  }
+
+  parts = List.filled_by(draft.answers.size, index => draft.part(index))
+  Draft { quantities, limits, settings, .. } = take draft
+  Exercise { question, quantities, parts, limits, settings }
+}
+
+fn Draft.part(self, index: Size) -> Part {
+  line = @answers[index]
+  Part {
+    index,
     name: line.name,
     unit: line.unit,
     position: line.position,
-    precision: line.precision else settings.precision,
-    gap: line.gap else settings.gap,
+    precision: line.precision else @settings.precision,
+    gap: line.gap else @settings.gap,
+    mistakes: @mistakes.filter(mistake => mistake.made_in == index),
   }
-
-  Exercise { question, quantities, answer, limits, mistakes, settings }
 }
 
 fn Draft.read_statement(edit self, line: Str) {
@@ -133,6 +166,8 @@ fn Draft.read_statement(edit self, line: Str) {
   @seen.push_unique(keyword)
   match keyword {
     :let => _ = @read_quantity(edit input)
+    :answer if @answers.size == letters.size =>
+      fail input.error_at(0, "there can be at most {letters.size} answers, from (a) to (z)")
     :answer => @read_answer(edit input)
     :limit => @limits.push(read_limit(edit input, @names))
     :mistake => @read_mistake(edit input)
@@ -183,7 +218,7 @@ fn Draft.read_answer(edit self, edit input: Scanner) {
     }
   }
 
-  @answer = AnswerLine { name, unit, position: @names.size - 1, precision, gap }
+  @answers.push(AnswerLine { name, unit, position: @names.size - 1, precision, gap })
 }
 
 fn read_limit(edit input: Scanner, names: [Text]) -> Limit {
@@ -214,11 +249,12 @@ fn Draft.read_mistake(edit self, edit input: Scanner) {
     fail input.error_at(start, "expected what the student did, a colon and a formula")
   }
 
-  if @mistakes.any(mistake => mistake.name == name) {
+  made_in = max(@answers.size - 1, 0)
+  if @mistakes.any(mistake => mistake.made_in == made_in and mistake.name == name) {
     fail input.error_at(start, "another mistake has this name, so the key couldn't tell them apart")
   }
 
-  @mistakes.push(Mistake { name, formula: formula.read(edit input, @names) })
+  @mistakes.push(Mistake { name, formula: formula.read(edit input, @names), made_in })
 }
 
 fn read_count(edit input: Scanner) -> Int {

@@ -10,10 +10,11 @@ fn problem_in(statements: Str) -> Text {
 test "the example is read in full" {
   exercise = Exercise.parse(wall)
   expect exercise.question.names() == ["L", "A", "k", "Ti", "To"]
-  expect exercise.answer is Answer { name: "Q", unit: "W", position: 6, .. }
+  expect exercise.parts is [Part { name: "Q", unit: "W", position: 6, .. }]
   expect exercise.limits.map(limit => limit.text) == ["ΔT >= 40", "300 <= Q <= 3000"]
   expect exercise.limits[1].relations == [:at_most, :at_most]
-  expect exercise.mistakes.size == 4 and exercise.mistakes[3].name == "Gave the flux"
+  mistakes = exercise.parts[0].mistakes
+  expect mistakes.size == 4 and mistakes[3].name == "Gave the flux"
   expect exercise.settings.versions == 30
 }
 
@@ -37,7 +38,7 @@ test "an answer's own rounding and gap come before the exercise's, wherever thos
   )
 
   (line, settings) = ("answer y = min(1, 2){ending}", "round 4 figures\ngap 2%")
-  answer = Exercise.parse(each("?\n---\n{line}\n{settings}", "?\n---\n{settings}\n{line}")).answer
+  answer = Exercise.parse(each("?\n---\n{line}\n{settings}", "?\n---\n{settings}\n{line}")).parts[0]
   expect answer.precision == precision and answer.gap.text == gap
 }
 
@@ -52,10 +53,32 @@ test "an answer can end with nothing but one rounding and one gap" {
   expect problem_in("let y = x, gap 1") == "expected the end of the line @, gap 1"
 }
 
+test "a mistake belongs to the nearest answer above it, or else to the first" {
+  statements = "mistake p: 1\nanswer a = 2\nlet s = 3\nmistake q: 4\nanswer b = 5\nanswer c = 6"
+  parts = Exercise.parse("?\n---\n{statements}\nmistake p: 7").parts
+  expect parts.map(part => part.mistakes.map(mistake => mistake.name).join(" ")) == ["p q", "", "p"]
+}
+
+test "two mistakes of one part can't have one name" {
+  statements = each(
+    "mistake m: 1\nanswer y = x\nmistake m: 2\nanswer z = x",
+    "answer y = x\nanswer z = x\nmistake m: 1\nmistake m: 2",
+  )
+
+  expect problem_in(statements).starts_with("another mistake has this name")
+}
+
+test "there can be 26 answers" {
+  answers = List.filled_by(26, index => "answer y{index} = x").join("\n")
+  expect problem_in(answers) == "none" and letter(25) == "(z)"
+  expect problem_in("{answers}\nanswer z = x")
+    == "there can be at most 26 answers, from (a) to (z) @answer z = x"
+}
+
 test "a slip is explained where it is" {
   expect problem_in("answer y = x * z [m]") == "z isn't defined above @z [m]"
   expect problem_in("limit y > 0\nanswer y = x").starts_with("y isn't defined above @y > 0")
-  expect problem_in("answer y = x\nanswer z = x").starts_with("only one line can start with answer")
+  expect problem_in("seed 1\nseed 2").starts_with("only one line can start with seed")
   expect problem_in("answer x = 2") == "x is already defined @x = 2"
   expect problem_in("answer x * 2") == "expected a name, = and a formula @x * 2"
   expect problem_in("answer y = x 2") == "expected the end of the line @2"

@@ -1,8 +1,9 @@
 // The files of an export: a question for each student, their key, and the exercise they came from.
-import ./exercise { Exercise }
+import ./exercise { Exercise, Part }
+import ./rounding { Precision }
 import ./search { Search }
 import ./set_code
-import ./version { Version }
+import ./version { Results, Version }
 import ./wording
 
 pub data File { name: Text, text: Text }
@@ -16,12 +17,28 @@ spec fn is_page(page: File, title: [u8], number: [u8], question: [u8]) -> Bool {
     and page.text == title + ", version " + number + "\n\n" + question + "\n"
 }
 
-// Whether this part of the key has this version's values and results, under this number.
+// Whether this entry of the key has this version's values and results, under this number.
 spec fn is_entry(entry: [u8], number: [u8], exercise: Exercise, version: Version) -> Bool {
-  any values: Text, lines: List<Text> {
-    entry == "\nVersion " + number + ": " + values.bytes + "\n  " + lines.join("\n  ").bytes + "\n"
+  any values: Text, sections: List<Text> {
+    entry == "\nVersion " + number + ": " + values.bytes + "\n" + sections.join("").bytes
       and wording.names_values(values, exercise, version.values)
-      and wording.lists_results(lines, exercise, version)
+      and sections.size == exercise.parts.size <= version.parts.size
+      and every index, section in sections {
+        is_section(section, exercise, exercise.parts[index], version.parts[index])
+      }
+  }
+}
+
+// Whether this has one part's results, under its letter and name unless it's the only part.
+spec fn is_section(section: [u8], exercise: Exercise, part: Part, results: Results) -> Bool {
+  any lines: List<Text> {
+    wording.lists_results(lines, part, results)
+      and if exercise.parts.size > 1 {
+        section
+          == "  " + wording.part_title(part).bytes + "\n    " + lines.join("\n    ").bytes + "\n"
+      } else {
+        section == "  " + lines.join("\n  ").bytes + "\n"
+      }
   }
 }
 
@@ -107,24 +124,54 @@ fn key_entry(number: Str, exercise: Exercise, version: Version) -> Text {
   claim is_entry(result, number, exercise, version)
 
   values = wording.named_values(exercise, version.values)
-  "\nVersion {number}: {values}\n  {wording.key_lines(exercise, version).join("\n  ")}\n"
+  var sections = List<Text>()
+  for index, part in exercise.parts {
+    invariant sections.size == index <= version.parts.size
+    invariant every at in 0..index {
+      is_section(sections[at], exercise, exercise.parts[at], version.parts[at])
+    }
+
+    sections.push(key_section(exercise, part, version.parts[index]))
+  }
+
+  "\nVersion {number}: {values}\n{sections.join("")}"
+}
+
+fn key_section(exercise: Exercise, part: Part, results: Results) -> Text {
+  claim is_section(result, exercise, part, results)
+
+  lines = wording.key_lines(part, results)
+  if not exercise.has_letters() { return "  {lines.join("\n  ")}\n" }
+  "  {wording.part_title(part)}\n    {lines.join("\n    ")}\n"
 }
 
 fn key_heading(title: Str, search: Search) -> Text {
   // A shortage is stated at the top.
   claim result.starts_with("Key to " + title.bytes + "\n" + search.summary().bytes + "\n")
 
-  answer = search.batch.exercise.answer
-  precision = match answer.precision {
+  "Key to {title}\n{search.summary()}\n{rounding_and_gaps(search.batch.exercise)}"
+}
+
+fn rounding_and_gaps(exercise: Exercise) -> Text {
+  if exercise.parts is [only] {
+    return """
+      Results are rounded to {in_words(only.precision)}.
+      Each wrong result is more than {only.gap.text} away from the right answer.
+
+      """
+  }
+
+  lines = exercise.parts.map(part => {
+    rounded = "rounded to {in_words(part.precision)}"
+    "{wording.part_title(part)} is {rounded}, with a gap of {part.gap.text}.\n"
+  })
+
+  lines.join("")
+}
+
+fn in_words(precision: Precision) -> Text {
+  match precision {
     :figures(count) => count.with_noun("significant figure", "significant figures")
     :places(count) => count.with_noun("decimal place", "decimal places")
   }
-
-  """
-    Key to {title}
-    {search.summary()}
-    Results are rounded to {precision}.
-    Each wrong result is more than {answer.gap.text} away from the right answer.
-
-    """
 }

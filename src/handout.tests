@@ -27,6 +27,30 @@ test "an export has the question, a key that states the shortage, and the exerci
   ]
 }
 
+test "the key gives each part its letter, its rounding and its gap" {
+  source = """
+    Square \{x = 3} m.
+    ---
+    answer y = x^2 [m²]
+    mistake Doubled: 2 * x
+    answer p = 4 * x [m], gap 2, round 0 places
+    mistake Doubled: 2 * x
+    """
+
+  expect files_for(source)[1].text.lines()[2..] == [
+    "(a) y is rounded to 3 significant figures, with a gap of 5%.",
+    "(b) p is rounded to 0 decimal places, with a gap of 2.",
+    "",
+    "Version 1: x=3",
+    "  (a) y",
+    "    9.00 m²  Right answer",
+    "    6.00 m²  Wrong: Doubled",
+    "  (b) p",
+    "    12 m  Right answer",
+    "     6 m  Wrong: Doubled",
+  ]
+}
+
 test "each question has its own entry in the key, and their names sort in order" {
   pages = files_for(`{x = 1 to 99}` + "\n---\nanswer y = 2 * x\nround 0 places\nversions 12")
   expect pages[..12].map(page => page.name).is_sorted()

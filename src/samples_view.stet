@@ -45,8 +45,8 @@ fn summary_style(search: Search) -> Style {
 }
 
 fn version_row(exercise: Exercise, version: Version, number: Size) -> Text {
-  answer = wording.with_unit(exercise, version.answer)
-  "✓ {"{number}".pad_start(3)}. {answer.pad_end(7)}  {wording.named_values(exercise, version.values)}"
+  answers = exercise.parts.map(part => wording.with_unit(part, version.parts[part.index].answer))
+  "✓ {"{number}".pad_start(3)}. {answers.join(", ").pad_end(7)}  {wording.named_values(exercise, version.values)}"
 }
 
 fn show_reason(exercise: Exercise, reason: Reason) {
@@ -59,7 +59,10 @@ fn show_reason(exercise: Exercise, reason: Reason) {
 
 fn show_version(exercise: Exercise, version: Version) {
   ui.text(exercise.question.printed(version.values))
-  for index, line in wording.key_lines(exercise, version) {
-    ui.text(line, style: if index == 0 { right } else { muted })
+  for part in exercise.parts {
+    if exercise.has_letters() { ui.text(wording.part_title(part)) }
+    for index, line in wording.key_lines(part, version.parts[part.index]) {
+      ui.text(line, style: if index == 0 { right } else { muted })
+    }
   }
 }

@@ -144,7 +144,10 @@ fn Search.try_next(edit self) {
     combinations.numbers_differ(ranges, other, values)
   }
 
-  @batch.offer(values) catch rejection { record(edit @reasons, Example { values, rejection }) }
+  @batch.offer(values) catch rejection {
+    record(edit @reasons, rejection.title(@batch.exercise), Example { values, rejection })
+  }
+
   @tried += 1
 }
 
@@ -157,8 +160,7 @@ fn next_values(edit order: Order, ranges: [Range], tried: Size) -> List<Text> {
   }
 }
 
-fn record(edit reasons: List<Reason>, take example: Example) {
-  title = example.rejection.title()
+fn record(edit reasons: List<Reason>, title: Str, take example: Example) {
   position = reasons.find_where(known => known.title == title) else reasons.size
   if position == reasons.size { reasons.push(Reason { title }) }
 

@@ -40,7 +40,9 @@ test "a search of too many combinations gives up, and keeps no version twice" {
   expect search.status() == :gave_up
     and search.summary().ends_with("100,000 tries. More may exist.")
   expect Set.of(values_in(search)).size == search.batch.versions.size
-  expect search.reasons.any(reason => reason.title == Rejection.repeated.title())
+  expect search.reasons.any(
+    reason => reason.title == Rejection.repeated.title(search.batch.exercise)
+  )
 }
 
 test "more combinations than fit in an Int can be sampled" {

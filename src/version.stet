@@ -1,5 +1,5 @@
 // Works out one version of an exercise, and decides whether it's fit to hand out.
-import ./exercise { Exercise, Limit, Mistake, Relation }
+import ./exercise { Exercise, Limit, Mistake, Part, Relation }
 import ./formula { Formula }
 import ./gap { Gap }
 import ./number { Fault, Number }
@@ -9,33 +9,35 @@ import ./spelling
 // What a formula gives, before and after it's rounded for the key.
 pub data Outcome { unrounded: Number, rounded: Rounded }
 
-// `values` are as the question prints them. `wrong_results` has one outcome for each mistake.
-pub type Version {
-  pub readonly values: List<Text>,
-  pub readonly answer: Outcome,
-  pub readonly wrong_results: List<Outcome>,
-}
+// What the key lists for one part. `wrong_results` has one outcome for each of its mistakes.
+pub type Results { pub readonly answer: Outcome, pub readonly wrong_results: List<Outcome> }
   // The key never prints the right answer as a wrong result.
   claim every wrong in @wrong_results { wrong.rounded.text != @answer.rounded.text }
+
+// `values` are as the question prints them.
+pub type Version { pub readonly values: List<Text>, pub readonly parts: List<Results> }
 
 pub type Rejection =
   | no_result(subject: Text, fault: Fault)
   | breaks_limit(limit: Text, terms: List<Number>, relations: List<Relation>)
-  | too_close(mistake: Text, wrong: Outcome, right: Outcome)
+  | too_close(Clash)
   | repeated
 
+// A wrong result of the part with this index, and the right one that it's too close to.
+pub data Clash { part: Size, mistake: Text, wrong: Outcome, right: Outcome }
+
 // The same for every version that's rejected for this reason.
-pub fn Rejection.title(self) -> Text {
+pub fn Rejection.title(self, exercise: Exercise) -> Text {
   match self {
     :no_result(subject, fault) => "{subject} {fault.message}"
     :breaks_limit(limit, _, _) => "Breaks {limit}"
-    :too_close(mistake, _, _) => "Too close to \"{mistake}\""
+    :too_close(clash) => exercise.lettered(clash.part, "Too close to \"{clash.mistake}\"")
     :repeated => "Same values as another version"
   }
 }
 
 // This is the only way to make a Version. It's given the values as text, and nothing else about how
-// they were chosen, so the answer can only come from what students see.
+// they were chosen, so the answers can only come from what students see.
 pub fn Version.work_out(exercise: Exercise, values: [Text]) -> Version {
   require values.size == exercise.question.ranges.size
 
@@ -45,60 +47,61 @@ pub fn Version.work_out(exercise: Exercise, values: [Text]) -> Version {
   claim succeeds == is_good(exercise, values)
 
   variables = solve(exercise, values)
-  answer = outcome(exercise, variables[exercise.answer.position]) catch fault {
-    fail Rejection.no_result(exercise.answer.name, fault)
-  }
+  answers = right_answers(exercise, variables)
+  check_limits(exercise, variables, answers)
 
-  // An answer of 4999.7 is below 5000, but the 5000 in the key wouldn't be.
-  var as_in_key = copy variables
-  as_in_key[exercise.answer.position] = answer.rounded.number()
-  for at, limit in exercise.limits {
-    invariant every earlier in exercise.limits[..at] {
-      is_met(earlier, variables) and is_met(earlier, as_in_key)
+  var parts = List<Results>()
+  for at, part in exercise.parts {
+    invariant parts.size == at
+    invariant every index in 0..at {
+      is_fair(exercise.parts[index], variables, answers[index])
+        and parts[index].are_right_for(exercise.parts[index], variables, answers[index])
     }
 
-    check_limit(limit, variables)
-    check_limit(limit, as_in_key)
+    parts.push(work_out_part(exercise, part, variables, answers[at]))
   }
 
-  var wrong_results = List<Outcome>()
-  for at, mistake in exercise.mistakes {
-    invariant wrong_results.size == at
-    invariant every earlier in exercise.mistakes[..at] {
-      is_distinct(exercise, earlier, variables, answer.unrounded, answer.rounded)
-    }
-
-    invariant every index, wrong in wrong_results {
-      is_told_apart(exercise, exercise.mistakes[index], variables, answer, wrong)
-    }
-
-    wrong_results.push(wrong_result(exercise, mistake, variables, answer))
-  }
-
-  Version { values, answer, wrong_results }
+  Version { values, parts }
 }
 
 // Whether the rules allow a version with these values.
 pub spec fn is_good(exercise: Exercise, values: [Text]) -> Bool {
   variables = solve(exercise, values) catch _ { return false }
-  answer = variables.get(exercise.answer.position) else return false
-  rounded = rounding.round(answer, exercise.answer.precision) catch _ { return false }
-  meets_limits(exercise, variables, rounded) and every mistake in exercise.mistakes {
-    is_distinct(exercise, mistake, variables, answer, rounded)
-  }
+  answers = right_answers(exercise, variables) catch _ { return false }
+  meets_limits(exercise, variables, answers)
+    and every index, part in exercise.parts { is_fair(part, variables, answers[index]) }
 }
 
 // Whether this version's results follow from its values, and keep all the rules.
 pub spec fn Version.is_right_for(self, exercise: Exercise) -> Bool {
   variables = solve(exercise, @values) catch _ { return false }
-  answer = variables.get(exercise.answer.position) else return false
+  answers = right_answers(exercise, variables) catch _ { return false }
   is_solution(exercise, @values, variables)
-    and is_outcome_of(exercise, @answer, answer)
-    and meets_limits(exercise, variables, @answer.rounded)
-    and @wrong_results.size == exercise.mistakes.size
-    and every index, wrong in @wrong_results {
-      is_told_apart(exercise, exercise.mistakes[index], variables, @answer, wrong)
+    and are_answers(exercise.parts, variables, answers)
+    and meets_limits(exercise, variables, answers)
+    and @parts.size == exercise.parts.size
+    and every index, results in @parts {
+      results.are_right_for(exercise.parts[index], variables, answers[index])
     }
+}
+
+// Whether the rules allow this part of a version.
+spec fn is_fair(part: Part, variables: [Number], answer: Outcome) -> Bool {
+  every mistake in part.mistakes { is_distinct(part, mistake, variables, answer) }
+}
+
+spec fn Results.are_right_for(self, part: Part, variables: [Number], answer: Outcome) -> Bool {
+  identical(@answer, answer)
+    and @wrong_results.size == part.mistakes.size
+    and every index, wrong in @wrong_results {
+      is_told_apart(part, part.mistakes[index], variables, answer, wrong)
+    }
+}
+
+spec fn are_answers(parts: [Part], variables: [Number], answers: [Outcome]) -> Bool {
+  answers.size == parts.size and every index, part in parts {
+    part.position < variables.size and is_outcome_of(part, answers[index], variables[part.position])
+  }
 }
 
 // Whether `variables` has the number that each value spells, and then what each formula gives for
@@ -119,25 +122,17 @@ spec fn gives(formula: Formula, variables: [Number], value: Number) -> Bool {
   identical(value, formula.evaluate(variables) catch _ { return false })
 }
 
-// Every limit holds, both for the answer as it's worked out and as the key prints it.
-spec fn meets_limits(exercise: Exercise, variables: [Number], answer: Rounded) -> Bool {
-  require exercise.answer.position < variables.size
-
-  as_in_key = variables.with_item_at(exercise.answer.position, :exact(answer.value))
-  every limit in exercise.limits { is_met(limit, variables) and is_met(limit, as_in_key) }
+// Every limit holds, both for the answers as they're worked out and as the key prints them.
+spec fn meets_limits(exercise: Exercise, variables: [Number], answers: [Outcome]) -> Bool {
+  printed = as_in_key(exercise, variables, answers)
+  every limit in exercise.limits { is_met(limit, variables) and is_met(limit, printed) }
 }
 
-spec fn is_distinct(
-  exercise: Exercise,
-  mistake: Mistake,
-  variables: [Number],
-  right: Number,
-  right_rounded: Rounded,
-) -> Bool {
+spec fn is_distinct(part: Part, mistake: Mistake, variables: [Number], right: Outcome) -> Bool {
   wrong = mistake.formula.evaluate(variables) catch _ { return false }
-  rounded = rounding.round(wrong, exercise.answer.precision) catch _ { return false }
-  rounded.text != right_rounded.text
-    and never_look_alike(exercise.answer.gap, right, right_rounded, wrong, rounded)
+  rounded = rounding.round(wrong, part.precision) catch _ { return false }
+  rounded.text != right.rounded.text
+    and never_look_alike(part.gap, right.unrounded, right.rounded, wrong, rounded)
 }
 
 // Whether the wrong result is beyond the gap, whichever of the two is written down rounded.
@@ -154,11 +149,9 @@ spec fn never_look_alike(
     and gap.separates_exactly(right_rounded.value, wrong_rounded.value)
 }
 
-spec fn is_outcome_of(exercise: Exercise, found: Outcome, value: Number) -> Bool {
+spec fn is_outcome_of(part: Part, found: Outcome, value: Number) -> Bool {
   identical(found.unrounded, value)
-    and identical(found.rounded, rounding.round(value, exercise.answer.precision) catch _ {
-      return false
-    })
+    and identical(found.rounded, rounding.round(value, part.precision) catch _ { return false })
 }
 
 spec fn is_met(limit: Limit, variables: [Number]) -> Bool {
@@ -172,18 +165,16 @@ spec fn is_link_met(limit: Limit, index: Int, variables: [Number]) -> Bool {
 }
 
 spec fn is_told_apart(
-  exercise: Exercise,
+  part: Part,
   mistake: Mistake,
   variables: [Number],
   right: Outcome,
   wrong: Outcome,
 ) -> Bool {
   value = mistake.formula.evaluate(variables) catch _ { return false }
-  is_outcome_of(exercise, wrong, value)
+  is_outcome_of(part, wrong, value)
     and wrong.rounded.text != right.rounded.text
-    and never_look_alike(
-      exercise.answer.gap, right.unrounded, right.rounded, wrong.unrounded, wrong.rounded,
-    )
+    and never_look_alike(part.gap, right.unrounded, right.rounded, wrong.unrounded, wrong.rounded)
 }
 
 // Returns the question's values as numbers, followed by each quantity.
@@ -200,15 +191,71 @@ fn solve(exercise: Exercise, values: [Text]) -> List<Number> {
 
   for quantity in exercise.quantities {
     variables.push(quantity.formula.evaluate(variables) catch fault {
-      fail Rejection.no_result(quantity.name, fault)
+      index = exercise.part_at(variables.size) else fail Rejection.no_result(quantity.name, fault)
+      fail Rejection.no_result(exercise.lettered(index, quantity.name), fault)
     })
   }
 
   variables
 }
 
-fn outcome(exercise: Exercise, take unrounded: Number) -> Outcome {
-  Outcome { rounded: rounding.round(unrounded, exercise.answer.precision), unrounded }
+fn right_answers(exercise: Exercise, variables: [Number]) -> List<Outcome> {
+  claim if succeeds { are_answers(exercise.parts, variables, result) }
+  claim if fails {
+    any part in exercise.parts { not can_be_rounded(part, variables) }
+  }
+
+  var answers = List<Outcome>()
+  for at, part in exercise.parts {
+    invariant are_answers(exercise.parts[..at], variables, answers)
+
+    answers.push(outcome(part, variables[part.position]) catch fault {
+      fail Rejection.no_result(exercise.lettered(part.index, part.name), fault)
+    })
+  }
+
+  answers
+}
+
+spec fn can_be_rounded(part: Part, variables: [Number]) -> Bool {
+  answer = variables.get(part.position) else return false
+  _ = rounding.round(answer, part.precision) catch _ { return false }
+  true
+}
+
+fn outcome(part: Part, take unrounded: Number) -> Outcome {
+  Outcome { rounded: rounding.round(unrounded, part.precision), unrounded }
+}
+
+// An answer of 4999.7 is below 5000, but the 5000 in the key wouldn't be.
+fn check_limits(exercise: Exercise, variables: [Number], answers: [Outcome]) {
+  claim succeeds == meets_limits(exercise, variables, answers)
+
+  printed = as_in_key(exercise, variables, answers)
+  for at, limit in exercise.limits {
+    invariant every earlier in exercise.limits[..at] {
+      is_met(earlier, variables) and is_met(earlier, printed)
+    }
+
+    check_limit(limit, variables)
+    check_limit(limit, printed)
+  }
+}
+
+// Returns the variables with every answer as the key prints it, and the steps as they were.
+fn as_in_key(exercise: Exercise, variables: [Number], answers: [Outcome]) -> List<Number> {
+  claim result.size == variables.size and every position, number in result {
+    if exercise.part_at(position) is some(index) {
+      index < answers.size and number is :exact(value) and value == answers[index].rounded.value
+    } else {
+      identical(number, variables[position])
+    }
+  }
+
+  List.filled_by(variables.size, position => {
+    index = exercise.part_at(position) else return variables[position]
+    answers[index].rounded.number()
+  })
 }
 
 fn check_limit(limit: Limit, variables: [Number]) {
@@ -249,25 +296,43 @@ fn allows(relation: Relation, order: Int) -> Bool {
   }
 }
 
+fn work_out_part(exercise: Exercise, part: Part, variables: [Number], answer: Outcome) -> Results {
+  claim if succeeds { result.are_right_for(part, variables, answer) }
+  claim succeeds == is_fair(part, variables, answer)
+
+  var wrong_results = List<Outcome>()
+  for at, mistake in part.mistakes {
+    invariant wrong_results.size == at
+    invariant every earlier in part.mistakes[..at] { is_distinct(part, earlier, variables, answer) }
+    invariant every index, wrong in wrong_results {
+      is_told_apart(part, part.mistakes[index], variables, answer, wrong)
+    }
+
+    wrong_results.push(wrong_result(exercise, part, mistake, variables, answer))
+  }
+
+  Results { answer, wrong_results }
+}
+
 fn wrong_result(
   exercise: Exercise,
+  part: Part,
   mistake: Mistake,
   variables: [Number],
   right: Outcome,
 ) -> Outcome {
-  claim if succeeds { is_told_apart(exercise, mistake, variables, right, result) }
-  claim succeeds == is_distinct(exercise, mistake, variables, right.unrounded, right.rounded)
+  claim if succeeds { is_told_apart(part, mistake, variables, right, result) }
+  claim succeeds == is_distinct(part, mistake, variables, right)
 
-  {
-    wrong = outcome(exercise, mistake.formula.evaluate(variables))
-    if not are_apart(exercise.answer.gap, right, wrong) {
-      fail Rejection.too_close(mistake.name, wrong, right)
-    }
-
-    wrong
-  } catch Fault(fault) {
-    fail Rejection.no_result("\"{mistake.name}\"", fault)
+  wrong = outcome(part, mistake.formula.evaluate(variables)) catch fault {
+    fail Rejection.no_result(exercise.lettered(part.index, "\"{mistake.name}\""), fault)
   }
+
+  if not are_apart(part.gap, right, wrong) {
+    fail Rejection.too_close(Clash { part: part.index, mistake: mistake.name, wrong, right })
+  }
+
+  wrong
 }
 
 // A student may round a result or not, and so may whoever marks it.

@@ -12,17 +12,17 @@ fn is_kept(statements: Str, a: Str, b: Str = "0") -> Bool {
 
 test "a wall's answer and wrong results match those worked out by hand" {
   version = Version.work_out(Exercise.parse(wall), ["20", "4.5", "0.72", "120", "25"])
-  expect version.answer.rounded.text == "1540"
-  expect version.wrong_results.map(wrong => wrong.rounded.text) == ["15.4", "2350", "5960", "342"]
+  [results] = version.parts else panic("there should be one part")
+  expect results.answer.rounded.text == "1540"
+  expect results.wrong_results.map(wrong => wrong.rounded.text) == ["15.4", "2350", "5960", "342"]
 }
 
 test "a wall at 0 °C is rejected, since adding the temperatures gives the right answer" {
   values: List<Text> = ["20", "4.5", "0.72", "120", "0"]
-  expect Version.work_out(Exercise.parse(wall), values) fails :too_close(
-    "Added the temperatures",
-    _,
-    _,
-  )
+  expect Version.work_out(Exercise.parse(wall), values) fails :too_close(Clash {
+    mistake: "Added the temperatures",
+    ..,
+  })
 }
 
 test "each relation is exact at its boundary" {
@@ -100,7 +100,7 @@ test "a root that's exactly on a small gap is too close, whatever its noise" {
 
 // The answer in the key, or none if the version is rejected.
 fn key_answer(statements: Str, a: Str) -> Text? {
-  (work_out(statements, a) catch _ { return none }).answer.rounded.text
+  (work_out(statements, a) catch _ { return none }).parts[0].answer.rounded.text
 }
 
 test "the key never has figures that a float has lost" {
@@ -126,4 +126,39 @@ test "a result is kept if enough of its figures are left" {
 test "a limit isn't met by what's left when two roots cancel" {
   expect not is_kept("answer y = a\nlimit a^0.5 - 1000 < 0.001", "1000002.000001")
   expect not is_kept("answer y = a\nlimit 1e20 * (1 - erf(a)) <= 1", "6")
+}
+
+// The title of the version's rejection.
+fn verdict(statements: Str, a: Str, b: Str = "0") -> Text {
+  exercise = Exercise.parse(`{a = 0} {b = 0}` + "\n---\n{statements}")
+  _ = Version.work_out(exercise, [a, b]) catch rejection { return rejection.title(exercise) }
+  "kept"
+}
+
+test "a later answer gets an earlier one unrounded" {
+  version = work_out("answer y = a, round 1 figure\nanswer z = 2 * y", "14.3")
+  expect version.parts.map(results => results.answer.rounded.text) == ["10", "28.6"]
+}
+
+test "a limit holds with all the answers unrounded, and with all as the key prints them" {
+  answers = "answer y = a\nanswer z = b\nlet sum = y + z\nround 0 places\nlimit"
+  expect verdict("{answers} y + z < 4", "1.6", "1.6") == "Breaks y + z < 4"
+  expect verdict("{answers} y + z < 2.5", "1.4", "1.4") == "Breaks y + z < 2.5"
+  expect is_kept("{answers} y = z", "1.6", "1.6") and is_kept("{answers} sum < 4", "1.6", "1.6")
+}
+
+test "each part's mistakes are held to its own answer, rounding and gap" {
+  statements = "answer y = 100, gap 1\nmistake m: a\nanswer z = 200, round 1 figure\nmistake m: b"
+  expect is_kept(statements, "102", "100") and is_kept(statements, "200", "260")
+  expect verdict(statements, "101", "100") == `(a) Too close to "m"`
+  expect verdict(statements, "102", "240") == `(b) Too close to "m"`
+}
+
+test "a formula with no result has its part's letter, if it has a part" {
+  first = "answer y = 1\n"
+  expect verdict("{first}answer z = 1 / a", "0") == "(b) z divides by zero"
+  expect verdict("{first}answer z = 2\nmistake m: 1 / a", "0") == `(b) "m" divides by zero`
+  expect verdict("{first}let s = 1 / a\nanswer z = s", "0") == "s divides by zero"
+  expect verdict("{first}answer z = ln(a) - ln(2)", "2").starts_with("(b) z can't be calculated")
+  expect verdict("answer z = 1 / a", "0") == "z divides by zero"
 }

@@ -1,3 +1,5 @@
+import ./version { Version }
+
 fn exercise_with(statements: Str) -> Exercise {
   Exercise.parse(`{a = 0} {b = 0}` + "\n---\n{statements}")
 }
@@ -12,13 +14,13 @@ test "the key sets each result beside its cause" {
   exercise = exercise_with("answer y = a * b [m²]\nmistake Added: a + b\nmistake Divided: a / b")
   version = Version.work_out(exercise, ["30", "4.0"])
   expect named_values(exercise, version.values) == "a=30, b=4.0"
-  expect key_lines(exercise, version)
+  expect key_lines(exercise.parts[0], version.parts[0])
     == [" 120 m²  Right answer", "34.0 m²  Wrong: Added", "7.50 m²  Wrong: Divided"]
 }
 
 test "the key says when two mistakes can't be told apart" {
   exercise = exercise_with("answer y = a\nmistake Added: a + b\nmistake Multiplied: a * b")
-  expect key_lines(exercise, Version.work_out(exercise, ["2", "2"]))[1..] == [
+  expect key_lines(exercise.parts[0], Version.work_out(exercise, ["2", "2"]).parts[0])[1..] == [
     `4.00  Wrong: Added (or "Multiplied", too close to tell)`,
     `4.00  Wrong: Multiplied (or "Added", too close to tell)`,
   ]
