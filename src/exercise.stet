@@ -28,6 +28,8 @@ pub data Part {
   position: Size,
   precision: Precision,
   gap: Gap,
+  // For each variable, whether it leads to this answer, directly or through other lines.
+  needs: List<Bool>,
   mistakes: List<Mistake>,
 }
 
@@ -103,6 +105,15 @@ pub fn Exercise.part_at(self, position: Size) -> Size? {
   @parts.find_where(part => part.position == position)
 }
 
+// Whether this part goes on from an earlier one's answer.
+pub fn Exercise.is_dependent(self, part: Part) -> Bool {
+  @parts.any(other => other.position < part.position and part.needs[other.position])
+}
+
+pub fn Exercise.formula_at(self, position: Size) -> read Formula {
+  @quantities[position - @question.ranges.size].formula
+}
+
 // Returns the offset of the line of dashes that ends the question.
 pub fn find_divider(text: Str) -> Size? {
   var start: Size = 0
@@ -151,8 +162,21 @@ fn Draft.part(self, index: Size) -> Part {
     position: line.position,
     precision: line.precision else @settings.precision,
     gap: line.gap else @settings.gap,
+    needs: needs_of(line.position, @quantities, @names.size - @quantities.size),
     mistakes: @mistakes.filter(mistake => mistake.made_in == index),
   }
+}
+
+// Marks this variable and all that lead to it. `first` is the first quantity's position.
+fn needs_of(target: Size, quantities: [Quantity], first: Size) -> List<Bool> {
+  var needs = List.filled(first + quantities.size, false)
+  needs[target] = true
+  for index in reverse 0..quantities.size {
+    if not needs[first + index] { continue }
+    for named in quantities[index].formula.variables() { needs[named] = true }
+  }
+
+  needs
 }
 
 fn Draft.read_statement(edit self, line: Str) {

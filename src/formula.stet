@@ -42,6 +42,17 @@ pub fn Formula.evaluate(self, values: [Number]) -> Number {
   }
 }
 
+// Returns the position of each variable that the formula names.
+pub fn Formula.variables(self) -> List<Size> {
+  match self {
+    :constant(_) => []
+    :variable(position) => [position]
+    :negative(inner) => inner.variables()
+    :chain(first, steps) => first.variables() + steps.flat_map(step => step.operand.variables())
+    :call(_, arguments) => arguments.flat_map(argument => argument.variables())
+  }
+}
+
 fn Operator.apply(self, left: Number, right: Number) -> Number {
   match self {
     :plus => left.plus(right)

@@ -61,8 +61,10 @@ fn show_version(exercise: Exercise, version: Version) {
   ui.text(exercise.question.printed(version.values))
   for part in exercise.parts {
     if exercise.has_letters() { ui.text(wording.part_title(part)) }
-    for index, line in wording.key_lines(part, version.parts[part.index]) {
-      ui.text(line, style: if index == 0 { right } else { muted })
+    results = version.parts[part.index]
+    right_lines = if results.also_right() is none { 1 } else { 2 }
+    for index, line in wording.key_lines(part, results) {
+      ui.text(line, style: if index < right_lines { right } else { muted })
     }
   }
 }

@@ -3,6 +3,7 @@ import ./exercise { Exercise, Limit, Mistake, Part, Relation }
 import ./formula { Formula }
 import ./gap { Gap }
 import ./number { Fault, Number }
+import ./rework
 import ./rounding { Rounded }
 import ./spelling
 
@@ -10,9 +11,23 @@ import ./spelling
 pub data Outcome { unrounded: Number, rounded: Rounded }
 
 // What the key lists for one part. `wrong_results` has one outcome for each of its mistakes.
-pub type Results { pub readonly answer: Outcome, pub readonly wrong_results: List<Outcome> }
-  // The key never prints the right answer as a wrong result.
-  claim every wrong in @wrong_results { wrong.rounded.text != @answer.rounded.text }
+pub type Results {
+  pub readonly answer: Outcome,
+  // The result of going on from rounded answers, if the part uses any.
+  pub readonly second_way: Outcome?,
+  pub readonly wrong_results: List<Outcome>,
+}
+  // The key never prints a right result as a wrong one.
+  claim every wrong in @wrong_results {
+    wrong.rounded.text != @answer.rounded.text
+      and if @second_way is some(second) { wrong.rounded.text != second.rounded.text }
+  }
+
+// The second way's result, if it prints differently from the right answer.
+pub fn Results.also_right(self) -> Outcome? {
+  second = try @second_way
+  if second.rounded.text == @answer.rounded.text { none } else { second }
+}
 
 // `values` are as the question prints them.
 pub type Version { pub readonly values: List<Text>, pub readonly parts: List<Results> }
@@ -24,7 +39,7 @@ pub type Rejection =
   | repeated
 
 // A wrong result of the part with this index, and the right one that it's too close to.
-pub data Clash { part: Size, mistake: Text, wrong: Outcome, right: Outcome }
+pub data Clash { part: Size, mistake: Text, wrong: Outcome, right: Outcome, is_second_way: Bool }
 
 // The same for every version that's rejected for this reason.
 pub fn Rejection.title(self, exercise: Exercise) -> Text {
@@ -54,8 +69,8 @@ pub fn Version.work_out(exercise: Exercise, values: [Text]) -> Version {
   for at, part in exercise.parts {
     invariant parts.size == at
     invariant every index in 0..at {
-      is_fair(exercise.parts[index], variables, answers[index])
-        and parts[index].are_right_for(exercise.parts[index], variables, answers[index])
+      is_fair(exercise, exercise.parts[index], variables, answers[index])
+        and parts[index].are_right_for(exercise, exercise.parts[index], variables, answers[index])
     }
 
     parts.push(work_out_part(exercise, part, variables, answers[at]))
@@ -69,7 +84,7 @@ pub spec fn is_good(exercise: Exercise, values: [Text]) -> Bool {
   variables = solve(exercise, values) catch _ { return false }
   answers = right_answers(exercise, variables) catch _ { return false }
   meets_limits(exercise, variables, answers)
-    and every index, part in exercise.parts { is_fair(part, variables, answers[index]) }
+    and every index, part in exercise.parts { is_fair(exercise, part, variables, answers[index]) }
 }
 
 // Whether this version's results follow from its values, and keep all the rules.
@@ -81,21 +96,45 @@ pub spec fn Version.is_right_for(self, exercise: Exercise) -> Bool {
     and meets_limits(exercise, variables, answers)
     and @parts.size == exercise.parts.size
     and every index, results in @parts {
-      results.are_right_for(exercise.parts[index], variables, answers[index])
+      results.are_right_for(exercise, exercise.parts[index], variables, answers[index])
     }
 }
 
 // Whether the rules allow this part of a version.
-spec fn is_fair(part: Part, variables: [Number], answer: Outcome) -> Bool {
-  every mistake in part.mistakes { is_distinct(part, mistake, variables, answer) }
+spec fn is_fair(exercise: Exercise, part: Part, variables: [Number], answer: Outcome) -> Bool {
+  second = second_way(exercise, part, variables) catch _ { return false }
+  every mistake in part.mistakes { is_distinct(part, mistake, variables, answer, second) }
 }
 
-spec fn Results.are_right_for(self, part: Part, variables: [Number], answer: Outcome) -> Bool {
+spec fn Results.are_right_for(
+  self,
+  exercise: Exercise,
+  part: Part,
+  variables: [Number],
+  answer: Outcome,
+) -> Bool {
   identical(@answer, answer)
+    and follows_from_rounding(exercise, part, variables, @second_way)
     and @wrong_results.size == part.mistakes.size
     and every index, wrong in @wrong_results {
-      is_told_apart(part, part.mistakes[index], variables, answer, wrong)
+      is_result_of(part, part.mistakes[index], variables, wrong)
+        and is_clear_of(part, wrong, @answer, @second_way)
     }
+}
+
+spec fn follows_from_rounding(
+  exercise: Exercise,
+  part: Part,
+  variables: [Number],
+  found: Outcome?,
+) -> Bool {
+  second = found else return not exercise.is_dependent(part)
+  value = rework.from_rounded_answers(exercise, part, variables) catch _ { return false }
+  is_outcome_of(part, second, value)
+}
+
+spec fn is_result_of(part: Part, mistake: Mistake, variables: [Number], wrong: Outcome) -> Bool {
+  is_outcome_of(part, wrong, mistake.formula.evaluate(variables) catch _ { return false })
 }
 
 spec fn are_answers(parts: [Part], variables: [Number], answers: [Outcome]) -> Bool {
@@ -128,25 +167,30 @@ spec fn meets_limits(exercise: Exercise, variables: [Number], answers: [Outcome]
   every limit in exercise.limits { is_met(limit, variables) and is_met(limit, printed) }
 }
 
-spec fn is_distinct(part: Part, mistake: Mistake, variables: [Number], right: Outcome) -> Bool {
-  wrong = mistake.formula.evaluate(variables) catch _ { return false }
-  rounded = rounding.round(wrong, part.precision) catch _ { return false }
-  rounded.text != right.rounded.text
-    and never_look_alike(part.gap, right.unrounded, right.rounded, wrong, rounded)
+spec fn is_distinct(
+  part: Part,
+  mistake: Mistake,
+  variables: [Number],
+  answer: Outcome,
+  second: Outcome?,
+) -> Bool {
+  wrong = outcome(part, mistake.formula.evaluate(variables)) catch _ { return false }
+  is_clear_of(part, wrong, answer, second)
+}
+
+// Whether the wrong result is clear of every result that the key calls right.
+spec fn is_clear_of(part: Part, wrong: Outcome, answer: Outcome, second: Outcome?) -> Bool {
+  never_look_alike(part.gap, answer, wrong)
+    and if second is some(right) { never_look_alike(part.gap, right, wrong) }
 }
 
 // Whether the wrong result is beyond the gap, whichever of the two is written down rounded.
-spec fn never_look_alike(
-  gap: Gap,
-  right: Number,
-  right_rounded: Rounded,
-  wrong: Number,
-  wrong_rounded: Rounded,
-) -> Bool {
-  gap.separates(right, wrong)
-    and gap.separates(:exact(right_rounded.value), wrong)
-    and gap.separates(right, :exact(wrong_rounded.value))
-    and gap.separates_exactly(right_rounded.value, wrong_rounded.value)
+spec fn never_look_alike(gap: Gap, right: Outcome, wrong: Outcome) -> Bool {
+  wrong.rounded.text != right.rounded.text
+    and gap.separates(right.unrounded, wrong.unrounded)
+    and gap.separates(:exact(right.rounded.value), wrong.unrounded)
+    and gap.separates(right.unrounded, :exact(wrong.rounded.value))
+    and gap.separates_exactly(right.rounded.value, wrong.rounded.value)
 }
 
 spec fn is_outcome_of(part: Part, found: Outcome, value: Number) -> Bool {
@@ -162,19 +206,6 @@ spec fn is_link_met(limit: Limit, index: Int, variables: [Number]) -> Bool {
   left = limit.terms[index].evaluate(variables) catch _ { return false }
   right = limit.terms[index + 1].evaluate(variables) catch _ { return false }
   holds(limit.relations[index], left.compare(right) catch _ { return false })
-}
-
-spec fn is_told_apart(
-  part: Part,
-  mistake: Mistake,
-  variables: [Number],
-  right: Outcome,
-  wrong: Outcome,
-) -> Bool {
-  value = mistake.formula.evaluate(variables) catch _ { return false }
-  is_outcome_of(part, wrong, value)
-    and wrong.rounded.text != right.rounded.text
-    and never_look_alike(part.gap, right.unrounded, right.rounded, wrong.unrounded, wrong.rounded)
 }
 
 // Returns the question's values as numbers, followed by each quantity.
@@ -297,21 +328,36 @@ fn allows(relation: Relation, order: Int) -> Bool {
 }
 
 fn work_out_part(exercise: Exercise, part: Part, variables: [Number], answer: Outcome) -> Results {
-  claim if succeeds { result.are_right_for(part, variables, answer) }
-  claim succeeds == is_fair(part, variables, answer)
+  claim if succeeds { result.are_right_for(exercise, part, variables, answer) }
+  claim succeeds == is_fair(exercise, part, variables, answer)
 
+  second = second_way(exercise, part, variables)
   var wrong_results = List<Outcome>()
   for at, mistake in part.mistakes {
     invariant wrong_results.size == at
-    invariant every earlier in part.mistakes[..at] { is_distinct(part, earlier, variables, answer) }
-    invariant every index, wrong in wrong_results {
-      is_told_apart(part, part.mistakes[index], variables, answer, wrong)
+    invariant every earlier in part.mistakes[..at] {
+      is_distinct(part, earlier, variables, answer, second)
     }
 
-    wrong_results.push(wrong_result(exercise, part, mistake, variables, answer))
+    invariant every index, wrong in wrong_results {
+      is_result_of(part, part.mistakes[index], variables, wrong)
+        and is_clear_of(part, wrong, answer, second)
+    }
+
+    wrong_results.push(wrong_result(exercise, part, mistake, variables, answer, second))
   }
 
-  Results { answer, wrong_results }
+  Results { answer, second_way: second, wrong_results }
+}
+
+fn second_way(exercise: Exercise, part: Part, variables: [Number]) -> Outcome? {
+  claim if succeeds { follows_from_rounding(exercise, part, variables, result) }
+
+  if not exercise.is_dependent(part) { return none }
+  outcome(part, rework.from_rounded_answers(exercise, part, variables)) catch fault {
+    subject = "{part.name}, from rounded answers,"
+    fail Rejection.no_result(exercise.lettered(part.index, subject), fault)
+  }
 }
 
 fn wrong_result(
@@ -319,20 +365,30 @@ fn wrong_result(
   part: Part,
   mistake: Mistake,
   variables: [Number],
-  right: Outcome,
+  answer: Outcome,
+  second: Outcome?,
 ) -> Outcome {
-  claim if succeeds { is_told_apart(part, mistake, variables, right, result) }
-  claim succeeds == is_distinct(part, mistake, variables, right)
+  claim if succeeds {
+    is_result_of(part, mistake, variables, result) and is_clear_of(part, result, answer, second)
+  }
+
+  claim succeeds == is_distinct(part, mistake, variables, answer, second)
 
   wrong = outcome(part, mistake.formula.evaluate(variables)) catch fault {
     fail Rejection.no_result(exercise.lettered(part.index, "\"{mistake.name}\""), fault)
   }
 
-  if not are_apart(part.gap, right, wrong) {
-    fail Rejection.too_close(Clash { part: part.index, mistake: mistake.name, wrong, right })
-  }
-
+  check_gap(part, mistake, wrong, answer, is_second_way: false)
+  if second is some(right) { check_gap(part, mistake, wrong, right, is_second_way: true) }
   wrong
+}
+
+fn check_gap(part: Part, mistake: Mistake, wrong: Outcome, right: Outcome, is_second_way: Bool) {
+  claim succeeds == never_look_alike(part.gap, right, wrong)
+
+  if are_apart(part.gap, right, wrong) { return }
+  clash = Clash { part: part.index, mistake: mistake.name, wrong, right, is_second_way }
+  fail Rejection.too_close(clash)
 }
 
 // A student may round a result or not, and so may whoever marks it.

@@ -162,3 +162,45 @@ test "a formula with no result has its part's letter, if it has a part" {
   expect verdict("{first}answer z = ln(a) - ln(2)", "2").starts_with("(b) z can't be calculated")
   expect verdict("answer z = 1 / a", "0") == "z divides by zero"
 }
+
+// What the key calls right for the last part.
+fn right_in_last(statements: Str, a: Str) -> Text {
+  results = work_out(statements, a).parts.last() else panic("there's always a part")
+  also = results.also_right() else return results.answer.rounded.text
+  "{results.answer.rounded.text} or {also.rounded.text}"
+}
+
+const coarse = "answer y = a, round 0 places\n"
+
+test "the second way rounds each answer as its own part does, and no step" {
+  expect right_in_last("{coarse}answer z = 10 * y", "1.4") == "14.0 or 10.0"
+  expect right_in_last("{coarse}answer z = 10 * y", "1.001") == "10.0"
+  expect right_in_last("{coarse}answer z = 10 * a", "1.4") == "14.0"
+  expect right_in_last("{coarse}let s = y / 3\nanswer z = 300 * s", "1.4") == "140 or 100"
+  expect right_in_last("{coarse}answer s = y / 3, round 1 place\nanswer z = 300 * s", "1.4")
+    == "140 or 90.0"
+}
+
+test "an earlier answer is found wherever a formula names it" {
+  formula = each("y", "-(-y)", "0 + y", "y * 1", "y^1", "abs(y)", "max(0, y)", "min(y, 9)")
+  expect right_in_last("{coarse}answer z = {formula}", "1.4") == "1.40 or 1.00"
+}
+
+test "limits don't apply to the second way" {
+  expect is_kept("{coarse}answer z = 10 * y\nlimit z > 12", "1.4")
+}
+
+test "a wrong result has to be clear of the second way's, even if that prints the same" {
+  expect verdict("{coarse}answer z = 10 * y\nmistake m: b", "1.4", "10.5") == `(b) Too close to "m"`
+  expect is_kept("{coarse}answer z = 10 * y\nmistake m: b", "1.4", "10.6")
+
+  // The right answer is 10, and the second way gives 10.4.
+  statements = "{coarse}answer z = y + 8.4, round 0 places, gap 1.2\nmistake m: b"
+  expect not is_kept(statements, "1.6", "11.6") and is_kept(statements, "1.6", "11.7")
+}
+
+test "the second way has to have a result, but only on the lines that lead to a part" {
+  expect verdict("{coarse}let s = 1 / y\nanswer w = 1\nanswer z = s", "0.4")
+    == "(c) z, from rounded answers, divides by zero"
+  expect is_kept("{coarse}let s = 1 / y\n{each("", "answer z = y")}", "0.4")
+}

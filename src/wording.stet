@@ -1,5 +1,5 @@
 // Puts versions and rejections into words, for both the screen and the exported key.
-import ./exercise { Exercise, Part, letter }
+import ./exercise { Exercise, Mistake, Part, letter }
 import ./number { Number }
 import ./rounding
 import ./version { Outcome, Rejection, Results, are_apart }
@@ -19,21 +19,36 @@ pub spec fn names_values(text: [u8], exercise: Exercise, values: [Text]) -> Bool
   }
 }
 
-// Whether `lines` has the right answer, and then each wrong result beside the mistake that gives
-// it.
+// Whether `lines` has the right answer, the second way's result unless it prints the same, and then
+// each wrong result beside the mistake that gives it.
 pub spec fn lists_results(lines: [Text], part: Part, results: Results) -> Bool {
-  lines.size == 1 + results.wrong_results.size
+  second = results.second_way else results.answer
+  first_wrong = if second.rounded.text == results.answer.rounded.text { 1 } else { 2 }
+  lines.size == first_wrong + results.wrong_results.size
     and results.wrong_results.size <= part.mistakes.size
     and any width: Int {
       lines[0] == amount_text(part, results.answer).pad_start(width, ' ') + "  Right answer"
+        and (if first_wrong == 2 {
+          lines[1]
+            == amount_text(part, second).pad_start(width, ' ')
+              + "  Also right, from rounded answers"
+        })
         and every index, wrong in results.wrong_results {
-          lines[index + 1].starts_with(
-            amount_text(part, wrong).pad_start(width, ' ')
-              + "  Wrong: "
-              + part.mistakes[index].name.bytes
-          )
+          names_mistake(lines[first_wrong + index], width, part, wrong, part.mistakes[index])
         }
     }
+}
+
+spec fn names_mistake(
+  line: [u8],
+  width: Int,
+  part: Part,
+  wrong: Outcome,
+  mistake: Mistake,
+) -> Bool {
+  line.starts_with(
+    amount_text(part, wrong).pad_start(width, ' ') + "  Wrong: " + mistake.name.bytes
+  )
 }
 
 spec fn amount_text(part: Part, outcome: Outcome) -> [u8] {
@@ -64,30 +79,35 @@ pub fn with_unit(part: Part, outcome: Outcome) -> Text {
 // What stands above a part's results, such as "(b) Q".
 pub fn part_title(part: Part) -> Text { "{letter(part.index)} {part.name}" }
 
-// Returns a line for the right answer, and then one for each mistake.
+// Returns a line for each right result, and then one for each mistake.
 pub fn key_lines(part: Part, results: Results) -> List<Text> {
   claim lists_results(result, part, results)
 
   right = with_unit(part, results.answer)
+  also_right = results.also_right().map(second => with_unit(part, second))
   amounts = results.wrong_results.map(wrong => with_unit(part, wrong))
-  width = max(right.char_count(), amounts.map(amount => amount.char_count()).max() else 0)
+  width = max(
+    max(right.char_count(), also_right?.char_count() else 0),
+    amounts.map(amount => amount.char_count()).max() else 0,
+  )
 
   var lines: List<Text> = ["{right.pad_start(width)}  Right answer"]
+  if also_right is some(amount) {
+    lines.push("{amount.pad_start(width)}  Also right, from rounded answers")
+  }
+
+  var wrong_lines = List<Text>()
   for index, amount in amounts {
-    invariant lines.size == index + 1 and index <= part.mistakes.size
+    invariant wrong_lines.size == index <= part.mistakes.size
     invariant every at in 0..index {
-      lines[at + 1].starts_with(
-        amount_text(part, results.wrong_results[at]).pad_start(width, ' ')
-          + "  Wrong: "
-          + part.mistakes[at].name.bytes
-      )
+      names_mistake(wrong_lines[at], width, part, results.wrong_results[at], part.mistakes[at])
     }
 
     line = "{amount.pad_start(width)}  Wrong: {part.mistakes[index].name}"
-    lines.push(line + lookalike_note(part, results, index))
+    wrong_lines.push(line + lookalike_note(part, results, index))
   }
 
-  lines
+  lines + wrong_lines
 }
 
 // Names the other mistakes that a marker could confuse with this one.
@@ -124,7 +144,8 @@ pub fn explain(exercise: Exercise, rejection: Rejection) -> Text {
     :too_close(clash) => {
       part = exercise.parts[clash.part]
       (wrong, right) = (both_ways(part, clash.wrong), both_ways(part, clash.right))
-      "The mistake gives {wrong} and the answer is {right}, within the gap of {part.gap.text}."
+      way = if clash.is_second_way { "rounded answers give" } else { "the answer is" }
+      "The mistake gives {wrong} and {way} {right}, within the gap of {part.gap.text}."
     }
   }
 }

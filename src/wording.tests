@@ -26,12 +26,26 @@ test "the key says when two mistakes can't be told apart" {
   ]
 }
 
+test "a result from rounded answers is listed as also right, and lines up with the others" {
+  exercise = exercise_with("answer y = a, round 0 places\nanswer z = 1 - y [m]\nmistake m: b")
+  expect key_lines(exercise.parts[1], Version.work_out(exercise, ["1.6", "5"]).parts[1]) == [
+    "-0.600 m  Right answer",
+    " -1.00 m  Also right, from rounded answers",
+    "  5.00 m  Wrong: m",
+  ]
+}
+
 test "a rejection is explained with its numbers" {
   expect explanation("answer y = a / b\nlimit 1 <= y < 200", "2", "3")
     == "1 <= 0.66666667 < 200 is false."
   expect explanation("answer y = a\nlimit y > 2e10", "1", "0") == "1 > 2e10 is false."
   expect explanation("answer y = a [W]\nmistake m: b", "100", "102.5")
     == "The mistake gives 103 W (102.5) and the answer is 100 W, within the gap of 5%."
+  expect explanation(
+    "answer y = a, round 0 places\nanswer z = y, gap 0.2\nmistake m: b",
+    "1.4",
+    "0.9",
+  ) == "The mistake gives 0.900 and rounded answers give 1.00, within the gap of 0.2."
   expect explanation("answer y = a / b", "1", "0") == "y divides by zero."
 }
 
