@@ -30,8 +30,11 @@ pub data Part {
   gap: Gap,
   // For each variable, whether it leads to this answer, directly or through other lines.
   needs: List<Bool>,
+  // Its own, and then those that are carried into it.
   mistakes: List<Mistake>,
 }
+
+pub fn Part.carries(self, mistake: Mistake) -> Bool { mistake.made_in != @index }
 
 // The exercise's settings may come below an answer, so they're applied at the end.
 type AnswerLine { name: Text, unit: Text, position: Size, precision: Precision?, gap: Gap? }
@@ -155,6 +158,12 @@ pub fn Exercise.parse(text: Str) -> Exercise {
 
 fn Draft.part(self, index: Size) -> Part {
   line = @answers[index]
+  needs = needs_of(line.position, @quantities, @names.size - @quantities.size)
+  own = @mistakes.filter(mistake => mistake.made_in == index)
+  carried = @mistakes.filter(mistake => {
+    mistake.made_in < index and needs[@answers[mistake.made_in].position]
+  })
+
   Part {
     index,
     name: line.name,
@@ -162,8 +171,8 @@ fn Draft.part(self, index: Size) -> Part {
     position: line.position,
     precision: line.precision else @settings.precision,
     gap: line.gap else @settings.gap,
-    needs: needs_of(line.position, @quantities, @names.size - @quantities.size),
-    mistakes: @mistakes.filter(mistake => mistake.made_in == index),
+    needs,
+    mistakes: own + carried,
   }
 }
 

@@ -1,5 +1,5 @@
 // Works out one version of an exercise, and decides whether it's fit to hand out.
-import ./exercise { Exercise, Limit, Mistake, Part, Relation }
+import ./exercise { Exercise, Limit, Mistake, Part, Relation, letter }
 import ./formula { Formula }
 import ./gap { Gap }
 import ./number { Fault, Number }
@@ -38,7 +38,8 @@ pub type Rejection =
   | too_close(Clash)
   | repeated
 
-// A wrong result of the part with this index, and the right one that it's too close to.
+// A wrong result of the part with this index, and the right one that it's too close to. `mistake`
+// is as the rejection's title names it.
 pub data Clash { part: Size, mistake: Text, wrong: Outcome, right: Outcome, is_second_way: Bool }
 
 // The same for every version that's rejected for this reason.
@@ -46,7 +47,7 @@ pub fn Rejection.title(self, exercise: Exercise) -> Text {
   match self {
     :no_result(subject, fault) => "{subject} {fault.message}"
     :breaks_limit(limit, _, _) => "Breaks {limit}"
-    :too_close(clash) => exercise.lettered(clash.part, "Too close to \"{clash.mistake}\"")
+    :too_close(clash) => exercise.lettered(clash.part, "Too close to {clash.mistake}")
     :repeated => "Same values as another version"
   }
 }
@@ -103,7 +104,9 @@ pub spec fn Version.is_right_for(self, exercise: Exercise) -> Bool {
 // Whether the rules allow this part of a version.
 spec fn is_fair(exercise: Exercise, part: Part, variables: [Number], answer: Outcome) -> Bool {
   second = second_way(exercise, part, variables) catch _ { return false }
-  every mistake in part.mistakes { is_distinct(part, mistake, variables, answer, second) }
+  every mistake in part.mistakes {
+    is_distinct(exercise, part, mistake, variables, answer, second)
+  }
 }
 
 spec fn Results.are_right_for(
@@ -117,7 +120,7 @@ spec fn Results.are_right_for(
     and follows_from_rounding(exercise, part, variables, @second_way)
     and @wrong_results.size == part.mistakes.size
     and every index, wrong in @wrong_results {
-      is_result_of(part, part.mistakes[index], variables, wrong)
+      is_result_of(exercise, part, part.mistakes[index], variables, wrong)
         and is_clear_of(part, wrong, @answer, @second_way)
     }
 }
@@ -133,8 +136,15 @@ spec fn follows_from_rounding(
   is_outcome_of(part, second, value)
 }
 
-spec fn is_result_of(part: Part, mistake: Mistake, variables: [Number], wrong: Outcome) -> Bool {
-  is_outcome_of(part, wrong, mistake.formula.evaluate(variables) catch _ { return false })
+spec fn is_result_of(
+  exercise: Exercise,
+  part: Part,
+  mistake: Mistake,
+  variables: [Number],
+  wrong: Outcome,
+) -> Bool {
+  value = rework.with_mistake(exercise, part, variables, mistake) catch _ { return false }
+  is_outcome_of(part, wrong, value)
 }
 
 spec fn are_answers(parts: [Part], variables: [Number], answers: [Outcome]) -> Bool {
@@ -168,13 +178,15 @@ spec fn meets_limits(exercise: Exercise, variables: [Number], answers: [Outcome]
 }
 
 spec fn is_distinct(
+  exercise: Exercise,
   part: Part,
   mistake: Mistake,
   variables: [Number],
   answer: Outcome,
   second: Outcome?,
 ) -> Bool {
-  wrong = outcome(part, mistake.formula.evaluate(variables)) catch _ { return false }
+  value = rework.with_mistake(exercise, part, variables, mistake) catch _ { return false }
+  wrong = outcome(part, value) catch _ { return false }
   is_clear_of(part, wrong, answer, second)
 }
 
@@ -336,11 +348,11 @@ fn work_out_part(exercise: Exercise, part: Part, variables: [Number], answer: Ou
   for at, mistake in part.mistakes {
     invariant wrong_results.size == at
     invariant every earlier in part.mistakes[..at] {
-      is_distinct(part, earlier, variables, answer, second)
+      is_distinct(exercise, part, earlier, variables, answer, second)
     }
 
     invariant every index, wrong in wrong_results {
-      is_result_of(part, part.mistakes[index], variables, wrong)
+      is_result_of(exercise, part, part.mistakes[index], variables, wrong)
         and is_clear_of(part, wrong, answer, second)
     }
 
@@ -369,13 +381,15 @@ fn wrong_result(
   second: Outcome?,
 ) -> Outcome {
   claim if succeeds {
-    is_result_of(part, mistake, variables, result) and is_clear_of(part, result, answer, second)
+    is_result_of(exercise, part, mistake, variables, result)
+      and is_clear_of(part, result, answer, second)
   }
 
-  claim succeeds == is_distinct(part, mistake, variables, answer, second)
+  claim succeeds == is_distinct(exercise, part, mistake, variables, answer, second)
 
-  wrong = outcome(part, mistake.formula.evaluate(variables)) catch fault {
-    fail Rejection.no_result(exercise.lettered(part.index, "\"{mistake.name}\""), fault)
+  wrong = outcome(part, rework.with_mistake(exercise, part, variables, mistake)) catch fault {
+    subject = quoted(part, mistake) + if part.carries(mistake) { "," } else { "" }
+    fail Rejection.no_result(exercise.lettered(part.index, subject), fault)
   }
 
   check_gap(part, mistake, wrong, answer, is_second_way: false)
@@ -387,8 +401,13 @@ fn check_gap(part: Part, mistake: Mistake, wrong: Outcome, right: Outcome, is_se
   claim succeeds == never_look_alike(part.gap, right, wrong)
 
   if are_apart(part.gap, right, wrong) { return }
-  clash = Clash { part: part.index, mistake: mistake.name, wrong, right, is_second_way }
+  clash = Clash { part: part.index, mistake: quoted(part, mistake), wrong, right, is_second_way }
   fail Rejection.too_close(clash)
+}
+
+fn quoted(part: Part, mistake: Mistake) -> Text {
+  if not part.carries(mistake) { return "\"{mistake.name}\"" }
+  "\"{mistake.name}\", carried from {letter(mistake.made_in)}"
 }
 
 // A student may round a result or not, and so may whoever marks it.

@@ -20,7 +20,7 @@ test "a wall's answer and wrong results match those worked out by hand" {
 test "a wall at 0 °C is rejected, since adding the temperatures gives the right answer" {
   values: List<Text> = ["20", "4.5", "0.72", "120", "0"]
   expect Version.work_out(Exercise.parse(wall), values) fails :too_close(Clash {
-    mistake: "Added the temperatures",
+    mistake: `"Added the temperatures"`,
     ..,
   })
 }
@@ -203,4 +203,43 @@ test "the second way has to have a result, but only on the lines that lead to a 
   expect verdict("{coarse}let s = 1 / y\nanswer w = 1\nanswer z = s", "0.4")
     == "(c) z, from rounded answers, divides by zero"
   expect is_kept("{coarse}let s = 1 / y\n{each("", "answer z = y")}", "0.4")
+}
+
+// The last part's wrong results.
+fn wrong_in_last(statements: Str, a: Str) -> List<Text> {
+  results = work_out(statements, a).parts.last() else panic("there's always a part")
+  results.wrong_results.map(wrong => wrong.rounded.text)
+}
+
+test "a mistake is carried unrounded, through steps and other answers" {
+  middle = each("let s = y / 4", "answer s = y / 4, round 1 figure")
+  expect wrong_in_last("{coarse}mistake m: 5.4\n{middle}\nanswer z = 100 * s + y", "20") == ["140"]
+}
+
+test "mistakes are carried one at a time, in the order written, and only where they lead" {
+  statements = """
+    mistake p: 10
+    answer y = a
+    mistake q: 20
+    answer w = 7
+    mistake r: 30
+    answer s = y + 1
+    mistake t: 40 + y
+    answer z = s + y
+    mistake u: w * s
+    """
+
+  expect wrong_in_last(statements, "1") == ["14.0", "21.0", "41.0", "42.0"]
+}
+
+test "a mistake that has no effect on a part that names its answer rejects the version" {
+  expect verdict("answer y = a\nmistake m: -a\nanswer z = {each("y^2", "1 + 0 * y")}", "3")
+    == `(b) Too close to "m", carried from (a)`
+}
+
+test "a carried mistake has to have a result, but only on the lines that lead to a part" {
+  statements = "answer y = a\nmistake m: -a\nlet s = sqrt(y)"
+  expect verdict("{statements}\nanswer z = s", "4")
+    == `(b) "m", carried from (a), has no real value`
+  expect is_kept("{statements}\n{each("", "answer z = y")}", "4")
 }

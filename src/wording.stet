@@ -46,8 +46,14 @@ spec fn names_mistake(
   wrong: Outcome,
   mistake: Mistake,
 ) -> Bool {
+  origin = if mistake.made_in == part.index {
+    "".bytes
+  } else {
+    ", carried from " + letter(mistake.made_in).bytes
+  }
+
   line.starts_with(
-    amount_text(part, wrong).pad_start(width, ' ') + "  Wrong: " + mistake.name.bytes
+    amount_text(part, wrong).pad_start(width, ' ') + "  Wrong" + origin + ": " + mistake.name.bytes
   )
 }
 
@@ -103,7 +109,9 @@ pub fn key_lines(part: Part, results: Results) -> List<Text> {
       names_mistake(wrong_lines[at], width, part, results.wrong_results[at], part.mistakes[at])
     }
 
-    line = "{amount.pad_start(width)}  Wrong: {part.mistakes[index].name}"
+    mistake = part.mistakes[index]
+    origin = if part.carries(mistake) { ", carried from {letter(mistake.made_in)}" } else { "" }
+    line = "{amount.pad_start(width)}  Wrong{origin}: {mistake.name}"
     wrong_lines.push(line + lookalike_note(part, results, index))
   }
 
@@ -115,7 +123,9 @@ fn lookalike_note(part: Part, results: Results, index: Size) -> Text {
   var names = List<Text>()
   for other, wrong in results.wrong_results {
     if other != index and are_alike(part, wrong, results.wrong_results[index]) {
-      names.push("\"{part.mistakes[other].name}\"")
+      mistake = part.mistakes[other]
+      origin = if part.carries(mistake) { " carried from {letter(mistake.made_in)}" } else { "" }
+      names.push("\"{mistake.name}\"{origin}")
     }
   }
 

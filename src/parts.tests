@@ -1,0 +1,110 @@
+// The cases that questions with parts were asked for with, from the text to the key.
+import ./exercise { Exercise }
+import ./handout
+import ./search { Search, max_tries }
+import ./wording
+
+const wall = """
+  A wall is \{L = 35} cm thick, has an area of \{A = 4.0} m² and conducts \{k = 0.72} W/(m·K). Its faces are at \{Ti = 120} °C and \{To = 15} °C. Find (a) its resistance, (b) the heat loss and (c) the temperature \{x = 10} cm from the hot face.
+  ---
+  answer R = L / 100 / (k * A) [K/W], round 2 figures
+  mistake Left the thickness in cm: L / (k * A)
+  mistake Forgot the area: L / 100 / k
+  answer Q = (Ti - To) / R [W]
+  mistake Added the temperatures: (Ti + To) / R
+  let drop = Q * x / 100 / (k * A)
+  answer T = Ti - drop [°C], round 1 place, gap 0.5
+  mistake Began at the cold face: To + drop
+  versions 1
+
+  """
+
+fn finished(text: Str) -> Search {
+  var search = Search.new(Exercise.parse(text))
+  search.advance(max_tries)
+  search
+}
+
+fn key(text: Str) -> Text {
+  files = handout.files("parts-1", finished(text), text)
+  files[files.size - 2].text
+}
+
+// Why the only sample is rejected, in short and in detail.
+fn rejection(text: Str) -> (Text, Text)? {
+  search = finished(text)
+  reason = try search.reasons.first()
+  (reason.title, wording.explain(search.batch.exercise, reason.examples[0].rejection))
+}
+
+test "each part lists its right results, its own mistakes and then the carried ones" {
+  expect key(wall).lines()[2..].join("\n") == """
+    (a) R is rounded to 2 significant figures, with a gap of 5%.
+    (b) Q is rounded to 3 significant figures, with a gap of 5%.
+    (c) T is rounded to 1 decimal place, with a gap of 0.5.
+
+    Version 1: L=35, A=4.0, k=0.72, Ti=120, To=15, x=10
+      (a) R
+        0.12 K/W  Right answer
+          12 K/W  Wrong: Left the thickness in cm
+        0.49 K/W  Wrong: Forgot the area
+      (b) Q
+         864 W  Right answer
+         875 W  Also right, from rounded answers
+        1110 W  Wrong: Added the temperatures
+        8.64 W  Wrong, carried from (a): Left the thickness in cm
+         216 W  Wrong, carried from (a): Forgot the area
+      (c) T
+         90.0 °C  Right answer
+         89.6 °C  Also right, from rounded answers
+         45.0 °C  Wrong: Began at the cold face
+        119.7 °C  Wrong, carried from (a): Left the thickness in cm
+        112.5 °C  Wrong, carried from (a): Forgot the area
+         81.4 °C  Wrong, carried from (b): Added the temperatures
+    """
+}
+
+test "a carried mistake has to be beyond the gap from both right results" {
+  title = `(c) Too close to "Added the temperatures", carried from (b)`
+  start = "The mistake gives 81.4 °C (81.428571) and"
+  expect rejection(wall.replace("gap 0.5", "gap 9"))
+    == (title, "{start} the answer is 90.0 °C, within the gap of 9.")
+  expect rejection(wall.replace("gap 0.5", "gap 8.3"))
+    == (title, "{start} rounded answers give 89.6 °C (89.618056), within the gap of 8.3.")
+  expect rejection(wall.replace("gap 0.5", "gap 8")) is none
+}
+
+test "a second way that prints the same isn't listed, and only a dependent part gets mistakes" {
+  thinner = wall.replace("L = 35", "L = 25")
+  expect key(thinner).lines().filter(line => line.contains("ight")).map(line => line.trim())
+    == ["0.087 K/W  Right answer", "1210 W  Right answer", "78.0 °C  Right answer"]
+  expect key("{thinner}answer D = Ti - To [K]").ends_with("  (d) D\n    105 K  Right answer\n")
+  expect rejection("{thinner}answer D = Q * R [K]")?.0
+    == `(d) Too close to "Left the thickness in cm", carried from (a)`
+}
+
+test "a sample that's rejected in one part leaves the set short" {
+  text = wall.replace("To = 15", "To = 0 to 20 step 5").replace("versions 1", "versions 5")
+  expect key(text).lines()[1].starts_with("1 short: only 4 of 5")
+  expect key(text).count("\nVersion ") == 4 and not key(text).contains("To=0")
+  expect rejection(text)?.0 == `(b) Too close to "Added the temperatures"`
+}
+
+test "a limit applies to the answers in the key, and not to the second way" {
+  expect rejection("{wall}limit R > 0.12") == ("Breaks R > 0.12", "0.12 > 0.12 is false.")
+  expect rejection("{wall}limit Q < 870") is none
+}
+
+test "the note on lookalikes says where a carried one came from" {
+  again = "mistake Forgot the area: (Ti - To) * k / (L / 100)\n"
+  lines = key(wall.replace("let drop", "{again}let drop")).lines().map(line => copy line.trim())
+  expect lines.has(
+    `216 W  Wrong: Forgot the area (or "Forgot the area" carried from (a), too close to tell)`
+  )
+
+  expect lines.has(
+    `216 W  Wrong, carried from (a): Forgot the area (or "Forgot the area", too close to tell)`
+  )
+
+  expect Exercise.parse(wall.replace("answer Q", "{again}answer Q")) fails _
+}
