@@ -14,6 +14,10 @@ const question_entries = [
 const statement_entries = [
   Entry { sample: "let d = L / 100", meaning: "a step for the lines below" },
   Entry { sample: "answer q = k * 50 / d [W/m²]", meaning: "the solution and its unit" },
+  Entry {
+    sample: "answer T = q / 9, round 1 place",
+    meaning: "part (b), with its own round or gap",
+  },
   Entry { sample: "limit 100 <= q < 400", meaning: "with < <= > >= = or !=" },
   Entry { sample: "mistake Kept cm: k * 50 / L", meaning: "what a student did, and got" },
   Entry { sample: "versions 20", meaning: "how many to make" },
@@ -26,11 +30,14 @@ const statement_entries = [
 // Returns true when the user closes it.
 pub fn show() -> Bool {
   var is_closed = false
-  ui.dialog("help", "Help (Esc closes)", width: :fixed(76), () => {
+  ui.dialog("help", "Help (Esc closes)", width: :fixed(78), () => {
     section("In the question", question_entries)
     section("Below a line of ---", statement_entries)
     functions = Function.all.map(function => function.name).join(" ")
     ui.text("Formulas have + - * / ^, pi and {functions}. Angles are in radians.")
+    ui.text(
+      "Answers are parts (a), (b) and so on. A mistake belongs to the answer above it, and is carried into the parts that use that answer."
+    )
     ui.text("Ctrl-R turns the next number into a range, and Ctrl-X exports.")
     ui.text("Tab moves between the text, the samples and their details.")
     ui.text("Ctrl-Z undoes, and Alt-Z redoes. The text is saved as you type.")
@@ -47,7 +54,7 @@ fn section(title: Str, entries: [Entry]) {
   ui.label(title, style: Style { bold: true })
   for entry in entries {
     ui.row(padding: (1, 0), () => {
-      ui.label(entry.sample, style: Style { color: :cyan }, width: :fixed(31))
+      ui.label(entry.sample, style: Style { color: :cyan }, width: :fixed(33))
       ui.label(entry.meaning)
     })
   }

@@ -22,7 +22,7 @@ pub fn show(search: Search, edit selected: Size) {
         ui.label("✗ {reason.count.with_commas().pad_start(3)}× {reason.title}", style: rejected)
       } else {
         index = row - reasons.size
-        ui.label(version_row(exercise, versions[index], index + 1))
+        show_row(exercise, versions[index], index + 1)
       }
     })
 
@@ -44,9 +44,21 @@ fn summary_style(search: Search) -> Style {
   }
 }
 
-fn version_row(exercise: Exercise, version: Version, number: Size) -> Text {
-  answers = exercise.parts.map(part => wording.with_unit(part, version.parts[part.index].answer))
-  "✓ {"{number}".pad_start(3)}. {answers.join(", ").pad_end(7)}  {wording.named_values(exercise, version.values)}"
+fn show_row(exercise: Exercise, version: Version, number: Size) {
+  start = "✓ {"{number}".pad_start(3)}. "
+  answers =
+    exercise.parts.map(part => wording.with_unit(part, version.parts[part.index].answer)).join(", ")
+  row = "{start}{answers.pad_end(7)}  {wording.named_values(exercise, version.values)}"
+  if not exercise.has_letters() { return ui.label(row) }
+
+  // The values may be cut short, but no part's answer is.
+  ui.with_size(height: :auto, (columns, _) => {
+    if tui.display_width(start + answers) < columns { return ui.label(row) }
+    ui.row(() => {
+      ui.label(start)
+      ui.text(answers, width: :fill)
+    })
+  })
 }
 
 fn show_reason(exercise: Exercise, reason: Reason) {
@@ -59,12 +71,19 @@ fn show_reason(exercise: Exercise, reason: Reason) {
 
 fn show_version(exercise: Exercise, version: Version) {
   ui.text(exercise.question.printed(version.values))
+
+  // With several answers, the row may have no room for the values.
+  if exercise.has_letters() {
+    ui.text(wording.named_values(exercise, version.values), style: muted)
+  }
+
+  indent = if exercise.has_letters() { "  " } else { "" }
   for part in exercise.parts {
     if exercise.has_letters() { ui.text(wording.part_title(part)) }
     results = version.parts[part.index]
     right_lines = if results.also_right() is none { 1 } else { 2 }
     for index, line in wording.key_lines(part, results) {
-      ui.text(line, style: if index < right_lines { right } else { muted })
+      ui.text(indent + line, style: if index < right_lines { right } else { muted })
     }
   }
 }

@@ -6,6 +6,7 @@ import unix { FakeProcess }
 with Fs, Disk, FileInfo, FileControl = FakeDisk.new(), Process = FakeProcess.new()
 
 const wall: Str = embed "../examples/wall.txt"
+const parts: Str = embed "../examples/parts.txt"
 const down = "\x1b[B"
 const end = "\x1b[F"
 const page_down = "\x1b[6~"
@@ -42,6 +43,48 @@ test "Tab goes to the samples, where a version is shown with its key" {
   screen = editor.press("\t{end}")
   expect screen.contains("Square 3.") and screen.contains("9.00  Right answer")
   expect screen.contains("6.00  Wrong: Doubled")
+}
+
+test "the example with parts gives all its versions, and a rejection begins with its part" {
+  screen = open(parts).press("")
+  expect screen.contains("30 of 30 versions") and screen.contains(`× (b) Too close to "Added the`)
+  expect screen.contains("The mistake gives 1560 W (1557) and the answer is")
+}
+
+// What's on each row of the list of samples, and on each row of the details beside it.
+fn list_and_details(screen: Str) -> (List<Text>, List<Text>) {
+  rows = screen.cut_text("Samples (Tab)").1?.lines() else panic("the samples should be shown")
+  cells = rows[2..rows.size - 2].map(row => row.char_list())
+  edge = 2 + (cells[0].size - 2) * 45 / 100
+  (
+    cells.map(row => trimmed(row[1..edge])).filter(row => not row.is_empty()),
+    cells.map(row => trimmed(row[edge..row.size - 1])).filter(row => not row.is_empty()),
+  )
+}
+
+fn trimmed(chars: [Char]) -> Text { chars.map(char => "{char}").join("").trim() }
+
+test "a version's row has every part's right answer, however narrow the list is" {
+  answers = List.filled_by(each(2, 3, 5, 26), index => "{100 + index} W")
+  lines = answers.map(answer => "answer y{answer[..3]} = {answer[..3]} [W]")
+  var editor = open(`{x = 1}` + "\n---\nversions 1\n{lines.join("\n")}", (each(60..100), 50))
+  expect list_and_details(editor.press("")).0.join(" ").starts_with("✓   1. {answers.join(", ")}")
+}
+
+test "a version's details have its whole entry" {
+  statements = "answer y = x, round 0 places\nmistake m: 3\nanswer z = 10 * y [W]"
+  var editor = open(`Take {x = 1.4}.` + "\n---\n{statements}")
+  expect list_and_details(editor.press("")).1 == [
+    "Take 1.4.",
+    "x=1.4",
+    "(a) y",
+    "1  Right answer",
+    "3  Wrong: m",
+    "(b) z",
+    "14.0 W  Right answer",
+    "10.0 W  Also right, from rounded answers",
+    "30.0 W  Wrong, carried from (a): m",
+  ]
 }
 
 test "a long search goes on between keys" {
@@ -172,6 +215,7 @@ test "an empty exercise points to the help, which fits a small screen and takes 
 
   screen = editor.press("\x1bOPabc")
   expect screen.contains("In the question") and screen.contains("saved as you type")
+  expect screen.contains("with its own round or gap") and screen.contains("Answers are parts")
   expect not editor.press("\x1b").contains("In the question") and editor.app.area.text() == ""
 }
 
