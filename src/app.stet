@@ -7,8 +7,9 @@ import ./search { Search, max_tries }
 import ./storage { ChangedElsewhere, Places, ReadOnly }
 import ./text_area { TextArea }
 
-// How many samples are tried between one look at the keyboard and the next.
-const tries_per_slice = 250
+// How many samples are tried between one look at the keyboard and the next. Any part may be carried
+// into any later one, so a sample's work grows with the square of their number.
+fn tries_per_slice(exercise: Exercise) -> Size { min(250, 2500 / exercise.parts.size.pow(2)) }
 
 pub type Samples = search(Search) | problem(Problem)
 
@@ -44,7 +45,7 @@ pub fn App.new(text: Str) -> App {
 
 fn start_sampling(text: Str) -> Samples {
   var search = Search.new(Exercise.parse(text) catch problem { return :problem(problem) })
-  search.advance(tries_per_slice)
+  search.advance(tries_per_slice(search.batch.exercise))
   :search(search)
 }
 
@@ -66,7 +67,7 @@ pub fn App.problem(self) -> Problem? {
 pub fn App.is_sampling(self) -> Bool { @samples is :search(search) and search.status() is :running }
 
 pub fn App.sample_more(edit self) {
-  if edit @samples is :search(search) { search.advance(tries_per_slice) }
+  if edit @samples is :search(search) { search.advance(tries_per_slice(search.batch.exercise)) }
 }
 
 // The cursor is left after the new range's name, since she'll usually want a better one.

@@ -98,6 +98,14 @@ test "a long search goes on between keys" {
   expect editor.press("").contains("15 short: only 5 of 20")
 }
 
+test "an exercise with many parts is sampled in shorter slices" {
+  answers = List.filled_by(26, index => "answer y{index + 1} = y{index} + 1").join("\n")
+  var editor = open(`{y0 = 1 to 99}` + "\n---\n{answers}\nversions 6")
+  expect editor.press("").contains("Sampling: 3 of 6")
+  editor.session.advance(1ms)
+  expect editor.press("").contains("6 of 6 versions found")
+}
+
 test "a screen of any size can be drawn and used" (columns: u8, rows: u8) {
   var editor = open(wall, (Int(columns), Int(rows)))
   _ = editor.press("{page_down}{down}\t{end}\t{down}")
