@@ -5,6 +5,7 @@ import ./gap { Gap }
 import ./number { Fraction }
 import ./question { Question }
 import ./rounding { Figures, Places, Precision, max_figures }
+import ./dependence
 
 // A formula's variables are the question's values, followed by the quantities above it.
 pub type Exercise {
@@ -157,8 +158,16 @@ pub fn Exercise.parse(text: Str) -> Exercise {
 }
 
 fn Draft.part(self, index: Size) -> Part {
+  // No mistake of this part, or of an earlier one that leads to it, is left out.
+  claim every mistake in @mistakes {
+    if mistake.made_in == index
+        or mistake.made_in < index and result.needs[@answers[mistake.made_in].position] {
+      any listed in result.mistakes { identical(listed, mistake) }
+    }
+  }
+
   line = @answers[index]
-  needs = needs_of(line.position, @quantities, @names.size - @quantities.size)
+  needs = dependence.needs_of(line.position, @quantities, @names.size - @quantities.size)
   own = @mistakes.filter(mistake => mistake.made_in == index)
   carried = @mistakes.filter(mistake => {
     mistake.made_in < index and needs[@answers[mistake.made_in].position]
@@ -174,18 +183,6 @@ fn Draft.part(self, index: Size) -> Part {
     needs,
     mistakes: own + carried,
   }
-}
-
-// Marks this variable and all that lead to it. `first` is the first quantity's position.
-fn needs_of(target: Size, quantities: [Quantity], first: Size) -> List<Bool> {
-  var needs = List.filled(first + quantities.size, false)
-  needs[target] = true
-  for index in reverse 0..quantities.size {
-    if not needs[first + index] { continue }
-    for named in quantities[index].formula.variables() { needs[named] = true }
-  }
-
-  needs
 }
 
 fn Draft.read_statement(edit self, line: Str) {

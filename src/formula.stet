@@ -42,6 +42,10 @@ pub fn Formula.evaluate(self, values: [Number]) -> Number {
   }
 }
 
+pub spec fn Formula.gives(self, values: [Number], value: Number) -> Bool {
+  identical(value, @evaluate(values) catch _ { return false })
+}
+
 // Returns the position of each variable that the formula names.
 pub fn Formula.variables(self) -> List<Size> {
   match self {

@@ -145,7 +145,7 @@ fn Search.try_next(edit self) {
   }
 
   @batch.offer(values) catch rejection {
-    record(edit @reasons, rejection.title(@batch.exercise), Example { values, rejection })
+    record(edit @reasons, @batch.exercise, Example { values, rejection })
   }
 
   @tried += 1
@@ -160,7 +160,10 @@ fn next_values(edit order: Order, ranges: [Range], tried: Size) -> List<Text> {
   }
 }
 
-fn record(edit reasons: List<Reason>, title: Str, take example: Example) {
+fn record(edit reasons: List<Reason>, exercise: Exercise, take example: Example) {
+  claim reasons.sum(reason => reason.count) == (old reasons).sum(reason => reason.count) + 1
+
+  title = example.rejection.title(exercise)
   position = reasons.find_where(known => known.title == title) else reasons.size
   if position == reasons.size { reasons.push(Reason { title }) }
 

@@ -1,6 +1,5 @@
 // Works out one version of an exercise, and decides whether it's fit to hand out.
 import ./exercise { Exercise, Limit, Mistake, Part, Relation, letter }
-import ./formula { Formula }
 import ./gap { Gap }
 import ./number { Fault, Number }
 import ./rework
@@ -82,14 +81,19 @@ pub fn Version.work_out(exercise: Exercise, values: [Text]) -> Version {
 
 // Whether the rules allow a version with these values.
 pub spec fn is_good(exercise: Exercise, values: [Text]) -> Bool {
+  opaque
+
   variables = solve(exercise, values) catch _ { return false }
   answers = right_answers(exercise, variables) catch _ { return false }
-  meets_limits(exercise, variables, answers)
+  answers.size == exercise.parts.size
+    and meets_limits(exercise, variables, answers)
     and every index, part in exercise.parts { is_fair(exercise, part, variables, answers[index]) }
 }
 
 // Whether this version's results follow from its values, and keep all the rules.
 pub spec fn Version.is_right_for(self, exercise: Exercise) -> Bool {
+  opaque
+
   variables = solve(exercise, @values) catch _ { return false }
   answers = right_answers(exercise, variables) catch _ { return false }
   is_solution(exercise, @values, variables)
@@ -131,7 +135,10 @@ spec fn follows_from_rounding(
   variables: [Number],
   found: Outcome?,
 ) -> Bool {
-  second = found else return not exercise.is_dependent(part)
+  second = found else return every earlier in exercise.parts {
+    if earlier.position < part.position { part.needs.get(earlier.position) == false }
+  }
+
   value = rework.from_rounded_answers(exercise, part, variables) catch _ { return false }
   is_outcome_of(part, second, value)
 }
@@ -159,16 +166,12 @@ spec fn is_solution(exercise: Exercise, values: [Text], variables: [Number]) -> 
   variables.size == values.size + exercise.quantities.size
     and (every index, text in values { is_spelled(text, variables[index]) })
     and every index, quantity in exercise.quantities {
-      gives(quantity.formula, variables[..values.size + index], variables[values.size + index])
+      quantity.formula.gives(variables[..values.size + index], variables[values.size + index])
     }
 }
 
 spec fn is_spelled(text: [u8], number: Number) -> Bool {
   if spelling.read_plain(text) is some(written) { number.is_ratio(written.top(), written.bottom()) }
-}
-
-spec fn gives(formula: Formula, variables: [Number], value: Number) -> Bool {
-  identical(value, formula.evaluate(variables) catch _ { return false })
 }
 
 // Every limit holds, both for the answers as they're worked out and as the key prints them.

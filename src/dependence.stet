@@ -1,0 +1,69 @@
+// Finds the lines that lead to an answer, by the names in their formulas.
+import ./exercise
+
+// Marks this variable and all that lead to it. `first` is the first quantity's position.
+pub fn needs_of(target: Size, quantities: [exercise.Quantity], first: Size) -> List<Bool> {
+  claim result.size == first + quantities.size and result[target]
+
+  // Whatever a marked line names is marked too, and nothing else is.
+  claim every index, quantity in quantities {
+    if result[first + index] { are_marked(quantity.formula.variables(), result) }
+  }
+
+  claim every position, is_marked in result {
+    if is_marked {
+      position == target or is_named(position, quantities, first, result)
+    }
+  }
+
+  var needs = List.filled(first + quantities.size, false)
+  needs[target] = true
+  for index in reverse 0..quantities.size {
+    invariant needs.size == first + quantities.size and needs[target]
+    invariant every done in index..quantities.size {
+      if needs[first + done] { are_marked(quantities[done].formula.variables(), needs) }
+    }
+
+    invariant every position, is_marked in needs {
+      if is_marked {
+        position == target or is_named(position, quantities, first, needs)
+      }
+    }
+
+    if needs[first + index] {
+      mark(edit needs, quantities[index].formula.variables(), first + index)
+    }
+  }
+
+  needs
+}
+
+fn mark(edit needs: List<Bool>, named: [Size], line: Size) {
+  claim needs.size == old needs.size
+    and every position in named { position < min(line, needs.size) }
+  claim every position, is_marked in needs {
+    is_marked == ((old needs)[position] or named.has(position))
+  }
+
+  for position in named {
+    if position >= line { panic("a formula names only what's above it") }
+    needs[position] = true
+  }
+}
+
+spec fn are_marked(positions: [Size], marks: [Bool]) -> Bool {
+  every position in positions { position < marks.size and marks[position] }
+}
+
+spec fn is_named(
+  position: Size,
+  quantities: [exercise.Quantity],
+  first: Size,
+  marks: [Bool],
+) -> Bool {
+  any index, quantity in quantities {
+    first + index < marks.size
+      and marks[first + index]
+      and quantity.formula.variables().has(position)
+  }
+}
