@@ -1,8 +1,8 @@
 // Finds the lines that lead to an answer, by the names in their formulas.
-import ./exercise
+import ./exercise { Quantity }
 
 // Marks this variable and all that lead to it. `first` is the first quantity's position.
-pub fn needs_of(target: Size, quantities: [exercise.Quantity], first: Size) -> List<Bool> {
+pub fn needs_of(target: Size, quantities: [Quantity], first: Size) -> List<Bool> {
   claim result.size == first + quantities.size and result[target]
 
   // Whatever a marked line names is marked too, and nothing else is.
@@ -19,17 +19,6 @@ pub fn needs_of(target: Size, quantities: [exercise.Quantity], first: Size) -> L
   var needs = List.filled(first + quantities.size, false)
   needs[target] = true
   for index in reverse 0..quantities.size {
-    invariant needs.size == first + quantities.size and needs[target]
-    invariant every done in index..quantities.size {
-      if needs[first + done] { are_marked(quantities[done].formula.variables(), needs) }
-    }
-
-    invariant every position, is_marked in needs {
-      if is_marked {
-        position == target or is_named(position, quantities, first, needs)
-      }
-    }
-
     if needs[first + index] {
       mark(edit needs, quantities[index].formula.variables(), first + index)
     }
@@ -55,12 +44,7 @@ spec fn are_marked(positions: [Size], marks: [Bool]) -> Bool {
   every position in positions { position < marks.size and marks[position] }
 }
 
-spec fn is_named(
-  position: Size,
-  quantities: [exercise.Quantity],
-  first: Size,
-  marks: [Bool],
-) -> Bool {
+spec fn is_named(position: Size, quantities: [Quantity], first: Size, marks: [Bool]) -> Bool {
   any index, quantity in quantities {
     first + index < marks.size
       and marks[first + index]

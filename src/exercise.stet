@@ -1,11 +1,11 @@
 // Reads a whole exercise: the question, a line of dashes, and then one statement on each line.
 import scan { Scanner }
+import ./dependence
 import ./formula { Formula }
 import ./gap { Gap }
 import ./number { Fraction }
 import ./question { Question }
 import ./rounding { Figures, Places, Precision, max_figures }
-import ./dependence
 
 // A formula's variables are the question's values, followed by the quantities above it.
 pub type Exercise {

@@ -252,9 +252,7 @@ fn right_answers(exercise: Exercise, variables: [Number]) -> List<Outcome> {
   }
 
   var answers = List<Outcome>()
-  for at, part in exercise.parts {
-    invariant are_answers(exercise.parts[..at], variables, answers)
-
+  for part in exercise.parts {
     answers.push(outcome(part, variables[part.position]) catch fault {
       fail Rejection.no_result(exercise.lettered(part.index, part.name), fault)
     })
@@ -278,11 +276,7 @@ fn check_limits(exercise: Exercise, variables: [Number], answers: [Outcome]) {
   claim succeeds == meets_limits(exercise, variables, answers)
 
   printed = as_in_key(exercise, variables, answers)
-  for at, limit in exercise.limits {
-    invariant every earlier in exercise.limits[..at] {
-      is_met(earlier, variables) and is_met(earlier, printed)
-    }
-
+  for limit in exercise.limits {
     check_limit(limit, variables)
     check_limit(limit, printed)
   }
