@@ -94,7 +94,7 @@ The proofs start from the exercise as the program read it, and end at the text t
 | 2. The limits hold | Each version is checked, and none is kept unless it meets every limit, with all the answers unrounded, and with all as the key prints them. Fractions are compared exactly. Other numbers have to differ by more than their error bounds, or else be known to 12 figures, and then count as equal. | Reading the limits and evaluating their terms are only tested. |
 | 3. No mistake is close to the answer | Each version is checked, and none is kept unless every wrong result is beyond the gap, with either, both or neither of it and the answer rounded. That's stated apart from the code, as an inequality on whole numbers. | Before rounding, a root or the like is compared in floats, allowing for its error bound. That the bound is right is only tested. |
 | 4. No two versions are the same | No two share all their values. | |
-| 5. A shortage is reported | A version is rejected only if it's a repeat, breaks one of the rules above, or has no result. The summary of a short set ends in "More may exist" unless every good version was kept, and ends in "Every combination of values was tried" only if they all were. A search gives up only after 100,000 tries, among more combinations than that. The summary of a short set starts with the right number missing, and is at the top of the key. Every sample is kept or counted as rejected. | Whether a formula has a result, and whether that's small enough to round, are only tested. So are the reason given for a rejection and the summary on the screen. |
+| 5. A shortage is reported | A version is rejected only if it's a repeat, breaks rule 2, 3 or 12, or has no result. The summary of a short set ends in "More may exist" unless every good version was kept, and ends in "Every combination of values was tried" only if they all were. A search gives up only after 100,000 tries, among more combinations than that. The summary of a short set starts with the right number missing, and is at the top of the key. Every sample is kept or counted as rejected. | Whether a formula has a result, and whether that's small enough to round, are only tested. So are the reason given for a rejection and the summary on the screen. |
 | 6. The key matches the questions | Each version has one page and one entry in the key, under the same number, and there are no others. The entry has that version's values and, for each part, its answer, the second way's result unless that prints the same, and each wrong result beside the mistake that gave it and any part that it was carried from. | The note that two mistakes look alike, each part's letter and title, the rest of the key's heading, and writing the files are only tested. |
 | 7. Nothing is lost | After an automatic save, a save of the current text succeeded, or the file was found to hold it, or a problem is recorded. The check for another program's change is only skipped after one was found, and the warning then goes only if the current text was saved. When the editor closes, the text is saved, or else all of it is handed over to be put aside. An export never asks to replace a folder, and only saving, putting aside and exporting write files. | That check itself, the bytes that a save writes, showing the warning, when saves happen, that every way of ending closes the editor, and what survives a crash, a power cut or a failing disk are only tested, on a simulated machine. |
 | 8. A page has its key's code | Every page and the key have one title. Its code is worked out from the questions on those pages and the entries in that key, and from nothing else. | The form of the code, and that different sets get different codes, are only tested. |

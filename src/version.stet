@@ -189,8 +189,8 @@ spec fn is_distinct(
   second: Outcome?,
 ) -> Bool {
   value = rework.with_mistake(exercise, part, variables, mistake) catch _ { return false }
-  wrong = outcome(part, value) catch _ { return false }
-  is_clear_of(part, wrong, answer, second)
+  rounded = rounding.round(value, part.precision) catch _ { return false }
+  is_clear_of(part, Outcome { unrounded: value, rounded }, answer, second)
 }
 
 // Whether the wrong result is clear of every result that the key calls right.
@@ -361,12 +361,21 @@ fn work_out_part(exercise: Exercise, part: Part, variables: [Number], answer: Ou
 
 fn second_way(exercise: Exercise, part: Part, variables: [Number]) -> Outcome? {
   claim if succeeds { follows_from_rounding(exercise, part, variables, result) }
+  claim if fails {
+    exercise.is_dependent(part) and not has_second_result(exercise, part, variables)
+  }
 
   if not exercise.is_dependent(part) { return none }
   outcome(part, rework.from_rounded_answers(exercise, part, variables)) catch fault {
     subject = "{part.name}, from rounded answers,"
     fail Rejection.no_result(exercise.lettered(part.index, subject), fault)
   }
+}
+
+spec fn has_second_result(exercise: Exercise, part: Part, variables: [Number]) -> Bool {
+  value = rework.from_rounded_answers(exercise, part, variables) catch _ { return false }
+  _ = rounding.round(value, part.precision) catch _ { return false }
+  true
 }
 
 fn wrong_result(
