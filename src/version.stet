@@ -107,6 +107,8 @@ pub spec fn Version.is_right_for(self, exercise: Exercise) -> Bool {
 
 // Whether the rules allow this part of a version.
 spec fn is_fair(exercise: Exercise, part: Part, variables: [Number], answer: Outcome) -> Bool {
+  opaque
+
   second = second_way(exercise, part, variables) catch _ { return false }
   every mistake in part.mistakes {
     is_distinct(exercise, part, mistake, variables, answer, second)
@@ -120,6 +122,8 @@ spec fn Results.are_right_for(
   variables: [Number],
   answer: Outcome,
 ) -> Bool {
+  opaque
+
   identical(@answer, answer)
     and follows_from_rounding(exercise, part, variables, @second_way)
     and @wrong_results.size == part.mistakes.size
