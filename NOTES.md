@@ -1,8 +1,8 @@
 # Notes
 
 ## Open questions
-- **Should a step that a limit names follow the rounded answers?** It doesn't, as with one answer. When limits are checked against the key, each answer is replaced by the one that's printed, and steps keep their unrounded values.
-- **Should an also-right result be allowed far from the right answer?** It is, since limits don't apply to it. A small difference of two rounded answers can even be 0, or have the other sign.
+- **Should the key also allow for a student who works a printed step out again?** It doesn't. By rule 1, formulas get a printed step as the page has it, so a diameter of 70.4 that's printed as 70 is 70. A student who starts from the radius instead can get a slightly different result. Printing enough digits avoids that.
+- **May a printed step stand even where students would misread it,** as in `-{D}` or `1,{D}`? It may not, as that would break rule 1.
 
 ## Rules that must always hold
 1. A student who works from the numbers printed in the question gets the answer in the key.
@@ -17,6 +17,8 @@
 10. A read-only exercise is never changed.
 11. A student who rounds each right answer as the key does, and goes on from it, gets results that the key calls right.
 12. No listed mistake, made in a part or carried into it, comes close to a result that the key calls right for that part.
+13. A printed step reads the same on the page, in the key and on the screen.
+14. Closing the terminal during a search never costs me what I typed.
 
 ## Other rules
 - Arithmetic is exact, so 0.1 + 0.2 equals 0.3. Roots, logarithms, pi and the like are floats, each with a bound on its error. A version is rejected if that error could change a digit of a result or the outcome of a limit.
@@ -24,13 +26,18 @@
 - Under significant figures, a result that a float can't tell from 0 rejects its version, even if it's 0 on paper, as `ln(2) + ln(3) - ln(6)` is. With decimal places the version is kept.
 - A tie rounds away from zero. A result rounded to figures gets an exponent below 0.0001 and from a billion up.
 - A limit has to hold with all the right answers unrounded, and with all of them as the key prints them. Steps, later answers and mistakes that use an answer get it unrounded.
+- When limits are checked against the key, each answer is replaced by the one that's printed, and steps keep their values. They don't follow the rounded answers.
+- An also-right result may be far from the right answer, since limits don't apply to it. A small difference of two rounded answers can even be 0, or have the other sign.
+- A printed step is its rounded number for every later line, limit and mistake. One that can't be rounded, such as a float with too large an error, rejects its version.
+- A printed step depends on every answer that it names, directly or through other lines, even in `0 * q`. That refusal gives the line of the question where it's printed. A step that only happens to equal an answer isn't refused.
+- A printed step is refused wherever every range would be. Where only some numbers would be misread, just those versions are rejected: a negative one after a word or before a power, one with an exponent before a power, and one with three whole digits after a number and a space.
 - The default gap is 5% of the right answer. Against the result from rounded answers, it's 5% of that result, and has to be there even if that prints the same as the right answer.
 - A part depends on every answer that it names, even one that has no effect, as in `0 * R`. Only the lines that lead to a part are worked out again from rounded answers or a carried mistake, so no other step can reject a version that way.
 - A version in which two mistakes look alike is kept, and the key says which results can't be told apart.
 - A mistake with no result, as when it divides by zero, rejects its version. So does one with no result in a part that it's carried into, and a part with none from rounded answers.
 - The gap has to be there whether the answer, the wrong result, both or neither are rounded, and a result that's exactly on it is too close. A gap of more than about 600 digits is refused.
 - A version is rejected if any formula divides by zero, has no real value, passes about 1e308, or takes the sine, cosine or tangent of more than a million radians. A divisor that a float can't tell from 0 counts as 0, and a negative number has no fractional powers, not even `^(1/3)`.
-- A rejected sample is counted once, under the first reason: a repeat, then the steps and the answers, the limits, and the parts, each in the order written. Within a part, the order is that of the key. Five examples are kept for each reason.
+- A rejected sample is counted once, under the first reason: a repeat, then the steps and the answers, a step that would be misread, the limits, and the parts, each in the order written. Within a part, the order is that of the key. Five examples are kept for each reason, with the printed steps above any line that has no result.
 - A rejection begins with a part's letter if it's about that part's answer or one of its results. A broken limit has no letter, and nor does a step with no result.
 - A range's values have up to 18 digits, and are all printed with as many decimal places as the most precise of its ends and step.
 - A range is refused where students could read a different number: beside a digit, a decimal point or another range, after a minus sign (`-{T}`), or as part of a grouped number (`1,{P}`, `{P} 000`), an exponent (`{c}e-8`, `5e{n}`) or the whole part of a mixed number (`{d} 1/2`). One with negative values needs brackets before a power, as in `({x})²`. A dash straight after a word, a number or a closing bracket isn't a minus sign, so `5-{n}` is allowed, and a range with negative values can't stand there without a space.
@@ -38,6 +45,7 @@
 - Multiplication has to be written with `*`, and `log` is refused in favor of `ln` or `log10`.
 - Only the first problem in the text is shown, and nothing is sampled or exported until it's mended. Two mistakes of one part can't have one name.
 - Ctrl-R proposes about a quarter either way, and keeps the number's sign. It skips numbers in words, such as CO2 and s^-1. It refuses one with commas, and one whose range would be refused, such as either part of 5.67e-8. If another number follows, a refusal moves the cursor just past the refused one, with its exponent, groups of digits or fraction.
+- Ctrl-X exports the text as it was at that key. During a long search she can go on typing, the text is saved as usual, and further exports wait their turn. Quitting saves, finishes them and prints how they went. Closing the terminal or a signal drops them.
 - A short set is exported, with its shortage stated on the screen and at the top of the key. An empty set isn't.
 - An export's number follows those in the exports folder, so `wall-1` comes back if it's moved away. Only the code tells the two sets apart.
 - If another program changes the file, it isn't overwritten until Ctrl-S is pressed after the warning. After a save fails, the text counts as unsaved until one succeeds, even if the edit is undone. The exception is a read-only file that's read again and found to hold her text, which takes up to a second. A save waits up to 2 s for another editor's.
