@@ -11,13 +11,22 @@ import ./text_area { TextArea }
 // into any later one, so a sample's work grows with the square of their number.
 fn tries_per_slice(exercise: Exercise) -> Size { min(250, 2500 / exercise.parts.size.pow(2)) }
 
-pub type Samples = search(Search) | problem(Problem)
+// However slow the formulas are, a slice ends after this long, so keys and signals are seen in
+// time.
+const max_slice_time = 100ms
+
+pub type Samples = search(Frozen<Search>) | problem(Problem)
+
+// The text as it was at a Ctrl-X, and its search.
+pub data Export { source: Text, search: Frozen<Search> }
 
 pub data App {
   area: TextArea,
   samples: Samples,
   // The text that `samples` came from.
   sampled: Text,
+  // Those that are still to be written, oldest first.
+  exports: List<Export> = [],
   selected_sample: Size = 0,
   shows_help: Bool = false,
   // The text as it was last read or saved.
@@ -44,9 +53,20 @@ pub fn App.new(text: Str) -> App {
 }
 
 fn start_sampling(text: Str) -> Samples {
-  var search = Search.new(Exercise.parse(text) catch problem { return :problem(problem) })
-  search.advance(tries_per_slice(search.batch.exercise))
+  var search =
+    Frozen.of(Search.new(Exercise.parse(text) catch problem { return :problem(problem) }))
+  run_slice(edit search, tries_per_slice(search.batch.exercise))
   :search(search)
+}
+
+fn run_slice(edit frozen: Frozen<Search>, tries: Size) {
+  frozen.edit_value(search => {
+    end = Clock.monotonic() + max_slice_time
+    for _ in 0..tries {
+      search.advance(1)
+      if search.status() is not :running or Clock.monotonic() >= end { break }
+    }
+  })
 }
 
 // Starts the sampling again if the text has changed.
@@ -67,7 +87,9 @@ pub fn App.problem(self) -> Problem? {
 pub fn App.is_sampling(self) -> Bool { @samples is :search(search) and search.status() is :running }
 
 pub fn App.sample_more(edit self) {
-  if edit @samples is :search(search) { search.advance(tries_per_slice(search.batch.exercise)) }
+  if edit @samples is :search(search) {
+    run_slice(edit search, tries_per_slice(search.batch.exercise))
+  }
 }
 
 // The cursor is left after the new range's name, since she'll usually want a better one.
@@ -80,18 +102,42 @@ pub fn App.make_range(edit self) {
   @area.replace(change.span.start, change.span.end, change.replacement, change.name_end)
 }
 
-// Exports the text as it is now, after any sampling that's still to be done.
+// Exports the text as it is now. If its search is a long one, `export_more` finishes the job.
 pub fn App.export(edit self, places: Places) {
-  claim never uses storage.export except [write_export]
-  claim before write_export(_, _, source) { source == (old self).area.text() }
+  claim before App.export_more(app, _) { app.exports.last()?.source == (old self).area.text() }
 
   @follow_text()
-  if edit @samples is :search(unfinished) { unfinished.advance(max_tries) }
   :search(search) = @samples else return @warn("Not exported: finish the exercise first.")
-  if search.batch.versions.is_empty() { return @warn("Not exported: every sample was rejected.") }
+  @exports.push(Export { source: @sampled, search })
+  @notice = @export_more(places)
+}
 
-  name = write_export(places, search, @sampled) catch e { return @warn("Not exported: {e}") }
-  @notice = Notice {
+pub fn App.is_exporting(self) -> Bool { not @exports.is_empty() }
+
+// Gives the oldest export a slice of its search. If that ends it, returns how the export went.
+pub fn App.export_more(edit self, places: Places) -> Notice? {
+  require @is_exporting()
+
+  claim never uses storage.export except [write_export]
+  claim before write_export(_, _, written) { written == old @exports[0].source }
+
+  source = @exports[0].source
+  var search = @exports[0].search
+  run_slice(edit search, max_tries)
+
+  // The same text has the same search, so it needn't be done twice.
+  if source == @sampled { @samples = :search(search) }
+  for edit waiting in @exports {
+    if waiting.source == source { waiting.search = search }
+  }
+
+  if search.status() is :running { return none }
+
+  _ = @exports.remove(0)
+  if search.batch.versions.is_empty() { return warning("Not exported: every sample was rejected.") }
+
+  name = write_export(places, search.value, source) catch e { return warning("Not exported: {e}") }
+  Notice {
     text: "Exported to {places.exports.display()}/{name}. {search.summary()}",
     is_warning: search.batch.missing() > 0,
   }
@@ -106,7 +152,9 @@ fn write_export(places: Places, search: Search, source: Str) -> Text {
   name
 }
 
-fn App.warn(edit self, text: Str) { @notice = Notice { text, is_warning: true } }
+fn warning(text: Str) -> Notice { Notice { text, is_warning: true } }
+
+fn App.warn(edit self, text: Str) { @notice = warning(text) }
 
 // A save that failed may have been written all the same, so then `saved` may not be in the file.
 pub fn App.is_saved(self) -> Bool { @save_problem is none and @area.text() == @saved }

@@ -7,6 +7,7 @@ import file_trees
 import io
 import screen_io { ScreenIo }
 import system
+import tasks
 import terminal
 import extra/term_ui as ui
 import ./app { App }
@@ -32,7 +33,7 @@ claim never uses storage.overwrite except [App.save]
 claim never uses io.save_new except [storage.put_aside]
 claim never uses storage.put_aside except [App.close]
 claim never uses file_trees.save_tree_with except [storage.export]
-claim never uses storage.export except [App.export]
+claim never uses storage.export except [App.export_more]
 
 // Edits the word problem in FILE, which is saved as you type.
 data Options {
@@ -45,6 +46,15 @@ Options is cli.Cli { file as "FILE", out as "--out FOLDER" }
 // How long the program has to finish after a signal such as SIGTERM.
 const time_to_stop = 5s
 
+// Quitting doesn't drop an export, but a signal does.
+fn finish_exports(edit app: App, places: Places) {
+  while app.is_exporting() and tasks.yield_now() {
+    if app.export_more(places) is some(notice) {
+      Log.line("variants: {system.unquoted_line(notice.text)}")
+    }
+  }
+}
+
 // Takes over the terminal, runs the view until it ends, saves, and then puts the terminal back.
 fn run_on_screen(edit app: App, places: Places) -> ui.Ending {
   (ending, received) = terminal.full_screen(time_to_stop, screen => with ScreenIo = screen.io() {
@@ -54,6 +64,7 @@ fn run_on_screen(edit app: App, places: Places) -> ui.Ending {
 
     // Signals are still caught here, so one can't end the program before the text is safe.
     as_cleanup(() => app.close(places))
+    finish_exports(edit app, places)
     view_ending
   })
 

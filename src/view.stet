@@ -30,7 +30,11 @@ pub fn show(edit app: App, places: Places) {
   if app.shows_help and help.show() { app.shows_help = false }
 
   if not app.is_saved() and ui.every("save", save_interval) { app.autosave(places.file) }
-  if app.is_sampling() and ui.every("sample", 1ms) { app.sample_more() }
+  if app.is_exporting() {
+    if ui.every("export", 1ms) and app.export_more(places) is some(notice) { app.notice = notice }
+  } else if app.is_sampling() and ui.every("sample", 1ms) {
+    app.sample_more()
+  }
 }
 
 fn source_panel(edit app: App, file: Path) {
@@ -76,5 +80,6 @@ fn status_lines(app: App) {
     ui.text(notice.text, style: if notice.is_warning { alarm } else { success })
   }
 
+  if app.is_exporting() { ui.text("Exporting, once the search is done.") }
   ui.key_help()
 }

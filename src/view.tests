@@ -1,4 +1,5 @@
 // A Session runs the view with no terminal.
+import clock { FakeClock }
 import io
 import system { FakeDisk }
 import unix { FakeProcess }
@@ -215,6 +216,55 @@ test "nothing is exported from an unfinished exercise, or one with no versions" 
 test "an export waits for the end of the search" {
   var editor = open(`{x = 1 to 2000}` + "\n---\nanswer y = x\nlimit x > 1995")
   expect editor.press("\x18").contains("Exported to exports/wall-1. 15 short: only 5 of 20")
+}
+
+const long_search = `Take {x = 1 to 300}.` + "\n---\nanswer y = x\nlimit x > 295"
+
+// A clock on which each sample takes 10 ms.
+fn slow_clock() -> FakeClock { FakeClock { step: 10 } }
+
+test "slow formulas are sampled in shorter slices" with Clock = slow_clock() {
+  expect open(long_search).press("").contains("so far, in 10 tries")
+}
+
+fn Editor.wait_for_exports(edit self) -> Text {
+  while @app.is_exporting() {
+    @session.advance(1ms)
+    _ = @press("")
+  }
+
+  @press("")
+}
+
+test "the screen follows a long export's search, and then says how it went"
+    with Clock = slow_clock() {
+  var editor = open(long_search)
+  screen = editor.press("\x18")
+  expect screen.contains("Exporting") and screen.contains("so far, in 20 tries")
+
+  finished = editor.wait_for_exports()
+  expect finished.contains("Exported to exports/wall-1. 15 short: only 5 of 20")
+  expect not finished.contains("Exporting") and not finished.contains("Sampling")
+}
+
+test "what's typed during a long export is saved, and isn't in that export"
+    with Clock = slow_clock() {
+  var editor = open(long_search)
+  expect editor.press("\x18Now \x18\x18then ").contains("Now then Take")
+  editor.session.advance(1s)
+  expect editor.press("").contains("Exporting")
+  expect io.read_text("wall.txt") == "Now then {long_search}"
+
+  expect editor.wait_for_exports().contains("Exported to exports/wall-3.")
+  for index, start in ["", "Now ", "Now "] {
+    folder: Path = "exports/wall-{index + 1}"
+    expect io.read_text("{folder}/exercise.txt") == start + long_search
+    expect io.read_text("{folder}/questions/1.txt").contains("\n{start}Take ")
+  }
+
+  editor.app.sample_more()
+  expect editor.app.samples is :search(search)
+    and search.batch.exercise.question.printed(["1"]) == "Now then Take 1."
 }
 
 test "an empty exercise points to the help, which fits a small screen and takes no typing" {
