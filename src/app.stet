@@ -1,4 +1,5 @@
 // The state of the editor, and what the user can do to it.
+import cores
 import io
 import ./exercise { Exercise, Problem }
 import ./handout
@@ -145,10 +146,16 @@ pub fn App.export_more(edit self, places: Places) -> Notice? {
 
 // Returns the name of the new folder.
 fn write_export(places: Places, search: Search, source: Str) -> Text {
+  require search.status() is not :running
+
   claim before storage.export(_, folder, files) { files == handout.files(folder, search, source) }
 
   name = storage.next_export_name(places)
-  storage.export(places, name, handout.files(name, search, source))
+
+  // A key with many parts can take minutes, and a signal mustn't wait for it.
+  files = cores.compute(() => Frozen.of(handout.files(name, search, source)))
+    else fail io.error(places.exports, :canceled)
+  storage.export(places, name, files.value)
   name
 }
 

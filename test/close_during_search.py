@@ -20,6 +20,8 @@ def chain(parts, last_line):
 EXERCISES = {
     # Every sample is rejected, which takes about half a minute to find.
     "rejected": chain(12, "answer z = p11 / p10"),
+    # The search is short, but the key compares every two mistakes, which is slow.
+    "long-key": chain(1, "limit a < b\nversions 200" + "".join(f"\nmistake {n}: -{n}" for n in range(300))),
 }
 
 for (name, text), is_read_only in itertools.product(EXERCISES.items(), (False, True)):
