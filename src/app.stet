@@ -120,7 +120,7 @@ pub fn App.export_more(edit self, places: Places) -> Notice? {
   require @is_exporting()
 
   claim never uses storage.export except [write_export]
-  claim before write_export(_, _, written) { written == old @exports[0].source }
+  claim before write_export(_, _, written, _) { written == old @exports[0].source }
 
   source = @exports[0].source
   var search = @exports[0].search
@@ -137,7 +137,10 @@ pub fn App.export_more(edit self, places: Places) -> Notice? {
   _ = @exports.remove(0)
   if search.batch.versions.is_empty() { return warning("Not exported: every sample was rejected.") }
 
-  name = write_export(places, search.value, source) catch e { return warning("Not exported: {e}") }
+  name = write_export(places, search.value, source, @is_saved()) catch e {
+    return warning("Not exported: {e}")
+  }
+
   Notice {
     text: "Exported to {places.exports.display()}/{name}. {search.summary()}",
     is_warning: search.batch.missing() > 0,
@@ -145,7 +148,7 @@ pub fn App.export_more(edit self, places: Places) -> Notice? {
 }
 
 // Returns the name of the new folder.
-fn write_export(places: Places, search: Search, source: Str) -> Text {
+fn write_export(places: Places, search: Search, source: Str, is_saved: Bool) -> Text {
   require search.status() is not :running
 
   claim before storage.export(_, folder, files) { files == handout.files(folder, search, source) }
@@ -155,7 +158,14 @@ fn write_export(places: Places, search: Search, source: Str) -> Text {
   // A key with many parts can take minutes, and a signal mustn't wait for it.
   files = cores.compute(() => Frozen.of(handout.files(name, search, source)))
     else fail io.error(places.exports, :canceled)
-  storage.export(places, name, files.value)
+
+  if is_saved {
+    storage.export(places, name, files.value)
+  } else {
+    // This is slower, but a signal doesn't wait for thousands of files to be synced or removed.
+    cores.without_blocking(() => storage.export(places, name, files.value))
+  }
+
   name
 }
 

@@ -64,3 +64,16 @@ editor = Editor(file)
 editor.press("\x18\x11")
 assert editor.wait() == 0 and b"variants: Exported to exports/later-1." in editor.output, editor.output
 assert pathlib.Path("exports/later-1/key.txt").exists()
+
+# Text that can't be saved is put aside while the pages are being written, too.
+file, text = pathlib.Path("many.txt"), chain(1, "versions 50000")
+file.write_text(text)
+file.chmod(0o444)
+editor = Editor(file)
+editor.press("Now \x18")
+deadline = time.monotonic() + 60
+while not list(pathlib.Path("exports").glob("*many-1")):
+    assert time.monotonic() < deadline
+    editor.read(0.01)
+assert editor.close_terminal() == -signal.SIGHUP
+assert file.with_suffix(".unsaved-1.txt").read_text() == "Now " + text

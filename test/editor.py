@@ -32,8 +32,14 @@ class Editor:
         """Types the keys, and waits until the program has written the text."""
         os.write(self.keyboard, keys.encode())
         while expected.encode() not in self.output:
-            assert select.select([self.keyboard], [], [], 60)[0], (expected, self.output)
+            assert self.read(60), (expected, self.output)
+
+    def read(self, seconds):
+        """Waits up to so long for more output, and returns whether any came."""
+        is_ready = bool(select.select([self.keyboard], [], [], seconds)[0])
+        if is_ready:
             self.output += os.read(self.keyboard, 4096)
+        return is_ready
 
     def wait(self):
         """Reads the rest of the output, and returns the exit code."""
