@@ -3,8 +3,8 @@ import scan { Scanner }
 import ./dependence
 import ./formula { Formula }
 import ./gap { Gap }
-import ./number { Fraction }
-import ./question { Question }
+import ./number { Fraction, Number }
+import ./question { Mention, Question }
 import ./rounding { Figures, Places, Precision, max_figures }
 
 // A formula's variables are the question's values, followed by the quantities above it.
@@ -17,7 +17,19 @@ pub type Exercise {
 }
 
 // A step on the way to an answer, or an answer itself.
-pub data Quantity { name: Text, formula: Formula }
+pub data Quantity {
+  name: Text,
+  formula: Formula,
+  // How it's rounded, if it's a step that the question prints.
+  printed_to: Precision? = none,
+}
+
+// Whether later lines get this number for the quantity, given the variables above it.
+pub spec fn Quantity.stands_for(self, above: [Number], number: Number) -> Bool {
+  precision = @printed_to else return @formula.gives(above, number)
+  rounded = rounding.round(@formula.evaluate(above), precision) catch _ { return false }
+  number is :exact(fraction) and fraction == rounded.value
+}
 
 // One answer, with the mistakes that the key lists for it.
 pub data Part {
@@ -114,8 +126,8 @@ pub fn Exercise.is_dependent(self, part: Part) -> Bool {
   @parts.any(other => other.position < part.position and part.needs[other.position])
 }
 
-pub fn Exercise.formula_at(self, position: Size) -> read Formula {
-  @quantities[position - @question.ranges.size].formula
+pub fn Exercise.quantity_at(self, position: Size) -> read Quantity {
+  @quantities[position - @question.ranges.size]
 }
 
 // Returns the offset of the line of dashes that ends the question.
@@ -131,7 +143,8 @@ pub fn find_divider(text: Str) -> Size? {
 
 pub fn Exercise.parse(text: Str) -> Exercise {
   divider = find_divider(text)
-  question = Question.parse(text[..divider else text.size]) catch e {
+  end = divider else text.size
+  question = Question.parse(text[..end], names_defined_in(text[end..])) catch e {
     fail Problem { offset: e.offset, message: e.message }
   }
 
@@ -140,7 +153,7 @@ pub fn Exercise.parse(text: Str) -> Exercise {
   var draft = Draft { names: question.names() }
   for index, line in text[start..].split('\n').list() {
     if index > 0 and not line.is_blank() and not line.trim().starts_with("#") {
-      draft.read_statement(line) catch e {
+      draft.read_statement(line, question) catch e {
         fail Problem { offset: start + e.offset, message: e.message }
       }
     }
@@ -153,8 +166,38 @@ pub fn Exercise.parse(text: Str) -> Exercise {
   }
 
   parts = List.filled_by(draft.answers.size, index => draft.part(index))
+  for edit quantity in draft.quantities {
+    if question.prints(quantity.name) {
+      quantity.printed_to = quantity.printed_to else draft.settings.precision
+    }
+  }
+
   Draft { quantities, limits, settings, .. } = take draft
-  Exercise { question, quantities, parts, limits, settings }
+  exercise = Exercise { question, quantities, parts, limits, settings }
+  for mention in exercise.question.mentions { exercise.refuse_giveaway(mention) }
+  exercise
+}
+
+// The names of the steps and the answers, even on lines that are half written.
+fn names_defined_in(statements: Str) -> List<Text> {
+  statements.split('\n').filter_map(line => {
+    var input = scan.new(line)
+    if formula.read_name(edit input) is not "let" | "answer" { return none }
+    copy formula.read_name(edit input)
+  })
+}
+
+fn Exercise.refuse_giveaway(self, mention: Mention) {
+  index = @quantities.find_where(quantity => quantity.name == mention.name)
+    else panic("the question names only what a line defines")
+  first = @question.ranges.size
+  needs = dependence.needs_of(first + index, @quantities, first)
+  part = @parts.last_where(part => needs[part.position]) else return
+  reason = if part.name == mention.name { "is an answer" } else { "depends on {part.name}" }
+  fail Problem {
+    offset: mention.offset,
+    message: "{mention.name} {reason}, so printing it would give the answer away",
+  }
 }
 
 fn Draft.part(self, index: Size) -> Part {
@@ -185,7 +228,7 @@ fn Draft.part(self, index: Size) -> Part {
   }
 }
 
-fn Draft.read_statement(edit self, line: Str) {
+fn Draft.read_statement(edit self, line: Str, question: Question) {
   var input = scan.new(line)
   keyword = Keyword.from_name(formula.read_name(edit input))
     else fail input.error_at(0, "start with one of {Keyword.all.map(word => word.name).join(", ")}")
@@ -195,7 +238,7 @@ fn Draft.read_statement(edit self, line: Str) {
 
   @seen.push_unique(keyword)
   match keyword {
-    :let => _ = @read_quantity(edit input)
+    :let => @read_step(edit input, question)
     :answer if @answers.size == letters.size =>
       fail input.error_at(0, "there can be at most {letters.size} answers, from (a) to (z)")
     :answer => @read_answer(edit input)
@@ -227,6 +270,24 @@ fn Draft.read_quantity(edit self, edit input: Scanner) -> Text {
   @quantities.push(Quantity { name, formula: formula.read(edit input, @names) })
   @names.push(name)
   name
+}
+
+fn Draft.read_step(edit self, edit input: Scanner, question: Question) {
+  name = @read_quantity(edit input)
+  edit step = @quantities[@quantities.size - 1]
+  while input.eat_token(",") {
+    _ = input.skip_to_token()
+    start = input.offset()
+    match formula.read_name(edit input) {
+      "round" if not question.prints(name) => fail input.error_at(
+        start,
+        "only a printed step is rounded, and \{{name}} isn't in the question",
+      )
+      "round" if step.printed_to is none => step.printed_to = read_precision(edit input)
+      "gap" => fail input.error_at(start, "only an answer can have a gap")
+      else => fail input.error_at(start, "a printed step can end with one round")
+    }
+  }
 }
 
 fn Draft.read_answer(edit self, edit input: Scanner) {

@@ -50,7 +50,7 @@ test "an answer can end with nothing but one rounding and one gap" {
     == "{message} @round 1 place"
   expect problem_in("answer y = x [m],") == "{message} @"
   expect problem_in("answer y = x [m] gap 1") == "expected the end of the line @gap 1"
-  expect problem_in("let y = x, gap 1") == "expected the end of the line @, gap 1"
+  expect problem_in("let y = x, gap 1") == "only an answer can have a gap @gap 1"
 }
 
 test "a mistake belongs to the nearest answer above it, or else to the first" {

@@ -21,7 +21,7 @@ spec fn is_page(page: File, title: [u8], number: [u8], question: [u8]) -> Bool {
 spec fn is_entry(entry: [u8], number: [u8], exercise: Exercise, version: Version) -> Bool {
   any values: Text, sections: List<Text> {
     entry == "\nVersion " + number + ": " + values.bytes + "\n" + sections.join("").bytes
-      and wording.names_values(values, exercise, version.values)
+      and wording.names_values(values, exercise, version.values, version.steps)
       and sections.size == exercise.parts.size <= version.parts.size
       and every index, section in sections {
         is_section(section, exercise, exercise.parts[index], version.parts[index])
@@ -64,7 +64,7 @@ pub fn files(folder: Str, search: Search, source: Str) -> List<File> {
       and questions.size == count
       and entries.size == count
       and every index, version in batch.versions {
-        questions[index] == batch.exercise.question.printed(version.values)
+        questions[index] == batch.exercise.question.printed(version.values, version.steps)
           and is_page(result[index], title, number_at(index, count), questions[index])
           and is_entry(entries[index], number_at(index, count), batch.exercise, version)
       }
@@ -75,14 +75,14 @@ pub fn files(folder: Str, search: Search, source: Str) -> List<File> {
   for index, version in versions {
     invariant questions.size == index and entries.size == index
     invariant every at in 0..index {
-      questions[at] == exercise.question.printed(versions[at].values)
+      questions[at] == exercise.question.printed(versions[at].values, versions[at].steps)
     }
 
     invariant every at in 0..index {
       is_entry(entries[at], number_at(at, count), exercise, versions[at])
     }
 
-    questions.push(exercise.question.printed(version.values))
+    questions.push(exercise.question.printed(version.values, version.steps))
     entries.push(key_entry(version_number(index, versions.size), exercise, version))
   }
 
@@ -123,7 +123,7 @@ fn page(title: Str, number: Str, question: Str) -> File {
 fn key_entry(number: Str, exercise: Exercise, version: Version) -> Text {
   claim is_entry(result, number, exercise, version)
 
-  values = wording.named_values(exercise, version.values)
+  values = wording.named_values(exercise, version.values, version.steps)
   var sections = List<Text>()
   for index, part in exercise.parts {
     invariant sections.size == index <= version.parts.size

@@ -1,5 +1,5 @@
 // The text that students read, with a range such as {L = 0.10 to 0.40 step 0.05} for each number
-// that varies.
+// that varies, and a name such as {D} for each step that's printed.
 import big { Integer }
 import scan { Scanner }
 import unicode
@@ -17,10 +17,22 @@ pub data Decimal { units: Units, places: Size }
 pub data Range { name: Text, low: Units, high: Units, step: Units, places: Size }
   where low <= high, step > 0
 
-// A value has the position of its range, and what she typed between its braces.
-type Piece = words(Text) | brace(Text) | value(position: Size, inside: Text)
+// A step's name, and its number as one version prints it.
+pub data PrintedStep { name: Text, text: Text }
 
-pub type Question { pieces: List<Piece>, pub readonly ranges: List<Range> }
+// A place in the question where a step is printed.
+pub data Mention { name: Text, offset: Size }
+
+// A value has the position of its range or the name of its step, and what she typed between its
+// braces.
+type Piece = words(Text) | brace(Text) | value(source: Source, inside: Text)
+type Source = range(Size) | step(Text)
+
+pub type Question {
+  pieces: List<Piece>,
+  pub readonly ranges: List<Range>,
+  pub readonly mentions: List<Mention>,
+}
   claim every piece in @pieces { piece.fits(@ranges) }
 
 // The question as she typed it.
@@ -34,13 +46,20 @@ spec fn as_typed(pieces: [Piece]) -> [u8] {
   })
 }
 
-// The same, with a value where each range stood and one brace for each pair.
-pub spec fn Question.filled(self, values: [Text]) -> [u8] { as_filled(@pieces, values) }
+// The same, with a value where each range or step stood and one brace for each pair.
+pub spec fn Question.filled(self, values: [Text], steps: [PrintedStep]) -> [u8] {
+  as_filled(@pieces, values, steps)
+}
 
-spec fn as_filled(pieces: [Piece], values: [Text]) -> [u8] {
+spec fn as_filled(pieces: [Piece], values: [Text], steps: [PrintedStep]) -> [u8] {
   pieces.flat_map(piece => match piece {
     :words(words) | :brace(words) => words.bytes
-    :value(position, _) => if position < values.size { values[position].bytes } else { [] }
+    :value(:range(position), _) => if position < values.size { values[position].bytes } else { [] }
+    :value(:step(name), _) => if steps.find_where(step => step.name == name) is some(index) {
+      steps[index].text.bytes
+    } else {
+      []
+    }
   })
 }
 
@@ -49,7 +68,8 @@ spec fn Piece.fits(self, ranges: [Range]) -> Bool {
   match self {
     :words(words) => not words.bytes.has('{') and not words.bytes.has('}')
     :brace(brace) => brace == `{` or brace == `}`
-    :value(position, inside) => position < ranges.size and not inside.bytes.has('}')
+    :value(:range(position), inside) => position < ranges.size and not inside.bytes.has('}')
+    :value(:step(_), inside) => not inside.bytes.has('}')
   }
 }
 
@@ -125,29 +145,38 @@ pub fn Range.printed(self, index: Int) -> Text {
 
 pub fn Question.names(self) -> List<Text> { @ranges.map(range => range.name) }
 
-// Returns the question with a value in place of each range.
-pub fn Question.printed(self, values: [Text]) -> Text {
+pub fn Question.prints(self, name: Str) -> Bool { @mentions.any(mention => mention.name == name) }
+
+// Returns the question with a value in place of each range and step.
+pub fn Question.printed(self, values: [Text], steps: [PrintedStep]) -> Text {
   require values.size == @ranges.size
 
-  claim any whole: Text { whole == @filled(values) and result == unicode.trim(whole) }
+  claim any whole: Text {
+    whole == @filled(values, steps) and result == unicode.trim(whole)
+  }
 
   var text = ""
   for at, piece in @pieces {
-    invariant text == as_filled(@pieces[..at], values)
+    invariant text == as_filled(@pieces[..at], values, steps)
 
     match piece {
       :words(words) | :brace(words) => text.add(words)
-      :value(position, _) => text.add(values[position])
+      :value(:range(position), _) => text.add(values[position])
+      :value(:step(name), _) => {
+        index = steps.find_where(step => step.name == name) else panic("a version has every step")
+        text.add(steps[index].text)
+      }
     }
   }
 
   unicode.trim(text)
 }
 
-pub fn Question.parse(text: Str) -> Question {
+// `below` has the names that the lines below the question define.
+pub fn Question.parse(text: Str, below: [Text] = []) -> Question {
   claim if succeeds { result.typed() == text }
 
-  var input = scan.new(text), question = Question { pieces: [], ranges: [] }
+  var input = scan.new(text), question = Question { pieces: [], ranges: [], mentions: [] }
   loop {
     invariant as_typed(question.pieces) + input.rest == text
 
@@ -160,14 +189,20 @@ pub fn Question.parse(text: Str) -> Question {
     } else if input.eat(`}}`) {
       question.pieces.push(:brace(`}`))
     } else if input.eat(`{`) {
-      position = question.read_value(input)
+      source = question.read_value(input, below)
       inside = input.eat_until('}')
       if not input.eat(`}`) { panic("a value that was read has its closing brace") }
-      if question.ranges[position].can_be_misread(text[..start], text[input.offset()..]) {
-        fail input.error_at(start, misread_message)
+      match source {
+        :range(position) => if question.ranges[position].can_be_misread(
+          text[..start],
+          text[input.offset()..],
+        ) {
+          fail input.error_at(start, misread_message)
+        }
+        :step(name) => question.mentions.push(Mention { name, offset: start })
       }
 
-      question.pieces.push(:value(position, inside))
+      question.pieces.push(:value(source, inside))
     } else {
       fail input.error(`this } closes nothing (write }} to print one)`)
     }
@@ -183,24 +218,25 @@ pub fn Range.can_be_misread(self, before: Str, after: Str) -> Bool {
     or @low / one < 1000 and @high / one >= 100 and reading.is_misread(before, "100", after)
 }
 
-// Reads what follows an opening brace, and returns the position of the range that it defines or
-// repeats.
-fn Question.read_value(edit self, take input: Scanner) -> Size {
+// Reads what follows an opening brace, and returns the range that it defines or repeats, or the
+// step that it names.
+fn Question.read_value(edit self, take input: Scanner, below: [Text]) -> Source {
   claim @pieces == old @pieces
-  claim if succeeds { result < @ranges.size }
+  claim if succeeds and result is :range(position) { position < @ranges.size }
 
   start = input.offset()
   name = formula.read_name(edit input)
   if not name.is_empty() and input.eat_token(`}`) {
-    return @ranges.find_where(range => range.name == name)
-      else fail input.error_at(start, "give {name} a range, as in \{{name} = 10 to 20}")
+    if @ranges.find_where(range => range.name == name) is some(position) { return :range(position) }
+    if below.any(defined => defined == name) { return :step(name) }
+    fail input.error_at(start, "give {name} a range, as in \{{name} = 10 to 20}")
   }
 
   if formula.name_problem(name, @names()) is some(problem) { fail input.error_at(start, problem) }
   input.expect_token("=")
   @ranges.push(read_range(edit input, name))
   if not input.eat_token(`}`) { fail input.error(`expected }, as in {L = 10 to 40 step 5}`) }
-  @ranges.size - 1
+  :range(@ranges.size - 1)
 }
 
 fn read_range(edit input: Scanner, name: Str) -> Range {

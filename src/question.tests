@@ -28,7 +28,7 @@ test "the widest range can be printed at both ends" {
 test "values go where their ranges were, and can be repeated" {
   question = Question.parse(`A {L = 1 to 9} cm wall at {ΔT = 5 to 9} °C. Is {L} in {{cm}}?` + "\n")
   expect question.names() == ["L", "ΔT"]
-  expect question.printed(["3", "7"]) == `A 3 cm wall at 7 °C. Is 3 in {cm}?`
+  expect question.printed(["3", "7"], []) == `A 3 cm wall at 7 °C. Is 3 in {cm}?`
 }
 
 test "a slip is explained where it is" {
@@ -102,7 +102,7 @@ test "whatever stands beside a range that's accepted, a student reads just its v
     for (before, after) in [(side[..], ""), ("", side[..]), (side[..], " m"), ("at ", side[..])] {
       for value in ["7", "-7", "277", "2.5"] {
         question = Question.parse("({before}\{a = {value}}{after})") catch _ { continue }
-        expect numbers_in(question.printed([value])).has((before.size + 1, value))
+        expect numbers_in(question.printed([value], [])).has((before.size + 1, value))
         accepted += 1
       }
     }
@@ -133,7 +133,7 @@ test "each name's value is printed wherever she named it" (parts: List<Part>) {
 
   question = Question.parse("{typed}]")
   expect question.names() == defined.map(variable => "{variable.name}")
-  expect question.printed(question.ranges.map(range => range.printed(0))) == "{expected}]"
+  expect question.printed(question.ranges.map(range => range.printed(0)), []) == "{expected}]"
 }
 
 test "a range with negative values can't be raised to a power without brackets" {
@@ -168,7 +168,7 @@ test "a sum in a question comes to the same with a value printed in it as with i
       for value in ["3", "-3"] {
         meant = worked_out("{before}(a){after}", value) else continue
         question = Question.parse("{before}\{a = {value}}{after}") catch _ { continue }
-        expect worked_out(question.printed([value]), value) == meant
+        expect worked_out(question.printed([value], []), value) == meant
         compared += 1
       }
     }

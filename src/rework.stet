@@ -1,8 +1,7 @@
 // Works a part out again, for a student who goes on from other numbers than the unrounded right
 // answers. Only the lines that lead to the part are worked, so no other can leave it without a
 // result.
-import ./exercise { Exercise, Mistake, Part }
-import ./formula { Formula }
+import ./exercise { Exercise, Mistake, Part, Quantity }
 import ./number { Number }
 import ./rounding
 
@@ -19,8 +18,8 @@ spec fn comes_to(
     lines.size == max(start.size, part.position)
       and identical(lines[..start.size], start)
       and is_worked(exercise, part, start.size, rounds, lines)
-      and formula_of(exercise, part.position) is some(formula)
-      and formula.gives(lines, value)
+      and quantity_of(exercise, part.position) is some(answer)
+      and answer.formula.gives(lines, value)
   }
 }
 
@@ -40,18 +39,18 @@ spec fn is_worked(
 
 // Whether this is what the student has for the line that follows those `above`.
 spec fn is_written(exercise: Exercise, above: [Number], rounds: Bool, written: Number) -> Bool {
-  formula = formula_of(exercise, above.size) else return false
-  value = formula.evaluate(above) catch _ { return false }
+  quantity = quantity_of(exercise, above.size) else return false
   if rounds and exercise.part_at(above.size) is some(index) {
+    value = quantity.formula.evaluate(above) catch _ { return false }
     rounded = rounding.round(value, exercise.parts[index].precision) catch _ { return false }
     written is :exact(fraction) and fraction == rounded.value
   } else {
-    identical(written, value)
+    quantity.stands_for(above, written)
   }
 }
 
-spec fn formula_of(exercise: Exercise, position: Int) -> Formula? {
-  exercise.quantities.get(position - exercise.question.ranges.size)?.formula
+spec fn quantity_of(exercise: Exercise, position: Int) -> Quantity? {
+  exercise.quantities.get(position - exercise.question.ranges.size)
 }
 
 // The part's result if every earlier answer is rounded before a later line uses it.
@@ -110,15 +109,21 @@ fn go_on(
       continue
     }
 
-    value = exercise.formula_at(position).evaluate(known)
-    known.push(if rounds { as_written_down(exercise, position, value) } else { value })
+    value = exercise.quantity_at(position).formula.evaluate(known)
+    known.push(as_written_down(exercise, position, value, rounds))
   }
 
-  exercise.formula_at(part.position).evaluate(known)
+  exercise.quantity_at(part.position).formula.evaluate(known)
 }
 
-// An answer is rounded as its own part is, and a step isn't.
-fn as_written_down(exercise: Exercise, position: Size, take value: Number) -> Number {
-  index = exercise.part_at(position) else return value
-  rounding.round(value, exercise.parts[index].precision).number()
+// An answer may be rounded as its own part is, and a step is rounded only if the question prints
+// it.
+fn as_written_down(exercise: Exercise, position: Size, take value: Number, rounds: Bool) -> Number {
+  precision = if rounds and exercise.part_at(position) is some(index) {
+    exercise.parts[index].precision
+  } else {
+    exercise.quantity_at(position).printed_to else return value
+  }
+
+  rounding.round(value, precision).number()
 }

@@ -48,7 +48,8 @@ fn show_row(exercise: Exercise, version: Version, number: Size) {
   start = "✓ {"{number}".pad_start(3)}. "
   answers =
     exercise.parts.map(part => wording.with_unit(part, version.parts[part.index].answer)).join(", ")
-  row = "{start}{answers.pad_end(7)}  {wording.named_values(exercise, version.values)}"
+  row =
+    "{start}{answers.pad_end(7)}  {wording.named_values(exercise, version.values, version.steps)}"
   if not exercise.has_letters() { return ui.label(row) }
 
   // The values may be cut short, but no part's answer is.
@@ -64,17 +65,17 @@ fn show_row(exercise: Exercise, version: Version, number: Size) {
 fn show_reason(exercise: Exercise, reason: Reason) {
   ui.text("{reason.title}, as in:", style: rejected)
   for example in reason.examples {
-    ui.text(wording.named_values(exercise, example.values), style: muted)
+    ui.text(wording.named_values(exercise, example.values, []), style: muted)
     ui.text(wording.explain(exercise, example.rejection))
   }
 }
 
 fn show_version(exercise: Exercise, version: Version) {
-  ui.text(exercise.question.printed(version.values))
+  ui.text(exercise.question.printed(version.values, version.steps))
 
   // With several answers, the row may have no room for the values.
   if exercise.has_letters() {
-    ui.text(wording.named_values(exercise, version.values), style: muted)
+    ui.text(wording.named_values(exercise, version.values, version.steps), style: muted)
   }
 
   indent = if exercise.has_letters() { "  " } else { "" }

@@ -1,7 +1,8 @@
 // Works out one version of an exercise, and decides whether it's fit to hand out.
-import ./exercise { Exercise, Limit, Mistake, Part, Relation, letter }
+import ./exercise { Exercise, Limit, Mistake, Part, Quantity, Relation, letter }
 import ./gap { Gap }
 import ./number { Fault, Number }
+import ./question { PrintedStep }
 import ./rework
 import ./rounding { Rounded }
 import ./spelling
@@ -28,8 +29,15 @@ pub fn Results.also_right(self) -> Outcome? {
   if second.rounded.text == @answer.rounded.text { none } else { second }
 }
 
-// `values` are as the question prints them.
-pub type Version { pub readonly values: List<Text>, pub readonly parts: List<Results> }
+// `values` and `steps` are as the question prints them.
+pub type Version {
+  pub readonly values: List<Text>,
+  pub readonly steps: List<PrintedStep>,
+  pub readonly parts: List<Results>,
+}
+
+// A number for each value and each line so far, and the steps among them that are printed.
+type Solution { variables: List<Number>, steps: List<PrintedStep> = [] }
 
 pub type Rejection =
   | no_result(subject: Text, fault: Fault)
@@ -61,7 +69,7 @@ pub fn Version.work_out(exercise: Exercise, values: [Text]) -> Version {
   // A version is never rejected without a cause.
   claim succeeds == is_good(exercise, values)
 
-  variables = solve(exercise, values)
+  Solution { variables, steps } = solve(exercise, values)
   answers = right_answers(exercise, variables)
   check_limits(exercise, variables, answers)
 
@@ -76,14 +84,14 @@ pub fn Version.work_out(exercise: Exercise, values: [Text]) -> Version {
     parts.push(work_out_part(exercise, part, variables, answers[at]))
   }
 
-  Version { values, parts }
+  Version { values, steps, parts }
 }
 
 // Whether the rules allow a version with these values.
 pub spec fn is_good(exercise: Exercise, values: [Text]) -> Bool {
   opaque
 
-  variables = solve(exercise, values) catch _ { return false }
+  Solution { variables, .. } = solve(exercise, values) catch _ { return false }
   answers = right_answers(exercise, variables) catch _ { return false }
   answers.size == exercise.parts.size
     and meets_limits(exercise, variables, answers)
@@ -94,7 +102,7 @@ pub spec fn is_good(exercise: Exercise, values: [Text]) -> Bool {
 pub spec fn Version.is_right_for(self, exercise: Exercise) -> Bool {
   opaque
 
-  variables = solve(exercise, @values) catch _ { return false }
+  Solution { variables, .. } = solve(exercise, @values) catch _ { return false }
   answers = right_answers(exercise, variables) catch _ { return false }
   is_solution(exercise, @values, variables)
     and are_answers(exercise.parts, variables, answers)
@@ -164,13 +172,13 @@ spec fn are_answers(parts: [Part], variables: [Number], answers: [Outcome]) -> B
   }
 }
 
-// Whether `variables` has the number that each value spells, and then what each formula gives for
-// the variables before it.
+// Whether `variables` has the number that each value spells, and then what each line stands for,
+// given the variables before it.
 spec fn is_solution(exercise: Exercise, values: [Text], variables: [Number]) -> Bool {
   variables.size == values.size + exercise.quantities.size
     and (every index, text in values { is_spelled(text, variables[index]) })
     and every index, quantity in exercise.quantities {
-      quantity.formula.gives(variables[..values.size + index], variables[values.size + index])
+      quantity.stands_for(variables[..values.size + index], variables[values.size + index])
     }
 }
 
@@ -228,9 +236,22 @@ spec fn is_link_met(limit: Limit, index: Int, variables: [Number]) -> Bool {
 }
 
 // Returns the question's values as numbers, followed by each quantity.
-fn solve(exercise: Exercise, values: [Text]) -> List<Number> {
-  claim if succeeds { is_solution(exercise, values, result) }
+fn solve(exercise: Exercise, values: [Text]) -> Solution {
+  claim if succeeds { is_solution(exercise, values, result.variables) }
 
+  var solution = Solution.new(values)
+  for quantity in exercise.quantities {
+    position = solution.variables.size
+    solution.add(quantity) catch fault {
+      index = exercise.part_at(position) else fail Rejection.no_result(quantity.name, fault)
+      fail Rejection.no_result(exercise.lettered(index, quantity.name), fault)
+    }
+  }
+
+  solution
+}
+
+fn Solution.new(values: [Text]) -> Solution {
   var variables = List<Number>()
   for at, text in values {
     invariant variables.size == at
@@ -239,14 +260,16 @@ fn solve(exercise: Exercise, values: [Text]) -> List<Number> {
     variables.push(Number.parse(text) else panic("a range prints numbers"))
   }
 
-  for quantity in exercise.quantities {
-    variables.push(quantity.formula.evaluate(variables) catch fault {
-      index = exercise.part_at(variables.size) else fail Rejection.no_result(quantity.name, fault)
-      fail Rejection.no_result(exercise.lettered(index, quantity.name), fault)
-    })
-  }
+  Solution { variables }
+}
 
-  variables
+// Students work from the page, so a step that's printed there is just the number that they see.
+fn Solution.add(edit self, quantity: Quantity) {
+  value = quantity.formula.evaluate(@variables)
+  precision = quantity.printed_to else return @variables.push(value)
+  rounded = rounding.round(value, precision)
+  @variables.push(rounded.number())
+  @steps.push(PrintedStep { name: quantity.name, text: rounded.text })
 }
 
 fn right_answers(exercise: Exercise, variables: [Number]) -> List<Outcome> {

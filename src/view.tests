@@ -264,7 +264,7 @@ test "what's typed during a long export is saved, and isn't in that export"
 
   editor.app.sample_more()
   expect editor.app.samples is :search(search)
-    and search.batch.exercise.question.printed(["1"]) == "Now then Take 1."
+    and search.batch.exercise.question.printed(["1"], []) == "Now then Take 1."
 }
 
 test "an empty exercise points to the help, which fits a small screen and takes no typing" {

@@ -1,20 +1,30 @@
 // Puts versions and rejections into words, for both the screen and the exported key.
 import ./exercise { Exercise, Mistake, Part, letter }
 import ./number { Number }
+import ./question { PrintedStep }
 import ./rounding
 import ./version { Outcome, Rejection, Results, are_apart }
 
 // Usually enough to show why a value that's near a limit is on the wrong side of it.
 const detail_figures = 8
 
-// Whether `text` gives each range's name with its value, as in L=35, k=0.72.
-pub spec fn names_values(text: [u8], exercise: Exercise, values: [Text]) -> Bool {
+// Whether `text` gives each range's name with its value, and then each step's, as in L=35, D=70.0.
+pub spec fn names_values(
+  text: [u8],
+  exercise: Exercise,
+  values: [Text],
+  steps: [PrintedStep],
+) -> Bool {
   ranges = exercise.question.ranges
   any pairs: List<Text> {
     text == pairs.join(", ")
-      and pairs.size == ranges.size <= values.size
-      and every index, pair in pairs {
-        pair == ranges[index].name.bytes + "=" + values[index].bytes
+      and pairs.size == ranges.size + steps.size
+      and ranges.size <= values.size
+      and (every index, range in ranges {
+        pairs[index] == range.name.bytes + "=" + values[index].bytes
+      })
+      and every index, step in steps {
+        pairs[ranges.size + index] == step.name.bytes + "=" + step.text.bytes
       }
   }
 }
@@ -62,8 +72,8 @@ spec fn amount_text(part: Part, outcome: Outcome) -> [u8] {
   if unit.size == 0 { outcome.rounded.text.bytes } else { outcome.rounded.text.bytes + " " + unit }
 }
 
-pub fn named_values(exercise: Exercise, values: [Text]) -> Text {
-  claim names_values(result, exercise, values)
+pub fn named_values(exercise: Exercise, values: [Text], steps: [PrintedStep]) -> Text {
+  claim names_values(result, exercise, values, steps)
 
   var pairs = List<Text>()
   for index, range in exercise.question.ranges {
@@ -72,7 +82,7 @@ pub fn named_values(exercise: Exercise, values: [Text]) -> Text {
     pairs.push("{range.name}={values[index]}")
   }
 
-  pairs.join(", ")
+  (pairs + steps.map(step => "{step.name}={step.text}")).join(", ")
 }
 
 pub fn with_unit(part: Part, outcome: Outcome) -> Text {

@@ -13,7 +13,7 @@ fn explanation(statements: Str, a: Str, b: Str) -> Text {
 test "the key sets each result beside its cause" {
   exercise = exercise_with("answer y = a * b [m²]\nmistake Added: a + b\nmistake Divided: a / b")
   version = Version.work_out(exercise, ["30", "4.0"])
-  expect named_values(exercise, version.values) == "a=30, b=4.0"
+  expect named_values(exercise, version.values, version.steps) == "a=30, b=4.0"
   expect key_lines(exercise.parts[0], version.parts[0])
     == [" 120 m²  Right answer", "34.0 m²  Wrong: Added", "7.50 m²  Wrong: Divided"]
 }

@@ -1,0 +1,139 @@
+// The cases that printed steps were asked for with, from the text to the pages and the key.
+import scan
+import ./exercise { Exercise }
+import ./handout
+import ./search { Search, max_tries }
+
+const wall: Str = embed "../examples/wall.txt"
+const parts: Str = embed "../examples/parts.txt"
+
+const pipe = """
+  A pipe of radius \{r = 20} mm has \{t = 15} mm of insulation, so its outer diameter is \{D} mm. Its surface is at \{Ts = 45} °C, in air at \{Ta = 22} °C (\{F} °F), and h is \{h = 8} W/(m²·K). What heat does it lose per metre?
+  ---
+  let F = Ta * 9 / 5 + 32, round 0 places
+  let D = 2 * (r + t)
+  answer q = h * pi * D / 1000 * (Ts - Ta) [W/m]
+  mistake Used the bare pipe: h * pi * 2 * r / 1000 * (Ts - Ta)
+  versions 1
+
+  """
+
+fn finished(text: Str) -> Search {
+  var search = Search.new(Exercise.parse(text))
+  search.advance(max_tries)
+  search
+}
+
+// Each version's question, and the lines of its entry in the key.
+fn exported(text: Str) -> List<(Text, List<Text>)> {
+  files = handout.files("pipe-1", finished(text), text)
+  entries = files[files.size - 2].text.split_text("\n\n").list()[1..]
+  List.filled_by(entries.size, index => {
+    (copy files[index].text.lines()[2], entries[index].lines().map(line => copy line))
+  })
+}
+
+fn refusal(text: Str) -> Text {
+  _ = Exercise.parse(text) catch e { return "{scan.position(text, e.offset).line}: {e.message}" }
+  "none"
+}
+
+const pipe_entry: List<Text> = [
+  "Version 1: r=20, t=15, Ts=45, Ta=22, h=8, F=72, D=70.0",
+  "  40.5 W/m  Right answer",
+  "  23.1 W/m  Wrong: Used the bare pipe",
+]
+
+test "steps are printed on the page, and follow the values in the order of their lines" {
+  (page, entry) = exported(pipe)[0]
+  expect page.contains("its outer diameter is 70.0 mm") and page.contains("in air at 22 °C (72 °F)")
+  expect entry == pipe_entry
+}
+
+test "a step has its own rounding, or else the exercise's" {
+  (page, entry) = exported("{pipe.replace("0 places", "2 places")}round 2 figures")[0]
+  expect page.contains("is 70 mm") and page.contains("(71.60 °F)")
+  expect entry[0].ends_with("F=71.60, D=70")
+  expect entry[1..] == ["  40 W/m  Right answer", "  23 W/m  Wrong: Used the bare pipe"]
+
+  expect exported(pipe.replace("[W/m]", "[W/m], round 1 figure"))[0].1[0] == pipe_entry[0]
+}
+
+test "each version prints its own steps" {
+  text = pipe.replace("t = 15", "t = 10 to 20 step 5").replace("versions 1", "versions 3")
+  versions = exported(text).sorted()
+  expect versions.size == 3
+  for index, (diameter, answer) in [("60.0", "34.7"), ("70.0", "40.5"), ("80.0", "46.2")] {
+    (page, entry) = versions[index]
+    expect page.contains("is {diameter} mm") and entry[0].ends_with("D={diameter}")
+    expect entry[1] == "  {answer} W/m  Right answer"
+  }
+}
+
+test "a step can come before its ranges, and is listed once however often it's printed" {
+  (page, entry) = exported(each(`The {D} mm pipe. `, `The { D } mm pipe. `) + pipe)[0]
+  expect page.starts_with("The 70.0 mm pipe. A pipe of radius 20 mm") and entry == pipe_entry
+}
+
+test "an answer can't be printed, and nor can a step that depends on one" {
+  ending = "so printing it would give the answer away"
+  expect refusal(`{q} ` + pipe) == "1: q is an answer, {ending}"
+
+  lines = each("let half = q / 2", "let s = 0 * q\nlet half = D + s, round 1 place")
+  expect refusal("First\n\{half} {pipe}{lines}") == "2: half depends on q, {ending}"
+  expect refusal("\{half} {pipe}let half = D / 2") == "none"
+}
+
+test "a name in braces has to be a step, or a range that came before" {
+  expect refusal("\{E} {pipe}{each("", "# let E = 1", "limit E > 1", "let E2 = ")}")
+    == `1: give E a range, as in {E = 10 to 20}`
+  expect refusal(`{r} ` + pipe) == `1: give r a range, as in {r = 10 to 20}`
+  expect refusal(pipe.replace("(r + t)", "")).starts_with("4: expected a number")
+}
+
+test "only a printed step can be rounded, and no step can have a gap" {
+  expect refusal(pipe.replace(`({F} °F)`, each("", `{{F}}`)))
+    == `3: only a printed step is rounded, and {F} isn't in the question`
+  expect refusal(pipe.replace("+ t)", each("+ t), gap 1", "+ t), round 1 place, gap 1")))
+    == "4: only an answer can have a gap"
+  expect refusal(pipe.replace("0 places", "0 places, round 1 place"))
+    == "3: a printed step can end with one round"
+}
+
+// D is 70.4 before it's rounded.
+const coarse = `Take {r = 35.2}, or {D} across.` + "\n---\nlet D = 2 * r, round 0 places\n"
+
+test "steps, answers and mistakes get a printed step as students see it" {
+  text = "\{E} is next. {coarse}let E = 10 * D\nanswer y = D + E\nmistake m: D"
+  expect exported(text)[0].1
+    == ["Version 1: r=35.2, D=70, E=700", "   770  Right answer", "  70.0  Wrong: m"]
+}
+
+test "limits and gaps are held to the printed step" {
+  expect exported("{coarse}answer y = D\n{each("limit D > 70", "mistake m: 70\ngap 0")}").is_empty()
+  expect exported("{coarse}answer y = D\nlimit D = 70").size == 1
+}
+
+test "the second way and a carried mistake get a printed step as students see it" {
+  earlier = "answer y = 1.4, round 0 places\nmistake m: 3\n"
+  text = each(coarse + earlier, coarse.replace("let", "{earlier}let"))
+  expect exported("{text}answer z = D * y")[0].1[5..] == [
+    "    98.0  Right answer",
+    "    70.0  Also right, from rounded answers",
+    "     210  Wrong, carried from (a): m",
+  ]
+}
+
+test "a step is printed as a result would be, or else its version is rejected" {
+  (formula, printed) = each(("2e9", "2.00e9"), ("-1 / 3", "-0.333"), ("0", "0"), ("pi", "3.14"))
+  start = `It's {D}.` + "\n---\nanswer y = 1\nlet D ="
+  (page, entry) = exported("{start} {formula}")[0]
+  expect page == "It's {printed}." and entry[0] == "Version 1: D={printed}"
+  expect finished("{start} ln(2) + ln(3) - ln(6)").reasons[0].title
+    == "D can't be calculated precisely enough"
+}
+
+test "the examples keep their codes" {
+  (text, code) = each((wall, "3KJY8P"), (parts, "ZB5SCL"))
+  expect handout.files("x", finished(text), text)[0].text.starts_with("x (set {code})")
+}
