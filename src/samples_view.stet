@@ -65,7 +65,7 @@ fn show_row(exercise: Exercise, version: Version, number: Size) {
 fn show_reason(exercise: Exercise, reason: Reason) {
   ui.text("{reason.title}, as in:", style: rejected)
   for example in reason.examples {
-    ui.text(wording.named_values(exercise, example.values, []), style: muted)
+    ui.text(wording.named_values(exercise, example.values, example.steps), style: muted)
     ui.text(wording.explain(exercise, example.rejection))
   }
 }
@@ -73,8 +73,8 @@ fn show_reason(exercise: Exercise, reason: Reason) {
 fn show_version(exercise: Exercise, version: Version) {
   ui.text(exercise.question.printed(version.values, version.steps))
 
-  // With several answers, the row may have no room for the values.
-  if exercise.has_letters() {
+  // With several answers or with printed steps, the row may have no room for the values.
+  if exercise.has_letters() or not version.steps.is_empty() {
     ui.text(wording.named_values(exercise, version.values, version.steps), style: muted)
   }
 

@@ -4,8 +4,8 @@ import random { Rng }
 import ./batch { Batch }
 import ./combinations { is_combination, number_of }
 import ./exercise { Exercise }
-import ./question { Range }
-import ./version { Rejection, is_good }
+import ./question { PrintedStep, Range }
+import ./version { Rejection, is_good, printed_steps }
 
 // A search gives up after this many tries. If there are no more combinations of values than this,
 // it tries each just once, so a shortage is certain.
@@ -69,7 +69,7 @@ type Order = shuffled(Frozen<List<Size>>) | random(Rng)
 
 // The samples that were rejected for one reason.
 pub data Reason { title: Text, count: Size = 0, examples: List<Frozen<Example>> = [] }
-pub data Example { values: List<Text>, rejection: Rejection }
+pub data Example { values: List<Text>, steps: List<PrintedStep>, rejection: Rejection }
 
 // A search is `exhausted` if it has tried every combination.
 pub type Status = running | complete | exhausted | gave_up
@@ -144,9 +144,7 @@ fn Search.try_next(edit self) {
     combinations.numbers_differ(ranges, other, values)
   }
 
-  @batch.offer(values) catch rejection {
-    record(edit @reasons, @batch.exercise, Example { values, rejection })
-  }
+  @batch.offer(values) catch rejection { record(edit @reasons, @batch.exercise, values, rejection) }
 
   @tried += 1
 }
@@ -160,16 +158,24 @@ fn next_values(edit order: Order, ranges: [Range], tried: Size) -> List<Text> {
   }
 }
 
-fn record(edit reasons: List<Reason>, exercise: Exercise, take example: Example) {
+fn record(
+  edit reasons: List<Reason>,
+  exercise: Exercise,
+  values: [Text],
+  take rejection: Rejection,
+) {
   claim reasons.sum(reason => reason.count) == (old reasons).sum(reason => reason.count) + 1
 
-  title = example.rejection.title(exercise)
+  title = rejection.title(exercise)
   position = reasons.find_where(known => known.title == title) else reasons.size
   if position == reasons.size { reasons.push(Reason { title }) }
 
   edit reason = reasons[position]
   reason.count += 1
-  if reason.examples.size < examples_per_reason { reason.examples.push(Frozen.of(example)) }
+  if reason.examples.size < examples_per_reason {
+    steps = printed_steps(exercise, values)
+    reason.examples.push(Frozen.of(Example { values, steps, rejection }))
+  }
 }
 
 // Says how many versions there are, and how many are missing. The screen and the key both use it.

@@ -251,6 +251,16 @@ fn solve(exercise: Exercise, values: [Text]) -> Solution {
   solution
 }
 
+// The steps that a rejected sample would print, as far as its first line with no result.
+pub fn printed_steps(exercise: Exercise, values: [Text]) -> List<PrintedStep> {
+  var solution = Solution.new(values)
+  for quantity in exercise.quantities {
+    solution.add(quantity) catch _ { break }
+  }
+
+  solution.steps
+}
+
 fn Solution.new(values: [Text]) -> Solution {
   var variables = List<Number>()
   for at, text in values {

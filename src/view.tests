@@ -88,6 +88,36 @@ test "a version's details have its whole entry" {
   ]
 }
 
+test "each sample shows its own printed steps, in its row, its question and its values" {
+  statements = "let D = 2 * (20 + t)\nanswer y = D\nversions 3"
+  var editor = open(`It's {D} mm, with {t = 10 to 20 step 5} mm.` + "\n---\n{statements}")
+  var details = List<List<Text>>()
+  for index, keys in ["\t", down, down] {
+    (rows, shown) = list_and_details(editor.press(keys))
+    expect rows[index].ends_with(shown[1])
+    details.push(shown)
+  }
+
+  expect details.sorted() == [
+    ["It's 60.0 mm, with 10 mm.", "t=10, D=60.0", "60.0  Right answer"],
+    ["It's 70.0 mm, with 15 mm.", "t=15, D=70.0", "70.0  Right answer"],
+    ["It's 80.0 mm, with 20 mm.", "t=20, D=80.0", "80.0  Right answer"],
+  ]
+}
+
+test "a rejected sample shows the printed steps above any line that has no result" {
+  (formula, values) = each(("1", "t=4, D=8.00, E=3.00"), ("1 / 0", "t=4, D=8.00"))
+  statements = "let D = 2 * t\nanswer y = {formula}\nlet E = 3\nlimit D < 5"
+  var editor = open(`{t = 4}, {E}, {D}` + "\n---\n{statements}")
+  expect list_and_details(editor.press("")).1[1] == values
+}
+
+test "an exercise that would print its answer is refused on the screen, and not exported" {
+  screen = open(`Take {x = 1} and {y}.` + "\n---\nanswer y = x").press("\x18")
+  expect screen.contains("Line 1: y is an answer") and screen.contains("Not exported")
+  expect Fs.files.is_empty()
+}
+
 test "a long search goes on between keys" {
   var editor = open(`{x = 1 to 2000}` + "\n---\nanswer y = x\nlimit x > 1995")
   expect editor.press("").contains("Sampling:")
