@@ -3,6 +3,7 @@ import scan
 import ./exercise { Exercise }
 import ./handout
 import ./search { Search, max_tries }
+import ./wording
 
 const wall: Str = embed "../examples/wall.txt"
 const parts: Str = embed "../examples/parts.txt"
@@ -131,6 +132,30 @@ test "a step is printed as a result would be, or else its version is rejected" {
   expect page == "It's {printed}." and entry[0] == "Version 1: D={printed}"
   expect finished("{start} ln(2) + ln(3) - ln(6)").reasons[0].title
     == "D can't be calculated precisely enough"
+}
+
+test "a step is refused where students would misread any number" {
+  start = each(`-{D}`, `1,{D}`, `{D}0`, `{D}e-8`, `{D}.{F}`, `{D}{a = 1}`, `{D} 1/2`)
+  expect refusal("{start} {pipe}").starts_with("1: students would read this")
+}
+
+test "a version is rejected just if its own number would be misread" {
+  (question, misread) = each(
+    (`{D}, ({D})² and 5 - {D}`, ""),
+    (`{D} and {D}²`, "-5.00 2.00e9"),
+    (`T{D}`, "-5.00"),
+    (`1 {D}`, "250"),
+    (`{a = 1} {D}`, "250"),
+  )
+
+  for number in ["5.00", "-5.00", "250", "2500", "2.00e9"] {
+    search = finished("{question}\n---\nlet D = {number}\nanswer y = 1")
+    expect search.batch.versions.is_empty() == misread.words().has(number)
+    for reason in search.reasons {
+      expect reason.title == "D would be misread"
+      expect wording.explain(search.batch.exercise, reason.examples[0].rejection).contains(number)
+    }
+  }
 }
 
 test "the examples keep their codes" {

@@ -4,7 +4,7 @@ import big { Integer }
 import scan { Scanner }
 import unicode
 import ./formula
-import ./reading
+import ./reading { Shape }
 import ./rounding
 import ./spelling
 
@@ -20,8 +20,8 @@ pub data Range { name: Text, low: Units, high: Units, step: Units, places: Size 
 // A step's name, and its number as one version prints it.
 pub data PrintedStep { name: Text, text: Text }
 
-// A place in the question where a step is printed.
-pub data Mention { name: Text, offset: Size }
+// A place in the question where a step is printed, and the numbers that would be misread there.
+pub data Mention { name: Text, offset: Size, misread: List<Shape> }
 
 // A value has the position of its range or the name of its step, and what she typed between its
 // braces.
@@ -147,6 +147,11 @@ pub fn Question.names(self) -> List<Text> { @ranges.map(range => range.name) }
 
 pub fn Question.prints(self, name: Str) -> Bool { @mentions.any(mention => mention.name == name) }
 
+// Whether students could read another number anywhere that this step is printed, as in -3.00².
+pub fn Question.misreads(self, step: PrintedStep) -> Bool {
+  @mentions.any(mention => mention.name == step.name and mention.misread.has(Shape.of(step.text)))
+}
+
 // Returns the question with a value in place of each range and step.
 pub fn Question.printed(self, values: [Text], steps: [PrintedStep]) -> Text {
   require values.size == @ranges.size
@@ -192,16 +197,17 @@ pub fn Question.parse(text: Str, below: [Text] = []) -> Question {
       source = question.read_value(input, below)
       inside = input.eat_until('}')
       if not input.eat(`}`) { panic("a value that was read has its closing brace") }
-      match source {
-        :range(position) => if question.ranges[position].can_be_misread(
-          text[..start],
-          text[input.offset()..],
-        ) {
-          fail input.error_at(start, misread_message)
+      (before, after) = (text[..start], text[input.offset()..])
+      is_misread = match source {
+        :range(position) => question.ranges[position].can_be_misread(before, after)
+        :step(name) => {
+          misread = Shape.all.filter(shape => reading.is_misread(before, shape.example, after))
+          question.mentions.push(Mention { name, offset: start, misread })
+          misread.has(:plain)
         }
-        :step(name) => question.mentions.push(Mention { name, offset: start })
       }
 
+      if is_misread { fail input.error_at(start, misread_message) }
       question.pieces.push(:value(source, inside))
     } else {
       fail input.error(`this } closes nothing (write }} to print one)`)

@@ -3,12 +3,26 @@ import unicode
 
 const digits = ascii_set("0")
 
+// Numbers of one shape are misread in the same places, and a plain one only where any would be.
+pub table Shape | example: Str {
+  plain         | "1"
+  negative      | "-1"
+  three_digits  | "100"
+  scientific    | "1e9"
+}
+
+pub fn Shape.of(number: Str) -> Shape {
+  if number.starts_with("-") { return :negative }
+  if number.has('e') { return :scientific }
+  if number.find_or_end('.') == 3 { :three_digits } else { :plain }
+}
+
 // Whether `value`, printed between these two parts of a question, would be read as some other
 // number. The parts are as she typed them, and may have ranges of their own.
 pub fn is_misread(before: Str, value: Str, after: Str) -> Bool {
   is_changed_by(outline(before), outline(value))
     or continues_a_number(outline(after))
-    or loses_its_sign(outline(value), outline(after))
+    or is_split_by_power(outline(value), outline(after))
 }
 
 // Whether a dash that follows this part of a question would be a minus sign.
@@ -43,9 +57,10 @@ fn continues_a_number(after: Str) -> Bool {
       and (starts_with_group(rest) or starts_with_fraction(rest))
 }
 
-// A power binds more tightly than a minus sign, so -3² isn't the square of -3.
-fn loses_its_sign(value: Str, after: Str) -> Bool {
-  value.starts_with("-") and after.trim_start().starts_with("^")
+// A power binds more tightly than a minus sign, so -3² isn't the square of -3. Nor is 1e9² that of
+// 1e9.
+fn is_split_by_power(value: Str, after: Str) -> Bool {
+  (value.starts_with("-") or value.has('e')) and after.trim_start().starts_with("^")
 }
 
 // A dash that follows a term is a hyphen or a subtraction, as in 5-8. Any other is a minus sign.

@@ -38,3 +38,15 @@ test "a neighboring range counts as a number, and a printed brace doesn't" {
 test "an invisible character separates nothing" {
   expect misreads(each("1\u{200b}#", "#\u{2060}0", "at -\u{2060}#"), "7")
 }
+
+test "a number is misread just where its shape's example is, and wherever a plain one is" {
+  number =
+    each("0", "70.0", "0.123", "277", "277.5", "2770", "-27", "-277", "2e9", "1.00e-5", "-2e9")
+  bits = ["", "1", "500", ".", ",", " ", "-", "e", "x", "^", "²", "/"]
+  for side in bits.flat_map(a => bits.map(b => "{a}{b}")) {
+    for text in ["{side}#", "#{side}"] {
+      expect misreads(text, number) == misreads(text, Shape.of(number).example)
+      if misreads(text, Shape.plain.example) { expect misreads(text, number) }
+    }
+  }
+}

@@ -41,6 +41,7 @@ type Solution { variables: List<Number>, steps: List<PrintedStep> = [] }
 
 pub type Rejection =
   | no_result(subject: Text, fault: Fault)
+  | misread(PrintedStep)
   | breaks_limit(limit: Text, terms: List<Number>, relations: List<Relation>)
   | too_close(Clash)
   | repeated
@@ -53,6 +54,7 @@ pub data Clash { part: Size, mistake: Text, wrong: Outcome, right: Outcome, is_s
 pub fn Rejection.title(self, exercise: Exercise) -> Text {
   match self {
     :no_result(subject, fault) => "{subject} {fault.message}"
+    :misread(step) => "{step.name} would be misread"
     :breaks_limit(limit, _, _) => "Breaks {limit}"
     :too_close(clash) => exercise.lettered(clash.part, "Too close to {clash.mistake}")
     :repeated => "Same values as another version"
@@ -71,6 +73,10 @@ pub fn Version.work_out(exercise: Exercise, values: [Text]) -> Version {
 
   Solution { variables, steps } = solve(exercise, values)
   answers = right_answers(exercise, variables)
+  for step in steps {
+    if exercise.question.misreads(step) { fail Rejection.misread(step) }
+  }
+
   check_limits(exercise, variables, answers)
 
   var parts = List<Results>()
@@ -91,9 +97,10 @@ pub fn Version.work_out(exercise: Exercise, values: [Text]) -> Version {
 pub spec fn is_good(exercise: Exercise, values: [Text]) -> Bool {
   opaque
 
-  Solution { variables, .. } = solve(exercise, values) catch _ { return false }
+  Solution { variables, steps } = solve(exercise, values) catch _ { return false }
   answers = right_answers(exercise, variables) catch _ { return false }
   answers.size == exercise.parts.size
+    and (every step in steps { not exercise.question.misreads(step) })
     and meets_limits(exercise, variables, answers)
     and every index, part in exercise.parts { is_fair(exercise, part, variables, answers[index]) }
 }
@@ -105,6 +112,7 @@ pub spec fn Version.is_right_for(self, exercise: Exercise) -> Bool {
   Solution { variables, .. } = solve(exercise, @values) catch _ { return false }
   answers = right_answers(exercise, variables) catch _ { return false }
   is_solution(exercise, @values, variables)
+    and (every step in @steps { not exercise.question.misreads(step) })
     and are_answers(exercise.parts, variables, answers)
     and meets_limits(exercise, variables, answers)
     and @parts.size == exercise.parts.size

@@ -150,6 +150,8 @@ fn are_alike(part: Part, a: Outcome, b: Outcome) -> Bool {
 pub fn explain(exercise: Exercise, rejection: Rejection) -> Text {
   match rejection {
     :no_result(..) | :repeated => "{rejection.title(exercise)}."
+    :misread(step) =>
+      "The text beside {step.text} changes how it's read, so put brackets around it."
     :breaks_limit(_, terms, relations) => {
       var comparison = in_detail(terms[0]), notes = ""
       for index, relation in relations {
