@@ -1,6 +1,6 @@
 #!/usr/bin/env python3
-"""Writes random exercises with parts, exports every version of each from the built program, and
-compares the key with what students would get from the printed questions, in Python's fractions."""
+"""Writes random exercises with parts and printed steps, exports every version of each from the built
+program, and compares the key with what students would get from the questions, in Python's fractions."""
 import itertools
 import re
 from collections import Counter, namedtuple
@@ -29,13 +29,15 @@ class Student(dict):
         return self[name]
 
     def works_out(self, name):
-        return self.exercise.formulas[name].value(self)
+        value, precision = self.exercise.formulas[name].value(self), self.exercise.printed.get(name)
+        return rounded(value, precision) if precision else value
 
 
 class Exercise:
     def __init__(self, precision, gap):
         self.precision, self.gap = precision, gap
         self.formulas, self.parts, self.limits, self.lines = {}, {}, [], []
+        self.printed = {}
 
     def names(self):
         return ["a", "b", *self.formulas]
@@ -44,6 +46,13 @@ class Exercise:
         name = f"s{len(self.formulas)}"
         self.formulas[name] = step
         self.lines.append(f"let {name} = {step.text}")
+
+    def add_printed_step(self, depth, precision):
+        """Adds a random step that no answer leads to."""
+        names = [name for name in self.names() if not self.parts.keys() & {name, *self.sources(name)}]
+        self.add_step(formula(names, depth))
+        self.printed[self.names()[-1]] = precision or self.precision
+        self.lines[-1] += ", round %d %s" % precision if precision else ""
 
     def add_answer(self, answer, precision=None, gap=None):
         name, letter = f"y{len(self.formulas)}", f"({ascii_lowercase[len(self.parts)]})"
@@ -64,6 +73,7 @@ class Exercise:
 
     def text(self):
         question = "Take {a = 1 to 5}, then {b = -0.75 to 4.5 step 1.75}."
+        question += "".join(f" Here {name} is {{{name}}}." for name in reversed(self.printed))
         return "\n".join([question, "---", *self.lines, "round %d %s" % self.precision, f"gap {self.gap}"])
 
     def sources(self, name):
@@ -129,9 +139,11 @@ class Exercise:
         return lines
 
 
-def random_exercise():
+def random_exercise(prints_steps):
     exercise = Exercise(rng.choice(PRECISIONS), rng.choice(GAPS))
     for _ in range(rng.randint(2, 5)):
+        if prints_steps:
+            exercise.add_printed_step(rng.randint(1, 2), rng.choice([None, *PRECISIONS]))
         exercise.add_answer(
             formula(exercise.names(), rng.randint(1, 2)),
             rng.choice([None, rng.choice(PRECISIONS)]),
@@ -168,6 +180,15 @@ def read_entry(lines):
     return entry
 
 
+def check_steps(exercise, values, page, heading):
+    """The page and the key have the same text for each step, and it's the right number."""
+    on_page = re.findall(r"Here (\w+) is (\S+)\.", page)[::-1]
+    assert re.findall(r"(s\d+)=([^,]+)", heading) == on_page, (page, heading)
+    student = Student(exercise, dict(zip("ab", values)))
+    expected = [(name, student[name]) for name in exercise.printed]
+    assert [(name, Fraction(text)) for name, text in on_page] == expected, (exercise.text(), page)
+
+
 def mark(name, exercise):
     """Returns the label of every line in the key."""
     good = {values: entry for values in VALUES if (entry := exercise.entry(*values))}
@@ -184,13 +205,16 @@ def mark(name, exercise):
         values = tuple(map(Fraction, re.search(r"Take (\S+), then (\S+)\.", question.read_text()).groups()))
         found = read_entry(entry.splitlines()[1:])
         assert list(found.items()) == list(good.pop(values, {}).items()), (exercise.text(), entry)
+        check_steps(exercise, values, question.read_text(), entry.splitlines()[0])
         labels += [label for section in found.values() for _, label in section]
     return labels
 
 
 assert mark("longest", longest_exercise()).count("Right answer") == 26 * len(VALUES)
 
-labels = [label for number in range(200) for label in mark(f"exercise{number}", random_exercise())]
-kinds = Counter(kind for kind in ("Also right", "Wrong:", "Wrong, carried", "too close") for label in labels if kind in label)
-print(kinds)
-assert len(kinds) == 4 and min(kinds.values()) > 100
+for prints_steps in (False, True):
+    names = [f"{'steps' if prints_steps else 'exercise'}{number}" for number in range(200)]
+    labels = [label for name in names for label in mark(name, random_exercise(prints_steps))]
+    kinds = Counter(kind for kind in ("Also right", "Wrong:", "Wrong, carried", "too close") for label in labels if kind in label)
+    print(kinds)
+    assert len(kinds) == 4 and min(kinds.values()) > 100
