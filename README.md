@@ -36,6 +36,19 @@ Formulas have `+ - * / ^`, `pi`, and the functions that F1 lists. They can use a
 | `gap 5%` | A mistake's result has to be further than this from the answer. `gap 0.5` is in the answer's unit |
 | `seed 1` | The same text always gives the same versions, so change this for others |
 
+## Printing a step
+    A pipe of radius {r = 20} mm has {t = 10 to 20 step 5} mm of insulation, so it's {D} mm across.
+    The air is at {Ta = 22} °C ({F} °F). …
+    ---
+    let F = Ta * 9 / 5 + 32, round 0 places
+    let D = 2 * (r + t)
+
+A name in braces can be that of a `let` step, anywhere in the question and as often as you like. It's printed as the key prints results, with the exercise's rounding unless its line ends with its own. In the key and on the screen, printed steps follow a version's values, in the order of their lines: `r=20, t=15, Ta=22, F=72, D=70.0`.
+
+- **Formulas and limits get a printed step as students see it.** Above, F is 72 and not 71.6. A student who works the step out again, and doesn't round it, may get a slightly different result, so print enough digits.
+- You can't print an answer, or a step that depends on one. Nor can you round a step that isn't printed, or give any step a gap.
+- A step is refused where students would read another number, as in `-{D}` or `1,{D}`. If only some of its numbers would be misread, as a negative one is in `{D}²`, those versions are rejected. Write `({D})²` to keep them.
+
 ## Questions with parts
     answer R = L / 100 / (k * A) [K/W], round 2 figures
     mistake Forgot the area: L / 100 / k
@@ -46,7 +59,7 @@ An exercise can have up to 26 answers, which are parts (a), (b) and so on, as in
 
 Later lines get an earlier answer unrounded. Limits have to hold with all the right answers unrounded, and with all of them as the key prints them.
 
-Each part is also worked a second way, in which every answer is rounded before a later line uses it. Steps aren't rounded, and limits don't apply. If that prints differently, the key lists it as also right.
+Each part is also worked a second way, in which every answer is rounded before a later line uses it. Steps aren't rounded unless they're printed, and limits don't apply. If that prints differently, the key lists it as also right.
 
 If a part's formula names an earlier answer, directly or through other lines, each of that part's own mistakes is carried into it, unrounded and one at a time. A version is rejected unless every wrong result, own or carried, is beyond the gap from both the right answer and the second way's result, and all of them can be calculated.
 
@@ -71,6 +84,8 @@ Each export is a new folder, such as `exports/wall-1`, so an earlier key is neve
 
 Each set has a code of six capitals or digits, without 0, O, 1 or I. A page begins like `wall-1 (set K7M2QX), version 01`, and its key like `Key to wall-1 (set K7M2QX)`, so compare the codes before you mark. The code depends only on the printed questions and the key's entries, in order, so the same set always gets the same one. Two different sets can share a code by chance, about once in a billion pairs.
 
+Ctrl-X exports the text as it was when you pressed it. If the search is long, you can go on typing, and your text is saved as at any other time. Quitting waits for the export, and closing the terminal drops it. Once the search is over, keys wait while the key and the pages are written.
+
 If there are too few good versions, the screen and the top of the key say how many are missing. With up to 100,000 combinations of values, all are tried before that's reported. With more, 100,000 are drawn at random, and the report says that others may exist.
 
 ## When the text can't be saved
@@ -81,7 +96,7 @@ If the program ends with text that it can't save, whether you quit, close the te
 Text that isn't saved can still be lost:
 - in a power cut, a crash or a `kill -9`
 - if you close the terminal when the new file can't be written either, as on a full disk or in a folder that you may not change
-- if the program is still busy 5 seconds after the terminal closes or SIGTERM arrives, as with a stalled disk, or Ctrl-X on very slow formulas or a long search with many parts
+- if the program is still busy 5 seconds after the terminal closes or SIGTERM arrives, as with a stalled disk
 
 The program may change any file that you may, since package.stet says `may edit anything`. Text that can't be saved has to go beside the exercise, wherever that is, and package.stet has no way to name an argument's folder. Allowing only the working folder would lose the text of an exercise outside it. It's proved that only saving, putting text aside and exporting write files.
 

@@ -9,10 +9,14 @@ const question_entries = [
   Entry { sample: `{L = 10 to 40 step 5}`, meaning: "a range" },
   Entry { sample: `{k = 0.50 to 0.90}`, meaning: "steps by its last decimal place" },
   Entry { sample: `{g = 9.81}  {L}  {{`, meaning: "a fixed value, L again, a brace" },
+  Entry { sample: `{d}`, meaning: "prints step d, and later lines use that" },
 ]
 
 const statement_entries = [
-  Entry { sample: "let d = L / 100", meaning: "a step for the lines below" },
+  Entry {
+    sample: "let d = L / 100, round 2 places",
+    meaning: "a step; round it only if it's printed",
+  },
   Entry { sample: "answer q = k * 50 / d [W/m²]", meaning: "the solution and its unit" },
   Entry {
     sample: "answer T = q / 9, round 1 place",
@@ -38,9 +42,8 @@ pub fn show() -> Bool {
     ui.text(
       "Answers are parts (a), (b) and so on. A mistake belongs to the answer above it, and is carried into the parts that use that answer."
     )
-    ui.text("Ctrl-R turns the next number into a range, and Ctrl-X exports.")
-    ui.text("Tab moves between the text, the samples and their details.")
-    ui.text("Ctrl-Z undoes, and Alt-Z redoes. The text is saved as you type.")
+    ui.text("Ctrl-R makes the next number a range. Tab visits the samples and details.")
+    ui.text("Ctrl-X exports, Ctrl-Z undoes, Alt-Z redoes. Text is saved as you type.")
     if ui.is_pressed(:escape) or ui.is_pressed(:function(1)) { is_closed = true }
 
     // If nothing took this key, it would suspend the program.

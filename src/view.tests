@@ -304,6 +304,8 @@ test "an empty exercise points to the help, which fits a small screen and takes 
   screen = editor.press("\x1bOPabc")
   expect screen.contains("In the question") and screen.contains("saved as you type")
   expect screen.contains("with its own round or gap") and screen.contains("Answers are parts")
+  expect screen.contains("prints step d, and later lines use that")
+  expect screen.contains("round it only if it's printed") and not screen.contains("…")
   expect not editor.press("\x1b").contains("In the question") and editor.app.area.text() == ""
 }
 
