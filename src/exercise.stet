@@ -142,6 +142,10 @@ pub fn find_divider(text: Str) -> Size? {
 }
 
 pub fn Exercise.parse(text: Str) -> Exercise {
+  claim if succeeds {
+    every mention in result.question.mentions { result.gives_nothing_away(mention.name) }
+  }
+
   divider = find_divider(text)
   end = divider else text.size
   question = Question.parse(text[..end], names_defined_in(text[end..])) catch e {
@@ -187,7 +191,17 @@ fn names_defined_in(statements: Str) -> List<Text> {
   })
 }
 
+// Whether a line has this name, and no answer is that line or among those that lead to it.
+spec fn Exercise.gives_nothing_away(self, name: [u8]) -> Bool {
+  first = @question.ranges.size
+  index = @quantities.find_where(quantity => quantity.name == name) else return false
+  leading = dependence.needs_of(first + index, @quantities, first)
+  every part in @parts { leading.get(part.position) == false }
+}
+
 fn Exercise.refuse_giveaway(self, mention: Mention) {
+  claim succeeds == @gives_nothing_away(mention.name)
+
   index = @quantities.find_where(quantity => quantity.name == mention.name)
     else panic("the question names only what a line defines")
   first = @question.ranges.size

@@ -197,20 +197,28 @@ pub fn Question.parse(text: Str, below: [Text] = []) -> Question {
       source = question.read_value(input, below)
       inside = input.eat_until('}')
       if not input.eat(`}`) { panic("a value that was read has its closing brace") }
-      (before, after) = (text[..start], text[input.offset()..])
-      is_misread = match source {
-        :range(position) => question.ranges[position].can_be_misread(before, after)
-        :step(name) => {
-          misread = Shape.all.filter(shape => reading.is_misread(before, shape.example, after))
-          question.mentions.push(Mention { name, offset: start, misread })
-          misread.has(:plain)
-        }
+      if not question.admit(source, text[..start], text[input.offset()..]) {
+        fail input.error_at(start, misread_message)
       }
 
-      if is_misread { fail input.error_at(start, misread_message) }
       question.pieces.push(:value(source, inside))
     } else {
       fail input.error(`this } closes nothing (write }} to print one)`)
+    }
+  }
+}
+
+// Returns whether this range or step may stand between these two parts of the question, and notes
+// the place if it's a step.
+fn Question.admit(edit self, source: Source, before: Str, after: Str) -> Bool {
+  claim @pieces == old @pieces and @ranges == old @ranges
+
+  match source {
+    :range(position) => not @ranges[position].can_be_misread(before, after)
+    :step(name) => {
+      misread = Shape.all.filter(shape => reading.is_misread(before, shape.example, after))
+      @mentions.push(Mention { name, offset: before.size, misread })
+      not misread.has(:plain)
     }
   }
 }

@@ -112,6 +112,7 @@ pub spec fn Version.is_right_for(self, exercise: Exercise) -> Bool {
   Solution { variables, .. } = solve(exercise, @values) catch _ { return false }
   answers = right_answers(exercise, variables) catch _ { return false }
   is_solution(exercise, @values, variables)
+    and lists_steps(exercise.quantities, variables[@values.size..], @steps)
     and (every step in @steps { not exercise.question.misreads(step) })
     and are_answers(exercise.parts, variables, answers)
     and meets_limits(exercise, variables, answers)
@@ -190,6 +191,21 @@ spec fn is_solution(exercise: Exercise, values: [Text], variables: [Number]) -> 
     }
 }
 
+// Whether `steps` has just the printed ones among these quantities, in order, and each text spells
+// exactly the number that the formulas were given for it.
+spec fn lists_steps(quantities: [Quantity], numbers: [Number], steps: [PrintedStep]) -> Bool {
+  quantity = quantities.last() else return steps.size == 0
+  number = numbers.last() else return false
+  (earlier, earlier_numbers) = (quantities[..quantities.size - 1], numbers[..numbers.size - 1])
+  if quantity.printed_to is none { return lists_steps(earlier, earlier_numbers, steps) }
+
+  step = steps.last() else return false
+  step.name == quantity.name
+    and number is :exact(fraction)
+    and spelling.spells(step.text, fraction.top(), fraction.bottom())
+    and lists_steps(earlier, earlier_numbers, steps[..steps.size - 1])
+}
+
 spec fn is_spelled(text: [u8], number: Number) -> Bool {
   if spelling.read_plain(text) is some(written) { number.is_ratio(written.top(), written.bottom()) }
 }
@@ -246,9 +262,19 @@ spec fn is_link_met(limit: Limit, index: Int, variables: [Number]) -> Bool {
 // Returns the question's values as numbers, followed by each quantity.
 fn solve(exercise: Exercise, values: [Text]) -> Solution {
   claim if succeeds { is_solution(exercise, values, result.variables) }
+  claim if succeeds {
+    lists_steps(exercise.quantities, result.variables[values.size..], result.steps)
+  }
 
   var solution = Solution.new(values)
-  for quantity in exercise.quantities {
+  for at, quantity in exercise.quantities {
+    invariant solution.variables.size == values.size + at
+    invariant lists_steps(
+      exercise.quantities[..at],
+      solution.variables[values.size..],
+      solution.steps,
+    )
+
     position = solution.variables.size
     solution.add(quantity) catch fault {
       index = exercise.part_at(position) else fail Rejection.no_result(quantity.name, fault)
