@@ -29,7 +29,7 @@
 - When limits are checked against the key, each answer is replaced by the one that's printed, and steps keep their values. They don't follow the rounded answers.
 - An also-right result may be far from the right answer, since limits don't apply to it. A small difference of two rounded answers can even be 0, or have the other sign.
 - A printed step is its rounded number for every later line, limit and mistake. One that can't be rounded, such as a float with too large an error, rejects its version.
-- A printed step depends on every answer that it names, directly or through other lines, even in `0 * q`. That refusal gives the line of the question where it's printed. A step that only happens to equal an answer isn't refused.
+- A printed step depends on every answer that it names, directly or through other lines, even in `0 * q`. That refusal gives the line of the question where it's printed, once the other lines have no problem. A step that only happens to equal an answer isn't refused.
 - A printed step is refused wherever every range would be. Where only some numbers would be misread, just those versions are rejected: a negative one after a word or before a power, one with an exponent before a power, and one with three whole digits after a number and a space.
 - The default gap is 5% of the right answer. Against the result from rounded answers, it's 5% of that result, and has to be there even if that prints the same as the right answer.
 - A part depends on every answer that it names, even one that has no effect, as in `0 * R`. Only the lines that lead to a part are worked out again from rounded answers or a carried mistake, so no other step can reject a version that way.
@@ -45,7 +45,7 @@
 - Multiplication has to be written with `*`, and `log` is refused in favor of `ln` or `log10`.
 - Only the first problem in the text is shown, and nothing is sampled or exported until it's mended. Two mistakes of one part can't have one name.
 - Ctrl-R proposes about a quarter either way, and keeps the number's sign. It skips numbers in words, such as CO2 and s^-1. It refuses one with commas, and one whose range would be refused, such as either part of 5.67e-8. If another number follows, a refusal moves the cursor just past the refused one, with its exponent, groups of digits or fraction.
-- Ctrl-X exports the text as it was at that key. During a long search she can go on typing, the text is saved as usual, and further exports wait their turn. Quitting saves, finishes them and prints how they went. Closing the terminal or a signal drops them.
+- Ctrl-X exports the text as it was at that key. During a long search she can go on typing, the text is saved as usual, and further exports wait their turn. Quitting saves, finishes them and prints how they went. Closing the terminal or a signal drops them, and may leave a hidden, unfinished folder that the next export removes.
 - A short set is exported, with its shortage stated on the screen and at the top of the key. An empty set isn't.
 - An export's number follows those in the exports folder, so `wall-1` comes back if it's moved away. Only the code tells the two sets apart.
 - If another program changes the file, it isn't overwritten until Ctrl-S is pressed after the warning. After a save fails, the text counts as unsaved until one succeeds, even if the edit is undone. The exception is a read-only file that's read again and found to hold her text, which takes up to a second. A save waits up to 2 s for another editor's.

@@ -122,6 +122,13 @@ pub fn App.export_more(edit self, places: Places) -> Notice? {
   claim never uses storage.export except [write_export]
   claim before write_export(_, _, written, _) { written == old @exports[0].source }
 
+  // An export keeps its text and its turn until there's an outcome to tell her of.
+  spec finished = if result is none { 0 } else { 1 }
+  claim @exports.size == old @exports.size - finished
+  claim every index, waiting in @exports {
+    waiting.source == (old @exports)[index + finished].source
+  }
+
   source = @exports[0].source
   var search = @exports[0].search
   run_slice(edit search, max_tries)
