@@ -84,7 +84,7 @@ Each export is a new folder, such as `exports/wall-1`, so an earlier key is neve
 
 Each set has a code of six capitals or digits, without 0, O, 1 or I. A page begins like `wall-1 (set K7M2QX), version 01`, and its key like `Key to wall-1 (set K7M2QX)`, so compare the codes before you mark. The code depends only on the printed questions and the key's entries, in order, so the same set always gets the same one. Two different sets can share a code by chance, about once in a billion pairs.
 
-Ctrl-X exports the text as it was when you pressed it. If the search is long, you can go on typing, and your text is saved as at any other time. Quitting waits for the export, and closing the terminal drops it. Once the search is over, keys wait while the key and the pages are written.
+Ctrl-X exports the text as it was when you pressed it. If the search is long, you can go on typing, and your text is saved as at any other time. Quitting waits for the export, and closing the terminal drops it. A search looks at the keyboard 20 times a second. Once it's over, keys wait while the key and the pages are written, and one that hasn't reached the screen can't be saved.
 
 If there are too few good versions, the screen and the top of the key say how many are missing. With up to 100,000 combinations of values, all are tried before that's reported. With more, 100,000 are drawn at random, and the report says that others may exist.
 

@@ -14,7 +14,7 @@ fn tries_per_slice(exercise: Exercise) -> Size { min(250, 2500 / exercise.parts.
 
 // However slow the formulas are, a slice ends after this long, so keys and signals are seen in
 // time.
-const max_slice_time = 100ms
+const max_slice_time = 50ms
 
 pub type Samples = search(Frozen<Search>) | problem(Problem)
 

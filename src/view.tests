@@ -254,7 +254,7 @@ const long_search = `Take {x = 1 to 300}.` + "\n---\nanswer y = x\nlimit x > 295
 fn slow_clock() -> FakeClock { FakeClock { step: 10 } }
 
 test "slow formulas are sampled in shorter slices" with Clock = slow_clock() {
-  expect open(long_search).press("").contains("so far, in 10 tries")
+  expect open(long_search).press("").contains("so far, in 5 tries")
 }
 
 fn Editor.wait_for_exports(edit self) -> Text {
@@ -270,7 +270,7 @@ test "the screen follows a long export's search, and then says how it went"
     with Clock = slow_clock() {
   var editor = open(long_search)
   screen = editor.press("\x18")
-  expect screen.contains("Exporting") and screen.contains("so far, in 20 tries")
+  expect screen.contains("Exporting") and screen.contains("so far, in 10 tries")
 
   finished = editor.wait_for_exports()
   expect finished.contains("Exported to exports/wall-1. 15 short: only 5 of 20")
