@@ -101,27 +101,34 @@ Text that isn't saved can still be lost:
 The program may change any file that you may, since package.stet says `may edit anything`. Text that can't be saved has to go beside the exercise, wherever that is, and package.stet has no way to name an argument's folder. Allowing only the working folder would lose the text of an exercise outside it. It's proved that only saving, putting text aside and exporting write files.
 
 ## What's proved, and what's tested
-The proofs start from the exercise as the program read it, and end at the text that's handed over to be written. They cover the calls that finish, so they don't rule out a crash. The numbers here are those of the rules in NOTES.md.
+The proofs start from the exercise as the program read it, and end at the text that's handed over to be written. They cover the calls that finish, so they don't rule out a crash. These jobs are only tested, and a slip in one could break several rules:
+- **Reading the exercise:** its ranges, formulas, limits and settings, what each name means, which rounding and gap each line gets, and which mistakes and lines go with each part.
+- **Evaluating a formula,** apart from the exact arithmetic under "Formulas" below. That includes the error bound of a root, a logarithm or the like, and how such a number is rounded.
+- **The screen and the disk:** what's shown, what each key does, and the bytes that reach a file.
+
+The numbers here are those of the rules in NOTES.md.
 
 | Rule | What's proved | Where the proof stops |
 |-|-|-|
-| 1. The key follows from the printed numbers | Each value is one of its range's, and is printed where a range stood, with the words around it unchanged, but for doubled braces and space at the ends. The formulas are given the number that it spells. The same goes for a printed step, whose number is its formula's result, rounded. A fraction is rounded correctly, and the key's text spells the rounded number. | Which range or step a name in braces means, which rounding a step gets, and whether the text beside a number changes how it's read, are only tested. So is rounding a root or the like. |
-| 2. The limits hold | Each version is checked, and none is kept unless it meets every limit, with all the answers unrounded, and with all as the key prints them. Fractions are compared exactly. Other numbers have to differ by more than their error bounds, or else be known to 12 figures, and then count as equal. | Reading the limits and evaluating their terms are only tested. |
-| 3. No mistake is close to the answer | Each version is checked, and none is kept unless every wrong result is beyond the gap, with either, both or neither of it and the answer rounded. That's stated apart from the code, as an inequality on whole numbers. | Before rounding, a root or the like is compared in floats, allowing for its error bound. That the bound is right is only tested. |
+| 1. The key follows from the printed numbers | Each value is one of its range's. Values and printed steps appear where their braces stood, and the formulas get just the numbers that are printed. A printed step is its formula's result, rounded. The rest of the question is unchanged, but for doubled braces and space at the ends. Fractions are rounded correctly, and the key prints the rounded number. | Whether the text beside a number changes how it's read is only tested. A student who works a printed step out again, unrounded, isn't covered. |
+| 2. The limits hold | No version is kept unless it meets every limit, with all the answers unrounded, and with all as the key prints them. Fractions are compared exactly. Other numbers have to differ by more than their error bounds, or else be known to 12 figures, and then count as equal. | Limits don't apply to an also-right result. |
+| 3. No mistake is close to the answer | No version is kept unless every wrong result is beyond the gap from the right answer, whether either, both or neither is rounded. Fractions are compared exactly, and other numbers with their error bounds counted against them. | In a later part, this covers only a mistake that's made with unrounded earlier answers. See rule 12. |
 | 4. No two versions are the same | No two share all their values. | |
-| 5. A shortage is reported | A version is rejected only if it's a repeat, breaks rule 2, 3 or 12, has a step that would be misread, or has no result. The summary of a short set ends in "More may exist" unless every good version was kept, and ends in "Every combination of values was tried" only if they all were. A search gives up only after 100,000 tries, among more combinations than that. The summary of a short set starts with the right number missing, and is at the top of the key. Every sample is kept or counted as rejected. | Whether a formula has a result, whether that's small enough to round, and whether a step would be misread, are only tested. So are the reason given for a rejection and the summary on the screen. |
-| 6. The key matches the questions | Each version has one page and one entry in the key, under the same number, and there are no others. The entry has that version's values and, for each part, its answer, the second way's result unless that prints the same, and each wrong result beside the mistake that gave it and any part that it was carried from. | The note that two mistakes look alike, each part's letter and title, the rest of the key's heading, and writing the files are only tested. |
-| 7. Nothing is lost | After an automatic save, a save of the current text succeeded, or the file was found to hold it, or a problem is recorded. The check for another program's change is only skipped after one was found, and the warning then goes only if the current text was saved. When the editor closes, the text is saved, or else all of it is handed over to be put aside. An export never asks to replace a folder, and only saving, putting aside and exporting write files. | That check itself, the bytes that a save writes, showing the warning, when saves happen, that every way of ending closes the editor, and what survives a crash, a power cut or a failing disk are only tested, on a simulated machine. |
+| 5. A shortage is reported | The top of a short set's key says how many versions are missing. It says "Every combination of values was tried" only if every good version was kept, and "More may exist" if any was missed. A search gives up only after 100,000 tries, among more combinations than that. Every sample is kept or counted as rejected. It's rejected only if it's a repeat, breaks rule 2, 3 or 12, has a step that would be misread, or has no result. | Deciding that a formula has no result that can be printed, and the reason given for a rejection, are only tested. Nothing is proved of the message on the screen. |
+| 6. The key matches the questions | Each version has one page and one entry in the key, under the same number, and there are no others. The entry has that version's values. For each part, it has the right answer, any also-right result, and each wrong result beside its mistake and any part that it was carried from. | The note that two mistakes look alike, each part's letter and title, and the rest of the key's heading are only tested. |
+| 7. Nothing is lost | After an automatic save, the text has been saved, or was found in the file already, or a problem is recorded. A save skips the check for another program's change only after one was found, and the warning then goes only if the text was saved. When the editor closes, the text has been saved, or else all of it is handed over to be put aside. An export never asks to replace a folder, and only saving, putting aside and exporting write files. | This covers only typing that has reached the editor. Noticing another program's change, when saves happen, that every way of ending closes the editor, and what survives a crash, a power cut or a failing disk are only tested, on a simulated machine. |
 | 8. A page has its key's code | Every page and the key have one title. Its code is worked out from the questions on those pages and the entries in that key, and from nothing else. | The form of the code, and that different sets get different codes, are only tested. |
-| 9. Putting text aside replaces nothing | It's only ever written by a call that refuses a name that's taken. | The file's name and number, and naming it on the screen, are only tested. On a disk with neither hard links nor a rename that refuses a taken name, a file made in the same instant could be replaced. |
-| 10. A read-only exercise isn't changed | Every save, even by Ctrl-S, first looks at the file's permissions, and goes on only if someone may write it or it's missing. | The message on the screen is only tested. A file that's made read-only while a save is under way isn't noticed by that save. |
-| 11. Going on from rounded answers is right | In every version, a part that depends on an earlier one has a second result. It comes from working down the lines that lead to the part, with each answer rounded by its own part's setting and only printed steps rounded. The key has it, as the right answer or as also right. The lines that are found to lead to a part are just those that it names, directly or through others. | Listing the names in one formula, and that no other line could affect the part, are only tested. |
-| 12. No mistake, own or carried, is close to a right result | A part lists every mistake of its own, and of each earlier part that it depends on. A carried result comes from putting the mistake's unrounded result in place of the earlier answer, and working down from there. No version is kept unless each wrong result is beyond the part's gap from both the right answer and the second way's result, as in rule 3. | Which answer a mistake belongs to, which rounding and gap a part gets, the order of its mistakes, and putting the parts together as the exercise is read are only tested. |
-| 13. A printed step reads the same everywhere | A version has one text for each printed step, in the order of their lines. Its page is filled in from those texts by name, and its entry in the key lists them after the values. | The screen, which uses the same two functions, is only tested. So is that no two lines have one name. |
-| 14. Closing during a search loses nothing | Just what's proved for rule 7. | That a search stops in time for the editor to close is only tested, on a real terminal. |
+| 9. Putting text aside replaces nothing | It's only ever written in a way that refuses a name that's taken. | The file's name and number are only tested. On a disk with neither hard links nor a rename that refuses a taken name, a file made in the same instant could be replaced. |
+| 10. A read-only exercise isn't changed | Every save, even by Ctrl-S, first looks at the file's permissions, and goes on only if someone may write it or it's missing. | A file that's made read-only while a save is under way isn't noticed by that save. |
+| 11. Going on from rounded answers is right | A part that depends on an earlier one is also worked out with each earlier answer rounded as the key prints it. Only printed steps are rounded on the way. The key has that result, as the right answer or as also right. | Only the lines that the part names, directly or through others, are worked out again. That no other line could affect it is only tested. |
+| 12. No mistake, own or carried, is close to a right result | A part lists every mistake of its own, and of each earlier part that it depends on. A carried result comes from putting the mistake's unrounded result in place of the earlier answer, and working down from there. No version is kept unless each of these wrong results is beyond the part's gap from both the right answer and the result from rounded answers, as in rule 3. | **Mistakes are worked out only from unrounded answers.** A student who goes on from a rounded answer, and also makes a listed mistake, can get a result that the key calls right. The order of a part's mistakes is only tested. |
+| 13. A printed step reads the same everywhere | A version has one text for each printed step. Its page and its entry in the key both use that text, and the key lists the steps after the values, in the order of their lines. | That the screen shows the same text is only tested. |
+| 14. Closing during a search loses nothing | When the editor closes, its text is saved or handed over to be put aside, as in rule 7. | That a search stops in time for that is only tested, on a real terminal. Keys that haven't reached the screen are lost, as "Exporting" explains. |
 
-**Giving the answer away.** An exercise is accepted only if no name that its question prints is an answer, or a step that an answer leads to. That's proved of the names that were found in the question, and finding them is only tested.
+**Giving the answer away.** An exercise is accepted only if its question prints no answer, and no step that's worked out from one. Finding the names in the question and in each formula is only tested. A printed step may still equal an answer, as in `answer a = D`.
 
-**Formulas.** Each of `+ - * /` on two fractions is proved to give the exact result, if it gives one and no number in it reaches 1,000 bits. So is `^`, whenever its result is kept as a fraction. Reading a formula, choosing and ordering those operations, the functions, and arithmetic on floats, with its error bounds, are only tested. The claims above use the program's own evaluation, so they would share a slip in it.
+**Formulas.** Each of `+ - * /` on two fractions is proved to give the exact result, if it gives one and no number in it reaches 1,000 bits, which is about 300 digits. So is `^`, whenever its result is kept as a fraction. Choosing and ordering those operations, the functions, and arithmetic on floats are only tested. The rules above are proved of the program's own evaluation, so they would share a slip in it.
 
-**Also only tested:** reading the settings, Ctrl-R, that an export's versions come from the text as it was at Ctrl-X, and the screen. Two scripts mark the built program's exports with Python's fractions, from the printed questions. One has every good version of a wall with 96,075 combinations, and the other has 200 random exercises. A third marks 200 that have roots, logarithms and the like, to 150 figures. A fourth marks 400 with parts, half of them with printed steps, and one with 26. Two more end the built program on a real terminal, while it can't save or during a long Ctrl-X, and look for the text.
+**Also only tested:** Ctrl-R, and that an export's versions come from the text as it was at Ctrl-X.
+
+**Tests of the built program.** Two scripts mark its exports with Python's fractions, from the printed questions. One has every good version of a wall with 96,075 combinations, and the other has 200 random exercises. A third marks 200 that have roots, logarithms and the like, to 150 figures. A fourth marks 400 with parts, half of them with printed steps, and one with 26. Two more end it on a real terminal, while it can't save or during a long Ctrl-X, and look for the text.
