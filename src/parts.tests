@@ -4,6 +4,8 @@ import ./handout
 import ./search { Search, max_tries }
 import ./wording
 
+const example: Str = embed "../examples/parts.txt"
+
 const wall = """
   A wall is \{L = 35} cm thick, has an area of \{A = 4.0} m² and conducts \{k = 0.72} W/(m·K). Its faces are at \{Ti = 120} °C and \{To = 15} °C. Find (a) its resistance, (b) the heat loss and (c) the temperature \{x = 10} cm from the hot face.
   ---
@@ -107,4 +109,69 @@ test "the note on lookalikes says where a carried one came from" {
   )
 
   expect Exercise.parse(wall.replace("answer Q", "{again}answer Q")) fails _
+}
+
+// The results in the key's entries, without the space that lines them up.
+fn results_in_key(text: Str) -> List<Text> {
+  key(text).lines().filter(line => line.starts_with("    ")).map(line => copy line.trim())
+}
+
+test "a mistake that's made from a rounded answer can't give the right answer" {
+  text = """
+    R is \{a = 3} / \{b = 20} K/W. The faces are at \{Ti = 80} and \{To = 20} °C.
+    ---
+    answer R = a / b [K/W], round 1 figure
+    answer Q = (Ti - To) / R [W]
+    mistake Forgot To: Ti / R
+    versions 1
+    """
+
+  expect rejection(text)
+    == (
+      `(b) Too close to "Forgot To", from rounded answers`,
+      "The mistake gives 400 W and the answer is 400 W, within the gap of 5%.",
+    )
+
+  expect results_in_key(text.replace("1 figure", "2 figures"))
+    == ["0.15 K/W  Right answer", "400 W  Right answer", "533 W  Wrong: Forgot To"]
+}
+
+test "nor can a mistake that's rounded and then carried" {
+  text = """
+    Take \{a = 1.04} and \{b = 1.12}.
+    ---
+    answer x = a, round 1 place, gap 0
+    mistake Used b: b
+    answer y = 100 * x, gap 7
+    versions 1
+    """
+
+  expect rejection(text)?.0 == `(b) Too close to "Used b", carried from (a), from rounded answers`
+  expect results_in_key(text.replace("gap 7", "gap 5"))[2..] == [
+    "104  Right answer",
+    "100  Also right, from rounded answers",
+    "112  Wrong, carried from (a): Used b",
+  ]
+}
+
+// The values of the example's versions in set ZB5SCL.
+const earlier_set = """
+  35 4.0 0.72 120 28 6, 20 3.5 0.72 135 38 15, 20 2.0 0.72 130 25 8,
+  20 5.5 0.72 120 26 7, 30 4.5 0.72 125 20 10, 40 3.5 0.72 145 36 15,
+  40 3.0 0.72 100 21 13, 35 5.0 0.72 180 23 15, 30 5.5 0.72 175 6 11,
+  30 5.5 0.72 130 28 10, 25 4.0 0.72 165 34 13, 30 4.5 0.72 135 6 5,
+  25 3.0 0.72 140 5 7, 25 3.0 0.72 160 29 12, 30 3.0 0.72 160 19 7,
+  40 2.0 0.72 135 15 6, 20 4.0 0.72 155 5 5, 30 5.0 0.72 80 34 14,
+  30 3.5 0.72 175 9 10, 35 3.0 0.72 145 33 7, 20 5.0 0.72 140 30 5,
+  30 2.0 0.72 100 6 13, 30 5.5 0.72 90 14 11, 35 3.5 0.72 180 22 13,
+  20 5.5 0.72 145 19 8, 20 2.5 0.72 85 13 12, 30 2.0 0.72 145 12 11,
+  35 4.5 0.72 105 25 15, 25 3.5 0.72 165 24 15, 30 5.5 0.72 180 33 8
+  """
+
+test "the example loses only the version where a mistake from a rounded answer is nearly right" {
+  kept = finished(example).batch.versions.map(version => version.values.join(" "))
+  expect kept.size == 30
+  for values in earlier_set.split(',') {
+    expect kept.has(values.trim()) == (values.trim() != "25 3.0 0.72 140 5 7")
+  }
 }
