@@ -8,13 +8,16 @@ from fractions import Fraction
 from string import ascii_lowercase
 
 from editor import export
-from formulas import RELATIONS, SUM, Formula, formula, rng, rounded
+from formulas import PRODUCT, RELATIONS, SUM, Formula, formula, rng, rounded
 
 GAPS = ["0%", "1%", "5%", "0", "0.5"]
 PRECISIONS = [(1, "figure"), (2, "figures"), (4, "figures"), (0, "places"), (2, "places")]
 VALUES = list(itertools.product(map(Fraction, range(1, 6)), [Fraction(n, 4) for n in (-3, 4, 11, 18)]))
 
 Part = namedtuple("Part", "letter precision gap mistakes")
+
+# How many versions would misjudge only a student who rounds in some other way than the key.
+misjudged = Counter()
 
 
 class Student(dict):
@@ -102,6 +105,19 @@ class Exercise:
     def as_written(self, name, value):
         return rounded(value, self.parts[name].precision) if name in self.parts else value
 
+    def slips_after_rounding(self, name, values):
+        """What each listed mistake gives in this part, for a student who rounds every earlier answer."""
+        results = []
+        for source, part in self.parts.items():
+            student = Student(self, values, lambda line, value: value if line == source else self.as_written(line, value))
+            for mistake in part.mistakes.values():
+                if source == name:
+                    results.append(mistake.value(student))
+                elif source in self.sources(name):
+                    written = {**values, source: self.as_written(source, mistake.value(student))}
+                    results.append(Student(self, written, self.as_written).works_out(name))
+        return results
+
     def section(self, name, values, exact):
         part = self.parts[name]
         right, second = exact[name], Student(self, values, self.as_written).works_out(name)
@@ -114,7 +130,9 @@ class Exercise:
                 student = Student(self, {**values, source: mistake.value(exact)})
                 wrong.append((student[name], slip, f" carried from {earlier.letter}"))
 
-        forms = {value: (value, rounded(value, part.precision)) for value in [right, second, *(w[0] for w in wrong)]}
+        slips = self.slips_after_rounding(name, values)
+        results = [right, second, *slips, *(result for result, *_ in wrong)]
+        forms = {value: (value, rounded(value, part.precision)) for value in results}
 
         def is_close(result, to):
             size = Fraction(part.gap.rstrip("%"))
@@ -124,6 +142,9 @@ class Exercise:
             )
 
         if any(is_close(result, to) for result, *_ in wrong for to in (right, second)):
+            return None
+        if any(is_close(result, to) for result in slips for to in (right, second)):
+            misjudged["a mistake from rounded answers"] += 1
             return None
 
         lines = [(forms[right][1], "Right answer")]
@@ -139,7 +160,13 @@ class Exercise:
         return lines
 
 
-def random_exercise(prints_steps):
+def near_miss(name):
+    """A mistake that's a little way off this answer, where rounding matters most."""
+    factor = rng.choice(["0.8", "0.9", "1.1", "1.25"])
+    return Formula(f"{name} * {factor}", PRODUCT, lambda known: known[name] * Fraction(factor))
+
+
+def random_exercise(prints_steps, has_near_misses=False):
     exercise = Exercise(rng.choice(PRECISIONS), rng.choice(GAPS))
     for _ in range(rng.randint(2, 5)):
         if prints_steps:
@@ -149,6 +176,8 @@ def random_exercise(prints_steps):
             rng.choice([None, rng.choice(PRECISIONS)]),
             rng.choice([None, rng.choice(GAPS)]),
         )
+        if has_near_misses and rng.random() < 0.4:
+            exercise.add_mistake(near_miss(exercise.names()[-1]))
         for add in rng.choices([exercise.add_step, exercise.add_mistake], k=rng.randrange(4)):
             add(formula(exercise.names(), rng.randint(1, 2)))
     if rng.random() < 0.3:
@@ -218,3 +247,9 @@ for prints_steps in (False, True):
     kinds = Counter(kind for kind in ("Also right", "Wrong:", "Wrong, carried", "too close") for label in labels if kind in label)
     print(kinds)
     assert len(kinds) == 4 and min(kinds.values()) > 100
+
+for number in range(200):
+    mark(f"near{number}", random_exercise(prints_steps=number % 2 == 1, has_near_misses=True))
+
+print(misjudged)
+assert len(misjudged) == 1 and min(misjudged.values()) > 50
