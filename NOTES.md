@@ -16,7 +16,7 @@
 9. Text that's put aside never replaces a file.
 10. A read-only exercise is never changed.
 11. A student who rounds each right answer as the key does, and goes on from it, gets results that the key calls right.
-12. No listed mistake, made in a part or carried into it, comes close to a result that the key calls right for that part.
+12. Whether a student rounds every earlier answer or none, no listed mistake, made in a part or carried into it, comes close to a result that the key calls right for that part.
 13. A printed step reads the same on the page, in the key and on the screen.
 14. Closing the terminal during a search never costs me what I typed.
 
@@ -25,19 +25,20 @@
 - Three things are assumed of a float. Two that are known to 12 figures are equal if they agree within their errors. One that could be a tie is one, if its error is under a millionth of the last digit. An angle that a float can't tell from a multiple of 90° is that multiple, so `sin(pi + 1e-16)` is 0.
 - Under significant figures, a result that a float can't tell from 0 rejects its version, even if it's 0 on paper, as `ln(2) + ln(3) - ln(6)` is. With decimal places the version is kept.
 - A tie rounds away from zero. A result rounded to figures gets an exponent below 0.0001 and from a billion up.
-- A limit has to hold with all the right answers unrounded, and with all of them as the key prints them. Steps, later answers and mistakes that use an answer get it unrounded.
+- A limit has to hold with all the right answers unrounded, and with all of them as the key prints them. The key's right answers and wrong results come from unrounded earlier answers.
 - When limits are checked against the key, each answer is replaced by the one that's printed, and steps keep their values. They don't follow the rounded answers.
 - An also-right result may be far from the right answer, since limits don't apply to it. A small difference of two rounded answers can even be 0, or have the other sign.
 - A printed step is its rounded number for every later line, limit and mistake. One that can't be rounded, such as a float with too large an error, rejects its version.
 - A printed step depends on every answer that it names, directly or through other lines, even in `0 * q`. That refusal gives the line of the question where it's printed, once the other lines have no problem. A step that only happens to equal an answer isn't refused.
 - A printed step is refused wherever every range would be. Where only some numbers would be misread, just those versions are rejected: a negative one after a word or before a power, one with an exponent before a power, and one with three whole digits after a number and a space.
 - The default gap is 5% of the right answer. Against the result from rounded answers, it's 5% of that result, and has to be there even if that prints the same as the right answer.
-- A part depends on every answer that it names, even one that has no effect, as in `0 * R`. Only the lines that lead to a part are worked out again from rounded answers or a carried mistake, so no other step can reject a version that way.
+- A part depends on every answer that it names, even one that has no effect, as in `0 * R`. Only the lines that lead to a part or a mistake are worked out again from rounded answers or a carried mistake, so no other step can reject a version that way.
+- From rounded answers, a mistake gets every earlier answer that it names rounded, even one that its part doesn't use. A step between its own part's answer and the mistake gets that answer unrounded.
 - A version in which two mistakes look alike is kept, and the key says which results can't be told apart.
 - A mistake with no result, as when it divides by zero, rejects its version. So does one with no result in a part that it's carried into, and a part with none from rounded answers.
 - The gap has to be there whether the answer, the wrong result, both or neither are rounded, and a result that's exactly on it is too close. A gap of more than about 600 digits is refused.
 - A version is rejected if any formula divides by zero, has no real value, passes about 1e308, or takes the sine, cosine or tangent of more than a million radians. A divisor that a float can't tell from 0 counts as 0, and a negative number has no fractional powers, not even `^(1/3)`.
-- A rejected sample is counted once, under the first reason: a repeat, then the steps and the answers, a step that would be misread, the limits, and the parts, each in the order written. Within a part, the order is that of the key. Five examples are kept for each reason, with the printed steps above any line that has no result.
+- A rejected sample is counted once, under the first reason: a repeat, then the steps and the answers, a step that would be misread, the limits, and the parts, each in the order written. Within a part, the order is that of the key. Results that the key doesn't list come after all that, part by part. Five examples are kept for each reason, with the printed steps above any line that has no result.
 - A rejection begins with a part's letter if it's about that part's answer or one of its results. A broken limit has no letter, and nor does a step with no result.
 - A range's values have up to 18 digits, and are all printed with as many decimal places as the most precise of its ends and step.
 - A range is refused where students could read a different number: beside a digit, a decimal point or another range, after a minus sign (`-{T}`), or as part of a grouped number (`1,{P}`, `{P} 000`), an exponent (`{c}e-8`, `5e{n}`) or the whole part of a mixed number (`{d} 1/2`). One with negative values needs brackets before a power, as in `({x})²`. A dash straight after a word, a number or a closing bracket isn't a minus sign, so `5-{n}` is allowed, and a range with negative values can't stand there without a space.

@@ -63,6 +63,8 @@ Each part is also worked a second way, in which every answer is rounded before a
 
 If a part's formula names an earlier answer, directly or through other lines, each of that part's own mistakes is carried into it, unrounded and one at a time. A version is rejected unless every wrong result, own or carried, is beyond the gap from both the right answer and the second way's result, and all of them can be calculated.
 
+The same goes for each mistake when it's made from rounded answers, though the key has no lines for those results. A carried mistake is then worked that way in its own part, and rounded as that part is. A mistake that names its own part's answer gets the second way's result, unrounded.
+
       (b) Q
          864 W  Right answer
          875 W  Also right, from rounded answers
@@ -112,7 +114,7 @@ The numbers here are those of the rules in NOTES.md.
 |-|-|-|
 | 1. The key follows from the printed numbers | Each value is one of its range's. Values and printed steps appear where their braces stood, and the formulas get just the numbers that are printed. A printed step is its formula's result, rounded. The rest of the question is unchanged, but for doubled braces and space at the ends. Fractions are rounded correctly, and the key prints the rounded number. | Whether the text beside a number changes how it's read is only tested. A student who works a printed step out again, unrounded, isn't covered. |
 | 2. The limits hold | No version is kept unless it meets every limit, with all the answers unrounded, and with all as the key prints them. Fractions are compared exactly. Other numbers have to differ by more than their error bounds, or else be known to 12 figures, and then count as equal. | Limits don't apply to an also-right result. |
-| 3. No mistake is close to the answer | No version is kept unless every wrong result is beyond the gap from the right answer, whether either, both or neither is rounded. Fractions are compared exactly, and other numbers with their error bounds counted against them. | In a later part, this covers only a mistake that's made with unrounded earlier answers. See rule 12. |
+| 3. No mistake is close to the answer | No version is kept unless every wrong result is beyond the gap from the right answer, whether either, both or neither is rounded. Fractions are compared exactly, and other numbers with their error bounds counted against them. | For a mistake that's made from rounded answers, see rule 12. |
 | 4. No two versions are the same | No two share all their values. | |
 | 5. A shortage is reported | The top of a short set's key says how many versions are missing. It says "Every combination of values was tried" only if every good version was kept, and "More may exist" if any was missed. A search gives up only after 100,000 tries, among more combinations than that. Every sample is kept or counted as rejected. It's rejected only if it's a repeat, breaks rule 2, 3 or 12, has a step that would be misread, or has no result. | Deciding that a formula has no result that can be printed, and the reason given for a rejection, are only tested. Nothing is proved of the message on the screen. |
 | 6. The key matches the questions | Each version has one page and one entry in the key, under the same number, and there are no others. The entry has that version's values. For each part, it has the right answer, any also-right result, and each wrong result beside its mistake and any part that it was carried from. | The note that two mistakes look alike, each part's letter and title, and the rest of the key's heading are only tested. |
@@ -121,7 +123,7 @@ The numbers here are those of the rules in NOTES.md.
 | 9. Putting text aside replaces nothing | It's only ever written in a way that refuses a name that's taken. | The file's name and number are only tested. On a disk with neither hard links nor a rename that refuses a taken name, a file made in the same instant could be replaced. |
 | 10. A read-only exercise isn't changed | Every save, even by Ctrl-S, first looks at the file's permissions, and goes on only if someone may write it or it's missing. | A file that's made read-only while a save is under way isn't noticed by that save. |
 | 11. Going on from rounded answers is right | A part that depends on an earlier one is also worked out with each earlier answer rounded as the key prints it. Only printed steps are rounded on the way. The key has that result, as the right answer or as also right. | Only the lines that the part names, directly or through others, are worked out again. That no other line could affect it is only tested. |
-| 12. No mistake, own or carried, is close to a right result | A part lists every mistake of its own, and of each earlier part that it depends on. A carried result comes from putting the mistake's unrounded result in place of the earlier answer, and working down from there. No version is kept unless each of these wrong results is beyond the part's gap from both the right answer and the result from rounded answers, as in rule 3. | **Mistakes are worked out only from unrounded answers.** A student who goes on from a rounded answer, and also makes a listed mistake, can get a result that the key calls right. The order of a part's mistakes is only tested. |
+| 12. No mistake, own or carried, is close to a right result | A part lists every mistake of its own, and of each earlier part that it depends on. A carried result comes from putting the mistake's unrounded result in place of the earlier answer, and working down from there. In every part after the first, each mistake is also worked out with every earlier answer rounded, a wrong one included. No version is kept unless each of these wrong results is beyond the part's gap from both the right answer and the result from rounded answers, as in rule 3. | A student who rounds only some answers, or makes two mistakes, isn't covered. As in rule 11, only the lines that lead to a part or a mistake are worked out again. The order of a part's mistakes is only tested. |
 | 13. A printed step reads the same everywhere | A version has one text for each printed step. Its page and its entry in the key both use that text, and the key lists the steps after the values, in the order of their lines. | That the screen shows the same text is only tested. |
 | 14. Closing during a search loses nothing | When the editor closes, its text is saved or handed over to be put aside, as in rule 7. | That a search stops in time for that is only tested, on a real terminal. Keys that haven't reached the screen are lost, as "Exporting" explains. |
 
@@ -131,4 +133,4 @@ The numbers here are those of the rules in NOTES.md.
 
 **Also only tested:** Ctrl-R, and that an export's versions come from the text as it was at Ctrl-X.
 
-**Tests of the built program.** Two scripts mark its exports with Python's fractions, from the printed questions. One has every good version of a wall with 96,075 combinations, and the other has 200 random exercises. A third marks 200 that have roots, logarithms and the like, to 150 figures. A fourth marks 400 with parts, half of them with printed steps, and one with 26. Two more end it on a real terminal, while it can't save or during a long Ctrl-X, and look for the text.
+**Tests of the built program.** Two scripts mark its exports with Python's fractions, from the printed questions. One has every good version of a wall with 96,075 combinations, and the other has 200 random exercises. A third marks 200 that have roots, logarithms and the like, to 150 figures. A fourth marks 600 with parts, half of them with printed steps, and one with 26. Two more end it on a real terminal, while it can't save or during a long Ctrl-X, and look for the text.

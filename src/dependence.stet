@@ -1,9 +1,9 @@
-// Finds the lines that lead to an answer, by the names in their formulas.
+// Finds the lines that lead to an answer or a mistake, by the names in their formulas.
 import ./exercise { Quantity }
 
-// Marks this variable and all that lead to it. `first` is the first quantity's position.
-pub fn needs_of(target: Size, quantities: [Quantity], first: Size) -> List<Bool> {
-  claim result.size == first + quantities.size and result[target]
+// Marks these variables and all that lead to them. `first` is the first quantity's position.
+pub fn needs_of(targets: [Size], quantities: [Quantity], first: Size) -> List<Bool> {
+  claim result.size == first + quantities.size and are_marked(targets, result)
 
   // Whatever a marked line names is marked too, and nothing else is.
   claim every index, quantity in quantities {
@@ -12,12 +12,12 @@ pub fn needs_of(target: Size, quantities: [Quantity], first: Size) -> List<Bool>
 
   claim every position, is_marked in result {
     if is_marked {
-      position == target or is_named(position, quantities, first, result)
+      targets.has(position) or is_named(position, quantities, first, result)
     }
   }
 
   var needs = List.filled(first + quantities.size, false)
-  needs[target] = true
+  mark(edit needs, targets, first + quantities.size)
   for index in reverse 0..quantities.size {
     if needs[first + index] {
       mark(edit needs, quantities[index].formula.variables(), first + index)

@@ -66,8 +66,14 @@ pub table Relation | symbol: Str {
   equal            | "="
 }
 
-// `made_in` is the index of the part that it belongs to.
-pub data Mistake { name: Text, formula: Formula, made_in: Size }
+pub data Mistake {
+  name: Text,
+  formula: Formula,
+  // The index of the part that it belongs to.
+  made_in: Size,
+  // For each variable above it, whether that leads to its formula.
+  needs: List<Bool>,
+}
 
 pub type VersionCount = Int where it >= 1
 
@@ -195,7 +201,7 @@ fn names_defined_in(statements: Str) -> List<Text> {
 spec fn Exercise.gives_nothing_away(self, name: [u8]) -> Bool {
   first = @question.ranges.size
   index = @quantities.find_where(quantity => quantity.name == name) else return false
-  leading = dependence.needs_of(first + index, @quantities, first)
+  leading = dependence.needs_of([first + index], @quantities, first)
   every part in @parts { leading.get(part.position) == false }
 }
 
@@ -205,13 +211,17 @@ fn Exercise.refuse_giveaway(self, mention: Mention) {
   index = @quantities.find_where(quantity => quantity.name == mention.name)
     else panic("the question names only what a line defines")
   first = @question.ranges.size
-  needs = dependence.needs_of(first + index, @quantities, first)
+  needs = dependence.needs_of([first + index], @quantities, first)
   part = @parts.last_where(part => needs[part.position]) else return
   reason = if part.name == mention.name { "is an answer" } else { "depends on {part.name}" }
   fail Problem {
     offset: mention.offset,
     message: "{mention.name} {reason}, so printing it would give the answer away",
   }
+}
+
+fn Draft.needs_of(self, targets: [Size]) -> List<Bool> {
+  dependence.needs_of(targets, @quantities, @names.size - @quantities.size)
 }
 
 fn Draft.part(self, index: Size) -> Part {
@@ -224,7 +234,7 @@ fn Draft.part(self, index: Size) -> Part {
   }
 
   line = @answers[index]
-  needs = dependence.needs_of(line.position, @quantities, @names.size - @quantities.size)
+  needs = @needs_of([line.position])
   own = @mistakes.filter(mistake => mistake.made_in == index)
   carried = @mistakes.filter(mistake => {
     mistake.made_in < index and needs[@answers[mistake.made_in].position]
@@ -359,7 +369,8 @@ fn Draft.read_mistake(edit self, edit input: Scanner) {
     fail input.error_at(start, "another mistake has this name, so the key couldn't tell them apart")
   }
 
-  @mistakes.push(Mistake { name, formula: formula.read(edit input, @names), made_in })
+  wrong = formula.read(edit input, @names)
+  @mistakes.push(Mistake { name, needs: @needs_of(wrong.variables()), formula: wrong, made_in })
 }
 
 fn read_count(edit input: Scanner) -> Int {

@@ -158,7 +158,7 @@ test "a version is rejected just if its own number would be misread" {
   }
 }
 
-test "the examples keep their codes" {
-  (text, code) = each((wall, "3KJY8P"), (parts, "ZB5SCL"))
+test "the examples have their codes" {
+  (text, code) = each((wall, "3KJY8P"), (parts, "6V72HT"))
   expect handout.files("x", finished(text), text)[0].text.starts_with("x (set {code})")
 }

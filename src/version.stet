@@ -1,4 +1,6 @@
 // Works out one version of an exercise, and decides whether it's fit to hand out.
+part other_ways
+
 import ./exercise { Exercise, Limit, Mistake, Part, Quantity, Relation, letter }
 import ./gap { Gap }
 import ./number { Fault, Number }
@@ -87,8 +89,16 @@ pub fn Version.work_out(exercise: Exercise, values: [Text]) -> Version {
         and parts[index].are_right_for(exercise, exercise.parts[index], variables, answers[index])
     }
 
+    invariant every index in 0..at {
+      are_results_of(exercise, exercise.parts[index], variables, answers[index], parts[index])
+    }
+
     parts.push(work_out_part(exercise, part, variables, answers[at]))
   }
+
+  // These come last, so that a sample whose key is at fault costs no more, and is rejected for
+  // that.
+  for at, part in exercise.parts { parts[at].check_other_ways(exercise, part, variables) }
 
   Version { values, steps, parts }
 }
@@ -102,7 +112,10 @@ pub spec fn is_good(exercise: Exercise, values: [Text]) -> Bool {
   answers.size == exercise.parts.size
     and (every step in steps { not exercise.question.misreads(step) })
     and meets_limits(exercise, variables, answers)
-    and every index, part in exercise.parts { is_fair(exercise, part, variables, answers[index]) }
+    and every index, part in exercise.parts {
+      is_fair(exercise, part, variables, answers[index])
+        and suits_other_ways(exercise, part, variables, answers[index])
+    }
 }
 
 // Whether this version's results follow from its values, and keep all the rules.
@@ -119,6 +132,7 @@ pub spec fn Version.is_right_for(self, exercise: Exercise) -> Bool {
     and @parts.size == exercise.parts.size
     and every index, results in @parts {
       results.are_right_for(exercise, exercise.parts[index], variables, answers[index])
+        and results.misjudge_nobody(exercise, exercise.parts[index], variables)
     }
 }
 
@@ -130,6 +144,16 @@ spec fn is_fair(exercise: Exercise, part: Part, variables: [Number], answer: Out
   every mistake in part.mistakes {
     is_distinct(exercise, part, mistake, variables, answer, second)
   }
+}
+
+spec fn are_results_of(
+  exercise: Exercise,
+  part: Part,
+  variables: [Number],
+  answer: Outcome,
+  results: Results,
+) -> Bool {
+  identical(results, work_out_part(exercise, part, variables, answer) catch _ { return false })
 }
 
 spec fn Results.are_right_for(
@@ -469,17 +493,23 @@ fn wrong_result(
     fail Rejection.no_result(exercise.lettered(part.index, subject), fault)
   }
 
-  check_gap(part, mistake, wrong, answer, is_second_way: false)
-  if second is some(right) { check_gap(part, mistake, wrong, right, is_second_way: true) }
+  check_gaps(part, quoted(part, mistake), wrong, answer, second)
   wrong
 }
 
-fn check_gap(part: Part, mistake: Mistake, wrong: Outcome, right: Outcome, is_second_way: Bool) {
+// `mistake` is as a rejection would name it.
+fn check_gaps(part: Part, mistake: Str, wrong: Outcome, answer: Outcome, second: Outcome?) {
+  claim succeeds == is_clear_of(part, wrong, answer, second)
+
+  check_gap(part, mistake, wrong, answer, is_second_way: false)
+  if second is some(right) { check_gap(part, mistake, wrong, right, is_second_way: true) }
+}
+
+fn check_gap(part: Part, mistake: Str, wrong: Outcome, right: Outcome, is_second_way: Bool) {
   claim succeeds == never_look_alike(part.gap, right, wrong)
 
   if are_apart(part.gap, right, wrong) { return }
-  clash = Clash { part: part.index, mistake: quoted(part, mistake), wrong, right, is_second_way }
-  fail Rejection.too_close(clash)
+  fail Rejection.too_close(Clash { part: part.index, mistake, wrong, right, is_second_way })
 }
 
 fn quoted(part: Part, mistake: Mistake) -> Text {

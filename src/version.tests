@@ -243,3 +243,47 @@ test "a carried mistake has to have a result, but only on the lines that lead to
     == `(b) "m", carried from (a), has no real value`
   expect is_kept("{statements}\n{each("", "answer z = y")}", "4")
 }
+
+// y is 1.4, or 1 once it's rounded. So z is 14.4, or 10.4 from rounded answers.
+const chained = "{coarse}answer z = 10 * y + 0.4, round 0 places, gap 0\n"
+
+test "a mistake from rounded answers has to be clear of both right results" {
+  statements = "{chained}mistake m: b * y"
+  expect verdict(statements, "1.4", each("14", "10.4"))
+    is `(b) Too close to "m", from rounded answers`
+  expect is_kept(statements, "1.4", "12")
+}
+
+test "a mistake gets an earlier answer rounded, even if its part doesn't use that answer" {
+  mistake = each("mistake m: b * y", "let s = b * y\nmistake m: s")
+  expect verdict("{coarse}answer z = 7\n{mistake}", "1.4", "7")
+    == `(b) Too close to "m", from rounded answers`
+}
+
+test "a mistake gets its own part's second way, unrounded" {
+  statements = chained + each("mistake m: b * z", "let s = b * z\nmistake m: s")
+  expect verdict(statements, "1.4", "1.3") == `(b) Too close to "m", from rounded answers`
+  expect is_kept(statements, "1.4", "1.4")
+}
+
+test "a carried mistake is made from rounded answers, and every answer after it is rounded" {
+  statements = """
+    {coarse}answer w = y, round 1 place
+    mistake m: b * y
+    answer s = w / 3, round 0 places, gap 0
+    answer z = abs(s - 1.5), gap 0
+    """
+
+  // The student has y = 1, w = 7.5 and s = 3, and so z = 1.5. It's the same with w = 1 and s = 0.
+  expect verdict(statements, "1.4", "7.46")
+    == `(d) Too close to "m", carried from (b), from rounded answers`
+  expect is_kept(statements, "1.4", "7.44")
+}
+
+test "a mistake has to have a result from rounded answers, but only on the lines that lead to it" {
+  expect verdict("{coarse}answer z = 7\nmistake m: 1 / y", "0.4")
+    == `(b) "m", from rounded answers, divides by zero`
+  expect verdict("{coarse}mistake m: 0.4\nanswer z = 1 / y", "5")
+    == `(b) "m", carried from (a), from rounded answers, divides by zero`
+  expect is_kept("{coarse}answer z = 7\nlet s = 1 / y\nmistake m: y", "0.4")
+}
