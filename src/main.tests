@@ -9,6 +9,7 @@ const ctrl_q = "\x11"
 const ctrl_s = "\x13"
 const ctrl_x = "\x18"
 const ctrl_z = "\x1a"
+const f1 = "\x1bOP"
 const wall: Str = embed "../examples/wall.txt"
 const leave_screen = "\x1b[?1049l"
 const squares = `Square {x = 2 to 3}.` + "\n---\nanswer y = x^2\nmistake Doubled: 2 * x"
@@ -180,6 +181,101 @@ test "editors that end at once each keep their own text" with scenarios {
   })
 }
 
+fn delete_exercise() { main_host().run_function(() => io.remove("wall.txt")) }
+
+// Opens the example, types the words at its start, and waits until they're saved.
+fn open_and_type(words: Str) -> HostProcess {
+  write_file("wall.txt", wall)
+  editor = open()
+  editor.type_text(words)
+  expect becomes_true(2s, () => read_file("wall.txt") == "{words}{wall}")
+  editor
+}
+
+test "Ctrl-S brings back a file that was deleted, whether or not she typed" with scenarios {
+  scenarios.run(main, autostart: false, () => {
+    words = each("Mine ", "")
+    editor = open_and_type(words)
+    delete_exercise()
+    editor.type_text(each("", f1) + ctrl_s)
+    expect becomes_true(1s, () => read_file("wall.txt") == "{words}{wall}")
+  })
+}
+
+test "ending brings back a file that was deleted, but only if she typed" with scenarios {
+  scenarios.run(main, autostart: false, () => {
+    (words, expected) = each(("Mine ", 1), ("", 0))
+    editor = open_and_type(words)
+    delete_exercise()
+    if each(true, false) {
+      editor.type_text(ctrl_q)
+      expect editor.wait_for_exit(1s) == 0
+    } else {
+      editor.signal(:hup)
+      expect editor.wait_for_exit(1s) is not none
+    }
+
+    expect list_names().count(name => name.starts_with("wall")) == expected
+    if expected == 1 { expect read_file("wall.txt") == "Mine {wall}" }
+  })
+}
+
+test "Ctrl-S warns of a file that was replaced after her last edit" with scenarios {
+  scenarios.run(main, autostart: false, () => {
+    editor = open_and_type("Mine ")
+    write_file("wall.txt", wall)
+    press(editor, each("", f1) + ctrl_s, "Not saved: another program changed the file")
+    expect read_file("wall.txt") == wall
+
+    editor.type_text(ctrl_s)
+    expect becomes_true(1s, () => read_file("wall.txt") == "Mine {wall}")
+  })
+}
+
+test "her text is put aside if the file was replaced after her last edit" with scenarios {
+  scenarios.run(main, autostart: false, () => {
+    editor = open_and_type("Mine ")
+    write_file("wall.txt", wall)
+    if each(true, false) {
+      editor.type_text(ctrl_q)
+      expect editor.wait_for_exit(1s) == 1
+    } else {
+      editor.signal(:hup)
+      expect editor.wait_for_exit(1s) is not none
+    }
+
+    expect read_file("wall.txt") == wall and read_file("wall.unsaved-1.txt") == "Mine {wall}"
+  })
+}
+
+test "an editor whose text was overwritten by another's puts it aside" with scenarios {
+  scenarios.run(main, autostart: false, () => {
+    write_file("wall.txt", wall)
+    (first, second) = (open(), open())
+    first.type_text("AAA ")
+    expect becomes_true(2s, () => read_file("wall.txt") == "AAA {wall}")
+    press(second, "BBB ", "Not saved")
+    second.type_text(ctrl_s)
+    expect becomes_true(1s, () => read_file("wall.txt") == "BBB {wall}")
+
+    for editor in [first, second] { editor.type_text(ctrl_q) }
+    expect first.wait_for_exit(3s) == 1 and second.wait_for_exit(3s) == 0
+    expect read_file("wall.txt") == "BBB {wall}" and read_file("wall.unsaved-1.txt") == "AAA {wall}"
+  })
+}
+
+test "if she only looked, quitting writes nothing, even after a warning" with scenarios {
+  scenarios.run(main, autostart: false, () => {
+    editor = open_and_type("")
+    write_file("wall.txt", "theirs")
+    names = list_names()
+    if each(true, false) { press(editor, ctrl_s, "Not saved") }
+    editor.type_text(ctrl_q)
+    expect editor.wait_for_exit(1s) == 0
+    expect list_names() == names and read_file("wall.txt") == "theirs"
+  })
+}
+
 fn list_names() -> List<Text> { main_host().run_function(() => io.list_names(".")) }
 
 fn set_mode(mode: Int) {
@@ -251,7 +347,7 @@ test "a file that's only looked at is left as it was" with scenarios {
   scenarios.run(main, autostart: false, () => {
     write_file("wall.txt", "\u{feff}A\r\nwall")
     editor = open()
-    editor.type_text(ctrl_q)
+    editor.type_text(each("", ctrl_s) + ctrl_q)
     expect editor.wait_for_exit(1s) == 0 and read_file("wall.txt") == "\u{feff}A\r\nwall"
   })
 }
@@ -365,7 +461,7 @@ test "Ctrl-Z never leaves her at the shell" with scenarios {
   scenarios.run(main, autostart: false, () => {
     write_file("wall.txt", squares)
     editor = open()
-    editor.type_text(each("", "\t", "\t\t", "\x1bOP"))
+    editor.type_text(each("", "\t", "\t\t", f1))
     editor.type_text("\x1a")
     expect not becomes_true(1s, () => editor.terminal_output().contains(leave_screen))
   })

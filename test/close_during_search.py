@@ -65,6 +65,19 @@ editor.press("\x18\x11")
 assert editor.wait() == 0 and b"variants: Exported to exports/later-1." in editor.output, editor.output
 assert pathlib.Path("exports/later-1/key.txt").exists()
 
+# A file that's deleted while quitting waits for the export is written again too.
+text = EXERCISES["rejected"]
+file.write_text(text)
+editor = Editor(file)
+editor.press("\x18Last. \x11")
+deadline = time.monotonic() + 4
+while not file.read_text().startswith("Last. "):
+    assert time.monotonic() < deadline
+    editor.read(0.01)
+file.unlink()
+assert editor.close_terminal() == -signal.SIGHUP
+assert file.read_text() == "Last. " + text
+
 # Text that can't be saved is put aside while the pages are being written, too.
 file, text = pathlib.Path("many.txt"), chain(1, "versions 50000")
 file.write_text(text)
