@@ -219,6 +219,14 @@ pub fn App.autosave(edit self, file: Path) {
 
 // Saves now. This overwrites another program's change, but only once she's been told of it.
 pub fn App.save(edit self, file: Path) {
+  // Unless there's a problem to show, this very call wrote the text or found it in the file.
+  claim if @save_problem is none {
+    text = (old self).area.text()
+    storage.save(file, text, _) returned _
+      or storage.overwrite(file, text) returned _
+      or storage.holds(file, text) returned true
+  }
+
   claim before storage.overwrite(_, text) {
     old @save_problem is some(:changed_elsewhere) and text == (old self).area.text()
   }

@@ -156,6 +156,57 @@ test "no command changes a file that nobody may write" (
   }
 }
 
+type Event =
+  | types
+  | undoes
+  | waits
+  | ctrl_s
+  | deleted
+  | replaced(by_original: Bool)
+  | chmod(can_write: Bool)
+
+fn text_in(file: Str) -> Text? { Fs.files.get(file).map(bytes => bytes.utf8_lossy()) }
+
+test "whatever happens to the file, neither Ctrl-S nor ending loses her text" (events: [Event]) {
+  Fs.ignores_modes = true  // So another program can replace a read-only file.
+  io.save("wall.txt", "wall")
+  var app = App.new("wall"), has_edited = false
+  for event in events {
+    (found, was_warned) = (text_in("wall.txt"), app.save_problem is some(:changed_elsewhere))
+    match event {
+      :types => app.retype("A {app.area.text()}")
+      :undoes => app.area.undo()
+      :waits => app.autosave("wall.txt")
+      :ctrl_s => app.save("wall.txt")
+      :deleted => io.remove("wall.txt")
+      :replaced(by_original) => io.save("wall.txt", if by_original { "wall" } else { "theirs" })
+      :chmod(can_write) => if found is not none {
+        file_details.chmod("wall.txt", if can_write { 0o644 } else { 0o444 })
+      }
+    }
+
+    app.follow_text()
+    has_edited = has_edited or event is :types
+    if event is :ctrl_s {
+      expect (text_in("wall.txt") == app.area.text()) == (app.save_problem is none)
+      if found is none { expect app.save_problem is none }
+      if found == "theirs" and not was_warned { expect text_in("wall.txt") == "theirs" }
+    }
+  }
+
+  (found, names) = (text_in("wall.txt"), io.list_names("."))
+  app.close(places())
+  if has_edited {
+    kept_in = if text_in("wall.txt") == app.area.text() { "wall.txt" } else { "wall.unsaved-1.txt" }
+    expect text_in(kept_in) == app.area.text()
+    expect io.exists("wall.unsaved-1.txt") == (kept_in != "wall.txt")
+    if found is none { expect kept_in == "wall.txt" }
+    if found == "theirs" { expect text_in("wall.txt") == "theirs" }
+  } else {
+    expect text_in("wall.txt") == found and io.list_names(".") == names
+  }
+}
+
 // The files of one export, in a fixed order.
 fn exported(name: Str) -> List<Text> {
   ["questions/1.txt", "questions/2.txt", "key.txt", "exercise.txt"].map(file => {
