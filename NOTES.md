@@ -3,6 +3,7 @@
 ## Open questions
 - **Should the key also allow for a student who works a printed step out again?** It doesn't. By rule 1, formulas get a printed step as the page has it, so a diameter of 70.4 that's printed as 70 is 70. A student who starts from the radius instead can get a slightly different result. Printing enough digits avoids that.
 - **May a printed step stand even where students would misread it,** as in `-{D}` or `1,{D}`? It may not, as that would break rule 1.
+- **Should a folder that was deleted or moved be made again?** It isn't, as she may have moved it on purpose. A missing file is written again only if its folder is there. Otherwise Ctrl-S says "Not saved" and quitting prints the text, but closing the terminal loses it, despite rule 7.
 
 ## Rules that must always hold
 1. A student who works from the numbers printed in the question gets the answer in the key.
@@ -11,7 +12,7 @@
 4. No two versions share all their values.
 5. If I get fewer versions than I asked for, I'm told.
 6. The key always matches the questions beside it, and names the mistake behind each wrong result.
-7. I never lose what I typed, or the key to questions that I've already handed out.
+7. I never lose what I typed, or the key to questions that I've already handed out. When the editor ends, the text that I edited is in the file or put aside.
 8. Every page carries the code of its own key.
 9. Text that's put aside never replaces a file.
 10. A read-only exercise is never changed.
@@ -46,10 +47,12 @@
 - Multiplication has to be written with `*`, and `log` is refused in favor of `ln` or `log10`.
 - Only the first problem in the text is shown, and nothing is sampled or exported until it's mended. Two mistakes of one part can't have one name.
 - Ctrl-R proposes about a quarter either way, and keeps the number's sign. It skips numbers in words, such as CO2 and s^-1. It refuses one with commas, and one whose range would be refused, such as either part of 5.67e-8. If another number follows, a refusal moves the cursor just past the refused one, with its exponent, groups of digits or fraction.
-- Ctrl-X exports the text as it was at that key. During a long search she can go on typing, the text is saved as usual, and further exports wait their turn. Quitting saves, finishes them and prints how they went. Closing the terminal or a signal drops them, and may leave a hidden, unfinished folder that the next export removes.
+- Ctrl-X exports the text as it was at that key. During a long search she can go on typing, the text is saved as usual, and further exports wait their turn. Quitting saves, finishes them, prints how they went and looks at the file again. Closing the terminal or a signal drops them, and may leave a hidden, unfinished folder that the next export removes.
 - A short set is exported, with its shortage stated on the screen and at the top of the key. An empty set isn't.
 - An export's number follows those in the exports folder, so `wall-1` comes back if it's moved away. Only the code tells the two sets apart.
 - If another program changes the file, it isn't overwritten until Ctrl-S is pressed after the warning. After a save fails, the text counts as unsaved until one succeeds, even if the edit is undone. The exception is a read-only file that's read again and found to hold her text, which takes up to a second. A save waits up to 2 s for another editor's.
+- Any change to the text counts as editing, even if it's undone. Ctrl-S doesn't, so if she only looked, ending writes nothing and quitting exits with 0, even after "Not saved". Neither Ctrl-S nor ending rewrites a file that still holds the saved text.
+- Ctrl-S works while the help is open, but never overwrites from there. If the text isn't saved, it closes the help to show why.
 - A save that failed is tried again every second and at the end, so an edited exercise is saved soon after it's made writable, even with no key. A file that's both read-only and changed by another program is reported as read-only first.
 - Text that's put aside keeps the exercise's extension, if it has one. The program never removes such a file, so the highest is named at every start until she does. After a signal, the program ends by that signal and not with 1.
 - Every kind of line break that's loaded or pasted, such as a word processor's soft one, becomes LF. An edited file is saved that way, with no byte-order mark.

@@ -10,6 +10,7 @@ Name a file that doesn't exist to start a new exercise. It's plain text, and is 
 |-|-|
 | Ctrl-R | Turns the number at the cursor, or the next one, into a range. It passes over the 10 of `10^-7` or `10⁻⁷`, and after a refusal the next press goes on to the following number |
 | Tab | Moves between the text, the list of samples and their details |
+| Ctrl-S | Makes sure that the file holds your text, or says why it doesn't |
 | Ctrl-X | Exports |
 | Ctrl-Z, Alt-Z | Undo and redo |
 | F1, Ctrl-Q | Help and quit |
@@ -93,11 +94,13 @@ If there are too few good versions, the screen and the top of the key say how ma
 ## When the text can't be saved
 The screen says "Not saved", and why. A file that nobody has permission to write is never changed, even by Ctrl-S or for root. You can still edit, sample and export, and the text is saved once you make the file writable. If you undo your edits, so that the text is what the file holds, the warning goes and there's nothing to save.
 
-If the program ends with text that it can't save, whether you quit, close the terminal or stop it by SIGTERM, it puts the text beside the exercise in a new file, such as `wall.unsaved-1.txt`. The number is above those of any that are there, and no file is replaced. Quitting also prints the text, names that file or says that it couldn't be written, and exits with 1. When you next open the exercise, the screen names the highest such file until your first key.
+If the file is deleted or changed after your last edit, that's noticed at your next edit, at Ctrl-S and when the program ends. A missing file is written again. A changed one gets a warning, and the next Ctrl-S overwrites it. If you only looked, ending writes nothing.
+
+If the program ends with edited text that it can't save, whether you quit, close the terminal or stop it by SIGTERM, it puts the text beside the exercise in a new file, such as `wall.unsaved-1.txt`. The number is above those of any that are there, and no file is replaced. Quitting also prints the text, names that file or says that it couldn't be written, and exits with 1. When you next open the exercise, the screen names the highest such file until your first key.
 
 Text that isn't saved can still be lost:
 - in a power cut, a crash or a `kill -9`
-- if you close the terminal when the new file can't be written either, as on a full disk or in a folder that you may not change
+- if you close the terminal when the new file can't be written either, as on a full disk, or in a folder that's gone or that you may not change
 - if the program is still busy 5 seconds after the terminal closes or SIGTERM arrives, as with a stalled disk, or an exercise so large that a single version takes that long
 
 The program may change any file that you may, since package.stet says `may edit anything`. Text that can't be saved has to go beside the exercise, wherever that is, and package.stet has no way to name an argument's folder. Allowing only the working folder would lose the text of an exercise outside it. It's proved that only saving, putting text aside and exporting write files.
@@ -118,14 +121,14 @@ The numbers here are those of the rules in NOTES.md.
 | 4. No two versions are the same | No two share all their values. | |
 | 5. A shortage is reported | The top of a short set's key says how many versions are missing. It says "Every combination of values was tried" only if every good version was kept, and "More may exist" if any was missed. A search gives up only after 100,000 tries, among more combinations than that. Every sample is kept or counted as rejected. It's rejected only if it's a repeat, breaks rule 2, 3 or 12, has a step that would be misread, or has no result. | Deciding that a formula has no result that can be printed, and the reason given for a rejection, are only tested. Nothing is proved of the message on the screen. |
 | 6. The key matches the questions | Each version has one page and one entry in the key, under the same number, and there are no others. The entry has that version's values. For each part, it has the right answer, any also-right result, and each wrong result beside its mistake and any part that it was carried from. | The note that two mistakes look alike, each part's letter and title, and the rest of the key's heading are only tested. |
-| 7. Nothing is lost | After an automatic save, the text has been saved, or was found in the file already, or a problem is recorded. A save skips the check for another program's change only after one was found, and the warning then goes only if the text was saved. When the editor closes, the text has been saved, or else all of it is handed over to be put aside. An export never asks to replace a folder, and only saving, putting aside and exporting write files. | This covers only typing that has reached the editor. Noticing another program's change, when saves happen, that every way of ending closes the editor, and what survives a crash, a power cut or a failing disk are only tested, on a simulated machine. |
+| 7. Nothing is lost | An automatic save of a change, and every Ctrl-S, either writes the text, finds it in the file already, or records a problem. A save skips the check for another program's change only after one was found, and the warning then goes only if the text was saved. When the editor closes after any edit, it writes the text, finds it in the file, or hands all of it over to be put aside. With no edit, it neither saves nor puts aside. An export never asks to replace a folder, and only saving, putting aside and exporting write files. | This covers only typing that has reached the editor. Comparing the file with the text, noticing an edit, when saves happen, that every way of ending closes the editor, and what survives a crash, a power cut or a failing disk are only tested, on a simulated machine. |
 | 8. A page has its key's code | Every page and the key have one title. Its code is worked out from the questions on those pages and the entries in that key, and from nothing else. | The form of the code, and that different sets get different codes, are only tested. |
 | 9. Putting text aside replaces nothing | It's only ever written in a way that refuses a name that's taken. | The file's name and number are only tested. On a disk with neither hard links nor a rename that refuses a taken name, a file made in the same instant could be replaced. |
 | 10. A read-only exercise isn't changed | Every save, even by Ctrl-S, first looks at the file's permissions, and goes on only if someone may write it or it's missing. | A file that's made read-only while a save is under way isn't noticed by that save. |
 | 11. Going on from rounded answers is right | A part that depends on an earlier one is also worked out with each earlier answer rounded as the key prints it. Only printed steps are rounded on the way. The key has that result, as the right answer or as also right. | Only the lines that the part names, directly or through others, are worked out again. That no other line could affect it is only tested. |
 | 12. No mistake, own or carried, is close to a right result | A part lists every mistake of its own, and of each earlier part that it depends on. A carried result comes from putting the mistake's unrounded result in place of the earlier answer, and working down from there. In every part after the first, each mistake is also worked out with every earlier answer rounded, a wrong one included. No version is kept unless each of these wrong results is beyond the part's gap from both the right answer and the result from rounded answers, as in rule 3. | A student who rounds only some answers, or makes two mistakes, isn't covered. As in rule 11, only the lines that lead to a part or a mistake are worked out again. The order of a part's mistakes is only tested. |
 | 13. A printed step reads the same everywhere | A version has one text for each printed step. Its page and its entry in the key both use that text, and the key lists the steps after the values, in the order of their lines. | That the screen shows the same text is only tested. |
-| 14. Closing during a search loses nothing | When the editor closes, its text is saved or handed over to be put aside, as in rule 7. | That a search stops in time for that is only tested, on a real terminal. Keys that haven't reached the screen are lost, as "Exporting" explains. |
+| 14. Closing during a search loses nothing | When the editor closes, edited text is saved or handed over to be put aside, as in rule 7. | That a search stops in time for that is only tested, on a real terminal. Keys that haven't reached the screen are lost, as "Exporting" explains. |
 
 **Giving the answer away.** An exercise is accepted only if its question prints no answer, and no step that's worked out from one. Finding the names in the question and in each formula is only tested. A printed step may still equal an answer, as in `answer a = D`.
 

@@ -32,6 +32,8 @@ pub data App {
   shows_help: Bool = false,
   // The text as it was last read or saved.
   saved: Text,
+  // Whether she has ever changed the text, even if she's undone that since.
+  is_edited: Bool = false,
   save_problem: SaveProblem? = none,
   // What came of the last command. It's shown until the next key.
   notice: Notice? = none,
@@ -73,12 +75,14 @@ fn run_slice(edit frozen: Frozen<Search>, tries: Size) {
 // Starts the sampling again if the text has changed.
 pub fn App.follow_text(edit self) {
   claim @sampled == (old self).area.text()
+  claim @is_edited == (old @is_edited or @sampled != old @sampled)
 
   text = @area.text()
   if text == @sampled { return }
 
   @samples = start_sampling(text)
   @sampled = text
+  @is_edited = true
 }
 
 pub fn App.problem(self) -> Problem? {
@@ -144,7 +148,7 @@ pub fn App.export_more(edit self, places: Places) -> Notice? {
   _ = @exports.remove(0)
   if search.batch.versions.is_empty() { return warning("Not exported: every sample was rejected.") }
 
-  name = write_export(places, search.value, source, @is_saved()) catch e {
+  name = write_export(places, search.value, source, @is_in_file(places.file)) catch e {
     return warning("Not exported: {e}")
   }
 
@@ -155,7 +159,7 @@ pub fn App.export_more(edit self, places: Places) -> Notice? {
 }
 
 // Returns the name of the new folder.
-fn write_export(places: Places, search: Search, source: Str, is_saved: Bool) -> Text {
+fn write_export(places: Places, search: Search, source: Str, is_in_file: Bool) -> Text {
   require search.status() is not :running
 
   claim before storage.export(_, folder, files) { files == handout.files(folder, search, source) }
@@ -166,7 +170,7 @@ fn write_export(places: Places, search: Search, source: Str, is_saved: Bool) -> 
   files = cores.compute(() => Frozen.of(handout.files(name, search, source)))
     else fail io.error(places.exports, :canceled)
 
-  if is_saved {
+  if is_in_file {
     storage.export(places, name, files.value)
   } else {
     // This is slower, but a signal doesn't wait for thousands of files to be synced or removed.
@@ -183,6 +187,11 @@ fn App.warn(edit self, text: Str) { @notice = warning(text) }
 // A save that failed may have been written all the same, so then `saved` may not be in the file.
 pub fn App.is_saved(self) -> Bool { @save_problem is none and @area.text() == @saved }
 
+// Another program may have changed or deleted the file since the text was saved.
+fn App.is_in_file(self, file: Path) -> Bool { @is_saved() and storage.holds(file, @area.text()) }
+
+pub fn App.has_only_looked(self) -> Bool { not @is_edited and @area.text() == @saved }
+
 // Saves any changes, unless the file is read-only or another program has changed it.
 pub fn App.autosave(edit self, file: Path) {
   // The text is either saved or known not to be. Only a save that succeeded counts, or finding that
@@ -192,15 +201,22 @@ pub fn App.autosave(edit self, file: Path) {
     storage.save(file, _, _) returned _ or storage.holds(file, _) returned true
   }
 
-  claim before storage.holds(_, text) { text == (old self).area.text() }
+  if not @is_saved() { @ensure_saved(file) }
+}
 
-  claim before storage.save(_, text, last_saved) {
-    text == (old self).area.text() and last_saved == old @saved
+// The same, but even with no changes it looks at the file, and writes it again if it's missing.
+pub fn App.ensure_saved(edit self, file: Path) {
+  spec text = (old self).area.text()
+  claim if @save_problem is none {
+    @saved == text
+      and (storage.save(file, text, _) returned _ or storage.holds(file, text) returned true)
   }
 
+  claim before storage.holds(_, sought) { sought == text }
+  claim before storage.save(_, written, last_saved) { written == text and last_saved == old @saved }
   claim storage.overwrite never called
 
-  if @is_saved() { return }
+  if @is_in_file(file) { return }
 
   storage.save(file, @area.text(), @saved) catch e {
     @save_problem = match e {
@@ -236,7 +252,7 @@ pub fn App.save(edit self, file: Path) {
     storage.overwrite(file, _) returned _
   }
 
-  if @save_problem is not some(:changed_elsewhere) { return @autosave(file) }
+  if @save_problem is not some(:changed_elsewhere) { return @ensure_saved(file) }
 
   storage.overwrite(file, @area.text()) catch e {
     match e {
@@ -264,20 +280,26 @@ pub fn App.look_for_unsaved_text(edit self, places: Places) {
 
 // Saves for the last time. If that fails, the text is put aside, and the notice says how that went.
 pub fn App.close(edit self, places: Places) {
-  // The text is saved, or else all of it is handed over to be put aside.
-  claim if @save_problem is none {
-    @saved == (old self).area.text() and storage.put_aside never called
+  spec text = (old self).area.text()
+
+  // Text that she edited is written or found in the file by this very call, or else all of it is
+  // handed over to be put aside.
+  claim if not old @is_edited and text == old @saved {
+    storage.save never called and storage.put_aside never called
+  } else if @save_problem is none {
+    @saved == text
+      and (storage.save(places.file, text, _) returned _
+        or storage.holds(places.file, text) returned true)
+      and storage.put_aside never called
   } else {
     storage.put_aside called and @notice is not none
   }
 
-  claim if @save_problem is none and not (old self).is_saved() {
-    storage.save(places.file, _, _) returned _ or storage.holds(places.file, _) returned true
-  }
+  claim before storage.put_aside(_, written) { written == text }
 
-  claim before storage.put_aside(_, text) { text == (old self).area.text() }
+  if @has_only_looked() { return }
 
-  @autosave(places.file)
+  @ensure_saved(places.file)
   if @is_saved() { return }
 
   path = storage.put_aside(places, @area.text()) catch e {

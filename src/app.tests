@@ -147,8 +147,9 @@ test "no command changes a file that nobody may write" (
       }
     }
 
+    app.follow_text()
     if not mode.has_writer { expect io.read_text(real) == before }
-    if step is :autosave | :ctrl_s | :close and not was_saved {
+    if step is :ctrl_s or step is :autosave and not was_saved or step is :close and app.is_edited {
       expect (app.save_problem?.message() == "the file is read-only")
         == (not mode.has_writer and app.area.text() != before)
       if app.is_saved() { expect io.read_text(real) == app.area.text() }
@@ -188,7 +189,13 @@ test "whatever happens to the file, neither Ctrl-S nor ending loses her text" (e
     app.follow_text()
     has_edited = has_edited or event is :types
     if event is :ctrl_s {
-      expect (text_in("wall.txt") == app.area.text()) == (app.save_problem is none)
+      if text_in("wall.txt") == app.area.text() {
+        // An overwrite that's refused doesn't read the file, but the next automatic save does.
+        expect app.save_problem is none or was_warned and app.save_problem is some(:read_only)
+      } else {
+        expect app.save_problem is not none
+      }
+
       if found is none { expect app.save_problem is none }
       if found == "theirs" and not was_warned { expect text_in("wall.txt") == "theirs" }
     }

@@ -28,7 +28,7 @@ claim never uses files except [
 ]
 
 claim never uses io.update except [storage.save, storage.overwrite]
-claim never uses storage.save except [App.autosave]
+claim never uses storage.save except [App.ensure_saved]
 claim never uses storage.overwrite except [App.save]
 claim never uses io.save_new except [storage.put_aside]
 claim never uses storage.put_aside except [App.close]
@@ -64,7 +64,13 @@ fn run_on_screen(edit app: App, places: Places) -> ui.Ending {
 
     // Signals are still caught here, so one can't end the program before the text is safe.
     as_cleanup(() => app.close(places))
-    finish_exports(edit app, places)
+    if app.is_exporting() {
+      finish_exports(edit app, places)
+
+      // The file may have been changed or deleted during that wait.
+      if app.is_saved() { as_cleanup(() => app.close(places)) }
+    }
+
     view_ending
   })
 
@@ -94,7 +100,7 @@ fn main() -> u8 {
     io.report(1, "variants: can't use the terminal: {e}")
   }
 
-  if app.save_problem is some(problem) {
+  if app.save_problem is some(problem) and not app.has_only_looked() {
     Console.print(app.area.text())
     reason = system.unquoted_line(problem.message())
     Log.line("variants: the exercise is printed above, as it wasn't saved: {reason}")

@@ -232,6 +232,17 @@ test "Ctrl-S warns of a file that was replaced after her last edit" with scenari
   })
 }
 
+test "Ctrl-S never overwrites on a warning that the help is hiding" with scenarios {
+  scenarios.run(main, autostart: false, () => {
+    editor = open_and_type("")
+    write_file("wall.txt", "theirs")
+    press(editor, "Mine {f1}", "In the question")
+    expect not becomes_true(2s, () => screen(editor).contains("Not saved"))
+    press(editor, ctrl_s, "Not saved: another program changed the file")
+    expect read_file("wall.txt") == "theirs"
+  })
+}
+
 test "her text is put aside if the file was replaced after her last edit" with scenarios {
   scenarios.run(main, autostart: false, () => {
     editor = open_and_type("Mine ")

@@ -17,8 +17,13 @@ const success = Style { color: :green }
 // This runs again after every key or timer, so change the state only inside a handler, such as
 // `if ui.is_pressed(…)` or `if ui.every(…)`.
 pub fn show(edit app: App, places: Places) {
-  ui.intercept_keys(_ => {
+  ui.intercept_keys(event => {
     app.notice = none
+    if app.shows_help and event is :key(:char('s'), :ctrl) {
+      save_behind_help(edit app, places.file)
+      return true
+    }
+
     false
   })
 
@@ -35,6 +40,12 @@ pub fn show(edit app: App, places: Places) {
   } else if app.is_sampling() and ui.every("sample", 1ms) {
     app.sample_more()
   }
+}
+
+// The help may hide a warning, so this never overwrites, and closes the help if there's one to see.
+fn save_behind_help(edit app: App, file: Path) {
+  app.ensure_saved(file)
+  app.shows_help = app.is_saved()
 }
 
 fn source_panel(edit app: App, file: Path) {
