@@ -351,3 +351,39 @@ test "a command does the same wherever the focus is" {
   tabs = "\t".repeat(each(1..=3))
   expect after_an_edit("{tabs}{keys}") == after_an_edit(keys)
 }
+
+const flux = """
+  A wall is 20 cm thick. Find the flux.
+  ---
+  answer q = 0.72 * 50 / (20 / 100) [W/m²]
+  versions 3
+  """
+
+test "a range that no answer uses is named, before and after it's exported" {
+  var editor = open(flux, (80, 24))
+  expect not editor.press("").contains("No answer uses")
+  expect editor.press("\x12").contains("No answer uses x1")
+
+  screen = editor.press("\x18")
+  expect screen.contains("Exported to exports/wall-1.") and screen.contains("No answer uses x1")
+  key = io.read_text("exports/wall-1/key.txt")
+  expect key.count("180 W/m²  Right answer") == 3 and not key.contains("No answer")
+  expect editor.press(down).contains("No answer uses x1")
+}
+
+test "only an answer counts as using a range, directly or through a step" {
+  text = after_ctrl_r(flux, 1)
+  with_step = text.replace("answer", "let d = x1 / 100\nanswer")
+  unused = each("{text}\nlimit x1 > 0", "{text}\nmistake m: x1", with_step)
+  expect open(unused, (80, 24)).press("").contains("No answer uses x1")
+
+  used = each(text.replace("(20", "(x1"), with_step.replace("20 / 100", "d"))
+  screen = open(used, (80, 24)).press("")
+  expect screen.contains("3 of 3 versions") and not screen.contains("No answer uses")
+}
+
+test "neither example has an unused range, and nor does a single value count as one" {
+  text = each(wall, parts, `{g = 9.81}. ` + wall, `{g = 1 to 4 step 5}. ` + wall)
+  screen = open(text, (80, 24)).press("")
+  expect screen.contains("30 of 30 versions") and not screen.contains("No answer uses")
+}
