@@ -3,6 +3,8 @@ import clock { FakeClock }
 import io
 import system { FakeDisk }
 import unix { FakeProcess }
+import ./exercise { Exercise }
+import ./version { Version }
 
 with Fs, Disk, FileInfo, FileControl = FakeDisk.new(), Process = FakeProcess.new()
 
@@ -386,4 +388,51 @@ test "neither example has an unused range, and nor does a single value count as 
   text = each(wall, parts, `{g = 9.81}. ` + wall, `{g = 1 to 4 step 5}. ` + wall)
   screen = open(text, (80, 24)).press("")
   expect screen.contains("30 of 30 versions") and not screen.contains("No answer uses")
+}
+
+type Keyword = let | answer | limit | mistake
+
+// A line whose formula adds two of the names above it.
+data Line { keyword: Keyword, left: u8, right: u8 }
+type FewLines = List<Line> where it.size <= 6
+
+fn statements_for(lines: [Line], ranges: [Text]) -> Text {
+  var names = copy ranges, statements = ""
+  for index, line in lines {
+    sum = "{names[Int(line.left) % names.size]} + {names[Int(line.right) % names.size]}"
+    statements.add(match line.keyword {
+      :let | :answer => "{line.keyword.name} s{index} = {sum}\n"
+      :limit => "limit {sum} > 0\n"
+      :mistake => "mistake m{index}: -({sum})\n"
+    })
+
+    if line.keyword is :let | :answer { names.push("s{index}") }
+  }
+
+  statements
+}
+
+fn answers_at(text: Str, values: [Text]) -> List<Text> {
+  Version.work_out(Exercise.parse(text), values).parts.map(results => results.answer.rounded.text)
+}
+
+test "the screen names just the ranges that can change while every answer stays the same" (
+  lines: FewLines,
+) {
+  ranges: List<Text> = ["a", "b", "c", "d"]
+  question = ranges.map(name => "\{{name} = 1 to 2}").join(", ")
+  statements = statements_for(lines, ranges)
+
+  // A mistake that's carried may cancel out, and has no effect on the right answers.
+  text = "{question}\n---\n{statements}answer y = 1"
+  without_mistakes = text.replace("mistake", "# mistake")
+  answers = answers_at(without_mistakes, ["1", "1", "1", "1"])
+  var idle = List<Text>()
+  for changed in ranges {
+    values: List<Text> = ranges.map(name => if name == changed { "2" } else { "1" })
+    if answers_at(without_mistakes, values) == answers { idle.push(changed) }
+  }
+
+  notice = open(text).press("").lines().first_where(row => row.contains("No answer uses"))
+  expect notice?.trim() == if idle.is_empty() { none } else { "No answer uses {idle.join(", ")}" }
 }
