@@ -46,6 +46,7 @@
 - `{c} × 10^-8`, `{n} million`, `{p}%` and `2 {n}/8` are allowed, and the formulas get just the range's value.
 - Multiplication has to be written with `*`, and `log` is refused in favor of `ln` or `log10`.
 - Only the first problem in the text is shown, and nothing is sampled or exported until it's mended. Two mistakes of one part can't have one name.
+- An answer uses every range that it names, even in `0 * x`. Unused ranges are listed in the question's order, once the text has no problem. The list is cut short after eight rows, which is over 100 short names, so that she can still see her text.
 - Ctrl-R proposes about a quarter either way, and keeps the number's sign. It skips numbers in words, such as CO2 and s^-1. It refuses one with commas, and one whose range would be refused, such as either part of 5.67e-8. If another number follows, a refusal moves the cursor just past the refused one, with its exponent, groups of digits or fraction.
 - Ctrl-X exports the text as it was at that key. During a long search she can go on typing, the text is saved as usual, and further exports wait their turn. Quitting saves, finishes them, prints how they went and looks at the file again. Closing the terminal or a signal drops them, and may leave a hidden, unfinished folder that the next export removes.
 - A short set is exported, with its shortage stated on the screen and at the top of the key. An empty set isn't.

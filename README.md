@@ -28,6 +28,8 @@ Name a file that doesn't exist to start a new exercise. It's plain text, and is 
 
 A range with no `step` steps by its last decimal place. `{g = 9.81}` is a fixed value, `{L}` repeats one, and `{{` and `}}` print braces. A range is refused where students would read another number, as in `1,{P}`, `-{T}` or `{c}e-8`, so put the whole number, with its sign, in the range. `{c} × 10^-8`, `{n} million`, `{p}%` and `2 {n}/8` are allowed, but the formulas get just the range's value, so write the rest there, as in `c * 10^-8` or `p / 100`.
 
+The screen names each range with more than one value that no answer uses, directly or through other lines, as in `No answer uses x1`. Limits and mistakes don't count as uses. You can still export, since you may want a distraction. An old number that's left beside the range's name in a formula isn't noticed, so check the formula after Ctrl-R.
+
 Formulas have `+ - * / ^`, `pi`, and the functions that F1 lists. They can use any name from the lines above them. Limits compare with `< <= > >= = !=`. A version is rejected if a root, a logarithm or the like can't be calculated to as many digits as the key prints. A line that starts with `#` is a note. These settings are optional:
 
 | Default | Meaning |
@@ -134,6 +136,6 @@ The numbers here are those of the rules in NOTES.md.
 
 **Formulas.** Each of `+ - * /` on two fractions is proved to give the exact result, if it gives one and no number in it reaches 1,000 bits, which is about 300 digits. So is `^`, whenever its result is kept as a fraction. Choosing and ordering those operations, the functions, and arithmetic on floats are only tested. The rules above are proved of the program's own evaluation, so they would share a slip in it.
 
-**Also only tested:** Ctrl-R, and that an export's versions come from the text as it was at Ctrl-X.
+**Also only tested:** Ctrl-R, the notice of ranges that no answer uses, and that an export's versions come from the text as it was at Ctrl-X.
 
 **Tests of the built program.** Two scripts mark its exports with Python's fractions, from the printed questions. One has every good version of a wall with 96,075 combinations, and the other has 200 random exercises. A third marks 200 that have roots, logarithms and the like, to 150 figures. A fourth marks 600 with parts, half of them with printed steps, and one with 26. Two more end it on a real terminal, while it can't save or during a long Ctrl-X, and look for the text.

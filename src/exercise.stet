@@ -132,6 +132,16 @@ pub fn Exercise.is_dependent(self, part: Part) -> Bool {
   @parts.any(other => other.position < part.position and part.needs[other.position])
 }
 
+// The names of the ranges that vary from student to student, but lead to no answer.
+pub fn Exercise.unused_ranges(self) -> List<Text> {
+  var names = List<Text>()
+  for position, range in @question.ranges {
+    if range.size() > 1 and not @parts.any(part => part.needs[position]) { names.push(range.name) }
+  }
+
+  names
+}
+
 pub fn Exercise.quantity_at(self, position: Size) -> read Quantity {
   @quantities[position - @question.ranges.size]
 }

@@ -3,6 +3,7 @@ import scan
 import extra/term_ui as ui
 import extra/tui { Style }
 import ./app { App }
+import ./exercise { Exercise }
 import ./help
 import ./highlight
 import ./samples_view
@@ -10,8 +11,13 @@ import ./storage { Places }
 import ./text_area
 
 const save_interval = 1s
+
+// On a screen of 24 rows, any more would leave no room for the text that she has to mend.
+const max_unused_rows = 8
+
 const welcome = "Type a question, and press Ctrl-R to turn each of its numbers into a range. F1 shows what goes below it."
 const alarm = Style { color: :red, bold: true }
+const caution = Style { color: :yellow, bold: true }
 const success = Style { color: :green }
 
 // This runs again after every key or timer, so change the state only inside a handler, such as
@@ -92,5 +98,16 @@ fn status_lines(app: App) {
   }
 
   if app.is_exporting() { ui.text("Exporting, once the search is done.") }
+  if app.samples is :search(search) { unused_ranges(search.batch.exercise) }
   ui.key_help()
+}
+
+// This isn't a problem that stops the export, since she may want a number as a distraction.
+fn unused_ranges(exercise: Exercise) {
+  names = exercise.unused_ranges()
+  if names.is_empty() { return }
+
+  ui.column(height: :at_most(max_unused_rows), () => {
+    ui.text("No answer uses {names.join(", ")}", style: caution)
+  })
 }

@@ -3,7 +3,6 @@ import clock { FakeClock }
 import io
 import system { FakeDisk }
 import unix { FakeProcess }
-import ./exercise { Exercise }
 import ./version { Version }
 
 with Fs, Disk, FileInfo, FileControl = FakeDisk.new(), Process = FakeProcess.new()
@@ -435,4 +434,12 @@ test "the screen names just the ranges that can change while every answer stays 
 
   notice = open(text).press("").lines().first_where(row => row.contains("No answer uses"))
   expect notice?.trim() == if idle.is_empty() { none } else { "No answer uses {idle.join(", ")}" }
+}
+
+test "many unused ranges are all named, unless they'd leave no room for the text" {
+  (count, last) = each((100, "x98, x99\n"), (1000, "…\n"))
+  question = List.filled_by(count, index => "\{x{index} = 1 to 2}").join(", ")
+  screen = open("{question}\n---\nanswer y = 1", (80, 24)).press("\x18")
+  expect screen.contains(`{x0 = 1 to 2}`) and screen.contains("Exported to")
+  expect screen.contains("No answer uses x0, x1, ") and screen.contains("{last}f1 help")
 }
