@@ -162,3 +162,50 @@ test "the examples have their codes" {
   (text, code) = each((wall, "3KJY8P"), (parts, "6V72HT"))
   expect handout.files("x", finished(text), text)[0].text.starts_with("x (set {code})")
 }
+
+// Why the only sample is rejected, in short and in detail.
+fn rejection(text: Str) -> (Text, Text)? {
+  search = finished(text)
+  reason = try search.reasons.first()
+  (reason.title, wording.explain(search.batch.exercise, reason.examples[0].rejection))
+}
+
+test "correct work that redoes a printed step can't be close to a mistake" {
+  text = """
+    A pipe of radius \{r = 51} mm has \{t = 2} mm of insulation, so it is \{D} mm across. Find its circumference.
+    ---
+    let D = 2 * (r + t), round 2 figures
+    answer c = pi * D [mm]
+    mistake Added t once: pi * (2 * r + t)
+    versions 1
+    """
+
+  expect rejection(text)
+    == (
+      `Print more digits: unrounded steps are too close to "Added t once"`,
+      "Unrounded steps give 333 mm (333.00882) and the mistake gives 327 mm (326.72564), within the gap of 5%.",
+    )
+
+  expect exported(text.replace("Added t once: pi * (2 * r", "Used the radius: pi * (r"))[0].1
+    == ["Version 1: r=51, t=2, D=110", "  346 mm  Right answer", "  167 mm  Wrong: Used the radius"]
+}
+
+test "correct work that redoes a printed step has to be close to the right answer" {
+  text = """
+    A pipe is \{d = 20} mm across, so its section is \{A} m². Water moves at \{v = 2} m/s. Find the flow.
+    ---
+    let A = pi * (d / 1000)^2 / 4
+    answer V = 1000 * A * v [L/s]
+    round 2 places
+    versions 1
+    """
+
+  expect rejection(text)
+    == (
+      "Print more digits: unrounded steps are too far from the answer",
+      "Unrounded steps give 0.63 L/s (0.62831853) and the answer is 0.00 L/s, beyond the gap of 5%.",
+    )
+
+  expect exported(text.replace("/ 4", "/ 4, round 3 figures"))[0].1[1..]
+    == ["  0.63 L/s  Right answer"]
+}
