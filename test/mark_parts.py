@@ -8,7 +8,7 @@ from fractions import Fraction
 from string import ascii_lowercase
 
 from editor import export
-from formulas import PRODUCT, RELATIONS, SUM, Formula, formula, rng, rounded
+from formulas import PRODUCT, RELATIONS, SUM, Formula, formula, rng, rounded, variable
 
 GAPS = ["0%", "1%", "5%", "0", "0.5"]
 PRECISIONS = [(1, "figure"), (2, "figures"), (4, "figures"), (0, "places"), (2, "places")]
@@ -34,6 +34,13 @@ class Student(dict):
     def works_out(self, name):
         value, precision = self.exercise.formulas[name].value(self), self.exercise.printed.get(name)
         return rounded(value, precision) if precision else value
+
+
+class ThoroughStudent(Student):
+    """Works even the printed steps out again, and rounds nothing."""
+
+    def works_out(self, name):
+        return self.exercise.formulas[name].value(self)
 
 
 class Exercise:
@@ -131,7 +138,8 @@ class Exercise:
                 wrong.append((student[name], slip, f" carried from {earlier.letter}"))
 
         slips = self.slips_after_rounding(name, values)
-        results = [right, second, *slips, *(result for result, *_ in wrong)]
+        redone = ThoroughStudent(self, values)[name]
+        results = [right, second, redone, *slips, *(result for result, *_ in wrong)]
         forms = {value: (value, rounded(value, part.precision)) for value in results}
 
         def is_close(result, to):
@@ -145,6 +153,12 @@ class Exercise:
             return None
         if any(is_close(result, to) for result in slips for to in (right, second)):
             misjudged["a mistake from rounded answers"] += 1
+            return None
+        if not is_close(redone, right):
+            misjudged["redone steps, far from the answer"] += 1
+            return None
+        if any(is_close(result, redone) for result, *_ in wrong):
+            misjudged["redone steps, close to a mistake"] += 1
             return None
 
         lines = [(forms[right][1], "Right answer")]
@@ -162,7 +176,7 @@ class Exercise:
 
 def near_miss(name):
     """A mistake that's a little way off this answer, where rounding matters most."""
-    factor = rng.choice(["0.8", "0.9", "1.1", "1.25"])
+    factor = rng.choice(["0.8", "0.9", "0.94", "1.06", "1.1", "1.25"])
     return Formula(f"{name} * {factor}", PRODUCT, lambda known: known[name] * Fraction(factor))
 
 
@@ -182,6 +196,16 @@ def random_exercise(prints_steps, has_near_misses=False):
             add(formula(exercise.names(), rng.randint(1, 2)))
     if rng.random() < 0.3:
         exercise.add_limit(formula(exercise.names(), 1), rng.choice(["<", "<=", "!="]), formula(exercise.names(), 0))
+    return exercise
+
+
+def coarse_exercise():
+    """Has a step with few digits that leads straight to (a), and to (b) only through (a)."""
+    exercise = Exercise((4, "figures"), "5%")
+    exercise.add_printed_step(2, rng.choice([(1, "figure"), (2, "figures"), (0, "places")]))
+    for _ in range(2):
+        exercise.add_answer(variable(exercise.names()[-1]))
+        exercise.add_mistake(near_miss(exercise.names()[-1]))
     return exercise
 
 
@@ -251,5 +275,8 @@ for prints_steps in (False, True):
 for number in range(200):
     mark(f"near{number}", random_exercise(prints_steps=number % 2 == 1, has_near_misses=True))
 
+for number in range(100):
+    mark(f"coarse{number}", coarse_exercise())
+
 print(misjudged)
-assert len(misjudged) == 1 and min(misjudged.values()) > 50
+assert len(misjudged) == 3 and min(misjudged.values()) > 50
