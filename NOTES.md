@@ -1,8 +1,7 @@
 # Notes
 
 ## Open questions
-- **Should the key also allow for a student who works a printed step out again?** It doesn't. By rule 1, formulas get a printed step as the page has it, so a diameter of 70.4 that's printed as 70 is 70. A student who starts from the radius instead can get a slightly different result. Printing enough digits avoids that.
-- **May a printed step stand even where students would misread it,** as in `-{D}` or `1,{D}`? It may not, as that would break rule 1.
+- **Between a result from redone steps and a wrong one, which is a gap of 5% a share of?** It's of the redone result, which is the correct work, as everywhere else. So 100 is apart from a wrong 105.2, though it's within 5% of it. The other way would reject versions whose steps are printed exactly, where more digits can't help.
 - **Should a folder that was deleted or moved be made again?** It isn't, as she may have moved it on purpose. A missing file is written again only if its folder is there. Otherwise Ctrl-S says "Not saved" and quitting prints the text, but closing the terminal loses it, despite rule 7.
 
 ## Rules that must always hold
@@ -20,6 +19,7 @@
 12. Whether a student rounds every earlier answer or none, no listed mistake, made in a part or carried into it, comes close to a result that the key calls right for that part.
 13. A printed step reads the same on the page, in the key and on the screen.
 14. Closing the terminal during a search never costs me what I typed.
+15. Correct work that redoes all the printed steps is never close to a wrong result in the key.
 
 ## Other rules
 - Arithmetic is exact, so 0.1 + 0.2 equals 0.3. Roots, logarithms, pi and the like are floats, each with a bound on its error. A version is rejected if that error could change a digit of a result or the outcome of a limit.
@@ -31,15 +31,15 @@
 - An also-right result may be far from the right answer, since limits don't apply to it. A small difference of two rounded answers can even be 0, or have the other sign.
 - A printed step is its rounded number for every later line, limit and mistake. One that can't be rounded, such as a float with too large an error, rejects its version.
 - A printed step depends on every answer that it names, directly or through other lines, even in `0 * q`. That refusal gives the line of the question where it's printed, once the other lines have no problem. A step that only happens to equal an answer isn't refused.
-- A printed step is refused wherever every range would be. Where only some numbers would be misread, just those versions are rejected: a negative one after a word or before a power, one with an exponent before a power, and one with three whole digits after a number and a space.
+- A printed step may not stand where students would misread it, as in `-{D}` or `1,{D}`, since that would break rule 1. It's refused wherever every range would be. Where only some numbers would be misread, just those versions are rejected: a negative one after a word or before a power, one with an exponent before a power, and one with three whole digits after a number and a space.
 - The default gap is 5% of the right answer. Against the result from rounded answers, it's 5% of that result, and has to be there even if that prints the same as the right answer.
 - A part depends on every answer that it names, even one that has no effect, as in `0 * R`. Only the lines that lead to a part or a mistake are worked out again from rounded answers or a carried mistake, so no other step can reject a version that way.
 - From rounded answers, a mistake gets every earlier answer that it names rounded, even one that its part doesn't use. A step between its own part's answer and the mistake gets that answer unrounded.
 - A version in which two mistakes look alike is kept, and the key says which results can't be told apart.
 - A mistake with no result, as when it divides by zero, rejects its version. So does one with no result in a part that it's carried into, and a part with none from rounded answers.
-- The gap has to be there whether the answer, the wrong result, both or neither are rounded, and a result that's exactly on it is too close. A gap of more than about 600 digits is refused.
+- The gap has to be there whether the answer, the wrong result, both or neither are rounded, and a result that's exactly on it is too close. So a result from redone steps is close enough to the answer if any of those four comparisons finds it close. A gap of more than about 600 digits is refused.
 - A version is rejected if any formula divides by zero, has no real value, passes about 1e308, or takes the sine, cosine or tangent of more than a million radians. A divisor that a float can't tell from 0 counts as 0, and a negative number has no fractional powers, not even `^(1/3)`.
-- A rejected sample is counted once, under the first reason: a repeat, then the steps and the answers, a step that would be misread, the limits, and the parts, each in the order written. Within a part, the order is that of the key. Results that the key doesn't list come after all that, part by part. Five examples are kept for each reason, with the printed steps above any line that has no result.
+- A rejected sample is counted once, under the first reason: a repeat, then the steps and the answers, a step that would be misread, the limits, and the parts, each in the order written. Within a part, the order is that of the key. Results that the key doesn't list come after all that, part by part: mistakes from rounded answers, and then redone steps. Five examples are kept for each reason, with the printed steps above any line that has no result.
 - A rejection begins with a part's letter if it's about that part's answer or one of its results. A broken limit has no letter, and nor does a step with no result.
 - A range's values have up to 18 digits, and are all printed with as many decimal places as the most precise of its ends and step.
 - A range is refused where students could read a different number: beside a digit, a decimal point or another range, after a minus sign (`-{T}`), or as part of a grouped number (`1,{P}`, `{P} 000`), an exponent (`{c}e-8`, `5e{n}`) or the whole part of a mixed number (`{d} 1/2`). One with negative values needs brackets before a power, as in `({x})²`. A dash straight after a word, a number or a closing bracket isn't a minus sign, so `5-{n}` is allowed, and a range with negative values can't stand there without a space.

@@ -48,7 +48,8 @@ Formulas have `+ - * / ^`, `pi`, and the functions that F1 lists. They can use a
 
 A name in braces can be that of a `let` step, anywhere in the question and as often as you like. It's printed as the key prints results, with the exercise's rounding unless its line ends with its own. In the key and on the screen, printed steps follow a version's values, in the order of their lines: `r=20, t=15, Ta=22, F=72, D=70.0`.
 
-- **Formulas and limits get a printed step as students see it.** Above, F is 72 and not 71.6. A student who works the step out again, and doesn't round it, may get a slightly different result, so print enough digits.
+- **Formulas and limits get a printed step as students see it.** Above, F is 72 and not 71.6.
+- **A step has to be printed with enough digits.** Each part that depends on a printed step is worked once more, with no step or answer rounded. A version is rejected unless that result is within the gap of the right answer, and beyond the gap from each wrong result in the key. The key doesn't list it. Redoing only some steps isn't covered, and nor is redoing one and also making a mistake.
 - You can't print an answer, or a step that depends on one. Nor can you round a step that isn't printed, or give any step a gap.
 - A step is refused where students would read another number, as in `-{D}` or `1,{D}`. If only some of its numbers would be misread, as a negative one is in `{D}²`, those versions are rejected. Write `({D})²` to keep them.
 
@@ -117,11 +118,11 @@ The numbers here are those of the rules in NOTES.md.
 
 | Rule | What's proved | Where the proof stops |
 |-|-|-|
-| 1. The key follows from the printed numbers | Each value is one of its range's. Values and printed steps appear where their braces stood, and the formulas get just the numbers that are printed. A printed step is its formula's result, rounded. The rest of the question is unchanged, but for doubled braces and space at the ends. Fractions are rounded correctly, and the key prints the rounded number. | Whether the text beside a number changes how it's read is only tested. A student who works a printed step out again, unrounded, isn't covered. |
+| 1. The key follows from the printed numbers | Each value is one of its range's. Values and printed steps appear where their braces stood, and the formulas get just the numbers that are printed. A printed step is its formula's result, rounded. The rest of the question is unchanged, but for doubled braces and space at the ends. Fractions are rounded correctly, and the key prints the rounded number. | Whether the text beside a number changes how it's read is only tested. For a student who works a printed step out again, see rule 15. |
 | 2. The limits hold | No version is kept unless it meets every limit, with all the answers unrounded, and with all as the key prints them. Fractions are compared exactly. Other numbers have to differ by more than their error bounds, or else be known to 12 figures, and then count as equal. | Limits don't apply to an also-right result. |
 | 3. No mistake is close to the answer | No version is kept unless every wrong result is beyond the gap from the right answer, whether either, both or neither is rounded. Fractions are compared exactly, and other numbers with their error bounds counted against them. | For a mistake that's made from rounded answers, see rule 12. |
 | 4. No two versions are the same | No two share all their values. | |
-| 5. A shortage is reported | The top of a short set's key says how many versions are missing. It says "Every combination of values was tried" only if every good version was kept, and "More may exist" if any was missed. A search gives up only after 100,000 tries, among more combinations than that. Every sample is kept or counted as rejected. It's rejected only if it's a repeat, breaks rule 2, 3 or 12, has a step that would be misread, or has no result. | Deciding that a formula has no result that can be printed, and the reason given for a rejection, are only tested. Nothing is proved of the message on the screen. |
+| 5. A shortage is reported | The top of a short set's key says how many versions are missing. It says "Every combination of values was tried" only if every good version was kept, and "More may exist" if any was missed. A search gives up only after 100,000 tries, among more combinations than that. Every sample is kept or counted as rejected. It's rejected only if it's a repeat, breaks rule 2, 3, 12 or 15, has a step that would be misread, or has no result. | Deciding that a formula has no result that can be printed, and the reason given for a rejection, are only tested. Nothing is proved of the message on the screen. |
 | 6. The key matches the questions | Each version has one page and one entry in the key, under the same number, and there are no others. The entry has that version's values. For each part, it has the right answer, any also-right result, and each wrong result beside its mistake and any part that it was carried from. | The note that two mistakes look alike, each part's letter and title, and the rest of the key's heading are only tested. |
 | 7. Nothing is lost | An automatic save of a change, and every Ctrl-S, either writes the text, finds it in the file already, or records a problem. A save skips the check for another program's change only after one was found, and the warning then goes only if the text was saved. When the editor closes after any edit, it writes the text, finds it in the file, or hands all of it over to be put aside. With no edit, it neither saves nor puts aside. An export never asks to replace a folder, and only saving, putting aside and exporting write files. | This covers only typing that has reached the editor. Comparing the file with the text, noticing an edit, when saves happen, that every way of ending closes the editor, and what survives a crash, a power cut or a failing disk are only tested, on a simulated machine. |
 | 8. A page has its key's code | Every page and the key have one title. Its code is worked out from the questions on those pages and the entries in that key, and from nothing else. | The form of the code, and that different sets get different codes, are only tested. |
@@ -131,6 +132,7 @@ The numbers here are those of the rules in NOTES.md.
 | 12. No mistake, own or carried, is close to a right result | A part lists every mistake of its own, and of each earlier part that it depends on. A carried result comes from putting the mistake's unrounded result in place of the earlier answer, and working down from there. In every part after the first, each mistake is also worked out with every earlier answer rounded, a wrong one included. No version is kept unless each of these wrong results is beyond the part's gap from both the right answer and the result from rounded answers, as in rule 3. | A student who rounds only some answers, or makes two mistakes, isn't covered. As in rule 11, only the lines that lead to a part or a mistake are worked out again. The order of a part's mistakes is only tested. |
 | 13. A printed step reads the same everywhere | A version has one text for each printed step. Its page and its entry in the key both use that text, and the key lists the steps after the values, in the order of their lines. | That the screen shows the same text is only tested. |
 | 14. Closing during a search loses nothing | When the editor closes, edited text is saved or handed over to be put aside, as in rule 7. | That a search stops in time for that is only tested, on a real terminal. Keys that haven't reached the screen are lost, as "Exporting" explains. |
+| 15. Redoing the printed steps isn't marked wrong | A part that depends on a printed step is also worked out with nothing rounded on the way. No version is kept unless that result is clear of each of the part's wrong results in the key, by the test of rule 3, and is close to the right answer by the same test. | Redoing only some steps, rounding an answer on the way, or also making a mistake isn't covered. As in rule 11, only the lines that lead to the part are worked out again. |
 
 **Giving the answer away.** An exercise is accepted only if its question prints no answer, and no step that's worked out from one. Finding the names in the question and in each formula is only tested. A printed step may still equal an answer, as in `answer a = D`.
 
@@ -138,4 +140,4 @@ The numbers here are those of the rules in NOTES.md.
 
 **Also only tested:** Ctrl-R, the notice of ranges that no answer uses, and that an export's versions come from the text as it was at Ctrl-X.
 
-**Tests of the built program.** Two scripts mark its exports with Python's fractions, from the printed questions. One has every good version of a wall with 96,075 combinations, and the other has 200 random exercises. A third marks 200 that have roots, logarithms and the like, to 150 figures. A fourth marks 600 with parts, half of them with printed steps, and one with 26. Two more end it on a real terminal, while it can't save or during a long Ctrl-X, and look for the text.
+**Tests of the built program.** Two scripts mark its exports with Python's fractions, from the printed questions. One has every good version of a wall with 96,075 combinations, and the other has 200 random exercises. A third marks 200 that have roots, logarithms and the like, to 150 figures. A fourth marks 700 with parts, 400 of them with printed steps, and one with 26. Two more end it on a real terminal, while it can't save or during a long Ctrl-X, and look for the text.

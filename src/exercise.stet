@@ -132,6 +132,19 @@ pub fn Exercise.is_dependent(self, part: Part) -> Bool {
   @parts.any(other => other.position < part.position and part.needs[other.position])
 }
 
+// Whether a printed step leads to this part's answer.
+pub fn Exercise.uses_printed_step(self, part: Part) -> Bool {
+  claim result == any index, quantity in @quantities {
+    quantity.printed_to is not none and part.needs.get(@question.ranges.size + index) == true
+  }
+
+  for index, quantity in @quantities {
+    if quantity.printed_to is not none and part.needs[@question.ranges.size + index] { return true }
+  }
+
+  false
+}
+
 // The names of the ranges that vary from student to student, but lead to no answer.
 pub fn Exercise.unused_ranges(self) -> List<Text> {
   var names = List<Text>()

@@ -209,3 +209,26 @@ test "correct work that redoes a printed step has to be close to the right answe
   expect exported(text.replace("/ 4", "/ 4, round 3 figures"))[0].1[1..]
     == ["  0.63 L/s  Right answer"]
 }
+
+test "redone steps reach a later part through answers that aren't rounded, and are held to its gap" {
+  text = "{coarse}answer y = D, round 1 figure\nanswer z = y + 1"
+  expect rejection("{text}, gap 0.39")?.0
+    == "(b) Print more digits: unrounded steps are too far from the answer"
+  expect rejection("{text}, gap 0.4") is none
+
+  // With a gap of 0, it's enough that they print the same.
+  expect rejection("{text}, gap 0, round 0 places") is none
+}
+
+test "redone steps have to be clear of a carried mistake too" {
+  text = "{coarse}answer y = D, gap 0.5\nmistake m: 71.2\nanswer z = y + 1"
+  expect rejection("{text}, gap 0.8")?.0
+    == `(b) Print more digits: unrounded steps are too close to "m", carried from (a)`
+  expect rejection("{text}, gap 0.79") is none
+}
+
+test "redone steps have to give a result, but only on the lines that lead to a part" {
+  text = "{coarse}let s = 1 / (D - 70.4)\nanswer y = "
+  expect rejection("{text}s")?.0 == "Print more digits: y, from unrounded steps, divides by zero"
+  expect rejection("{text}D\nmistake m: s") is none
+}

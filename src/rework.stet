@@ -7,6 +7,7 @@ import ./rounding
 
 // What a student rounds before a later line uses it.
 type Rounds =
+  | nothing
   | printed_steps
   // Printed steps too.
   | answers_above(position: Size)
@@ -58,6 +59,7 @@ spec fn is_worked(
 // Whether this is what the student has for the line that follows those `above`.
 spec fn is_written(exercise: Exercise, above: [Number], rounds: Rounds, written: Number) -> Bool {
   quantity = quantity_of(exercise, above.size) else return false
+  if rounds is :nothing { return quantity.formula.gives(above, written) }
   if rounds is :answers_above(end)
       and above.size < end
       and exercise.part_at(above.size) is some(index) {
@@ -85,6 +87,14 @@ pub fn from_rounded_answers(exercise: Exercise, part: Part, variables: [Number])
   }
 
   go_on(exercise, part, variables, values_in(exercise, variables), :answers_above(part.position))
+}
+
+// The part's result if even the printed steps are worked out again, and nothing is rounded.
+pub fn from_unrounded_steps(exercise: Exercise, part: Part, variables: [Number]) -> Number {
+  spec values = variables[..exercise.question.ranges.size]
+  claim if succeeds { comes_to(exercise, part, values, :nothing, result) }
+
+  go_on(exercise, part, variables, values_in(exercise, variables), :nothing)
 }
 
 // What a mistake gives in this part, whether it's made here or carried from an earlier one.
@@ -234,6 +244,8 @@ fn as_written_down(
   take value: Number,
   rounds: Rounds,
 ) -> Number {
+  if rounds is :nothing { return value }
+
   precision = if rounds is :answers_above(end)
       and position < end
       and exercise.part_at(position) is some(index) {

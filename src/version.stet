@@ -46,11 +46,17 @@ pub type Rejection =
   | misread(PrintedStep)
   | breaks_limit(limit: Text, terms: List<Number>, relations: List<Relation>)
   | too_close(Clash)
+  // With its steps unrounded, the part with this index would come to `redone`.
+  | redone_too_far(part: Size, redone: Outcome, answer: Outcome)
+  | redone_too_close(part: Size, redone: Outcome, mistake: Text, wrong: Outcome)
   | repeated
 
 // A wrong result of the part with this index, and the right one that it's too close to. `mistake`
 // is as the rejection's title names it.
 pub data Clash { part: Size, mistake: Text, wrong: Outcome, right: Outcome, is_second_way: Bool }
+
+// This comes first in a title, as the list of samples may have no room for the rest.
+const more_digits = "Print more digits"
 
 // The same for every version that's rejected for this reason.
 pub fn Rejection.title(self, exercise: Exercise) -> Text {
@@ -59,6 +65,10 @@ pub fn Rejection.title(self, exercise: Exercise) -> Text {
     :misread(step) => "{step.name} would be misread"
     :breaks_limit(limit, _, _) => "Breaks {limit}"
     :too_close(clash) => exercise.lettered(clash.part, "Too close to {clash.mistake}")
+    :redone_too_far(part, _, _) =>
+      exercise.lettered(part, "{more_digits}: unrounded steps are too far from the answer")
+    :redone_too_close(part, _, mistake, _) =>
+      exercise.lettered(part, "{more_digits}: unrounded steps are too close to {mistake}")
     :repeated => "Same values as another version"
   }
 }

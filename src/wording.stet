@@ -169,6 +169,16 @@ pub fn explain(exercise: Exercise, rejection: Rejection) -> Text {
       way = if clash.is_second_way { "rounded answers give" } else { "the answer is" }
       "The mistake gives {wrong} and {way} {right}, within the gap of {part.gap.text}."
     }
+    :redone_too_far(index, redone, answer) => {
+      part = exercise.parts[index]
+      (found, right) = (both_ways(part, redone), both_ways(part, answer))
+      "Unrounded steps give {found} and the answer is {right}, beyond the gap of {part.gap.text}."
+    }
+    :redone_too_close(index, redone, _, mistaken) => {
+      part = exercise.parts[index]
+      (found, wrong) = (both_ways(part, redone), both_ways(part, mistaken))
+      "Unrounded steps give {found} and the mistake gives {wrong}, within the gap of {part.gap.text}."
+    }
   }
 }
 
