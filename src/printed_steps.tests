@@ -232,3 +232,29 @@ test "redone steps have to give a result, but only on the lines that lead to a p
   expect rejection("{text}s")?.0 == "Print more digits: y, from unrounded steps, divides by zero"
   expect rejection("{text}D\nmistake m: s") is none
 }
+
+test "neither a range nor a step can be the whole part of a mixed number" {
+  after = each(
+    "\u{a0}½",
+    "\u{2009}½",
+    "\u{202f}½",
+    "\u{2003}½",
+    "\t½",
+    "  ½",
+    "¹\u{2044}₂",
+    " ¹\u{2044}₂",
+    "-1/2",
+    "-½",
+    "\u{2011}1/2",
+    "\u{2011}½",
+  )
+
+  (value, line) = each((`{d = 2}`, ""), (`{d}`, "let d = 2\n"))
+  expect refusal("A pipe is {value}{after} in across.\n---\n{line}answer r = d / 2")
+    .starts_with("1: students would read this")
+}
+
+test "a range can still have a fraction taken from it, be in one, or have a unit" {
+  question = each(`{d = 2} - 1/2`, `2 {d = 2}/8`, `{d = 2}-inch`, `{d = 2} m²`)
+  expect refusal("A pipe is {question} across.\n---\nanswer r = d / 2") == "none"
+}

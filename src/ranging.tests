@@ -41,6 +41,10 @@ test "no part of a number with an exponent or a group of digits becomes a range"
   expect ranged("|in s^-1") fails :no_number
 }
 
+test "the whole part of a mixed number doesn't become a range" {
+  expect ranged(each("|2-1/2", "|2\u{a0}½", "|2¹\u{2044}₂", "|10¹\u{2044}₂")) fails :part_of_number
+}
+
 test "a refusal leaves the cursor just past the number, or where it was if no other follows" {
   expect cursor_after_refusal("p 1,200 Pa, 20 cm", 0) == "p 1,200 ".size
   cursor = each(0, 9, 20)
