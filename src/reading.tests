@@ -1,3 +1,5 @@
+import ./line_breaks
+
 // In each text, # marks the value.
 fn misreads(text: Str, value: Str) -> Bool {
   (before, some(after)) = text.cut('#') else panic("the text has no #")
@@ -49,4 +51,46 @@ test "a number is misread just where its shape's example is, and wherever a plai
       if misreads(text, Shape.plain.example) { expect misreads(text, number) }
     }
   }
+}
+
+fn chars_where(is_wanted: fn(Char) -> Bool) -> List<Text> {
+  List
+    .filled_by(0x10000, code => u32(code))
+    .filter_map(code => Char.of(code))
+    .filter(is_wanted)
+    .map(char => "{char}")
+}
+
+// Each way to write a half, and every character that Unicode has for a fraction or the start of
+// one.
+fn fractions() -> List<Text> {
+  spelled: List<Text> = ["1/2", "1\u{2044}2", "¹\u{2044}₂", "¹/₂", "¹⁵\u{2044}₁₆", "15/16", `{a}/8`]
+  spelled + chars_where(
+    char => unicode.category(char) is :other_number and unicode.nfkd("{char}").contains("\u{2044}")
+  )
+}
+
+test "any fraction joins a value across any spaces, a hyphen or nothing" {
+  spaces =
+    chars_where(char => char == '\t' or char.is_space() and line_breaks.to_lf("{char}") != "\n")
+  hyphens = chars_where(char => unicode.nfkd("{char}") is "-" | "\u{2010}")
+  expect spaces.size > 15 and hyphens.size > 3
+
+  joints = spaces + spaces.flat_map(a => spaces.map(b => "{a}\u{200b}{b}")) + hyphens + [""]
+  for fraction in fractions() {
+    for joint in joints { expect misreads("#{joint}{fraction} in", "7") }
+  }
+}
+
+test "a fraction that's set off in any other way is a number of its own" {
+  joint =
+    each(" - ", " -", "- ", "--", "−", "–", "—", "\n", " \n ", ", ", " + ", " × ", "^", " by ")
+  for fraction in fractions() { expect not misreads("#{joint}{fraction}", "7") }
+}
+
+test "a power or a unit isn't a fraction" {
+  expect not misreads(
+    each("#²/4", "#² / 4", "#¹\u{2044}²", "#⁻¹\u{2044}₂", "#\u{a0}m/s", "#-1/s", "#\t1"),
+    "7",
+  )
 }

@@ -202,6 +202,11 @@ const refused: List<Str> = [
   "1 200 000.5",
   "12\u{202f}500",
   "2 1/2",
+  "2-1/2",
+  "2\u{2011}1\u{2044}2",
+  "2\u{2003}\t1/2",
+  "2\u{a0}½",
+  "10¹\u{2044}₂",
   "900000000000000000",
   "1,200\u{301}",
 ]
