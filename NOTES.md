@@ -43,6 +43,7 @@
 - A rejection begins with a part's letter if it's about that part's answer or one of its results. A broken limit has no letter, and nor does a step with no result.
 - A range's values have up to 18 digits, and are all printed with as many decimal places as the most precise of its ends and step.
 - A range is refused where students could read a different number: beside a digit, a decimal point or another range, after a minus sign (`-{T}`), or as part of a grouped number (`1,{P}`, `{P} 000`), an exponent (`{c}e-8`, `5e{n}`) or the whole part of a mixed number (`{d} 1/2`). One with negative values needs brackets before a power, as in `({x})²`. A dash straight after a word, a number or a closing bracket isn't a minus sign, so `5-{n}` is allowed, and a range with negative values can't stand there without a space.
+- Before a fraction, a minus sign (−) or a longer dash isn't a hyphen, so `{d}−1/2` is allowed. A fraction may have a range in it, so `{d}-{n}/8` is refused. `{d}²/4` is a square that's divided, and is allowed.
 - `{c} × 10^-8`, `{n} million`, `{p}%` and `2 {n}/8` are allowed, and the formulas get just the range's value.
 - Multiplication has to be written with `*`, and `log` is refused in favor of `ln` or `log10`.
 - Only the first problem in the text is shown, and nothing is sampled or exported until it's mended. Two mistakes of one part can't have one name.

@@ -28,6 +28,8 @@ Name a file that doesn't exist to start a new exercise. It's plain text, and is 
 
 A range with no `step` steps by its last decimal place. `{g = 9.81}` is a fixed value, `{L}` repeats one, and `{{` and `}}` print braces. A range is refused where students would read another number, as in `1,{P}`, `-{T}` or `{c}e-8`, so put the whole number, with its sign, in the range. `{c} × 10^-8`, `{n} million`, `{p}%` and `2 {n}/8` are allowed, but the formulas get just the range's value, so write the rest there, as in `c * 10^-8` or `p / 100`.
 
+A range or a printed step is also refused if it's followed on its line by a fraction (`½`, `1/2`, `1⁄2` or `¹⁄₂`), with nothing between them, only spaces of any kind or tabs, or only a hyphen. Ctrl-R refuses such a number too. That's the limit: `{d} - 1/2`, `{d} and a half` and a fraction on the next line are allowed, and the formulas get just d.
+
 The screen names each range with more than one value that no answer uses, directly or through other lines, as in `No answer uses x1`. Limits and mistakes don't count as uses. You can still export, since you may want a distraction. An old number that's left beside the range's name in a formula isn't noticed, so check the formula after Ctrl-R.
 
 Formulas have `+ - * / ^`, `pi`, and the functions that F1 lists. They can use any name from the lines above them. Limits compare with `< <= > >= = !=`. A version is rejected if a root, a logarithm or the like can't be calculated to as many digits as the key prints. A line that starts with `#` is a note. These settings are optional:
