@@ -201,6 +201,14 @@ pub fn App.autosave(edit self, file: Path) {
     storage.save(file, _, _) returned _ or storage.holds(file, _) returned true
   }
 
+  claim before storage.holds(_, text) { text == (old self).area.text() }
+
+  claim before storage.save(_, text, last_saved) {
+    text == (old self).area.text() and last_saved == old @saved
+  }
+
+  claim storage.overwrite never called
+
   if not @is_saved() { @ensure_saved(file) }
 }
 
