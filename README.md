@@ -112,7 +112,7 @@ The program may change any file that you may, since package.stet says `may edit 
 
 ## What's proved, and what's tested
 The proofs start from the exercise as the program read it, and end at the text that's handed over to be written. They cover the calls that finish, so they don't rule out a crash. These jobs are only tested, and a slip in one could break several rules:
-- **Reading the exercise:** its ranges, formulas, limits and settings, what each name means, which rounding and gap each line gets, and which mistakes and lines go with each part.
+- **Reading the exercise:** its ranges, formulas, limits and settings, what each name means, which rounding and gap each line gets, which mistakes go with each part, and which lines lead to each part and mistake.
 - **Evaluating a formula,** apart from the exact arithmetic under "Formulas" below. That includes the error bound of a root, a logarithm or the like, and how such a number is rounded.
 - **The screen and the disk:** what's shown, what each key does, and the bytes that reach a file.
 
