@@ -41,6 +41,8 @@ Formulas have `+ - * / ^`, `pi`, and the functions that F1 lists. They can use a
 | `gap 5%` | A mistake's result has to be further than this from the answer. `gap 0.5` is in the answer's unit |
 | `seed 1` | The same text always gives the same versions, so change this for others |
 
+A range's values have up to 18 digits, and a gap up to about 600.
+
 ## Printing a step
     A pipe of radius {r = 20} mm has {t = 10 to 20 step 5} mm of insulation, so it's {D} mm across.
     The air is at {Ta = 22} °C ({F} °F). …
@@ -78,6 +80,7 @@ The same goes for each mistake when it's made from rounded answers, though the k
          216 W  Wrong, carried from (a): Forgot the area
 
 - **A mistake that cancels out in a later part rejects every version,** unless that part avoids earlier answers. With `answer D = Q * R`, a wrong R still gives the right D, so write `answer D = Ti - To`.
+- **An also-right result may be far from the right answer,** since limits don't apply to it. A small difference of two rounded answers can even be 0, or have the other sign.
 - **The key covers neither two mistakes at once, nor rounding only some answers.**
 
 ## Exporting
@@ -108,6 +111,8 @@ Text that isn't saved can still be lost:
 - if you close the terminal when the new file can't be written either, as on a full disk, or in a folder that's gone or that you may not change
 - if the program is still busy 5 seconds after the terminal closes or SIGTERM arrives, as with a stalled disk, or an exercise so large that a single version takes that long
 
+If the exercise's folder is deleted or moved, it isn't made again.
+
 The program may change any file that you may, since package.stet says `may edit anything`. Text that can't be saved has to go beside the exercise, wherever that is, and package.stet has no way to name an argument's folder. Allowing only the working folder would lose the text of an exercise outside it. It's proved that only saving, putting text aside and exporting write files.
 
 ## What's proved, and what's tested
@@ -120,21 +125,19 @@ The numbers here are those of the rules in NOTES.md.
 
 | Rule | What's proved | Where the proof stops |
 |-|-|-|
-| 1. The key follows from the printed numbers | Each value is one of its range's. Values and printed steps appear where their braces stood, and the formulas get just the numbers that are printed. A printed step is its formula's result, rounded. The rest of the question is unchanged, but for doubled braces and space at the ends. Fractions are rounded correctly, and the key prints the rounded number. | Whether the text beside a number changes how it's read is only tested. For a student who works a printed step out again, see rule 15. |
+| 1. The key follows from the printed numbers | Each value is one of its range's. Values and printed steps appear where their braces stood, and the formulas get just the numbers that are printed. A printed step is its formula's result, rounded. The rest of the question is unchanged, but for doubled braces and space at the ends. Fractions are rounded correctly, and the key prints the rounded number. | Whether the text beside a number changes how it's read is only tested. For a student who works a printed step out again, see rule 13. |
 | 2. The limits hold | No version is kept unless it meets every limit, with all the answers unrounded, and with all as the key prints them. Fractions are compared exactly. Other numbers have to differ by more than their error bounds, or else be known to 12 figures, and then count as equal. | Limits don't apply to an also-right result. |
-| 3. No mistake is close to the answer | No version is kept unless every wrong result is beyond the gap from the right answer, whether either, both or neither is rounded. Fractions are compared exactly, and other numbers with their error bounds counted against them. | For a mistake that's made from rounded answers, see rule 12. |
+| 3. No mistake, own or carried, is close to a right result | No version is kept unless every wrong result is beyond the gap from the right answer, whether either, both or neither is rounded. Fractions are compared exactly, and other numbers with their error bounds counted against them. A part lists every mistake of its own, and of each earlier part that it depends on. A carried result comes from putting the mistake's unrounded result in place of the earlier answer, and working down from there. In every part after the first, each mistake is also worked out with every earlier answer rounded, a wrong one included. No version is kept unless each of these wrong results is beyond the part's gap from both the right answer and the result from rounded answers. | A student who rounds only some answers, or makes two mistakes, isn't covered. As in rule 11, only the lines that lead to a part or a mistake are worked out again. The order of a part's mistakes is only tested. |
 | 4. No two versions are the same | No two share all their values. | |
-| 5. A shortage is reported | The top of a short set's key says how many versions are missing. It says "Every combination of values was tried" only if every good version was kept, and "More may exist" if any was missed. A search gives up only after 100,000 tries, among more combinations than that. Every sample is kept or counted as rejected. It's rejected only if it's a repeat, breaks rule 2, 3, 12 or 15, has a step that would be misread, or has no result. | Deciding that a formula has no result that can be printed, and the reason given for a rejection, are only tested. Nothing is proved of the message on the screen. |
+| 5. A shortage is reported | The top of a short set's key says how many versions are missing. It says "Every combination of values was tried" only if every good version was kept, and "More may exist" if any was missed. A search gives up only after 100,000 tries, among more combinations than that. Every sample is kept or counted as rejected. It's rejected only if it's a repeat, breaks rule 2, 3 or 13, has a step that would be misread, or has no result. | Deciding that a formula has no result that can be printed, and the reason given for a rejection, are only tested. Nothing is proved of the message on the screen. |
 | 6. The key matches the questions | Each version has one page and one entry in the key, under the same number, and there are no others. The entry has that version's values. For each part, it has the right answer, any also-right result, and each wrong result beside its mistake and any part that it was carried from. | The note that two mistakes look alike, each part's letter and title, and the rest of the key's heading are only tested. |
-| 7. Nothing is lost | An automatic save of a change, and every Ctrl-S, either writes the text, finds it in the file already, or records a problem. A save skips the check for another program's change only after one was found, and the warning then goes only if the text was saved. When the editor closes after any edit, it writes the text, finds it in the file, or hands all of it over to be put aside. With no edit, it neither saves nor puts aside. An export never asks to replace a folder, and only saving, putting aside and exporting write files. | This covers only typing that has reached the editor. Comparing the file with the text, noticing an edit, when saves happen, that every way of ending closes the editor, and what survives a crash, a power cut or a failing disk are only tested, on a simulated machine. |
+| 7. Nothing is lost | An automatic save of a change, and every Ctrl-S, either writes the text, finds it in the file already, or records a problem. A save skips the check for another program's change only after one was found, and the warning then goes only if the text was saved. When the editor closes after any edit, it writes the text, finds it in the file, or hands all of it over to be put aside. With no edit, it neither saves nor puts aside. An export never asks to replace a folder, and only saving, putting aside and exporting write files. | This covers only typing that has reached the editor. Comparing the file with the text, noticing an edit, when saves happen, that every way of ending closes the editor, and what survives a crash, a power cut or a failing disk are only tested, on a simulated machine. That a search stops in time to close the editor is only tested, on a real terminal. Keys that haven't reached the screen are lost, as "Exporting" explains. |
 | 8. A page has its key's code | Every page and the key have one title. Its code is worked out from the questions on those pages and the entries in that key, and from nothing else. | The form of the code, and that different sets get different codes, are only tested. |
 | 9. Putting text aside replaces nothing | It's only ever written in a way that refuses a name that's taken. | The file's name and number are only tested. On a disk with neither hard links nor a rename that refuses a taken name, a file made in the same instant could be replaced. |
 | 10. A read-only exercise isn't changed | Every save, even by Ctrl-S, first looks at the file's permissions, and goes on only if someone may write it or it's missing. | A file that's made read-only while a save is under way isn't noticed by that save. |
 | 11. Going on from rounded answers is right | A part that depends on an earlier one is also worked out with each earlier answer rounded as the key prints it. Only printed steps are rounded on the way. The key has that result, as the right answer or as also right. | Only the lines that the part names, directly or through others, are worked out again. That no other line could affect it is only tested. |
-| 12. No mistake, own or carried, is close to a right result | A part lists every mistake of its own, and of each earlier part that it depends on. A carried result comes from putting the mistake's unrounded result in place of the earlier answer, and working down from there. In every part after the first, each mistake is also worked out with every earlier answer rounded, a wrong one included. No version is kept unless each of these wrong results is beyond the part's gap from both the right answer and the result from rounded answers, as in rule 3. | A student who rounds only some answers, or makes two mistakes, isn't covered. As in rule 11, only the lines that lead to a part or a mistake are worked out again. The order of a part's mistakes is only tested. |
-| 13. A printed step reads the same everywhere | A version has one text for each printed step. Its page and its entry in the key both use that text, and the key lists the steps after the values, in the order of their lines. | That the screen shows the same text is only tested. |
-| 14. Closing during a search loses nothing | When the editor closes, edited text is saved or handed over to be put aside, as in rule 7. | That a search stops in time for that is only tested, on a real terminal. Keys that haven't reached the screen are lost, as "Exporting" explains. |
-| 15. Redoing the printed steps isn't marked wrong | A part that depends on a printed step is also worked out with nothing rounded on the way. No version is kept unless that result is clear of each of the part's wrong results in the key, by the test of rule 3, and is close to the right answer by the same test. | Redoing only some steps, rounding an answer on the way, or also making a mistake isn't covered. As in rule 11, only the lines that lead to the part are worked out again. |
+| 12. A printed step reads the same everywhere | A version has one text for each printed step. Its page and its entry in the key both use that text, and the key lists the steps after the values, in the order of their lines. | That the screen shows the same text is only tested. |
+| 13. Redoing the printed steps isn't marked wrong | A part that depends on a printed step is also worked out with nothing rounded on the way. No version is kept unless that result is clear of each of the part's wrong results in the key, by the test of rule 3, and is close to the right answer by the same test. | Redoing only some steps, rounding an answer on the way, or also making a mistake isn't covered. As in rule 11, only the lines that lead to the part are worked out again. |
 
 **Giving the answer away.** An exercise is accepted only if its question prints no answer, and no step that's worked out from one. Finding the names in the question and in each formula is only tested. A printed step may still equal an answer, as in `answer a = D`.
 
