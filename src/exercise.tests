@@ -1,4 +1,4 @@
-const wall: Str = embed "../examples/wall.txt"
+import ./helpers { wall_example }
 
 // Returns the problem with these statements, and the text from where it is.
 fn problem_in(statements: Str) -> Text {
@@ -8,7 +8,7 @@ fn problem_in(statements: Str) -> Text {
 }
 
 test "the example is read in full" {
-  exercise = Exercise.parse(wall)
+  exercise = Exercise.parse(wall_example)
   expect exercise.question.names() == ["L", "A", "k", "Ti", "To"]
   expect exercise.parts is [Part { name: "Q", unit: "W", position: 6, .. }]
   expect exercise.limits.map(limit => limit.text) == ["ΔT >= 40", "300 <= Q <= 3000"]
@@ -101,6 +101,8 @@ test "an unfinished exercise says what comes next" {
 }
 
 test "the example can be cut and spliced anywhere without a panic" (from: u16, to: u16, new: Text) {
-  text = wall.first_bytes(from % wall.size) + new + wall.last_bytes(to % wall.size)
+  text = wall_example.first_bytes(from % wall_example.size)
+    + new
+    + wall_example.last_bytes(to % wall_example.size)
   _ = Exercise.parse(text) catch e { expect e.offset <= text.size }
 }

@@ -1,11 +1,4 @@
-import ./exercise { Exercise }
-import ./search { max_tries }
-
-fn files_for(source: Str) -> List<File> {
-  var search = Search.new(Exercise.parse(source))
-  search.advance(max_tries)
-  files("squares-1", search, source)
-}
+import ./helpers { files_for }
 
 test "an export has the question, a key that states the shortage, and the exercise" {
   source = `Square {x = 2 to 3} m.` + "\n---\nanswer y = x^2 [m²]\nmistake Doubled: 2*x\nversions 3"

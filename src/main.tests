@@ -4,13 +4,9 @@ import extra/tui
 import server/scenarios {
   HostProcess, becomes_true, main_host, read_file, read_file_bytes, start_command, write_file,
 }
+import ./helpers { wall_example }
+import ./keys { ctrl_c, ctrl_q, ctrl_s, ctrl_x, ctrl_z, f1, tab }
 
-const ctrl_q = "\x11"
-const ctrl_s = "\x13"
-const ctrl_x = "\x18"
-const ctrl_z = "\x1a"
-const f1 = "\x1bOP"
-const wall: Str = embed "../examples/wall.txt"
 const leave_screen = "\x1b[?1049l"
 const squares = `Square {x = 2 to 3}.` + "\n---\nanswer y = x^2\nmistake Doubled: 2 * x"
 
@@ -57,7 +53,7 @@ test "the last keys are saved however the editor is ended" with scenarios {
         expect editor.wait_for_exit(500ms) == 0
       }
       "Ctrl-C" => {
-        editor.type_text("\x03")
+        editor.type_text(ctrl_c)
         expect editor.wait_for_exit(500ms) == 130
       }
       else => {
@@ -99,24 +95,24 @@ test "text that can't be saved is printed at the end" with scenarios {
 
 test "text that can't be saved is put beside the exercise, and named next time" with scenarios {
   scenarios.run(main, autostart: false, () => {
-    write_file("wall.txt", wall)
+    write_file("wall.txt", wall_example)
     first = open()
-    write_file("wall.txt", "{wall}# theirs\n")
+    write_file("wall.txt", "{wall_example}# theirs\n")
     press(first, "Hello ", "Not saved")
     first.signal(:hup)
     expect first.wait_for_exit(1s) is not none
-    expect read_file("wall.txt") == "{wall}# theirs\n"
-    expect read_file("wall.unsaved-1.txt") == "Hello {wall}"
+    expect read_file("wall.txt") == "{wall_example}# theirs\n"
+    expect read_file("wall.unsaved-1.txt") == "Hello {wall_example}"
 
     second = open()
     expect screen(second).contains("wall.unsaved-1.txt")
-    write_file("wall.txt", "{wall}# theirs again\n")
+    write_file("wall.txt", "{wall_example}# theirs again\n")
     second.type_text("Again {ctrl_q}")
     expect second.wait_for_exit(1s) == 1
     expect printed(second).contains("Again A kiln's")
     expect printed(second).contains("wall.unsaved-2.txt")
-    expect read_file("wall.unsaved-2.txt") == "Again {wall}# theirs\n"
-    expect read_file("wall.unsaved-1.txt") == "Hello {wall}"
+    expect read_file("wall.unsaved-2.txt") == "Again {wall_example}# theirs\n"
+    expect read_file("wall.unsaved-1.txt") == "Hello {wall_example}"
   })
 }
 
@@ -135,7 +131,7 @@ test "however it ends, and whatever stops the save, the text is kept in a new fi
     press(editor, "A ", each("A wall", "Not saved"))
     match each("quit", "Ctrl-C", "no input", "hup", "term", "int") {
       "quit" => editor.type_text(ctrl_q)
-      "Ctrl-C" => editor.type_text("\x03")
+      "Ctrl-C" => editor.type_text(ctrl_c)
       "no input" => editor.close_input()
       "hup" => editor.signal(:hup)
       "term" => editor.signal(:term)
@@ -185,10 +181,10 @@ fn delete_exercise() { main_host().run_function(() => io.remove("wall.txt")) }
 
 // Opens the example, types the words at its start, and waits until they're saved.
 fn open_and_type(words: Str) -> HostProcess {
-  write_file("wall.txt", wall)
+  write_file("wall.txt", wall_example)
   editor = open()
   editor.type_text(words)
-  expect becomes_true(2s, () => read_file("wall.txt") == "{words}{wall}")
+  expect becomes_true(2s, () => read_file("wall.txt") == "{words}{wall_example}")
   editor
 }
 
@@ -198,7 +194,7 @@ test "Ctrl-S brings back a file that was deleted, whether or not she typed" with
     editor = open_and_type(words)
     delete_exercise()
     editor.type_text(each("", f1) + ctrl_s)
-    expect becomes_true(1s, () => read_file("wall.txt") == "{words}{wall}")
+    expect becomes_true(1s, () => read_file("wall.txt") == "{words}{wall_example}")
   })
 }
 
@@ -216,19 +212,19 @@ test "ending brings back a file that was deleted, but only if she typed" with sc
     }
 
     expect list_names().count(name => name.starts_with("wall")) == expected
-    if expected == 1 { expect read_file("wall.txt") == "Mine {wall}" }
+    if expected == 1 { expect read_file("wall.txt") == "Mine {wall_example}" }
   })
 }
 
 test "Ctrl-S warns of a file that was replaced after her last edit" with scenarios {
   scenarios.run(main, autostart: false, () => {
     editor = open_and_type("Mine ")
-    write_file("wall.txt", wall)
+    write_file("wall.txt", wall_example)
     press(editor, each("", f1) + ctrl_s, "Not saved: another program changed the file")
-    expect read_file("wall.txt") == wall
+    expect read_file("wall.txt") == wall_example
 
     editor.type_text(ctrl_s)
-    expect becomes_true(1s, () => read_file("wall.txt") == "Mine {wall}")
+    expect becomes_true(1s, () => read_file("wall.txt") == "Mine {wall_example}")
   })
 }
 
@@ -246,7 +242,7 @@ test "Ctrl-S never overwrites on a warning that the help is hiding" with scenari
 test "her text is put aside if the file was replaced after her last edit" with scenarios {
   scenarios.run(main, autostart: false, () => {
     editor = open_and_type("Mine ")
-    write_file("wall.txt", wall)
+    write_file("wall.txt", wall_example)
     if each(true, false) {
       editor.type_text(ctrl_q)
       expect editor.wait_for_exit(1s) == 1
@@ -255,23 +251,25 @@ test "her text is put aside if the file was replaced after her last edit" with s
       expect editor.wait_for_exit(1s) is not none
     }
 
-    expect read_file("wall.txt") == wall and read_file("wall.unsaved-1.txt") == "Mine {wall}"
+    expect read_file("wall.txt") == wall_example
+      and read_file("wall.unsaved-1.txt") == "Mine {wall_example}"
   })
 }
 
 test "an editor whose text was overwritten by another's puts it aside" with scenarios {
   scenarios.run(main, autostart: false, () => {
-    write_file("wall.txt", wall)
+    write_file("wall.txt", wall_example)
     (first, second) = (open(), open())
     first.type_text("AAA ")
-    expect becomes_true(2s, () => read_file("wall.txt") == "AAA {wall}")
+    expect becomes_true(2s, () => read_file("wall.txt") == "AAA {wall_example}")
     press(second, "BBB ", "Not saved")
     second.type_text(ctrl_s)
-    expect becomes_true(1s, () => read_file("wall.txt") == "BBB {wall}")
+    expect becomes_true(1s, () => read_file("wall.txt") == "BBB {wall_example}")
 
     for editor in [first, second] { editor.type_text(ctrl_q) }
     expect first.wait_for_exit(3s) == 1 and second.wait_for_exit(3s) == 0
-    expect read_file("wall.txt") == "BBB {wall}" and read_file("wall.unsaved-1.txt") == "AAA {wall}"
+    expect read_file("wall.txt") == "BBB {wall_example}"
+      and read_file("wall.unsaved-1.txt") == "AAA {wall_example}"
   })
 }
 
@@ -297,7 +295,7 @@ test "a read-only exercise is edited and exported, and saved once it's writable"
   scenarios.run(main, autostart: false, () => {
     is_root = each(true, false)
     main_host().edit_disk(disk => disk.ignores_modes = is_root)
-    write_file("wall.txt", wall)
+    write_file("wall.txt", wall_example)
     set_mode(0o444)
     names = list_names()
     viewer = open()
@@ -306,14 +304,14 @@ test "a read-only exercise is edited and exported, and saved once it's writable"
 
     editor = open()
     press(editor, "x{ctrl_s}{ctrl_s}{ctrl_x}", "Exported to")
-    expect read_file("wall.txt") == wall
+    expect read_file("wall.txt") == wall_example
     expect screen(editor).contains("Not saved: the file is read-only")
     expect exported("wall-1/questions/01.txt").lines()[2].starts_with("xA kiln's")
 
     set_mode(0o644)
     editor.type_text(ctrl_s)
     expect becomes_true(1s, () => not screen(editor).contains("Not saved"))
-    expect read_file("wall.txt") == "x{wall}"
+    expect read_file("wall.txt") == "x{wall_example}"
     editor.type_text(ctrl_q)
     expect editor.wait_for_exit(1s) == 0
     expect list_names() == (names + ["exports"]).sorted()
@@ -322,7 +320,7 @@ test "a read-only exercise is edited and exported, and saved once it's writable"
 
 test "undoing every edit to a read-only exercise clears the warning" with scenarios {
   scenarios.run(main, autostart: false, () => {
-    text = each(wall, "\u{feff}A\r\nwall")
+    text = each(wall_example, "\u{feff}A\r\nwall")
     write_file("wall.txt", text)
     set_mode(0o444)
     names = list_names()
@@ -341,7 +339,7 @@ test "undoing every edit to a read-only exercise clears the warning" with scenar
 
 test "undoing doesn't clear the warning if the read-only file has other text" with scenarios {
   scenarios.run(main, autostart: false, () => {
-    write_file("wall.txt", wall)
+    write_file("wall.txt", wall_example)
     editor = open()
     write_file("wall.txt", each(copy "theirs".bytes, [0xff]))
     set_mode(0o444)
@@ -350,7 +348,7 @@ test "undoing doesn't clear the warning if the read-only file has other text" wi
     expect not becomes_true(3s, () => not screen(editor).contains("Not saved"))
 
     editor.type_text(ctrl_q)
-    expect editor.wait_for_exit(1s) == 1 and read_file("wall.unsaved-1.txt") == wall
+    expect editor.wait_for_exit(1s) == 1 and read_file("wall.unsaved-1.txt") == wall_example
   })
 }
 
@@ -409,19 +407,19 @@ fn export_wall(text: Str, folder: Str) -> Text {
 
 test "a new set has a new code, even if its folder's name was used before" with scenarios {
   scenarios.run(main, autostart: false, () => {
-    first = export_wall(wall, "wall-1")
+    first = export_wall(wall_example, "wall-1")
     expect exported("wall-1/key.txt").lines()[6].trim() == "477 W  Right answer"
     main_host().run_function(() => io.rename("exports/wall-1", "course"))
 
-    expect export_wall("{wall}seed 2\n", "wall-1") != first
+    expect export_wall("{wall_example}seed 2\n", "wall-1") != first
     expect exported("wall-1/key.txt").lines()[6].trim() == "778 W  Right answer"
   })
 }
 
 test "a note doesn't change the code, and other rounding does" with scenarios {
   scenarios.run(main, autostart: false, () => {
-    first = export_wall(wall, "wall-1")
-    noted = "{wall}# a note\n"
+    first = export_wall(wall_example, "wall-1")
+    noted = "{wall_example}# a note\n"
     expect export_wall(noted, "wall-2") == first
     expect export_wall(noted.replace("round 3 figures", "round 4 figures"), "wall-3") != first
   })
@@ -429,9 +427,9 @@ test "a note doesn't change the code, and other rounding does" with scenarios {
 
 test "an answer's own rounding gives the same set as the exercise's would" with scenarios {
   scenarios.run(main, autostart: false, () => {
-    expect export_wall(wall, "wall-1") == "3KJY8P"
-    expect export_wall(wall.replace("[W]", "[W], round 4 figures"), "wall-2") == "RBFWTX"
-    expect export_wall(wall.replace("round 3", "round 4"), "wall-3") == "RBFWTX"
+    expect export_wall(wall_example, "wall-1") == "3KJY8P"
+    expect export_wall(wall_example.replace("[W]", "[W], round 4 figures"), "wall-2") == "RBFWTX"
+    expect export_wall(wall_example.replace("round 3", "round 4"), "wall-3") == "RBFWTX"
     expect exported("wall-2/key.txt").replace("wall-2", "wall-3") == exported("wall-3/key.txt")
   })
 }
@@ -472,8 +470,8 @@ test "Ctrl-Z never leaves her at the shell" with scenarios {
   scenarios.run(main, autostart: false, () => {
     write_file("wall.txt", squares)
     editor = open()
-    editor.type_text(each("", "\t", "\t\t", f1))
-    editor.type_text("\x1a")
+    editor.type_text(each("", tab, "{tab}{tab}", f1))
+    editor.type_text(ctrl_z)
     expect not becomes_true(1s, () => editor.terminal_output().contains(leave_screen))
   })
 }

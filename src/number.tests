@@ -1,4 +1,4 @@
-fn number(text: Str) -> Number { Number.parse(text) else panic("{text} isn't a number") }
+import ./helpers { number }
 
 fn equals(value: Number, text: Str) -> Bool { value.compare(number(text)) == 0 }
 

@@ -1,10 +1,6 @@
 // The cases that questions with parts were asked for with, from the text to the key.
 import ./exercise { Exercise }
-import ./handout
-import ./search { Search, max_tries }
-import ./wording
-
-const example: Str = embed "../examples/parts.txt"
+import ./helpers { finished, key, parts_example, rejection }
 
 const wall = """
   A wall is \{L = 35} cm thick, has an area of \{A = 4.0} m² and conducts \{k = 0.72} W/(m·K). Its faces are at \{Ti = 120} °C and \{To = 15} °C. Find (a) its resistance, (b) the heat loss and (c) the temperature \{x = 10} cm from the hot face.
@@ -20,24 +16,6 @@ const wall = """
   versions 1
 
   """
-
-fn finished(text: Str) -> Search {
-  var search = Search.new(Exercise.parse(text))
-  search.advance(max_tries)
-  search
-}
-
-fn key(text: Str) -> Text {
-  files = handout.files("parts-1", finished(text), text)
-  files[files.size - 2].text
-}
-
-// Why the only sample is rejected, in short and in detail.
-fn rejection(text: Str) -> (Text, Text)? {
-  search = finished(text)
-  reason = try search.reasons.first()
-  (reason.title, wording.explain(search.batch.exercise, reason.examples[0].rejection))
-}
 
 test "each part lists its right results, its own mistakes and then the carried ones" {
   expect key(wall).lines()[2..].join("\n") == """
@@ -169,7 +147,7 @@ const earlier_set = """
   """
 
 test "the example loses only the version where a mistake from a rounded answer is nearly right" {
-  kept = finished(example).batch.versions.map(version => version.values.join(" "))
+  kept = finished(parts_example).batch.versions.map(version => version.values.join(" "))
   expect kept.size == 30
   for values in earlier_set.split(',') {
     expect kept.has(values.trim()) == (values.trim() != "25 3.0 0.72 140 5 7")

@@ -1,12 +1,6 @@
 // The cases that printed steps were asked for with, from the text to the pages and the key.
-import scan
-import ./exercise { Exercise }
-import ./handout
-import ./search { Search, max_tries }
+import ./helpers { exported, files_for, finished, parts_example, refusal, rejection, wall_example }
 import ./wording
-
-const wall: Str = embed "../examples/wall.txt"
-const parts: Str = embed "../examples/parts.txt"
 
 const pipe = """
   A pipe of radius \{r = 20} mm has \{t = 15} mm of insulation, so its outer diameter is \{D} mm. Its surface is at \{Ts = 45} °C, in air at \{Ta = 22} °C (\{F} °F), and h is \{h = 8} W/(m²·K). What heat does it lose per metre?
@@ -18,26 +12,6 @@ const pipe = """
   versions 1
 
   """
-
-fn finished(text: Str) -> Search {
-  var search = Search.new(Exercise.parse(text))
-  search.advance(max_tries)
-  search
-}
-
-// Each version's question, and the lines of its entry in the key.
-fn exported(text: Str) -> List<(Text, List<Text>)> {
-  files = handout.files("pipe-1", finished(text), text)
-  entries = files[files.size - 2].text.split_text("\n\n").list()[1..]
-  List.filled_by(entries.size, index => {
-    (copy files[index].text.lines()[2], entries[index].lines().map(line => copy line))
-  })
-}
-
-fn refusal(text: Str) -> Text {
-  _ = Exercise.parse(text) catch e { return "{scan.position(text, e.offset).line}: {e.message}" }
-  "none"
-}
 
 const pipe_entry: List<Text> = [
   "Version 1: r=20, t=15, Ts=45, Ta=22, h=8, F=72, D=70.0",
@@ -159,15 +133,8 @@ test "a version is rejected just if its own number would be misread" {
 }
 
 test "the examples have their codes" {
-  (text, code) = each((wall, "3KJY8P"), (parts, "6V72HT"))
-  expect handout.files("x", finished(text), text)[0].text.starts_with("x (set {code})")
-}
-
-// Why the only sample is rejected, in short and in detail.
-fn rejection(text: Str) -> (Text, Text)? {
-  search = finished(text)
-  reason = try search.reasons.first()
-  (reason.title, wording.explain(search.batch.exercise, reason.examples[0].rejection))
+  (text, code) = each((wall_example, "3KJY8P"), (parts_example, "6V72HT"))
+  expect files_for(text)[0].text.starts_with("squares-1 (set {code})")
 }
 
 test "correct work that redoes a printed step can't be close to a mistake" {

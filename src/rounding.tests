@@ -1,4 +1,4 @@
-fn number(text: Str) -> Number { Number.parse(text) else panic("{text} isn't a number") }
+import ./helpers { number }
 
 fn figures(text: Str, count: Figures) -> Text { round(number(text), :figures(count)).text }
 fn places(text: Str, count: Places) -> Text { round(number(text), :places(count)).text }

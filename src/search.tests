@@ -1,25 +1,19 @@
-const wall: Str = embed "../examples/wall.txt"
-
-fn finished(text: Str) -> Search {
-  var search = Search.new(Exercise.parse(text))
-  search.advance(max_tries)
-  search
-}
+import ./helpers { finished, wall_example }
 
 fn values_in(search: Search) -> List<List<Text>> { search.batch.versions.map(kept => kept.values) }
 
 test "the example gives all its versions, and accounts for every sample" {
-  search = finished(wall)
+  search = finished(wall_example)
   expect search.status() == :complete and Set.of(values_in(search)).size == 30
   expect search.tried == 30 + search.reasons.sum(reason => reason.count)
   expect search.summary() == "30 of 30 versions found, in {search.tried} tries."
 }
 
 test "the versions depend on the seed, and not on how the work is sliced" {
-  var sliced = Search.new(Exercise.parse(wall))
+  var sliced = Search.new(Exercise.parse(wall_example))
   while sliced.status() is :running { sliced.advance(7) }
-  expect values_in(sliced) == values_in(finished(wall))
-  expect values_in(sliced) != values_in(finished("{wall}seed 2"))
+  expect values_in(sliced) == values_in(finished(wall_example))
+  expect values_in(sliced) != values_in(finished("{wall_example}seed 2"))
 }
 
 test "a shortage is exact when every combination can be tried" {

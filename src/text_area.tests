@@ -1,8 +1,4 @@
-const up = "\x1b[A"
-const down = "\x1b[B"
-const page_down = "\x1b[6~"
-const ctrl_z = "\x1a"
-const alt_z = "\x1bz"
+import ./keys { alt_z, click, ctrl_e, ctrl_z, down, enter, page_down, up }
 
 // Returns the text and the screen, 12 columns by 3 rows, after these keys.
 fn after_keys(text: Str, keys: Str) -> (Text, Frame) {
@@ -17,7 +13,7 @@ fn after_keys(text: Str, keys: Str) -> (Text, Frame) {
 fn shown_rows(frame: Frame) -> List<Text> { frame.text().lines().map(line => "{line.trim()}") }
 
 test "Enter starts a line, and an edit can be undone and redone" {
-  expect after_keys("", "one\rtwo").0 == "one\ntwo"
+  expect after_keys("", "one{enter}two").0 == "one\ntwo"
   expect after_keys("wall", "a{ctrl_z}").0 == "wall"
   expect after_keys("wall", "a{ctrl_z}{alt_z}").0 == "awall"
 }
@@ -36,8 +32,8 @@ test "the view scrolls only when the cursor leaves it" {
 }
 
 test "a click puts the cursor between characters, however many bytes they have" {
-  expect after_keys("x\n°C m²", "\x1b[<0;2;2M*").0 == "x\n°*C m²"
-  expect after_keys("x\n°C m²", "\x1b[<0;11;3M*").0 == "x\n°C m²*"
+  expect after_keys("x\n°C m²", "{click(2, 2)}*").0 == "x\n°*C m²"
+  expect after_keys("x\n°C m²", "{click(11, 3)}*").0 == "x\n°C m²*"
 }
 
 test "every row is the part of the text at its offset" (text: Text, columns: u8) {
@@ -45,5 +41,5 @@ test "every row is the part of the text at its offset" (text: Text, columns: u8)
 }
 
 test "moving around changes no text" (text: Text) {
-  expect after_keys(text, "{down}\x05{down}{page_down}{up}").0 == text
+  expect after_keys(text, "{down}{ctrl_e}{down}{page_down}{up}").0 == text
 }

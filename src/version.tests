@@ -1,17 +1,7 @@
-const wall: Str = embed "../examples/wall.txt"
-
-// Works out the version of these statements in which a and b have these values.
-fn work_out(statements: Str, a: Str, b: Str = "0") -> Version {
-  Version.work_out(Exercise.parse(`{a = 0} {b = 0}` + "\n---\n{statements}"), [a, b])
-}
-
-fn is_kept(statements: Str, a: Str, b: Str = "0") -> Bool {
-  _ = work_out(statements, a, b) catch _ { return false }
-  true
-}
+import ./helpers { is_kept, verdict, wall_example, work_out }
 
 test "a wall's answer and wrong results match those worked out by hand" {
-  version = Version.work_out(Exercise.parse(wall), ["20", "4.5", "0.72", "120", "25"])
+  version = Version.work_out(Exercise.parse(wall_example), ["20", "4.5", "0.72", "120", "25"])
   [results] = version.parts else panic("there should be one part")
   expect results.answer.rounded.text == "1540"
   expect results.wrong_results.map(wrong => wrong.rounded.text) == ["15.4", "2350", "5960", "342"]
@@ -19,7 +9,7 @@ test "a wall's answer and wrong results match those worked out by hand" {
 
 test "a wall at 0 °C is rejected, since adding the temperatures gives the right answer" {
   values: List<Text> = ["20", "4.5", "0.72", "120", "0"]
-  expect Version.work_out(Exercise.parse(wall), values) fails :too_close(Clash {
+  expect Version.work_out(Exercise.parse(wall_example), values) fails :too_close(Clash {
     mistake: `"Added the temperatures"`,
     ..,
   })
@@ -126,13 +116,6 @@ test "a result is kept if enough of its figures are left" {
 test "a limit isn't met by what's left when two roots cancel" {
   expect not is_kept("answer y = a\nlimit a^0.5 - 1000 < 0.001", "1000002.000001")
   expect not is_kept("answer y = a\nlimit 1e20 * (1 - erf(a)) <= 1", "6")
-}
-
-// The title of the version's rejection.
-fn verdict(statements: Str, a: Str, b: Str = "0") -> Text {
-  exercise = Exercise.parse(`{a = 0} {b = 0}` + "\n---\n{statements}")
-  _ = Version.work_out(exercise, [a, b]) catch rejection { return rejection.title(exercise) }
-  "kept"
 }
 
 test "a later answer gets an earlier one unrounded" {

@@ -3,15 +3,14 @@ import clock { FakeClock }
 import io
 import system { FakeDisk }
 import unix { FakeProcess }
+import ./helpers { parts_example, wall_example }
+import ./keys {
+  alt_z, backspace, ctrl_q, ctrl_r, ctrl_x, ctrl_z, down, end, enter, escape, f1, page_down, pasted,
+  tab,
+}
 import ./version { Version }
 
 with Fs, Disk, FileInfo, FileControl = FakeDisk.new(), Process = FakeProcess.new()
-
-const wall: Str = embed "../examples/wall.txt"
-const parts: Str = embed "../examples/parts.txt"
-const down = "\x1b[B"
-const end = "\x1b[F"
-const page_down = "\x1b[6~"
 
 type Editor { app: App, session: ui.Session }
 
@@ -32,23 +31,23 @@ fn Editor.press(edit self, keys: Str) -> Text {
 test "the samples follow each key" {
   var editor = open("")
   expect editor.press(`Square {x = 1 to 4}.`).contains("Line 1: end the question with")
-  expect editor.press("\r---\ranswer y = x^").contains("Line 3: expected a number")
+  expect editor.press("{enter}---{enter}answer y = x^").contains("Line 3: expected a number")
   expect editor.press("2").contains("16 short: only 4 of 20 versions")
 
-  screen = editor.press("\rmistake Doubled: 2 * x")
+  screen = editor.press("{enter}mistake Doubled: 2 * x")
   expect screen.contains("only 3 of 20") and screen.contains(`1× Too close to "Doubled"`)
   expect screen.contains("x=2") and screen.contains("gives 4.00 and the answer is 4.00")
 }
 
 test "Tab goes to the samples, where a version is shown with its key" {
   var editor = open(`Square {x = 3}.` + "\n---\nanswer y = x^2\nmistake Doubled: 2 * x")
-  screen = editor.press("\t{end}")
+  screen = editor.press("{tab}{end}")
   expect screen.contains("Square 3.") and screen.contains("9.00  Right answer")
   expect screen.contains("6.00  Wrong: Doubled")
 }
 
 test "the example with parts gives all its versions, and a rejection begins with its part" {
-  screen = open(parts).press("")
+  screen = open(parts_example).press("")
   expect screen.contains("30 of 30 versions") and screen.contains(`× (b) Too close to "Added the`)
   expect screen.contains("The mistake gives 1560 W (1557) and the answer is")
 }
@@ -93,7 +92,7 @@ test "each sample shows its own printed steps, in its row, its question and its 
   statements = "let D = 2 * (20 + t)\nanswer y = D\nversions 3"
   var editor = open(`It's {D} mm, with {t = 10 to 20 step 5} mm.` + "\n---\n{statements}")
   var details = List<List<Text>>()
-  for index, keys in ["\t", down, down] {
+  for index, keys in [tab, down, down] {
     (rows, shown) = list_and_details(editor.press(keys))
     expect rows[index].ends_with(shown[1])
     details.push(shown)
@@ -114,7 +113,7 @@ test "a rejected sample shows the printed steps above any line that has no resul
 }
 
 test "an exercise that would print its answer is refused on the screen, and not exported" {
-  screen = open(`Take {x = 1} and {y}.` + "\n---\nanswer y = x").press("\x18")
+  screen = open(`Take {x = 1} and {y}.` + "\n---\nanswer y = x").press(ctrl_x)
   expect screen.contains("Line 1: y is an answer") and screen.contains("Not exported")
   expect Fs.files.is_empty()
 }
@@ -139,25 +138,26 @@ test "an exercise with many parts is sampled in shorter slices" {
 }
 
 test "a screen of any size can be drawn and used" (columns: u8, rows: u8) {
-  var editor = open(wall, (Int(columns), Int(rows)))
-  _ = editor.press("{page_down}{down}\t{end}\t{down}")
-  expect editor.app.area.text() == wall
+  var editor = open(wall_example, (Int(columns), Int(rows)))
+  _ = editor.press("{page_down}{down}{tab}{end}{tab}{down}")
+  expect editor.app.area.text() == wall_example
 }
 
 test "Ctrl-R makes a range that's ready to be named, and Ctrl-Z takes it back" {
   var editor = open("A 20 cm wall at 80 °C")
-  expect editor.press("\x12\x7f\x7fL").contains(`A {L = 15 to 25 step 1} cm wall at 80 °C`)
-  expect editor.press("\x12").contains(`wall at {x1 = 60 to 100 step 1} °C`)
-  expect editor.press("\x12").contains("There's no plain number")
+  expect editor.press("{ctrl_r}{backspace}{backspace}L")
+    .contains(`A {L = 15 to 25 step 1} cm wall at 80 °C`)
+  expect editor.press(ctrl_r).contains(`wall at {x1 = 60 to 100 step 1} °C`)
+  expect editor.press(ctrl_r).contains("There's no plain number")
 
-  screen = editor.press("\x1a")
+  screen = editor.press(ctrl_z)
   expect screen.contains(`step 1} cm wall at 80 °C`) and not screen.contains("no plain number")
 }
 
 // The text after Ctrl-R is pressed this many times, from the start.
 fn after_ctrl_r(text: Str, presses: Size) -> Text {
   var editor = open(text)
-  _ = editor.press("\x12".repeat(presses))
+  _ = editor.press(ctrl_r.repeat(presses))
   editor.app.area.text()
 }
 
@@ -172,8 +172,8 @@ test "after a refusal, Ctrl-R goes on to the following number" {
   (start, message) = each(("sigma is 5.67e-8", "longer number"), ("p is 1,200 Pa", "no commas"))
   text = "{start} and L is 20 cm"
   var editor = open(text)
-  expect editor.press("\x12").contains(message) and editor.app.area.text() == text
-  expect not editor.press("\x12").contains(message)
+  expect editor.press(ctrl_r).contains(message) and editor.app.area.text() == text
+  expect not editor.press(ctrl_r).contains(message)
   expect editor.app.area.text() == start + ` and L is {x1 = 15 to 25 step 1} cm`
 }
 
@@ -234,7 +234,7 @@ test "each press of Ctrl-R deals with the next number, however they're written" 
 
   var editor = open(before.join(joiner))
   for is_refused in refusals {
-    _ = editor.press("\x12")
+    _ = editor.press(ctrl_r)
     expect (editor.app.notice is not none) == is_refused
   }
 
@@ -242,16 +242,16 @@ test "each press of Ctrl-R deals with the next number, however they're written" 
 }
 
 test "nothing is exported from an unfinished exercise, or one with no versions" {
-  expect open(wall).press("\{\x18").contains("Not exported: finish the exercise")
+  expect open(wall_example).press("\{{ctrl_x}").contains("Not exported: finish the exercise")
   expect open("?\n---\nanswer y = 1\nlimit y > 1")
-    .press("\x18")
+    .press(ctrl_x)
     .contains("every sample was rejected")
   expect Fs.files.is_empty()
 }
 
 test "an export waits for the end of the search" {
   var editor = open(`{x = 1 to 2000}` + "\n---\nanswer y = x\nlimit x > 1995")
-  expect editor.press("\x18").contains("Exported to exports/wall-1. 15 short: only 5 of 20")
+  expect editor.press(ctrl_x).contains("Exported to exports/wall-1. 15 short: only 5 of 20")
 }
 
 const long_search = `Take {x = 1 to 300}.` + "\n---\nanswer y = x\nlimit x > 295"
@@ -275,7 +275,7 @@ fn Editor.wait_for_exports(edit self) -> Text {
 test "the screen follows a long export's search, and then says how it went"
     with Clock = slow_clock() {
   var editor = open(long_search)
-  screen = editor.press("\x18")
+  screen = editor.press(ctrl_x)
   expect screen.contains("Exporting") and screen.contains("so far, in 10 tries")
 
   finished = editor.wait_for_exports()
@@ -286,7 +286,7 @@ test "the screen follows a long export's search, and then says how it went"
 test "what's typed during a long export is saved, and isn't in that export"
     with Clock = slow_clock() {
   var editor = open(long_search)
-  expect editor.press("\x18Now \x18\x18then ").contains("Now then Take")
+  expect editor.press("{ctrl_x}Now {ctrl_x}{ctrl_x}then ").contains("Now then Take")
   editor.session.advance(1s)
   expect editor.press("").contains("Exporting")
   expect io.read_text("wall.txt") == "Now then {long_search}"
@@ -307,15 +307,13 @@ test "an empty exercise points to the help, which fits a small screen and takes 
   var editor = open("", (80, 24))
   expect editor.press("").contains("Type a question")
 
-  screen = editor.press("\x1bOPabc")
+  screen = editor.press("{f1}abc")
   expect screen.contains("In the question") and screen.contains("saved as you type")
   expect screen.contains("with its own round or gap") and screen.contains("Answers are parts")
   expect screen.contains("prints step d, and later lines use that")
   expect screen.contains("round it only if it's printed") and not screen.contains("…")
-  expect not editor.press("\x1b").contains("In the question") and editor.app.area.text() == ""
+  expect not editor.press(escape).contains("In the question") and editor.app.area.text() == ""
 }
-
-fn pasted(text: Str) -> Text { "\x1b[200~{text}\x1b[201~" }
 
 test "a limit isn't lost after a note that ends in a word processor's line break" {
   text = `{x = 1 to 9}` + "\n---\nanswer y = x\n# Keep it large\u{b}limit x > 7"
@@ -340,21 +338,21 @@ test "whatever starts a line on the screen starts one in the exercise, however i
 }
 
 test "Ctrl-Z undoes while she's looking at the samples" {
-  var editor = open(wall)
-  _ = editor.press("a\t\x1a")
-  expect editor.app.area.text() == wall
+  var editor = open(wall_example)
+  _ = editor.press("a{tab}{ctrl_z}")
+  expect editor.app.area.text() == wall_example
 }
 
 // After an edit and these keys: whether the help is shown, the text, and whether the editor quit.
 fn after_an_edit(keys: Str) -> (Bool, Text, Bool) {
-  var editor = open("8 cm. {wall}")
+  var editor = open("8 cm. {wall_example}")
   screen = editor.press("A {keys}")
   (screen.contains("In the question"), editor.app.area.text(), editor.session.has_quit())
 }
 
 test "a command does the same wherever the focus is" {
-  keys = each("\x1a", "\x1a\x1bz", "\x12", "\x1bOP", "\x11")
-  tabs = "\t".repeat(each(1..=3))
+  keys = each(ctrl_z, "{ctrl_z}{alt_z}", ctrl_r, f1, ctrl_q)
+  tabs = tab.repeat(each(1..=3))
   expect after_an_edit("{tabs}{keys}") == after_an_edit(keys)
 }
 
@@ -368,9 +366,9 @@ const flux = """
 test "a range that no answer uses is named, before and after it's exported" {
   var editor = open(flux, (80, 24))
   expect not editor.press("").contains("No answer uses")
-  expect editor.press("\x12").contains("No answer uses x1")
+  expect editor.press(ctrl_r).contains("No answer uses x1")
 
-  screen = editor.press("\x18")
+  screen = editor.press(ctrl_x)
   expect screen.contains("Exported to exports/wall-1.") and screen.contains("No answer uses x1")
   key = io.read_text("exports/wall-1/key.txt")
   expect key.count("180 W/m²  Right answer") == 3 and not key.contains("No answer")
@@ -389,7 +387,12 @@ test "only an answer counts as using a range, directly or through a step" {
 }
 
 test "neither example has an unused range, and nor does a single value count as one" {
-  text = each(wall, parts, `{g = 9.81}. ` + wall, `{g = 1 to 4 step 5}. ` + wall)
+  text = each(
+    wall_example,
+    parts_example,
+    `{g = 9.81}. ` + wall_example,
+    `{g = 1 to 4 step 5}. ` + wall_example,
+  )
   screen = open(text, (80, 24)).press("")
   expect screen.contains("30 of 30 versions") and not screen.contains("No answer uses")
 }
@@ -444,7 +447,7 @@ test "the screen names just the ranges that can change while every answer stays 
 test "many unused ranges are all named, unless they'd leave no room for the text" {
   (count, last) = each((100, "x98, x99\n"), (1000, "…\n"))
   question = List.filled_by(count, index => "\{x{index} = 1 to 2}").join(", ")
-  screen = open("{question}\n---\nanswer y = 1", (80, 24)).press("\x18")
+  screen = open("{question}\n---\nanswer y = 1", (80, 24)).press(ctrl_x)
   expect screen.contains(`{x0 = 1 to 2}`) and screen.contains("Exported to")
   expect screen.contains("No answer uses x0, x1, ") and screen.contains("{last}f1 help")
 }

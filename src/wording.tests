@@ -1,8 +1,5 @@
+import ./helpers { exercise_with }
 import ./version { Version }
-
-fn exercise_with(statements: Str) -> Exercise {
-  Exercise.parse(`{a = 0} {b = 0}` + "\n---\n{statements}")
-}
 
 fn explanation(statements: Str, a: Str, b: Str) -> Text {
   exercise = exercise_with(statements)

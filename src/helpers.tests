@@ -1,0 +1,71 @@
+// What the tests of several modules share.
+import scan
+import ./exercise { Exercise }
+import ./handout { File }
+import ./number { Number }
+import ./search { Search, max_tries }
+import ./version { Version }
+import ./wording
+
+pub const wall_example: Str = embed "../examples/wall.txt"
+pub const parts_example: Str = embed "../examples/parts.txt"
+
+pub fn number(text: Str) -> Number { Number.parse(text) else panic("{text} isn't a number") }
+
+// The line and the message of the first problem in the text, or "none".
+pub fn refusal(text: Str) -> Text {
+  _ = Exercise.parse(text) catch e { return "{scan.position(text, e.offset).line}: {e.message}" }
+  "none"
+}
+
+// An exercise with these statements, whose question has the two values a and b.
+pub fn exercise_with(statements: Str) -> Exercise {
+  Exercise.parse(`{a = 0} {b = 0}` + "\n---\n{statements}")
+}
+
+// Works out the version of these statements in which a and b have these values.
+pub fn work_out(statements: Str, a: Str, b: Str = "0") -> Version {
+  Version.work_out(exercise_with(statements), [a, b])
+}
+
+// The title of that version's rejection, or "kept".
+pub fn verdict(statements: Str, a: Str, b: Str = "0") -> Text {
+  exercise = exercise_with(statements)
+  _ = Version.work_out(exercise, [a, b]) catch reason { return reason.title(exercise) }
+  "kept"
+}
+
+pub fn is_kept(statements: Str, a: Str, b: Str = "0") -> Bool {
+  verdict(statements, a, b) == "kept"
+}
+
+// The search for this exercise's versions, run to its end.
+pub fn finished(text: Str) -> Search {
+  var search = Search.new(Exercise.parse(text))
+  search.advance(max_tries)
+  search
+}
+
+// The first reason that the search finds to reject a sample, in short and in detail.
+pub fn rejection(text: Str) -> (Text, Text)? {
+  search = finished(text)
+  reason = try search.reasons.first()
+  (reason.title, wording.explain(search.batch.exercise, reason.examples[0].rejection))
+}
+
+// The pages, the key and the copy of the exercise, for a folder named squares-1.
+pub fn files_for(text: Str) -> List<File> { handout.files("squares-1", finished(text), text) }
+
+pub fn key(text: Str) -> Text {
+  files = files_for(text)
+  files[files.size - 2].text
+}
+
+// Each version's question, and the lines of its entry in the key.
+pub fn exported(text: Str) -> List<(Text, List<Text>)> {
+  files = files_for(text)
+  entries = files[files.size - 2].text.split_text("\n\n").list()[1..]
+  List.filled_by(entries.size, index => {
+    (copy files[index].text.lines()[2], entries[index].lines().map(line => copy line))
+  })
+}
