@@ -216,6 +216,22 @@ test "ending brings back a file that was deleted, but only if she typed" with sc
   })
 }
 
+test "a folder that's gone isn't made again, and quitting prints the text" with scenarios {
+  scenarios.run(main, autostart: false, () => {
+    write_file("week/wall.txt", wall_example)
+    editor = open("week/wall.txt")
+    editor.type_text("Mine ")
+    expect becomes_true(2s, () => read_file("week/wall.txt") == "Mine {wall_example}")
+    main_host().run_function(() => io.remove_tree("week"))
+    press(editor, ctrl_s, `Not saved: "week/wall.txt": no such file or folder`)
+
+    editor.type_text(ctrl_q)
+    expect editor.wait_for_exit(1s) == 1 and not list_names().has("week")
+    expect printed(editor).contains("Mine A kiln's")
+    expect printed(editor).contains("a copy couldn't be written")
+  })
+}
+
 test "Ctrl-S warns of a file that was replaced after her last edit" with scenarios {
   scenarios.run(main, autostart: false, () => {
     editor = open_and_type("Mine ")
@@ -225,6 +241,17 @@ test "Ctrl-S warns of a file that was replaced after her last edit" with scenari
 
     editor.type_text(ctrl_s)
     expect becomes_true(1s, () => read_file("wall.txt") == "Mine {wall_example}")
+  })
+}
+
+test "Ctrl-S saves behind the help, and leaves it open" with scenarios {
+  scenarios.run(main, autostart: false, () => {
+    editor = open_and_type("")
+    press(editor, "Mine {f1}{ctrl_s}", "In the question")
+
+    // This is too soon for an automatic save.
+    expect becomes_true(500ms, () => read_file("wall.txt") == "Mine {wall_example}")
+    expect not becomes_true(2s, () => not screen(editor).contains("In the question"))
   })
 }
 
@@ -253,6 +280,18 @@ test "her text is put aside if the file was replaced after her last edit" with s
 
     expect read_file("wall.txt") == wall_example
       and read_file("wall.unsaved-1.txt") == "Mine {wall_example}"
+  })
+}
+
+test "an edit that's undone still counts, so the text is put aside" with scenarios {
+  scenarios.run(main, autostart: false, () => {
+    editor = open_and_type("")
+    editor.type_text("x{ctrl_z}")
+    expect not becomes_true(2s, () => read_file("wall.txt") != wall_example)
+    write_file("wall.txt", "theirs")
+    editor.type_text(ctrl_q)
+    expect editor.wait_for_exit(1s) == 1
+    expect read_file("wall.txt") == "theirs" and read_file("wall.unsaved-1.txt") == wall_example
   })
 }
 
@@ -431,6 +470,21 @@ test "an answer's own rounding gives the same set as the exercise's would" with 
     expect export_wall(wall_example.replace("[W]", "[W], round 4 figures"), "wall-2") == "RBFWTX"
     expect export_wall(wall_example.replace("round 3", "round 4"), "wall-3") == "RBFWTX"
     expect exported("wall-2/key.txt").replace("wall-2", "wall-3") == exported("wall-3/key.txt")
+  })
+}
+
+test "Ctrl-X exports the editor's text, even if the file has changed" with scenarios {
+  scenarios.run(main, autostart: false, () => {
+    editor = open_and_type("")
+    theirs = wall_example.replace("0.72", "0.99")
+    write_file("wall.txt", theirs)
+    press(editor, ctrl_x, "Exported to exports/wall-1.")
+    expect not screen(editor).contains("Not saved")
+    expect exported("wall-1/key.txt").starts_with("Key to wall-1 (set 3KJY8P)")
+    expect exported("wall-1/exercise.txt") == wall_example
+
+    editor.type_text(ctrl_q)
+    expect editor.wait_for_exit(1s) == 0 and read_file("wall.txt") == theirs
   })
 }
 

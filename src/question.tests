@@ -1,3 +1,4 @@
+import ./helpers { finished, refusal }
 import ./number { Number }
 
 fn values_of(range_text: Str) -> List<Text> {
@@ -60,6 +61,22 @@ test "a range can't follow a thousands comma or a minus sign, or be part of an e
 test "a range is refused if any of its values would be misread" {
   expect problem_in(each(`1 {a = 1 to 100}`, `1 {a = 999.5 to 2000}`, `T{a = -1 to 9}`)) != "none"
   expect problem_in(each(`1 {a = 1 to 99.9}`, `1 {a = 1000 to 2000}`, `T{a = 0 to 9}`)) == "none"
+}
+
+test "a range is judged by its ends, and a printed step by each of its numbers" {
+  for range in ["-200 to -100", "-5 to 99"] {
+    expect refusal("Bin 1 \{a = {range}}.\n---\nanswer y = a") == "none"
+  }
+
+  for range in ["-5 to 100", "50 to 1050 step 1000"] {
+    expect refusal("Bin 1 \{a = {range}}.\n---\nanswer y = a").starts_with("1: students would read")
+  }
+
+  statements = "let D = a\nanswer y = a\nversions 3"
+  search = finished(`Bin 1 {D}, from {a = 50 to 1050 step 500}.` + "\n---\n{statements}")
+  expect search.batch.versions.map(kept => kept.values[0]).sorted() == ["1050", "50"]
+  [reason] = search.reasons else panic("there should be one reason")
+  expect reason.title == "D would be misread" and reason.examples[0].values == ["550"]
 }
 
 // The whole of the number that starts here, read as widely as a student might.

@@ -386,6 +386,22 @@ test "only an answer counts as using a range, directly or through a step" {
   expect screen.contains("3 of 3 versions") and not screen.contains("No answer uses")
 }
 
+test "printing a step isn't a use, and a # line is a note only below the dashes" {
+  text = """
+    # Week 3
+    Take \{a = 1 to 3} and \{b = 1 to 3}, or \{D}.
+    ---
+    # not printed
+    let D = 2 * b
+    answer y = a
+    versions 1
+    """
+
+  expect open(text).press(ctrl_x).contains("No answer uses b\n")
+  page = io.read_text("exports/wall-1/questions/1.txt")
+  expect page.lines()[2] == "# Week 3" and not page.contains("not printed")
+}
+
 test "neither example has an unused range, and nor does a single value count as one" {
   text = each(
     wall_example,
