@@ -5,7 +5,8 @@ import ./batch { Batch }
 import ./combinations { is_combination, number_of }
 import ./exercise { Exercise }
 import ./question { PrintedStep, Range }
-import ./version { Rejection, is_good, printed_steps }
+import ./solution { printed_steps }
+import ./version { Rejection, is_good }
 
 // A search gives up after this many tries. If there are no more combinations of values than this,
 // it tries each just once, so a shortage is certain.

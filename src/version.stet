@@ -1,13 +1,14 @@
 // Works out one version of an exercise, and decides whether it's fit to hand out.
 part other_ways
 
-import ./exercise { Exercise, Limit, Mistake, Part, Quantity, Relation, letter }
+import ./exercise { Exercise, Mistake, Part, Relation, letter }
 import ./gap { Gap }
+import ./limits { check_limits, meets_limits }
 import ./number { Fault, Number }
 import ./question { PrintedStep }
 import ./rework
 import ./rounding { Rounded }
-import ./spelling
+import ./solution { Solution, is_solution, lists_steps, solve }
 
 // What a formula gives, before and after it's rounded for the key.
 pub data Outcome { unrounded: Number, rounded: Rounded }
@@ -37,9 +38,6 @@ pub type Version {
   pub readonly steps: List<PrintedStep>,
   pub readonly parts: List<Results>,
 }
-
-// A number for each value and each line so far, and the steps among them that are printed.
-type Solution { variables: List<Number>, steps: List<PrintedStep> = [] }
 
 pub type Rejection =
   | no_result(subject: Text, fault: Fault)
@@ -215,41 +213,6 @@ spec fn are_answers(parts: [Part], variables: [Number], answers: [Outcome]) -> B
   }
 }
 
-// Whether `variables` has the number that each value spells, and then what each line stands for,
-// given the variables before it.
-spec fn is_solution(exercise: Exercise, values: [Text], variables: [Number]) -> Bool {
-  variables.size == values.size + exercise.quantities.size
-    and (every index, text in values { is_spelled(text, variables[index]) })
-    and every index, quantity in exercise.quantities {
-      quantity.stands_for(variables[..values.size + index], variables[values.size + index])
-    }
-}
-
-// Whether `steps` has just the printed ones among these quantities, in order, and each text spells
-// exactly the number that the formulas were given for it.
-spec fn lists_steps(quantities: [Quantity], numbers: [Number], steps: [PrintedStep]) -> Bool {
-  quantity = quantities.last() else return steps.size == 0
-  number = numbers.last() else return false
-  (earlier, earlier_numbers) = (quantities[..quantities.size - 1], numbers[..numbers.size - 1])
-  if quantity.printed_to is none { return lists_steps(earlier, earlier_numbers, steps) }
-
-  step = steps.last() else return false
-  step.name == quantity.name
-    and number is :exact(fraction)
-    and spelling.spells(step.text, fraction.top(), fraction.bottom())
-    and lists_steps(earlier, earlier_numbers, steps[..steps.size - 1])
-}
-
-spec fn is_spelled(text: [u8], number: Number) -> Bool {
-  if spelling.read_plain(text) is some(written) { number.is_ratio(written.top(), written.bottom()) }
-}
-
-// Every limit holds, both for the answers as they're worked out and as the key prints them.
-spec fn meets_limits(exercise: Exercise, variables: [Number], answers: [Outcome]) -> Bool {
-  printed = as_in_key(exercise, variables, answers)
-  every limit in exercise.limits { is_met(limit, variables) and is_met(limit, printed) }
-}
-
 spec fn is_distinct(
   exercise: Exercise,
   part: Part,
@@ -283,73 +246,6 @@ spec fn is_outcome_of(part: Part, found: Outcome, value: Number) -> Bool {
     and identical(found.rounded, rounding.round(value, part.precision) catch _ { return false })
 }
 
-spec fn is_met(limit: Limit, variables: [Number]) -> Bool {
-  every index in 0..limit.relations.size { is_link_met(limit, index, variables) }
-}
-
-spec fn is_link_met(limit: Limit, index: Int, variables: [Number]) -> Bool {
-  left = limit.terms[index].evaluate(variables) catch _ { return false }
-  right = limit.terms[index + 1].evaluate(variables) catch _ { return false }
-  holds(limit.relations[index], left.compare(right) catch _ { return false })
-}
-
-// Returns the question's values as numbers, followed by each quantity.
-fn solve(exercise: Exercise, values: [Text]) -> Solution {
-  claim if succeeds { is_solution(exercise, values, result.variables) }
-  claim if succeeds {
-    lists_steps(exercise.quantities, result.variables[values.size..], result.steps)
-  }
-
-  var solution = Solution.new(values)
-  for at, quantity in exercise.quantities {
-    invariant solution.variables.size == values.size + at
-    invariant lists_steps(
-      exercise.quantities[..at],
-      solution.variables[values.size..],
-      solution.steps,
-    )
-
-    position = solution.variables.size
-    solution.add(quantity) catch fault {
-      index = exercise.part_at(position) else fail Rejection.no_result(quantity.name, fault)
-      fail Rejection.no_result(exercise.lettered(index, quantity.name), fault)
-    }
-  }
-
-  solution
-}
-
-// The steps that a rejected sample would print, as far as its first line with no result.
-pub fn printed_steps(exercise: Exercise, values: [Text]) -> List<PrintedStep> {
-  var solution = Solution.new(values)
-  for quantity in exercise.quantities {
-    solution.add(quantity) catch _ { break }
-  }
-
-  solution.steps
-}
-
-fn Solution.new(values: [Text]) -> Solution {
-  var variables = List<Number>()
-  for at, text in values {
-    invariant variables.size == at
-      and every index in 0..at { is_spelled(values[index], variables[index]) }
-
-    variables.push(Number.parse(text) else panic("a range prints numbers"))
-  }
-
-  Solution { variables }
-}
-
-// Students work from the page, so a step that's printed there is just the number that they see.
-fn Solution.add(edit self, quantity: Quantity) {
-  value = quantity.formula.evaluate(@variables)
-  precision = quantity.printed_to else return @variables.push(value)
-  rounded = rounding.round(value, precision)
-  @variables.push(rounded.number())
-  @steps.push(PrintedStep { name: quantity.name, text: rounded.text })
-}
-
 fn right_answers(exercise: Exercise, variables: [Number]) -> List<Outcome> {
   claim if succeeds { are_answers(exercise.parts, variables, result) }
   claim if fails {
@@ -374,71 +270,6 @@ spec fn can_be_rounded(part: Part, variables: [Number]) -> Bool {
 
 fn outcome(part: Part, take unrounded: Number) -> Outcome {
   Outcome { rounded: rounding.round(unrounded, part.precision), unrounded }
-}
-
-// An answer of 4999.7 is below 5000, but the 5000 in the key wouldn't be.
-fn check_limits(exercise: Exercise, variables: [Number], answers: [Outcome]) {
-  claim succeeds == meets_limits(exercise, variables, answers)
-
-  printed = as_in_key(exercise, variables, answers)
-  for limit in exercise.limits {
-    check_limit(limit, variables)
-    check_limit(limit, printed)
-  }
-}
-
-// Returns the variables with every answer as the key prints it, and the steps as they were.
-fn as_in_key(exercise: Exercise, variables: [Number], answers: [Outcome]) -> List<Number> {
-  claim result.size == variables.size and every position, number in result {
-    if exercise.part_at(position) is some(index) {
-      index < answers.size and number is :exact(value) and value == answers[index].rounded.value
-    } else {
-      identical(number, variables[position])
-    }
-  }
-
-  List.filled_by(variables.size, position => {
-    index = exercise.part_at(position) else return variables[position]
-    answers[index].rounded.number()
-  })
-}
-
-fn check_limit(limit: Limit, variables: [Number]) {
-  claim succeeds == is_met(limit, variables)
-
-  {
-    var terms = List<Number>()
-    for term in limit.terms { terms.push(term.evaluate(variables)) }
-
-    for index, relation in limit.relations {
-      if not allows(relation, terms[index].compare(terms[index + 1])) {
-        fail Rejection.breaks_limit(limit.text, terms, limit.relations)
-      }
-    }
-  } catch Fault(fault) {
-    fail Rejection.no_result("The limit {limit.text}", fault)
-  }
-}
-
-spec fn holds(relation: Relation, order: Int) -> Bool {
-  if order < 0 {
-    relation is :below | :at_most | :unequal
-  } else if order == 0 {
-    relation is :at_most | :equal | :at_least
-  } else {
-    relation is :above | :at_least | :unequal
-  }
-}
-
-fn allows(relation: Relation, order: Int) -> Bool {
-  match relation {
-    :below => order < 0
-    :at_most => order <= 0
-    :equal => order == 0
-    :unequal => order != 0
-    :at_least => order >= 0
-    :above => order > 0
-  }
 }
 
 fn work_out_part(exercise: Exercise, part: Part, variables: [Number], answer: Outcome) -> Results {

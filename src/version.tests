@@ -15,33 +15,6 @@ test "a wall at 0 °C is rejected, since adding the temperatures gives the right
   })
 }
 
-test "each relation is exact at its boundary" {
-  (symbol, below, at, above) = each(
-    ("<", true, false, false),
-    ("<=", true, true, false),
-    ("=", false, true, false),
-    ("!=", true, false, true),
-    (">=", false, true, true),
-    (">", false, false, true),
-  )
-  statements = "answer y = 1\nlimit a + b {symbol} 0.3"
-  expect is_kept(statements, "0.1", "0.19") == below
-  expect is_kept(statements, "0.1", "0.2") == at
-  expect is_kept(statements, "0.1", "0.21") == above
-}
-
-test "every link of every limit counts" {
-  statements = "answer y = a\nlimit b = 0\nlimit 1 < a < 5"
-  expect is_kept(statements, "3")
-  expect not is_kept(statements, each("1", "5")) and not is_kept(statements, "3", "1")
-}
-
-test "a limit on the answer holds before and after it's rounded" {
-  expect work_out("answer y = a\nlimit y < 5000", "4999.7") fails :breaks_limit(..)
-  expect work_out("answer y = a\nlimit y <= 5000", "5000.3") fails :breaks_limit(..)
-  expect is_kept("answer y = a\nlimit y <= 5000", "4999.7")
-}
-
 test "a mistake has to be beyond the gap, on either side of the answer" {
   statements = "answer y = a\nmistake m: b"
   expect not is_kept(statements, "100", each("95", "100", "105"))
@@ -86,48 +59,6 @@ test "a formula with no result is named" {
 test "a root that's exactly on a small gap is too close, whatever its noise" {
   statements = "answer y = sqrt(a)\nmistake m: y + 0.00005\ngap 0.00005\nround 4 places"
   expect not is_kept(statements, "{each(1000..1040)}")
-}
-
-// The answer in the key, or none if the version is rejected.
-fn key_answer(statements: Str, a: Str) -> Text? {
-  (work_out(statements, a) catch _ { return none }).parts[0].answer.rounded.text
-}
-
-test "the key never has figures that a float has lost" {
-  kinetic_energy = "answer y = 1000 * 9e16 * (1 / sqrt(1 - a^2 / 9e16) - 1)"
-  (statements, a, right) = each(
-    ("{kinetic_energy}\nround 2 figures", "250", "31000000"),
-    ("{kinetic_energy}\nround 6 figures", "450", "101250000"),
-    (kinetic_energy, "2", "2000"),
-    ("answer y = 1 - erf(a)", "5.1", "5.49e-13"),
-    ("answer y = exp(a)\nround 2 places", "30", "10686474581524.46"),
-    ("answer y = exp(-a)", "800", "3.67e-348"),
-  )
-  if key_answer(statements, a) is some(answer) { expect answer == right }
-}
-
-test "a result is kept if enough of its figures are left" {
-  expect key_answer("answer y = 1000 * 9e16 * (1 / sqrt(1 - a^2 / 9e16) - 1)", "3000") == "4.50e9"
-  expect key_answer("answer y = 20 + 80 * (1 - erf(a)) + exp(-200 * a)", "7") == "20.0"
-  expect key_answer("answer y = sqrt(a)\nround 12 places", "2") == "1.414213562373"
-  expect is_kept("answer y = a\nlimit a * sin(pi / 6) = 2.5", "5")
-}
-
-test "a limit isn't met by what's left when two roots cancel" {
-  expect not is_kept("answer y = a\nlimit a^0.5 - 1000 < 0.001", "1000002.000001")
-  expect not is_kept("answer y = a\nlimit 1e20 * (1 - erf(a)) <= 1", "6")
-}
-
-test "a later answer gets an earlier one unrounded" {
-  version = work_out("answer y = a, round 1 figure\nanswer z = 2 * y", "14.3")
-  expect version.parts.map(results => results.answer.rounded.text) == ["10", "28.6"]
-}
-
-test "a limit holds with all the answers unrounded, and with all as the key prints them" {
-  answers = "answer y = a\nanswer z = b\nlet sum = y + z\nround 0 places\nlimit"
-  expect verdict("{answers} y + z < 4", "1.6", "1.6") == "Breaks y + z < 4"
-  expect verdict("{answers} y + z < 2.5", "1.4", "1.4") == "Breaks y + z < 2.5"
-  expect is_kept("{answers} y = z", "1.6", "1.6") and is_kept("{answers} sum < 4", "1.6", "1.6")
 }
 
 test "each part's mistakes are held to its own answer, rounding and gap" {
