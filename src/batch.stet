@@ -1,7 +1,8 @@
 // The versions that have been accepted. Only a Batch can be exported, and `offer` is the only way
 // into one.
 import ./exercise { Exercise }
-import ./version { Rejection, Version, is_good }
+import ./rejection { Rejection }
+import ./version { Version, is_good }
 
 // The editor's state is copied for every event, so the large parts are frozen.
 pub type Batch {

@@ -5,7 +5,6 @@ import ./handout { File }
 import ./number { Number }
 import ./search { Search, max_tries }
 import ./version { Version }
-import ./wording
 
 pub const wall_example: Str = embed "../examples/wall.txt"
 pub const parts_example: Str = embed "../examples/parts.txt"
@@ -50,7 +49,7 @@ pub fn finished(text: Str) -> Search {
 pub fn rejection(text: Str) -> (Text, Text)? {
   search = finished(text)
   reason = try search.reasons.first()
-  (reason.title, wording.explain(search.batch.exercise, reason.examples[0].rejection))
+  (reason.title, reason.examples[0].rejection.details(search.batch.exercise))
 }
 
 // The pages, the key and the copy of the exercise, for a folder named squares-1.

@@ -1,6 +1,5 @@
 // The cases that printed steps were asked for with, from the text to the pages and the key.
 import ./helpers { exported, files_for, finished, parts_example, refusal, rejection, wall_example }
-import ./wording
 
 const pipe = """
   A pipe of radius \{r = 20} mm has \{t = 15} mm of insulation, so its outer diameter is \{D} mm. Its surface is at \{Ts = 45} °C, in air at \{Ta = 22} °C (\{F} °F), and h is \{h = 8} W/(m²·K). What heat does it lose per metre?
@@ -127,7 +126,7 @@ test "a version is rejected just if its own number would be misread" {
     expect search.batch.versions.is_empty() == misread.words().has(number)
     for reason in search.reasons {
       expect reason.title == "D would be misread"
-      expect wording.explain(search.batch.exercise, reason.examples[0].rejection).contains(number)
+      expect reason.examples[0].rejection.details(search.batch.exercise).contains(number)
     }
   }
 }

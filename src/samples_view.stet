@@ -66,7 +66,7 @@ fn show_reason(exercise: Exercise, reason: Reason) {
   ui.text("{reason.title}, as in:", style: rejected)
   for example in reason.examples {
     ui.text(wording.named_values(exercise, example.values, example.steps), style: muted)
-    ui.text(wording.explain(exercise, example.rejection))
+    ui.text(example.rejection.details(exercise))
   }
 }
 

@@ -5,8 +5,9 @@ import ./batch { Batch }
 import ./combinations { is_combination, number_of }
 import ./exercise { Exercise }
 import ./question { PrintedStep, Range }
+import ./rejection { Rejection }
 import ./solution { printed_steps }
-import ./version { Rejection, is_good }
+import ./version { is_good }
 
 // A search gives up after this many tries. If there are no more combinations of values than this,
 // it tries each just once, so a shortage is certain.

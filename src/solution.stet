@@ -2,9 +2,9 @@
 import ./exercise { Exercise, Quantity }
 import ./number { Number }
 import ./question { PrintedStep }
+import ./rejection { Rejection }
 import ./rounding
 import ./spelling
-import ./version { Rejection }
 
 // A number for each value and each line so far, and the steps among them that are printed.
 pub data Solution { variables: List<Number>, steps: List<PrintedStep> = [] }

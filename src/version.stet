@@ -1,14 +1,16 @@
 // Works out one version of an exercise, and decides whether it's fit to hand out.
 part other_ways
 
-import ./exercise { Exercise, Mistake, Part, Relation, letter }
+import ./exercise { Exercise, Mistake, Part }
 import ./gap { Gap }
 import ./limits { check_limits, meets_limits }
-import ./number { Fault, Number }
+import ./number { Number }
 import ./question { PrintedStep }
+import ./rejection { Clash, Rejection, more_digits }
 import ./rework
 import ./rounding { Rounded }
 import ./solution { Solution, is_solution, lists_steps, solve }
+import ./wording
 
 // What a formula gives, before and after it's rounded for the key.
 pub data Outcome { unrounded: Number, rounded: Rounded }
@@ -37,38 +39,6 @@ pub type Version {
   pub readonly values: List<Text>,
   pub readonly steps: List<PrintedStep>,
   pub readonly parts: List<Results>,
-}
-
-pub type Rejection =
-  | no_result(subject: Text, fault: Fault)
-  | misread(PrintedStep)
-  | breaks_limit(limit: Text, terms: List<Number>, relations: List<Relation>)
-  | too_close(Clash)
-  // With its steps unrounded, the part with this index would come to `redone`.
-  | redone_too_far(part: Size, redone: Outcome, answer: Outcome)
-  | redone_too_close(part: Size, redone: Outcome, mistake: Text, wrong: Outcome)
-  | repeated
-
-// A wrong result of the part with this index, and the right one that it's too close to. `mistake`
-// is as the rejection's title names it.
-pub data Clash { part: Size, mistake: Text, wrong: Outcome, right: Outcome, is_second_way: Bool }
-
-// This comes first in a title, as the list of samples may have no room for the rest.
-const more_digits = "Print more digits"
-
-// The same for every version that's rejected for this reason.
-pub fn Rejection.title(self, exercise: Exercise) -> Text {
-  match self {
-    :no_result(subject, fault) => "{subject} {fault.message}"
-    :misread(step) => "{step.name} would be misread"
-    :breaks_limit(limit, _, _) => "Breaks {limit}"
-    :too_close(clash) => exercise.lettered(clash.part, "Too close to {clash.mistake}")
-    :redone_too_far(part, _, _) =>
-      exercise.lettered(part, "{more_digits}: unrounded steps are too far from the answer")
-    :redone_too_close(part, _, mistake, _) =>
-      exercise.lettered(part, "{more_digits}: unrounded steps are too close to {mistake}")
-    :repeated => "Same values as another version"
-  }
 }
 
 // This is the only way to make a Version. It's given the values as text, and nothing else about how
@@ -354,8 +324,7 @@ fn check_gap(part: Part, mistake: Str, wrong: Outcome, right: Outcome, is_second
 }
 
 fn quoted(part: Part, mistake: Mistake) -> Text {
-  if not part.carries(mistake) { return "\"{mistake.name}\"" }
-  "\"{mistake.name}\", carried from {letter(mistake.made_in)}"
+  "\"{mistake.name}\"" + wording.origin(part, mistake, ", ")
 }
 
 // A student may round a result or not, and so may whoever marks it.

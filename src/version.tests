@@ -50,12 +50,6 @@ test "a mistake that's the solution in disguise is never kept" (a: u16, b: u16) 
   }
 }
 
-test "a formula with no result is named" {
-  expect work_out("let r = a / b\nanswer y = r", "1") fails :no_result("r", :division_by_zero)
-  expect work_out("answer y = a\nlimit ln(b) < 1", "1") fails :no_result("The limit ln(b) < 1", _)
-  expect work_out("answer y = a\nmistake m: sqrt(-a)", "1") fails :no_result(`"m"`, :not_real)
-}
-
 test "a root that's exactly on a small gap is too close, whatever its noise" {
   statements = "answer y = sqrt(a)\nmistake m: y + 0.00005\ngap 0.00005\nround 4 places"
   expect not is_kept(statements, "{each(1000..1040)}")
@@ -66,15 +60,6 @@ test "each part's mistakes are held to its own answer, rounding and gap" {
   expect is_kept(statements, "102", "100") and is_kept(statements, "200", "260")
   expect verdict(statements, "101", "100") == `(a) Too close to "m"`
   expect verdict(statements, "102", "240") == `(b) Too close to "m"`
-}
-
-test "a formula with no result has its part's letter, if it has a part" {
-  first = "answer y = 1\n"
-  expect verdict("{first}answer z = 1 / a", "0") == "(b) z divides by zero"
-  expect verdict("{first}answer z = 2\nmistake m: 1 / a", "0") == `(b) "m" divides by zero`
-  expect verdict("{first}let s = 1 / a\nanswer z = s", "0") == "s divides by zero"
-  expect verdict("{first}answer z = ln(a) - ln(2)", "2").starts_with("(b) z can't be calculated")
-  expect verdict("answer z = 1 / a", "0") == "z divides by zero"
 }
 
 // What the key calls right for the last part.

@@ -1,12 +1,7 @@
-// Puts versions and rejections into words, for both the screen and the exported key.
+// Puts a version into words, for both the screen and the exported key.
 import ./exercise { Exercise, Mistake, Part, letter }
-import ./number { Number }
 import ./question { PrintedStep }
-import ./rounding
-import ./version { Outcome, Rejection, Results, are_apart }
-
-// Usually enough to show why a value that's near a limit is on the wrong side of it.
-const detail_figures = 8
+import ./version { Outcome, Results, are_apart }
 
 // Whether `text` gives each range's name with its value, and then each step's, as in L=35, D=70.0.
 pub spec fn names_values(
@@ -56,14 +51,14 @@ spec fn names_mistake(
   wrong: Outcome,
   mistake: Mistake,
 ) -> Bool {
-  origin = if mistake.made_in == part.index {
+  carried = if mistake.made_in == part.index {
     "".bytes
   } else {
     ", carried from " + letter(mistake.made_in).bytes
   }
 
   line.starts_with(
-    amount_text(part, wrong).pad_start(width, ' ') + "  Wrong" + origin + ": " + mistake.name.bytes
+    amount_text(part, wrong).pad_start(width, ' ') + "  Wrong" + carried + ": " + mistake.name.bytes
   )
 }
 
@@ -95,6 +90,11 @@ pub fn with_unit(part: Part, outcome: Outcome) -> Text {
 // What stands above a part's results, such as "(b) Q".
 pub fn part_title(part: Part) -> Text { "{letter(part.index)} {part.name}" }
 
+// Says which part a mistake was carried from, after `separator`. It's empty for the part's own.
+pub fn origin(part: Part, mistake: Mistake, separator: Str) -> Text {
+  if part.carries(mistake) { "{separator}carried from {letter(mistake.made_in)}" } else { "" }
+}
+
 // Returns a line for each right result, and then one for each mistake.
 pub fn key_lines(part: Part, results: Results) -> List<Text> {
   claim lists_results(result, part, results)
@@ -120,8 +120,7 @@ pub fn key_lines(part: Part, results: Results) -> List<Text> {
     }
 
     mistake = part.mistakes[index]
-    origin = if part.carries(mistake) { ", carried from {letter(mistake.made_in)}" } else { "" }
-    line = "{amount.pad_start(width)}  Wrong{origin}: {mistake.name}"
+    line = "{amount.pad_start(width)}  Wrong{origin(part, mistake, ", ")}: {mistake.name}"
     wrong_lines.push(line + lookalike_note(part, results, index))
   }
 
@@ -134,8 +133,7 @@ fn lookalike_note(part: Part, results: Results, index: Size) -> Text {
   for other, wrong in results.wrong_results {
     if other != index and are_alike(part, wrong, results.wrong_results[index]) {
       mistake = part.mistakes[other]
-      origin = if part.carries(mistake) { " carried from {letter(mistake.made_in)}" } else { "" }
-      names.push("\"{mistake.name}\"{origin}")
+      names.push("\"{mistake.name}\"" + origin(part, mistake, " "))
     }
   }
 
@@ -144,64 +142,4 @@ fn lookalike_note(part: Part, results: Results, index: Size) -> Text {
 
 fn are_alike(part: Part, a: Outcome, b: Outcome) -> Bool {
   not are_apart(part.gap, a, b) or not are_apart(part.gap, b, a)
-}
-
-// Gives the numbers behind a rejection.
-pub fn explain(exercise: Exercise, rejection: Rejection) -> Text {
-  match rejection {
-    :no_result(..) | :repeated => "{rejection.title(exercise)}."
-    :misread(step) =>
-      "The text beside {step.text} changes how it's read, so put brackets around it."
-    :breaks_limit(_, terms, relations) => {
-      var comparison = in_detail(terms[0]), notes = ""
-      for index, relation in relations {
-        comparison.add(" {relation.symbol} {in_detail(terms[index + 1])}")
-        if hidden_difference(terms[index], terms[index + 1]) is some(difference) {
-          notes.add(" Two of these differ by {in_detail(difference)}.")
-        }
-      }
-
-      "{comparison} is false.{notes}"
-    }
-    :too_close(clash) => {
-      part = exercise.parts[clash.part]
-      (wrong, right) = (both_ways(part, clash.wrong), both_ways(part, clash.right))
-      way = if clash.is_second_way { "rounded answers give" } else { "the answer is" }
-      "The mistake gives {wrong} and {way} {right}, within the gap of {part.gap.text}."
-    }
-    :redone_too_far(index, redone, answer) => {
-      part = exercise.parts[index]
-      (found, right) = (both_ways(part, redone), both_ways(part, answer))
-      "Unrounded steps give {found} and the answer is {right}, beyond the gap of {part.gap.text}."
-    }
-    :redone_too_close(index, redone, _, mistaken) => {
-      part = exercise.parts[index]
-      (found, wrong) = (both_ways(part, redone), both_ways(part, mistaken))
-      "Unrounded steps give {found} and the mistake gives {wrong}, within the gap of {part.gap.text}."
-    }
-  }
-}
-
-// How far apart two numbers are, if they differ only in figures that aren't shown.
-fn hidden_difference(a: Number, b: Number) -> Number? {
-  if in_detail(a) != in_detail(b) { return none }
-  difference = a.minus(b) catch _ { return none }  // Their errors may be too large to add.
-  if difference.sign() == 0 { none } else { difference.abs() }
-}
-
-fn both_ways(part: Part, outcome: Outcome) -> Text {
-  is_changed = (outcome.unrounded.compare(outcome.rounded.number()) != 0) catch _ { false }
-  if not is_changed { return with_unit(part, outcome) }
-
-  "{with_unit(part, outcome)} ({in_detail(outcome.unrounded)})"
-}
-
-fn in_detail(value: Number) -> Text {
-  rounded = rounding.round(value, :figures(detail_figures)) catch _ {
-    return "about {value.to_estimate().value}"
-  }
-
-  (digits, exponent) = rounded.text.cut('e')
-  suffix = if exponent is some(power) { "e{power}" } else { "" }
-  "{digits.without_trailing_zeros()}{suffix}"
 }
