@@ -3,7 +3,8 @@ import ./exercise { Exercise, Part }
 import ./rounding { Precision }
 import ./search { Search }
 import ./set_code
-import ./version { Results, Version }
+import ./students { Results }
+import ./version { Version }
 import ./wording
 
 pub data File { name: Text, text: Text }

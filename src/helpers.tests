@@ -27,11 +27,14 @@ pub fn work_out(statements: Str, a: Str, b: Str = "0") -> Version {
   Version.work_out(exercise_with(statements), [a, b])
 }
 
-// The title of that version's rejection, or "kept".
-pub fn verdict(statements: Str, a: Str, b: Str = "0") -> Text {
-  exercise = exercise_with(statements)
-  _ = Version.work_out(exercise, [a, b]) catch reason { return reason.title(exercise) }
+// The title of the reason that these values are rejected for, or "kept".
+pub fn verdict_on(exercise: Exercise, values: [Text]) -> Text {
+  _ = Version.work_out(exercise, values) catch reason { return reason.title(exercise) }
   "kept"
+}
+
+pub fn verdict(statements: Str, a: Str, b: Str = "0") -> Text {
+  verdict_on(exercise_with(statements), [a, b])
 }
 
 pub fn is_kept(statements: Str, a: Str, b: Str = "0") -> Bool {

@@ -1,8 +1,8 @@
 // Checks a version against the exercise's limits, which is rule 2 in NOTES.md.
 import ./exercise { Exercise, Limit, Relation }
 import ./number { Fault, Number }
+import ./outcome { Outcome }
 import ./rejection { Rejection }
-import ./version { Outcome }
 
 // An answer of 4999.7 is below 5000, but the 5000 in the key wouldn't be.
 pub fn check_limits(exercise: Exercise, variables: [Number], answers: [Outcome]) {
@@ -44,7 +44,7 @@ fn check_limit(limit: Limit, variables: [Number]) {
       }
     }
   } catch Fault(fault) {
-    fail Rejection.no_result("The limit {limit.text}", fault)
+    fail Rejection.no_result(:limit(limit.text), fault)
   }
 }
 

@@ -1,42 +1,41 @@
 // Why a sample isn't kept, and the words that the screen has for it.
 import ./exercise { Exercise, Part, Relation }
 import ./number { Fault, Number }
+import ./outcome { Outcome }
 import ./question { PrintedStep }
 import ./rounding
-import ./version { Outcome }
-import ./wording { with_unit }
+import ./students { Student, Work }
+import ./wording { origin, with_unit }
 
 pub type Rejection =
-  | no_result(subject: Text, fault: Fault)
+  | no_result(Subject, Fault)
   | misread(PrintedStep)
   | breaks_limit(limit: Text, terms: List<Number>, relations: List<Relation>)
-  | too_close(Clash)
-  // With its steps unrounded, the part with this index would come to `redone`.
-  | redone_too_far(part: Size, redone: Outcome, answer: Outcome)
-  | redone_too_close(part: Size, redone: Outcome, mistake: Text, wrong: Outcome)
+  | too_close(Comparison)
+  | too_far(Comparison)
   | repeated
 
-// A wrong result of the part with this index, and the right one that it's too close to. `mistake`
-// is as the rejection's title names it.
-pub data Clash { part: Size, mistake: Text, wrong: Outcome, right: Outcome, is_second_way: Bool }
+// What has no result. `part` is an index.
+pub type Subject = step(name: Text) | limit(text: Text) | work(part: Size, student: Student)
+
+// The work that was being checked in the part with this index, and the result in the key that it
+// was compared with.
+pub data Comparison { part: Size, checked: Work, listed: Work }
 
 // Usually enough to show why a value that's near a limit is on the wrong side of it.
 const detail_figures = 8
 
 // This comes first in a title, as the list of samples may have no room for the rest.
-pub const more_digits = "Print more digits"
+const more_digits = "Print more digits"
 
 // The same for every version that's rejected for this reason.
 pub fn Rejection.title(self, exercise: Exercise) -> Text {
   match self {
-    :no_result(subject, fault) => "{subject} {fault.message}"
+    :no_result(subject, fault) => "{subject.name(exercise)} {fault.message}"
     :misread(step) => "{step.name} would be misread"
     :breaks_limit(limit, _, _) => "Breaks {limit}"
-    :too_close(clash) => exercise.lettered(clash.part, "Too close to {clash.mistake}")
-    :redone_too_far(part, _, _) =>
-      exercise.lettered(part, "{more_digits}: unrounded steps are too far from the answer")
-    :redone_too_close(part, _, mistake, _) =>
-      exercise.lettered(part, "{more_digits}: unrounded steps are too close to {mistake}")
+    :too_close(comparison) => comparison.title(exercise, "close to")
+    :too_far(comparison) => comparison.title(exercise, "far from")
     :repeated => "Same values as another version"
   }
 }
@@ -47,34 +46,89 @@ pub fn Rejection.details(self, exercise: Exercise) -> Text {
     :no_result(..) | :repeated => "{@title(exercise)}."
     :misread(step) =>
       "The text beside {step.text} changes how it's read, so put brackets around it."
-    :breaks_limit(_, terms, relations) => {
-      var comparison = in_detail(terms[0]), notes = ""
-      for index, relation in relations {
-        comparison.add(" {relation.symbol} {in_detail(terms[index + 1])}")
-        if hidden_difference(terms[index], terms[index + 1]) is some(difference) {
-          notes.add(" Two of these differ by {in_detail(difference)}.")
-        }
-      }
+    :breaks_limit(_, terms, relations) => limit_details(terms, relations)
+    :too_close(comparison) => comparison.details(exercise, "within")
+    :too_far(comparison) => comparison.details(exercise, "beyond")
+  }
+}
 
-      "{comparison} is false.{notes}"
-    }
-    :too_close(clash) => {
-      part = exercise.parts[clash.part]
-      (wrong, right) = (both_ways(part, clash.wrong), both_ways(part, clash.right))
-      way = if clash.is_second_way { "rounded answers give" } else { "the answer is" }
-      "The mistake gives {wrong} and {way} {right}, within the gap of {part.gap.text}."
-    }
-    :redone_too_far(index, redone, answer) => {
-      part = exercise.parts[index]
-      (found, right) = (both_ways(part, redone), both_ways(part, answer))
-      "Unrounded steps give {found} and the answer is {right}, beyond the gap of {part.gap.text}."
-    }
-    :redone_too_close(index, redone, _, mistaken) => {
-      part = exercise.parts[index]
-      (found, wrong) = (both_ways(part, redone), both_ways(part, mistaken))
-      "Unrounded steps give {found} and the mistake gives {wrong}, within the gap of {part.gap.text}."
+// The words that begin a title such as "Q, from rounded answers, divides by zero".
+fn Subject.name(self, exercise: Exercise) -> Text {
+  match self {
+    :step(name) => name
+    :limit(text) => "The limit {text}"
+    :work(index, student) => {
+      (name, asides) = name_and_asides(exercise.parts[index], student)
+      advice = if student is :redoes_steps { "{more_digits}: " } else { "" }
+      closing_comma = if asides.is_empty() { "" } else { "," }
+      exercise.lettered(index, "{advice}{name}{asides}{closing_comma}")
     }
   }
+}
+
+// A title names the mistake, whichever of the two results came from one.
+fn Comparison.title(self, exercise: Exercise, relation: Str) -> Text {
+  part = exercise.parts[@part]
+  title = if @checked.student is :redoes_steps {
+    "{more_digits}: unrounded steps are too {relation} {result_name(part, @listed.student)}"
+  } else {
+    "Too {relation} {result_name(part, @checked.student)}"
+  }
+
+  exercise.lettered(@part, title)
+}
+
+fn result_name(part: Part, student: Student) -> Text {
+  if student is :correct { return "the answer" }
+  (name, asides) = name_and_asides(part, student)
+  name + asides
+}
+
+// The part's answer or the student's mistake, and then how it was reached. Each aside follows a
+// comma.
+fn name_and_asides(part: Part, student: Student) -> (Text, Text) {
+  rounding_aside = match student {
+    :correct | :errs(_) => ""
+    :rounds_answers | :rounds_and_errs(_) => ", from rounded answers"
+    :redoes_steps => ", from unrounded steps"
+  }
+
+  match student {
+    :correct | :rounds_answers | :redoes_steps => (part.name, rounding_aside)
+    :errs(index) | :rounds_and_errs(index) => {
+      mistake = part.mistakes[index]
+      ("\"{mistake.name}\"", origin(part, mistake, ", ") + rounding_aside)
+    }
+  }
+}
+
+fn Comparison.details(self, exercise: Exercise, side: Str) -> Text {
+  part = exercise.parts[@part]
+  (checked, listed) = (result_clause(part, @checked), result_clause(part, @listed))
+  "{checked[..1].upper_ascii()}{checked[1..]} and {listed}, {side} the gap of {part.gap.text}."
+}
+
+fn result_clause(part: Part, work: Work) -> Text {
+  start = match work.student {
+    :correct => "the answer is"
+    :rounds_answers => "rounded answers give"
+    :errs(_) | :rounds_and_errs(_) => "the mistake gives"
+    :redoes_steps => "unrounded steps give"
+  }
+
+  "{start} {both_ways(part, work.outcome)}"
+}
+
+fn limit_details(terms: [Number], relations: [Relation]) -> Text {
+  var chain = in_detail(terms[0]), notes = ""
+  for index, relation in relations {
+    chain.add(" {relation.symbol} {in_detail(terms[index + 1])}")
+    if hidden_difference(terms[index], terms[index + 1]) is some(difference) {
+      notes.add(" Two of these differ by {in_detail(difference)}.")
+    }
+  }
+
+  "{chain} is false.{notes}"
 }
 
 // How far apart two numbers are, if they differ only in figures that aren't shown.

@@ -1,4 +1,4 @@
-import ./helpers { exercise_with, verdict, work_out }
+import ./helpers { exercise_with, verdict }
 import ./version { Version }
 
 fn explanation(statements: Str, a: Str, b: Str) -> Text {
@@ -8,9 +8,9 @@ fn explanation(statements: Str, a: Str, b: Str) -> Text {
 }
 
 test "a formula with no result is named" {
-  expect work_out("let r = a / b\nanswer y = r", "1") fails :no_result("r", :division_by_zero)
-  expect work_out("answer y = a\nlimit ln(b) < 1", "1") fails :no_result("The limit ln(b) < 1", _)
-  expect work_out("answer y = a\nmistake m: sqrt(-a)", "1") fails :no_result(`"m"`, :not_real)
+  expect verdict("let r = a / b\nanswer y = r", "1") == "r divides by zero"
+  expect verdict("answer y = a\nlimit ln(b) < 1", "1").starts_with("The limit ln(b) < 1 ")
+  expect verdict("answer y = a\nmistake m: sqrt(-a)", "1") == `"m" has no real value`
 }
 
 test "a formula with no result has its part's letter, if it has a part" {

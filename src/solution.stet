@@ -27,8 +27,8 @@ pub fn solve(exercise: Exercise, values: [Text]) -> Solution {
 
     position = solution.variables.size
     solution.add(quantity) catch fault {
-      index = exercise.part_at(position) else fail Rejection.no_result(quantity.name, fault)
-      fail Rejection.no_result(exercise.lettered(index, quantity.name), fault)
+      index = exercise.part_at(position) else fail Rejection.no_result(:step(quantity.name), fault)
+      fail Rejection.no_result(:work(index, :correct), fault)
     }
   }
 

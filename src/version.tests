@@ -1,4 +1,4 @@
-import ./helpers { exported, is_kept, rejection, verdict, wall_example, work_out }
+import ./helpers { exported, is_kept, rejection, verdict, verdict_on, wall_example, work_out }
 
 test "a wall's answer and wrong results match those worked out by hand" {
   version = Version.work_out(Exercise.parse(wall_example), ["20", "4.5", "0.72", "120", "25"])
@@ -9,10 +9,7 @@ test "a wall's answer and wrong results match those worked out by hand" {
 
 test "a wall at 0 °C is rejected, since adding the temperatures gives the right answer" {
   values: List<Text> = ["20", "4.5", "0.72", "120", "0"]
-  expect Version.work_out(Exercise.parse(wall_example), values) fails :too_close(Clash {
-    mistake: `"Added the temperatures"`,
-    ..,
-  })
+  expect verdict_on(Exercise.parse(wall_example), values) == `Too close to "Added the temperatures"`
 }
 
 test "a mistake has to be beyond the gap, on either side of the answer" {
@@ -44,7 +41,7 @@ test "a mistake that's the solution in disguise is never kept" (a: u16, b: u16) 
   disguise = each("(a - b) * (a + b)", "sqrt(a)^4 - sqrt(b)^4", "y * (sin(a)^2 + cos(a)^2)")
   statements = "answer y = a^2 - b^2\nmistake m: {disguise}\ngap 0%"
   if a == b and disguise.starts_with("sqrt") and Int(a).isqrt().pow(2) != a {
-    expect work_out(statements, "{a}", "{b}") fails :no_result(`"m"`, :imprecise)
+    expect verdict(statements, "{a}", "{b}") == `"m" can't be calculated precisely enough`
   } else {
     expect work_out(statements, "{a}", "{b}") fails :too_close(..)
   }

@@ -1,7 +1,8 @@
 // Puts a version into words, for both the screen and the exported key.
 import ./exercise { Exercise, Mistake, Part, letter }
+import ./outcome { Outcome, are_apart }
 import ./question { PrintedStep }
-import ./version { Outcome, Results, are_apart }
+import ./students { Results }
 
 // Whether `text` gives each range's name with its value, and then each step's, as in L=35, D=70.0.
 pub spec fn names_values(
@@ -24,18 +25,18 @@ pub spec fn names_values(
   }
 }
 
-// Whether `lines` has the right answer, the second way's result unless it prints the same, and then
-// each wrong result beside the mistake that gives it.
+// Whether `lines` has the right answer, the result from rounded answers unless it prints the same,
+// and then each wrong result beside the mistake that gives it.
 pub spec fn lists_results(lines: [Text], part: Part, results: Results) -> Bool {
-  second = results.second_way else results.answer
-  first_wrong = if second.rounded.text == results.answer.rounded.text { 1 } else { 2 }
+  from_rounded = results.from_rounded else results.answer
+  first_wrong = if from_rounded.rounded.text == results.answer.rounded.text { 1 } else { 2 }
   lines.size == first_wrong + results.wrong_results.size
     and results.wrong_results.size <= part.mistakes.size
     and any width: Int {
       lines[0] == amount_text(part, results.answer).pad_start(width, ' ') + "  Right answer"
         and (if first_wrong == 2 {
           lines[1]
-            == amount_text(part, second).pad_start(width, ' ')
+            == amount_text(part, from_rounded).pad_start(width, ' ')
               + "  Also right, from rounded answers"
         })
         and every index, wrong in results.wrong_results {
@@ -100,7 +101,7 @@ pub fn key_lines(part: Part, results: Results) -> List<Text> {
   claim lists_results(result, part, results)
 
   right = with_unit(part, results.answer)
-  also_right = results.also_right().map(second => with_unit(part, second))
+  also_right = results.also_right().map(outcome => with_unit(part, outcome))
   amounts = results.wrong_results.map(wrong => with_unit(part, wrong))
   width = max(
     max(right.char_count(), also_right?.char_count() else 0),
