@@ -8,7 +8,8 @@ import ./number { Fraction, Number }
 import ./question { Question }
 import ./rounding { Precision }
 
-// A formula's variables are the question's values, followed by the quantities above it.
+// Its variables are the question's values, followed by the quantities. A *position* is a place
+// among the variables, and a formula can name only those above it.
 pub type Exercise {
   pub readonly question: Question,
   pub readonly quantities: List<Quantity>,
@@ -69,9 +70,11 @@ pub data Mistake {
   formula: Formula,
   // The index of the part that it belongs to.
   made_in: Size,
+  // A mistake isn't a variable, so this is the position of the next quantity below it.
+  position: Size,
   // For each variable above it, whether that leads to its formula.
   needs: List<Bool>,
-}
+} where needs.size == position
 
 pub type VersionCount = Int where it >= 1
 
@@ -94,6 +97,15 @@ pub fn Exercise.lettered(self, index: Size, text: Str) -> Text {
   if @has_letters() { "{letter(index)} {text}" } else { text }
 }
 
+pub fn Exercise.value_count(self) -> Size { @question.ranges.size }
+
+// The position of the quantity with this index.
+fn Exercise.position_of(self, index: Size) -> Size { @value_count() + index }
+
+pub fn Exercise.quantity_at(self, position: Size) -> read Quantity {
+  @quantities[position - @value_count()]
+}
+
 // Returns the index of the part whose answer is this variable.
 pub fn Exercise.part_at(self, position: Size) -> Size? {
   @parts.find_where(part => part.position == position)
@@ -111,7 +123,7 @@ pub fn Exercise.uses_printed_step(self, part: Part) -> Bool {
   }
 
   for index, quantity in @quantities {
-    if quantity.printed_to is not none and part.needs[@question.ranges.size + index] { return true }
+    if quantity.printed_to is not none and part.needs[@position_of(index)] { return true }
   }
 
   false
@@ -125,8 +137,4 @@ pub fn Exercise.unused_ranges(self) -> List<Text> {
   }
 
   names
-}
-
-pub fn Exercise.quantity_at(self, position: Size) -> read Quantity {
-  @quantities[position - @question.ranges.size]
 }

@@ -21,8 +21,10 @@ pub table Keyword | can_repeat: Bool {
   seed            | false
 }
 
-// The statements that have been read so far.
+// The question, and the statements that have been read so far.
 type Draft {
+  question: Question,
+  // Each variable's name, by its position.
   names: List<Text>,
   quantities: List<Quantity> = [],
   answers: List<AnswerLine> = [],
@@ -33,7 +35,13 @@ type Draft {
 }
 
 // The exercise's settings may come below an answer, so they're applied at the end.
-type AnswerLine { name: Text, unit: Text, position: Size, precision: Precision?, gap: Gap? }
+type AnswerLine { name: Text, unit: Text, position: Size, endings: Endings }
+
+// The settings that a line ends with, as in ", round 1 place, gap 0.5".
+type Endings { precision: Precision? = none, gap: Gap? = none }
+
+// This decides which endings a line may have.
+type LineKind = unprinted_step(name: Text) | printed_step | answer
 
 const digits = ascii_set("0123456789")
 
@@ -55,16 +63,16 @@ pub fn Exercise.parse(text: Str) -> Exercise {
 
   divider = find_divider(text)
   end = divider else text.size
-  question = Question.parse(text[..end], names_defined_in(text[end..])) catch e {
+  parsed = Question.parse(text[..end], names_defined_in(text[end..])) catch e {
     fail Problem { offset: e.offset, message: e.message }
   }
 
   var start = divider
     else fail Problem { offset: text.size, message: "end the question with a line of ---" }
-  var draft = Draft { names: question.names() }
+  var draft = Draft { names: parsed.names(), question: parsed }
   for index, line in text[start..].split('\n').list() {
     if index > 0 and not line.is_blank() and not line.trim().starts_with("#") {
-      draft.read_statement(line, question) catch e {
+      draft.read_statement(line) catch e {
         fail Problem { offset: start + e.offset, message: e.message }
       }
     }
@@ -78,12 +86,12 @@ pub fn Exercise.parse(text: Str) -> Exercise {
 
   parts = List.filled_by(draft.answers.size, index => draft.part(index))
   for edit quantity in draft.quantities {
-    if question.prints(quantity.name) {
+    if draft.question.prints(quantity.name) {
       quantity.printed_to = quantity.printed_to else draft.settings.precision
     }
   }
 
-  Draft { quantities, limits, settings, .. } = take draft
+  Draft { question, quantities, limits, settings, .. } = take draft
   exercise = Exercise { question, quantities, parts, limits, settings }
   for mention in exercise.question.mentions { exercise.refuse_giveaway(mention) }
   exercise
@@ -111,8 +119,7 @@ fn Exercise.refuse_giveaway(self, mention: Mention) {
 
   index = @quantities.find_where(quantity => quantity.name == mention.name)
     else panic("the question names only what a line defines")
-  first = @question.ranges.size
-  needs = dependence.needs_of([first + index], @quantities, first)
+  needs = dependence.needs_of([@position_of(index)], @quantities, @value_count())
   part = @parts.last_where(part => needs[part.position]) else return
   reason = if part.name == mention.name { "is an answer" } else { "depends on {part.name}" }
   fail Problem {
@@ -121,8 +128,10 @@ fn Exercise.refuse_giveaway(self, mention: Mention) {
   }
 }
 
+fn Draft.next_position(self) -> Size { @names.size }
+
 fn Draft.needs_of(self, targets: [Size]) -> List<Bool> {
-  dependence.needs_of(targets, @quantities, @names.size - @quantities.size)
+  dependence.needs_of(targets, @quantities, @question.ranges.size)
 }
 
 fn Draft.part(self, index: Size) -> Part {
@@ -146,14 +155,14 @@ fn Draft.part(self, index: Size) -> Part {
     name: line.name,
     unit: line.unit,
     position: line.position,
-    precision: line.precision else @settings.precision,
-    gap: line.gap else @settings.gap,
+    precision: line.endings.precision else @settings.precision,
+    gap: line.endings.gap else @settings.gap,
     needs,
     mistakes: own + carried,
   }
 }
 
-fn Draft.read_statement(edit self, line: Str, question: Question) {
+fn Draft.read_statement(edit self, line: Str) {
   var input = scan.new(line)
   keyword = Keyword.from_name(formula.read_name(edit input))
     else fail input.error_at(0, "start with one of {Keyword.all.map(word => word.name).join(", ")}")
@@ -163,7 +172,7 @@ fn Draft.read_statement(edit self, line: Str, question: Question) {
 
   @seen.push_unique(keyword)
   match keyword {
-    :let => @read_step(edit input, question)
+    :let => @read_step(edit input)
     :answer if @answers.size == letters.size =>
       fail input.error_at(0, "there can be at most {letters.size} answers, from (a) to (z)")
     :answer => @read_answer(edit input)
@@ -197,25 +206,14 @@ fn Draft.read_quantity(edit self, edit input: Scanner) -> Text {
   name
 }
 
-fn Draft.read_step(edit self, edit input: Scanner, question: Question) {
+fn Draft.read_step(edit self, edit input: Scanner) {
   name = @read_quantity(edit input)
-  edit step = @quantities[@quantities.size - 1]
-  while input.eat_token(",") {
-    _ = input.skip_to_token()
-    start = input.offset()
-    match formula.read_name(edit input) {
-      "round" if not question.prints(name) => fail input.error_at(
-        start,
-        "only a printed step is rounded, and \{{name}} isn't in the question",
-      )
-      "round" if step.printed_to is none => step.printed_to = read_precision(edit input)
-      "gap" => fail input.error_at(start, "only an answer can have a gap")
-      else => fail input.error_at(start, "a printed step can end with one round")
-    }
-  }
+  kind: LineKind = if @question.prints(name) { :printed_step } else { :unprinted_step(name) }
+  @quantities[@quantities.size - 1].printed_to = read_endings(edit input, kind).precision
 }
 
 fn Draft.read_answer(edit self, edit input: Scanner) {
+  position = @next_position()
   name = @read_quantity(edit input)
   var unit = ""
   if input.eat_token("[") {
@@ -223,18 +221,29 @@ fn Draft.read_answer(edit self, edit input: Scanner) {
     input.expect_token("]")
   }
 
-  var precision: Precision? = none, gap: Gap? = none
+  @answers.push(AnswerLine { name, unit, position, endings: read_endings(edit input, :answer) })
+}
+
+fn read_endings(edit input: Scanner, kind: LineKind) -> Endings {
+  var endings = Endings {}
   while input.eat_token(",") {
     _ = input.skip_to_token()
     start = input.offset()
     match formula.read_name(edit input) {
-      "round" if precision is none => precision = read_precision(edit input)
-      "gap" if gap is none => gap = read_gap(edit input)
-      else => fail input.error_at(start, "an answer can end with one round and one gap")
+      "round" if kind is :unprinted_step(name) => fail input.error_at(
+        start,
+        "only a printed step is rounded, and \{{name}} isn't in the question",
+      )
+      "round" if endings.precision is none => endings.precision = read_precision(edit input)
+      "gap" if kind is not :answer => fail input.error_at(start, "only an answer can have a gap")
+      "gap" if endings.gap is none => endings.gap = read_gap(edit input)
+      _ if kind is :answer =>
+        fail input.error_at(start, "an answer can end with one round and one gap")
+      else => fail input.error_at(start, "a printed step can end with one round")
     }
   }
 
-  @answers.push(AnswerLine { name, unit, position: @names.size - 1, precision, gap })
+  endings
 }
 
 fn read_limit(edit input: Scanner, names: [Text]) -> Limit {
@@ -271,7 +280,8 @@ fn Draft.read_mistake(edit self, edit input: Scanner) {
   }
 
   wrong = formula.read(edit input, @names)
-  @mistakes.push(Mistake { name, needs: @needs_of(wrong.variables()), formula: wrong, made_in })
+  needs = @needs_of(wrong.variables())
+  @mistakes.push(Mistake { name, formula: wrong, made_in, position: @next_position(), needs })
 }
 
 fn read_count(edit input: Scanner) -> Int {

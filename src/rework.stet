@@ -75,26 +75,31 @@ spec fn is_rounded_for(part: Part, value: Number, written: Number) -> Bool {
   written is :exact(fraction) and fraction == rounded.value
 }
 
+spec fn values_of(exercise: Exercise, variables: [Number]) -> [Number] {
+  variables[..exercise.question.ranges.size]
+}
+
+// The claims find a quantity for themselves, so that a slip in `quantity_at` would break them.
 spec fn quantity_of(exercise: Exercise, position: Int) -> Quantity? {
   exercise.quantities.get(position - exercise.question.ranges.size)
 }
 
 // The part's result if every earlier answer is rounded before a later line uses it.
 pub fn from_rounded_answers(exercise: Exercise, part: Part, variables: [Number]) -> Number {
-  spec values = variables[..exercise.question.ranges.size]
+  spec values = values_of(exercise, variables)
   claim if succeeds {
     comes_to(exercise, part, values, :answers_above(part.position), result)
   }
 
-  go_on(exercise, part, variables, values_in(exercise, variables), :answers_above(part.position))
+  go_on(exercise, part, variables, copy_values(exercise, variables), :answers_above(part.position))
 }
 
 // The part's result if even the printed steps are worked out again, and nothing is rounded.
 pub fn from_unrounded_steps(exercise: Exercise, part: Part, variables: [Number]) -> Number {
-  spec values = variables[..exercise.question.ranges.size]
+  spec values = values_of(exercise, variables)
   claim if succeeds { comes_to(exercise, part, values, :nothing, result) }
 
-  go_on(exercise, part, variables, values_in(exercise, variables), :nothing)
+  go_on(exercise, part, variables, copy_values(exercise, variables), :nothing)
 }
 
 // What a mistake gives in this part, whether it's made here or carried from an earlier one.
@@ -132,7 +137,7 @@ pub fn with_mistake_from_rounded_answers(
   variables: [Number],
   mistake: Mistake,
 ) -> Number {
-  spec values = variables[..exercise.question.ranges.size]
+  spec values = values_of(exercise, variables)
   claim if succeeds and mistake.made_in == part.index {
     slips_to(exercise, values, mistake, result)
   }
@@ -160,7 +165,7 @@ pub fn with_mistake_from_rounded_answers(
 
   source = exercise.parts[mistake.made_in]
   rounds: Rounds = :answers_above(part.position)
-  var known = values_in(exercise, variables)
+  var known = copy_values(exercise, variables)
   work_down(exercise, part.needs, variables, edit known, source.position, rounds)
   known.push(rounding.round(wrong, source.precision).number())
   go_on(exercise, part, variables, known, rounds)
@@ -170,31 +175,25 @@ pub fn with_mistake_from_rounded_answers(
 spec fn slips_to(exercise: Exercise, values: [Number], mistake: Mistake, value: Number) -> Bool {
   own = exercise.parts.get(mistake.made_in) else return false
   any lines: List<Number> {
-    follows(
-      exercise,
-      mistake.needs,
-      values,
-      mistake.needs.size,
-      :answers_above(own.position),
-      lines,
-    ) and mistake.formula.gives(lines, value)
+    follows(exercise, mistake.needs, values, mistake.position, :answers_above(own.position), lines)
+      and mistake.formula.gives(lines, value)
   }
 }
 
 // A mistake may name its own part's answer, which isn't an earlier one and so isn't rounded.
 fn in_own_part(exercise: Exercise, variables: [Number], mistake: Mistake) -> Number {
   claim if succeeds {
-    slips_to(exercise, variables[..exercise.question.ranges.size], mistake, result)
+    slips_to(exercise, values_of(exercise, variables), mistake, result)
   }
 
   rounds: Rounds = :answers_above(exercise.parts[mistake.made_in].position)
-  var known = values_in(exercise, variables)
-  work_down(exercise, mistake.needs, variables, edit known, mistake.needs.size, rounds)
+  var known = copy_values(exercise, variables)
+  work_down(exercise, mistake.needs, variables, edit known, mistake.position, rounds)
   mistake.formula.evaluate(known)
 }
 
-fn values_in(exercise: Exercise, variables: [Number]) -> List<Number> {
-  copy variables[..exercise.question.ranges.size]
+fn copy_values(exercise: Exercise, variables: [Number]) -> List<Number> {
+  copy variables[..exercise.value_count()]
 }
 
 // Works down the lines from the variables that are known, and returns the part's result.
