@@ -216,7 +216,7 @@ fn Question.admit(edit self, source: Source, before: Str, after: Str) -> Bool {
   match source {
     :range(position) => not @ranges[position].can_be_misread(before, after)
     :step(name) => {
-      misread = Shape.all.filter(shape => reading.is_misread(before, shape.example, after))
+      misread = Shape.all.filter(shape => shape.is_misread(before, after))
       @mentions.push(Mention { name, offset: before.size, misread })
       not misread.has(:plain)
     }
@@ -224,12 +224,21 @@ fn Question.admit(edit self, source: Source, before: Str, after: Str) -> Bool {
 }
 
 // Whether students could read a different number from the one that the formulas are given, as in
-// 1,{a} or -{a}. All that matters of a value is its sign, and whether it has three whole digits.
+// 1,{a} or -{a}.
 pub fn Range.can_be_misread(self, before: Str, after: Str) -> Bool {
+  Shape.all.any(shape => @spans(shape) and shape.is_misread(before, after))
+}
+
+// A range is judged by its ends, so a shape counts even if every step passes over it. Plain always
+// counts, since any number is misread where a plain one is.
+fn Range.spans(self, shape: Shape) -> Bool {
   one = 10.pow(@places)
-  reading.is_misread(before, "1", after)
-    or @low < 0 and reading.is_misread(before, "-1", after)
-    or @low / one < 1000 and @high / one >= 100 and reading.is_misread(before, "100", after)
+  match shape {
+    :plain => true
+    :negative => @low < 0
+    :three_digits => @low / one < 1000 and @high / one >= 100
+    :scientific => false
+  }
 }
 
 // Reads what follows an opening brace, and returns the range that it defines or repeats, or the

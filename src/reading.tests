@@ -3,7 +3,7 @@ import ./line_breaks
 // In each text, # marks the value.
 fn misreads(text: Str, value: Str) -> Bool {
   (before, some(after)) = text.cut('#') else panic("the text has no #")
-  is_misread(before, value, after)
+  is_misread(outline(before), outline(value), outline(after))
 }
 
 test "digits, points and separators run into a value" {
