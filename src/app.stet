@@ -1,12 +1,12 @@
-// The state of the editor, and what the user can do to it.
+// The state of the editor, and how it samples and exports the text. Saving is in document.stet.
 import cores
 import io
+import ./document { Document }
 import ./exercise { Exercise, Problem }
 import ./handout
 import ./ranging
 import ./search { Search, max_tries }
-import ./storage { ChangedElsewhere, Places, ReadOnly }
-import ./text_area { TextArea }
+import ./storage { Places }
 
 // How many samples are tried between one look at the keyboard and the next. Any part may be carried
 // into any later one, so a sample's work grows with the square of their number.
@@ -22,7 +22,7 @@ pub type Samples = search(Frozen<Search>) | problem(Problem)
 pub data Export { source: Text, search: Frozen<Search> }
 
 pub data App {
-  area: TextArea,
+  document: Document,
   samples: Samples,
   // The text that `samples` came from.
   sampled: Text,
@@ -30,29 +30,14 @@ pub data App {
   exports: List<Export> = [],
   selected_sample: Size = 0,
   shows_help: Bool = false,
-  // The text as it was last read or saved.
-  saved: Text,
-  // Whether she has ever changed the text, even if she's undone that since.
-  is_edited: Bool = false,
-  save_problem: SaveProblem? = none,
   // What came of the last command. It's shown until the next key.
   notice: Notice? = none,
-}
-
-pub type SaveProblem = changed_elsewhere | read_only | failed(Text)
-
-pub fn SaveProblem.message(self) -> Text {
-  match self {
-    :changed_elsewhere => "another program changed the file"
-    :read_only => "the file is read-only"
-    :failed(reason) => reason
-  }
 }
 
 pub data Notice { text: Text, is_warning: Bool }
 
 pub fn App.new(text: Str) -> App {
-  App { area: TextArea.new(text), samples: start_sampling(text), sampled: text, saved: text }
+  App { document: Document.new(text), samples: start_sampling(text), sampled: text }
 }
 
 fn start_sampling(text: Str) -> Samples {
@@ -72,17 +57,14 @@ fn run_slice(edit frozen: Frozen<Search>, tries: Size) {
   })
 }
 
-// Starts the sampling again if the text has changed.
-pub fn App.follow_text(edit self) {
-  claim @sampled == (old self).area.text()
-  claim @is_edited == (old @is_edited or @sampled != old @sampled)
+pub fn App.resample_if_changed(edit self) {
+  claim @sampled == (old self).document.text()
 
-  text = @area.text()
+  text = @document.text()
   if text == @sampled { return }
 
   @samples = start_sampling(text)
   @sampled = text
-  @is_edited = true
 }
 
 pub fn App.problem(self) -> Problem? {
@@ -99,19 +81,20 @@ pub fn App.sample_more(edit self) {
 
 // The cursor is left after the new range's name, since she'll usually want a better one.
 pub fn App.make_range(edit self) {
-  change = ranging.propose(@area.text(), @area.cursor()) catch refusal {
-    @area.set_cursor(ranging.cursor_after_refusal(@area.text(), @area.cursor()))
+  edit area = @document.area
+  change = ranging.propose(area.text(), area.cursor()) catch refusal {
+    area.set_cursor(ranging.cursor_after_refusal(area.text(), area.cursor()))
     return @warn(refusal.message)
   }
 
-  @area.replace(change.span.start, change.span.end, change.replacement, change.name_end)
+  area.replace(change.span.start, change.span.end, change.replacement, change.name_end)
 }
 
 // Exports the text as it is now. If its search is a long one, `export_more` finishes the job.
 pub fn App.export(edit self, places: Places) {
-  claim before App.export_more(app, _) { app.exports.last()?.source == (old self).area.text() }
+  claim before App.export_more(app, _) { app.exports.last()?.source == (old self).document.text() }
 
-  @follow_text()
+  @resample_if_changed()
   :search(search) = @samples else return @warn("Not exported: finish the exercise first.")
   @exports.push(Export { source: @sampled, search })
   @notice = @export_more(places)
@@ -148,7 +131,7 @@ pub fn App.export_more(edit self, places: Places) -> Notice? {
   _ = @exports.remove(0)
   if search.batch.versions.is_empty() { return warning("Not exported: every sample was rejected.") }
 
-  name = write_export(places, search.value, source, @is_in_file(places.file)) catch e {
+  name = write_export(places, search.value, source, @document.is_in_file(places.file)) catch e {
     return warning("Not exported: {e}")
   }
 
@@ -182,98 +165,7 @@ fn write_export(places: Places, search: Search, source: Str, is_in_file: Bool) -
 
 fn warning(text: Str) -> Notice { Notice { text, is_warning: true } }
 
-fn App.warn(edit self, text: Str) { @notice = warning(text) }
-
-// A save that failed may have been written all the same, so then `saved` may not be in the file.
-pub fn App.is_saved(self) -> Bool { @save_problem is none and @area.text() == @saved }
-
-// Another program may have changed or deleted the file since the text was saved.
-fn App.is_in_file(self, file: Path) -> Bool { @is_saved() and storage.holds(file, @area.text()) }
-
-pub fn App.has_only_looked(self) -> Bool { not @is_edited and @area.text() == @saved }
-
-// Saves any changes, unless the file is read-only or another program has changed it.
-pub fn App.autosave(edit self, file: Path) {
-  // The text is either saved or known not to be. Only a save that succeeded counts, or finding that
-  // a read-only file has the text already.
-  claim @save_problem is not none or @saved == @area.text()
-  claim if @save_problem is none and not (old self).is_saved() {
-    storage.save(file, _, _) returned _ or storage.holds(file, _) returned true
-  }
-
-  claim before storage.holds(_, text) { text == (old self).area.text() }
-
-  claim before storage.save(_, text, last_saved) {
-    text == (old self).area.text() and last_saved == old @saved
-  }
-
-  claim storage.overwrite never called
-
-  if not @is_saved() { @ensure_saved(file) }
-}
-
-// The same, but even with no changes it looks at the file, and writes it again if it's missing.
-pub fn App.ensure_saved(edit self, file: Path) {
-  spec text = (old self).area.text()
-  claim if @save_problem is none {
-    @saved == text
-      and (storage.save(file, text, _) returned _ or storage.holds(file, text) returned true)
-  }
-
-  claim before storage.holds(_, sought) { sought == text }
-  claim before storage.save(_, written, last_saved) { written == text and last_saved == old @saved }
-  claim storage.overwrite never called
-
-  if @is_in_file(file) { return }
-
-  storage.save(file, @area.text(), @saved) catch e {
-    @save_problem = match e {
-      ChangedElsewhere(_) => :changed_elsewhere
-      ReadOnly(_) => :read_only
-      io.Error(reason) => :failed("{reason}")
-    }
-
-    // She may have undone her edits. Only the file can tell, as it may have changed since `saved`.
-    if @save_problem is not some(:read_only) or not storage.holds(file, @area.text()) { return }
-  }
-
-  @saved = @area.text()
-  @save_problem = none
-}
-
-// Saves now. This overwrites another program's change, but only once she's been told of it.
-pub fn App.save(edit self, file: Path) {
-  // Unless there's a problem to show, this very call wrote the text or found it in the file.
-  claim if @save_problem is none {
-    text = (old self).area.text()
-    storage.save(file, text, _) returned _
-      or storage.overwrite(file, text) returned _
-      or storage.holds(file, text) returned true
-  }
-
-  claim before storage.overwrite(_, text) {
-    old @save_problem is some(:changed_elsewhere) and text == (old self).area.text()
-  }
-
-  // The warning goes only if the save succeeded.
-  claim if old @save_problem is some(:changed_elsewhere) and @save_problem is none {
-    storage.overwrite(file, _) returned _
-  }
-
-  if @save_problem is not some(:changed_elsewhere) { return @ensure_saved(file) }
-
-  storage.overwrite(file, @area.text()) catch e {
-    match e {
-      ReadOnly(_) => @save_problem = :read_only
-      io.Error(reason) => @warn("Not saved: {reason}")
-    }
-
-    return
-  }
-
-  @saved = @area.text()
-  @save_problem = none
-}
+pub fn App.warn(edit self, text: Str) { @notice = warning(text) }
 
 // Tells her of any text that an earlier run couldn't save.
 pub fn App.look_for_unsaved_text(edit self, places: Places) {
@@ -284,35 +176,4 @@ pub fn App.look_for_unsaved_text(edit self, places: Places) {
   if found is some(last) {
     @warn("See {last.name} for text that couldn't be saved earlier.")
   }
-}
-
-// Saves for the last time. If that fails, the text is put aside, and the notice says how that went.
-pub fn App.close(edit self, places: Places) {
-  spec text = (old self).area.text()
-
-  // Text that she edited is written or found in the file by this very call, or else all of it is
-  // handed over to be put aside.
-  claim if not old @is_edited and text == old @saved {
-    storage.save never called and storage.put_aside never called
-  } else if @save_problem is none {
-    @saved == text
-      and (storage.save(places.file, text, _) returned _
-        or storage.holds(places.file, text) returned true)
-      and storage.put_aside never called
-  } else {
-    storage.put_aside called and @notice is not none
-  }
-
-  claim before storage.put_aside(_, written) { written == text }
-
-  if @has_only_looked() { return }
-
-  @ensure_saved(places.file)
-  if @is_saved() { return }
-
-  path = storage.put_aside(places, @area.text()) catch e {
-    return @warn("a copy couldn't be written: {e}")
-  }
-
-  @warn("a copy is in {path.display()}")
 }

@@ -1,9 +1,11 @@
 // What the tests of several modules share.
 import scan
+import ./document { Document }
 import ./exercise { Exercise }
 import ./handout { File }
 import ./number { Number }
 import ./search { Search, max_tries }
+import ./storage { Places }
 import ./version { Version }
 
 pub const wall_example: Str = embed "../examples/wall.txt"
@@ -70,4 +72,11 @@ pub fn exported(text: Str) -> List<(Text, List<Text>)> {
   List.filled_by(entries.size, index => {
     (copy files[index].text.lines()[2], entries[index].lines().map(line => copy line))
   })
+}
+
+pub fn places() -> Places { Places { file: "wall.txt", folder: ".", exports: "exports" } }
+
+// Replaces all of the text, as one edit.
+pub fn retype(edit document: Document, text: Str) {
+  document.area.replace(0, document.text().size, text, 0)
 }

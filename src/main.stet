@@ -11,6 +11,7 @@ import tasks
 import terminal
 import extra/term_ui as ui
 import ./app { App }
+import ./document { Document, NotSaved }
 import ./storage { Places }
 import ./view
 
@@ -27,11 +28,11 @@ claim never uses files except [
   file_trees.TreeWriter.add_file,
 ]
 
-claim never uses io.update except [storage.save, storage.overwrite]
-claim never uses storage.save except [App.ensure_saved]
-claim never uses storage.overwrite except [App.save]
+claim never uses io.update except [storage.write_unless_changed, storage.overwrite]
+claim never uses storage.write_unless_changed except [Document.save_without_overwriting]
+claim never uses storage.overwrite except [Document.save_or_overwrite_on_ctrl_s]
 claim never uses io.save_new except [storage.put_aside]
-claim never uses storage.put_aside except [App.close]
+claim never uses storage.put_aside except [Document.save_or_put_aside]
 claim never uses file_trees.save_tree_with except [storage.export]
 claim never uses storage.export except [App.export_more]
 
@@ -55,28 +56,45 @@ fn finish_exports(edit app: App, places: Places) {
   }
 }
 
+// Makes her text safe before it waits for any exports.
+fn finish(edit app: App, places: Places) -> NotSaved? {
+  not_saved = as_cleanup(() => app.document.save_or_put_aside(places))
+  if not app.is_exporting() { return not_saved }
+
+  finish_exports(edit app, places)
+
+  // The file may have been changed or deleted during that wait.
+  not_saved else as_cleanup(() => app.document.save_or_put_aside(places))
+}
+
 // Takes over the terminal, runs the view until it ends, saves, and then puts the terminal back.
-fn run_on_screen(edit app: App, places: Places) -> ui.Ending {
+// `not_saved` is set even if that last step fails.
+fn run_on_screen(edit app: App, places: Places, edit not_saved: NotSaved?) -> ui.Ending {
   (ending, received) = terminal.full_screen(time_to_stop, screen => with ScreenIo = screen.io() {
     view_ending = ui.run(edit app, (edit draft, edit provider) => with ui.View = edit provider {
       view.show(edit draft, places)
     })
 
     // Signals are still caught here, so one can't end the program before the text is safe.
-    as_cleanup(() => app.close(places))
-    if app.is_exporting() {
-      finish_exports(edit app, places)
-
-      // The file may have been changed or deleted during that wait.
-      if app.is_saved() { as_cleanup(() => app.close(places)) }
-    }
-
+    not_saved = finish(edit app, places)
     view_ending
   })
 
   // If a signal stopped the program, it exits by that signal once main has returned.
   if received is some(signal) { Signals.exit_with_signal(signal) }
   ending
+}
+
+fn print_unsaved_text(document: Document, not_saved: NotSaved) {
+  Console.print(document.text())
+  reason = system.unquoted_line(not_saved.problem.message())
+  Log.line("variants: the exercise is printed above, as it wasn't saved: {reason}")
+  aside = match not_saved.aside {
+    :written(path) => "a copy is in {path.display()}"
+    :failed(error) => "a copy couldn't be written: {error}"
+  }
+
+  Log.line("variants: {system.unquoted_line(aside)}")
 }
 
 fn main() -> u8 {
@@ -89,10 +107,10 @@ fn main() -> u8 {
 
   text = storage.load(places.file) catch e { return io.report(1, "variants: {e}") }
 
-  var app = App.new(text)
+  var app = App.new(text), not_saved: NotSaved? = none
   app.look_for_unsaved_text(places)
   exit_code: u8 = {
-    match run_on_screen(edit app, places) {
+    match run_on_screen(edit app, places, edit not_saved) {
       :quit => 0
       :interrupted => 130  // as a shell reports Ctrl-C
     }
@@ -100,11 +118,8 @@ fn main() -> u8 {
     io.report(1, "variants: can't use the terminal: {e}")
   }
 
-  if app.save_problem is some(problem) and not app.has_only_looked() {
-    Console.print(app.area.text())
-    reason = system.unquoted_line(problem.message())
-    Log.line("variants: the exercise is printed above, as it wasn't saved: {reason}")
-    if app.notice is some(notice) { Log.line("variants: {system.unquoted_line(notice.text)}") }
+  if not_saved is some(outcome) {
+    print_unsaved_text(app.document, outcome)
     return 1
   }
 

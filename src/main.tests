@@ -244,6 +244,21 @@ test "Ctrl-S warns of a file that was replaced after her last edit" with scenari
   })
 }
 
+test "an overwrite that the disk refuses says why, and can be tried again" with scenarios {
+  scenarios.run(main, autostart: false, () => {
+    editor = open_and_type("Mine ")
+    write_file("wall.txt", "theirs")
+    press(editor, ctrl_s, "Ctrl-S overwrites it")
+    main_host().edit_disk(disk => disk.free_bytes = 0)
+    press(editor, ctrl_s, `Not saved: "wall.txt"`)
+    expect screen(editor).contains("Ctrl-S overwrites it") and read_file("wall.txt") == "theirs"
+
+    main_host().edit_disk(disk => disk.free_bytes = 1_000_000)
+    editor.type_text(ctrl_s)
+    expect becomes_true(1s, () => read_file("wall.txt") == "Mine {wall_example}")
+  })
+}
+
 test "Ctrl-S saves behind the help, and leaves it open" with scenarios {
   scenarios.run(main, autostart: false, () => {
     editor = open_and_type("")

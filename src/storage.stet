@@ -48,7 +48,7 @@ fn refuse_if_read_only(file: Path) {
 }
 
 // Saves `text` if the file still holds `last_saved`, or is missing.
-pub fn save(file: Path, text: Str, last_saved: Str) {
+pub fn write_unless_changed(file: Path, text: Str, last_saved: Str) {
   claim if succeeds { io.update(path: file) returned _ }
   claim before io.update(path, _, _, _) { refuse_if_read_only(path) returned _ }
 

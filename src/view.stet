@@ -35,12 +35,16 @@ pub fn show(edit app: App, places: Places) {
 
   source_panel(edit app, places.file)
   shortcuts(edit app, places)
-  app.follow_text()
+  app.document.note_edit()
+  app.resample_if_changed()
   samples_panel(edit app)
   status_lines(app)
   if app.shows_help and help.show() { app.shows_help = false }
 
-  if not app.is_saved() and ui.every("save", save_interval) { app.autosave(places.file) }
+  if not app.document.is_saved() and ui.every("save", save_interval) {
+    app.document.autosave_without_overwriting(places.file)
+  }
+
   if app.is_exporting() {
     if ui.every("export", 1ms) and app.export_more(places) is some(notice) { app.notice = notice }
   } else if app.is_sampling() and ui.every("sample", 1ms) {
@@ -50,14 +54,14 @@ pub fn show(edit app: App, places: Places) {
 
 // The help may hide a warning, so this never overwrites, and closes the help if there's one to see.
 fn save_behind_help(edit app: App, file: Path) {
-  app.ensure_saved(file)
-  app.shows_help = app.is_saved()
+  app.document.save_without_overwriting(file)
+  app.shows_help = app.document.is_saved()
 }
 
 fn source_panel(edit app: App, file: Path) {
-  title = "{file.display()}{if app.is_saved() { "" } else { " *" }}"
+  title = "{file.display()}{if app.document.is_saved() { "" } else { " *" }}"
   styles = highlight.styles(app.sampled, app.problem())
-  ui.panel(title, height: :fill, () => text_area.show("source", edit app.area, styles))
+  ui.panel(title, height: :fill, () => text_area.show("source", edit app.document.area, styles))
 }
 
 fn shortcuts(edit app: App, places: Places) {
@@ -68,11 +72,14 @@ fn shortcuts(edit app: App, places: Places) {
   }
 
   // The text takes these two itself while it has the focus.
-  if ui.is_pressed(:char('z'), mods: :ctrl) { app.area.undo() }
-  if ui.is_pressed(:char('z'), mods: :alt) { app.area.redo() }
+  if ui.is_pressed(:char('z'), mods: :ctrl) { app.document.area.undo() }
+  if ui.is_pressed(:char('z'), mods: :alt) { app.document.area.redo() }
 
   if ui.is_pressed(:char('x'), mods: :ctrl, help: "export") { app.export(places) }
-  if ui.is_pressed(:char('s'), mods: :ctrl) { app.save(places.file) }
+  if ui.is_pressed(:char('s'), mods: :ctrl) {
+    app.document.save_or_overwrite_on_ctrl_s(places.file) catch e { app.warn("Not saved: {e}") }
+  }
+
   if ui.is_pressed(:char('q'), mods: :ctrl, help: "quit") { ui.quit() }
 }
 
@@ -88,7 +95,7 @@ fn samples_panel(edit app: App) {
 }
 
 fn status_lines(app: App) {
-  if app.save_problem is some(problem) {
+  if app.document.problem is some(problem) {
     advice = if problem is :changed_elsewhere { " (Ctrl-S overwrites it)" } else { "" }
     ui.text("Not saved: {problem.message()}{advice}", style: alarm)
   }

@@ -3,7 +3,7 @@ import clock { FakeClock }
 import io
 import system { FakeDisk }
 import unix { FakeProcess }
-import ./helpers { parts_example, wall_example }
+import ./helpers { parts_example, places, wall_example }
 import ./keys {
   alt_z, backspace, ctrl_q, ctrl_r, ctrl_x, ctrl_z, down, end, enter, escape, f1, page_down, pasted,
   tab,
@@ -21,9 +21,8 @@ fn open(text: Str, size: (Int, Int) = (100, 36)) -> Editor {
 // Returns the text on the screen after these keys are typed.
 fn Editor.press(edit self, keys: Str) -> Text {
   @session.send_keys(keys)
-  frame = @session.render((edit provider) => with ui.View = edit provider {
-    show(edit @app, Places { file: "wall.txt", folder: ".", exports: "exports" })
-  })
+  frame =
+    @session.render((edit provider) => with ui.View = edit provider { show(edit @app, places()) })
 
   frame.text()
 }
@@ -140,7 +139,7 @@ test "an exercise with many parts is sampled in shorter slices" {
 test "a screen of any size can be drawn and used" (columns: u8, rows: u8) {
   var editor = open(wall_example, (Int(columns), Int(rows)))
   _ = editor.press("{page_down}{down}{tab}{end}{tab}{down}")
-  expect editor.app.area.text() == wall_example
+  expect editor.app.document.text() == wall_example
 }
 
 test "Ctrl-R makes a range that's ready to be named, and Ctrl-Z takes it back" {
@@ -158,7 +157,7 @@ test "Ctrl-R makes a range that's ready to be named, and Ctrl-Z takes it back" {
 fn after_ctrl_r(text: Str, presses: Size) -> Text {
   var editor = open(text)
   _ = editor.press(ctrl_r.repeat(presses))
-  editor.app.area.text()
+  editor.app.document.text()
 }
 
 test "Ctrl-R passes over a power of ten" {
@@ -172,9 +171,9 @@ test "after a refusal, Ctrl-R goes on to the following number" {
   (start, message) = each(("sigma is 5.67e-8", "longer number"), ("p is 1,200 Pa", "no commas"))
   text = "{start} and L is 20 cm"
   var editor = open(text)
-  expect editor.press(ctrl_r).contains(message) and editor.app.area.text() == text
+  expect editor.press(ctrl_r).contains(message) and editor.app.document.text() == text
   expect not editor.press(ctrl_r).contains(message)
-  expect editor.app.area.text() == start + ` and L is {x1 = 15 to 25 step 1} cm`
+  expect editor.app.document.text() == start + ` and L is {x1 = 15 to 25 step 1} cm`
 }
 
 // Ways to write a number, and what Ctrl-R makes of each, with ? for the range's name.
@@ -238,7 +237,7 @@ test "each press of Ctrl-R deals with the next number, however they're written" 
     expect (editor.app.notice is not none) == is_refused
   }
 
-  expect editor.app.area.text() == after.join(joiner)
+  expect editor.app.document.text() == after.join(joiner)
 }
 
 test "nothing is exported from an unfinished exercise, or one with no versions" {
@@ -312,7 +311,7 @@ test "an empty exercise points to the help, which fits a small screen and takes 
   expect screen.contains("with its own round or gap") and screen.contains("Answers are parts")
   expect screen.contains("prints step d, and later lines use that")
   expect screen.contains("round it only if it's printed") and not screen.contains("…")
-  expect not editor.press(escape).contains("In the question") and editor.app.area.text() == ""
+  expect not editor.press(escape).contains("In the question") and editor.app.document.text() == ""
 }
 
 test "a limit isn't lost after a note that ends in a word processor's line break" {
@@ -340,14 +339,14 @@ test "whatever starts a line on the screen starts one in the exercise, however i
 test "Ctrl-Z undoes while she's looking at the samples" {
   var editor = open(wall_example)
   _ = editor.press("a{tab}{ctrl_z}")
-  expect editor.app.area.text() == wall_example
+  expect editor.app.document.text() == wall_example
 }
 
 // After an edit and these keys: whether the help is shown, the text, and whether the editor quit.
 fn after_an_edit(keys: Str) -> (Bool, Text, Bool) {
   var editor = open("8 cm. {wall_example}")
   screen = editor.press("A {keys}")
-  (screen.contains("In the question"), editor.app.area.text(), editor.session.has_quit())
+  (screen.contains("In the question"), editor.app.document.text(), editor.session.has_quit())
 }
 
 test "a command does the same wherever the focus is" {
