@@ -11,6 +11,40 @@ import ./version { Version }
 pub const wall_example: Str = embed "../examples/wall.txt"
 pub const parts_example: Str = embed "../examples/parts.txt"
 
+// One version, which prints the steps F and D.
+pub const pipe_exercise = """
+  A pipe of radius \{r = 20} mm has \{t = 15} mm of insulation, so its outer diameter is \{D} mm. Its surface is at \{Ts = 45} °C, in air at \{Ta = 22} °C (\{F} °F), and h is \{h = 8} W/(m²·K). What heat does it lose per metre?
+  ---
+  let F = Ta * 9 / 5 + 32, round 0 places
+  let D = 2 * (r + t)
+  answer q = h * pi * D / 1000 * (Ts - Ta) [W/m]
+  mistake Used the bare pipe: h * pi * 2 * r / 1000 * (Ts - Ta)
+  versions 1
+
+  """
+
+// One version, in which (b) goes on from (a), and (c) from (b).
+pub const three_parts = """
+  A wall is \{L = 35} cm thick, has an area of \{A = 4.0} m² and conducts \{k = 0.72} W/(m·K). Its faces are at \{Ti = 120} °C and \{To = 15} °C. Find (a) its resistance, (b) the heat loss and (c) the temperature \{x = 10} cm from the hot face.
+  ---
+  answer R = L / 100 / (k * A) [K/W], round 2 figures
+  mistake Left the thickness in cm: L / (k * A)
+  mistake Forgot the area: L / 100 / k
+  answer Q = (Ti - To) / R [W]
+  mistake Added the temperatures: (Ti + To) / R
+  let drop = Q * x / 100 / (k * A)
+  answer T = Ti - drop [°C], round 1 place, gap 0.5
+  mistake Began at the cold face: To + drop
+  versions 1
+
+  """
+
+// D is 70.4 before it's rounded.
+pub const coarse_step = `Take {r = 35.2}, or {D} across.` + "\n---\nlet D = 2 * r, round 0 places\n"
+
+// Once it's rounded, y can be far from a.
+pub const coarse_answer = "answer y = a, round 0 places\n"
+
 pub fn number(text: Str) -> Number { Number.parse(text) else panic("{text} isn't a number") }
 
 // The line and the message of the first problem in the text, or "none".

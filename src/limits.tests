@@ -1,4 +1,4 @@
-import ./helpers { is_kept, verdict, work_out }
+import ./helpers { coarse_answer, is_kept, rejection, three_parts, verdict, work_out }
 
 test "each relation is exact at its boundary" {
   (symbol, below, at, above) = each(
@@ -37,4 +37,13 @@ test "a limit holds with all the answers unrounded, and with all as the key prin
 test "a limit isn't met by what's left when two roots cancel" {
   expect not is_kept("answer y = a\nlimit a^0.5 - 1000 < 0.001", "1000002.000001")
   expect not is_kept("answer y = a\nlimit 1e20 * (1 - erf(a)) <= 1", "6")
+}
+
+test "limits don't apply to a result from rounded answers" {
+  expect is_kept("{coarse_answer}answer z = 10 * y\nlimit z > 12", "1.4")
+}
+
+test "a limit applies to the answers in the key, and not to an also-right result" {
+  expect rejection("{three_parts}limit R > 0.12") == ("Breaks R > 0.12", "0.12 > 0.12 is false.")
+  expect rejection("{three_parts}limit Q < 870") is none
 }

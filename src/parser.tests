@@ -1,4 +1,4 @@
-import ./helpers { wall_example }
+import ./helpers { pipe_exercise, refusal, wall_example }
 
 // Returns the problem with these statements, and the text from where it is.
 fn problem_in(statements: Str) -> Text {
@@ -51,6 +51,31 @@ test "an answer can end with nothing but one rounding and one gap" {
   expect problem_in("answer y = x [m],") == "{message} @"
   expect problem_in("answer y = x [m] gap 1") == "expected the end of the line @gap 1"
   expect problem_in("let y = x, gap 1") == "only an answer can have a gap @gap 1"
+}
+
+test "only a printed step can be rounded, and no step can have a gap" {
+  expect refusal(pipe_exercise.replace(`({F} °F)`, each("", `{{F}}`)))
+    == `3: only a printed step is rounded, and {F} isn't in the question`
+  expect refusal(pipe_exercise.replace("+ t)", each("+ t), gap 1", "+ t), round 1 place, gap 1")))
+    == "4: only an answer can have a gap"
+  expect refusal(pipe_exercise.replace("0 places", "0 places, round 1 place"))
+    == "3: a printed step can end with one round"
+}
+
+test "an answer can't be printed, and nor can a step that depends on one" {
+  ending = "so printing it would give the answer away"
+  expect refusal(`{q} ` + pipe_exercise) == "1: q is an answer, {ending}"
+
+  lines = each("let half = q / 2", "let s = 0 * q\nlet half = D + s, round 1 place")
+  expect refusal("First\n\{half} {pipe_exercise}{lines}") == "2: half depends on q, {ending}"
+  expect refusal("\{half} {pipe_exercise}let half = D / 2") == "none"
+}
+
+test "a name in braces has to be a step, or a range that came before" {
+  expect refusal("\{E} {pipe_exercise}{each("", "# let E = 1", "limit E > 1", "let E2 = ")}")
+    == `1: give E a range, as in {E = 10 to 20}`
+  expect refusal(`{r} ` + pipe_exercise) == `1: give r a range, as in {r = 10 to 20}`
+  expect refusal(pipe_exercise.replace("(r + t)", "")).starts_with("4: expected a number")
 }
 
 test "a mistake belongs to the nearest answer above it, or else to the first" {

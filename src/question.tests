@@ -1,4 +1,4 @@
-import ./helpers { finished, refusal }
+import ./helpers { finished, pipe_exercise, refusal }
 import ./number { Number }
 
 fn values_of(range_text: Str) -> List<Text> {
@@ -61,6 +61,56 @@ test "a range can't follow a thousands comma or a minus sign, or be part of an e
 test "a range is refused if any of its values would be misread" {
   expect problem_in(each(`1 {a = 1 to 100}`, `1 {a = 999.5 to 2000}`, `T{a = -1 to 9}`)) != "none"
   expect problem_in(each(`1 {a = 1 to 99.9}`, `1 {a = 1000 to 2000}`, `T{a = 0 to 9}`)) == "none"
+}
+
+test "a step is refused where students would misread any number" {
+  start = each(`-{D}`, `1,{D}`, `{D}0`, `{D}e-8`, `{D}.{F}`, `{D}{a = 1}`, `{D} 1/2`)
+  expect refusal("{start} {pipe_exercise}").starts_with("1: students would read this")
+}
+
+test "a version is rejected just if its own number would be misread" {
+  (question, misread) = each(
+    (`{D}, ({D})² and 5 - {D}`, ""),
+    (`{D} and {D}²`, "-5.00 2.00e9"),
+    (`T{D}`, "-5.00"),
+    (`1 {D}`, "250"),
+    (`{a = 1} {D}`, "250"),
+  )
+
+  for number in ["5.00", "-5.00", "250", "2500", "2.00e9"] {
+    search = finished("{question}\n---\nlet D = {number}\nanswer y = 1")
+    expect search.batch.versions.is_empty() == misread.words().has(number)
+    for reason in search.reasons {
+      expect reason.title == "D would be misread"
+      expect reason.examples[0].rejection.details(search.batch.exercise).contains(number)
+    }
+  }
+}
+
+test "neither a range nor a step can be the whole part of a mixed number" {
+  after = each(
+    "\u{a0}½",
+    "\u{2009}½",
+    "\u{202f}½",
+    "\u{2003}½",
+    "\t½",
+    "  ½",
+    "¹\u{2044}₂",
+    " ¹\u{2044}₂",
+    "-1/2",
+    "-½",
+    "\u{2011}1/2",
+    "\u{2011}½",
+  )
+
+  (value, line) = each((`{d = 2}`, ""), (`{d}`, "let d = 2\n"))
+  expect refusal("A pipe is {value}{after} in across.\n---\n{line}answer r = d / 2")
+    .starts_with("1: students would read this")
+}
+
+test "a range can still have a fraction taken from it, be in one, or have a unit" {
+  question = each(`{d = 2} - 1/2`, `2 {d = 2}/8`, `{d = 2}-inch`, `{d = 2} m²`)
+  expect refusal("A pipe is {question} across.\n---\nanswer r = d / 2") == "none"
 }
 
 test "a range is judged by its ends, and a printed step by each of its numbers" {

@@ -1,4 +1,4 @@
-import ./helpers { exercise_with }
+import ./helpers { exercise_with, key, three_parts }
 import ./version { Version }
 
 test "the key sets each result beside its cause" {
@@ -15,6 +15,21 @@ test "the key says when two mistakes can't be told apart" {
     `4.00  Wrong: Added (or "Multiplied", too close to tell)`,
     `4.00  Wrong: Multiplied (or "Added", too close to tell)`,
   ]
+}
+
+test "the note on lookalikes says where a carried one came from" {
+  again = "mistake Forgot the area: (Ti - To) * k / (L / 100)\n"
+  lines =
+    key(three_parts.replace("let drop", "{again}let drop")).lines().map(line => copy line.trim())
+  expect lines.has(
+    `216 W  Wrong: Forgot the area (or "Forgot the area" carried from (a), too close to tell)`
+  )
+
+  expect lines.has(
+    `216 W  Wrong, carried from (a): Forgot the area (or "Forgot the area", too close to tell)`
+  )
+
+  expect Exercise.parse(three_parts.replace("answer Q", "{again}answer Q")) fails _
 }
 
 test "a result from rounded answers is listed as also right, and lines up with the others" {
