@@ -6,7 +6,7 @@ import pathlib
 import signal
 import time
 
-from editor import Editor
+from editor import CTRL_Q, CTRL_X, Editor
 
 
 def chain(parts, last_line):
@@ -17,76 +17,93 @@ def chain(parts, last_line):
     return "\n".join([*lines, last_line, ""])
 
 
-EXERCISES = {
-    # Every sample is rejected, which takes about half a minute to find.
-    "rejected": chain(12, "answer z = p11 / p10"),
-    # The search is short, but the key compares every two mistakes, which is slow.
-    "long-key": chain(1, "limit a < b\nversions 200" + "".join(f"\nmistake {n}: -{n}" for n in range(300))),
-}
+# Every sample is rejected, which takes about half a minute to find.
+LONG_SEARCH = chain(12, "answer z = p11 / p10")
 
-for (name, text), is_read_only in itertools.product(EXERCISES.items(), (False, True)):
-    file = pathlib.Path(f"{name}-{is_read_only}.txt")
+# The search is short, but the key compares every two mistakes, which is slow.
+LONG_KEY = chain(1, "limit a < b\nversions 200" + "".join(f"\nmistake {n}: -{n}" for n in range(300)))
+
+
+def open_exercise(name, text, is_read_only=False):
+    file = pathlib.Path(f"{name}.txt")
     file.write_text(text)
     file.chmod(0o444 if is_read_only else 0o644)
-    editor = Editor(file)
-    editor.press("Now \x18")
-    time.sleep(1)
-    closed = time.monotonic()
+    return file, Editor(file)
+
+
+def hang_up(editor):
     assert editor.close_terminal() == -signal.SIGHUP
-    assert time.monotonic() - closed < 4, f"{name} was still busy"
-    kept = file.with_suffix(".unsaved-1.txt") if is_read_only else file
-    assert kept.read_text() == "Now " + text
-    assert not is_read_only or file.read_text() == text
 
-# What she types after Ctrl-X is kept too.
-file = pathlib.Path("later.txt")
-file.write_text(EXERCISES["rejected"])
-editor = Editor(file)
-editor.press("\x18", "Exporting")
-editor.press("Later. ", "Later.")
-assert editor.close_terminal() == -signal.SIGHUP
-assert file.read_text() == "Later. " + EXERCISES["rejected"]
 
-# Quitting saves before it waits for the search.
-editor = Editor(file)
-editor.press("\x18Last. \x11")
-deadline = time.monotonic() + 4
-while not file.read_text().startswith("Last. "):
-    assert time.monotonic() < deadline
-    time.sleep(0.05)
-assert editor.close_terminal() == -signal.SIGHUP
+def exports_of(file):
+    """This includes the hidden folder of one that's still being written."""
+    return list(pathlib.Path("exports").glob(f"*{file.stem}-*"))
 
-assert not list(pathlib.Path().glob("exports/*"))
 
-# If the terminal stays open, quitting finishes the export and says how it went.
-file.write_text(chain(3, "limit a = 10\nversions 1000"))
-editor = Editor(file)
-editor.press("\x18\x11")
-assert editor.wait() == 0 and b"variants: Exported to exports/later-1." in editor.output, editor.output
-assert pathlib.Path("exports/later-1/key.txt").exists()
+def quit_during_search(name):
+    """Returns once the last words are saved, while the editor still waits for its export."""
+    file, editor = open_exercise(name, LONG_SEARCH)
+    editor.press(f"{CTRL_X}Last. {CTRL_Q}")
+    editor.wait_until(lambda: file.read_text().startswith("Last. "), 4)
+    return file, editor
 
-# A file that's deleted while quitting waits for the export is written again too.
-text = EXERCISES["rejected"]
-file.write_text(text)
-editor = Editor(file)
-editor.press("\x18Last. \x11")
-deadline = time.monotonic() + 4
-while not file.read_text().startswith("Last. "):
-    assert time.monotonic() < deadline
-    editor.read(0.01)
-file.unlink()
-assert editor.close_terminal() == -signal.SIGHUP
-assert file.read_text() == "Last. " + text
 
-# Text that can't be saved is put aside while the pages are being written, too.
-file, text = pathlib.Path("many.txt"), chain(1, "versions 50000")
-file.write_text(text)
-file.chmod(0o444)
-editor = Editor(file)
-editor.press("Now \x18")
-deadline = time.monotonic() + 60
-while not list(pathlib.Path("exports").glob("*many-1")):
-    assert time.monotonic() < deadline
-    editor.read(0.01)
-assert editor.close_terminal() == -signal.SIGHUP
-assert file.with_suffix(".unsaved-1.txt").read_text() == "Now " + text
+def closing_is_prompt_and_keeps_the_text():
+    exercises = {"long-search": LONG_SEARCH, "long-key": LONG_KEY}
+    for (name, text), is_read_only in itertools.product(exercises.items(), (False, True)):
+        file, editor = open_exercise(f"{name}-{is_read_only}", text, is_read_only)
+        editor.press(f"Now {CTRL_X}")
+        time.sleep(1)
+        closed = time.monotonic()
+        hang_up(editor)
+        assert time.monotonic() - closed < 4, f"{name} was still busy"
+        kept = file.with_suffix(".unsaved-1.txt") if is_read_only else file
+        assert kept.read_text() == "Now " + text
+        assert not is_read_only or file.read_text() == text
+        assert not exports_of(file)
+
+
+def typing_after_ctrl_x_is_kept():
+    file, editor = open_exercise("later", LONG_SEARCH)
+    editor.press(CTRL_X, "Exporting")
+    editor.press("Later. ", "Later.")
+    hang_up(editor)
+    assert file.read_text() == "Later. " + LONG_SEARCH
+    assert not exports_of(file)
+
+
+def quitting_saves_before_it_waits():
+    file, editor = quit_during_search("waiting")
+    hang_up(editor)
+    assert not exports_of(file)
+
+
+def quitting_finishes_the_export_and_says_how_it_went():
+    _, editor = open_exercise("finished", chain(3, "limit a = 10\nversions 1000"))
+    editor.press(CTRL_X + CTRL_Q)
+    assert editor.wait() == 0 and b"variants: Exported to exports/finished-1." in editor.output, editor.output
+    assert pathlib.Path("exports/finished-1/key.txt").exists()
+
+
+def a_file_that_is_deleted_while_quitting_waits_is_written_again():
+    file, editor = quit_during_search("deleted")
+    file.unlink()
+    hang_up(editor)
+    assert file.read_text() == "Last. " + LONG_SEARCH
+
+
+def text_is_put_aside_while_the_pages_are_being_written():
+    text = chain(1, "versions 50000")
+    file, editor = open_exercise("many", text, is_read_only=True)
+    editor.press(f"Now {CTRL_X}")
+    editor.wait_until(lambda: exports_of(file), 60)
+    hang_up(editor)
+    assert file.with_suffix(".unsaved-1.txt").read_text() == "Now " + text
+
+
+closing_is_prompt_and_keeps_the_text()
+typing_after_ctrl_x_is_kept()
+quitting_saves_before_it_waits()
+quitting_finishes_the_export_and_says_how_it_went()
+a_file_that_is_deleted_while_quitting_waits_is_written_again()
+text_is_put_aside_while_the_pages_are_being_written()

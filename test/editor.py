@@ -9,6 +9,8 @@ import subprocess
 import termios
 import time
 
+CTRL_Q, CTRL_X = "\x11", "\x18"
+
 
 class Editor:
     """The program, on a terminal of its own."""
@@ -41,6 +43,13 @@ class Editor:
             self.output += os.read(self.keyboard, 4096)
         return is_ready
 
+    def wait_until(self, is_done, seconds):
+        """Keeps reading the output, so that the program can go on, until is_done() is true."""
+        deadline = time.monotonic() + seconds
+        while not is_done():
+            assert time.monotonic() < deadline, self.output
+            self.read(0.01)
+
     def wait(self):
         """Reads the rest of the output, and returns the exit code."""
         try:
@@ -61,7 +70,7 @@ def export(name, text):
     pathlib.Path(f"{name}.txt").write_text(text)
     started = time.monotonic()
     editor = Editor(f"{name}.txt")
-    editor.press("\x18\x11")
+    editor.press(CTRL_X + CTRL_Q)
     assert editor.wait() == 0, editor.output
     print(f"{name}: {time.monotonic() - started:.1f} s")
     return pathlib.Path(f"exports/{name}-1")

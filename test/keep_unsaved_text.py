@@ -6,11 +6,11 @@ import os
 import pathlib
 import signal
 
-from editor import Editor
+from editor import CTRL_Q, Editor
 
 
 def quit(editor):
-    editor.press("\x11")
+    editor.press(CTRL_Q)
     assert editor.wait() == 1
 
 

@@ -7,6 +7,7 @@ from decimal import ROUND_HALF_UP, Context, Decimal
 from fractions import Fraction
 
 from editor import export
+from handout import read_export
 
 EXERCISE = """\
 A wall is {L = 10 to 40 step 5} cm thick, with an area of {A = 2.0 to 6.0 step 0.5} square meters.
@@ -41,22 +42,15 @@ def expected_key(L, A, k, Ti, To):
 
 def mark(folder):
     """Checks each question against the key, and returns the key's heading and the values seen."""
-    heading, *entries = (folder / "key.txt").read_text().split("\n\n")
-    questions = sorted((folder / "questions").iterdir())
-    assert len(questions) == len(entries)
-
-    set_title = re.match(rf"Key to ({folder.name} \(set [2-9A-HJ-NP-Z]{{6}}\))\n", heading)[1]
+    heading, versions = read_export(folder)
     seen = set()
-    for question, entry in zip(questions, entries):
-        title, text = question.read_text().split("\n\n")
-        values = tuple(Fraction(number) for number in re.findall(r"-?\d+(?:\.\d+)?", text))
-        assert values not in seen, question
+    for version in versions:
+        values = tuple(Fraction(number) for number in re.findall(r"-?\d+(?:\.\d+)?", version.question))
+        assert values not in seen, version
         seen.add(values)
 
-        first, *lines = entry.splitlines()
-        assert title == f"{set_title}, version {question.stem}" and first.startswith(f"Version {question.stem}:")
-        results, labels = zip(*(line.split(" W  ") for line in lines))
-        assert [Fraction(result) for result in results] == expected_key(*values), entry
+        results, labels = zip(*(line.split(" W  ") for line in version.lines))
+        assert [Fraction(result) for result in results] == expected_key(*values), version
         assert [label.split(" (or")[0] for label in labels] == [
             "Right answer", "Wrong: Added", "Wrong: Kelvin", "Wrong: Flux"
         ]

@@ -9,6 +9,7 @@ from string import ascii_lowercase
 
 from editor import export
 from formulas import PRODUCT, RELATIONS, SUM, Formula, formula, rng, rounded, variable
+from handout import read_export
 
 GAPS = ["0%", "1%", "5%", "0", "0.5"]
 PRECISIONS = [(1, "figure"), (2, "figures"), (4, "figures"), (0, "places"), (2, "places")]
@@ -127,7 +128,7 @@ class Exercise:
 
     def section(self, name, values, exact):
         part = self.parts[name]
-        right, second = exact[name], Student(self, values, self.as_written).works_out(name)
+        right, from_rounded = exact[name], Student(self, values, self.as_written).works_out(name)
 
         # Each is a result, a mistake's name and where it came from.
         wrong = [(mistake.value(exact), slip, "") for slip, mistake in part.mistakes.items()]
@@ -139,7 +140,7 @@ class Exercise:
 
         slips = self.slips_after_rounding(name, values)
         redone = ThoroughStudent(self, values)[name]
-        results = [right, second, redone, *slips, *(result for result, *_ in wrong)]
+        results = [right, from_rounded, redone, *slips, *(result for result, *_ in wrong)]
         forms = {value: (value, rounded(value, part.precision)) for value in results}
 
         def is_close(result, to):
@@ -149,9 +150,9 @@ class Exercise:
                 for x, y in itertools.product(forms[result], forms[to])
             )
 
-        if any(is_close(result, to) for result, *_ in wrong for to in (right, second)):
+        if any(is_close(result, to) for result, *_ in wrong for to in (right, from_rounded)):
             return None
-        if any(is_close(result, to) for result in slips for to in (right, second)):
+        if any(is_close(result, to) for result in slips for to in (right, from_rounded)):
             misjudged["a mistake from rounded answers"] += 1
             return None
         if not is_close(redone, right):
@@ -162,8 +163,8 @@ class Exercise:
             return None
 
         lines = [(forms[right][1], "Right answer")]
-        if forms[second][1] != forms[right][1]:
-            lines.append((forms[second][1], "Also right, from rounded answers"))
+        if forms[from_rounded][1] != forms[right][1]:
+            lines.append((forms[from_rounded][1], "Also right, from rounded answers"))
         for index, (result, slip, origin) in enumerate(wrong):
             alike = " or ".join(
                 f'"{other_slip}"{other_origin}' for other, other_slip, other_origin in wrong[:index] + wrong[index + 1:]
@@ -233,13 +234,13 @@ def read_entry(lines):
     return entry
 
 
-def check_steps(exercise, values, page, heading):
+def check_steps(exercise, values, version):
     """The page and the key have the same text for each step, and it's the right number."""
-    on_page = re.findall(r"Here (\w+) is (\S+)\.", page)[::-1]
-    assert re.findall(r"(s\d+)=([^,]+)", heading) == on_page, (page, heading)
+    on_page = re.findall(r"Here (\w+) is (\S+)\.", version.question)[::-1]
+    assert re.findall(r"(s\d+)=([^,]+)", version.values) == on_page, version
     student = Student(exercise, dict(zip("ab", values)))
     expected = [(name, student[name]) for name in exercise.printed]
-    assert [(name, Fraction(text)) for name, text in on_page] == expected, (exercise.text(), page)
+    assert [(name, Fraction(text)) for name, text in on_page] == expected, (exercise.text(), version)
 
 
 def mark(name, exercise):
@@ -251,14 +252,13 @@ def mark(name, exercise):
         return []
 
     labels = []
-    _, *entries = (folder / "key.txt").read_text().split("\n\n")
-    questions = sorted((folder / "questions").iterdir())
-    assert len(questions) == len(entries) == len(good), exercise.text()
-    for question, entry in zip(questions, entries):
-        values = tuple(map(Fraction, re.search(r"Take (\S+), then (\S+)\.", question.read_text()).groups()))
-        found = read_entry(entry.splitlines()[1:])
-        assert list(found.items()) == list(good.pop(values, {}).items()), (exercise.text(), entry)
-        check_steps(exercise, values, question.read_text(), entry.splitlines()[0])
+    _, versions = read_export(folder)
+    assert len(versions) == len(good), exercise.text()
+    for version in versions:
+        values = tuple(map(Fraction, re.search(r"Take (\S+), then (\S+)\.", version.question).groups()))
+        found = read_entry(version.lines)
+        assert list(found.items()) == list(good.pop(values, {}).items()), (exercise.text(), version)
+        check_steps(exercise, values, version)
         labels += [label for section in found.values() for _, label in section]
     return labels
 

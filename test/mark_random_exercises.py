@@ -9,6 +9,7 @@ from fractions import Fraction
 
 from editor import export
 from formulas import RELATIONS, formula, rng, rounded
+from handout import read_export
 
 
 class Exercise:
@@ -77,19 +78,17 @@ def mark(name, exercise):
         assert not folder.exists(), exercise.text()
         return 0
 
-    heading, *entries = (folder / "key.txt").read_text().split("\n\n")
-    questions = sorted((folder / "questions").iterdir())
-    assert len(questions) == len(entries) == len(good), exercise.text()
+    heading, versions = read_export(folder)
+    assert len(versions) == len(good), exercise.text()
     assert f"\n{50 - len(good)} short: only {len(good)} of 50 " in heading, exercise.text()
-    for question, entry in zip(questions, entries):
-        a, b, again = re.search(r"Take (\S+), then (\S+), then (\S+) again", question.read_text()).groups()
-        first, *lines = entry.splitlines()
-        assert again == a and first == f"Version {question.stem}: a={a}, b={b}", entry
+    for version in versions:
+        a, b, again = re.search(r"Take (\S+), then (\S+), then (\S+) again", version.question).groups()
+        assert again == a and version.values == f"a={a}, b={b}", version
 
-        results, labels = zip(*(line.strip().split(" (or")[0].split("  ") for line in lines))
-        assert list(map(Fraction, results)) == good.pop((Fraction(a), Fraction(b)), None), (exercise.text(), entry)
+        results, labels = zip(*(line.strip().split(" (or")[0].split("  ") for line in version.lines))
+        assert list(map(Fraction, results)) == good.pop((Fraction(a), Fraction(b)), None), (exercise.text(), version)
         assert list(labels) == ["Right answer"] + [f"Wrong: {mistake}" for mistake in exercise.mistakes]
-    return len(entries)
+    return len(versions)
 
 
 counts = [mark(f"exercise{number}", Exercise()) for number in range(200)]
