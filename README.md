@@ -1,148 +1,205 @@
 # Word Problem Variants
-A full-screen editor that turns the numbers in a question into ranges, and samples versions as you type. It rejects those that break your limits, or in which a common mistake would give the right answer, and shows you why. Then it exports a question for each student, with a key that names each wrong result.
+This is a full-screen editor for a teacher who wants to give each student a different version of one question. You turn the question's numbers into ranges, and write its solution, its limits and the mistakes that students often make. As you type, the editor samples versions, and shows why it rejects any that break a limit or in which a mistake would give the right answer. Then it exports a page for each student, and a key that names each wrong result.
+
+## Writing and exporting an exercise
+Build the program, and open a file. A name that doesn't exist starts a new exercise, and `examples/` has two finished ones.
 
     stet build
-    tmp/main examples/wall.txt
+    tmp/main flux.txt
 
-Name a file that doesn't exist to start a new exercise. It's plain text, and is saved as you type.
+Type or paste this exercise. The question is above the dashes, and its solution is below them.
 
-| Key | What it does |
-|-|-|
-| Ctrl-R | Turns the number at the cursor, or the next one, into a range. It passes over the 10 of `10^-7` or `10⁻⁷`, and after a refusal the next press goes on to the following number |
-| Tab | Moves between the text, the list of samples and their details |
-| Ctrl-S | Makes sure that the file holds your text, or says why it doesn't |
-| Ctrl-X | Exports |
-| Ctrl-Z, Alt-Z | Undo and redo |
-| F1, Ctrl-Q | Help and quit |
+```
+A wall is {L = 10 to 40 step 5} cm thick and conducts {k = 0.50 to 0.90} W/(m·K).
+Its faces are at {Ti = 60 to 180} °C and {To = 0 to 40} °C. What is the heat flux?
+---
+# The formula needs the thickness in metres.
+let d = L / 100
+answer q = k * (Ti - To) / d [W/m²]
+limit 100 <= q < 800
+mistake Left the thickness in cm: k * (Ti - To) / L
+mistake Added the temperatures: k * (Ti + To) / d
+versions 2
+```
 
-## Writing an exercise
-    A wall is {L = 10 to 40 step 5} cm thick and conducts {k = 0.50 to 0.90} W/(m·K). Its faces
-    are at {Ti = 60 to 180} °C and {To = 0 to 40} °C. What is the heat flux?
-    ---
-    let d = L / 100
-    answer q = k * (Ti - To) / d [W/m²]
-    limit 100 <= q < 800
-    mistake Left the thickness in cm: k * (Ti - To) / L
-    mistake Added the temperatures: k * (Ti + To) / d
-    versions 30
+Press Ctrl-X to export it. That makes the folder `exports/flux-1`, with a page for each version, the key and a copy of the exercise. This is `questions/1.txt`:
 
-A range with no `step` steps by its last decimal place. `{g = 9.81}` is a fixed value, `{L}` repeats one, and `{{` and `}}` print braces. A range is refused where students would read another number, as in `1,{P}`, `-{T}` or `{c}e-8`, so put the whole number, with its sign, in the range. `{c} × 10^-8`, `{n} million`, `{p}%` and `2 {n}/8` are allowed, but the formulas get just the range's value, so write the rest there, as in `c * 10^-8` or `p / 100`.
+```
+flux-1 (set KNVZCB), version 1
 
-A range or a printed step is also refused if it's followed on its line by a fraction (`½`, `1/2`, `1⁄2` or `¹⁄₂`), with nothing between them, only spaces of any kind or tabs, or only a hyphen. Ctrl-R refuses such a number too. That's the limit: `{d} - 1/2`, `{d} and a half` and a fraction on the next line are allowed, and the formulas get just d.
+A wall is 30 cm thick and conducts 0.71 W/(m·K).
+Its faces are at 129 °C and 16 °C. What is the heat flux?
+```
 
-The screen names each range with more than one value that no answer uses, directly or through other lines, as in `No answer uses x1`. Limits and mistakes don't count as uses. You can still export, since you may want a distraction. An old number that's left beside the range's name in a formula isn't noticed, so check the formula after Ctrl-R.
+This is `key.txt`:
 
-Formulas have `+ - * / ^`, `pi`, and the functions that F1 lists. They can use any name from the lines above them. Limits compare with `< <= > >= = !=`. A version is rejected if a root, a logarithm or the like can't be calculated to as many digits as the key prints. A line that starts with `#` is a note. These settings are optional:
+```
+Key to flux-1 (set KNVZCB)
+2 of 2 versions found, in 3 tries.
+Results are rounded to 3 significant figures.
+Each wrong result is more than 5% away from the right answer.
+
+Version 1: L=30, k=0.71, Ti=129, To=16
+   267 W/m²  Right answer
+  2.67 W/m²  Wrong: Left the thickness in cm
+   343 W/m²  Wrong: Added the temperatures
+
+Version 2: L=40, k=0.72, Ti=172, To=39
+   239 W/m²  Right answer
+  2.39 W/m²  Wrong: Left the thickness in cm
+   380 W/m²  Wrong: Added the temperatures
+```
+
+Each export gets a new folder, so an earlier key is never replaced. `--out FOLDER` puts it somewhere other than `exports`. The same set of questions always gets the same code, so compare a page's code with the key's before you mark. If there are too few good versions, the screen and the top of the key say how many are missing.
+
+### The question
+A range with no `step` steps by its last decimal place. `{g = 9.81}` is a fixed value, `{L}` repeats a value, and `{{` and `}}` print braces. A range is refused where students would read another number, as in `-{T}` or `1,{P}`, so put the whole number and its sign inside the range.
+
+The screen names each range that varies but that no answer uses. Limits and mistakes don't count as uses. You can still export, since you may want a distraction.
+
+### The solution
+A `let` line is a step, and an `answer` line may end with a unit in square brackets. A `limit` compares with `< <= > >= = !=`. A `mistake` says what a student did, and gives the formula for her result. Formulas have `+ - * / ^`, `pi` and the functions that F1 lists, and can use any name from the lines above them.
+
+Below the dashes, a line that starts with `#` is a note. Above them, it's printed like the rest of the question. These settings are optional:
 
 | Default | Meaning |
 |-|-|
-| `versions 20` | How many versions to make |
-| `round 3 figures` | How the key rounds results. `round 2 places` works too |
-| `gap 5%` | A mistake's result has to be further than this from the answer. `gap 0.5` is in the answer's unit |
-| `seed 1` | The same text always gives the same versions, so change this for others |
+| `versions 20` | This is how many versions to make. |
+| `round 3 figures` | This is how the key rounds. `round 2 places` works too. |
+| `gap 5%` | A wrong result has to be further than this from the answer. `gap 0.5` is in the answer's unit. |
+| `seed 1` | The same text always gives the same versions, so change this for others. |
 
-A range's values have up to 18 digits, and a gap up to about 600.
-
-## Printing a step
-    A pipe of radius {r = 20} mm has {t = 10 to 20 step 5} mm of insulation, so it's {D} mm across.
-    The air is at {Ta = 22} °C ({F} °F). …
-    ---
-    let F = Ta * 9 / 5 + 32, round 0 places
-    let D = 2 * (r + t)
-
-A name in braces can be that of a `let` step, anywhere in the question and as often as you like. It's printed as the key prints results, with the exercise's rounding unless its line ends with its own. In the key and on the screen, printed steps follow a version's values, in the order of their lines: `r=20, t=15, Ta=22, F=72, D=70.0`.
-
-- **Formulas and limits get a printed step as students see it.** Above, F is 72 and not 71.6.
-- **A step has to be printed with enough digits.** Each part that depends on a printed step is worked once more, with no step or answer rounded. A version is rejected unless that result is within the gap of the right answer, and beyond the gap from each wrong result in the key. The key doesn't list it. Redoing only some steps isn't covered, and nor is redoing one and also making a mistake.
-- You can't print an answer, or a step that depends on one. Nor can you round a step that isn't printed, or give any step a gap.
-- A step is refused where students would read another number, as in `-{D}` or `1,{D}`. If only some of its numbers would be misread, as a negative one is in `{D}²`, those versions are rejected. Write `({D})²` to keep them.
+### The keys
+| Key | What it does |
+|-|-|
+| Ctrl-R | It turns the number at the cursor, or the next one, into a range. |
+| Tab | It moves between the text, the list of samples and their details. |
+| Ctrl-S | It makes sure that the file holds your text, or says why it doesn't. |
+| Ctrl-X | It exports the text as it is then. You can type on during a long search. |
+| Ctrl-Z, Alt-Z | They undo and redo. |
+| F1 | It shows the help. |
+| Ctrl-Q | It quits, once any export is finished. |
 
 ## Questions with parts
-    answer R = L / 100 / (k * A) [K/W], round 2 figures
-    mistake Forgot the area: L / 100 / k
-    answer Q = (Ti - To) / R [W]
-    mistake Added the temperatures: (Ti + To) / R
+Each `answer` line is a part, lettered (a), (b) and so on. A mistake belongs to the nearest answer above it, or to (a) if there's none. An answer may end with its own rounding, its own gap or both, as in `, round 1 place, gap 0.5`, and these apply to all of that part's results.
 
-An exercise can have up to 26 answers, which are parts (a), (b) and so on, as in `examples/parts.txt`. You word the question yourself. A mistake belongs to the nearest answer above it, or to (a) if there's none, and its name need only be unique in its part. An answer line may end with its own rounding, its own gap or both, as in `, round 1 place, gap 0.5`, and these apply to all of that part's results.
+```
+A wall is {L = 20 to 40 step 5} cm thick, has an area of {A = 2 to 6} m² and conducts
+{k = 0.72} W/(m·K). Its faces are at {Ti = 80 to 180} °C and {To = 0 to 40} °C.
+Find (a) its resistance and (b) the heat loss.
+---
+answer R = L / 100 / (k * A) [K/W], round 2 figures
+mistake Forgot the area: L / 100 / k
+answer Q = (Ti - To) / R [W]
+mistake Added the temperatures: (Ti + To) / R
+versions 1
+```
 
-Later lines get an earlier answer unrounded. Limits have to hold with all the right answers unrounded, and with all of them as the key prints them.
+The key has this entry:
 
-Each part is also worked a second way, in which every answer is rounded before a later line uses it. Steps aren't rounded unless they're printed, and limits don't apply. If that prints differently, the key lists it as also right.
+```
+Version 1: L=35, A=4, k=0.72, Ti=119, To=28
+  (a) R
+    0.12 K/W  Right answer
+    0.49 K/W  Wrong: Forgot the area
+  (b) Q
+     749 W  Right answer
+     758 W  Also right, from rounded answers
+    1210 W  Wrong: Added the temperatures
+     187 W  Wrong, carried from (a): Forgot the area
+```
 
-If a part's formula names an earlier answer, directly or through other lines, each of that part's own mistakes is carried into it, unrounded and one at a time. A version is rejected unless every wrong result, own or carried, is beyond the gap from both the right answer and the second way's result, and all of them can be calculated.
+The right answer to (b) uses R unrounded. A student who goes on from the rounded 0.12 gets 758 W, so the key lists that as also right. A student who forgets the area in (a) gets (b) wrong too, so each mistake is carried into the parts that use its answer.
 
-The same goes for each mistake when it's made from rounded answers, though the key has no lines for those results. A carried mistake is then worked that way in its own part, and rounded as that part is. A mistake that names its own part's answer gets the second way's result, unrounded.
+A version is kept only if every wrong result is beyond the gap from both right results. That includes each mistake when it's made from rounded answers, though the key doesn't list those. Limits have to hold with all the right answers unrounded, and with all of them as the key prints them.
 
-      (b) Q
-         864 W  Right answer
-         875 W  Also right, from rounded answers
-        1110 W  Wrong: Added the temperatures
-         216 W  Wrong, carried from (a): Forgot the area
+## Printed steps
+To print a step in the question, put its name in braces. It has the exercise's rounding, unless its line ends with its own. You can't print an answer, or a step that depends on one.
 
-- **A mistake that cancels out in a later part rejects every version,** unless that part avoids earlier answers. With `answer D = Q * R`, a wrong R still gives the right D, so write `answer D = Ti - To`.
-- **An also-right result may be far from the right answer,** since limits don't apply to it. A small difference of two rounded answers can even be 0, or have the other sign.
-- **The key covers neither two mistakes at once, nor rounding only some answers.**
+```
+A pipe of radius {r = 20 to 30} mm has {t = 10 to 20} mm of insulation, so it's {D} mm across.
+The air is at {Ta = 22} °C ({F} °F), the surface is at {Ts = 40 to 60} °C and h is {h = 8} W/(m²·K).
+What heat does each metre lose?
+---
+let F = Ta * 9 / 5 + 32, round 0 places
+let D = 2 * (r + t)
+answer q = h * pi * D / 1000 * (Ts - Ta) [W/m]
+mistake Used the bare pipe: h * pi * 2 * r / 1000 * (Ts - Ta)
+versions 1
+```
 
-## Exporting
-Each export is a new folder, such as `exports/wall-1`, so an earlier key is never replaced. `--out FOLDER` puts it somewhere other than `exports`. It holds `questions/01.txt` and so on, a copy of the exercise, and `key.txt`, which has an entry like this for each version:
+The page says that the pipe is 96.0 mm across, and that the air is at 72 °F. The key lists the steps after the values:
 
-    Version 01: L=35, A=4.0, k=0.72, Ti=70, To=12
-       477 W  Right answer
-      4.77 W  Wrong: Left the thickness in cm
-       675 W  Wrong: Added the temperatures
-      2720 W  Wrong: Added 273 to the difference
-       119 W  Wrong: Gave the flux
+```
+Version 1: r=29, t=19, Ta=22, Ts=45, h=8, F=72, D=96.0
+  55.5 W/m  Right answer
+  33.5 W/m  Wrong: Used the bare pipe
+```
 
-Each set has a code of six capitals or digits, without 0, O, 1 or I. A page begins like `wall-1 (set K7M2QX), version 01`, and its key like `Key to wall-1 (set K7M2QX)`, so compare the codes before you mark. The code depends only on the printed questions and the key's entries, in order, so the same set always gets the same one. Two different sets can share a code by chance, about once in a billion pairs.
+Formulas and limits get a printed step as students see it, so F is 72 and not 71.6. Some students will work the step out for themselves, so each part that depends on one is worked again with nothing rounded. Unless that result is within the gap of the right answer, and beyond the gap from each wrong result in the key, the version is rejected and the screen asks you to print more digits.
 
-Ctrl-X exports the text as it was when you pressed it. If the search is long, you can go on typing, and your text is saved as at any other time. Quitting waits for the export, and closing the terminal drops it. A search looks at the keyboard 20 times a second. Once it's over, keys wait while the key and the pages are written, and one that hasn't reached the screen can't be saved.
+## Saving
+The exercise is plain text, and is saved as you type. If it can't be saved, the screen says "Not saved" and why, and you can still edit and export.
 
-If there are too few good versions, the screen and the top of the key say how many are missing. With up to 100,000 combinations of values, all are tried before that's reported. With more, 100,000 are drawn at random, and the report says that others may exist.
+- A file that nobody has permission to write is never changed, even for root. Your text is saved once you make the file writable.
+- A file that another program has changed gets a warning, and the next Ctrl-S overwrites it. A file that was deleted is written again. The editor notices either at your next edit, at Ctrl-S and when it ends.
+- If the editor ends with edits that it can't save, it puts the text aside in a new file, such as `flux.unsaved-1.txt`. That happens whether you quit, close the terminal or send SIGTERM. Quitting also prints the text, and exits with 1. The screen names that file when you next open the exercise.
+- If you only looked, ending writes nothing.
 
-## When the text can't be saved
-The screen says "Not saved", and why. A file that nobody has permission to write is never changed, even by Ctrl-S or for root. You can still edit, sample and export, and the text is saved once you make the file writable. If you undo your edits, so that the text is what the file holds, the warning goes and there's nothing to save.
+## Limits
+**Ranges and formulas**
+- An exercise can have up to 26 parts. A range's values can have up to 18 digits, and a gap about 600.
+- A range drops leading zeros, so `{m = 00 to 09}` prints 3 and not 03.
+- Formulas get just a range's value. With `{c} × 10^-8`, `{n} million`, `{p}%`, `2 {n}/8` or `{d} and a half`, write the rest in the formula, as in `p / 100`.
+- A minus sign that's set off from a range, as in `-${a}` or `− {b}`, isn't noticed.
+- Ctrl-R doesn't change your formulas, and an old number that's left beside the range's name isn't noticed.
+- A version is rejected if a root, a logarithm or the like can't be calculated to as many digits as the key prints.
+- With up to 100,000 combinations of values, all are tried before a shortage is reported. With more, 100,000 are drawn at random, so some good versions may be missed.
 
-If the file is deleted or changed after your last edit, that's noticed at your next edit, at Ctrl-S and when the program ends. A missing file is written again. A changed one gets a warning, and the next Ctrl-S overwrites it. If you only looked, ending writes nothing.
+**The key**
+- It doesn't cover a student who makes two mistakes, rounds only some answers or redoes only some printed steps. Nor does it cover one who redoes the steps, and also rounds an answer or makes a mistake.
+- Limits don't apply to an also-right result, so it may be far from the right answer. A small difference of two rounded answers can even be 0, or have the other sign.
+- A mistake that cancels out in a later part rejects every version. With `answer D = Q * R`, a wrong R still gives the right D, so write `answer D = Ti - To`.
+- A printed step may still equal an answer, as in `answer a = D`.
+- Two different sets can share a code by chance, about once in a billion pairs.
 
-If the program ends with edited text that it can't save, whether you quit, close the terminal or stop it by SIGTERM, it puts the text beside the exercise in a new file, such as `wall.unsaved-1.txt`. The number is above those of any that are there, and no file is replaced. Quitting also prints the text, names that file or says that it couldn't be written, and exits with 1. When you next open the exercise, the screen names the highest such file until your first key.
+**Exporting**
+- An export's message goes at the next key, or when a waiting export ends.
+- An export can't be called off, except by closing the terminal or by a signal.
+- Ctrl-X exports the editor's text, even if another program has changed the file.
+- Keys wait while an export's files are worked out and written, and one that hasn't reached the screen can't be saved.
 
-Text that isn't saved can still be lost:
-- in a power cut, a crash or a `kill -9`
-- if you close the terminal when the new file can't be written either, as on a full disk, or in a folder that's gone or that you may not change
-- if the program is still busy 5 seconds after the terminal closes or SIGTERM arrives, as with a stalled disk, or an exercise so large that a single version takes that long
+**Files**
+- Exports and text that's put aside don't take a private exercise's permissions, and saving parts a file from its hard links.
+- If the exercise's folder is gone, it isn't made again. Ctrl-S says "Not saved", and quitting prints the text.
+- Unsaved text is lost if you close the terminal when it can't be put aside either, as on a full disk, or in a folder that's gone or that you may not change.
+- It's also lost in a power cut, a crash or a `kill -9`, or if the program is still busy 5 seconds after the terminal closes or SIGTERM arrives. A stalled disk can cause that, and so can an exercise so large that one version takes that long.
+- package.stet lets the program change any file that you may, since it has no way to name the exercise's folder, where text is put aside.
 
-If the exercise's folder is deleted or moved, it isn't made again.
+## What's proved, and what's only tested
+The proofs start from the exercise as the program read it, and end at the text that's handed over to be written. They cover the calls that finish, so they don't rule out a crash. The numbers here are those of the rules in NOTES.md, and each of these is proved:
 
-The program may change any file that you may, since package.stet says `may edit anything`. Text that can't be saved has to go beside the exercise, wherever that is, and package.stet has no way to name an argument's folder. Allowing only the working folder would lose the text of an exercise outside it. It's proved that only saving, putting text aside and exporting write files.
+1. Each value is one of its range's, and is printed where its braces stood. A printed step is its formula's result, rounded. The formulas get just the printed numbers, and the key prints fractions correctly rounded.
+2. A version is kept only if it meets every limit, with its answers unrounded and as the key prints them.
+3. A version is kept only if every mistake, own or carried, from rounded answers or not, is beyond the gap from both right results. That holds whether either result is rounded or not.
+4. No two versions share all their values.
+5. A short set's key says how many versions are missing. It says that every combination was tried only if no good version was missed. A sample is rejected only if it's a repeat, breaks rule 2, 3 or 13, has a step that would be misread, or has no result.
+6. Each version has one page and one entry in the key, under the same number. The entry has its values, its right results, and each wrong result beside its mistake.
+7. Ctrl-S, and each automatic save of a change, writes the text, finds it in the file or records a problem. A save skips the check for another program's change only after one was found. At the end, edited text is saved or handed over to be put aside. An export never asks to replace a folder, and only saving, putting aside and exporting write files.
+8. Every page has its key's code, which is worked out from just those questions and entries.
+9. Text is put aside only in a way that refuses a name that's taken. On a disk with neither hard links nor such a rename, a file made in the same instant could still be replaced.
+10. Every save first checks that someone may write the file. It doesn't notice a change of permissions after that check.
+11. The key has the result of going on from rounded answers, as the right answer or as also right.
+12. A page and its entry in the key have the same text for each printed step.
+13. A version is kept only if work from redone steps is close to the right answer, and clear of each wrong result in the key.
 
-## What's proved, and what's tested
-The proofs start from the exercise as the program read it, and end at the text that's handed over to be written. They cover the calls that finish, so they don't rule out a crash. These jobs are only tested, and a slip in one could break several rules:
-- **Reading the exercise:** its ranges, formulas, limits and settings, what each name means, which rounding and gap each line gets, which mistakes go with each part, and which lines lead to each part and mistake.
-- **Evaluating a formula,** apart from the exact arithmetic under "Formulas" below. That includes the error bound of a root, a logarithm or the like, and how such a number is rounded.
-- **The screen and the disk:** what's shown, what each key does, and the bytes that reach a file.
+It's also proved that a question prints no answer, and no step that's worked out from one. Any result of `+ - * /` on two fractions is proved to be exact, unless a number in it reaches about 300 digits. So is a result of `^` that's kept as a fraction.
 
-The numbers here are those of the rules in NOTES.md.
+These jobs are only tested, and a slip in one could break several rules:
+- **Reading the exercise** is only tested. That covers its ranges, formulas and settings, which rounding, gap and mistakes each part gets, which names a line uses, and where a number would be misread.
+- **Evaluating a formula** is only tested, apart from that exact arithmetic. That covers the functions, floats and their error bounds, and deciding that there's no result. The proofs use the program's own evaluation, so they would share a slip in it.
+- **Skipping lines** is only tested. When a part is worked again, only the lines that lead to it are, and no proof says that the others couldn't matter.
+- **The screen and the rest of the wording** are only tested. That covers what each key does, the reason given for a rejection, the key's other headings and notes, the order of a part's mistakes, and that different sets get different codes.
+- **The disk and the timing** are only tested. That covers when saves happen, comparing the file with the text, that every way of ending saves in time, the names of new files, that an export's versions come from the text at Ctrl-X, and what survives a crash or a failing disk.
 
-| Rule | What's proved | Where the proof stops |
-|-|-|-|
-| 1. The key follows from the printed numbers | Each value is one of its range's. Values and printed steps appear where their braces stood, and the formulas get just the numbers that are printed. A printed step is its formula's result, rounded. The rest of the question is unchanged, but for doubled braces and space at the ends. Fractions are rounded correctly, and the key prints the rounded number. | Whether the text beside a number changes how it's read is only tested. For a student who works a printed step out again, see rule 13. |
-| 2. The limits hold | No version is kept unless it meets every limit, with all the answers unrounded, and with all as the key prints them. Fractions are compared exactly. Other numbers have to differ by more than their error bounds, or else be known to 12 figures, and then count as equal. | Limits don't apply to an also-right result. |
-| 3. No mistake, own or carried, is close to a right result | No version is kept unless every wrong result is beyond the gap from the right answer, whether either, both or neither is rounded. Fractions are compared exactly, and other numbers with their error bounds counted against them. A part lists every mistake of its own, and of each earlier part that it depends on. A carried result comes from putting the mistake's unrounded result in place of the earlier answer, and working down from there. In every part after the first, each mistake is also worked out with every earlier answer rounded, a wrong one included. No version is kept unless each of these wrong results is beyond the part's gap from both the right answer and the result from rounded answers. | A student who rounds only some answers, or makes two mistakes, isn't covered. As in rule 11, only the lines that lead to a part or a mistake are worked out again. The order of a part's mistakes is only tested. |
-| 4. No two versions are the same | No two share all their values. | |
-| 5. A shortage is reported | The top of a short set's key says how many versions are missing. It says "Every combination of values was tried" only if every good version was kept, and "More may exist" if any was missed. A search gives up only after 100,000 tries, among more combinations than that. Every sample is kept or counted as rejected. It's rejected only if it's a repeat, breaks rule 2, 3 or 13, has a step that would be misread, or has no result. | Deciding that a formula has no result that can be printed, and the reason given for a rejection, are only tested. Nothing is proved of the message on the screen. |
-| 6. The key matches the questions | Each version has one page and one entry in the key, under the same number, and there are no others. The entry has that version's values. For each part, it has the right answer, any also-right result, and each wrong result beside its mistake and any part that it was carried from. | The note that two mistakes look alike, each part's letter and title, and the rest of the key's heading are only tested. |
-| 7. Nothing is lost | An automatic save of a change, and every Ctrl-S, either writes the text, finds it in the file already, or records a problem. A save skips the check for another program's change only after one was found, and the warning then goes only if the text was saved. When the editor closes after any edit, it writes the text, finds it in the file, or hands all of it over to be put aside. With no edit, it neither saves nor puts aside. An export never asks to replace a folder, and only saving, putting aside and exporting write files. | This covers only typing that has reached the editor. Comparing the file with the text, noticing an edit, when saves happen, that every way of ending closes the editor, and what survives a crash, a power cut or a failing disk are only tested, on a simulated machine. That a search stops in time to close the editor is only tested, on a real terminal. Keys that haven't reached the screen are lost, as "Exporting" explains. |
-| 8. A page has its key's code | Every page and the key have one title. Its code is worked out from the questions on those pages and the entries in that key, and from nothing else. | The form of the code, and that different sets get different codes, are only tested. |
-| 9. Putting text aside replaces nothing | It's only ever written in a way that refuses a name that's taken. | The file's name and number are only tested. On a disk with neither hard links nor a rename that refuses a taken name, a file made in the same instant could be replaced. |
-| 10. A read-only exercise isn't changed | Every save, even by Ctrl-S, first looks at the file's permissions, and goes on only if someone may write it or it's missing. | A file that's made read-only while a save is under way isn't noticed by that save. |
-| 11. Going on from rounded answers is right | A part that depends on an earlier one is also worked out with each earlier answer rounded as the key prints it. Only printed steps are rounded on the way. The key has that result, as the right answer or as also right. | Only the lines that the part names, directly or through others, are worked out again. That no other line could affect it is only tested. |
-| 12. A printed step reads the same everywhere | A version has one text for each printed step. Its page and its entry in the key both use that text, and the key lists the steps after the values, in the order of their lines. | That the screen shows the same text is only tested. |
-| 13. Redoing the printed steps isn't marked wrong | A part that depends on a printed step is also worked out with nothing rounded on the way. No version is kept unless that result is clear of each of the part's wrong results in the key, by the test of rule 3, and is close to the right answer by the same test. | Redoing only some steps, rounding an answer on the way, or also making a mistake isn't covered. As in rule 11, only the lines that lead to the part are worked out again. |
-
-**Giving the answer away.** An exercise is accepted only if its question prints no answer, and no step that's worked out from one. Finding the names in the question and in each formula is only tested. A printed step may still equal an answer, as in `answer a = D`.
-
-**Formulas.** Each of `+ - * /` on two fractions is proved to give the exact result, if it gives one and no number in it reaches 1,000 bits, which is about 300 digits. So is `^`, whenever its result is kept as a fraction. Choosing and ordering those operations, the functions, and arithmetic on floats are only tested. The rules above are proved of the program's own evaluation, so they would share a slip in it.
-
-**Also only tested:** Ctrl-R, the notice of ranges that no answer uses, and that an export's versions come from the text as it was at Ctrl-X.
-
-**Tests of the built program.** Two scripts mark its exports with Python's fractions, from the printed questions. One has every good version of a wall with 96,075 combinations, and the other has 200 random exercises. A third marks 200 that have roots, logarithms and the like, to 150 figures. A fourth marks 700 with parts, 400 of them with printed steps, and one with 26. Two more end it on a real terminal, while it can't save or during a long Ctrl-X, and look for the text.
+Most tests are beside the code in `src/`, and those of saving run on a simulated machine. The scripts in `test/` mark what the built program exports for over a thousand exercises, with Python's own arithmetic, and end it on a real terminal to look for the text. To check everything, run `stet prove --thorough` and then `stet test --thorough --scripts`.
