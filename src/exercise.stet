@@ -93,7 +93,7 @@ pub fn letter(index: Size) -> Text { "({letters[index..index + 1]})" }
 pub fn Exercise.has_letters(self) -> Bool { @parts.size > 1 }
 
 // Begins the text with this part's letter, unless it's the only part.
-pub fn Exercise.lettered(self, index: Size, text: Str) -> Text {
+pub fn Exercise.lettered(self, index: Size, take text: Text) -> Text {
   if @has_letters() { "{letter(index)} {text}" } else { text }
 }
 

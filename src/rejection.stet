@@ -1,11 +1,11 @@
 // Why a sample isn't kept, and the words that the screen has for it.
-import ./exercise { Exercise, Part, Relation }
+import ./exercise { Exercise, Mistake, Part, Relation }
 import ./number { Fault, Number }
 import ./outcome { Outcome }
 import ./question { PrintedStep }
 import ./rounding
 import ./students { Student, Work }
-import ./wording { origin, with_unit }
+import ./wording { with_origin, with_unit }
 
 pub type Rejection =
   | no_result(Subject, Fault)
@@ -58,10 +58,13 @@ fn Subject.name(self, exercise: Exercise) -> Text {
     :step(name) => name
     :limit(text) => "The limit {text}"
     :work(index, student) => {
-      (name, asides) = name_and_asides(exercise.parts[index], student)
-      advice = if student is :redoes_steps { "{more_digits}: " } else { "" }
-      closing_comma = if asides.is_empty() { "" } else { "," }
-      exercise.lettered(index, "{advice}{name}{asides}{closing_comma}")
+      part = exercise.parts[index]
+      var name = work_name(part, student)
+      if has_aside(part, student) { name.add(",") }
+      exercise.lettered(
+        index,
+        if student is :redoes_steps { "{more_digits}: {name}" } else { name },
+      )
     }
   }
 }
@@ -69,37 +72,35 @@ fn Subject.name(self, exercise: Exercise) -> Text {
 // A title names the mistake, whichever of the two results came from one.
 fn Comparison.title(self, exercise: Exercise, relation: Str) -> Text {
   part = exercise.parts[@part]
-  title = if @checked.student is :redoes_steps {
-    "{more_digits}: unrounded steps are too {relation} {result_name(part, @listed.student)}"
-  } else {
-    "Too {relation} {result_name(part, @checked.student)}"
+  if @checked.student is not :redoes_steps {
+    return exercise.lettered(@part, "Too {relation} {work_name(part, @checked.student)}")
   }
 
-  exercise.lettered(@part, title)
+  listed = if @listed.student is :correct { "the answer" } else { work_name(part, @listed.student) }
+  exercise.lettered(@part, "{more_digits}: unrounded steps are too {relation} {listed}")
 }
 
-fn result_name(part: Part, student: Student) -> Text {
-  if student is :correct { return "the answer" }
-  (name, asides) = name_and_asides(part, student)
-  name + asides
-}
-
-// The part's answer or the student's mistake, and then how it was reached. Each aside follows a
-// comma.
-fn name_and_asides(part: Part, student: Student) -> (Text, Text) {
-  rounding_aside = match student {
-    :correct | :errs(_) => ""
-    :rounds_answers | :rounds_and_errs(_) => ", from rounded answers"
-    :redoes_steps => ", from unrounded steps"
-  }
-
+// The part's answer or the student's mistake. Any asides on how it was reached follow commas.
+fn work_name(part: Part, student: Student) -> Text {
   match student {
-    :correct | :rounds_answers | :redoes_steps => (part.name, rounding_aside)
-    :errs(index) | :rounds_and_errs(index) => {
-      mistake = part.mistakes[index]
-      ("\"{mistake.name}\"", origin(part, mistake, ", ") + rounding_aside)
-    }
+    :correct => part.name
+    :rounds_answers => "{part.name}, from rounded answers"
+    :errs(index) => quoted(part, part.mistakes[index])
+    :rounds_and_errs(index) => "{quoted(part, part.mistakes[index])}, from rounded answers"
+    :redoes_steps => "{part.name}, from unrounded steps"
   }
+}
+
+fn has_aside(part: Part, student: Student) -> Bool {
+  match student {
+    :correct => false
+    :errs(index) => part.carries(part.mistakes[index])
+    :rounds_answers | :rounds_and_errs(_) | :redoes_steps => true
+  }
+}
+
+fn quoted(part: Part, mistake: Mistake) -> Text {
+  with_origin("\"{mistake.name}\"", ", ", part, mistake)
 }
 
 fn Comparison.details(self, exercise: Exercise, side: Str) -> Text {

@@ -48,7 +48,7 @@ pub fn Results.also_right(self) -> Outcome? {
 fn Student.work(self, exercise: Exercise, part: Part, variables: [Number]) -> Work {
   {
     unrounded = match self {
-      :correct => variables[part.position]
+      :correct => copy variables[part.position]
       :rounds_answers => rework.from_rounded_answers(exercise, part, variables)
       :errs(index) => rework.with_mistake(exercise, part, variables, part.mistakes[index])
       :rounds_and_errs(index) =>

@@ -91,9 +91,10 @@ pub fn with_unit(part: Part, outcome: Outcome) -> Text {
 // What stands above a part's results, such as "(b) Q".
 pub fn part_title(part: Part) -> Text { "{letter(part.index)} {part.name}" }
 
-// Says which part a mistake was carried from, after `separator`. It's empty for the part's own.
-pub fn origin(part: Part, mistake: Mistake, separator: Str) -> Text {
-  if part.carries(mistake) { "{separator}carried from {letter(mistake.made_in)}" } else { "" }
+// Follows the text with the part that the mistake was carried from, unless it's this part's own.
+pub fn with_origin(take text: Text, separator: Str, part: Part, mistake: Mistake) -> Text {
+  if not part.carries(mistake) { return text }
+  "{text}{separator}carried from {letter(mistake.made_in)}"
 }
 
 // Returns a line for each right result, and then one for each mistake.
@@ -121,7 +122,7 @@ pub fn key_lines(part: Part, results: Results) -> List<Text> {
     }
 
     mistake = part.mistakes[index]
-    line = "{amount.pad_start(width)}  Wrong{origin(part, mistake, ", ")}: {mistake.name}"
+    line = "{amount.pad_start(width)}  {with_origin("Wrong", ", ", part, mistake)}: {mistake.name}"
     wrong_lines.push(line + lookalike_note(part, results, index))
   }
 
@@ -134,7 +135,7 @@ fn lookalike_note(part: Part, results: Results, index: Size) -> Text {
   for other, wrong in results.wrong_results {
     if other != index and are_alike(part, wrong, results.wrong_results[index]) {
       mistake = part.mistakes[other]
-      names.push("\"{mistake.name}\"" + origin(part, mistake, " "))
+      names.push(with_origin("\"{mistake.name}\"", " ", part, mistake))
     }
   }
 
