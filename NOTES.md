@@ -29,7 +29,7 @@
 - No range or printed step may stand where students could read a different number, since that would break rule 1.
   - Any number is misread beside a digit, a decimal point or another range, after a minus sign (`-{T}`), in a grouped number (`1,{P}`, `{P} 000`), in an exponent (`{c}e-8`, `5e{n}`) and as the whole part of a mixed number (`{d} 1/2`, `{d}-{n}/8`).
   - A mixed number's fraction (`½`, `1/2`, `1⁄2` or `¹⁄₂`) follows on the same line, after nothing, only spaces of any kind or tabs, or only a hyphen. So `{d} - 1/2` is allowed.
-  - A negative number is also misread straight after a word, a number or a closing bracket, and before a power (`{x}²`). So is one with an exponent before a power, and one with three whole digits after a number and a space.
+  - A negative number is also misread straight after a word, a number or a closing bracket, and before a power (`{x}²`). So is a number with an exponent before a power, and one with three whole digits after a number and a space.
   - A dash straight after a word, a number or a closing bracket isn't a minus sign, so `5-{n}` is allowed. A minus sign (−) or a longer dash isn't a hyphen, so `{d}−1/2` is allowed. So are `({x})²` and `{d}²/4`, which is a square that's divided.
   - A range is judged by its ends, so it's refused if any number between them would be misread, even one that it steps over. A printed step is refused only where any number would be misread. Elsewhere it's judged by each of its numbers, and just those versions are rejected.
 
@@ -46,7 +46,7 @@
 - An also-right result is listed only if it prints differently from the right answer. No step is rounded on the way to it, unless it's printed.
 - The key's carried results come from the mistake's unrounded result. From rounded answers, a carried mistake is worked that way in its own part, and rounded as that part is.
 - From rounded answers, a mistake gets every earlier answer that it names rounded, even one that its part doesn't use. Its own part's answer isn't rounded, for it or for a step between them.
-- A gap in percent is a share of the correct work: the right answer, the result from rounded answers, or the result from redone steps. So a redone 100 is 5% apart from a wrong 105.2. Between redone steps and the right answer, it's a share of the answer.
+- A gap in percent is a share of the correct work: the right answer, the result from rounded answers, or the result from redone steps. So a redone 100 is clear of a wrong 105.2, though it's within 5% of it. Between redone steps and the right answer, it's a share of the answer.
 - The gap has to be there whether one result, the other, both or neither is rounded, and a result that's exactly on it is too close. It's needed from the result from rounded answers even if that prints the same as the right answer. A result from redone steps is close enough to the answer if any of those four comparisons finds it close.
 - A version in which two mistakes look alike is kept, and the key says which results can't be told apart.
 - A rejected sample is counted once, under the first reason: a repeat, then the steps and the answers, a step that would be misread, the limits, and the parts, each in the order written. Within a part, the order is that of the key. Results that the key doesn't list come after all that, part by part: mistakes from rounded answers, and then redone steps.

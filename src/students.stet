@@ -16,7 +16,8 @@ pub type Student =
   // Makes one mistake, here or in an earlier part. The key lists this as wrong, and it has to be
   // clear of both results above.
   | errs(mistake: Size)
-  // Does both of those. This isn't listed, and has to be clear of both right results too.
+  // Rounds earlier answers, and makes one mistake. This isn't listed, and has to be clear of both
+  // right results too.
   | rounds_and_errs(mistake: Size)
   // Works the printed steps out again, and rounds nothing. This isn't listed, and has to be close
   // to the right answer, and clear of each wrong result in the key.
@@ -202,7 +203,7 @@ fn Work.compared_with(self, part: Part, student: Student, outcome: Outcome) -> C
   Comparison { part: part.index, checked: self, listed: Work { student, outcome } }
 }
 
-// The rest of this file is for the claims. It states the rules again without using `Student`, so
+// The rest of this file is for the claims. It calls `rework` itself, and not `Student.work`, so
 // that one slip can't change both.
 
 // Rule 1: each answer is the number on its line, rounded as its part is.
@@ -305,7 +306,7 @@ spec fn is_clear_of(part: Part, wrong: Outcome, answer: Outcome, from_rounded: O
     and if from_rounded is some(right) { never_look_alike(part.gap, right, wrong) }
 }
 
-// Whether this part has results for the key, and they keep the two rules below.
+// Whether this part has results for the key, and they keep rules 3 and 13 for unlisted work.
 pub spec fn is_unlisted_work_marked_correctly(
   exercise: Exercise,
   part: Part,
