@@ -165,7 +165,11 @@ fn write_export(places: Places, search: Search, source: Str, is_in_file: Bool) -
 
 fn warning(text: Str) -> Notice { Notice { text, is_warning: true } }
 
-pub fn App.warn(edit self, text: Str) { @notice = warning(text) }
+fn App.warn(edit self, text: Str) { @notice = warning(text) }
+
+pub fn App.press_ctrl_s(edit self, file: Path) {
+  @document.save_or_overwrite_on_ctrl_s(file) catch e { @warn("Not saved: {e}") }
+}
 
 // Tells her of any text that an earlier run couldn't save.
 pub fn App.look_for_unsaved_text(edit self, places: Places) {

@@ -37,7 +37,7 @@ test "no command changes a file that nobody may write" (
       :edit_text => retype(edit app.document, "A {app.document.text()}")
       :undo => app.document.area.undo()
       :autosave => app.document.autosave_without_overwriting("wall.txt")
-      :ctrl_s => app.document.save_or_overwrite_on_ctrl_s("wall.txt")
+      :ctrl_s => app.press_ctrl_s("wall.txt")
       :close => _ = app.document.save_or_put_aside(places())
       :export => app.export(places())
       :chmod(chosen) => {
@@ -61,6 +61,17 @@ test "no command changes a file that nobody may write" (
       if app.document.is_saved() { expect io.read_text(real) == app.document.text() }
     }
   }
+}
+
+test "Ctrl-S says why if only others may write the file that it would overwrite" {
+  Fs.ignores_modes = false
+  io.save("wall.txt", "theirs")
+  var app = App.new("A wall")
+  app.press_ctrl_s("wall.txt")
+  file_details.chmod("wall.txt", Mode.group_only.bits)
+  app.press_ctrl_s("wall.txt")
+  expect app.notice is some(notice) and notice.text.starts_with(`Not saved: "wall.txt"`)
+  expect app.document.problem is some(:changed_elsewhere) and io.read_text("wall.txt") == "theirs"
 }
 
 // The files of one export, in a fixed order.

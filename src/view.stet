@@ -76,10 +76,7 @@ fn shortcuts(edit app: App, places: Places) {
   if ui.is_pressed(:char('z'), mods: :alt) { app.document.area.redo() }
 
   if ui.is_pressed(:char('x'), mods: :ctrl, help: "export") { app.export(places) }
-  if ui.is_pressed(:char('s'), mods: :ctrl) {
-    app.document.save_or_overwrite_on_ctrl_s(places.file) catch e { app.warn("Not saved: {e}") }
-  }
-
+  if ui.is_pressed(:char('s'), mods: :ctrl) { app.press_ctrl_s(places.file) }
   if ui.is_pressed(:char('q'), mods: :ctrl, help: "quit") { ui.quit() }
 }
 
